@@ -1,0 +1,40 @@
+# Notes
+
+## Open questions
+The spec doesn't settle these. Each says what the app does today.
+
+- **What happens to a mistyped reading?** If it had to stand, an extra digit would be billed, since the true final reading would be lower. So the depot, and nobody else, can strike out a van's latest reading. It stays in the van's history, and the next reading is compared with the one before it.
+- **Who drives a route once its van has gone back?** The app assumes a new hire does, and counts each van only up to its own end date. A swap can therefore save money by giving the longer route to the van that goes back first. The suggestion says so when it does.
+- **Is a route driven every day?** The customer chooses Monday to Friday, Monday to Saturday or every day. Bank holidays count as ordinary days.
+- **Where is the depot?** In Britain. Money is in pounds, a rate is in whole pence, and today is the date in London.
+
+## Rules that always hold
+### Who may see and do what
+- A visitor can only sign in, join or reset a password.
+- Someone who has joined sees no vans until the depot links them to a business.
+- A customer sees their own business's vans, and nothing of any other business. They enter readings, set routes, adopt swaps and hand vans back.
+- The depot's staff see every business. They add businesses, link people to them, hire out vans, change a hire's terms, enter and strike out readings, and confirm final readings. They can't set a customer's routes or adopt a swap.
+- An admin is staff, and also gives out roles.
+
+### Swaps
+- A swap is suggested only if it lowers the customer's total projected charge, and no other single swap would lower it more.
+- A swap never involves another customer's van.
+- Both vans change routes together, or neither does.
+- Nobody adopts a swap other than the one that they were shown.
+- The record of an adopted swap never changes.
+
+### Readings and hires
+- Odometer readings never go backward, in miles or in date.
+- No reading is edited or lost. Only the depot can strike one out.
+- Only the depot sets a hire's terms or confirms a final reading.
+- Once its final reading is confirmed, a hire and its charge never change.
+- A hire never moves to another customer, and a van is on only one hire at a time.
+- Nobody is charged for miles within their allowance.
+
+## Other rules
+- A reading counts as taken at the end of its day, and can't be dated in the future.
+- A van's projection is its latest reading, plus its route's daily miles for each day that the route runs from then to the end date.
+- A swap or a change of route starts tomorrow. The days up to then are counted on the old route. A van's first route is counted from its latest reading.
+- A van with no route is projected to drive no further, and isn't offered for a swap. A spare van's route has 0 daily miles.
+- A van that's kept past its end date is projected up to today. One that's due back today or earlier isn't offered for a swap.
+- A van that has been handed back stops at that reading and isn't offered for a swap. An ordinary reading puts it back on hire.
