@@ -1,0 +1,32 @@
+// The businesses that hire vans, which the depot's staff look after.
+import calls
+import fields
+import unicode
+import server/backend { Staff, Tx }
+import ./state { Business, State }
+
+pub type BusinessName = state.BusinessName
+
+pub data ListedBusiness { key id: Text, name: BusinessName }
+
+pub ListedBusiness is fields.Fields
+
+export query list(_: Staff, db: State) -> List<ListedBusiness> {
+  db.businesses
+    .all_by(it => it.name)
+    .map(row => { ListedBusiness { id: row.key(), name: row.value().name } })
+}
+
+export mutation add(_: Staff, edit db: State, edit tx: Tx, name: BusinessName) -> Text {
+  id = tx.new_id()
+  check_name_is_free(db, name, id)
+  db.businesses.insert(id, Business { name })
+  id
+}
+
+fn check_name_is_free(db: State, name: Str, own_id: Str) {
+  (id, other) = db.businesses.find(it => it.name, unicode.name_key(name)) else return
+  if id != own_id {
+    fail calls.invalid("{other.name} is already a customer.", field: "name")
+  }
+}
