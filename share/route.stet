@@ -1,0 +1,37 @@
+// A route is the round that a van drives: so many miles a day, on some days of the week.
+import time { Date }
+
+// Every working week begins on a Monday, so its number of days says which they are.
+pub table Week | days: Int | label: Str {
+  weekdays     | 5         | "Mon–Fri"
+  six_days     | 6         | "Mon–Sat"
+  every_day    | 7         | "Mon–Sun"
+}
+
+pub type RouteName = Text
+  where not it.is_blank() and it.char_count() <= 60, "Enter a name of up to 60 characters."
+
+// That's more than a van could drive in 24 hours at the speed limit.
+pub type DailyMiles = Int where 0 <= it <= 2_000, "Enter whole miles, from 0 to 2,000."
+
+pub data Route { name: RouteName, daily_miles: DailyMiles, week: Week = :weekdays }
+
+// The working days that come after one date, up to and including another.
+pub fn Week.days_between(self, after: Date, through: Date) -> Int {
+  claim 0 <= result <= max(0, through.day_number() - after.day_number())
+
+  max(0, @days_up_to(through) - @days_up_to(after))
+}
+
+// Counts from Monday 29 December 1969, which is day number -3.
+fn Week.days_up_to(self, date: Date) -> Int {
+  elapsed = date.day_number() + 4
+  elapsed.floor_div(7) * @days + min(elapsed.floor_mod(7), @days)
+}
+
+pub fn Route.miles_between(self, after: Date, through: Date) -> Int {
+  claim 0 <= result <= 10_000_000_000
+  claim if through.day_number() <= after.day_number() { result == 0 }
+
+  @daily_miles * @week.days_between(after, through)
+}
