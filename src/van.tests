@@ -1,0 +1,60 @@
+import ../share/route { DailyMiles, march }
+import ./odometer { ReadingKind, reading }
+
+pub fn daily(daily_miles: DailyMiles) -> Route {
+  Route { name: "Round", daily_miles, week: :every_day }
+}
+
+// It's hired from 1 to 31 March with 5,000 on the clock, 2,000 allowed and 10p for each mile over.
+pub fn sample_van(route: Route? = none) -> Van {
+  terms = Terms {
+    registration: "AB12 CDE",
+    model: "Transit",
+    end_date: march(31),
+    allowance: 2_000,
+    pence_per_mile: 10,
+  }
+
+  odometer = Odometer { readings: [reading(1, 5_000, :handover)] }
+  Van { terms, odometer, route, route_after: march(1) }
+}
+
+pub fn read_at(van: Van, day: Int, miles: Miles, kind: ReadingKind = :routine) -> Van {
+  Van { ..van, odometer: van.odometer.with_reading(reading(day, miles, kind), march(day)) }
+}
+
+test "a projection runs from the latest reading to the end date" {
+  van = sample_van(daily(100))
+  expect van.projected_miles(march(each(1, 20, 31))) == 3_000
+  expect van.projected_charge(march(1)) == 10_000
+  expect read_at(van, 11, 5_400).projected_miles(march(15)) == 400 + 2_000
+}
+
+test "the charge starts at the first mile past the allowance" {
+  expect read_at(sample_van(), 11, 7_000).projected_charge(march(15)) == 0
+  expect read_at(sample_van(), 11, 7_001).projected_charge(march(15)) == 10
+}
+
+test "an overdue van keeps counting, and one that has gone back doesn't" {
+  van = sample_van(daily(100))
+  expect van.projected_miles(march(34)) == 3_300
+  expect read_at(van, 11, 5_400, each(:hand_back, :final)).projected_miles(march(34)) == 400
+}
+
+test "a van's first route counts from its latest reading" {
+  expect sample_van().with_route(daily(100), march(11)).projected_miles(march(11)) == 3_000
+}
+
+test "the days before a change of route are counted on the old one" {
+  van = sample_van(daily(100)).with_route(daily(10), march(11))
+  expect van.projected_miles(march(11)) == 1_000 + 200
+  expect van.with_route(daily(1), march(21)).projected_miles(march(21)) == 1_000 + 100 + 10
+  expect read_at(van, 6, 5_300).projected_miles(march(11)) == 300 + 500 + 200
+  expect read_at(van, 21, 5_300).projected_miles(march(21)) == 300 + 100
+}
+
+test "a mistyped route that's mended the same day leaves no trace" {
+  van = sample_van(daily(100))
+  mended = van.with_route(daily(1_000), march(11)).with_route(daily(10), march(11))
+  expect mended == van.with_route(daily(10), march(11))
+}
