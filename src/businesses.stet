@@ -11,6 +11,12 @@ pub data ListedBusiness { key id: Text, name: BusinessName }
 
 pub ListedBusiness is fields.Fields
 
+pub fn name_of(db: State, id: Str) -> BusinessName {
+  db.businesses.get(id)?.name else fail calls.not_found("There's no such customer.")
+}
+
+pub fn check_exists(db: State, id: Str) { _ = name_of(db, id) }
+
 export query list(_: Staff, db: State) -> List<ListedBusiness> {
   db.businesses
     .all_by(it => it.name)

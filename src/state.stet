@@ -26,6 +26,7 @@ pub type State {
   // By user id. Show these to others, and not email addresses.
   pub names: store.Table<Text, UserName> = store.Table(),
   pub businesses: store.Table<Text, Business, store.InMemory, BusinessIndexes> = store.Table(),
+  pub contacts: store.Table<Text, Text> = store.Table(),  // each user's business, by their ids
 }
 
 pub State is store.Tables
@@ -52,7 +53,7 @@ pub State is saved_state.Stored {
   // nothing is saved.
   fn rules(before: State, after: State, edit tx: saved_state.Tx) {
     // A new table won't compile until it's listed here. Give it a rule, or write `name: _`.
-    State { names, businesses } = after
+    State { names, businesses, contacts } = after
     is_depot = tx.role >= Role.staff.rank()
 
     only_own_name = names.all_changes(before.names, (member_id, _, _) => member_id == tx.user_id)
@@ -60,5 +61,8 @@ pub State is saved_state.Stored {
 
     same_businesses = businesses.all_changes(before.businesses, (_, _, _) => false)
     tx.guard_rule("only the depot adds or renames a business", is_depot or same_businesses)
+
+    same_contacts = contacts.all_changes(before.contacts, (_, _, _) => false)
+    tx.guard_rule("only the depot links someone to a business", is_depot or same_contacts)
   }
 }

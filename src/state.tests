@@ -21,3 +21,8 @@ test "only the depot adds or renames a business" {
   expect is_allowed("dee", Role.staff.rank(), current => current.businesses.put("bakery", bakery))
   expect not is_allowed("ann", current => current.businesses.put("bakery", bakery))
 }
+
+test "only the depot links someone to a business" {
+  expect is_allowed("dee", Role.staff.rank(), current => current.contacts.put("mal", "bakery"))
+  expect not is_allowed("mal", current => current.contacts.put("mal", "bakery"))
+}

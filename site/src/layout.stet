@@ -64,7 +64,3 @@ view AccountMenu(name: Str) {
 
 // Goes around the screens that a visitor can use.
 pub view Entrance(children: view()) in Layout { <main class="flow narrow">children()</main> }
-
-// An input and its label. If what's typed is refused, Stet puts the reason after the label, inside
-// the div.
-pub view Field(label: Str, ...input) {<div><label>{label} <input .../></label></div>}
