@@ -1,14 +1,65 @@
 // Who may see and do what. Queries and mutations get their rows from these functions, and don't
 // test the user themselves.
-import server/backend { User }
+import calls
+import server/backend { Staff, User }
+import server/private_rows { Private }
 import ./roles { Role }
 import ./state { State }
+import ./van { Van }
 
 // A customer's standing has their business's id.
 pub type Standing = depot | customer(Text) | unlinked
 
+// Who is asking. Only this module can make one, so an export can't ask as someone else.
+pub check Viewer { pub readonly standing: Standing }
+
+pub fn as_user(db: State, user: User) -> Viewer { viewer_for(db, user.id, user.role) }
+
+// Only the server can make a Staff, so having one is the check.
+pub fn as_depot(_: Staff) -> Viewer { Viewer { standing: :depot } }
+
 // Staff act for the depot, even if they were once linked to a business.
-pub fn standing(db: State, user: User) -> Standing {
-  if user.role >= Role.staff.rank() { return :depot }
-  :customer(db.contacts.get(user.id) else return :unlinked)
+fn viewer_for(db: State, user_id: Str, role: Int) -> Viewer {
+  claim (result.standing == :depot) == (role >= Role.staff.rank())
+  claim if result.standing is :customer(business_id) { db.contacts.row(user_id) == business_id }
+
+  if role >= Role.staff.rank() { return Viewer { standing: :depot } }
+  business_id = db.contacts.get(user_id) else return Viewer { standing: :unlinked }
+  Viewer { standing: :customer(business_id) }
+}
+
+// Returns none if the row is another customer's.
+pub fn look_inside<T>(viewer: Viewer, stored: Private<T>) -> read T? {
+  from stored
+
+  claim (result is not none)
+    == (viewer.standing == :depot or (viewer.standing is :customer(id) and id == stored.owner))
+
+  match viewer.standing {
+    :depot => stored.read(private_rows.read_as(stored.owner))
+    :customer(business_id) => stored.read(private_rows.read_as(business_id))
+    :unlinked => none
+  }
+}
+
+// ## Hires
+
+pub data Hire { id: Text, business_id: Text, van: Van }
+
+// Another customer's van gets the same answer as one that doesn't exist.
+pub fn hire(db: State, viewer: Viewer, id: Str) -> Hire {
+  if db.vans.get(id) is some(stored) and look_inside(viewer, stored) is some(van) {
+    return Hire { id, business_id: stored.owner, van }
+  }
+
+  fail calls.not_found("We can't find that van.")
+}
+
+pub fn hire_to_change(db: State, viewer: Viewer, id: Str) -> Hire {
+  found = hire(db, viewer, id)
+  if found.van.stage() == :returned {
+    fail calls.invalid("This van's final reading has been confirmed, so its hire can't change.")
+  }
+
+  found
 }

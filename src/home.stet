@@ -7,7 +7,7 @@ import ./state { State }
 pub type Home = depot | customer(Text) | unlinked
 
 export query show(user: User, db: State) -> Home {
-  match access.standing(db, user) {
+  match access.as_user(db, user).standing {
     :depot => :depot
     :customer(business_id) => :customer(businesses.name_of(db, business_id))
     :unlinked => :unlinked

@@ -23,6 +23,8 @@ fn is_in_order(readings: [Reading]) -> Bool {
 pub fn Odometer.first(self) -> read Reading { @readings[0] }
 pub fn Odometer.latest(self) -> read Reading { @readings[@readings.size - 1] }
 
+pub fn Odometer.is_untouched(self) -> Bool { @readings.size == 1 and @struck.is_empty() }
+
 // Fails with words for the person who typed the reading.
 pub fn Odometer.with_reading(self, reading: Reading, today: Date) -> Odometer {
   claim succeeds == (reading.miles >= @latest().miles and @latest().date <= reading.date <= today)

@@ -2,9 +2,12 @@
 // synced to a log on disk before the reply is sent.
 import unicode
 import server/members
+import server/private_rows { Private }
 import server/saved_state
 import server/store
 import ./roles { Role }
+import ./van { Van }
+import ./van_rules
 
 // A form shows the message that follows each `where`.
 pub type UserName = Text
@@ -22,14 +25,32 @@ pub BusinessIndexes is store.Indexes<Text, Business> {
   }
 }
 
+// `plate` has only the hires that are still open.
+pub data VanIndexes { business: store.Index<Text>, plate: store.Index<Text> }
+
+pub VanIndexes is store.Indexes<Text, Private<Van>> {
+  fn add_keys(edit self, _id: Text, stored: Private<Van>) {
+    @business.add(stored.owner)
+    van = stored.read_for_index(@plate)
+    if van.stage() != :returned { @plate.add_unique(van.terms.plate_key()) }
+  }
+}
+
 pub type State {
   // By user id. Show these to others, and not email addresses.
   pub names: store.Table<Text, UserName> = store.Table(),
   pub businesses: store.Table<Text, Business, store.InMemory, BusinessIndexes> = store.Table(),
   pub contacts: store.Table<Text, Text> = store.Table(),  // each user's business, by their ids
+
+  // By the hire's id. A row's owner is the business that has hired the van.
+  pub vans: store.Table<Text, Private<Van>, store.InMemory, VanIndexes> = store.Table(),
 }
 
 pub State is store.Tables
+
+pub fn State.put_van(edit self, id: Str, business_id: Str, take van: Van) {
+  @vans.put(id, Private(business_id, van))
+}
 
 pub const database = saved_state.Database<State>.new()
 
@@ -53,16 +74,76 @@ pub State is saved_state.Stored {
   // nothing is saved.
   fn rules(before: State, after: State, edit tx: saved_state.Tx) {
     // A new table won't compile until it's listed here. Give it a rule, or write `name: _`.
-    State { names, businesses, contacts } = after
+    State { names, businesses, contacts, vans } = after
     is_depot = tx.role >= Role.staff.rank()
+    employer = before.contacts.get(tx.user_id)
 
     only_own_name = names.all_changes(before.names, (member_id, _, _) => member_id == tx.user_id)
     tx.guard_rule("only staff can set someone else's name", is_depot or only_own_name)
 
     same_businesses = businesses.all_changes(before.businesses, (_, _, _) => false)
-    tx.guard_rule("only the depot adds or renames a business", is_depot or same_businesses)
+    kept_businesses =
+      tx.keeps_rule("only the depot adds or renames a business", is_depot or same_businesses)
+    proved require kept_businesses
 
     same_contacts = contacts.all_changes(before.contacts, (_, _, _) => false)
-    tx.guard_rule("only the depot links someone to a business", is_depot or same_contacts)
+    kept_contacts =
+      tx.keeps_rule("only the depot links someone to a business", is_depot or same_contacts)
+    proved require kept_contacts
+
+    own_vans = vans.all_changes(before.vans, (_, was, now) => {
+      if was is none or now is none { return is_depot }
+      was?.owner == now?.owner and (is_depot or was?.owner == employer)
+    })
+
+    kept_own_vans =
+      tx.keeps_rule("a van stays with its customer, and no other can change it", own_vans)
+    proved require kept_own_vans
+
+    terms = is_depot or all_van_edits(before, after, (was, now) => {
+      now.terms == was.terms and not van_rules.is_closed(now)
+    })
+
+    kept_terms = tx.keeps_rule("only the depot sets terms or confirms a final reading", terms)
+    proved require kept_terms
+
+    routes = not is_depot or all_van_edits(before, after, van_rules.has_same_routes)
+    kept_routes = tx.keeps_rule("only its customer sets a van's route", routes)
+    proved require kept_routes
+
+    readings = all_van_edits(before, after, (was, now) => {
+      van_rules.only_adds_a_reading(was, now)
+        or (is_depot and van_rules.only_strikes_the_latest(was, now))
+    })
+
+    kept_readings =
+      tx.keeps_rule("no reading is edited, and only the depot strikes one out", readings)
+    proved require kept_readings
+
+    removals = vans.all_changes(before.vans, (_, was, now) => {
+      now is not none or (was is some(row) and inside(row).odometer.is_untouched())
+    })
+
+    kept_removals = tx.keeps_rule("a hire that has readings isn't removed", removals)
+    proved require kept_removals
+
+    closed_hires = vans.all_old_rows(before.vans, row => not van_rules.is_closed(inside(row)))
+    kept_closed_hires =
+      tx.keeps_rule("a hire never changes once its final reading is confirmed", closed_hires)
+    proved require kept_closed_hires
   }
+}
+
+// Only the rules may use this, as a claim in main.stet says.
+fn inside<T>(stored: Private<T>) -> read T {
+  stored.read(private_rows.read_as(stored.owner)) else panic("a row's owner can read it")
+}
+
+// Tests each van that was edited, as it was and as it is now.
+fn all_van_edits(before: State, after: State, rule: fn(Van, Van) -> Bool) -> Bool {
+  after.vans.all_changes(before.vans, (_, old_row, new_row) => {
+    was = old_row else return true
+    now = new_row else return true
+    rule(inside(was), inside(now))
+  })
 }

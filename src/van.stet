@@ -1,5 +1,6 @@
 // One hire of a van, and the projection of its miles and its charge. Money is in pence.
 import time { Date }
+import unicode
 import ../share/route { Route }
 import ./odometer { Miles, Odometer }
 
@@ -18,6 +19,11 @@ pub data Terms {
   end_date: Date,
   allowance: Miles,
   pence_per_mile: PencePerMile,
+}
+
+// "AB12 CDE" and "ab12cde" are the same van.
+pub fn Terms.plate_key(self) -> Text {
+  unicode.name_key(@registration).replace(" ", "").replace("-", "")
 }
 
 pub fn Terms.charge_for(self, miles_driven: Int) -> Int {

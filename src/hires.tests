@@ -1,0 +1,62 @@
+import server/scenarios { TestClient }
+import ../share/route { march }
+import ./account { signed_in }
+import ./main { play }
+import ./people { invited }
+import ./van { sample_van }
+
+// The hire ends on 31 March, and costs 10p for each mile over.
+pub fn terms_for(registration: Str, allowance: Miles = 2_000) -> Terms {
+  Terms { ..sample_van().terms, registration, allowance }
+}
+
+// Adds a business, and returns someone who works for it and its id.
+pub fn customer(name: Str, business: Str) -> (TestClient, Text) {
+  id = signed_in("admin").send(Server.businesses.add(business))
+  (invited(name, business_id: id).0, id)
+}
+
+// The hire starts on 1 March, as a scene does, with 5,000 on the clock.
+pub fn hire_out(depot: TestClient, business_id: Str, terms: Terms) -> Text {
+  depot.send(Server.hires.open(business_id, march(1), 5_000, terms))
+}
+
+test "a van is on one hire at a time, however its registration is typed" with scenarios {
+  play(() => {
+    (depot, (_, bakery)) = (signed_in("admin"), customer("ann", "Crust Bakery"))
+    first = hire_out(depot, bakery, terms_for("AB12 CDE"))
+    expect hire_out(depot, bakery, terms_for("ab12cde")) fails e
+      and e.message == "That van is already out on hire."
+
+    second = hire_out(depot, bakery, terms_for("XY34 ZZZ"))
+    renaming =
+      Server.hires.change_terms(second, Edit.of(terms_for("XY34 ZZZ"), terms_for("AB12 CDE")))
+    expect depot.send(renaming) fails e and e.message == "That van is already out on hire."
+    depot.send(Server.hires.remove(first, Seen.of(terms_for("AB12 CDE"))))
+    expect depot.send(renaming).registration == "AB12 CDE"
+  })
+}
+
+test "a hire needs a real customer, and dates that make sense" with scenarios {
+  play(() => {
+    (depot, (_, bakery)) = (signed_in("admin"), customer("ann", "Crust Bakery"))
+    terms = terms_for("AB12 CDE")
+    expect hire_out(depot, "nobody", terms) fails e and e.kind is :not_found
+    expect hire_out(depot, bakery, Terms { ..terms, end_date: march(0) }) fails e
+      and e.message == "A hire can't end before it starts."
+    expect depot.send(Server.hires.open(bakery, march(2), 0, terms)) fails e
+      and e.message.contains("handed over")
+  })
+}
+
+test "a customer can't open, change or remove a hire" with scenarios {
+  play(() => {
+    (ann, bakery) = customer("ann", "Crust Bakery")
+    terms = terms_for("AB12 CDE")
+    id = hire_out(signed_in("admin"), bakery, terms)
+    more_miles = Edit.of(terms, terms_for("AB12 CDE", 9_000))
+    expect hire_out(ann, bakery, terms_for("XY34 ZZZ")) fails e and e.kind is :forbidden
+    expect ann.send(Server.hires.change_terms(id, more_miles)) fails e and e.kind is :forbidden
+    expect ann.send(Server.hires.remove(id, Seen.of(terms))) fails e and e.kind is :forbidden
+  })
+}
