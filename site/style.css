@@ -11,3 +11,6 @@
 .sign-in-again::backdrop { background: var(--background) }
 fieldset[name=code] { display: contents }
 .short-form { max-width: 28rem }
+.field-pairs { display: grid; grid-template-columns: repeat(auto-fill, minmax(10rem, 1fr)); gap: 1rem }
+.two-lines { display: grid; gap: 0.125rem }
+.charge { font-weight: 650 }

@@ -63,3 +63,8 @@ pub fn hire_to_change(db: State, viewer: Viewer, id: Str) -> Hire {
 
   found
 }
+
+// In the order that they were opened.
+pub fn hires_of(db: State, viewer: Viewer, business_id: Str) -> List<Hire> {
+  db.vans.all_with_key(it => it.business, business_id).keys().map(id => hire(db, viewer, id))
+}

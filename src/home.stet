@@ -1,15 +1,18 @@
 // What each kind of person sees first.
-import server/backend { User }
+import server/backend { Now, User }
 import ./access
-import ./businesses
+import ./depot_time
+import ./fleets { Fleet }
 import ./state { State }
 
-pub type Home = depot | customer(Text) | unlinked
+pub type Home = depot | customer(Fleet) | unlinked
 
-export query show(user: User, db: State) -> Home {
-  match access.as_user(db, user).standing {
+export query show(user: User, db: State, now: Now) -> Home {
+  viewer = access.as_user(db, user)
+  today = depot_time.today(now)
+  match viewer.standing {
     :depot => :depot
-    :customer(business_id) => :customer(businesses.name_of(db, business_id))
+    :customer(business_id) => :customer(fleets.fleet_of(db, viewer, business_id, today))
     :unlinked => :unlinked
   }
 }

@@ -4,6 +4,7 @@ import server/http
 import ./account
 import ./account_mail
 import ./businesses
+import ./fleets
 import ./hires
 import ./home
 import ./people
@@ -21,6 +22,7 @@ pub fn config() -> http.Config {
 pub fn add(edit router: backend.Router) {
   account.add_routes(edit router)
   businesses.add_routes(edit router)
+  fleets.add_routes(edit router)
   hires.add_routes(edit router)
   home.add_routes(edit router)
   people.add_routes(edit router)

@@ -10,7 +10,11 @@ view CustomersScreen() at "/customers" in Shell {
 
   <title>"Customers"</title>
   <header><h1>"Customers"</h1><NewCustomerForm/></header>
-  <data_table.DataTable table={@table} label="Customers" empty="Add your first customer above."/>
+  <data_table.DataTable table={@table} label="Customers" empty="Add your first customer above.">
+    view cell(customer, _field) {
+      <a class="row-link" href="/customers/{customer.id}">{customer.name}</a>
+    }
+  </data_table.DataTable>
 }
 
 view NewCustomerForm() {

@@ -1,6 +1,9 @@
 // The first screen, which depends on who is looking.
 import icons { Icon }
+import locale
+import ../../src/fleets { Fleet }
 import ../../src/home
+import ./fleet_view { FleetView }
 import ./layout { Shell }
 
 view HomeScreen() at "/" in Shell {
@@ -8,9 +11,18 @@ view HomeScreen() at "/" in Shell {
 
   match @shown {
     :depot => <h1>"Depot"</h1>
-    :customer(name) => <h1>{name}</h1>
+    :customer(fleet) => <OwnFleet fleet={fleet}/>
     :unlinked => <Waiting/>
   }
+}
+
+view OwnFleet(fleet: Fleet) {
+  <title>"Your vans"</title>
+  <hgroup>
+    <h1>{fleet.name}</h1>
+    <p>"Where your vans are heading, as of {locale.date(fleet.today, :long)}"</p>
+  </hgroup>
+  <FleetView fleet={fleet}/>
 }
 
 view Waiting() {

@@ -1,0 +1,21 @@
+// One customer's vans, as they and the depot see them.
+import time { Date }
+import server/backend { Now, Staff }
+import ./access { Viewer }
+import ./businesses { BusinessName }
+import ./depot_time
+import ./state { State }
+import ./summary { Totals, VanSummary }
+
+pub data Fleet { name: BusinessName, today: Date, vans: List<VanSummary>, totals: Totals }
+
+pub fn fleet_of(db: State, viewer: Viewer, business_id: Str, today: Date) -> Fleet {
+  hires = access.hires_of(db, viewer, business_id)
+  vans = hires.map(hire => summary.summarize(db, hire, today))
+  Fleet { name: businesses.name_of(db, business_id), today, totals: summary.add_up(vans), vans }
+}
+
+// A customer gets their own from `home.show`.
+export query show(staff: Staff, db: State, now: Now, business_id: Text) -> Fleet {
+  fleet_of(db, access.as_depot(staff), business_id, depot_time.today(now))
+}

@@ -1,0 +1,39 @@
+import test_tabs { css }
+import server/scenarios { becomes_true, wait }
+import ./account { signed_in }
+import ./hires { customer, hire_out, terms_for }
+import ./main { play }
+
+with scenarios, test_tabs
+
+test "a van that the depot hires out appears for that customer, and for no other" {
+  play(() => {
+    ((ann, bakery), (flo, _)) = (customer("ann", "Crust Bakery"), customer("flo", "Petal"))
+    (anns, flos) = (ann.open_tab("/"), flo.open_tab("/"))
+    office = signed_in("admin").open_tab("/customers")
+    office.click("Crust Bakery")
+    office.click("Hire out a van")
+    office.type("Registration", "AB12 CDE")
+    office.type("Model", "Transit")
+    office.type("End date", "2027-02-28")
+    office.type("Allowance in miles", "2000")
+    office.type("Pence per mile over", "10")
+    office.type("Odometer at handover", "5000")
+    office.click("Start hire")
+    expect office.is_visible("A hire can't end before it starts.")
+    office.type("End date", "2027-03-31")
+    office.click("Start hire")
+
+    expect becomes_true(15s, () => anns.is_visible("AB12 CDE"))
+    expect anns.texts(css("tbody td"))[..6] == [
+      "AB12 CDE Transit",
+      "No route yet",
+      "5,000 Today",
+      "31 Mar 2027 30 days left",
+      "0 of 2,000 2,000 to spare",
+      "£0.00",
+    ]
+    expect flos.is_visible("No vans are on hire.")
+    expect flo.send(Server.fleets.show(bakery)) fails e and e.kind is :forbidden
+  })
+}

@@ -1,0 +1,62 @@
+// A van as the screens show it, with its projection worked out. Money is in pence.
+import fields
+import time { Date }
+import ../share/route { Route }
+import ./access { Hire }
+import ./businesses
+import ./state { State }
+import ./van { Stage, Terms }
+
+pub data VanSummary {
+  key id: Text,
+  business_id: Text,
+  customer: Text,
+  terms: Terms,
+  route: Route?,
+  stage: Stage,
+  days_left: Int,  // negative once the end date has passed
+  read_on: Date,
+  days_since_reading: Int,
+  odometer: Int,
+  miles_read: Int,
+  projected_miles: Int,
+  miles_over: Int,  // negative if there are miles to spare
+  charge: Int,
+}
+
+pub VanSummary is fields.Fields
+
+pub fn summarize(db: State, hire: Hire, today: Date) -> VanSummary {
+  van = hire.van
+  latest = van.odometer.latest()
+  projected_miles = van.projected_miles(today)
+  VanSummary {
+    id: hire.id,
+    business_id: hire.business_id,
+    customer: businesses.name_of(db, hire.business_id),
+    terms: van.terms,
+    route: van.route,
+    stage: van.stage(),
+    days_left: time.days_between(today, van.terms.end_date),
+    read_on: latest.date,
+    days_since_reading: time.days_between(latest.date, today),
+    odometer: latest.miles,
+    miles_read: van.miles_read(),
+    projected_miles,
+    miles_over: projected_miles - van.terms.allowance,
+    charge: van.projected_charge(today),
+  }
+}
+
+// These leave out the hires that have ended. One van's spare miles don't offset another's overrun.
+pub data Totals { vans: Int = 0, vans_over: Int = 0, miles_over: Int = 0, charge: Int = 0 }
+
+pub fn add_up(vans: [VanSummary]) -> Totals {
+  open = vans.filter(van => van.stage != :returned)
+  Totals {
+    vans: open.size,
+    vans_over: open.count(van => van.miles_over > 0),
+    miles_over: open.sum(van => max(0, van.miles_over)),
+    charge: open.sum(van => van.charge),
+  }
+}
