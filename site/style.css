@@ -14,3 +14,10 @@ fieldset[name=code] { display: contents }
 .field-pairs { display: grid; grid-template-columns: repeat(auto-fill, minmax(10rem, 1fr)); gap: 1rem }
 .two-lines { display: grid; gap: 0.125rem }
 .charge { font-weight: 650 }
+
+/* A list of labels, each with its value at the far end of the line. */
+.facts { display: block }
+.facts > div { display: flex; justify-content: space-between; gap: 1rem; padding-block: 0.35rem }
+.facts dt { color: var(--muted-foreground) }
+.facts dd { margin: 0; text-align: end; font-variant-numeric: tabular-nums }
+.facts > .total { border-top: 1px solid var(--border); font-weight: 650 }

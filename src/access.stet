@@ -1,7 +1,7 @@
 // Who may see and do what. Queries and mutations get their rows from these functions, and don't
 // test the user themselves.
 import calls
-import server/backend { Staff, User }
+import server/backend { Staff, Tx, User }
 import server/private_rows { Private }
 import ./roles { Role }
 import ./state { State }
@@ -13,7 +13,22 @@ pub type Standing = depot | customer(Text) | unlinked
 // Who is asking. Only this module can make one, so an export can't ask as someone else.
 pub check Viewer { pub readonly standing: Standing }
 
+pub fn Viewer.is_depot(self) -> Bool { @standing == :depot }
+
 pub fn as_user(db: State, user: User) -> Viewer { viewer_for(db, user.id, user.role) }
+
+// A mutation goes by its Tx, since that's who `State.rules` judges the change by.
+pub fn as_author(db: State, tx: Tx) -> Viewer { viewer_for(db, tx.user_id, tx.role) }
+
+// Routes are the customer's own business.
+pub fn as_route_planner(db: State, tx: Tx) -> Viewer {
+  viewer = as_author(db, tx)
+  if viewer.is_depot() {
+    fail calls.forbidden("Only the customer can change their vans' routes.")
+  }
+
+  viewer
+}
 
 // Only the server can make a Staff, so having one is the check.
 pub fn as_depot(_: Staff) -> Viewer { Viewer { standing: :depot } }

@@ -10,6 +10,7 @@ import ./home_screen
 import ./people_screen
 import ./reset_screens
 import ./sign_in { SignInForm }
+import ./van_screen
 
 // The language decides how dates are written.
 const config = site.Config { language: "en-GB" }

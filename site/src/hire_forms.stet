@@ -1,6 +1,8 @@
 // The depot's forms for a hire's terms.
+import editing { Draft }
 import time { Date }
 import ../../src/hires
+import ../../src/summary { VanSummary }
 import ./forms { Field, FormButtons, FormDialog }
 
 pub view NewHireDialog(business_id: Str, today: Date, on.close) {
@@ -22,6 +24,40 @@ pub view NewHireDialog(business_id: Str, today: Date, on.close) {
         <Field label="Odometer at handover" name="start_miles" inputmode="numeric" required/>
       </div>
       <FormButtons submit="Start hire" on.cancel={on.close()}/>
+    </form>
+  </FormDialog>
+}
+
+pub view TermsDialog(van: VanSummary, on.close) {
+  var draft = Draft.of(van.terms)
+
+  <FormDialog title="Terms for {van.terms.registration}" on.close={on.close()}>
+    <form
+      edits={edit @draft}
+      key={van.id}
+      on.submit={
+        await Server.hires.change_terms(van.id, form)
+        on.close()
+      }
+    >
+      <div class="field-pairs">
+        <Field label="Registration" value={edit @draft.registration} required/>
+        <Field label="Model" value={edit @draft.model} required/>
+        <Field
+          label="Allowance in miles"
+          value={edit @draft.allowance}
+          inputmode="numeric"
+          required
+        />
+        <Field
+          label="Pence per mile over"
+          value={edit @draft.pence_per_mile}
+          inputmode="numeric"
+          required
+        />
+        <Field label="End date" type="date" value={edit @draft.end_date} required/>
+      </div>
+      <FormButtons submit="Save terms" on.cancel={on.close()}/>
     </form>
   </FormDialog>
 }

@@ -1,0 +1,92 @@
+// One van: where it's heading, how that's worked out, and what can be done about it.
+import calls
+import locale
+import router
+import widgets/dialog
+import ../../src/vans { VanDetail }
+import ./hire_forms { TermsDialog }
+import ./layout { Shell }
+import ./route_form { RouteDialog }
+import ./van_parts { Plate }
+import ./van_projection { Figures, Workings }
+import ./words
+import ../../src/hires
+
+view VanScreen(id: Text) at "/vans/{id}" in Shell {
+  live detail = await Server.vans.show(id)
+  live van = @detail.summary
+
+  <title>{@van.terms.registration}</title>
+  <header>
+    <hgroup>
+      <h1><Plate registration={@van.terms.registration}/></h1>
+      <p>"{@van.terms.model}, hired by {@van.customer}"</p>
+    </hgroup>
+  </header>
+  <Figures van={@van}/>
+  <div class="columns">
+    <Workings detail={@detail}/>
+    <RouteSection detail={@detail}/>
+    <TermsSection detail={@detail}/>
+  </div>
+}
+
+view RouteSection(detail: VanDetail) {
+  var is_editing = false
+
+  <section>
+    <header>
+      <h2>"Route"</h2>
+      if detail.may_set_route {
+        <button class="small" on.click={@is_editing = true}>"Set route"</button>
+      }
+    </header>
+    if detail.summary.route is some(route) {
+      <dl class="facts" id="route">
+        <div><dt>"Name"</dt><dd>{route.name}</dd></div>
+        <div><dt>"Each day"</dt><dd>{words.miles(route.daily_miles)}</dd></div>
+        <div><dt>"Driven"</dt><dd>{route.week.label}</dd></div>
+      </dl>
+    } else {
+      <p class="muted">"This van has no route, so only its readings are counted."</p>
+    }
+  </section>
+  if @is_editing {
+    <RouteDialog van={detail.summary} on.close={@is_editing = false}/>
+  }
+}
+
+view TermsSection(detail: VanDetail) {
+  live van = detail.summary
+  live decision = calls.deciding_on(@van.terms)
+  var is_editing = false
+
+  action remove() {
+    skip if running
+
+    question = "Remove the hire of {@van.terms.registration}?"
+    if not await dialog.confirm(question, accept: "Remove", is_destructive: true) { return }
+    business_id = @van.business_id
+    await Server.hires.remove(@van.id, @decision.seen)
+    router.replace("/customers/{business_id}")
+  }
+
+  <section>
+    <header>
+      <h2>"Hire"</h2>
+      if detail.may_manage {
+        <button class="small" on.click={@is_editing = true}>"Change terms"</button>
+      }
+    </header>
+    <dl class="facts" id="terms">
+      <div><dt>"Started"</dt><dd>{locale.date(detail.start_date)}</dd></div>
+      <div><dt>"Ends"</dt><dd>{locale.date(@van.terms.end_date)}</dd></div>
+      <div><dt>"Allowance"</dt><dd>{words.miles(@van.terms.allowance)}</dd></div>
+      <div><dt>"Each mile over"</dt><dd>"{@van.terms.pence_per_mile}p"</dd></div>
+    </dl>
+    if detail.may_remove {
+      <p><button class="link" on.click={remove()}>"Entered by mistake?"</button></p>
+    }
+  </section>
+  if @is_editing { <TermsDialog van={@van} on.close={@is_editing = false}/> }
+}

@@ -1,0 +1,50 @@
+// One van's own screen, and its route.
+import calls { Edit }
+import time { Date }
+import server/backend { Now, Tx, User }
+import ../share/route { Route }
+import ./access
+import ./depot_time
+import ./state { State }
+import ./summary { VanSummary }
+
+pub data VanDetail {
+  summary: VanSummary,
+  today: Date,
+  start_date: Date,
+  start_odometer: Int,
+  miles_today: Int,  // an estimate, unless the van was read today
+  may_set_route: Bool,
+  may_manage: Bool,
+  may_remove: Bool,
+}
+
+export query show(user: User, db: State, now: Now, id: Text) -> VanDetail {
+  viewer = access.as_user(db, user)
+  hire = access.hire(db, viewer, id)
+  (van, today) = (hire.van, depot_time.today(now))
+  is_open = van.stage() != :returned
+  may_manage = is_open and viewer.is_depot()
+  VanDetail {
+    summary: summary.summarize(db, hire, today),
+    today,
+    start_date: van.odometer.first().date,
+    start_odometer: van.odometer.first().miles,
+    miles_today: van.miles_by(today),
+    may_set_route: is_open and not viewer.is_depot(),
+    may_manage,
+    may_remove: may_manage and van.odometer.is_untouched(),
+  }
+}
+
+export mutation set_route(edit db: State, edit tx: Tx, id: Text, route: Edit<Route?>) -> Route? {
+  hire = access.hire_to_change(db, access.as_route_planner(db, tx), id)
+  chosen = route.over(hire.van.route)
+    else fail calls.invalid("Enter a route. For a spare van, give it 0 daily miles.")
+
+  if chosen != hire.van.route {
+    db.put_van(id, hire.business_id, hire.van.with_route(chosen, depot_time.today(tx.now)))
+  }
+
+  chosen
+}

@@ -1,0 +1,98 @@
+import calls { Seen }
+import test_tabs { css }
+import server/scenarios { TestClient, anonymous, wait }
+import ../share/route { DailyMiles, RouteName }
+import ./account { joined, signed_in }
+import ./hires { customer, hire_out, terms_for }
+import ./main { play }
+
+with scenarios, test_tabs
+
+pub fn route_of(client: TestClient, id: Str) -> Route? {
+  client.send(Server.vans.show(id)).summary.route
+}
+
+// The route is driven every day.
+pub fn give_route(client: TestClient, id: Str, name: RouteName, daily_miles: DailyMiles) {
+  route = Route { name, daily_miles, week: :every_day }
+  _ = client.send(Server.vans.set_route(id, Edit.of(route_of(client, id), some(route))))
+}
+
+// Returns the depot, Ann, and the id of her bakery's one van.
+pub fn one_van() -> (TestClient, TestClient, Text) {
+  (depot, (ann, bakery)) = (signed_in("admin"), customer("ann", "Crust Bakery"))
+  id = hire_out(depot, bakery, terms_for("AB12 CDE"))
+  (depot, ann, id)
+}
+
+test "a customer sets a route, and sees how the projection adds up" {
+  play(() => {
+    (_, ann, _) = one_van()
+    wait(48h)
+    tab = ann.open_tab("/")
+    tab.click("AB12 CDE")
+    tab.click("Set route")
+    tab.type("Route name", "Coast")
+    tab.type("Daily miles", "12.5")
+    tab.click("Save route")
+    expect tab.is_visible("Save route")
+    tab.type("Daily miles", "120")
+    tab.click("Save route")
+
+    // It's Wednesday the 3rd. March has 22 weekdays after the 1st, and 20 after today.
+    expect tab.texts(css("#workings dd")) == ["0 miles", "240 miles", "2,400 miles", "2,640 miles"]
+    expect tab.texts(css(".stats dd")) == ["£64.00", "2,640", "640 over", "5,000", "2 days ago"]
+    expect tab.texts(css("#route dd")) == ["Coast", "120 miles", "Mon–Fri"]
+
+    // There are also four Saturdays, and the two days that have gone stay on the old route.
+    tab.click("Set route")
+    tab.type("Daily miles", "50")
+    tab.type("Days", "Mon–Sat")
+    tab.click("Save route")
+    expect tab.texts(css("#workings dd")) == ["0 miles", "240 miles", "1,200 miles", "1,440 miles"]
+  })
+}
+
+test "the depot changes a hire's terms, and removes one that was a mistake" {
+  play(() => {
+    (depot, ann, id) = one_van()
+    give_route(ann, id, "Coast", 100)
+    tab = depot.open_tab("/vans/{id}")
+    tab.click("Change terms")
+    tab.type("End date", "2027-04-02")
+    tab.type("Allowance in miles", "3000")
+    tab.type("Pence per mile over", "15")
+    tab.click("Save terms")
+    expect tab.texts(css("#terms dd")) == ["1 Mar 2027", "2 Apr 2027", "3,000 miles", "15p"]
+    expect tab.texts(css(".stats dd"))[..3] == ["£30.00", "3,200", "200 over"]
+
+    tab.click("Entered by mistake?")
+    tab.click("Remove")
+    expect tab.is_visible("No vans are on hire.")
+  })
+}
+
+test "nobody but its customer sets a van's route, and no stranger can tell that it exists" {
+  play(() => {
+    (depot, _, id) = one_van()
+    setting =
+      Server.vans.set_route(id, Edit.of(none, some(Route { name: "Far", daily_miles: 900 })))
+    expect not depot.open_tab("/vans/{id}").is_visible("Set route")
+    expect depot.send(setting) fails e and e.kind is :forbidden
+    expect anonymous().send(setting) fails e and e.kind is :signed_out
+    for stranger in [customer("flo", "Petal").0, joined("mal")] {
+      expect stranger.send(Server.vans.show(id)) fails e and e.kind is :not_found
+      expect stranger.send(setting) fails e and e.kind is :not_found
+    }
+  })
+}
+
+test "a route that a colleague has changed isn't overwritten from an old screen" {
+  play(() => {
+    (_, ann, id) = one_van()
+    give_route(ann, id, "Coast", 100)
+    stale = Edit.of(none, some(Route { name: "Town", daily_miles: 20 }))
+    expect ann.send(Server.vans.set_route(id, stale)) fails e and e.code == "changed_elsewhere"
+    expect route_of(ann, id)?.name == "Coast"
+  })
+}
