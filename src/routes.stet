@@ -8,6 +8,7 @@ import ./fleets
 import ./hires
 import ./home
 import ./people
+import ./readings
 import ./reset
 import ./state { database }
 import ./vans
@@ -27,6 +28,7 @@ pub fn add(edit router: backend.Router) {
   hires.add_routes(edit router)
   home.add_routes(edit router)
   people.add_routes(edit router)
+  readings.add_routes(edit router)
   reset.add_routes(edit router)
   vans.add_routes(edit router)
   backend.add_sign_out(edit router, database)

@@ -18,6 +18,7 @@ pub data VanSummary {
   read_on: Date,
   days_since_reading: Int,
   odometer: Int,
+  expected_odometer: Int,  // by the end of today
   miles_read: Int,
   projected_miles: Int,
   miles_over: Int,  // negative if there are miles to spare
@@ -41,6 +42,7 @@ pub fn summarize(db: State, hire: Hire, today: Date) -> VanSummary {
     read_on: latest.date,
     days_since_reading: time.days_between(latest.date, today),
     odometer: latest.miles,
+    expected_odometer: van.odometer.first().miles + van.miles_by(today),
     miles_read: van.miles_read(),
     projected_miles,
     miles_over: projected_miles - van.terms.allowance,

@@ -5,6 +5,7 @@ import server/backend { Now, Tx, User }
 import ../share/route { Route }
 import ./access
 import ./depot_time
+import ./readings { LatestReading }
 import ./state { State }
 import ./summary { VanSummary }
 
@@ -13,9 +14,11 @@ pub data VanDetail {
   today: Date,
   start_date: Date,
   start_odometer: Int,
+  latest: LatestReading,
   miles_today: Int,  // an estimate, unless the van was read today
   may_set_route: Bool,
   may_manage: Bool,
+  may_strike: Bool,
   may_remove: Bool,
 }
 
@@ -30,9 +33,11 @@ export query show(user: User, db: State, now: Now, id: Text) -> VanDetail {
     today,
     start_date: van.odometer.first().date,
     start_odometer: van.odometer.first().miles,
+    latest: readings.latest_of(van),
     miles_today: van.miles_by(today),
     may_set_route: is_open and not viewer.is_depot(),
     may_manage,
+    may_strike: may_manage and van.odometer.readings.size > 1,
     may_remove: may_manage and van.odometer.is_untouched(),
   }
 }

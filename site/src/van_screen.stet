@@ -6,15 +6,20 @@ import widgets/dialog
 import ../../src/vans { VanDetail }
 import ./hire_forms { TermsDialog }
 import ./layout { Shell }
+import ./reading_form { ReadingDialog }
+import ./reading_list { ReadingList }
 import ./route_form { RouteDialog }
 import ./van_parts { Plate }
 import ./van_projection { Figures, Workings }
 import ./words
 import ../../src/hires
+import ../../src/readings
 
 view VanScreen(id: Text) at "/vans/{id}" in Shell {
   live detail = await Server.vans.show(id)
+  live history = await Server.readings.list(id)
   live van = @detail.summary
+  var is_reading = false
 
   <title>{@van.terms.registration}</title>
   <header>
@@ -22,6 +27,9 @@ view VanScreen(id: Text) at "/vans/{id}" in Shell {
       <h1><Plate registration={@van.terms.registration}/></h1>
       <p>"{@van.terms.model}, hired by {@van.customer}"</p>
     </hgroup>
+    if @van.stage != :returned {
+      <button class="primary" on.click={@is_reading = true}>"Add a reading"</button>
+    }
   </header>
   <Figures van={@van}/>
   <div class="columns">
@@ -29,6 +37,10 @@ view VanScreen(id: Text) at "/vans/{id}" in Shell {
     <RouteSection detail={@detail}/>
     <TermsSection detail={@detail}/>
   </div>
+  <ReadingList detail={@detail} history={@history}/>
+  if @is_reading {
+    <ReadingDialog van={@van} today={@detail.today} on.close={@is_reading = false}/>
+  }
 }
 
 view RouteSection(detail: VanDetail) {

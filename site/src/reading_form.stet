@@ -1,0 +1,50 @@
+// Entering an odometer reading.
+import time { Date }
+import widgets/dialog
+import widgets/toasts
+import ../../src/odometer { Miles }
+import ../../src/readings
+import ../../src/summary { VanSummary }
+import ./forms { Field, FormButtons, FormDialog }
+import ./words
+
+pub view ReadingDialog(van: VanSummary, today: Date, on.close) {
+  action save(miles: Miles, date: Date) {
+    skip if running
+
+    if looks_too_high(van, miles) and not await is_sure(van, miles) { return }
+    await Server.readings.add(van.id, miles, date)
+    toasts.show("Saved {miles.with_commas()} for {van.terms.registration}.", kind: :success)
+    await on.close()
+  }
+
+  <FormDialog title="Reading for {van.terms.registration}" on.close={on.close()}>
+    // allow(unchecked-edit): Today's date is only a suggestion.
+    <form on.submit={save(form)}>
+      <p class="muted">
+        "The last reading was {van.odometer.with_commas()}."
+        if van.expected_odometer > van.odometer {
+          " We'd expect about {van.expected_odometer.with_commas()} by tonight."
+        }
+      </p>
+      <Field label="Odometer" name="miles" inputmode="numeric" required autocomplete="off"/>
+      <Field label="Read on" name="date" type="date" value="{today}" required/>
+      <FormButtons submit="Save reading" on.cancel={on.close()}/>
+    </form>
+  </FormDialog>
+}
+
+// A customer can't take a reading back, so it's worth asking about one that's far past the
+// estimate.
+fn looks_too_high(van: VanSummary, miles: Int) -> Bool {
+  miles - van.odometer > 2 * (van.expected_odometer - van.odometer) + 500
+}
+
+fn is_sure(van: VanSummary, miles: Int) -> Bool {
+  await dialog.confirm(
+    "Is {miles.with_commas()} right?",
+    detail: "That's {words.miles(miles - van.odometer)} since the last reading. Only the depot can undo it.",
+    accept: "Yes, save it",
+    decline: "Let me check",
+  )
+}

@@ -1,0 +1,67 @@
+// A van's history of readings.
+import calls
+import locale
+import extra/data_table
+import widgets/dialog
+import ../../src/odometer { ReadingKind }
+import ../../src/readings { ListedReading }
+import ../../src/vans { VanDetail }
+
+pub view ReadingList(detail: VanDetail, history: List<ListedReading>) {
+  live columns = [
+    data_table.column("date", "Date"),
+    data_table.column("kind", "Kind"),
+    data_table.column("author", "Entered by"),
+    data_table.column("miles", "Reading", cell_class: "card-top"),
+  ]
+  live table = data_table.table(history, reading => reading.id, @columns)
+
+  <section>
+    <header>
+      <h2>"Readings"</h2>
+      if detail.may_strike { <StrikeButton detail={detail}/> }
+    </header>
+    <data_table.Table table={@table} label="Readings">
+      view cell(reading, field) {
+        match field {
+          "date" => "{locale.date(reading.date)}"
+          "kind" if reading.is_struck => <span class="badge danger">"Struck out"</span>
+          "kind" => "{label(reading.kind)}"
+          "miles" if reading.is_struck => <del>{reading.miles.with_commas()}</del>
+          "miles" => "{reading.miles.with_commas()}"
+          else => "{@table.cell_text(reading, field)}"
+        }
+      }
+    </data_table.Table>
+    if @table.page_count > 1 { <data_table.Footer table={@table}/> }
+  </section>
+}
+
+table label(kind: ReadingKind) -> Str {
+  :handover  => "Start of hire"
+  :routine   => "On the road"
+  :hand_back => "Handed back"
+  :final     => "Final, confirmed"
+}
+
+view StrikeButton(detail: VanDetail) {
+  live decision = calls.deciding_on(detail.latest)
+
+  <button
+    class="small"
+    on.click={
+      question = "Strike out {detail.latest.miles.with_commas()}?"
+      effect = "It stays in the list, but no longer counts. Only do this if it was a mistake."
+      if await dialog.confirm(
+        question,
+        detail: effect,
+        accept: "Strike out",
+        is_destructive: true,
+      ) {
+        await Server.readings.strike_latest(detail.summary.id, @decision.seen)
+      }
+    }
+  >
+    "Strike out the latest"
+  </button>
+}

@@ -1,0 +1,64 @@
+// Entering a van's odometer readings, and striking out a mistake.
+import calls { Seen }
+import fields
+import time { Date }
+import server/backend { Staff, Tx, User }
+import ./access { Hire }
+import ./account
+import ./depot_time
+import ./odometer { Miles, Reading, ReadingKind }
+import ./state { State }
+import ./van { Van }
+
+pub data ListedReading {
+  key id: Text,
+  date: Date,
+  miles: Miles,
+  kind: ReadingKind,
+  author: Text,
+  is_struck: Bool,
+}
+
+pub ListedReading is fields.Fields
+
+// Newest first, including those that were struck out.
+export query list(user: User, db: State, id: Text) -> List<ListedReading> {
+  history = access.hire(db, access.as_user(db, user), id).van.odometer
+  var rows = List<ListedReading>()
+  for i, reading in history.struck {
+    rows.push(listed(db, "struck-{i}", reading, is_struck: true))
+  }
+
+  for i, reading in history.readings { rows.push(listed(db, "{i}", reading, is_struck: false)) }
+  rows.sorted_by(row => (row.date, row.miles)).reversed()
+}
+
+fn listed(db: State, id: Str, reading: Reading, is_struck: Bool) -> ListedReading {
+  Reading { date, miles, kind, author_id } = reading
+  ListedReading { id, date, miles, kind, author: account.name_of(db, author_id), is_struck }
+}
+
+export mutation add(edit db: State, edit tx: Tx, id: Text, miles: Miles, date: Date) {
+  hire = access.hire_to_change(db, access.as_author(db, tx), id)
+  record(edit db, tx, hire, Reading { date, miles, kind: :routine, author_id: tx.user_id })
+}
+
+fn record(edit db: State, tx: Tx, hire: Hire, reading: Reading) {
+  longer = hire.van.odometer.with_reading(reading, depot_time.today(tx.now))
+  db.put_van(hire.id, hire.business_id, Van { ..hire.van, odometer: longer })
+}
+
+// A van's latest reading, as the depot saw it. `number` tells apart two that are otherwise alike.
+pub data LatestReading { number: Int, date: Date, miles: Miles }
+
+pub fn latest_of(van: Van) -> LatestReading {
+  latest = van.odometer.latest()
+  LatestReading { number: van.odometer.readings.size, date: latest.date, miles: latest.miles }
+}
+
+export mutation strike_latest(staff: Staff, edit db: State, id: Text, seen: Seen<LatestReading>) {
+  hire = access.hire_to_change(db, access.as_depot(staff), id)
+  seen.check_unchanged(latest_of(hire.van))
+  mended = hire.van.odometer.with_latest_struck()
+  db.put_van(id, hire.business_id, Van { ..hire.van, odometer: mended })
+}

@@ -1,0 +1,114 @@
+import tasks
+import test_tabs { BrowserTab, css }
+import server/scenarios { TestClient, kill, start, wait }
+import ../share/route { march }
+import ./hires { customer, terms_for }
+import ./main { play }
+import ./vans { give_route, one_van }
+
+with scenarios, test_tabs
+
+fn miles_listed(client: TestClient, id: Str) -> List<Int> {
+  client.send(Server.readings.list(id)).map(reading => Int(reading.miles))
+}
+
+fn enter(tab: BrowserTab, miles: Str) {
+  tab.type("Odometer", miles)
+  tab.click("Save reading")
+}
+
+test "a reading moves the projection, and a lower one is refused" {
+  play(() => {
+    (_, ann, id) = one_van()
+    give_route(ann, id, "Coast", 100)
+    wait(48h)
+    tab = ann.open_tab("/")
+    tab.click("Add a reading for AB12 CDE")
+    expect tab.is_visible("The last reading was 5,000. We'd expect about 5,200 by tonight.")
+    enter(tab, "5350")
+    expect tab.texts(css("tbody td"))[2..6]
+      == ["5,350 Today", "31 Mar 2027 28 days left", "3,150 of 2,000 1,150 over", "£115.00"]
+
+    tab.click("Add a reading for AB12 CDE")
+    enter(tab, "5349")
+    expect tab.has_text(
+      css("dialog"),
+      "Odometers don't go backward, and the last reading was 5,350.",
+    )
+    tab.type("Read on", "2027-03-04")
+    enter(tab, "5400")
+    expect tab.is_visible("That day hasn't come yet.")
+    expect miles_listed(ann, id) == [5_350, 5_000]
+  })
+}
+
+test "a likely typo is queried, and if it's saved anyway the depot strikes it out" {
+  play(() => {
+    (depot, ann, id) = one_van()
+    tab = ann.open_tab("/vans/{id}")
+    tab.click("Add a reading")
+    enter(tab, "51000")
+    tab.click("Let me check")
+    expect miles_listed(ann, id) == [5_000]
+    tab.click("Save reading")
+    tab.click("Yes, save it")
+
+    striking = Server.readings.strike_latest(id, Seen.of(ann.send(Server.vans.show(id)).latest))
+    expect not tab.is_visible("Strike out the latest")
+    expect ann.send(striking) fails e and e.kind is :forbidden
+
+    office = depot.open_tab("/vans/{id}")
+    office.click("Strike out the latest")
+    office.click("Strike out")
+    tab.click("Add a reading")
+    enter(tab, "5100")
+    expect tab.texts(css("tbody tr")) == [
+      "1 Mar 2027 Struck out ann 51,000",
+      "1 Mar 2027 On the road ann 5,100",
+      "1 Mar 2027 Start of hire Admin 5,000",
+    ]
+
+    // A colleague whose screen still shows the typo mustn't strike out its correction.
+    expect depot.send(striking) fails e and e.code == "changed_elsewhere"
+    expect depot.send(Server.hires.remove(id, Seen.of(terms_for("AB12 CDE")))) fails e
+      and e.message.contains("has readings")
+  })
+}
+
+test "readings that arrive together are saved in order or refused" {
+  play(() => {
+    (depot, ann, id) = one_van()
+    simulate(only: [], () => {
+      senders = [copy ann, copy depot, copy ann]
+      replies = tasks.map_index(
+        3,
+        i => senders[i].post_call(Server.readings.add(id, [5_200, 5_100, 5_300][i], march(1))),
+      )
+      saved = miles_listed(ann, id)
+      expect saved[0] == 5_300 and saved == saved.sorted().reversed()
+      expect saved.size == 1 + replies.count(reply => reply.status() == 200)
+    })
+  })
+}
+
+test "a reading is saved once whatever the network does, and outlasts a restart" {
+  play(() => {
+    (_, ann, id) = one_van()
+    tab = ann.open_tab("/vans/{id}")
+    tab.click("Add a reading")
+    tab.set_network(each(:lost_request(1), :lost_reply(1), :repeat(5s)))
+    enter(tab, "5100")
+    wait(45s)
+    kill()
+    start([])
+    expect miles_listed(ann, id) == [5_100, 5_000]
+  })
+}
+
+test "another customer can't see or add a van's readings" {
+  play(() => {
+    ((_, _, id), (flo, _)) = (one_van(), customer("flo", "Petal"))
+    expect flo.send(Server.readings.list(id)) fails e and e.kind is :not_found
+    expect flo.send(Server.readings.add(id, 9_000, march(1))) fails e and e.kind is :not_found
+  })
+}
