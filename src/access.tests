@@ -1,10 +1,13 @@
+import calls { Edit }
 import server/access_test { Customer }
 import server/scenarios { anonymous }
 import server/two_worlds
 import ./account { joined, signed_in }
-import ./hires { customer, hire_out, terms_for }
+import ./hires { hire_out, terms_for }
 import ./main { play }
 import ./people { invited }
+import ./vans { give_route }
+import ./businesses
 
 // This fails if a user can see or change what's another's, or use what's only for staff. It finds
 // each export by itself, so keep it when you replace the example. If the app is meant to share
@@ -42,12 +45,16 @@ const only_for_admins = """
 // This is called for each of two users, on one server. If the test can't make an export work, it
 // prints a line to add here, and a release waits for that.
 fn set_up_users(name: Str) -> Customer {
-  (user, business_id) = customer(name, "{name} Ltd")
-  (signed_out, admin) = (joined("old-{name}"), signed_in("admin"))
+  ((user, user_id), signed_out, admin) = (invited(name), joined("old-{name}"), signed_in("admin"))
+  business_id = admin.send(Server.businesses.add("{name} Ltd"))
+  _ = admin.send(Server.people.link(user_id, Edit.of(none, some(business_id))))
   expect signed_out.post("/_calls/sign_out", "").status() == 204
   ((clerk, _), (leaver, leaver_id)) =
     (invited("clerk-{name}", :staff), invited("left-{name}", :staff))
-  _ = hire_out(admin, business_id, terms_for("{name} 1"))
+
+  // These give them a swap to adopt.
+  give_route(user, hire_out(admin, business_id, terms_for("{name} 1")), "{name} coast", 100)
+  give_route(user, hire_out(admin, business_id, terms_for("{name} 2", 9_000)), "{name} town", 10)
   Customer {
     people: [user],
     staff: [copy admin, copy clerk],  // They may see every user's data.

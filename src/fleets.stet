@@ -6,13 +6,28 @@ import ./businesses { BusinessName }
 import ./depot_time
 import ./state { State }
 import ./summary { Totals, VanSummary }
+import ./swaps { Suggestion }
 
-pub data Fleet { name: BusinessName, today: Date, vans: List<VanSummary>, totals: Totals }
+pub data Fleet {
+  name: BusinessName,
+  today: Date,
+  vans: List<VanSummary>,
+  totals: Totals,
+  suggestion: Suggestion?,
+  may_plan_routes: Bool,
+}
 
 pub fn fleet_of(db: State, viewer: Viewer, business_id: Str, today: Date) -> Fleet {
   hires = access.hires_of(db, viewer, business_id)
   vans = hires.map(hire => summary.summarize(db, hire, today))
-  Fleet { name: businesses.name_of(db, business_id), today, totals: summary.add_up(vans), vans }
+  Fleet {
+    name: businesses.name_of(db, business_id),
+    today,
+    totals: summary.add_up(vans),
+    vans,
+    suggestion: swaps.suggest(hires, today),
+    may_plan_routes: not viewer.is_depot(),
+  }
 }
 
 // A customer gets their own from `home.show`.

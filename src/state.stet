@@ -1,10 +1,12 @@
 // What the server saves, and the rules that it follows. Rows are held in memory, and each change is
 // synced to a log on disk before the reply is sent.
+import time { Date }
 import unicode
 import server/members
 import server/private_rows { Private }
 import server/saved_state
 import server/store
+import ../share/route { Route }
 import ./roles { Role }
 import ./van { Van }
 import ./van_rules
@@ -36,6 +38,17 @@ pub VanIndexes is store.Indexes<Text, Private<Van>> {
   }
 }
 
+pub data SwappedVan { id: Text, registration: Text, new_route: Route }
+
+// `saving` is in pence, as it was projected on that day.
+pub data AdoptedSwap {
+  date: Date,
+  author_id: Text,
+  first: SwappedVan,
+  second: SwappedVan,
+  saving: Int,
+}
+
 pub type State {
   // By user id. Show these to others, and not email addresses.
   pub names: store.Table<Text, UserName> = store.Table(),
@@ -44,6 +57,7 @@ pub type State {
 
   // By the hire's id. A row's owner is the business that has hired the van.
   pub vans: store.Table<Text, Private<Van>, store.InMemory, VanIndexes> = store.Table(),
+  pub swaps: store.Table<(Text, Text), Private<AdoptedSwap>> = store.Table(),  // by business and id
 }
 
 pub State is store.Tables
@@ -74,7 +88,7 @@ pub State is saved_state.Stored {
   // nothing is saved.
   fn rules(before: State, after: State, edit tx: saved_state.Tx) {
     // A new table won't compile until it's listed here. Give it a rule, or write `name: _`.
-    State { names, businesses, contacts, vans } = after
+    State { names, businesses, contacts, vans, swaps } = after
     is_depot = tx.role >= Role.staff.rank()
     employer = before.contacts.get(tx.user_id)
 
@@ -131,6 +145,25 @@ pub State is saved_state.Stored {
     kept_closed_hires =
       tx.keeps_rule("a hire never changes once its final reading is confirmed", closed_hires)
     proved require kept_closed_hires
+
+    both_vans = swaps.all_changes(before.swaps, (_, was, now) => {
+      was is none
+        and now is some(row)
+        and row.owner == employer
+        and is_carried_out(before, after, row)
+    })
+
+    kept_both_vans = tx.keeps_rule(
+      "a swap trades the routes of two of its customer's vans, and its record stays",
+      both_vans,
+    )
+    proved require kept_both_vans
+
+    saves_money = swaps.all_changes(before.swaps, (_, _, now) => {
+      now is some(row) and lowers_the_charge(before, after, inside(row))
+    })
+
+    tx.guard_rule("a swap lowers its customer's projected charge", saves_money)
   }
 }
 
@@ -146,4 +179,27 @@ fn all_van_edits(before: State, after: State, rule: fn(Van, Van) -> Bool) -> Boo
     now = new_row else return true
     rule(inside(was), inside(now))
   })
+}
+
+fn is_carried_out(before: State, after: State, row: Private<AdoptedSwap>) -> Bool {
+  (a, b) = (inside(row).first.id, inside(row).second.id)
+  a != b
+    and took_route(before, after, row.owner, a, b)
+    and took_route(before, after, row.owner, b, a)
+}
+
+fn took_route(before: State, after: State, business_id: Str, taker_id: Str, giver_id: Str) -> Bool {
+  taker = after.vans.get(taker_id) else return false
+  giver = before.vans.get(giver_id) else return false
+  giver.owner == business_id and inside(taker).route == inside(giver).route
+}
+
+fn lowers_the_charge(before: State, after: State, swap: AdoptedSwap) -> Bool {
+  charge_of_both(after, swap) < charge_of_both(before, swap)
+}
+
+fn charge_of_both(db: State, swap: AdoptedSwap) -> Int {
+  [swap.first.id, swap.second.id]
+    .filter_map(id => db.vans.get(id))
+    .sum(row => inside(row).projected_charge(swap.date))
 }

@@ -1,10 +1,18 @@
 // These tests break each rule in `State.rules` on purpose. The mutations never do, so nothing else
 // would notice if a rule were weakened or removed.
+import ../share/route { march }
 import ./odometer { reading }
 import ./van { daily, read_at, sample_van }
 
-// The bakery has one van, whose latest reading is 5,400.
+// Its latest reading is 5,400.
 fn bakery_van() -> Van { read_at(sample_van(daily(100)), 5, 5_400) }
+
+fn spare_van(registration: Str) -> Van {
+  var spare = sample_van(daily(0))
+  spare.terms.registration = registration
+  spare.terms.allowance = 9_000
+  spare
+}
 
 // Ann works for the bakery, Flo for the florist, and Dee for the depot.
 fn is_allowed(user_id: Str, van: Van = bakery_van(), make_edit: fn(edit State)) -> Bool {
@@ -12,6 +20,8 @@ fn is_allowed(user_id: Str, van: Van = bakery_van(), make_edit: fn(edit State)) 
   before.contacts.put("ann", "bakery")
   before.contacts.put("flo", "florist")
   before.put_van("van", "bakery", van)
+  before.put_van("spare", "bakery", spare_van("SP1"))
+  before.put_van("flowers", "florist", spare_van("SP2"))
 
   role = if user_id == "dee" { Role.staff } else { Role.member }
   var after = copy before, tx = saved_state.fake_tx(user_id, Moment.epoch(), role.rank())
@@ -85,4 +95,36 @@ test "a hire never changes once its final reading is confirmed" {
   reopened = Van { ..closed, odometer: closed.odometer.with_latest_struck() }
   changed = each(dearer, reopened)
   expect not is_allowed("dee", closed, db => db.put_van("van", "bakery", changed))
+}
+
+// Records that the bakery's van swapped with another, and gives each of the two a route.
+fn force_swap(edit db: State, other_id: Str, own_route: Route, other_route: Route) {
+  first = SwappedVan { id: "van", registration: "A", new_route: own_route }
+  second = SwappedVan { id: other_id, registration: "B", new_route: other_route }
+  for party in [first, second] {
+    row = db.vans.get(party.id) else panic("it's there")
+    db.put_van(party.id, row.owner, inside(row).with_route(party.new_route, march(5)))
+  }
+
+  swap = AdoptedSwap { date: march(5), author_id: "ann", first, second, saving: 1 }
+  db.swaps.put(("bakery", "swap"), Private("bakery", swap))
+}
+
+test "a swap changes both routes, and only of its customer's vans" {
+  expect is_allowed("ann", db => force_swap(edit db, "spare", daily(0), daily(100)))
+  expect not is_allowed("ann", db => force_swap(edit db, "spare", daily(0), daily(0)))
+  expect not is_allowed("ann", db => force_swap(edit db, "spare", daily(1), daily(100)))
+  expect not is_allowed(
+    each("ann", "flo", "dee"),
+    db => force_swap(edit db, "flowers", daily(0), daily(100)),
+  )
+}
+
+test "a swap lowers its customer's projected charge" {
+  within_allowance = sample_van(daily(10))
+  expect not is_allowed(
+    "ann",
+    within_allowance,
+    db => force_swap(edit db, "spare", daily(0), daily(10)),
+  )
 }

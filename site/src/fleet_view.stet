@@ -3,11 +3,13 @@ import icons { Icon }
 import extra/data_table
 import ../../src/fleets { Fleet }
 import ./reading_form { ReadingDialog }
+import ./swap_card { Advice }
 import ./van_parts { TotalsStrip }
 import ./van_table { VanCell }
 
 pub view FleetView(fleet: Fleet) {
   <TotalsStrip totals={fleet.totals}/>
+  <Advice fleet={fleet}/>
   <OpenHires fleet={fleet}/>
 }
 

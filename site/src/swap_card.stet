@@ -1,0 +1,111 @@
+// The suggested swap, with each van as it is and as it would be.
+import calls
+import icons { Icon }
+import locale
+import widgets/dialog
+import widgets/toasts
+import ../../src/fleets { Fleet }
+import ../../src/swaps { Forecast, Side, Suggestion }
+import ./van_parts { AllowanceBar, Plate }
+import ./words
+
+pub view Advice(fleet: Fleet) {
+  live unrouted = fleet.vans.count(van => van.stage == :on_hire and van.route is none)
+
+  if @unrouted > 0 {
+    <p class="alert warning">
+      "{@unrouted.with_noun("van has", "vans have")} no route yet, so these figures may be too low."
+    </p>
+  }
+  if fleet.suggestion is some(suggestion) {
+    <SwapCard
+      suggestion={suggestion}
+      total={fleet.totals.charge}
+      may_adopt={fleet.may_plan_routes}
+    />
+  } else if fleet.totals.vans_over > 0 {
+    <p class="alert">
+      "No single swap would lower the charge. The depot may be able to add miles to an allowance."
+    </p>
+  } else if fleet.totals.vans > 0 and @unrouted == 0 {
+    <p class="alert success">"Every van is on course to stay within its allowance."</p>
+  }
+}
+
+view SwapCard(suggestion: Suggestion, total: Int, may_adopt: Bool) {
+  <article class="card stack swap" aria-label="Suggested swap">
+    <div class="row">
+      <hgroup>
+        <h2>
+          "Swap two routes and save " <span class="success">{words.pounds(suggestion.saving)}</span>
+        </h2>
+        <p>
+          "Projected charges would fall from {words.pounds(total)} to {words.pounds(total - suggestion.saving)}."
+        </p>
+      </hgroup>
+      if may_adopt { <AdoptButton suggestion={suggestion}/> }
+    </div>
+    <div class="sides">
+      <SideOfSwap side={suggestion.first}/>
+      <span class="exchange"><Icon name={icons.arrow_left_right}/></span>
+      <SideOfSwap side={suggestion.second}/>
+    </div>
+    <EarlyReturn side={suggestion.first} other={suggestion.second}/>
+    <EarlyReturn side={suggestion.second} other={suggestion.first}/>
+  </article>
+}
+
+view SideOfSwap(side: Side) {
+  <div class="van">
+    <div class="row">
+      <a href="/vans/{side.van_id}"><Plate registration={side.terms.registration}/></a>
+      <span class="muted">{side.terms.model}</span>
+    </div>
+    <ForecastLine label="Now" side={side} forecast={side.now}/>
+    <ForecastLine label="After" side={side} forecast={side.swapped}/>
+  </div>
+}
+
+view ForecastLine(label: Str, side: Side, forecast: Forecast) {
+  <div class="forecast">
+    <small>{label}</small>
+    <div><b>{forecast.route.name}</b>" "<small>{words.schedule(forecast.route)}</small></div>
+    <div class="charge">{words.pounds(forecast.charge)}</div>
+    <div class="bar">
+      <AllowanceBar
+        miles_read={side.miles_read}
+        projected={forecast.miles}
+        allowance={side.terms.allowance}
+      />
+    </div>
+  </div>
+}
+
+// The saving doesn't count a route's miles after its van has gone back.
+view EarlyReturn(side: Side, other: Side) {
+  if side.terms.end_date < other.terms.end_date and side.swapped.route.daily_miles > 0 {
+    <p class="muted">
+      "{side.terms.registration} goes back first, on {locale.date(side.terms.end_date)}, so "
+      "{side.swapped.route.name} will need another van after that."
+    </p>
+  }
+}
+
+view AdoptButton(suggestion: Suggestion) {
+  live decision = calls.deciding_on(suggestion)
+
+  <button
+    class="primary"
+    on.click={
+      plan = "From tomorrow, {new_duty(suggestion.first)} and {new_duty(suggestion.second)}."
+      if await dialog.confirm("Swap these routes?", detail: plan, accept: "Swap routes") {
+        await Server.swaps.adopt(@decision.seen)
+        toasts.show("Swapped. Remember to tell both drivers.", kind: :success)
+      }
+    }
+  >
+    "Adopt this swap"
+  </button>
+}
+
+fn new_duty(side: Side) -> Text { "{side.terms.registration} drives {side.swapped.route.name}" }

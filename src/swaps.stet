@@ -1,0 +1,80 @@
+// Suggesting a swap of routes, and adopting it. Money is in pence.
+import calls { Seen }
+import time { Date }
+import server/backend { Tx }
+import server/private_rows { Private }
+import ../share/route { Route }
+import ./access { Hire }
+import ./depot_time
+import ./state { AdoptedSwap, State, SwappedVan }
+import ./swap_search
+import ./van { Terms, Van }
+
+pub data Forecast { route: Route, miles: Int, charge: Int }
+pub data Side { van_id: Text, terms: Terms, miles_read: Int, now: Forecast, swapped: Forecast }
+pub data Suggestion { first: Side, second: Side, saving: Int }
+
+// `hires` are one customer's.
+pub fn suggest(hires: [Hire], today: Date) -> Suggestion? {
+  open = hires.filter(hire => hire.van.stage() == :on_hire)
+  swap = try swap_search.best_swap(open.map(hire => hire.van), today)
+  (a, b) = (open[swap.first], open[swap.second])
+  Suggestion { first: side(a, b, today), second: side(b, a, today), saving: swap.saving }
+}
+
+fn side(hire: Hire, other: Hire, today: Date) -> Side {
+  Side {
+    van_id: hire.id,
+    terms: hire.van.terms,
+    miles_read: hire.van.miles_read(),
+    now: forecast(hire.van, today),
+    swapped: forecast(hire.van.with_route(route_of(other.van), today), today),
+  }
+}
+
+fn forecast(van: Van, today: Date) -> Forecast {
+  Forecast {
+    route: route_of(van),
+    miles: van.projected_miles(today),
+    charge: van.projected_charge(today),
+  }
+}
+
+fn route_of(van: Van) -> Route { van.route else panic("only a van with a route is suggested") }
+
+// `seen` comes from the browser, so it's only compared with what the server would suggest now.
+export mutation adopt(edit db: State, edit tx: Tx, seen: Seen<Suggestion>) {
+  viewer = access.as_route_planner(db, tx)
+  today = depot_time.today(tx.now)
+  business_id = access.hire(db, viewer, seen.value.first.van_id).business_id
+  best =
+    suggest(access.hires_of(db, viewer, business_id), today) else fail calls.invalid(out_of_date)
+  seen.check_unchanged(best, out_of_date)
+
+  first = access.hire_to_change(db, viewer, best.first.van_id)
+  second = access.hire_to_change(db, viewer, best.second.van_id)
+  if first.id == second.id { panic("a swap is of two different vans") }
+  db.put_van(first.id, business_id, first.van.with_route(route_of(second.van), today))
+  db.put_van(second.id, business_id, second.van.with_route(route_of(first.van), today))
+
+  adopted = AdoptedSwap {
+    date: today,
+    author_id: tx.user_id,
+    first: for_the_record(best.first),
+    second: for_the_record(best.second),
+    saving: best.saving,
+  }
+
+  db.swaps.insert((business_id, tx.new_id()), Private(business_id, adopted))
+}
+
+const out_of_date =
+  "Your vans have changed since that swap was suggested, so please take another look."
+
+fn for_the_record(party: Side) -> SwappedVan {
+  SwappedVan {
+    id: party.van_id,
+    registration: party.terms.registration,
+    new_route: party.swapped.route,
+  }
+}
