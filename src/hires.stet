@@ -3,12 +3,13 @@ import calls { Edit, Seen }
 import time { Date }
 import server/backend { Staff, Tx }
 import server/private_rows { Private }
+import ../share/terms { Miles, Terms }
 import ./access
 import ./businesses
 import ./depot_time
-import ./odometer { Miles, Odometer, Reading }
+import ./odometer { Odometer, Reading }
 import ./state { State }
-import ./van { Terms, Van }
+import ./van { Van }
 
 export mutation open(
   staff: Staff,

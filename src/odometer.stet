@@ -1,9 +1,7 @@
 // A van's odometer readings, which never go backward.
 import calls
 import time { Date }
-
-// An odometer has six digits.
-pub type Miles = Int where 0 <= it <= 999_999, "Enter whole miles, from 0 to 999,999."
+import ../share/terms { Miles }
 
 // A customer gives a `hand_back` reading as they return a van, and the depot gives the `final` one.
 pub type ReadingKind = handover | routine | hand_back | final

@@ -3,10 +3,11 @@ import calls { Seen }
 import fields
 import time { Date }
 import server/backend { Staff, Tx, User }
+import ../share/terms { Miles }
 import ./access { Hire }
 import ./account
 import ./depot_time
-import ./odometer { Miles, Reading, ReadingKind }
+import ./odometer { Reading, ReadingKind }
 import ./state { State }
 import ./van { Van }
 

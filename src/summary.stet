@@ -2,10 +2,11 @@
 import fields
 import time { Date }
 import ../share/route { Route }
+import ../share/terms { Terms }
 import ./access { Hire }
 import ./businesses
 import ./state { State }
-import ./van { Stage, Terms }
+import ./van { Stage }
 
 pub data VanSummary {
   key id: Text,

@@ -1,7 +1,8 @@
 // Finds the one swap of routes that would save a customer the most.
 import time { Date }
 import ../share/route { Route }
-import ./van { Terms, Van }
+import ../share/terms { Terms }
+import ./van { Van }
 
 // `first` and `second` are positions in the list of vans.
 pub data Swap { first: Size, second: Size, saving: Int }

@@ -4,11 +4,12 @@ import time { Date }
 import server/backend { Tx }
 import server/private_rows { Private }
 import ../share/route { Route }
+import ../share/terms { Terms }
 import ./access { Hire }
 import ./depot_time
 import ./state { AdoptedSwap, State, SwappedVan }
 import ./swap_search
-import ./van { Terms, Van }
+import ./van { Van }
 
 pub data Forecast { route: Route, miles: Int, charge: Int }
 pub data Side { van_id: Text, terms: Terms, miles_read: Int, now: Forecast, swapped: Forecast }

@@ -1,4 +1,5 @@
 import ../share/route { DailyMiles, march }
+import ../share/terms { Miles }
 import ./odometer { ReadingKind, reading }
 
 pub fn daily(daily_miles: DailyMiles) -> Route {

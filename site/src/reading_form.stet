@@ -2,7 +2,7 @@
 import time { Date }
 import widgets/dialog
 import widgets/toasts
-import ../../src/odometer { Miles }
+import ../../share/terms { Miles }
 import ../../src/readings
 import ../../src/summary { VanSummary }
 import ./forms { Field, FormButtons, FormDialog }
