@@ -4,6 +4,7 @@
 The spec doesn't settle these. Each says what the app does today.
 
 - **What happens to a mistyped reading?** If it had to stand, an extra digit would be billed, since the true final reading would be lower. So the depot, and nobody else, can strike out a van's latest reading. It stays in the van's history, and the next reading is compared with the one before it.
+- **What if the depot confirms a wrong final reading?** It stands, and the van's next hire can't start below it. The form shows the resulting charge first. Nothing reopens a hire.
 - **Who drives a route once its van has gone back?** The app assumes a new hire does, and counts each van only up to its own end date. A swap can therefore save money by giving the longer route to the van that goes back first. The suggestion says so when it does.
 - **Is a route driven every day?** The customer chooses Monday to Friday, Monday to Saturday or every day. Bank holidays count as ordinary days.
 - **Where is the depot?** In Britain. Money is in pounds, a rate is in whole pence, and today is the date in London.
@@ -38,3 +39,6 @@ The spec doesn't settle these. Each says what the app does today.
 - A van with no route is projected to drive no further, and isn't offered for a swap. A spare van's route has 0 daily miles.
 - A van that's kept past its end date is projected up to today. One that's due back today or earlier isn't offered for a swap.
 - A van that has been handed back stops at that reading and isn't offered for a swap. An ordinary reading puts it back on hire.
+- The depot can confirm a final reading whether or not the customer has handed the van back.
+- A van is known by its registration, ignoring case, spaces and hyphens. Its next hire starts at or after its last final reading.
+- A hire is entered on or after the day of handover, and can be removed only while it has no later readings.

@@ -83,3 +83,12 @@ pub fn hire_to_change(db: State, viewer: Viewer, id: Str) -> Hire {
 pub fn hires_of(db: State, viewer: Viewer, business_id: Str) -> List<Hire> {
   db.vans.all_with_key(it => it.business, business_id).keys().map(id => hire(db, viewer, id))
 }
+
+pub fn all_hires(db: State, staff: Staff) -> List<Hire> {
+  db.vans.all().keys().map(id => hire(db, as_depot(staff), id))
+}
+
+// Every hire of one van, whoever the customer was.
+pub fn hires_with_plate(db: State, staff: Staff, plate_key: Str) -> List<Hire> {
+  db.vans.all_with_key(it => it.plate, plate_key).keys().map(id => hire(db, as_depot(staff), id))
+}

@@ -26,8 +26,8 @@ export mutation open(
   }
 
   id = tx.new_id()
-  check_terms(db, id, terms, start_date)
   handover = Reading { date: start_date, miles: start_miles, kind: :handover, author_id: staff.id }
+  check_terms(db, staff, id, terms, handover)
   van = Van { terms, odometer: Odometer { readings: [handover] }, route_after: start_date }
   db.vans.insert(id, Private(business_id, van))
   id
@@ -36,7 +36,7 @@ export mutation open(
 export mutation change_terms(staff: Staff, edit db: State, id: Text, terms: Edit<Terms>) -> Terms {
   hire = access.hire_to_change(db, access.as_depot(staff), id)
   changed = terms.over(hire.van.terms)
-  check_terms(db, id, changed, hire.van.odometer.first().date)
+  check_terms(db, staff, id, changed, hire.van.odometer.first())
   db.put_van(id, hire.business_id, Van { ..hire.van, terms: changed })
   changed
 }
@@ -52,12 +52,30 @@ export mutation remove(staff: Staff, edit db: State, id: Text, seen: Seen<Terms>
   db.vans.remove(id)
 }
 
-fn check_terms(db: State, id: Str, terms: Terms, start_date: Date) {
-  if terms.end_date < start_date {
+fn check_terms(db: State, staff: Staff, id: Str, terms: Terms, handover: Reading) {
+  if terms.end_date < handover.date {
     fail calls.invalid("A hire can't end before it starts.", field: "end_date")
   }
 
-  if db.vans.find(it => it.plate, terms.plate_key()) is some((other_id, _)) and other_id != id {
+  for other in access.hires_with_plate(db, staff, terms.plate_key()) {
+    if other.id != id { check_follows(other.van, handover) }
+  }
+}
+
+// A van's odometer carries on from one hire to the next.
+fn check_follows(earlier: Van, handover: Reading) {
+  if earlier.stage() != :returned {
     fail calls.invalid("That van is already out on hire.", field: "registration")
+  }
+
+  last = earlier.odometer.latest()
+  if handover.miles < last.miles {
+    fail calls.invalid(
+      "Odometers don't go backward, and this van came back with {last.miles.with_commas()}."
+    )
+  }
+
+  if handover.date < last.date {
+    fail calls.invalid("That van was still on its last hire on that start date.")
   }
 }

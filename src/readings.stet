@@ -39,12 +39,20 @@ fn listed(db: State, id: Str, reading: Reading, is_struck: Bool) -> ListedReadin
   ListedReading { id, date, miles, kind, author: account.name_of(db, author_id), is_struck }
 }
 
-export mutation add(edit db: State, edit tx: Tx, id: Text, miles: Miles, date: Date) {
+export mutation add(
+  edit db: State,
+  edit tx: Tx,
+  id: Text,
+  miles: Miles,
+  date: Date,
+  is_hand_back: Bool = false,
+) {
   hire = access.hire_to_change(db, access.as_author(db, tx), id)
-  record(edit db, tx, hire, Reading { date, miles, kind: :routine, author_id: tx.user_id })
+  kind: ReadingKind = if is_hand_back { :hand_back } else { :routine }
+  record(edit db, tx, hire, Reading { date, miles, kind, author_id: tx.user_id })
 }
 
-fn record(edit db: State, tx: Tx, hire: Hire, reading: Reading) {
+pub fn record(edit db: State, tx: Tx, hire: Hire, reading: Reading) {
   longer = hire.van.odometer.with_reading(reading, depot_time.today(tx.now))
   db.put_van(hire.id, hire.business_id, Van { ..hire.van, odometer: longer })
 }

@@ -10,6 +10,7 @@ import ./home
 import ./people
 import ./readings
 import ./reset
+import ./returns
 import ./state { database }
 import ./swaps
 import ./vans
@@ -31,6 +32,7 @@ pub fn add(edit router: backend.Router) {
   people.add_routes(edit router)
   readings.add_routes(edit router)
   reset.add_routes(edit router)
+  returns.add_routes(edit router)
   swaps.add_routes(edit router)
   vans.add_routes(edit router)
   backend.add_sign_out(edit router, database)

@@ -27,14 +27,19 @@ pub BusinessIndexes is store.Indexes<Text, Business> {
   }
 }
 
-// `plate` has only the hires that are still open.
-pub data VanIndexes { business: store.Index<Text>, plate: store.Index<Text> }
+// `open_plate` has only the hires that are still open.
+pub data VanIndexes {
+  business: store.Index<Text>,
+  plate: store.Index<Text>,
+  open_plate: store.Index<Text>,
+}
 
 pub VanIndexes is store.Indexes<Text, Private<Van>> {
   fn add_keys(edit self, _id: Text, stored: Private<Van>) {
     @business.add(stored.owner)
     van = stored.read_for_index(@plate)
-    if van.stage() != :returned { @plate.add_unique(van.terms.plate_key()) }
+    @plate.add(van.terms.plate_key())
+    if van.stage() != :returned { @open_plate.add_unique(van.terms.plate_key()) }
   }
 }
 

@@ -9,6 +9,7 @@ import ./customers_screen
 import ./home_screen
 import ./people_screen
 import ./reset_screens
+import ./returns_screen
 import ./sign_in { SignInForm }
 import ./van_screen
 

@@ -32,6 +32,7 @@ pub view Shell(children: view()) in Layout {
       <a class="brand" href="/"><Icon name={icons.van}/>"Swap Vans, Save Miles"</a>
       <nav>
         if @is_staff {
+          <NavLink section="returns"><Icon name={icons.clipboard_check}/>"Returns"</NavLink>
           <NavLink section="customers"><Icon name={icons.store}/>"Customers"</NavLink>
           <NavLink section="people"><Icon name={icons.users}/>"People"</NavLink>
         }

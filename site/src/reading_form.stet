@@ -9,11 +9,11 @@ import ./forms { Field, FormButtons, FormDialog }
 import ./words
 
 pub view ReadingDialog(van: VanSummary, today: Date, on.close) {
-  action save(miles: Miles, date: Date) {
+  action save(miles: Miles, date: Date, is_hand_back: Bool) {
     skip if running
 
     if looks_too_high(van, miles) and not await is_sure(van, miles) { return }
-    await Server.readings.add(van.id, miles, date)
+    await Server.readings.add(van.id, miles, date, is_hand_back)
     toasts.show("Saved {miles.with_commas()} for {van.terms.registration}.", kind: :success)
     await on.close()
   }
@@ -29,6 +29,14 @@ pub view ReadingDialog(van: VanSummary, today: Date, on.close) {
       </p>
       <Field label="Odometer" name="miles" inputmode="numeric" required autocomplete="off"/>
       <Field label="Read on" name="date" type="date" value="{today}" required/>
+      <label>
+        <input name="is_hand_back" type="checkbox"/>"The van has gone back to the depot"
+      </label>
+      if van.stage == :handed_back {
+        <p class="muted">
+          "It's marked as handed back. Leave that unticked to put it back on hire."
+        </p>
+      }
       <FormButtons submit="Save reading" on.cancel={on.close()}/>
     </form>
   </FormDialog>

@@ -8,6 +8,7 @@ import ./hire_forms { TermsDialog }
 import ./layout { Shell }
 import ./reading_form { ReadingDialog }
 import ./reading_list { ReadingList }
+import ./return_form { ReturnDialog }
 import ./route_form { RouteDialog }
 import ./van_parts { Plate }
 import ./van_projection { Figures, Workings }
@@ -19,7 +20,6 @@ view VanScreen(id: Text) at "/vans/{id}" in Shell {
   live detail = await Server.vans.show(id)
   live history = await Server.readings.list(id)
   live van = @detail.summary
-  var is_reading = false
 
   <title>{@van.terms.registration}</title>
   <header>
@@ -27,10 +27,13 @@ view VanScreen(id: Text) at "/vans/{id}" in Shell {
       <h1><Plate registration={@van.terms.registration}/></h1>
       <p>"{@van.terms.model}, hired by {@van.customer}"</p>
     </hgroup>
-    if @van.stage != :returned {
-      <button class="primary" on.click={@is_reading = true}>"Add a reading"</button>
-    }
+    if @van.stage != :returned { <VanButtons detail={@detail}/> }
   </header>
+  if @van.stage == :handed_back {
+    <p class="alert primary">
+      "This van has been handed back. The depot has yet to confirm its final reading."
+    </p>
+  }
   <Figures van={@van}/>
   <div class="columns">
     <Workings detail={@detail}/>
@@ -38,8 +41,28 @@ view VanScreen(id: Text) at "/vans/{id}" in Shell {
     <TermsSection detail={@detail}/>
   </div>
   <ReadingList detail={@detail} history={@history}/>
+}
+
+view VanButtons(detail: VanDetail) {
+  var is_reading = false
+  var is_returning = false
+
+  <div class="row">
+    if detail.may_manage {
+      <button on.click={@is_returning = true}>"Check in"</button>
+    }
+    <button class="primary" on.click={@is_reading = true}>"Add a reading"</button>
+  </div>
   if @is_reading {
-    <ReadingDialog van={@van} today={@detail.today} on.close={@is_reading = false}/>
+    <ReadingDialog van={detail.summary} today={detail.today} on.close={@is_reading = false}/>
+  }
+  if @is_returning {
+    <ReturnDialog
+      key={detail.summary.id}
+      van={detail.summary}
+      today={detail.today}
+      on.close={@is_returning = false}
+    />
   }
 }
 

@@ -21,13 +21,37 @@ pub fn projection_columns() -> List<Column> {
   ]
 }
 
+pub view EndedHires(vans: List<VanSummary>, shows_customer: Bool = false) {
+  live columns = [
+    van_column(),
+    data_table.column("customer", "Customer", hidden: not shows_customer),
+    data_table.column("read_on", "Returned"),
+    data_table.column("odometer", "Odometer"),
+    data_table.column("miles_over", "Miles driven", searchable: false),
+    data_table.column("charge", "Final charge", cell_class: "card-top", searchable: false),
+  ]
+  live table = data_table.table(vans, van => van.id, @columns, default_sort: "-read_on")
+
+  if not vans.is_empty() { <data_table.Search table={@table}/> }
+  <data_table.Table
+    table={@table}
+    label="Ended hires"
+    empty="No hire has ended yet."
+    cell={VanCell}
+  />
+  if @table.page_count > 1 { <data_table.Footer table={@table}/> }
+}
+
 pub view VanCell(van: VanSummary, field: Text) {
   match field {
     "terms.registration" => <div class="two-lines">
       <a href="/vans/{van.id}"><Plate registration={van.terms.registration}/></a>
       <small>{van.terms.model}</small>
     </div>
+    "customer" => <a href="/customers/{van.business_id}">{van.customer}</a>
     "route.name" => <RouteCell van={van}/>
+    "odometer" => "{van.odometer.with_commas()}"
+    "read_on" if van.stage == :returned => "{locale.date(van.read_on)}"
     "read_on" => <ReadingCell van={van}/>
     "terms.end_date" => <DueCell van={van}/>
     "miles_over" => <AllowanceBar

@@ -1,0 +1,103 @@
+import calls { Edit }
+import test_tabs { css }
+import server/scenarios { becomes_true, wait }
+import ../share/route { march }
+import ./account { signed_in }
+import ./hires { customer, hire_out, terms_for }
+import ./main { play }
+import ./vans { give_route, one_van }
+
+with scenarios, test_tabs
+
+test "a customer hands a van back, and the depot's final reading sets the charge" {
+  play(() => {
+    (depot, ann, id) = one_van()
+    give_route(ann, id, "Coast", 1_000)
+    wait(48h)
+    tab = ann.open_tab("/vans/{id}")
+    tab.click("Add a reading")
+    tab.type("Odometer", "7100")
+    tab.click("The van has gone back to the depot")
+    tab.click("Save reading")
+    expect tab.texts(css(".stats dd"))[..3] == ["£10.00", "2,100", "100 over"]
+    expect not tab.is_visible("Check in")
+    tab.close()
+
+    wait(24h)
+    office = depot.open_tab("/returns")
+    office.click("Check in AB12 CDE")
+    expect office.value("Final reading") == "7100" and office.value("Returned on") == "2027-03-03"
+    office.type("Final reading", "7099")
+    office.click("Confirm final reading")
+    expect office.has_text(css("dialog"), "Odometers don't go backward")
+    office.type("Final reading", "7125")
+    expect office.has_text(css("dialog"), "2,125 miles driven, 125 over. The charge is £12.50")
+    office.click("Confirm final reading")
+
+    expect office.is_visible("No vans are expected back.")
+    expect office.texts(css("#ended tbody td")) == [
+      "AB12 CDE Transit",
+      "Crust Bakery",
+      "3 Mar 2027",
+      "7,125",
+      "2,125 of 2,000 125 over",
+      "£12.50",
+    ]
+
+    later = ann.open_tab("/vans/{id}")
+    expect later.is_visible("Final charge") and later.is_visible("£12.50")
+    expect not later.is_visible("Add a reading") and not later.is_visible("Set route")
+  })
+}
+
+test "vans are expected once they're handed back or due within two weeks" {
+  play(() => {
+    (depot, (ann, bakery)) = (signed_in("admin"), customer("ann", "Crust Bakery"))
+    for day in [16, 15, 1] {
+      _ = hire_out(depot, bakery, Terms { ..terms_for("DUE {day}"), end_date: march(day) })
+    }
+
+    early = hire_out(depot, bakery, terms_for("EARLY"))
+    ann.send(Server.readings.add(early, 5_010, march(1), is_hand_back: true))
+    expect depot.open_tab("/returns").texts(css(".expected .plate")) == ["EARLY", "DUE 1", "DUE 15"]
+  })
+}
+
+test "only the depot confirms a final reading, and only on the terms that it saw" {
+  play(() => {
+    (depot, ann, id) = one_van()
+    confirming = Server.returns.confirm(id, Seen.of(terms_for("AB12 CDE")), 8_000, march(1))
+    expect ann.send(confirming) fails e and e.kind is :forbidden
+    _ = depot.send(
+      Server.hires.change_terms(id, Edit.of(terms_for("AB12 CDE"), terms_for("AB12 CDE", 10)))
+    )
+    expect depot.send(confirming) fails e and e.code == "changed_elsewhere"
+  })
+}
+
+test "a hire that has ended can't be changed, and its van can be hired again" {
+  play(() => {
+    (depot, ann, id) = one_van()
+    agreed = terms_for("AB12 CDE")
+    confirming = Server.returns.confirm(id, Seen.of(agreed), 8_000, march(1))
+    depot.send(confirming)
+
+    detail = depot.send(Server.vans.show(id))
+    replies = [
+      depot.post_call(confirming),
+      depot.post_call(Server.readings.strike_latest(id, Seen.of(detail.latest))),
+      depot.post_call(Server.hires.change_terms(id, Edit.of(agreed, terms_for("AB12 CDE", 10)))),
+      depot.post_call(Server.hires.remove(id, Seen.of(agreed))),
+      ann.post_call(Server.readings.add(id, 9_000, march(1))),
+    ]
+    for reply in replies { expect reply.contains("final reading has been confirmed") }
+    expect give_route(ann, id, "Coast", 100) fails e and e.message.contains("has been confirmed")
+
+    bakery = detail.summary.business_id
+    expect depot.send(Server.hires.open(bakery, march(1), 7_999, terms_for("ab12cde"))) fails e
+      and e.message == "Odometers don't go backward, and this van came back with 8,000."
+    expect depot.send(Server.hires.open(bakery, march(0), 8_000, agreed)) fails e
+      and e.message.contains("still on its last hire")
+    _ = depot.send(Server.hires.open(bakery, march(1), 8_000, agreed))
+  })
+}
