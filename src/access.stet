@@ -84,6 +84,11 @@ pub fn hires_of(db: State, viewer: Viewer, business_id: Str) -> List<Hire> {
   db.vans.all_with_key(it => it.business, business_id).keys().map(id => hire(db, viewer, id))
 }
 
+// Only the depot can read them all, so this refuses anyone who can't.
+pub fn open_hires(db: State, viewer: Viewer) -> List<Hire> {
+  db.vans.all_by(it => it.open_plate).keys().map(id => hire(db, viewer, id))
+}
+
 pub fn all_hires(db: State, staff: Staff) -> List<Hire> {
   db.vans.all().keys().map(id => hire(db, as_depot(staff), id))
 }

@@ -1,6 +1,5 @@
 // The businesses that hire vans, which the depot's staff look after.
-import calls
-import fields
+import calls { Edit }
 import unicode
 import server/backend { Staff, Tx }
 import ./state { Business, State }
@@ -8,8 +7,6 @@ import ./state { Business, State }
 pub type BusinessName = state.BusinessName
 
 pub data ListedBusiness { key id: Text, name: BusinessName }
-
-pub ListedBusiness is fields.Fields
 
 pub fn name_of(db: State, id: Str) -> BusinessName {
   db.businesses.get(id)?.name else fail calls.not_found("There's no such customer.")
@@ -28,6 +25,18 @@ export mutation add(_: Staff, edit db: State, edit tx: Tx, name: BusinessName) -
   check_name_is_free(db, name, id)
   db.businesses.insert(id, Business { name })
   id
+}
+
+export mutation rename(
+  _: Staff,
+  edit db: State,
+  id: Text,
+  name: Edit<BusinessName>,
+) -> BusinessName {
+  new_name = name.over(name_of(db, id))
+  check_name_is_free(db, new_name, id)
+  db.businesses.put(id, Business { name: new_name })
+  new_name
 }
 
 fn check_name_is_free(db: State, name: Str, own_id: Str) {

@@ -3,7 +3,8 @@ import server/scenarios
 import ./account { joined, signed_in }
 import ./main { play }
 
-test "the depot adds customers, but not the same one twice" with scenarios, test_tabs {
+test "the depot adds and renames customers, and no two have the same name"
+    with scenarios, test_tabs {
   play(() => {
     tab = signed_in("admin").open_tab("/customers")
     for name in ["Petal Florists", "Crust Bakery", "CRUST bakery"] {
@@ -12,7 +13,16 @@ test "the depot adds customers, but not the same one twice" with scenarios, test
     }
 
     expect tab.is_visible("Crust Bakery is already a customer.")
-    expect tab.texts(css("tbody tr")) == ["Crust Bakery", "Petal Florists"]
+    expect tab.texts(css("tbody tr")) == ["Crust Bakery 0 0 £0.00", "Petal Florists 0 0 £0.00"]
+
+    tab.click("Petal Florists")
+    tab.click("Rename")
+    tab.type("New name", "crust bakery")
+    tab.click("Save")
+    expect tab.is_visible("Crust Bakery is already a customer.")
+    tab.type("New name", "Petal & Stem")
+    tab.click("Save")
+    expect tab.texts(css("h1")) == ["Petal & Stem"]
   })
 }
 

@@ -1,4 +1,5 @@
-// One customer's vans, as they and the depot see them.
+// Each customer's vans, as they and the depot see them.
+import fields
 import time { Date }
 import server/backend { Now, Staff }
 import ./access { Viewer }
@@ -33,4 +34,17 @@ pub fn fleet_of(db: State, viewer: Viewer, business_id: Str, today: Date) -> Fle
 // A customer gets their own from `home.show`.
 export query show(staff: Staff, db: State, now: Now, business_id: Text) -> Fleet {
   fleet_of(db, access.as_depot(staff), business_id, depot_time.today(now))
+}
+
+pub data ListedFleet { key business_id: Text, name: BusinessName, totals: Totals }
+
+pub ListedFleet is fields.Fields
+
+export query list(staff: Staff, db: State, now: Now) -> List<ListedFleet> {
+  today = depot_time.today(now)
+  db.businesses.all_by(it => it.name).keys().map(business_id => {
+    hires = access.hires_of(db, access.as_depot(staff), business_id)
+    totals = summary.add_up(hires.map(hire => summary.summarize(db, hire, today)))
+    ListedFleet { business_id, name: businesses.name_of(db, business_id), totals }
+  })
 }

@@ -1,18 +1,29 @@
 // The depot's list of the businesses that hire from it.
 import extra/data_table
 import ../../src/businesses
+import ../../src/fleets
 import ./layout { Shell }
+import ./words
 
 view CustomersScreen() at "/customers" in Shell {
-  live customers = await Server.businesses.list()
-  live columns = [data_table.column("name", "Customer")]
-  live table = data_table.table(@customers, customer => customer.id, @columns)
+  live customers = await Server.fleets.list()
+  live columns = [
+    data_table.column("name", "Customer"),
+    data_table.column("totals.vans", "Vans on hire"),
+    data_table.column("totals.vans_over", "Heading over"),
+    data_table.column("totals.charge", "Projected charges", searchable: false),
+  ]
+  live table = data_table.table(@customers, customer => customer.business_id, @columns)
 
   <title>"Customers"</title>
   <header><h1>"Customers"</h1><NewCustomerForm/></header>
   <data_table.DataTable table={@table} label="Customers" empty="Add your first customer above.">
-    view cell(customer, _field) {
-      <a class="row-link" href="/customers/{customer.id}">{customer.name}</a>
+    view cell(customer, field) {
+      match field {
+        "name" => <a class="row-link" href="/customers/{customer.business_id}">{customer.name}</a>
+        "totals.charge" => "{words.pounds(customer.totals.charge)}"
+        else => "{@table.cell_text(customer, field)}"
+      }
     }
   </data_table.DataTable>
 }

@@ -5,12 +5,13 @@ import ../../src/fleets { Fleet }
 import ../../src/home
 import ./fleet_view { FleetView }
 import ./layout { Shell }
+import ./overview_view { DepotOverview }
 
 view HomeScreen() at "/" in Shell {
   live shown = await Server.home.show()
 
   match @shown {
-    :depot => <h1>"Depot"</h1>
+    :depot(overview) => <DepotOverview shown={overview}/>
     :customer(fleet) => <OwnFleet fleet={fleet}/>
     :unlinked => <Waiting/>
   }

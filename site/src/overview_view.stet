@@ -1,0 +1,36 @@
+// The depot's first screen, which puts the largest projected overruns at the top.
+import locale
+import extra/data_table
+import ../../src/overview { Overview }
+import ./van_parts { TotalsStrip }
+import ./van_table { VanCell }
+
+pub view DepotOverview(shown: Overview) {
+  live columns = [
+    van_table.van_column(),
+    data_table.column("customer", "Customer", filter: true, cell_class: "wrap"),
+    data_table.column("route.name", "Route"),
+  ] + van_table.projection_columns()
+  live table = data_table.table(shown.vans, van => van.id, @columns, default_sort: "-charge")
+
+  <title>"Vans on hire"</title>
+  <hgroup>
+    <h1>"Vans on hire"</h1>
+    <p>"Projected overruns, as of {locale.date(shown.today, :long)}"</p>
+  </hgroup>
+  <TotalsStrip totals={shown.totals}>
+    <div>
+      <dt><a href="/returns">"Waiting to be checked in"</a></dt>
+      <dd>"{shown.handed_back}"</dd>
+      if shown.overdue > 0 {
+        <dd class="danger">"{shown.overdue.with_noun("van is", "vans are")} overdue"</dd>
+      }
+    </div>
+  </TotalsStrip>
+  <data_table.DataTable
+    table={@table}
+    label="Vans on hire"
+    empty="No vans are out. To hire one out, go to Customers."
+    cell={VanCell}
+  />
+}

@@ -1,0 +1,47 @@
+import calls { Seen }
+import test_tabs { css }
+import server/scenarios { becomes_true }
+import ../share/route { march }
+import ../share/terms { Terms }
+import ./account { signed_in }
+import ./hires { customer, hire_out, terms_for }
+import ./main { play }
+import ./swaps { bakery }
+import ./vans { give_route }
+import ./readings
+import ./returns
+
+with scenarios, test_tabs
+
+test "a new depot is told where to begin" {
+  play(() => {
+    tab = signed_in("admin").open_tab("/")
+    expect tab.texts(css(".stats dd")) == ["£0.00", "0 of 0", "0", "0"]
+    expect tab.is_visible("No vans are out. To hire one out, go to Customers.")
+  })
+}
+
+test "the depot sees every customer's overruns, largest first, until they're checked in" {
+  play(() => {
+    ((depot, _, _), (flo, florist)) = (bakery(), customer("flo", "Petal"))
+
+    // This one was due yesterday, and has had 10 days of 280 miles.
+    late_terms = Terms { ..terms_for("LATE"), end_date: march(0) }
+    give_route(flo, depot.send(Server.hires.open(florist, march(-9), 0, late_terms)), "Far", 280)
+    back = hire_out(depot, florist, terms_for("BACK"))
+    flo.send(Server.readings.add(back, 7_030, march(1), is_hand_back: true))
+
+    tab = depot.open_tab("/")
+    expect tab.texts(css(".stats dd")) == ["£233.00", "4 of 5", "2,330", "1", "1 van is overdue"]
+    expect tab.texts(css(".plate")) == ["AA11", "LATE", "CC33", "BACK", "BB22"]
+    expect tab.texts(css("tbody .charge")) == ["£100.00", "£80.00", "£50.00", "£3.00"]
+    expect tab.is_visible("1 day overdue") and tab.is_visible("Handed back")
+
+    depot.send(Server.returns.confirm(back, Seen.of(terms_for("BACK")), 7_030, march(1)))
+    expect becomes_true(15s, () => not tab.is_visible("BACK"))
+    expect tab.texts(css(".stats dd"))[..4] == ["£230.00", "3 of 4", "2,300", "0"]
+
+    tab.click("Customers")
+    expect tab.texts(css("tbody tr")) == ["Crust Bakery 3 2 £150.00", "Petal 1 1 £80.00"]
+  })
+}
