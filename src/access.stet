@@ -4,7 +4,7 @@ import calls
 import server/backend { Staff, Tx, User }
 import server/private_rows { Private }
 import ./roles { Role }
-import ./state { State }
+import ./state { AdoptedSwap, State }
 import ./van { Van }
 
 // A customer's standing has their business's id.
@@ -96,4 +96,17 @@ pub fn all_hires(db: State, staff: Staff) -> List<Hire> {
 // Every hire of one van, whoever the customer was.
 pub fn hires_with_plate(db: State, staff: Staff, plate_key: Str) -> List<Hire> {
   db.vans.all_with_key(it => it.plate, plate_key).keys().map(id => hire(db, as_depot(staff), id))
+}
+
+// ## Swaps
+
+// Newest first, each with its id.
+pub fn swaps_of(db: State, viewer: Viewer, business_id: Str) -> List<(Text, AdoptedSwap)> {
+  var found = List<(Text, AdoptedSwap)>()
+  for row in db.swaps.all().under(business_id).reversed() {
+    stored = row.value()
+    if look_inside(viewer, stored) is some(swap) { found.push((row.key().1, swap)) }
+  }
+
+  found
 }

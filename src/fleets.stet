@@ -7,7 +7,7 @@ import ./businesses { BusinessName }
 import ./depot_time
 import ./state { State }
 import ./summary { Totals, VanSummary }
-import ./swaps { Suggestion }
+import ./swaps { PastSwap, Suggestion }
 
 pub data Fleet {
   name: BusinessName,
@@ -15,6 +15,7 @@ pub data Fleet {
   vans: List<VanSummary>,
   totals: Totals,
   suggestion: Suggestion?,
+  past_swaps: List<PastSwap>,
   may_plan_routes: Bool,
 }
 
@@ -27,6 +28,7 @@ pub fn fleet_of(db: State, viewer: Viewer, business_id: Str, today: Date) -> Fle
     totals: summary.add_up(vans),
     vans,
     suggestion: swaps.suggest(hires, today),
+    past_swaps: swaps.history(db, viewer, business_id),
     may_plan_routes: not viewer.is_depot(),
   }
 }

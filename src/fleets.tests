@@ -27,12 +27,20 @@ test "a van that the depot hires out appears for that customer, and for no other
     expect becomes_true(15s, () => anns.is_visible("AB12 CDE"))
     expect anns.texts(css("tbody td"))[..6] == [
       "AB12 CDE Transit",
-      "No route yet",
+      "Set a route",
       "5,000 Today",
       "31 Mar 2027 30 days left",
       "0 of 2,000 2,000 to spare",
       "£0.00",
     ]
+    expect office.is_visible("No route yet")
+    expect anns.is_visible("1 van has no route yet, so these figures may be too low.")
+    anns.click("Set a route for AB12 CDE")
+    anns.type("Route name", "Town")
+    anns.type("Daily miles", "20")
+    anns.click("Save route")
+    expect anns.texts(css(".alert")) == ["Every van is on course to stay within its allowance."]
+
     expect flos.is_visible("No vans are on hire.")
     expect flo.send(Server.fleets.show(bakery)) fails e and e.kind is :forbidden
   })

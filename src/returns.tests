@@ -47,6 +47,11 @@ test "a customer hands a van back, and the depot's final reading sets the charge
     later = ann.open_tab("/vans/{id}")
     expect later.is_visible("Final charge") and later.is_visible("£12.50")
     expect not later.is_visible("Add a reading") and not later.is_visible("Set route")
+    later.visit("/")
+    expect later.texts(css(".stats dd")) == ["£0.00", "0 of 0", "0"]
+    later.click("Ended hires")
+    expect later.texts(css("tbody tr"))
+      == ["AB12 CDE Transit 3 Mar 2027 7,125 2,125 of 2,000 125 over £12.50"]
   })
 }
 

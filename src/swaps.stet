@@ -1,11 +1,13 @@
 // Suggesting a swap of routes, and adopting it. Money is in pence.
 import calls { Seen }
+import fields
 import time { Date }
 import server/backend { Tx }
 import server/private_rows { Private }
 import ../share/route { Route }
 import ../share/terms { Terms }
-import ./access { Hire }
+import ./access { Hire, Viewer }
+import ./account
 import ./depot_time
 import ./state { AdoptedSwap, State, SwappedVan }
 import ./swap_search
@@ -78,4 +80,26 @@ fn for_the_record(party: Side) -> SwappedVan {
     registration: party.terms.registration,
     new_route: party.swapped.route,
   }
+}
+
+// ## Past swaps
+
+pub data Duty { registration: Text, route_name: Text }
+pub data PastSwap { key id: Text, date: Date, author: Text, first: Duty, second: Duty, saving: Int }
+
+pub PastSwap is fields.Fields
+
+pub fn history(db: State, viewer: Viewer, business_id: Str) -> List<PastSwap> {
+  access.swaps_of(db, viewer, business_id).map(((id, swap)) => PastSwap {
+    id,
+    date: swap.date,
+    author: account.name_of(db, swap.author_id),
+    first: duty_of(swap.first),
+    second: duty_of(swap.second),
+    saving: swap.saving,
+  })
+}
+
+fn duty_of(party: SwappedVan) -> Duty {
+  Duty { registration: party.registration, route_name: party.new_route.name }
 }

@@ -63,6 +63,11 @@ test "a customer sees the best swap, adopts it, and pays what it promised" {
     tab.click("Swap routes")
     expect route_names(ann) == ["Hills", "Coast", "Town"]
     expect tab.has_text(css(".alert"), "No single swap would lower the charge.")
+    tab.click("Past swaps")
+    expect tab.texts(css("tbody tr")) == [
+      "1 Mar 2027 AA11 took Hills CC33 took Town ann £50.00",
+      "1 Mar 2027 AA11 took Town BB22 took Coast ann £80.00",
+    ]
   })
 }
 

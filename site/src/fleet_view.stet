@@ -1,16 +1,36 @@
 // One customer's vans, for them or for the depot.
 import icons { Icon }
 import extra/data_table
+import widgets/tabs
 import ../../src/fleets { Fleet }
 import ./reading_form { ReadingDialog }
+import ./route_form { RouteDialog }
 import ./swap_card { Advice }
+import ./swap_history { SwapHistory }
 import ./van_parts { TotalsStrip }
-import ./van_table { VanCell }
+import ./van_table { EndedHires, VanCell }
+
+table Tab | label: Str {
+  on_hire | "On hire"
+  swaps   | "Past swaps"
+  ended   | "Ended hires"
+}
 
 pub view FleetView(fleet: Fleet) {
+  var tab = Tab.on_hire
+
   <TotalsStrip totals={fleet.totals}/>
   <Advice fleet={fleet}/>
-  <OpenHires fleet={fleet}/>
+  <tabs.Tabs id="fleet" aria-label="Lists" items={Tab.all} selected={@tab} on.select={@tab = value}>
+    view label(item) { {item.label} }
+  </tabs.Tabs>
+  <tabs.Panel id="fleet" class="stack">
+    match @tab {
+      :on_hire => <OpenHires fleet={fleet}/>
+      :swaps => <SwapHistory swaps={fleet.past_swaps}/>
+      :ended => <EndedHires vans={fleet.vans.filter(van => van.stage == :returned)}/>
+    }
+  </tabs.Panel>
 }
 
 view OpenHires(fleet: Fleet) {
@@ -20,6 +40,7 @@ view OpenHires(fleet: Fleet) {
     + [data_table.actions_column("Add a reading", 130)]
   live table = data_table.table(@vans, van => van.id, @columns, default_sort: "-charge")
   var reading_id: Text? = none
+  var routing_id: Text? = none
 
   <data_table.Table table={@table} label="Vans on hire" empty="No vans are on hire.">
     view cell(van, field) {
@@ -31,12 +52,23 @@ view OpenHires(fleet: Fleet) {
         >
           <Icon name={icons.plus}/>"Reading"
         </button>
+      } else if field == "route.name" and van.route is none and fleet.may_plan_routes {
+        <button
+          class="small primary"
+          aria-label="Set a route for {van.terms.registration}"
+          on.click={@routing_id = van.id}
+        >
+          "Set a route"
+        </button>
       } else {
         <VanCell van={van} field={field}/>
       }
     }
   </data_table.Table>
   if @table.page_count > 1 { <data_table.Footer table={@table}/> }
+  if fleet.vans.first_where(van => van.id == @routing_id) is some(van) {
+    <RouteDialog van={van} on.close={@routing_id = none}/>
+  }
   if fleet.vans.first_where(van => van.id == @reading_id) is some(van) {
     <ReadingDialog van={van} today={fleet.today} on.close={@reading_id = none}/>
   }

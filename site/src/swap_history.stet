@@ -1,0 +1,34 @@
+// The swaps that a customer has adopted.
+import locale
+import extra/data_table
+import ../../src/swaps { Duty, PastSwap }
+import ./van_parts { Plate }
+import ./words
+
+pub view SwapHistory(swaps: List<PastSwap>) {
+  live columns = [
+    data_table.column("date", "Adopted"),
+    data_table.column("first.registration", "One van"),
+    data_table.column("second.registration", "The other"),
+    data_table.column("author", "By"),
+    data_table.column("saving", "Projected saving", cell_class: "card-top"),
+  ]
+  live table = data_table.table(swaps, swap => swap.id, @columns)
+
+  <data_table.Table table={@table} label="Past swaps" empty="No swap has been adopted yet.">
+    view cell(swap, field) {
+      match field {
+        "date" => "{locale.date(swap.date)}"
+        "first.registration" => <NewDuty duty={swap.first}/>
+        "second.registration" => <NewDuty duty={swap.second}/>
+        "saving" => <span class="charge success">{words.pounds(swap.saving)}</span>
+        else => "{@table.cell_text(swap, field)}"
+      }
+    }
+  </data_table.Table>
+  if @table.page_count > 1 { <data_table.Footer table={@table}/> }
+}
+
+view NewDuty(duty: Duty) {
+  <span><Plate registration={duty.registration}/>" took {duty.route_name}"</span>
+}
