@@ -4,6 +4,7 @@ import time { Date }
 import server/backend { Now, Tx, User }
 import ../share/route { Route }
 import ./access
+import ./course { Course }
 import ./depot_time
 import ./readings { LatestReading }
 import ./state { State }
@@ -13,7 +14,7 @@ pub data VanDetail {
   summary: VanSummary,
   today: Date,
   start_date: Date,
-  start_odometer: Int,
+  course: Course,
   latest: LatestReading,
   miles_today: Int,  // an estimate, unless the van was read today
   may_set_route: Bool,
@@ -32,7 +33,7 @@ export query show(user: User, db: State, now: Now, id: Text) -> VanDetail {
     summary: summary.summarize(db, hire, today),
     today,
     start_date: van.odometer.first().date,
-    start_odometer: van.odometer.first().miles,
+    course: course.of_van(van, today),
     latest: readings.latest_of(van),
     miles_today: van.miles_by(today),
     may_set_route: is_open and not viewer.is_depot(),

@@ -6,6 +6,7 @@ import widgets/dialog
 import ../../src/vans { VanDetail }
 import ./hire_forms { TermsDialog }
 import ./layout { Shell }
+import ./mileage_chart { MileageChart }
 import ./reading_form { ReadingDialog }
 import ./reading_list { ReadingList }
 import ./return_form { ReturnDialog }
@@ -35,6 +36,7 @@ view VanScreen(id: Text) at "/vans/{id}" in Shell {
     </p>
   }
   <Figures van={@van}/>
+  <MileageChart detail={@detail}/>
   <div class="columns">
     <Workings detail={@detail}/>
     <RouteSection detail={@detail}/>
