@@ -10,6 +10,11 @@
 .sign-in-again > .row { order: -1 }
 .sign-in-again::backdrop { background: var(--background) }
 fieldset[name=code] { display: contents }
+
+main > .stats { margin-block: 1.5rem }
+main > .alert { max-width: none }
+dialog form > p { margin: 0 }
+.columns > section > header { min-height: 1.75rem }
 .short-form { max-width: 28rem }
 .field-pairs { display: grid; grid-template-columns: repeat(auto-fill, minmax(10rem, 1fr)); gap: 1rem }
 .two-lines { display: grid; gap: 0.125rem }
@@ -17,7 +22,7 @@ fieldset[name=code] { display: contents }
 
 /* A list of labels, each with its value at the far end of the line. */
 .facts { display: block }
-.facts > div { display: flex; justify-content: space-between; gap: 1rem; padding-block: 0.35rem }
+.facts > div { display: flex; align-items: baseline; justify-content: space-between; gap: 1rem; padding-block: 0.35rem }
 .facts dt { color: var(--muted-foreground) }
 .facts dd { margin: 0; text-align: end; font-variant-numeric: tabular-nums }
 .facts > .total { border-top: 1px solid var(--border); font-weight: 650 }

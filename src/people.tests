@@ -69,7 +69,8 @@ test "a newcomer sees a business only while the depot has them linked to it"
     _ = admin.send(Server.businesses.add("Crust Bakery"))
     expect tab.is_visible("Nearly there")
 
-    office = admin.open_tab("/people")
+    office = admin.open_tab("/")
+    office.click("1 person is waiting to be linked to a business.")
     for (choice, heading) in [("Crust Bakery", "Crust Bakery"), ("None", "Nearly there")] {
       office.click("Manage ann@example.com")
       office.click("Link to a business")

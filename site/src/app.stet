@@ -2,7 +2,7 @@
 // import that file here.
 import calls { CallError }
 import site
-import ./layout { Entrance }
+import ./layout { Layout }
 import ./account_screen
 import ./customer_screen
 import ./customers_screen
@@ -10,20 +10,22 @@ import ./home_screen
 import ./people_screen
 import ./reset_screens
 import ./returns_screen
-import ./sign_in { SignInForm }
 import ./van_screen
+import ./welcome { Welcome }
 
 // The language decides how dates are written.
 const config = site.Config { language: "en-GB" }
 
 // This takes a screen's place if there's no such address, or if a query that the screen awaits is
 // refused.
-view ErrorPage(error: CallError) at else in Entrance {
+view ErrorPage(error: CallError) at else in Layout {
   // If a session has just ended, the layout is already offering a sign-in.
   if error.kind is :signed_out and not Server.session_ended {
-    <SignInForm/>
+    <Welcome/>
   } else {
-    <h1>{error.message}</h1>
-    <a href="/">"Go to the first page"</a>
+    <div class="empty">
+      <h1>{error.message}</h1>
+      <p><a href="/">"Back to the vans"</a></p>
+    </div>
   }
 }

@@ -7,7 +7,7 @@ import ./reading_form { ReadingDialog }
 import ./route_form { RouteDialog }
 import ./swap_card { Advice }
 import ./swap_history { SwapHistory }
-import ./van_parts { TotalsStrip }
+import ./van_parts { BarLegend, TotalsStrip }
 import ./van_table { EndedHires, VanCell }
 
 table Tab | label: Str {
@@ -65,6 +65,7 @@ view OpenHires(fleet: Fleet) {
       }
     }
   </data_table.Table>
+  if not @vans.is_empty() { <BarLegend/> }
   if @table.page_count > 1 { <data_table.Footer table={@table}/> }
   if fleet.vans.first_where(van => van.id == @routing_id) is some(van) {
     <RouteDialog van={van} on.close={@routing_id = none}/>

@@ -31,10 +31,13 @@ pub view Shell(children: view()) in Layout {
     <header>
       <a class="brand" href="/"><Icon name={icons.van}/>"Swap Vans, Save Miles"</a>
       <nav>
+        <NavLink section=""><Icon name={icons.gauge}/>"Vans"</NavLink>
         if @is_staff {
           <NavLink section="returns"><Icon name={icons.clipboard_check}/>"Returns"</NavLink>
           <NavLink section="customers"><Icon name={icons.store}/>"Customers"</NavLink>
           <NavLink section="people"><Icon name={icons.users}/>"People"</NavLink>
+        } else {
+          <NavLink section="account"><Icon name={icons.user}/>"Account"</NavLink>
         }
       </nav>
       <div class="row"><AccountMenu name={@name}/></div>
@@ -63,5 +66,5 @@ view AccountMenu(name: Str) {
   </menus.Menu>
 }
 
-// Goes around the screens that a visitor can use.
+// Goes around the screens for choosing a password.
 pub view Entrance(children: view()) in Layout { <main class="flow narrow">children()</main> }

@@ -2,6 +2,7 @@
 import locale
 import extra/data_table
 import ../../src/overview { Overview }
+import ../../src/people
 import ./van_parts { TotalsStrip }
 import ./van_table { VanCell }
 
@@ -18,6 +19,7 @@ pub view DepotOverview(shown: Overview) {
     <h1>"Vans on hire"</h1>
     <p>"Projected overruns, as of {locale.date(shown.today, :long)}"</p>
   </hgroup>
+  <Newcomers/>
   <TotalsStrip totals={shown.totals}>
     <div>
       <dt><a href="/returns">"Waiting to be checked in"</a></dt>
@@ -33,4 +35,19 @@ pub view DepotOverview(shown: Overview) {
     empty="No vans are out. To hire one out, go to Customers."
     cell={VanCell}
   />
+}
+
+view Newcomers() {
+  live everyone = Server.people.list()
+
+  loaded = @everyone else return
+  count = loaded.count(it => it.role == :member and it.business_id is none and not it.is_disabled)
+
+  if count > 0 {
+    <p class="alert primary">
+      <a href="/people">
+        "{count.with_noun("person is", "people are")} waiting to be linked to a business."
+      </a>
+    </p>
+  }
 }

@@ -21,3 +21,6 @@
 .projected { background: color-mix(in srgb, var(--primary-text) 40%, var(--background)) }
 .driven { background: var(--primary-text) }
 .track .limit { inset-block: -0.2rem; border-inline-end: 2px solid var(--foreground); border-radius: 0 }
+
+.legend { display: flex; flex-wrap: wrap; justify-content: end; gap: 1rem }
+.legend i { display: inline-block; width: 1rem; height: 0.5rem; margin-inline-end: 0.4rem; border-radius: 2px }

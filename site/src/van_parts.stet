@@ -24,6 +24,14 @@ pub view AllowanceBar(miles_read: Int, projected: Int, allowance: Int) {
   </div>
 }
 
+pub view BarLegend() {
+  <small class="legend muted" aria-hidden="true">
+    <span><i class="driven"></i>"Driven"</span>
+    <span><i class="projected"></i>"Projected"</span>
+    <span><i class="beyond"></i>"Over the allowance"</span>
+  </small>
+}
+
 // Every bar has its tick at this percentage, so that a column of them can be compared at a glance.
 const allowance_width = 70
 

@@ -19,7 +19,7 @@ pub view Figures(van: VanSummary) {
       </dd>
     </div>
     <div>
-      <dt>"Last reading"</dt>
+      <dt>"Last odometer reading"</dt>
       <dd>{van.odometer.with_commas()}</dd>
       <dd>{words.days_ago(van.days_since_reading)}</dd>
     </div>
