@@ -23,6 +23,13 @@ pub fn Week.days_between(self, after: Date, through: Date) -> Int {
   max(0, @days_up_to(through) - @days_up_to(after))
 }
 
+// Each further day adds one if it's a working day, and nothing if it isn't.
+pub proof fn counts_day_by_day(week: Week, after: Date, day: Date, next: Date) {
+  require after.day_number() <= day.day_number() and next.day_number() == day.day_number() + 1
+  claim week.days_between(after, next)
+    == week.days_between(after, day) + (if next.weekday() <= week.days { 1 } else { 0 })
+}
+
 // Counts from Monday 29 December 1969, which is day number -3.
 fn Week.days_up_to(self, date: Date) -> Int {
   elapsed = date.day_number() + 4
@@ -30,7 +37,7 @@ fn Week.days_up_to(self, date: Date) -> Int {
 }
 
 pub fn Route.miles_between(self, after: Date, through: Date) -> Int {
-  claim 0 <= result <= 10_000_000_000
+  claim result >= 0 and result == @daily_miles * @week.days_between(after, through)
   claim if through.day_number() <= after.day_number() { result == 0 }
 
   @daily_miles * @week.days_between(after, through)

@@ -71,6 +71,8 @@ pub fn hire(db: State, viewer: Viewer, id: Str) -> Hire {
 }
 
 pub fn hire_to_change(db: State, viewer: Viewer, id: Str) -> Hire {
+  claim if succeeds { db.has_van(result.id, result.business_id, result.van) }
+
   found = hire(db, viewer, id)
   if found.van.stage() == :returned {
     fail calls.invalid("This van's final reading has been confirmed, so its hire can't change.")

@@ -18,6 +18,14 @@ fn is_in_order(readings: [Reading]) -> Bool {
   }
 }
 
+// The type compares only neighbors, and this is what that comes to.
+pub proof fn never_goes_backward(history: Odometer, earlier: Size, later: Size) {
+  require earlier <= later < history.readings.size
+  claim history.readings[earlier].miles <= history.readings[later].miles
+
+  if earlier < later { never_goes_backward(history, earlier, later - 1) }
+}
+
 pub fn Odometer.first(self) -> read Reading { @readings[0] }
 pub fn Odometer.latest(self) -> read Reading { @readings[@readings.size - 1] }
 

@@ -67,7 +67,13 @@ pub type State {
 
 pub State is store.Tables
 
+pub spec fn State.has_van(self, id: Str, business_id: Str, van: Van) -> Bool {
+  @vans.row(id) is some(row) and row.owner == business_id and identical(inside(row), van)
+}
+
 pub fn State.put_van(edit self, id: Str, business_id: Str, take van: Van) {
+  claim @has_van(id, business_id, van) and @vans.differs_only_at(old @vans, id)
+
   @vans.put(id, Private(business_id, van))
 }
 

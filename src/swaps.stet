@@ -45,40 +45,48 @@ fn forecast(van: Van, today: Date) -> Forecast {
 
 fn route_of(van: Van) -> Route { van.route else panic("only a van with a route is suggested") }
 
-// `seen` comes from the browser, so it's only compared with what the server would suggest now.
 export mutation adopt(edit db: State, edit tx: Tx, seen: Seen<Suggestion>) {
   viewer = access.as_route_planner(db, tx)
   today = depot_time.today(tx.now)
-  business_id = access.hire(db, viewer, seen.value.first.van_id).business_id
-  best =
-    suggest(access.hires_of(db, viewer, business_id), today) else fail calls.invalid(out_of_date)
-  seen.check_unchanged(best, out_of_date)
-
+  best = still_the_best(db, viewer, seen, today)
   first = access.hire_to_change(db, viewer, best.first.van_id)
   second = access.hire_to_change(db, viewer, best.second.van_id)
-  if first.id == second.id { panic("a swap is of two different vans") }
-  db.put_van(first.id, business_id, first.van.with_route(route_of(second.van), today))
-  db.put_van(second.id, business_id, second.van.with_route(route_of(first.van), today))
+  trade_routes(edit db, first, second, today)
 
   adopted = AdoptedSwap {
     date: today,
     author_id: tx.user_id,
-    first: for_the_record(best.first),
-    second: for_the_record(best.second),
+    first: for_the_record(first, second),
+    second: for_the_record(second, first),
     saving: best.saving,
   }
 
-  db.swaps.insert((business_id, tx.new_id()), Private(business_id, adopted))
+  db.swaps.insert((first.business_id, tx.new_id()), Private(first.business_id, adopted))
+}
+
+// `seen` comes from the browser, so it's only compared with what the server would suggest now.
+fn still_the_best(db: State, viewer: Viewer, seen: Seen<Suggestion>, today: Date) -> Suggestion {
+  business_id = access.hire(db, viewer, seen.value.first.van_id).business_id
+  hires = access.hires_of(db, viewer, business_id)
+  best = suggest(hires, today) else fail calls.invalid(out_of_date)
+  seen.check_unchanged(best, out_of_date)
+  best
 }
 
 const out_of_date =
   "Your vans have changed since that swap was suggested, so please take another look."
 
-fn for_the_record(party: Side) -> SwappedVan {
+fn trade_routes(edit db: State, a: Hire, b: Hire, today: Date) {
+  if a.id == b.id { panic("a swap is of two different vans") }
+  db.put_van(a.id, a.business_id, a.van.with_route(route_of(b.van), today))
+  db.put_van(b.id, b.business_id, b.van.with_route(route_of(a.van), today))
+}
+
+fn for_the_record(taker: Hire, giver: Hire) -> SwappedVan {
   SwappedVan {
-    id: party.van_id,
-    registration: party.terms.registration,
-    new_route: party.swapped.route,
+    id: taker.id,
+    registration: taker.van.terms.registration,
+    new_route: route_of(giver.van),
   }
 }
 

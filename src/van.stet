@@ -31,6 +31,9 @@ pub fn Van.miles_read(self) -> Int { @odometer.latest().miles - @odometer.first(
 
 // The miles of this hire by the end of `day`, which is today or later.
 pub fn Van.miles_by(self, day: Date) -> Int {
+  // No projection hides miles that have already been driven.
+  claim result >= @miles_read()
+
   if @stage() != :on_hire { return @miles_read() }
   read_on = @odometer.latest().date
   on_this_route = if @route is some(route) {
@@ -53,6 +56,8 @@ pub fn Van.projected_charge(self, today: Date) -> Int { @terms.charge_for(@proje
 
 // The new route starts tomorrow, unless it's the van's first, which it has been driving all along.
 pub fn Van.with_route(self, route: Route, today: Date) -> Van {
+  claim result.route == route and result.terms == @terms and result.odometer == @odometer
+
   var changed = Van { ..self, route }
   if @route is some(previous) and @route_after < today {
     changed.past_routes.push(PastRoute { route: previous, after: @route_after, through: today })
