@@ -8,6 +8,7 @@ import server/saved_state
 import server/store
 import ../share/route { Route }
 import ./roles { Role }
+import ./swap_rules
 import ./van { Van }
 import ./van_rules
 
@@ -99,9 +100,8 @@ pub State is saved_state.Stored {
   // nothing is saved.
   fn rules(before: State, after: State, edit tx: saved_state.Tx) {
     // A new table won't compile until it's listed here. Give it a rule, or write `name: _`.
-    State { names, businesses, contacts, vans, swaps } = after
+    State { names, businesses, contacts, vans: _, swaps: _ } = after
     is_depot = tx.role >= Role.staff.rank()
-    employer = before.contacts.get(tx.user_id)
 
     only_own_name = names.all_changes(before.names, (member_id, _, _) => member_id == tx.user_id)
     tx.guard_rule("only staff can set someone else's name", is_depot or only_own_name)
@@ -116,101 +116,13 @@ pub State is saved_state.Stored {
       tx.keeps_rule("only the depot links someone to a business", is_depot or same_contacts)
     proved require kept_contacts
 
-    own_vans = vans.all_changes(before.vans, (_, was, now) => {
-      if was is none or now is none { return is_depot }
-      was?.owner == now?.owner and (is_depot or was?.owner == employer)
-    })
-
-    kept_own_vans =
-      tx.keeps_rule("a van stays with its customer, and no other can change it", own_vans)
-    proved require kept_own_vans
-
-    terms = is_depot or all_van_edits(before, after, (was, now) => {
-      now.terms == was.terms and not van_rules.is_closed(now)
-    })
-
-    kept_terms = tx.keeps_rule("only the depot sets terms or confirms a final reading", terms)
-    proved require kept_terms
-
-    routes = not is_depot or all_van_edits(before, after, van_rules.has_same_routes)
-    kept_routes = tx.keeps_rule("only its customer sets a van's route", routes)
-    proved require kept_routes
-
-    readings = all_van_edits(before, after, (was, now) => {
-      van_rules.only_adds_a_reading(was, now)
-        or (is_depot and van_rules.only_strikes_the_latest(was, now))
-    })
-
-    kept_readings =
-      tx.keeps_rule("no reading is edited, and only the depot strikes one out", readings)
-    proved require kept_readings
-
-    removals = vans.all_changes(before.vans, (_, was, now) => {
-      now is not none or (was is some(row) and inside(row).odometer.is_untouched())
-    })
-
-    kept_removals = tx.keeps_rule("a hire that has readings isn't removed", removals)
-    proved require kept_removals
-
-    closed_hires = vans.all_old_rows(before.vans, row => not van_rules.is_closed(inside(row)))
-    kept_closed_hires =
-      tx.keeps_rule("a hire never changes once its final reading is confirmed", closed_hires)
-    proved require kept_closed_hires
-
-    both_vans = swaps.all_changes(before.swaps, (_, was, now) => {
-      was is none
-        and now is some(row)
-        and row.owner == employer
-        and is_carried_out(before, after, row)
-    })
-
-    kept_both_vans = tx.keeps_rule(
-      "a swap trades the routes of two of its customer's vans, and its record stays",
-      both_vans,
-    )
-    proved require kept_both_vans
-
-    saves_money = swaps.all_changes(before.swaps, (_, _, now) => {
-      now is some(row) and lowers_the_charge(before, after, inside(row))
-    })
-
-    tx.guard_rule("a swap lowers its customer's projected charge", saves_money)
+    van_rules.keep_to_roles(before, after, edit tx)
+    van_rules.keep_history(before, after, edit tx)
+    swap_rules.keep_swaps_fair(before, after, edit tx)
   }
 }
 
 // Only the rules may use this, as a claim in main.stet says.
-fn inside<T>(stored: Private<T>) -> read T {
+pub fn inside<T>(stored: Private<T>) -> read T {
   stored.read(private_rows.read_as(stored.owner)) else panic("a row's owner can read it")
-}
-
-// Tests each van that was edited, as it was and as it is now.
-fn all_van_edits(before: State, after: State, rule: fn(Van, Van) -> Bool) -> Bool {
-  after.vans.all_changes(before.vans, (_, old_row, new_row) => {
-    was = old_row else return true
-    now = new_row else return true
-    rule(inside(was), inside(now))
-  })
-}
-
-fn is_carried_out(before: State, after: State, row: Private<AdoptedSwap>) -> Bool {
-  (a, b) = (inside(row).first.id, inside(row).second.id)
-  a != b
-    and took_route(before, after, row.owner, a, b)
-    and took_route(before, after, row.owner, b, a)
-}
-
-fn took_route(before: State, after: State, business_id: Str, taker_id: Str, giver_id: Str) -> Bool {
-  taker = after.vans.get(taker_id) else return false
-  giver = before.vans.get(giver_id) else return false
-  giver.owner == business_id and inside(taker).route == inside(giver).route
-}
-
-fn lowers_the_charge(before: State, after: State, swap: AdoptedSwap) -> Bool {
-  charge_of_both(after, swap) < charge_of_both(before, swap)
-}
-
-fn charge_of_both(db: State, swap: AdoptedSwap) -> Int {
-  [swap.first.id, swap.second.id]
-    .filter_map(id => db.vans.get(id))
-    .sum(row => inside(row).projected_charge(swap.date))
 }

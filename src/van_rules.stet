@@ -1,11 +1,70 @@
-// How a saved van may change. `State.rules` asks these about every van that a change touches. They
-// share no code with the mutations, so that one slip can't be in both.
+// How a saved van may change. `State.rules` runs these after every change.
+import server/saved_state { Tx }
+import ./roles { Role }
+import ./state { State, inside }
 import ./van { Van }
 
-pub fn is_closed(van: Van) -> Bool { van.odometer.readings.last()?.kind == :final }
+pub fn keep_to_roles(before: State, after: State, edit tx: Tx) {
+  is_depot = tx.role >= Role.staff.rank()
+  employer = before.contacts.get(tx.user_id)
+
+  own_vans = after.vans.all_changes(before.vans, (_, was, now) => {
+    if was is none or now is none { return is_depot }
+    was?.owner == now?.owner and (is_depot or was?.owner == employer)
+  })
+
+  kept_own_vans =
+    tx.keeps_rule("a van stays with its customer, and no other can change it", own_vans)
+  proved require kept_own_vans
+
+  terms = is_depot
+    or all_van_edits(before, after, (was, now) => { now.terms == was.terms and not is_closed(now) })
+
+  kept_terms = tx.keeps_rule("only the depot sets terms or confirms a final reading", terms)
+  proved require kept_terms
+
+  routes = not is_depot or all_van_edits(before, after, has_same_routes)
+  kept_routes = tx.keeps_rule("only its customer sets a van's route", routes)
+  proved require kept_routes
+}
+
+pub fn keep_history(before: State, after: State, edit tx: Tx) {
+  is_depot = tx.role >= Role.staff.rank()
+
+  readings = all_van_edits(before, after, (was, now) => {
+    only_adds_a_reading(was, now) or (is_depot and only_strikes_the_latest(was, now))
+  })
+
+  kept_readings =
+    tx.keeps_rule("no reading is edited, and only the depot strikes one out", readings)
+  proved require kept_readings
+
+  removals = after.vans.all_changes(before.vans, (_, was, now) => {
+    now is not none or (was is some(row) and inside(row).odometer.is_untouched())
+  })
+
+  kept_removals = tx.keeps_rule("a hire that has readings isn't removed", removals)
+  proved require kept_removals
+
+  closed_hires = after.vans.all_old_rows(before.vans, row => not is_closed(inside(row)))
+  kept_closed_hires =
+    tx.keeps_rule("a hire never changes once its final reading is confirmed", closed_hires)
+  proved require kept_closed_hires
+}
+
+// Tests each van that was edited, as it was and as it is now.
+fn all_van_edits(before: State, after: State, rule: fn(Van, Van) -> Bool) -> Bool {
+  after.vans.all_changes(before.vans, (_, old_row, new_row) => {
+    was = old_row else return true
+    now = new_row else return true
+    rule(inside(was), inside(now))
+  })
+}
+
+fn is_closed(van: Van) -> Bool { van.odometer.readings.last()?.kind == :final }
 
 // One reading at most was added, after the others.
-pub fn only_adds_a_reading(was: Van, now: Van) -> Bool {
+fn only_adds_a_reading(was: Van, now: Van) -> Bool {
   readings = now.odometer.readings
   now.odometer.struck == was.odometer.struck
     and (readings == was.odometer.readings
@@ -13,7 +72,7 @@ pub fn only_adds_a_reading(was: Van, now: Van) -> Bool {
 }
 
 // The latest reading was moved, unchanged, to those that are struck out.
-pub fn only_strikes_the_latest(was: Van, now: Van) -> Bool {
+fn only_strikes_the_latest(was: Van, now: Van) -> Bool {
   (readings, struck) = (was.odometer.readings, now.odometer.struck)
   now.odometer.readings == readings[..readings.size - 1]
     and struck.size >= 1
@@ -21,7 +80,7 @@ pub fn only_strikes_the_latest(was: Van, now: Van) -> Bool {
     and struck.last() == readings.last()
 }
 
-pub fn has_same_routes(was: Van, now: Van) -> Bool {
+fn has_same_routes(was: Van, now: Van) -> Bool {
   now.route == was.route
     and now.route_after == was.route_after
     and now.past_routes == was.past_routes
