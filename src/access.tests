@@ -1,17 +1,20 @@
-import calls { Edit }
+import calls { Edit, Seen }
 import server/access_test { Customer }
+import server/request_search
 import server/scenarios { anonymous }
 import server/two_worlds
+import ../share/route { march }
 import ./account { joined, signed_in }
-import ./hires { hire_out, terms_for }
+import ./hires { customer, hire_out, terms_for }
 import ./main { play }
 import ./people { invited }
-import ./vans { give_route }
-import ./businesses
+import ./readings
+import ./returns
+import ./swaps { own_fleet, suggested }
+import ./vans { give_route, one_van }
 
 // This fails if a user can see or change what's another's, or use what's only for staff. It finds
-// each export by itself, so keep it when you replace the example. If the app is meant to share
-// something, list that here.
+// each export by itself. If the app is meant to share something, list that here.
 test "each route keeps users apart" with scenarios {
   set_time_limit(5m)
   access_test.run(play, set_up_users, [
@@ -21,8 +24,7 @@ test "each route keeps users apart" with scenarios {
 }
 
 // The test above lets a `:shared` route send anything. This one plays a scene twice, changing only
-// a secret, and fails if any route then sends an outsider something different. Copy it for each
-// thing that your app hides, such as a private title or a bid.
+// a secret, and fails if any route then sends an outsider something different.
 test "only staff can tell what a member's email address is" with scenarios {
   set_time_limit(5m)
   two_worlds.run(play, worlds => {
@@ -36,6 +38,23 @@ test "only staff can tell what a member's email address is" with scenarios {
   })
 }
 
+test "one customer can't tell how far another's van has gone" with scenarios {
+  set_time_limit(5m)
+  two_worlds.run(play, worlds => {
+    ((_, ann, id), (flo, _)) = (one_van(), customer("flo", "Petal"))
+    _ = worlds.secretly(
+      owner: ann,
+      outsiders: [flo, joined("mal"), anonymous()],
+      () => ann.post_call(Server.readings.add(id, 9_000, march(1))),
+    )
+  })
+}
+
+test "no request breaks a rule or panics" (seed: request_search.Seed) with scenarios {
+  set_time_limit(10m)
+  request_search.run(play, seed, set_up_with_history, requests: 300)
+}
+
 // List what a lower role may use after `except`, so that a route that's added later is refused too.
 const only_for_admins = """
   /_calls/people/* except /_calls/people/list /_calls/people/invite /_calls/people/withdraw
@@ -45,9 +64,8 @@ const only_for_admins = """
 // This is called for each of two users, on one server. If the test can't make an export work, it
 // prints a line to add here, and a release waits for that.
 fn set_up_users(name: Str) -> Customer {
-  ((user, user_id), signed_out, admin) = (invited(name), joined("old-{name}"), signed_in("admin"))
-  business_id = admin.send(Server.businesses.add("{name} Ltd"))
-  _ = admin.send(Server.people.link(user_id, Edit.of(none, some(business_id))))
+  (user, business_id) = customer(name, "{name} Ltd")
+  (signed_out, admin) = (joined("old-{name}"), signed_in("admin"))
   expect signed_out.post("/_calls/sign_out", "").status() == 204
   ((clerk, _), (leaver, leaver_id)) =
     (invited("clerk-{name}", :staff), invited("left-{name}", :staff))
@@ -55,6 +73,9 @@ fn set_up_users(name: Str) -> Customer {
   // These give them a swap to adopt.
   give_route(user, hire_out(admin, business_id, terms_for("{name} 1")), "{name} coast", 100)
   give_route(user, hire_out(admin, business_id, terms_for("{name} 2", 9_000)), "{name} town", 10)
+
+  // The test can't make this call up, so it needs an example.
+  _ = admin.send(Server.people.link(leaver_id, Edit.of(none, some(business_id))))
   Customer {
     people: [user],
     staff: [copy admin, copy clerk],  // They may see every user's data.
@@ -65,4 +86,24 @@ fn set_up_users(name: Str) -> Customer {
     refused: [(signed_out, "/_calls/account/my_name"), (clerk, only_for_admins)],
     leavers: [(leaver, admin.new_call(Server.people.set_disabled(leaver_id, true)))],
   }
+}
+
+// The search varies the requests that it has seen, so this shows it those that it can't make up.
+fn set_up_with_history(name: Str) -> Customer {
+  users = set_up_users(name)
+  (user, depot) = (users.people[0], users.staff[0])
+  user.send(Server.swaps.adopt(Seen.of(suggested(user))))
+
+  van = copy own_fleet(user).vans[0]
+  fewer_miles = terms_for(van.terms.registration, 100)
+  _ = depot.send(Server.hires.change_terms(van.id, Edit.of(van.terms, fewer_miles)))
+  user.send(Server.readings.add(van.id, 6_000, march(1)))
+  latest = copy user.send(Server.vans.show(van.id)).latest
+  depot.send(Server.readings.strike_latest(van.id, Seen.of(latest)))
+
+  third = terms_for("{name} 3")
+  depot.send(Server.hires.remove(hire_out(depot, van.business_id, third), Seen.of(third)))
+  id = hire_out(depot, van.business_id, third)
+  depot.send(Server.returns.confirm(id, Seen.of(third), 8_000, march(1)))
+  users
 }

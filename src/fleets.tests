@@ -1,8 +1,11 @@
 import test_tabs { css }
-import server/scenarios { becomes_true, wait }
+import server/scenarios { becomes_true }
+import ../share/route { march }
 import ./account { signed_in }
 import ./hires { customer, hire_out, terms_for }
 import ./main { play }
+import ./readings
+import ./vans { give_route }
 
 with scenarios, test_tabs
 
@@ -43,5 +46,25 @@ test "a van that the depot hires out appears for that customer, and for no other
 
     expect flos.is_visible("No vans are on hire.")
     expect flo.send(Server.fleets.show(bakery)) fails e and e.kind is :forbidden
+  })
+}
+
+test "a van's bar is to scale, and its reading is flagged once it's over two weeks old" {
+  play(() => {
+    (depot, (ann, bakery)) = (signed_in("admin"), customer("ann", "Crust Bakery"))
+    id = depot.send(Server.hires.open(bakery, march(-19), 0, terms_for("AB12 CDE", 1_400)))
+    ann.send(Server.readings.add(id, 700, march(-14)))
+    give_route(ann, id, "Town", 20)
+
+    // 45 more days make 1,600 miles. The allowance is at 70%, so each 1% is 20 miles.
+    tab = ann.open_tab("/")
+    for (part, width) in [("driven", 35), ("projected", 70), ("beyond", 80)] {
+      expect (tab.attribute(css(".track .{part}"), "style") else "").contains("{width}%")
+    }
+
+    expect tab.texts(css("small.warning")) == ["15 days ago"]
+    ann.send(Server.readings.add(id, 720, march(-13)))
+    expect becomes_true(15s, () => tab.is_visible("14 days ago"))
+    expect tab.count(css("small.warning")) == 0
   })
 }

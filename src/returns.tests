@@ -1,6 +1,6 @@
 import calls { Edit }
 import test_tabs { css }
-import server/scenarios { becomes_true, wait }
+import server/scenarios { wait }
 import ../share/route { march }
 import ./account { signed_in }
 import ./hires { customer, hire_out, terms_for }

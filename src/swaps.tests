@@ -28,7 +28,7 @@ pub fn own_fleet(client: TestClient) -> Fleet {
   fleet
 }
 
-fn suggested(client: TestClient) -> Suggestion {
+pub fn suggested(client: TestClient) -> Suggestion {
   own_fleet(client).suggestion else panic("there's one")
 }
 
@@ -92,6 +92,19 @@ test "a swap is refused if a reading overtakes it" {
     depot.send(Server.readings.add(roomy, 7_000, march(1)))
     expect becomes_true(15s, () => tab.has_text(css("body"), out_of_date))
     expect route_names(ann) == ["Coast", "Town", "Hills"]
+  })
+}
+
+test "a different swap that arrives behind the question isn't adopted unseen" {
+  play(() => {
+    (depot, ann, id) = bakery()
+    tab = ann.open_tab("/")
+    tab.click("Adopt this swap")
+    give_route(ann, hire_out(depot, id, terms_for("DD44", 9_000)), "Spare", 0)
+    wait(15s)
+    tab.click("Swap routes")
+    expect tab.is_visible("Swap two routes and save £100.00")
+    expect route_names(ann) == ["Coast", "Town", "Hills", "Spare"]
   })
 }
 

@@ -13,8 +13,9 @@ import ./returns_screen
 import ./van_screen
 import ./welcome { Welcome }
 
-// The language decides how dates are written.
-const config = site.Config { language: "en-GB" }
+// The language decides how dates are written. The server would write them the American way, so the
+// browser draws the first screen too.
+const config = site.Config { language: "en-GB", render: :in_browser }
 
 // This takes a screen's place if there's no such address, or if a query that the screen awaits is
 // refused.
