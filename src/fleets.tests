@@ -68,3 +68,13 @@ test "a van's bar is to scale, and its reading is flagged once it's over two wee
     expect tab.count(css("small.warning")) == 0
   })
 }
+
+test "a van that will use exactly its allowance isn't counted as over" {
+  play(() => {
+    (ann, bakery) = customer("ann", "Crust Bakery")
+    give_route(ann, hire_out(signed_in("admin"), bakery, terms_for("AB12 CDE", 600)), "Town", 20)
+    tab = ann.open_tab("/")
+    expect tab.texts(css(".stats dd")) == ["£0.00", "0 of 1", "0"]
+    expect tab.is_visible("0 to spare")
+  })
+}
