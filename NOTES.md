@@ -26,7 +26,7 @@ The spec doesn't settle these. Each says what the app does today.
 
 ### Readings and hires
 - Odometer readings never go backward, in miles or in date.
-- No reading is edited or lost. Only the depot can strike one out.
+- No reading is edited, and none after handover is lost. Only the depot can strike one out.
 - Only the depot sets a hire's terms or confirms a final reading.
 - Once its final reading is confirmed, a hire and its charge never change.
 - A hire never moves to another customer, and a van is on only one hire at a time.

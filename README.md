@@ -11,7 +11,7 @@ That needs Node 22.15 or later, and one script needs Python 3. Sign in as the ad
 Proved for every mutation, including any that's added later:
 - When a swap is recorded, both vans take each other's routes in the same change, and both are that customer's. The record never changes.
 - No customer can change another's van, and a hire never moves to another customer.
-- No reading is edited or lost. The depot alone can strike out the latest one, which is kept.
+- No reading is edited. The depot alone can strike out the latest one, which is kept, or remove a hire that has only its handover reading.
 - Only the depot adds businesses, links people to them, opens hires, sets terms or confirms a final reading. It can't change a van's route.
 - A hire never changes once its final reading is confirmed.
 
