@@ -22,9 +22,26 @@ pub data Terms {
   pence_per_mile: PencePerMile,
 }
 
-// "AB12 CDE" and "ab12cde" are the same van.
+// "AB12 CDE" and "ab12cde" are the same van. Pasted text can have other kinds of space or dash,
+// characters that can't be seen, or letters in another width, and those make no difference either.
 pub fn Terms.plate_key(self) -> Text {
-  unicode.name_key(@registration).replace(" ", "").replace("-", "")
+  var key = ""
+  for c in unicode.name_key(unicode.nfkc(@registration)).chars {
+    if not is_spacing(c) { key.push_char(c) }
+  }
+
+  key
+}
+
+fn is_spacing(c: Char) -> Bool {
+  c.is_space() or unicode.category(c) == :dash_punctuation or unicode.is_default_ignorable(c)
+}
+
+// A plate has only A to Z and digits. Anything else, such as a Cyrillic А, could pass for another
+// van's. This isn't part of the type, since a hire that's already saved may not meet it.
+pub fn Terms.has_plain_plate(self) -> Bool {
+  key = @plate_key()
+  not key.is_empty() and key.bytes.all(c => c is 'a'..='z' | '0'..='9')
 }
 
 pub fn Terms.charge_for(self, miles_driven: Int) -> Int {

@@ -53,6 +53,13 @@ export mutation remove(staff: Staff, edit db: State, id: Text, seen: Seen<Terms>
 }
 
 fn check_terms(db: State, staff: Staff, id: Str, terms: Terms, handover: Reading) {
+  if not terms.has_plain_plate() {
+    fail calls.invalid(
+      "Enter a registration in the letters A to Z and digits.",
+      field: "registration",
+    )
+  }
+
   if terms.end_date < handover.date {
     fail calls.invalid("A hire can't end before it starts.", field: "end_date")
   }

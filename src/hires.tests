@@ -1,6 +1,8 @@
+import tasks
 import server/scenarios { TestClient }
 import ../share/route { march }
 import ./account { signed_in }
+import ./fleets
 import ./main { play }
 import ./people { invited }
 import ./van { sample_van }
@@ -34,6 +36,42 @@ test "a van is on one hire at a time, however its registration is typed" with sc
     expect depot.send(renaming) fails e and e.message == "That van is already out on hire."
     depot.send(Server.hires.remove(first, Seen.of(terms_for("AB12 CDE"))))
     expect depot.send(renaming).registration == "AB12 CDE"
+  })
+}
+
+test "a registration that only looks different doesn't get a van a second hire" with scenarios {
+  play(() => {
+    (depot, (_, bakery)) = (signed_in("admin"), customer("ann", "Crust Bakery"))
+    _ = hire_out(depot, bakery, terms_for("FAR"))
+    expect hire_out(depot, bakery, terms_for("F\u{a0}AR")) fails e
+      and e.message == "That van is already out on hire."
+
+    other = hire_out(depot, bakery, terms_for("NEAR"))
+    cyrillic = terms_for("F\u{410}R")
+    expect hire_out(depot, bakery, cyrillic) fails e and e.message.contains("A to Z")
+    expect depot.send(
+      Server.hires.change_terms(other, Edit.of(terms_for("NEAR"), cyrillic))
+    ) fails e and e.message.contains("A to Z")
+  })
+}
+
+test "if two clerks hire out one van at once, only one customer gets it" with scenarios {
+  play(() => {
+    clerks = [signed_in("admin"), invited("dee", :staff).0]
+    customers = ["Crust Bakery", "Petal"].map(name => clerks[0].send(Server.businesses.add(name)))
+    simulate(only: [], () => {
+      replies = tasks.map_index(2, i => {
+        terms = terms_for(["AB12 CDE", "ab12-cde"][i])
+        clerks[i].post_call(Server.hires.open(customers[i], march(1), 5_000, terms))
+      })
+
+      expect replies.count(reply => reply.status() == 200) == 1
+      expect replies.count(reply => reply.contains("already out on hire")) == 1
+      for i, id in customers {
+        has_van = clerks[0].send(Server.fleets.show(id)).vans.size == 1
+        expect has_van == (replies[i].status() == 200)
+      }
+    })
   })
 }
 
