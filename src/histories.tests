@@ -1,0 +1,157 @@
+// Takes four vans through a drawn history, and compares them with the plain model after each step.
+import random
+import ../share/route { Route, Week, march }
+import ./course
+import ./odometer { ReadingKind, reading }
+import ./plain_van { PlainReading, PlainTerms, PlainVan }
+import ./swap_search
+import ./van { Van, sample_van }
+
+// A reading's miles are counted from the latest, and its day back from today. Either may be
+// negative, so that some are refused.
+pub type Step =
+  | pass_days(Int)
+  | read(more_miles: Int, days_ago: Int, kind: ReadingKind)
+  | strike
+  | set_route(Route)
+  | set_terms(PlainTerms)
+  | adopt_swap
+
+// Numbers are drawn evenly from narrow ranges, so that vans are often near their allowances and
+// their end dates. Those that a test's parameters give are mostly tiny or huge.
+pub fn draw_step(edit rng: random.Rng) -> Step {
+  match rng.below(20) {
+    0..=3 => :pass_days(1 + rng.below(5))
+    4..=7 => draw_reading(edit rng, :routine)
+    8 => draw_reading(edit rng, if rng.below(4) == 0 { :final } else { :hand_back })
+    9..=10 => :strike
+    11..=15 => :set_route(draw_route(edit rng))
+    16 => :set_terms(draw_terms(edit rng))
+    else => :adopt_swap
+  }
+}
+
+fn draw_reading(edit rng: random.Rng, kind: ReadingKind) -> Step {
+  :read(
+    more_miles: [-1, 0, 75, 200, 333, 600][rng.below(6)],
+    days_ago: rng.below(6) - 1,
+    kind: kind,
+  )
+}
+
+pub fn draw_route(edit rng: random.Rng) -> Route {
+  Route { name: "Round", daily_miles: rng.below(7) * 25, week: Week.all[rng.below(3)] }
+}
+
+pub fn draw_terms(edit rng: random.Rng) -> PlainTerms {
+  PlainTerms { end_day: 5 + rng.below(50), allowance: rng.below(12) * 250, pence: rng.below(4) * 7 }
+}
+
+// `real` and `plain` are the same vans.
+data Yard { today: Int = 1, real: List<Van> = [], plain: List<PlainVan> = [] }
+
+fn Yard.set_terms(edit self, i: Int, terms: PlainTerms) {
+  @plain[i].terms = terms
+  @real[i].terms.end_date = march(terms.end_day)
+  @real[i].terms.allowance = terms.allowance
+  @real[i].terms.pence_per_mile = terms.pence
+}
+
+fn Yard.hire(edit self, terms: PlainTerms) {
+  @real.push(sample_van())
+  @plain.push(PlainVan {
+    terms,
+    readings: [PlainReading { day: 1, miles: 5_000, kind: :handover }],
+  })
+
+  @set_terms(@real.size - 1, terms)
+}
+
+fn Yard.apply(edit self, i: Int, step: Step) {
+  today = march(@today)
+  match step {
+    :pass_days(days) => @today += days
+    _ if @plain[i].is_closed() => {}
+    :read(more_miles, days_ago, kind) => {
+      (day, miles) = (@today - days_ago, @plain[i].latest().miles + more_miles)
+      if @plain[i].add_reading(PlainReading { day, miles, kind }, @today) {
+        @real[i].odometer = @real[i].odometer.with_reading(reading(day, miles, kind), today)
+      } else {
+        expect @real[i].odometer.with_reading(reading(day, miles, kind), today) fails _
+      }
+    }
+    :strike => if @plain[i].strike() { @real[i].odometer = @real[i].odometer.with_latest_struck() }
+    :set_route(route) => {
+      @plain[i].set_route(route, @today)
+      @real[i] = @real[i].with_route(route, today)
+    }
+    :set_terms(terms) => @set_terms(i, terms)
+    :adopt_swap => if plain_van.cheapest_swap(@plain, @today) is some(swap) {
+      plain_van.trade_routes(edit @plain, swap.first, swap.second, @today)
+      for taker in [swap.first, swap.second] {
+        @real[taker] = @real[taker].with_route(@plain[taker].route() else never, today)
+      }
+    }
+  }
+}
+
+fn after_each_step(seed: u32, compare: fn(Yard)) {
+  var rng = random.new(seed), yard = Yard {}
+  for _ in 0..4 { yard.hire(draw_terms(edit rng)) }
+  for _ in 0..step_count {
+    yard.apply(rng.below(4), draw_step(edit rng))
+    compare(yard)
+  }
+}
+
+// Even if each of them passes the most days, that fits in the model's diary.
+pub const step_count = 39
+
+test "whatever has happened to a van, it's projected as if driven a day at a time" (seed: u32) {
+  after_each_step(seed, yard => {
+    today = march(yard.today)
+    for i, van in yard.real {
+      plain = yard.plain[i]
+      expect van.miles_by(today) == plain.miles_by(yard.today)
+      expect van.projected_miles(today) == plain.miles_at_return(yard.today)
+      expect van.projected_charge(today) == plain.charge(yard.today)
+      expect course.of_van(van, today).goes_over_on == plain.first_day_over(yard.today).map(march)
+    }
+  })
+}
+
+test "whatever has happened to a fleet, the swap that's found is the cheapest" (seed: u32) {
+  after_each_step(seed, yard => {
+    found = swap_search.best_swap(yard.real, march(yard.today))
+    if plain_van.cheapest_swap(yard.plain, yard.today) is some(cheapest) {
+      expect found?.first == cheapest.first and found?.second == cheapest.second
+      expect found?.saving == cheapest.saving
+    } else {
+      expect found is none
+    }
+  })
+}
+
+// Otherwise a change to how steps are drawn could leave the tests above with little to compare.
+test "the drawn histories reach each kind of van while there's a swap to find" {
+  var reached = Set<Text>()
+  for seed in 0..10 {
+    after_each_step(u32(seed), yard => {
+      swap = plain_van.cheapest_swap(yard.plain, yard.today) else return
+      for i, van in yard.real {
+        if van.stage() == :handed_back { _ = reached.add("handed back") }
+        if van.stage() == :returned { _ = reached.add("returned") }
+        if van.stage() == :on_hire and van.terms.end_date < march(yard.today) {
+          _ = reached.add("overdue")
+        }
+
+        if i != swap.first and i != swap.second { continue }
+        if van.odometer.readings.size > 1 { _ = reached.add("read") }
+        if not van.odometer.struck.is_empty() { _ = reached.add("struck") }
+        if van.past_routes.size > 1 { _ = reached.add("rerouted twice") }
+      }
+    })
+  }
+
+  expect reached.size == 6
+}

@@ -1,0 +1,109 @@
+// A slow, plain model of a hire, written from NOTES.md. It keeps a diary of the route for each day,
+// and shares none of the real code's arithmetic. Days are numbered from Monday 1 March, which is 1.
+import ../share/route { Route }
+import ./odometer { ReadingKind }
+
+const last_day = 200
+
+pub data PlainReading { day: Int, miles: Int, kind: ReadingKind }
+pub data PlainTerms { end_day: Int, allowance: Int, pence: Int }
+
+pub data PlainVan {
+  terms: PlainTerms,
+  readings: List<PlainReading>,
+  diary: List<Route?> = [],  // empty until it's given a route
+}
+
+pub fn PlainVan.latest(self) -> PlainReading { @readings[@readings.size - 1] }
+pub fn PlainVan.is_closed(self) -> Bool { @latest().kind == :final }
+pub fn PlainVan.is_out(self) -> Bool { not @is_closed() and @latest().kind != :hand_back }
+pub fn PlainVan.route(self) -> Route? { try @diary.last() }
+
+pub fn PlainVan.set_route(edit self, route: Route, today: Int) {
+  if @diary.is_empty() { @diary = List.filled(last_day + 1, some(route)) }
+  for day in today + 1..=last_day { @diary[day] = route }
+}
+
+// Returns whether it's taken.
+pub fn PlainVan.add_reading(edit self, reading: PlainReading, today: Int) -> Bool {
+  if @is_closed() or reading.day > today { return false }
+  if @readings.any(other => other.miles > reading.miles or other.day > reading.day) { return false }
+  @readings.push(reading)
+  true
+}
+
+// Returns whether there was one to strike out.
+pub fn PlainVan.strike(edit self) -> Bool {
+  if @is_closed() or @readings.size == 1 { return false }
+  _ = @readings.pop()
+  true
+}
+
+pub fn PlainVan.miles_by(self, last: Int) -> Int {
+  var miles = @latest().miles - @readings[0].miles
+  if not @is_out() or @diary.is_empty() { return miles }
+  for day in @latest().day + 1..=last {
+    route = @diary[day] else continue
+    (is_saturday, is_sunday) = (day % 7 == 6, day % 7 == 0)
+    is_day_off = match route.week {
+      :weekdays => is_saturday or is_sunday
+      :six_days => is_sunday
+      :every_day => false
+    }
+
+    if not is_day_off { miles += route.daily_miles }
+  }
+
+  miles
+}
+
+pub fn PlainVan.miles_at_return(self, today: Int) -> Int {
+  is_overdue = today > @terms.end_day
+  @miles_by(if is_overdue { today } else { @terms.end_day })
+}
+
+pub fn PlainVan.charge(self, today: Int) -> Int {
+  over = @miles_at_return(today) - @terms.allowance
+  if over > 0 { over * @terms.pence } else { 0 }
+}
+
+// This is none if it's over already, or never will be.
+pub fn PlainVan.first_day_over(self, today: Int) -> Int? {
+  if @miles_by(today) > @terms.allowance { return none }
+  for day in today + 1..=@terms.end_day {
+    if @miles_by(day) > @terms.allowance { return day }
+  }
+
+  none
+}
+
+// ## One customer's vans
+
+pub data PlainSwap { first: Int, second: Int, saving: Int }
+
+pub fn total_charge(vans: [PlainVan], today: Int) -> Int {
+  vans.filter(van => not van.is_closed()).sum(van => van.charge(today))
+}
+
+pub fn trade_routes(edit vans: List<PlainVan>, first: Int, second: Int, today: Int) {
+  (some(a), some(b)) = (vans[first].route(), vans[second].route()) else panic("both have routes")
+  vans[first].set_route(b, today)
+  vans[second].set_route(a, today)
+}
+
+// It tries each pair, and adds up the whole fleet's charges afresh. A tie goes to the earlier vans.
+pub fn cheapest_swap(vans: [PlainVan], today: Int) -> PlainSwap? {
+  offered = vans.map(van => van.is_out() and van.route() is not none and van.terms.end_day > today)
+  var best: PlainSwap? = none
+  for second in 0..vans.size {
+    for first in 0..second {
+      if not offered[first] or not offered[second] { continue }
+      var traded = vans.map(van => van)
+      trade_routes(edit traded, first, second, today)
+      saving = total_charge(vans, today) - total_charge(traded, today)
+      if saving > (best?.saving else 0) { best = PlainSwap { first, second, saving } }
+    }
+  }
+
+  best
+}
