@@ -36,6 +36,16 @@ fn Week.days_up_to(self, date: Date) -> Int {
   elapsed.floor_div(7) * @days + min(elapsed.floor_mod(7), @days)
 }
 
+// `day` is a date's day number. Day 0 was a Thursday.
+pub spec fn Route.miles_on(self, day: Int) -> Int {
+  if (day + 3).floor_mod(7) < @week.days { @daily_miles } else { 0 }
+}
+
+pub proof fn runs_on_its_weekdays(route: Route, date: Date) {
+  claim route.miles_on(date.day_number())
+    == if date.weekday() <= route.week.days { Int(route.daily_miles) } else { 0 }
+}
+
 pub fn Route.miles_between(self, after: Date, through: Date) -> Int {
   claim result >= 0 and result == @daily_miles * @week.days_between(after, through)
   claim if through.day_number() <= after.day_number() { result == 0 }

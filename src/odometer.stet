@@ -22,6 +22,7 @@ fn is_in_order(readings: [Reading]) -> Bool {
 pub proof fn never_goes_backward(history: Odometer, earlier: Size, later: Size) {
   require earlier <= later < history.readings.size
   claim history.readings[earlier].miles <= history.readings[later].miles
+  claim history.readings[earlier].date <= history.readings[later].date
 
   if earlier < later { never_goes_backward(history, earlier, later - 1) }
 }

@@ -4,6 +4,8 @@ import ../share/route { Route }
 import ../share/terms { Terms }
 import ./odometer { Odometer }
 
+part projection_proof
+
 pub data PastRoute { route: Route, after: Date, through: Date }
 
 // The van drives `route` on the days that follow `route_after`. Its past routes are kept because
@@ -29,10 +31,42 @@ pub fn Van.stage(self) -> Stage {
 // The miles of this hire that its readings show.
 pub fn Van.miles_read(self) -> Int { @odometer.latest().miles - @odometer.first().miles }
 
+// The miles that the van drives on one day, which is given by its number.
+pub spec fn Van.miles_on(self, day: Int) -> Int {
+  on_past_routes = @past_routes.sum(past => past.miles_on(day))
+  route = @route else return on_past_routes
+  on_past_routes + if day > @route_after.day_number() { route.miles_on(day) } else { 0 }
+}
+
+spec fn PastRoute.miles_on(self, day: Int) -> Int {
+  if @after.day_number() < day <= @through.day_number() { @route.miles_on(day) } else { 0 }
+}
+
+pub spec fn Van.miles_driven(self, after: Int, through: Int) -> Int {
+  range_list(after + 1, through + 1).sum(day => @miles_on(day))
+}
+
+// This is true of today, unless the server's clock has been put back.
+pub spec fn Van.has_no_changes_after(self, day: Date) -> Bool {
+  every past in @past_routes { past.through.day_number() <= day.day_number() }
+}
+
 // The miles of this hire by the end of `day`, which is today or later.
 pub fn Van.miles_by(self, day: Date) -> Int {
   // No projection hides miles that have already been driven.
   claim result >= @miles_read()
+
+  // It adds each day since the latest reading, on that day's route, unless the van has gone back.
+  claim if @odometer.latest().kind is :hand_back | :final {
+    result == @odometer.latest().miles - @odometer.readings[0].miles
+  } else if @has_no_changes_after(day) {
+    result
+      == @odometer.latest().miles
+        - @odometer.readings[0].miles
+        + @miles_driven(@odometer.latest().date.day_number(), day.day_number())
+  } by {
+    adds_up_day_by_day(self, @odometer.latest().date, day)
+  }
 
   if @stage() != :on_hire { return @miles_read() }
   read_on = @odometer.latest().date
@@ -50,13 +84,38 @@ fn miles_since(past_routes: [PastRoute], day: Date) -> Int {
 }
 
 // A van that's overdue is still being driven, so it's projected up to today.
-pub fn Van.projected_miles(self, today: Date) -> Int { @miles_by(max(today, @terms.end_date)) }
+pub fn Van.projected_miles(self, today: Date) -> Int {
+  claim result == @miles_by(if today > @terms.end_date { today } else { @terms.end_date })
 
-pub fn Van.projected_charge(self, today: Date) -> Int { @terms.charge_for(@projected_miles(today)) }
+  @miles_by(max(today, @terms.end_date))
+}
+
+pub fn Van.projected_charge(self, today: Date) -> Int {
+  claim result == max(0, @projected_miles(today) - @terms.allowance) * @terms.pence_per_mile
+
+  @terms.charge_for(@projected_miles(today))
+}
 
 // The new route starts tomorrow, unless it's the van's first, which it has been driving all along.
 pub fn Van.with_route(self, route: Route, today: Date) -> Van {
   claim result.route == route and result.terms == @terms and result.odometer == @odometer
+
+  // No day is left out or driven on two routes.
+  claim if @route is not none and @route_after <= today and @has_no_changes_after(today) {
+    every day: Int {
+      result.miles_on(day)
+        == if day <= today.day_number() { @miles_on(day) } else { route.miles_on(day) }
+    }
+  }
+
+  // A first route is counted from the start.
+  claim if @route is none and @past_routes.is_empty() {
+    every day: Int {
+      if day > @route_after.day_number() { result.miles_on(day) == route.miles_on(day) }
+    }
+  }
+
+  claim if @has_no_changes_after(today) { result.has_no_changes_after(today) }
 
   var changed = Van { ..self, route }
   if @route is some(previous) and @route_after < today {

@@ -1,0 +1,90 @@
+// Proves that a projection, which counts whole weeks at once, is the sum of its days.
+part of van
+
+proof fn adds_up_day_by_day(van: Van, after: Date, through: Date) {
+  claim if van.has_no_changes_after(through) {
+    van.miles_driven(after.day_number(), through.day_number())
+      == miles_since(van.past_routes, after)
+        + if van.route is some(route) {
+          route.miles_between(max(after, van.route_after), through)
+        } else {
+          0
+        }
+  }
+
+  bulk_is_daily(van, after.day_number(), through.day_number())
+  if van.route is some(route) {
+    stretch_is_miles_between(route, after, van.route_after, through)
+  }
+
+  prove every past in van.past_routes {
+    past.route.miles_between(max(after, past.after), past.through)
+      == past_stretch(past, after.day_number(), past.through.day_number())
+  } by {
+    stretch_is_miles_between(past.route, after, past.after, past.through)
+  }
+}
+
+// ## The code's count, on day numbers, so that a proof can step back a day at a time
+
+spec fn working_days(route: Route, day: Int) -> Int {
+  (day + 4).floor_div(7) * route.week.days + min((day + 4).floor_mod(7), route.week.days)
+}
+
+spec fn stretch(route: Route, after: Int, through: Int) -> Int {
+  if through <= after {
+    0
+  } else {
+    route.daily_miles * (working_days(route, through) - working_days(route, after))
+  }
+}
+
+spec fn past_stretch(past: PastRoute, after: Int, through: Int) -> Int {
+  stretch(past.route, max(after, past.after.day_number()), min(through, past.through.day_number()))
+}
+
+spec fn in_bulk(van: Van, after: Int, through: Int) -> Int {
+  van.past_routes.sum(past => past_stretch(past, after, through))
+    + if van.route is some(route) {
+      stretch(route, max(after, van.route_after.day_number()), through)
+    } else {
+      0
+    }
+}
+
+proof fn stretch_is_miles_between(route: Route, a: Date, b: Date, through: Date) {
+  claim route.miles_between(max(a, b), through)
+    == stretch(route, max(a.day_number(), b.day_number()), through.day_number())
+}
+
+// ## One more day adds just that day's miles
+
+proof fn stretch_grows(route: Route, after: Int, day: Int) {
+  claim stretch(route, after, day)
+    == stretch(route, after, day - 1) + if day > after { route.miles_on(day) } else { 0 }
+}
+
+proof fn past_stretches_grow(past_routes: [PastRoute], after: Int, day: Int) {
+  require day > after
+  claim past_routes.sum(past => past_stretch(past, after, day))
+    == past_routes.sum(past => past_stretch(past, after, day - 1))
+      + past_routes.sum(past => past.miles_on(day))
+
+  if past_routes.last() is some(last) {
+    past_stretches_grow(past_routes[..past_routes.size - 1], after, day)
+    stretch_grows(last.route, max(after, last.after.day_number()), day)
+  }
+}
+
+proof fn bulk_is_daily(van: Van, after: Int, through: Int) {
+  decreases through - after
+  claim van.miles_driven(after, through) == in_bulk(van, after, through)
+
+  if through > after {
+    bulk_is_daily(van, after, through - 1)
+    past_stretches_grow(van.past_routes, after, through)
+    if van.route is some(route) {
+      stretch_grows(route, max(after, van.route_after.day_number()), through)
+    }
+  }
+}
