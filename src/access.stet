@@ -15,6 +15,10 @@ pub check Viewer { pub readonly standing: Standing }
 
 pub fn Viewer.is_depot(self) -> Bool { @standing == :depot }
 
+pub spec fn Viewer.may_see(self, business_id: Str) -> Bool {
+  @standing == :depot or (@standing is :customer(id) and id == business_id)
+}
+
 pub fn as_user(db: State, user: User) -> Viewer { viewer_for(db, user.id, user.role) }
 
 // A mutation goes by its Tx, since that's who `State.rules` judges the change by.
@@ -47,8 +51,7 @@ fn viewer_for(db: State, user_id: Str, role: Int) -> Viewer {
 pub fn look_inside<T>(viewer: Viewer, stored: Private<T>) -> read T? {
   from stored
 
-  claim (result is not none)
-    == (viewer.standing == :depot or (viewer.standing is :customer(id) and id == stored.owner))
+  claim (result is not none) == viewer.may_see(stored.owner)
 
   match viewer.standing {
     :depot => stored.read(private_rows.read_as(stored.owner))
@@ -63,6 +66,11 @@ pub data Hire { id: Text, business_id: Text, van: Van }
 
 // Another customer's van gets the same answer as one that doesn't exist.
 pub fn hire(db: State, viewer: Viewer, id: Str) -> Hire {
+  claim succeeds == (db.vans.row(id) is some(row) and viewer.may_see(row.owner))
+  claim if succeeds {
+    result.id == id and db.has_van(id, result.business_id, result.van)
+  }
+
   if db.vans.get(id) is some(stored) and look_inside(viewer, stored) is some(van) {
     return Hire { id, business_id: stored.owner, van }
   }
@@ -81,8 +89,34 @@ pub fn hire_to_change(db: State, viewer: Viewer, id: Str) -> Hire {
   found
 }
 
+// They're all one customer's, and none comes twice.
+pub spec fn are_one_fleet(hires: [Hire]) -> Bool {
+  every j in 0..hires.size {
+    every i in 0..j {
+      hires[i].business_id == hires[j].business_id and hires[i].id != hires[j].id
+    }
+  }
+}
+
 // In the order that they were opened.
 pub fn hires_of(db: State, viewer: Viewer, business_id: Str) -> List<Hire> {
+  claim if succeeds { are_one_fleet(result) }
+
+  // They're that customer's saved vans, and none is left out.
+  claim if succeeds {
+    every found in result {
+      found.business_id == business_id and db.has_van(found.id, business_id, found.van)
+    }
+  }
+
+  claim if succeeds {
+    every id: Text {
+      if db.vans.row(id)?.owner == business_id {
+        any found in result { found.id == id }
+      }
+    }
+  }
+
   db.vans.all_with_key(it => it.business, business_id).keys().map(id => hire(db, viewer, id))
 }
 

@@ -6,8 +6,9 @@ import ./access { Viewer }
 import ./businesses { BusinessName }
 import ./depot_time
 import ./state { State }
+import ./suggestions { Suggestion }
 import ./summary { Totals, VanSummary }
-import ./swaps { PastSwap, Suggestion }
+import ./swaps { PastSwap }
 
 pub data Fleet {
   name: BusinessName,
@@ -20,6 +21,10 @@ pub data Fleet {
 }
 
 pub fn fleet_of(db: State, viewer: Viewer, business_id: Str, today: Date) -> Fleet {
+  claim if succeeds {
+    suggestions.is_best_for(db, business_id, result.suggestion, today)
+  }
+
   hires = access.hires_of(db, viewer, business_id)
   vans = hires.map(hire => summary.summarize(db, hire, today))
   Fleet {
@@ -27,7 +32,7 @@ pub fn fleet_of(db: State, viewer: Viewer, business_id: Str, today: Date) -> Fle
     today,
     totals: summary.add_up(vans),
     vans,
-    suggestion: swaps.suggest(hires, today),
+    suggestion: suggestions.suggest(hires, today),
     past_swaps: swaps.history(db, viewer, business_id),
     may_plan_routes: not viewer.is_depot(),
   }

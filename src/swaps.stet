@@ -1,49 +1,14 @@
-// Suggesting a swap of routes, and adopting it. Money is in pence.
+// Adopting a swap of routes, and listing those that were adopted. Money is in pence.
 import calls { Seen }
 import fields
 import time { Date }
 import server/backend { Tx }
 import server/private_rows { Private }
-import ../share/route { Route }
-import ../share/terms { Terms }
 import ./access { Hire, Viewer }
 import ./account
 import ./depot_time
 import ./state { AdoptedSwap, State, SwappedVan }
-import ./swap_search
-import ./van { Van }
-
-pub data Forecast { route: Route, miles: Int, charge: Int }
-pub data Side { van_id: Text, terms: Terms, miles_read: Int, now: Forecast, swapped: Forecast }
-pub data Suggestion { first: Side, second: Side, saving: Int }
-
-// `hires` are one customer's.
-pub fn suggest(hires: [Hire], today: Date) -> Suggestion? {
-  open = hires.filter(hire => hire.van.stage() == :on_hire)
-  swap = try swap_search.best_swap(open.map(hire => hire.van), today)
-  (a, b) = (open[swap.first], open[swap.second])
-  Suggestion { first: side(a, b, today), second: side(b, a, today), saving: swap.saving }
-}
-
-fn side(hire: Hire, other: Hire, today: Date) -> Side {
-  Side {
-    van_id: hire.id,
-    terms: hire.van.terms,
-    miles_read: hire.van.miles_read(),
-    now: forecast(hire.van, today),
-    swapped: forecast(hire.van.with_route(route_of(other.van), today), today),
-  }
-}
-
-fn forecast(van: Van, today: Date) -> Forecast {
-  Forecast {
-    route: route_of(van),
-    miles: van.projected_miles(today),
-    charge: van.projected_charge(today),
-  }
-}
-
-fn route_of(van: Van) -> Route { van.route else panic("only a van with a route is suggested") }
+import ./suggestions { Suggestion, route_of }
 
 export mutation adopt(edit db: State, edit tx: Tx, seen: Seen<Suggestion>) {
   viewer = access.as_route_planner(db, tx)
@@ -66,9 +31,15 @@ export mutation adopt(edit db: State, edit tx: Tx, seen: Seen<Suggestion>) {
 
 // `seen` comes from the browser, so it's only compared with what the server would suggest now.
 fn still_the_best(db: State, viewer: Viewer, seen: Seen<Suggestion>, today: Date) -> Suggestion {
+  claim if succeeds {
+    result == seen.value
+      and db.vans.row(seen.value.first.van_id) is some(row)
+      and suggestions.is_best_for(db, row.owner, result, today)
+  }
+
   business_id = access.hire(db, viewer, seen.value.first.van_id).business_id
   hires = access.hires_of(db, viewer, business_id)
-  best = suggest(hires, today) else fail calls.invalid(out_of_date)
+  best = suggestions.suggest(hires, today) else fail calls.invalid(out_of_date)
   seen.check_unchanged(best, out_of_date)
   best
 }

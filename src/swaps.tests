@@ -10,6 +10,7 @@ import ./people { invited }
 import ./vans { give_route }
 import ./home
 import ./readings
+import ../share/terms { Terms }
 
 with scenarios, test_tabs
 

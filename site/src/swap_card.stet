@@ -5,7 +5,8 @@ import locale
 import widgets/dialog
 import widgets/toasts
 import ../../src/fleets { Fleet }
-import ../../src/swaps { Forecast, Side, Suggestion }
+import ../../src/suggestions { Forecast, Side, Suggestion }
+import ../../src/swaps
 import ./van_parts { AllowanceBar, Plate }
 import ./words
 

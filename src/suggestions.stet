@@ -1,0 +1,155 @@
+// The swap that a customer is shown, with its figures. Money is in pence.
+import time { Date }
+import ../share/route { Route }
+import ../share/terms { Terms }
+import ./access { Hire }
+import ./state { State, inside }
+import ./swap_search { real_saving, takes_part }
+import ./van { Van }
+
+pub data Forecast { route: Route, miles: Int, charge: Int }
+pub data Side { van_id: Text, terms: Terms, miles_read: Int, now: Forecast, swapped: Forecast }
+pub data Suggestion { first: Side, second: Side, saving: Int }
+
+// The figures for one van, as it is and with the other's route.
+spec fn Side.shows(self, hire: Hire, other: Hire, today: Date) -> Bool {
+  takes_part(hire.van, today)
+    and @van_id == hire.id
+    and @terms == hire.van.terms
+    and @miles_read == hire.van.miles_read()
+    and @now.route == hire.van.route
+    and @now.is_for(hire.van, today)
+    and @swapped.route == other.van.route
+    and @swapped.is_for(hire.van.with_route(@swapped.route, today), today)
+}
+
+spec fn Forecast.is_for(self, van: Van, today: Date) -> Bool {
+  @miles == van.projected_miles(today) and @charge == van.projected_charge(today)
+}
+
+pub spec fn Suggestion.shows(self, a: Hire, b: Hire, today: Date) -> Bool {
+  opaque
+  a.id != b.id
+    and @first.shows(a, b, today)
+    and @second.shows(b, a, today)
+    and @saving > 0
+    and @saving
+      == @first.now.charge + @second.now.charge - @first.swapped.charge - @second.swapped.charge
+}
+
+spec fn no_pair_saves_over(hires: [Hire], limit: Int, today: Date) -> Bool {
+  every a in hires {
+    every b in hires { a.id == b.id or real_saving(a.van, b.van, today) <= limit }
+  }
+}
+
+// Both vans are saved as this customer's, and no other pair of theirs would save more.
+pub spec fn is_best_for(db: State, business_id: Str, suggestion: Suggestion?, today: Date) -> Bool {
+  opaque
+  is_own_pair = if suggestion is some(best) {
+    saved_hire(db, business_id, best.first.van_id) is some(a)
+      and saved_hire(db, business_id, best.second.van_id) is some(b)
+      and best.shows(a, b, today)
+  } else {
+    true
+  }
+
+  is_own_pair and every first_id: Text {
+    every second_id: Text {
+      if first_id != second_id
+          and saved_hire(db, business_id, first_id) is some(a)
+          and saved_hire(db, business_id, second_id) is some(b) {
+        real_saving(a.van, b.van, today) <= (suggestion?.saving else 0)
+      }
+    }
+  }
+}
+
+spec fn saved_hire(db: State, business_id: Str, id: Str) -> Hire? {
+  row = try db.vans.row(id)
+  if row.owner == business_id { Hire { id, business_id, van: inside(row) } } else { none }
+}
+
+pub fn suggest(hires: [Hire], today: Date) -> Suggestion? {
+  proved require access.are_one_fleet(hires)
+
+  claim if result is some(best) {
+    any a in hires {
+      any b in hires { best.shows(a, b, today) }
+    }
+  }
+
+  // No other pair would save more. If there's no suggestion, no pair would save anything.
+  claim no_pair_saves_over(hires, result?.saving else 0, today)
+
+  open = hires.filter(hire => hire.van.stage() == :on_hire)
+  proof only_open_hires_matter(hires, open, today)
+  best_among(open, today)
+}
+
+fn best_among(hires: [Hire], today: Date) -> Suggestion? {
+  proved require access.are_one_fleet(hires)
+  claim if result is some(best) {
+    any a in hires {
+      any b in hires { best.shows(a, b, today) }
+    }
+  }
+
+  claim no_pair_saves_over(hires, result?.saving else 0, today)
+
+  swap = try swap_search.best_swap(hires.map(hire => hire.van), today)
+  suggestion_for(hires[swap.first], hires[swap.second], swap.saving, today)
+}
+
+fn suggestion_for(a: Hire, b: Hire, saving: Int, today: Date) -> Suggestion {
+  claim result.saving == saving
+  claim if a.id != b.id and 0 < saving == real_saving(a.van, b.van, today) {
+    result.shows(a, b, today)
+  }
+
+  proof swap_search.saving_is_real(a.van, b.van, today)
+  Suggestion { first: side(a, b, today), second: side(b, a, today), saving }
+}
+
+fn side(hire: Hire, other: Hire, today: Date) -> Side {
+  Side {
+    van_id: hire.id,
+    terms: hire.van.terms,
+    miles_read: hire.van.miles_read(),
+    now: forecast(hire.van, today),
+    swapped: forecast(hire.van.with_route(route_of(other.van), today), today),
+  }
+}
+
+fn forecast(van: Van, today: Date) -> Forecast {
+  Forecast {
+    route: route_of(van),
+    miles: van.projected_miles(today),
+    charge: van.projected_charge(today),
+  }
+}
+
+pub fn route_of(van: Van) -> Route { van.route else panic("only a van with a route is suggested") }
+
+// ## Lemmas
+
+proof fn only_open_hires_matter(hires: [Hire], open: [Hire], today: Date) {
+  require access.are_one_fleet(hires)
+  require identical(open, hires.filter(hire => hire.van.stage() == :on_hire))
+  claim access.are_one_fleet(open)
+  claim every hire in hires {
+    if takes_part(hire.van, today) {
+      any kept in open { identical(kept, hire) }
+    }
+  }
+
+  claim every kept in open {
+    any hire in hires { identical(kept, hire) }
+  }
+
+  claim every limit: Int {
+    if limit >= 0 and no_pair_saves_over(open, limit, today) {
+      no_pair_saves_over(hires, limit, today)
+    }
+  }
+}
