@@ -22,7 +22,7 @@ The spec doesn't settle these. Each says what the app does today.
 - A swap never involves another customer's van.
 - Both vans change routes together, or neither does.
 - Nobody adopts a swap other than the one that they were shown.
-- The record of an adopted swap never changes.
+- The record of an adopted swap has the day, the person, the routes and the saving of what was really done, and never changes.
 
 ### Readings and hires
 - Odometer readings never go backward, in miles or in date.

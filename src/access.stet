@@ -79,7 +79,7 @@ pub fn hire(db: State, viewer: Viewer, id: Str) -> Hire {
 }
 
 pub fn hire_to_change(db: State, viewer: Viewer, id: Str) -> Hire {
-  claim if succeeds { db.has_van(result.id, result.business_id, result.van) }
+  claim if succeeds { result.id == id and db.has_van(id, result.business_id, result.van) and viewer.may_see(result.business_id) }
 
   found = hire(db, viewer, id)
   if found.van.stage() == :returned {

@@ -78,6 +78,16 @@ pub fn State.put_van(edit self, id: Str, business_id: Str, take van: Van) {
   @vans.put(id, Private(business_id, van))
 }
 
+pub fn State.add_swap(edit self, id: Str, business_id: Str, take swap: AdoptedSwap) {
+  claim @swaps.row((business_id, id)) is some(row)
+    and row.owner == business_id
+    and identical(inside(row), swap)
+  claim @swaps.differs_only_at(old @swaps, (business_id, id))
+    and (old @swaps).row((business_id, id)) is none
+
+  @swaps.insert((business_id, id), Private(business_id, swap))
+}
+
 pub const database = saved_state.Database<State>.new()
 
 // Users sign in with an email address that they've shown is theirs. Their session is in a cookie.

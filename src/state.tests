@@ -15,19 +15,25 @@ fn spare_van(registration: Str) -> Van {
 }
 
 // Ann works for the bakery, Flo for the florist, and Dee for the depot.
-fn is_allowed(user_id: Str, van: Van = bakery_van(), make_edit: fn(edit State)) -> Bool {
+// It's 6 March.
+fn broken_rule(user_id: Str, van: Van = bakery_van(), make_edit: fn(edit State)) -> Text? {
   var before = State {}
   before.contacts.put("ann", "bakery")
   before.contacts.put("flo", "florist")
   before.put_van("van", "bakery", van)
   before.put_van("spare", "bakery", spare_van("SP1"))
+  before.put_van("third", "bakery", spare_van("SP3"))
   before.put_van("flowers", "florist", spare_van("SP2"))
 
   role = if user_id == "dee" { Role.staff } else { Role.member }
-  var after = copy before, tx = saved_state.fake_tx(user_id, Moment.epoch(), role.rank())
+  var after = copy before, tx = saved_state.fake_tx(user_id, march(6).start_of_day(), role.rank())
   make_edit(edit after)
   saved_state.run_rules(before, after, edit tx)
-  tx.broken_rule is none
+  tx.broken_rule.map(error => Text(error.text()))
+}
+
+fn is_allowed(user_id: Str, van: Van = bakery_van(), make_edit: fn(edit State)) -> Bool {
+  broken_rule(user_id, van, make_edit) is none
 }
 
 fn may_save(user_id: Str, van: Van) -> Bool {
@@ -97,34 +103,109 @@ test "a hire never changes once its final reading is confirmed" {
   expect not is_allowed("dee", closed, db => db.put_van("van", "bakery", changed))
 }
 
-// Records that the bakery's van swapped with another, and gives each of the two a route.
-fn force_swap(edit db: State, other_id: Str, own_route: Route, other_route: Route) {
-  first = SwappedVan { id: "van", registration: "A", new_route: own_route }
-  second = SwappedVan { id: other_id, registration: "B", new_route: other_route }
-  for party in [first, second] {
-    row = db.vans.get(party.id) else panic("it's there")
-    db.put_van(party.id, row.owner, inside(row).with_route(party.new_route, march(5)))
-  }
+// ## Swaps
 
-  swap = AdoptedSwap { date: march(5), author_id: "ann", first, second, saving: 1 }
-  db.swaps.put(("bakery", "swap"), Private("bakery", swap))
+const trades_routes = "a swap trades the routes of two of its customer's vans, and its record stays"
+const saves_money = "a swap lowers the projected charge by its recorded saving"
+
+// The bakery's van was heading for 400 + 26 * 100 miles, which is 1,000 over at 10p each.
+fn honest_swap() -> AdoptedSwap {
+  AdoptedSwap {
+    date: march(6),
+    author_id: "ann",
+    first: SwappedVan { id: "van", registration: "AB12 CDE", new_route: daily(0) },
+    second: SwappedVan { id: "spare", registration: "SP1", new_route: daily(100) },
+    saving: 10_000,
+  }
+}
+
+fn edit_van(edit db: State, id: Str, change: fn(Van) -> Van) {
+  row = db.vans.get(id) else panic("it's there")
+  db.put_van(id, row.owner, change(inside(row)))
+}
+
+fn record(edit db: State, swap: AdoptedSwap, listed_under: Str = "bakery") {
+  db.swaps.put((listed_under, "swap"), Private("bakery", swap))
+}
+
+fn give_routes(edit db: State, swap: AdoptedSwap) {
+  for party in [swap.first, swap.second] {
+    edit_van(edit db, party.id, van => van.with_route(party.new_route, march(6)))
+  }
+}
+
+fn force_swap(edit db: State, swap: AdoptedSwap) {
+  give_routes(edit db, swap)
+  record(edit db, swap)
 }
 
 test "a swap changes both routes, and only of its customer's vans" {
-  expect is_allowed("ann", db => force_swap(edit db, "spare", daily(0), daily(100)))
-  expect not is_allowed("ann", db => force_swap(edit db, "spare", daily(0), daily(0)))
-  expect not is_allowed("ann", db => force_swap(edit db, "spare", daily(1), daily(100)))
-  expect not is_allowed(
-    each("ann", "flo", "dee"),
-    db => force_swap(edit db, "flowers", daily(0), daily(100)),
-  )
+  expect is_allowed("ann", db => force_swap(edit db, honest_swap()))
+
+  var one_sided = honest_swap(), made_up = honest_swap(), foreign = honest_swap()
+  one_sided.second.new_route = daily(0)
+  made_up.first.new_route = daily(1)
+  foreign.second = SwappedVan { id: "flowers", registration: "SP2", new_route: daily(100) }
+  for swap in [one_sided, made_up] {
+    expect broken_rule("ann", db => force_swap(edit db, swap)) == trades_routes
+  }
+
+  expect not is_allowed(each("ann", "flo", "dee"), db => force_swap(edit db, foreign))
+  expect broken_rule("ann", db => record(edit db, honest_swap())) == trades_routes
 }
 
-test "a swap lowers its customer's projected charge" {
+test "a van that's handed back or due back isn't swapped" {
+  var due = bakery_van()
+  due.terms.end_date = march(6)
+  van = each(due, read_at(bakery_van(), 6, 5_500, :hand_back))
+  expect broken_rule("ann", van, db => force_swap(edit db, honest_swap())) == trades_routes
+}
+
+test "a swap's record has the routes and the vans that were really swapped" {
+  var wrong_route = honest_swap(), wrong_plate = honest_swap()
+  wrong_route.second.new_route.name = "Coast"
+  wrong_plate.first.registration = "SP1"
+  swap = each(wrong_route, wrong_plate)
+  broken = broken_rule("ann", db => {
+    give_routes(edit db, honest_swap())
+    record(edit db, swap)
+  })
+
+  expect broken == trades_routes
+}
+
+test "a swap is recorded under its customer, its day and its author" {
+  expect not is_allowed("ann", db => force_swap(edit db, AdoptedSwap {
+    ..honest_swap(),
+    date: march(each(5, 7)),
+  }))
+
+  expect not is_allowed("ann", db => force_swap(edit db, AdoptedSwap {
+    ..honest_swap(),
+    author_id: "flo",
+  }))
+
+  expect not is_allowed("ann", db => {
+    give_routes(edit db, honest_swap())
+    record(edit db, honest_swap(), listed_under: "florist")
+  })
+}
+
+test "a swap lowers its customer's projected charge, by just what its record says" {
+  misstated = AdoptedSwap { ..honest_swap(), saving: each(1, 9_999, 10_001) }
+  expect broken_rule("ann", db => force_swap(edit db, misstated)) == saves_money
+
+  var pointless = AdoptedSwap { ..honest_swap(), saving: each(0, 1) }
+  pointless.second.new_route = daily(10)
   within_allowance = sample_van(daily(10))
-  expect not is_allowed(
-    "ann",
-    within_allowance,
-    db => force_swap(edit db, "spare", daily(0), daily(10)),
-  )
+  expect broken_rule("ann", within_allowance, db => force_swap(edit db, pointless)) == saves_money
+}
+
+test "a swap changes no other van" {
+  broken = broken_rule("ann", db => {
+    force_swap(edit db, honest_swap())
+    edit_van(edit db, "third", van => van.with_route(daily(900), march(6)))
+  })
+
+  expect broken == "a swap changes no other van"
 }

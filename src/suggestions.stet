@@ -37,6 +37,13 @@ pub spec fn Suggestion.shows(self, a: Hire, b: Hire, today: Date) -> Bool {
       == @first.now.charge + @second.now.charge - @first.swapped.charge - @second.swapped.charge
 }
 
+// The saved van now has the route, the miles and the charge that were shown for it.
+pub spec fn Side.has_come_true(self, db: State, today: Date) -> Bool {
+  db.vans.row(@van_id) is some(row)
+    and inside(row).route == @swapped.route
+    and @swapped.is_for(inside(row), today)
+}
+
 spec fn no_pair_saves_over(hires: [Hire], limit: Int, today: Date) -> Bool {
   every a in hires {
     every b in hires { a.id == b.id or real_saving(a.van, b.van, today) <= limit }

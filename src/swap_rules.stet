@@ -1,7 +1,8 @@
 // What has to be true of an adopted swap. `State.rules` runs these after every change.
-import server/private_rows { Private }
+import time { Date }
 import server/saved_state { Tx }
-import ./state { AdoptedSwap, State, inside }
+import ./depot_time
+import ./state { AdoptedSwap, State, SwappedVan, inside }
 
 pub fn keep_swaps_fair(before: State, after: State, edit tx: Tx) {
   employer = before.contacts.get(tx.user_id)
@@ -10,7 +11,7 @@ pub fn keep_swaps_fair(before: State, after: State, edit tx: Tx) {
     was is none
       and now is some(row)
       and row.owner == employer
-      and is_carried_out(before, after, row)
+      and is_carried_out(before, after, row.owner, inside(row))
   })
 
   kept_both_vans = tx.keeps_rule(
@@ -19,32 +20,64 @@ pub fn keep_swaps_fair(before: State, after: State, edit tx: Tx) {
   )
   proved require kept_both_vans
 
-  saves_money = after.swaps.all_changes(before.swaps, (_, _, now) => {
-    now is some(row) and lowers_the_charge(before, after, inside(row))
+  labels = after.swaps.all_changes(before.swaps, (key, _, now) => {
+    now is some(row)
+      and key.0 == row.owner
+      and inside(row).date == depot_time.today(tx.now)
+      and inside(row).author_id == tx.user_id
   })
 
-  tx.guard_rule("a swap lowers its customer's projected charge", saves_money)
+  kept_labels = tx.keeps_rule("a swap is recorded under its customer, its day and its author", labels)
+  proved require kept_labels
+
+  saves_money = after.swaps.all_changes(before.swaps, (_, _, now) => {
+    now is some(row) and saves_what_it_says(before, after, inside(row))
+  })
+
+  kept_saves_money = tx.keeps_rule("a swap lowers the projected charge by its recorded saving", saves_money)
+  proved require kept_saves_money
+
+  // So the customer's total falls by just what the two vans save.
+  no_others = after.swaps.all_changes(before.swaps, (_, _, now) => {
+    now is some(row) and changes_no_other_van(before, after, inside(row))
+  })
+
+  kept_no_others = tx.keeps_rule("a swap changes no other van", no_others)
+  proved require kept_no_others
 }
 
-fn is_carried_out(before: State, after: State, row: Private<AdoptedSwap>) -> Bool {
-  (a, b) = (inside(row).first.id, inside(row).second.id)
-  a != b
-    and took_route(before, after, row.owner, a, b)
-    and took_route(before, after, row.owner, b, a)
+pub fn is_carried_out(before: State, after: State, business_id: Str, swap: AdoptedSwap) -> Bool {
+  swap.first.id != swap.second.id
+    and took_route(before, after, business_id, swap.first, swap.second.id, swap.date)
+    and took_route(before, after, business_id, swap.second, swap.first.id, swap.date)
 }
 
-fn took_route(before: State, after: State, business_id: Str, taker_id: Str, giver_id: Str) -> Bool {
-  taker = after.vans.get(taker_id) else return false
+// The taker was out on hire with days to go. It has the giver's route from the next day, as the
+// record says, and nothing else about it has changed.
+fn took_route(before: State, after: State, business_id: Str, taker: SwappedVan, giver_id: Str, day: Date) -> Bool {
   giver = before.vans.get(giver_id) else return false
-  giver.owner == business_id and inside(taker).route == inside(giver).route
+  old_row = before.vans.get(taker.id) else return false
+  new_row = after.vans.get(taker.id) else return false
+  was = inside(old_row)
+  giver.owner == business_id
+    and inside(giver).route == taker.new_route
+    and was.terms.registration == taker.registration
+    and was.stage() == :on_hire
+    and day < was.terms.end_date
+    and inside(new_row) == was.with_route(taker.new_route, day)
 }
 
-fn lowers_the_charge(before: State, after: State, swap: AdoptedSwap) -> Bool {
-  charge_of_both(after, swap) < charge_of_both(before, swap)
+pub fn saves_what_it_says(before: State, after: State, swap: AdoptedSwap) -> Bool {
+  first = saving_on(before, after, swap.first.id, swap.date) else return false
+  second = saving_on(before, after, swap.second.id, swap.date) else return false
+  swap.saving > 0 and swap.saving == first + second
 }
 
-fn charge_of_both(db: State, swap: AdoptedSwap) -> Int {
-  [swap.first.id, swap.second.id]
-    .filter_map(id => db.vans.get(id))
-    .sum(row => inside(row).projected_charge(swap.date))
+fn saving_on(before: State, after: State, van_id: Str, day: Date) -> Int? {
+  (was, now) = (try before.vans.get(van_id), try after.vans.get(van_id))
+  inside(was).projected_charge(day) - inside(now).projected_charge(day)
+}
+
+fn changes_no_other_van(before: State, after: State, swap: AdoptedSwap) -> Bool {
+  after.vans.all_changes(before.vans, (id, _, _) => id == swap.first.id or id == swap.second.id)
 }

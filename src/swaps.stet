@@ -3,19 +3,27 @@ import calls { Seen }
 import fields
 import time { Date }
 import server/backend { Tx }
-import server/private_rows { Private }
 import ./access { Hire, Viewer }
 import ./account
 import ./depot_time
 import ./state { AdoptedSwap, State, SwappedVan }
+import ./swap_rules
 import ./suggestions { Suggestion, route_of }
 
 export mutation adopt(edit db: State, edit tx: Tx, seen: Seen<Suggestion>) {
+  // The customer gets what they were shown.
+  claim if succeeds {
+    seen.value.first.has_come_true(db, depot_time.today(tx.now))
+      and seen.value.second.has_come_true(db, depot_time.today(tx.now))
+  }
+
   viewer = access.as_route_planner(db, tx)
   today = depot_time.today(tx.now)
   best = still_the_best(db, viewer, seen, today)
   first = access.hire_to_change(db, viewer, best.first.van_id)
   second = access.hire_to_change(db, viewer, best.second.van_id)
+  prove first.business_id == second.business_id and best.shows(first, second, today)
+  spec before = db
   trade_routes(edit db, first, second, today)
 
   adopted = AdoptedSwap {
@@ -26,7 +34,8 @@ export mutation adopt(edit db: State, edit tx: Tx, seen: Seen<Suggestion>) {
     saving: best.saving,
   }
 
-  db.swaps.insert((first.business_id, tx.new_id()), Private(first.business_id, adopted))
+  proof keeps_the_rules(before, db, first, second, best, adopted)
+  db.add_swap(tx.new_id(), first.business_id, adopted)
 }
 
 // `seen` comes from the browser, so it's only compared with what the server would suggest now.
@@ -48,7 +57,13 @@ const out_of_date =
   "Your vans have changed since that swap was suggested, so please take another look."
 
 fn trade_routes(edit db: State, a: Hire, b: Hire, today: Date) {
-  if a.id == b.id { panic("a swap is of two different vans") }
+  proved require a.id != b.id
+  claim db.has_van(a.id, a.business_id, a.van.with_route(route_of(b.van), today))
+  claim db.has_van(b.id, b.business_id, b.van.with_route(route_of(a.van), today))
+  claim every id: Text {
+    id == a.id or id == b.id or identical(db.vans.row(id), (old db).vans.row(id))
+  }
+
   db.put_van(a.id, a.business_id, a.van.with_route(route_of(b.van), today))
   db.put_van(b.id, b.business_id, b.van.with_route(route_of(a.van), today))
 }
@@ -81,4 +96,23 @@ pub fn history(db: State, viewer: Viewer, business_id: Str) -> List<PastSwap> {
 
 fn duty_of(party: SwappedVan) -> Duty {
   Duty { registration: party.registration, route_name: party.new_route.name }
+}
+
+// ## Lemmas
+
+proof fn keeps_the_rules(
+  before: State,
+  after: State,
+  a: Hire,
+  b: Hire,
+  best: Suggestion,
+  swap: AdoptedSwap,
+) {
+  require before.has_van(a.id, a.business_id, a.van) and before.has_van(b.id, a.business_id, b.van)
+  require best.shows(a, b, swap.date) and swap.saving == best.saving
+  require swap.first == for_the_record(a, b) and swap.second == for_the_record(b, a)
+  require after.has_van(a.id, a.business_id, a.van.with_route(route_of(b.van), swap.date))
+  require after.has_van(b.id, a.business_id, b.van.with_route(route_of(a.van), swap.date))
+  claim swap_rules.is_carried_out(before, after, a.business_id, swap)
+  claim swap_rules.saves_what_it_says(before, after, swap)
 }
