@@ -25,7 +25,7 @@ The spec doesn't settle these. Each says what the app does today.
 - The record of an adopted swap has the day, the person, the routes and the saving of what was really done, and never changes.
 
 ### Readings and hires
-- Odometer readings never go backward, in miles or in date.
+- Odometer readings never go backward, in miles or in date, within a hire or from one hire of a van to its next.
 - No reading is edited, and none after handover is lost. Only the depot can strike one out.
 - Only the depot sets a hire's terms or confirms a final reading.
 - Once its final reading is confirmed, a hire and its charge never change.
@@ -41,5 +41,4 @@ The spec doesn't settle these. Each says what the app does today.
 - A van that has been handed back stops at that reading and isn't offered for a swap. An ordinary reading puts it back on hire.
 - The depot can confirm a final reading whether or not the customer has handed the van back.
 - A van is known by the letters and digits of its registration, ignoring their case and width, any kind of space or dash, and characters that can't be seen. A registration with anything else in it, such as a full stop or a Cyrillic letter, is refused. O and 0 are different, and so are I and 1.
-- A van's next hire starts at or after its last final reading.
 - A hire is entered on or after the day of handover, and can be removed only while it has no later readings.

@@ -131,6 +131,10 @@ pub fn all_hires(db: State, staff: Staff) -> List<Hire> {
 
 // Every hire of one van, whoever the customer was.
 pub fn hires_with_plate(db: State, staff: Staff, plate_key: Str) -> List<Hire> {
+  claim if succeeds { every id: Text {
+    if db.vans.rows_with(it => it.plate, plate_key).get(id) is some(row) { any found in result { found.id == id and identical(found.van, state.inside(row)) } }
+  } }
+
   db.vans.all_with_key(it => it.plate, plate_key).keys().map(id => hire(db, as_depot(staff), id))
 }
 

@@ -2,12 +2,12 @@
 import calls { Edit, Seen }
 import time { Date }
 import server/backend { Staff, Tx }
-import server/private_rows { Private }
 import ../share/terms { Miles, Terms }
 import ./access
 import ./businesses
 import ./depot_time
 import ./odometer { Odometer, Reading }
+import ./plate_rules
 import ./state { State }
 import ./van { Van }
 
@@ -29,7 +29,7 @@ export mutation open(
   handover = Reading { date: start_date, miles: start_miles, kind: :handover, author_id: staff.id }
   check_terms(db, staff, id, terms, handover)
   van = Van { terms, odometer: Odometer { readings: [handover] }, route_after: start_date }
-  db.vans.insert(id, Private(business_id, van))
+  db.add_van(id, business_id, van)
   id
 }
 
@@ -53,6 +53,10 @@ export mutation remove(staff: Staff, edit db: State, id: Text, seen: Seen<Terms>
 }
 
 fn check_terms(db: State, staff: Staff, id: Str, terms: Terms, handover: Reading) {
+  claim if succeeds {
+    terms.has_plain_plate() and plate_rules.others_end_by(db, id, terms.plate_key(), handover)
+  }
+
   if not terms.has_plain_plate() {
     fail calls.invalid(
       "Enter a registration in the letters A to Z and digits.",

@@ -7,6 +7,7 @@ import server/private_rows { Private }
 import server/saved_state
 import server/store
 import ../share/route { Route }
+import ./plate_rules
 import ./roles { Role }
 import ./swap_rules
 import ./van { Van }
@@ -78,6 +79,13 @@ pub fn State.put_van(edit self, id: Str, business_id: Str, take van: Van) {
   @vans.put(id, Private(business_id, van))
 }
 
+pub fn State.add_van(edit self, id: Str, business_id: Str, take van: Van) {
+  claim @has_van(id, business_id, van) and @vans.differs_only_at(old @vans, id)
+  claim (old @vans).row(id) is none
+
+  @vans.insert(id, Private(business_id, van))
+}
+
 pub fn State.add_swap(edit self, id: Str, business_id: Str, take swap: AdoptedSwap) {
   claim @swaps.row((business_id, id)) is some(row)
     and row.owner == business_id
@@ -128,6 +136,7 @@ pub State is saved_state.Stored {
 
     van_rules.keep_to_roles(before, after, edit tx)
     van_rules.keep_history(before, after, edit tx)
+    plate_rules.keep_hires_in_turn(before, after, edit tx)
     swap_rules.keep_swaps_fair(before, after, edit tx)
   }
 }

@@ -1,7 +1,8 @@
 // These tests break each rule in `State.rules` on purpose. The mutations never do, so nothing else
 // would notice if a rule were weakened or removed.
 import ../share/route { march }
-import ./odometer { reading }
+import ../share/terms { Miles, Terms }
+import ./odometer { Reading, reading }
 import ./van { daily, read_at, sample_van }
 
 // Its latest reading is 5,400.
@@ -101,6 +102,57 @@ test "a hire never changes once its final reading is confirmed" {
   reopened = Van { ..closed, odometer: closed.odometer.with_latest_struck() }
   changed = each(dearer, reopened)
   expect not is_allowed("dee", closed, db => db.put_van("van", "bakery", changed))
+}
+
+// ## One van's hires
+
+const in_turn = "a van's next hire starts where its last one ended, or later"
+
+fn new_hire(registration: Str, day: Int = 5, miles: Miles = 5_500) -> Van {
+  Van {
+    terms: Terms { ..sample_van().terms, registration },
+    odometer: odometer.Odometer {
+      readings: [Reading { ..reading(day, miles, :handover), author_id: "dee" }],
+    },
+    route_after: march(day),
+  }
+}
+
+test "a van's next hire starts no lower and no earlier than its last one ended" {
+  ended = read_at(bakery_van(), 5, 5_500, :final)
+  expect is_allowed("dee", ended, db => db.put_van("next", "florist", new_hire("ab12cde")))
+
+  next = each(new_hire("ab12cde", miles: 5_499), new_hire("ab12cde", day: 4))
+  expect broken_rule("dee", ended, db => db.put_van("next", "florist", next)) == in_turn
+}
+
+test "a van isn't hired out again until its final reading is confirmed" {
+  still_open = read_at(bakery_van(), 5, 5_500, each(:routine, :hand_back))
+  next = new_hire(each("AB12 CDE", "AB12\u{a0}CDE"))
+  expect broken_rule("dee", still_open, db => db.put_van("next", "florist", next)) == in_turn
+}
+
+// The spare van was handed over on 1 March, with 5,000 on the clock.
+test "changing a registration doesn't take a van's odometer backward" {
+  renamed = spare_van("AB12 CDE")
+  for (miles, expected) in [(5_000, none), (5_001, some(Text(in_turn)))] {
+    ended = read_at(sample_van(), 1, miles, :final)
+    expect broken_rule("dee", ended, db => db.put_van("spare", "bakery", renamed)) == expected
+  }
+}
+
+test "no hire is given a registration that could pass for another" {
+  cyrillic = "\u{410}B12 CDE"
+  expect not is_allowed("dee", db => db.put_van("next", "bakery", new_hire(cyrillic)))
+  expect not is_allowed("dee", db => db.put_van("spare", "bakery", spare_van(cyrillic)))
+
+  // One that was saved before this rule can still be read, and handed back.
+  older = spare_van(cyrillic)
+  expect is_allowed(
+    "ann",
+    older,
+    db => db.put_van("van", "bakery", read_at(older, 6, 5_500, :hand_back)),
+  )
 }
 
 // ## Swaps

@@ -1,0 +1,57 @@
+// How one van's hires follow each other. `State.rules` runs these after every change.
+//
+// They aren't `invariants`, which would stop the server from starting on older rows that break
+// them, since a hire that has ended can't be mended.
+import server/saved_state { Tx }
+import ./odometer { Reading }
+import ./state { State, inside }
+import ./van { Van }
+
+pub fn keep_hires_in_turn(before: State, after: State, edit tx: Tx) {
+  plates = all_new_plates(before, after, (_, van) => van.terms.has_plain_plate())
+  kept_plates = tx.keeps_rule("a registration can't pass for another", plates)
+  proved require kept_plates
+
+  in_turn = all_new_plates(before, after, (id, van) => follows_the_others(after, id, van.terms.plate_key(), van.odometer.first()))
+  kept_in_turn = tx.keeps_rule("a van's next hire starts where its last one ended, or later", in_turn)
+  proved require kept_in_turn
+}
+
+// Tests each hire that was opened, or whose registration now names another van.
+fn all_new_plates(before: State, after: State, rule: fn(Text, Van) -> Bool) -> Bool {
+  after.vans.all_changes(before.vans, (id, was, now) => {
+    row = now else return true
+    (was is some(old_row) and inside(old_row).terms.plate_key() == inside(row).terms.plate_key())
+      or rule(id, inside(row))
+  })
+}
+
+fn follows_the_others(db: State, id: Str, plate_key: Str, handover: Reading) -> Bool {
+  claim result == others_end_by(db, id, plate_key, handover)
+
+  db.vans.all_with_key(it => it.plate, plate_key).keys().all(other_id => {
+    other_id == id or (db.vans.get(other_id) is some(other) and ends_by(inside(other), handover))
+  })
+}
+
+pub spec fn others_end_by(db: State, id: Str, plate_key: Str, handover: Reading) -> Bool {
+  every other_id: Text {
+    if other_id != id and db.vans.rows_with(it => it.plate, plate_key).get(other_id) is some(row) { ends_by(inside(row), handover) }
+  }
+}
+
+fn ends_by(van: Van, handover: Reading) -> Bool {
+  last = van.odometer.latest()
+  last.kind == :final and last.miles <= handover.miles and last.date <= handover.date
+}
+
+// So no reading of the later hire is below or before any of the earlier one's.
+pub proof fn carries_on(earlier: Van, later: Van, i: Size, j: Size) {
+  require ends_by(earlier, later.odometer.first())
+  require i < earlier.odometer.readings.size and j < later.odometer.readings.size
+  claim earlier.odometer.readings[i].miles <= later.odometer.readings[j].miles
+  claim earlier.odometer.readings[i].date <= later.odometer.readings[j].date
+
+  odometer.never_goes_backward(earlier.odometer, i, earlier.odometer.readings.size - 1)
+  odometer.never_goes_backward(later.odometer, 0, j)
+}
