@@ -2,8 +2,8 @@
 // would notice if a rule were weakened or removed.
 import ../share/route { march }
 import ../share/terms { Miles, Terms }
-import ./odometer { Reading, reading }
-import ./van { daily, read_at, sample_van }
+import ./odometer { Reading, ReadingKind, reading }
+import ./van { PastRoute, daily, read_at, sample_van }
 
 // Its latest reading is 5,400.
 fn bakery_van() -> Van { read_at(sample_van(daily(100)), 5, 5_400) }
@@ -13,6 +13,14 @@ fn spare_van(registration: Str) -> Van {
   spare.terms.registration = registration
   spare.terms.allowance = 9_000
   spare
+}
+
+fn new_hire(registration: Str, day: Int = 5, miles: Miles = 5_500) -> Van {
+  Van {
+    terms: Terms { ..sample_van().terms, registration },
+    odometer: odometer.Odometer { readings: [reading(day, miles, :handover)] },
+    route_after: march(day),
+  }
 }
 
 // Ann works for the bakery, Flo for the florist, and Dee for the depot.
@@ -25,6 +33,7 @@ fn broken_rule(user_id: Str, van: Van = bakery_van(), make_edit: fn(edit State))
   before.put_van("spare", "bakery", spare_van("SP1"))
   before.put_van("third", "bakery", spare_van("SP3"))
   before.put_van("flowers", "florist", spare_van("SP2"))
+  before.add_swap("earlier", "bakery", AdoptedSwap { ..honest_swap(), date: march(2) })
 
   role = if user_id == "dee" { Role.staff } else { Role.member }
   var after = copy before, tx = saved_state.fake_tx(user_id, march(6).start_of_day(), role.rank())
@@ -35,6 +44,14 @@ fn broken_rule(user_id: Str, van: Van = bakery_van(), make_edit: fn(edit State))
 
 fn is_allowed(user_id: Str, van: Van = bakery_van(), make_edit: fn(edit State)) -> Bool {
   broken_rule(user_id, van, make_edit) is none
+}
+
+// The bakery's van, with a new reading that this user has entered.
+fn read_by(author_id: Str, kind: ReadingKind = :routine, day: Int = 6) -> Van {
+  var van = bakery_van()
+  van.odometer =
+    van.odometer.with_reading(Reading { ..reading(day, 5_500, kind), author_id }, march(day))
+  van
 }
 
 fn may_save(user_id: Str, van: Van) -> Bool {
@@ -58,8 +75,8 @@ test "only the depot links someone to a business" {
 }
 
 test "a van is changed only by its customer or the depot, and never moves to another" {
-  expect may_save(each("ann", "dee"), read_at(bakery_van(), 6, 5_500))
-  expect not may_save(each("flo", "mal", ""), read_at(bakery_van(), 6, 5_500))
+  for user_id in ["ann", "dee"] { expect may_save(user_id, read_by(user_id)) }
+  for user_id in ["flo", "mal", ""] { expect not may_save(user_id, read_by(user_id)) }
   expect not is_allowed("dee", db => db.put_van("van", "florist", bakery_van()))
 }
 
@@ -68,10 +85,11 @@ test "only the depot opens a hire, sets its terms or confirms its final reading"
   other.terms.registration = "XY34 ZZZ"
   for user_id in ["ann", "dee"] {
     is_depot = user_id == "dee"
-    expect is_allowed(user_id, db => db.put_van("other", "bakery", other)) == is_depot
+    expect is_allowed(user_id, db => db.put_van("other", "bakery", new_hire("XY34 ZZZ")))
+      == is_depot
     expect is_allowed(user_id, sample_van(), db => db.vans.remove("van")) == is_depot
     expect may_save(user_id, other) == is_depot
-    expect may_save(user_id, read_at(bakery_van(), 6, 5_500, :final)) == is_depot
+    expect may_save(user_id, read_by(user_id, :final)) == is_depot
   }
 }
 
@@ -91,7 +109,7 @@ test "no reading is edited or lost, and only the depot strikes one out" {
 }
 
 test "only its customer sets a van's route" {
-  rerouted = Van { ..bakery_van(), route: daily(5) }
+  rerouted = bakery_van().with_route(daily(5), march(6))
   expect may_save("ann", rerouted) and not may_save("dee", rerouted)
 }
 
@@ -104,19 +122,44 @@ test "a hire never changes once its final reading is confirmed" {
   expect not is_allowed("dee", closed, db => db.put_van("van", "bakery", changed))
 }
 
+test "a hire begins with its handover reading, and no route" {
+  plain = new_hire("XY34 ZZZ")
+  expect is_allowed("dee", db => db.put_van("other", "bakery", new_hire("XY34 ZZZ", day: 6)))
+
+  past = PastRoute { route: daily(5), after: march(5), through: march(6) }
+  odd = each(
+    new_hire("XY34 ZZZ", day: 7),
+    read_at(plain, 6, 9_000),
+    Van { ..plain, odometer: odometer.Odometer { readings: [reading(5, 5_500, :final)] } },
+    Van { ..plain, route: daily(5) },
+    Van { ..plain, past_routes: [past] },
+    Van { ..plain, route_after: march(6) },
+  )
+
+  expect broken_rule("dee", db => db.put_van("other", "bakery", odd))
+    == "a hire begins with its handover reading, and no route"
+}
+
+test "a reading names its author, and isn't dated in the future" {
+  expect not may_save("ann", each(read_by("dee"), read_by("ann", day: 7)))
+}
+
+test "a change of route starts tomorrow, and the earlier ones are kept" {
+  misdated = each(
+    bakery_van().with_route(daily(5), march(5)),
+    bakery_van().with_route(daily(5), march(7)),
+    Van { ..bakery_van(), route: daily(5) },
+    Van { ..bakery_van(), route: daily(5), route_after: march(6) },
+    Van { ..bakery_van(), route: none },
+  )
+
+  expect broken_rule("ann", db => db.put_van("van", "bakery", misdated))
+    == "a change of route starts tomorrow"
+}
+
 // ## One van's hires
 
 const in_turn = "a van's next hire starts where its last one ended, or later"
-
-fn new_hire(registration: Str, day: Int = 5, miles: Miles = 5_500) -> Van {
-  Van {
-    terms: Terms { ..sample_van().terms, registration },
-    odometer: odometer.Odometer {
-      readings: [Reading { ..reading(day, miles, :handover), author_id: "dee" }],
-    },
-    route_after: march(day),
-  }
-}
 
 test "a van's next hire starts no lower and no earlier than its last one ended" {
   ended = read_at(bakery_van(), 5, 5_500, :final)
@@ -204,6 +247,15 @@ test "a swap changes both routes, and only of its customer's vans" {
 
   expect not is_allowed(each("ann", "flo", "dee"), db => force_swap(edit db, foreign))
   expect broken_rule("ann", db => record(edit db, honest_swap())) == trades_routes
+}
+
+test "a swap's record is never edited or removed" {
+  user_id = each("ann", "dee")
+  expect not is_allowed(user_id, db => db.swaps.remove(("bakery", "earlier")))
+  expect not is_allowed(user_id, db => {
+    give_routes(edit db, honest_swap())
+    db.swaps.put(("bakery", "earlier"), Private("bakery", honest_swap()))
+  })
 }
 
 test "a van that's handed back or due back isn't swapped" {

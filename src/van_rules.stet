@@ -1,5 +1,7 @@
 // How a saved van may change. `State.rules` runs these after every change.
+import time { Date }
 import server/saved_state { Tx }
+import ./depot_time
 import ./roles { Role }
 import ./state { State, inside }
 import ./van { Van }
@@ -50,6 +52,44 @@ pub fn keep_history(before: State, after: State, edit tx: Tx) {
   kept_closed_hires =
     tx.keeps_rule("a hire never changes once its final reading is confirmed", closed_hires)
   proved require kept_closed_hires
+}
+
+// A projection trusts these dates, so moving one would change a charge.
+pub fn keep_to_the_calendar(before: State, after: State, edit tx: Tx) {
+  today = depot_time.today(tx.now)
+
+  new_hires = after.vans.all_changes(before.vans, (_, was, now) => {
+    was is not none or (now is some(row) and is_just_handed_over(inside(row), today))
+  })
+
+  kept_new_hires = tx.keeps_rule("a hire begins with its handover reading, and no route", new_hires)
+  proved require kept_new_hires
+
+  readings = all_van_edits(before, after, (was, now) => {
+    latest = now.odometer.latest()
+    now.odometer.readings.size <= was.odometer.readings.size
+      or (latest.date <= today and latest.author_id == tx.user_id)
+  })
+
+  kept_readings = tx.keeps_rule("a reading names its author, and isn't dated in the future", readings)
+  proved require kept_readings
+
+  routes = all_van_edits(before, after, (was, now) => {
+    has_same_routes(was, now) or (now.route is some(route) and has_same_routes(was.with_route(route, today), now))
+  })
+
+  kept_routes = tx.keeps_rule("a change of route starts tomorrow", routes)
+  proved require kept_routes
+}
+
+fn is_just_handed_over(van: Van, today: Date) -> Bool {
+  handover = van.odometer.first()
+  van.odometer.is_untouched()
+    and handover.kind == :handover
+    and handover.date <= today
+    and van.route is none
+    and van.past_routes.is_empty()
+    and van.route_after == handover.date
 }
 
 // Tests each van that was edited, as it was and as it is now.
