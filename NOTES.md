@@ -42,3 +42,4 @@ The spec doesn't settle these. Each says what the app does today.
 - The depot can confirm a final reading whether or not the customer has handed the van back.
 - A van is known by the letters and digits of its registration, ignoring their case and width, any kind of space or dash, and characters that can't be seen. A registration with anything else in it, such as a full stop or a Cyrillic letter, is refused. O and 0 are different, and so are I and 1.
 - A hire is entered on or after the day of handover, and can be removed only while it has no later readings.
+- An invitation can be withdrawn until it's accepted, which ends its link and frees its address. Inviting someone again replaces their name, role and business, so choosing no business unlinks them.

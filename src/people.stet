@@ -80,7 +80,7 @@ Invitation is backend.Change {
     member = password_reset.invite(edit tx, @email, members.as_staff(staff), database)
     members.set_role(edit tx, member.id, @role.rank(), members.as_staff(staff), database)
     db.names.put(member.id, @name)
-    if @business_id is not none { set_business(edit db, member.id, @business_id) }
+    set_business(edit db, member.id, @business_id)  // even if none, to undo an earlier invitation's
   }
 }
 

@@ -1,6 +1,8 @@
-import test_tabs { open_tab }
+import tasks
+import test_tabs { css, open_tab }
 import server/scenarios { TestClient, anonymous, becomes_true, checkpoint }
 import ./account { joined, mailed_code, signed_in }
+import ./home
 import ./main { play }
 import ./people
 import ./reset
@@ -8,13 +10,28 @@ import ./roles { Role }
 
 // Returns someone whom the admin has invited, and their account's id.
 pub fn invited(name: Str, role: Role = :member, business_id: Text? = none) -> (TestClient, Text) {
-  (admin, since) = (signed_in("admin"), checkpoint())
-  admin.send(Server.people.invite(name, "{name}@example.com", role, business_id))
-  anonymous().send(Server.reset.set_password(mailed_code(name, since), "a-password"))
+  admin = signed_in("admin")
+  accept(send_invitation(admin, name, role, business_id))
   (signed_in(name), id_of(admin, name))
 }
 
-fn id_of(staff: TestClient, name: Str) -> Text {
+// Returns the code that they're mailed.
+pub fn send_invitation(
+  staff: TestClient,
+  name: Str,
+  role: Role = :member,
+  business_id: Text? = none,
+) -> Text {
+  since = checkpoint()
+  staff.send(Server.people.invite(name, "{name}@example.com", role, business_id))
+  mailed_code(name, since)
+}
+
+fn accept(code: Str) {
+  anonymous().send(Server.reset.set_password(code, "a-password"))
+}
+
+pub fn id_of(staff: TestClient, name: Str) -> Text {
   everyone = staff.send(Server.people.list())
   copy (everyone.first_where(it => it.email == "{name}@example.com") else panic("not listed")).id
 }
@@ -91,5 +108,96 @@ test "nobody links themselves, or is linked to a business that doesn't exist" wi
       and e.kind is :forbidden
     expect admin.send(Server.people.link(id, Edit.of(none, some("nowhere")))) fails e
       and e.kind is :not_found
+  })
+}
+
+// ## Invitations that haven't been accepted
+
+fn emails(staff: TestClient) -> List<Text> {
+  staff.send(Server.people.list()).map(person => person.email).sorted()
+}
+
+test "a withdrawn invitation can't be used, and its address can start afresh"
+    with scenarios, test_tabs {
+  play(() => {
+    admin = signed_in("admin")
+    code = send_invitation(admin, "ann", business_id: admin.send(Server.businesses.add("Petal")))
+    id = id_of(admin, "ann")
+
+    office = admin.open_tab("/people")
+    office.click("Manage ann@example.com")
+    office.click("Withdraw invitation")
+    expect office.count(css("tbody tr")) == 1 and emails(admin) == ["admin@example.com"]
+    expect accept(code) fails _
+    expect admin.send(Server.people.link(id, Edit.of(none, none))) fails e and e.kind is :not_found
+
+    // Whoever has that address next doesn't inherit the link to Petal, or the old code.
+    ann = joined("ann")
+    expect ann.send(Server.home.show()) is :unlinked
+    expect accept(code) fails _
+  })
+}
+
+test "an invitation that has been accepted can't be withdrawn from an old screen" with scenarios {
+  play(() => {
+    admin = signed_in("admin")
+    (ann, id) = invited("ann", business_id: admin.send(Server.businesses.add("Petal")))
+    expect admin.send(Server.people.withdraw(id)) fails e and e.code == "in_use"
+    expect ann.send(Server.account.my_name()) == "ann"
+    expect ann.send(Server.home.show()) is :customer(_)
+  })
+}
+
+test "only staff withdraw an invitation, and only an admin withdraws one to be staff"
+    with scenarios {
+  play(() => {
+    (admin, (clerk, _), bo) = (signed_in("admin"), invited("dee", :staff), joined("bo"))
+    _ = (send_invitation(admin, "ann"), send_invitation(admin, "cy", :staff))
+    (to_ann, to_cy) =
+      (Server.people.withdraw(id_of(admin, "ann")), Server.people.withdraw(id_of(admin, "cy")))
+    expect bo.send(to_ann) fails e and e.kind is :forbidden
+    expect clerk.send(to_cy) fails e and e.kind is :forbidden
+    expect emails(admin).size == 5
+
+    clerk.send(to_ann)
+    admin.send(to_cy)
+    expect emails(admin) == ["admin@example.com", "bo@example.com", "dee@example.com"]
+  })
+}
+
+test "if an invitation is accepted as it's withdrawn, just one of those happens" with scenarios {
+  play(() => {
+    admin = signed_in("admin")
+    code = send_invitation(admin, "ann", business_id: admin.send(Server.businesses.add("Petal")))
+    withdrawing = Server.people.withdraw(id_of(admin, "ann"))
+    simulate(only: [], () => {
+      worked = tasks.map_index(2, i => {
+        reply = if i == 0 {
+          admin.post_call(withdrawing)
+        } else {
+          anonymous().post_call(Server.reset.set_password(code, "a-password"))
+        }
+
+        reply.status() == 200
+      })
+
+      expect worked[0] != worked[1]
+      expect emails(admin).has("ann@example.com") == worked[1]
+      if worked[1] {
+        expect signed_in("ann").send(Server.home.show()) is :customer(_)
+      }
+    })
+  })
+}
+
+test "inviting someone again replaces the first invitation, and its business" with scenarios {
+  play(() => {
+    admin = signed_in("admin")
+    mistaken =
+      send_invitation(admin, "ann", business_id: admin.send(Server.businesses.add("Petal")))
+    mended = send_invitation(admin, "ann", business_id: none)
+    expect accept(mistaken) fails _
+    accept(mended)
+    expect signed_in("ann").send(Server.home.show()) is :unlinked
   })
 }
