@@ -79,7 +79,11 @@ pub fn hire(db: State, viewer: Viewer, id: Str) -> Hire {
 }
 
 pub fn hire_to_change(db: State, viewer: Viewer, id: Str) -> Hire {
-  claim if succeeds { result.id == id and db.has_van(id, result.business_id, result.van) and viewer.may_see(result.business_id) }
+  claim if succeeds {
+    result.id == id
+      and db.has_van(id, result.business_id, result.van)
+      and viewer.may_see(result.business_id)
+  }
 
   found = hire(db, viewer, id)
   if found.van.stage() == :returned {
@@ -131,9 +135,13 @@ pub fn all_hires(db: State, staff: Staff) -> List<Hire> {
 
 // Every hire of one van, whoever the customer was.
 pub fn hires_with_plate(db: State, staff: Staff, plate_key: Str) -> List<Hire> {
-  claim if succeeds { every id: Text {
-    if db.vans.rows_with(it => it.plate, plate_key).get(id) is some(row) { any found in result { found.id == id and identical(found.van, state.inside(row)) } }
-  } }
+  claim if succeeds {
+    every id: Text {
+      if db.vans.rows_with(it => it.plate, plate_key).get(id) is some(row) {
+        any found in result { found.id == id and identical(found.van, state.inside(row)) }
+      }
+    }
+  }
 
   db.vans.all_with_key(it => it.plate, plate_key).keys().map(id => hire(db, as_depot(staff), id))
 }

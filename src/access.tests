@@ -7,7 +7,7 @@ import ../share/route { march }
 import ./account { joined, signed_in }
 import ./hires { customer, hire_out, terms_for }
 import ./main { play }
-import ./people { invited }
+import ./people { id_of, invited, send_invitation }
 import ./readings
 import ./returns
 import ./swaps { own_fleet, suggested }
@@ -105,5 +105,12 @@ fn set_up_with_history(name: Str) -> Customer {
   depot.send(Server.hires.remove(hire_out(depot, van.business_id, third), Seen.of(third)))
   id = hire_out(depot, van.business_id, third)
   depot.send(Server.returns.confirm(id, Seen.of(third), 8_000, march(1)))
+
+  // One invitation is withdrawn, and one is left open.
+  for guest in ["gone-{name}", "guest-{name}"] {
+    _ = send_invitation(depot, guest, business_id: van.business_id)
+  }
+
+  depot.send(Server.people.withdraw(id_of(depot, "gone-{name}")))
   users
 }
