@@ -1,0 +1,191 @@
+// Takes the real server through a drawn history, with two customers who share a few vans over time.
+// After each step, what it took or refused and what each person sees have to match the plain model.
+import calls { Edit, Seen }
+import random { Rng }
+import server/scenarios { TestClient, kill, start, wait }
+import ../share/route { march }
+import ../share/terms { Terms }
+import ./account { signed_in }
+import ./histories { Step, draw_route, draw_step, draw_terms, step_count }
+import ./hires { customer, terms_for }
+import ./home
+import ./main { play }
+import ./plain_van { PlainReading, PlainTerms, PlainVan }
+import ./readings
+import ./returns
+import ./swaps { own_fleet, suggested }
+import ./vans { route_of }
+
+const names: List<Text> = ["ann", "flo"]
+const van_count = 7
+
+// `van` says which van it is, and `registration` is how that was typed.
+data PlainHire { id: Text, customer: Int, van: Int, registration: Text, plain: PlainVan }
+
+data World {
+  today: Int = 1,
+  depot: TestClient,
+  clients: List<TestClient>,
+  business_ids: List<Text>,
+  hires: List<PlainHire> = [],
+  savings: List<List<Int>> = [[], []],  // of each customer's swaps, newest first
+}
+
+fn real_terms(registration: Str, terms: PlainTerms) -> Terms {
+  Terms {
+    ..terms_for(registration, terms.allowance),
+    end_date: march(terms.end_day),
+    pence_per_mile: terms.pence,
+  }
+}
+
+fn PlainHire.terms(self) -> Terms { real_terms(@registration, @plain.terms) }
+
+fn World.fleet(self, customer: Int) -> List<PlainHire> {
+  @hires.filter(hire => hire.customer == customer)
+}
+
+fn World.hire_out(edit self, edit rng: Rng, van: Int) {
+  registration = ["VAN {van}", "van-{van}", "V\u{a0}AN{van}"][rng.below(3)]
+  earlier = @hires.filter(hire => hire.van == van).map(hire => hire.plain)
+  miles = (earlier.last()?.latest().miles else 5_000) + rng.below(4) - 1
+  (day, customer, terms) =
+    (@today - rng.below(3), if rng.below(3) == 0 { 1 } else { 0 }, draw_terms(edit rng))
+  is_free =
+    earlier.all(it => it.is_closed() and it.latest().miles <= miles and it.latest().day <= day)
+
+  opening =
+    Server.hires.open(@business_ids[customer], march(day), miles, real_terms(registration, terms))
+  if not is_free or terms.end_day < day {
+    expect @depot.send(opening) fails e and e.kind is :invalid
+    return
+  }
+
+  plain = PlainVan { terms, readings: [PlainReading { day, miles, kind: :handover }] }
+  @hires.push(PlainHire { id: @depot.send(opening), customer, van, registration, plain })
+  @apply(@hires.size - 1, :set_route(draw_route(edit rng)))
+}
+
+fn World.apply(edit self, i: Int, step: Step) {
+  hire = copy @hires[i]
+  (id, client, is_open) = (hire.id, copy @clients[hire.customer], not hire.plain.is_closed())
+  match step {
+    :pass_days(days) => @pass_days(days)
+    :adopt_swap => @adopt_swap(hire.customer)
+    :read(more_miles, days_ago, kind) => {
+      (day, miles) = (@today - days_ago, hire.plain.latest().miles + more_miles)
+      reply = if kind == :final {
+        @depot.post_call(Server.returns.confirm(id, Seen.of(hire.terms()), miles, march(day)))
+      } else {
+        client.post_call(
+          Server.readings.add(id, miles, march(day), is_hand_back: kind == :hand_back)
+        )
+      }
+
+      expect reply.status()
+        == status_if(@hires[i].plain.add_reading(PlainReading { day, miles, kind }, @today))
+    }
+    :strike => {
+      seen = Seen.of(@depot.send(Server.vans.show(id)).latest)
+      expect @depot.post_call(Server.readings.strike_latest(id, seen)).status()
+        == status_if(@hires[i].plain.strike())
+    }
+    :set_route(route) => {
+      setting = Server.vans.set_route(id, Edit.of(hire.plain.route(), some(route)))
+      expect client.post_call(setting).status() == status_if(is_open)
+      if is_open { @hires[i].plain.set_route(route, @today) }
+    }
+    :set_terms(terms) => {
+      is_taken = is_open and terms.end_day >= hire.plain.readings[0].day
+      changing =
+        Server.hires.change_terms(id, Edit.of(hire.terms(), real_terms(hire.registration, terms)))
+      expect @depot.post_call(changing).status() == status_if(is_taken)
+      if is_taken { @hires[i].plain.terms = terms }
+    }
+  }
+}
+
+fn status_if(is_taken: Bool) -> Int {
+  if is_taken { 200 } else { 400 }
+}
+
+// The server is restarted too, so that what's compared next has come from its disk.
+fn World.pass_days(edit self, days: Int) {
+  kill()
+  wait(24h * days)
+  start([])
+  @today += days
+  @depot = signed_in("admin")
+  @clients = names.map(name => signed_in(name))
+}
+
+fn World.adopt_swap(edit self, customer: Int) {
+  fleet = @fleet(customer)
+  var vans = fleet.map(hire => hire.plain)
+  swap = plain_van.cheapest_swap(vans, @today) else return
+  @clients[customer].send(Server.swaps.adopt(Seen.of(suggested(@clients[customer]))))
+
+  plain_van.trade_routes(edit vans, swap.first, swap.second, @today)
+  for edit hire in @hires {
+    if fleet.find_where(it => it.id == hire.id) is some(at) { hire.plain = vans[at] }
+  }
+
+  @savings[customer].insert(0, swap.saving)
+}
+
+fn World.compare(self) {
+  for customer, client in @clients {
+    (shown, fleet) = (own_fleet(client), @fleet(customer))
+    vans = fleet.map(hire => hire.plain)
+    expect shown.vans.map(van => van.id) == fleet.map(hire => hire.id)
+    expect shown.vans.map(van => (van.route, van.odometer, van.projected_miles, van.charge))
+      == vans.map(
+        van => (van.route(), van.latest().miles, van.miles_at_return(@today), van.charge(@today))
+      )
+    expect shown.totals.charge == plain_van.total_charge(vans, @today)
+    expect shown.past_swaps.map(swap => swap.saving) == @savings[customer]
+    expect shown.suggestion.map(swap => (swap.first.van_id, swap.second.van_id, swap.saving))
+      == plain_van.cheapest_swap(vans, @today)
+        .map(swap => (fleet[swap.first].id, fleet[swap.second].id, swap.saving))
+  }
+
+  :depot(overview) = @depot.send(Server.home.show()) else panic("they're staff")
+  out = @hires.map(hire => hire.plain).filter(van => not van.is_closed())
+  overruns =
+    out.map(van => van.miles_at_return(@today) - van.terms.allowance).filter(over => over > 0)
+  expect overview.totals.vans == out.size and overview.totals.vans_over == overruns.size
+  expect overview.totals.miles_over == overruns.sum()
+  expect overview.totals.charge == plain_van.total_charge(out, @today)
+  expect overview.overdue == out.count(van => van.is_out() and van.terms.end_day < @today)
+}
+
+test "the server agrees with the plain model, whatever people do" (seed: u32) with scenarios {
+  set_time_limit(5m)
+  play(() => {
+    ((ann, bakery), (flo, florist)) = (customer("ann", "Crust Bakery"), customer("flo", "Petal"))
+    var rng = random.new(seed)
+    var world = World {
+      depot: signed_in("admin"),
+      clients: [ann, flo],
+      business_ids: [bakery, florist],
+    }
+
+    for van in 0..van_count { world.hire_out(edit rng, van) }
+
+    for _ in 0..step_count {
+      i = rng.below(world.hires.size)
+      if rng.below(6) == 0 {
+        // Half of these vans are checked in first, so that they can be hired again.
+        if rng.below(2) == 0 {
+          world.apply(i, :read(more_miles: 50, days_ago: 0, kind: :final))
+        }
+
+        world.hire_out(edit rng, world.hires[i].van)
+      } else {
+        world.apply(i, draw_step(edit rng))
+      }
+
+      world.compare()
+    }
+  })
+}
