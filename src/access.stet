@@ -41,6 +41,7 @@ pub fn as_depot(_: Staff) -> Viewer { Viewer { standing: :depot } }
 fn viewer_for(db: State, user_id: Str, role: Int) -> Viewer {
   claim (result.standing == :depot) == (role >= Role.staff.rank())
   claim if result.standing is :customer(business_id) { db.contacts.row(user_id) == business_id }
+  claim if result.standing == :unlinked { db.contacts.row(user_id) is none }
 
   if role >= Role.staff.rank() { return Viewer { standing: :depot } }
   business_id = db.contacts.get(user_id) else return Viewer { standing: :unlinked }

@@ -3,14 +3,14 @@ import server/access_test { Customer }
 import server/request_search
 import server/scenarios { anonymous }
 import server/two_worlds
-import ../share/route { march }
+import ../share/route { Route, march }
 import ./account { joined, signed_in }
 import ./hires { customer, hire_out, terms_for }
 import ./main { play }
 import ./people { id_of, invited, send_invitation }
 import ./readings
 import ./returns
-import ./swaps { own_fleet, suggested }
+import ./swaps { bakery, own_fleet, suggested }
 import ./vans { give_route, one_van }
 
 // This fails if a user can see or change what's another's, or use what's only for staff. It finds
@@ -47,6 +47,27 @@ test "one customer can't tell how far another's van has gone" with scenarios {
       outsiders: [flo, joined("mal"), anonymous()],
       () => ann.post_call(Server.readings.add(id, 9_000, march(1))),
     )
+  })
+}
+
+type Deed = takes_a_van | sets_a_route | adopts_a_swap
+
+// Flo's own van is over its allowance, and would gain by a swap with any of the bakery's.
+test "one customer can't tell what vans, routes or swaps another has" with scenarios {
+  set_time_limit(5m)
+  deed = each(Deed.all)
+  two_worlds.run(play, worlds => {
+    ((depot, ann, id), (flo, florist)) = (bakery(), customer("flo", "Petal"))
+    give_route(flo, hire_out(depot, florist, terms_for("ZZ99", 0)), "Market", 150)
+    (swap, spare) = (suggested(ann), Route { name: "Spare", daily_miles: 0 })
+    roomy = swap.second
+    _ = worlds.secretly(owner: ann, outsiders: [flo], () => match deed {
+      :takes_a_van => depot.post_call(Server.hires.open(id, march(1), 0, terms_for("DD44")))
+      :sets_a_route => ann.post_call(
+        Server.vans.set_route(roomy.van_id, Edit.of(some(roomy.now.route), some(spare)))
+      )
+      :adopts_a_swap => ann.post_call(Server.swaps.adopt(Seen.of(swap)))
+    })
   })
 }
 

@@ -5,7 +5,7 @@ import server/backend { Now, Staff }
 import ./access { Viewer }
 import ./businesses { BusinessName }
 import ./depot_time
-import ./state { State }
+import ./state { State, inside }
 import ./suggestions { Suggestion }
 import ./summary { Totals, VanSummary }
 import ./swaps { PastSwap }
@@ -20,10 +20,15 @@ pub data Fleet {
   may_plan_routes: Bool,
 }
 
+// It lists just this customer's vans, each with its own charge, and suggests their best swap.
+pub spec fn Fleet.is_of(self, db: State, business_id: Str, today: Date) -> Bool {
+  suggestions.is_best_for(db, business_id, @suggestion, today)
+    and (every van in @vans { db.vans.row(van.id) is some(row) and row.owner == business_id and van.charge == inside(row).projected_charge(today) })
+    and every id: Text { if db.vans.row(id)?.owner == business_id { any van in @vans { van.id == id } } }
+}
+
 pub fn fleet_of(db: State, viewer: Viewer, business_id: Str, today: Date) -> Fleet {
-  claim if succeeds {
-    suggestions.is_best_for(db, business_id, result.suggestion, today)
-  }
+  claim if succeeds { result.is_of(db, business_id, today) }
 
   hires = access.hires_of(db, viewer, business_id)
   vans = hires.map(hire => summary.summarize(db, hire, today))

@@ -30,7 +30,9 @@ pub VanSummary is fields.Fields
 
 pub fn summarize(db: State, hire: Hire, today: Date) -> VanSummary {
   claim if succeeds {
-    result.projected_miles == hire.van.projected_miles(today)
+    result.id == hire.id
+      and result.charge == hire.van.projected_charge(today)
+      and result.projected_miles == hire.van.projected_miles(today)
       and result.miles_over == result.projected_miles - hire.van.terms.allowance
       and result.charge == max(0, result.miles_over) * hire.van.terms.pence_per_mile
   }
