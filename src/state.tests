@@ -24,19 +24,27 @@ fn new_hire(registration: Str, day: Int = 5, miles: Miles = 5_500) -> Van {
 }
 
 // Ann works for the bakery, Flo for the florist, and Dee for the depot.
-// It's 6 March.
-fn broken_rule(user_id: Str, van: Van = bakery_van(), make_edit: fn(edit State)) -> Text? {
-  var before = State {}
-  before.contacts.put("ann", "bakery")
-  before.contacts.put("flo", "florist")
-  before.put_van("van", "bakery", van)
-  before.put_van("spare", "bakery", spare_van("SP1"))
-  before.put_van("third", "bakery", spare_van("SP3"))
-  before.put_van("flowers", "florist", spare_van("SP2"))
-  before.add_swap("earlier", "bakery", AdoptedSwap { ..honest_swap(), date: march(2) })
+fn state_with(van: Van) -> State {
+  var db = State {}
+  db.contacts.put("ann", "bakery")
+  db.contacts.put("flo", "florist")
+  db.put_van("van", "bakery", van)
+  db.put_van("spare", "bakery", spare_van("SP1"))
+  db.put_van("third", "bakery", spare_van("SP3"))
+  db.put_van("flowers", "florist", spare_van("SP2"))
+  db.add_swap("earlier", "bakery", AdoptedSwap { ..honest_swap(), date: march(2) })
+  db
+}
 
+// It's 6 March.
+fn tx_of(user_id: Str) -> saved_state.Tx {
   role = if user_id == "dee" { Role.staff } else { Role.member }
-  var after = copy before, tx = saved_state.fake_tx(user_id, march(6).start_of_day(), role.rank())
+  saved_state.fake_tx(user_id, march(6).start_of_day(), role.rank())
+}
+
+fn broken_rule(user_id: Str, van: Van = bakery_van(), make_edit: fn(edit State)) -> Text? {
+  var after = state_with(van), tx = tx_of(user_id)
+  before = copy after
   make_edit(edit after)
   saved_state.run_rules(before, after, edit tx)
   tx.broken_rule.map(error => Text(error.text()))
@@ -106,6 +114,24 @@ test "no reading is edited or lost, and only the depot strikes one out" {
   struck = Van { ..bakery_van(), odometer: bakery_van().odometer.with_latest_struck() }
   expect may_save("dee", struck) and not may_save("ann", struck)
   expect not is_allowed("dee", struck, db => db.vans.remove("van"))
+}
+
+test "a reading that's been struck out is never edited or lost" {
+  van = Van { ..bakery_van(), odometer: read_by("ann").odometer.with_latest_struck() }
+  twice = van.odometer.with_latest_struck()
+  expect is_allowed("dee", van, db => db.put_van("van", "bakery", Van { ..van, odometer: twice }))
+
+  (first, second, forged) = (twice.struck[0], twice.struck[1], reading(5, 5_001))
+  tampered = each(
+    odometer.Odometer { ..van.odometer, struck: [] },
+    odometer.Odometer { ..twice, struck: [second] },
+    odometer.Odometer { ..twice, struck: [first, forged] },
+  )
+
+  expect not is_allowed("dee", van, db => db.put_van("van", "bakery", Van {
+    ..van,
+    odometer: tampered,
+  }))
 }
 
 test "only its customer sets a van's route" {
@@ -247,6 +273,43 @@ test "a swap changes both routes, and only of its customer's vans" {
 
   expect not is_allowed(each("ann", "flo", "dee"), db => force_swap(edit db, foreign))
   expect broken_rule("ann", db => record(edit db, honest_swap())) == trades_routes
+}
+
+// The rules for vans refuse some bad swaps too, which would hide a gap in those for swaps.
+fn broken_swap_rule(user_id: Str, swap: AdoptedSwap) -> Text? {
+  var after = state_with(bakery_van()), tx = tx_of(user_id)
+  before = copy after
+  for party in [swap.first, swap.second] {
+    edit_van(edit after, party.id, van => van.with_route(party.new_route, swap.date))
+  }
+
+  record(edit after, swap)
+  tx.skip_proof()
+  swap_rules.keep_swaps_fair(before, after, edit tx)
+  tx.broken_rule.map(error => Text(error.text()))
+}
+
+test "the rules for swaps don't rely on those for vans" {
+  expect broken_swap_rule("ann", honest_swap()) is none
+  expect broken_swap_rule("flo", AdoptedSwap { ..honest_swap(), author_id: "flo" }) == trades_routes
+
+  flowers = SwappedVan { id: "flowers", registration: "SP2", new_route: daily(100) }
+  expect broken_swap_rule("ann", AdoptedSwap { ..honest_swap(), second: flowers }) == trades_routes
+
+  itself = SwappedVan { id: "van", registration: "AB12 CDE", new_route: daily(100) }
+  expect broken_swap_rule("ann", AdoptedSwap { ..honest_swap(), first: itself, second: itself })
+    == trades_routes
+  expect broken_swap_rule("ann", AdoptedSwap { ..honest_swap(), date: march(each(5, 7)) })
+    == "a swap is recorded under its customer, its day and its author"
+}
+
+test "a swap changes nothing about its vans but their routes" {
+  broken = broken_rule("ann", db => {
+    force_swap(edit db, honest_swap())
+    edit_van(edit db, "van", van => read_at(van, 6, 5_500))
+  })
+
+  expect broken == trades_routes
 }
 
 test "a swap's record is never edited or removed" {
