@@ -23,8 +23,16 @@ pub data Fleet {
 // It lists just this customer's vans, each with its own charge, and suggests their best swap.
 pub spec fn Fleet.is_of(self, db: State, business_id: Str, today: Date) -> Bool {
   suggestions.is_best_for(db, business_id, @suggestion, today)
-    and (every van in @vans { db.vans.row(van.id) is some(row) and row.owner == business_id and van.charge == inside(row).projected_charge(today) })
-    and every id: Text { if db.vans.row(id)?.owner == business_id { any van in @vans { van.id == id } } }
+    and (every van in @vans {
+      db.vans.row(van.id) is some(row)
+        and row.owner == business_id
+        and van.charge == inside(row).projected_charge(today)
+    })
+    and every id: Text {
+      if db.vans.row(id)?.owner == business_id {
+        any van in @vans { van.id == id }
+      }
+    }
 }
 
 pub fn fleet_of(db: State, viewer: Viewer, business_id: Str, today: Date) -> Fleet {

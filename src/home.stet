@@ -14,7 +14,8 @@ export query show(user: User, db: State, now: Now) -> Home {
   claim if succeeds {
     match result {
       :depot(_) => user.role >= Role.staff.rank()
-      :customer(fleet) => db.contacts.row(user.id) is some(business_id) and fleet.is_of(db, business_id, depot_time.today(now))
+      :customer(fleet) => db.contacts.row(user.id) is some(business_id)
+        and fleet.is_of(db, business_id, depot_time.today(now))
       :unlinked => user.role < Role.staff.rank() and db.contacts.row(user.id) is none
     }
   }

@@ -12,8 +12,13 @@ pub fn keep_hires_in_turn(before: State, after: State, edit tx: Tx) {
   kept_plates = tx.keeps_rule("a registration can't pass for another", plates)
   proved require kept_plates
 
-  in_turn = all_new_plates(before, after, (id, van) => follows_the_others(after, id, van.terms.plate_key(), van.odometer.first()))
-  kept_in_turn = tx.keeps_rule("a van's next hire starts where its last one ended, or later", in_turn)
+  in_turn = all_new_plates(
+    before,
+    after,
+    (id, van) => follows_the_others(after, id, van.terms.plate_key(), van.odometer.first()),
+  )
+  kept_in_turn =
+    tx.keeps_rule("a van's next hire starts where its last one ended, or later", in_turn)
   proved require kept_in_turn
 }
 
@@ -36,7 +41,9 @@ fn follows_the_others(db: State, id: Str, plate_key: Str, handover: Reading) -> 
 
 pub spec fn others_end_by(db: State, id: Str, plate_key: Str, handover: Reading) -> Bool {
   every other_id: Text {
-    if other_id != id and db.vans.rows_with(it => it.plate, plate_key).get(other_id) is some(row) { ends_by(inside(row), handover) }
+    if other_id != id and db.vans.rows_with(it => it.plate, plate_key).get(other_id) is some(row) {
+      ends_by(inside(row), handover)
+    }
   }
 }
 
@@ -52,6 +59,9 @@ pub proof fn carries_on(earlier: Van, later: Van, i: Size, j: Size) {
   claim earlier.odometer.readings[i].miles <= later.odometer.readings[j].miles
   claim earlier.odometer.readings[i].date <= later.odometer.readings[j].date
 
+  // The earlier reading is at most its hire's final one.
   odometer.never_goes_backward(earlier.odometer, i, earlier.odometer.readings.size - 1)
+
+  // The later one is at least its hire's first.
   odometer.never_goes_backward(later.odometer, 0, j)
 }

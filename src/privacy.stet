@@ -8,7 +8,13 @@ import ./vans
 
 // Adding, changing or removing another customer's hire makes no difference to what a user is sent
 // for any van's screen, or to how they're refused.
-pub fn van_screen_keeps_secret(edit db: State, user: User, now: Now, asked_id: Text, secret: Secret) -> ProofOnly<Bool> fails nothing {
+pub fn van_screen_keeps_secret(
+  edit db: State,
+  user: User,
+  now: Now,
+  asked_id: Text,
+  secret: Secret,
+) -> ProofOnly<Bool> fails nothing {
   claim result
 
   if not secret.is_kept_from(db, user) { return proof_only(true) }
@@ -19,7 +25,8 @@ pub fn van_screen_keeps_secret(edit db: State, user: User, now: Now, asked_id: T
 }
 
 // Nor does it to what they're sent when they ask for that hire's readings.
-pub fn readings_keep_secret(edit db: State, user: User, secret: Secret) -> ProofOnly<Bool> fails nothing {
+pub fn readings_keep_secret(edit db: State, user: User, secret: Secret) -> ProofOnly<Bool>
+    fails nothing {
   claim result
 
   if not secret.is_kept_from(db, user) { return proof_only(true) }

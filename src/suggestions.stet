@@ -90,22 +90,8 @@ pub fn suggest(hires: [Hire], today: Date) -> Suggestion? {
   claim no_pair_saves_over(hires, result?.saving else 0, today)
 
   open = hires.filter(hire => hire.van.stage() == :on_hire)
-  proof only_open_hires_matter(hires, open, today)
-  best_among(open, today)
-}
-
-fn best_among(hires: [Hire], today: Date) -> Suggestion? {
-  proved require access.are_one_fleet(hires)
-  claim if result is some(best) {
-    any a in hires {
-      any b in hires { best.shows(a, b, today) }
-    }
-  }
-
-  claim no_pair_saves_over(hires, result?.saving else 0, today)
-
-  swap = try swap_search.best_swap(hires.map(hire => hire.van), today)
-  suggestion_for(hires[swap.first], hires[swap.second], swap.saving, today)
+  swap = try swap_search.best_swap(open.map(hire => hire.van), today)
+  suggestion_for(open[swap.first], open[swap.second], swap.saving, today)
 }
 
 fn suggestion_for(a: Hire, b: Hire, saving: Int, today: Date) -> Suggestion {
@@ -137,26 +123,3 @@ fn forecast(van: Van, today: Date) -> Forecast {
 }
 
 pub fn route_of(van: Van) -> Route { van.route else panic("only a van with a route is suggested") }
-
-// ## Lemmas
-
-proof fn only_open_hires_matter(hires: [Hire], open: [Hire], today: Date) {
-  require access.are_one_fleet(hires)
-  require identical(open, hires.filter(hire => hire.van.stage() == :on_hire))
-  claim access.are_one_fleet(open)
-  claim every hire in hires {
-    if takes_part(hire.van, today) {
-      any kept in open { identical(kept, hire) }
-    }
-  }
-
-  claim every kept in open {
-    any hire in hires { identical(kept, hire) }
-  }
-
-  claim every limit: Int {
-    if limit >= 0 and no_pair_saves_over(open, limit, today) {
-      no_pair_saves_over(hires, limit, today)
-    }
-  }
-}

@@ -27,14 +27,16 @@ pub fn keep_swaps_fair(before: State, after: State, edit tx: Tx) {
       and inside(row).author_id == tx.user_id
   })
 
-  kept_labels = tx.keeps_rule("a swap is recorded under its customer, its day and its author", labels)
+  kept_labels =
+    tx.keeps_rule("a swap is recorded under its customer, its day and its author", labels)
   proved require kept_labels
 
   saves_money = after.swaps.all_changes(before.swaps, (_, _, now) => {
     now is some(row) and saves_what_it_says(before, after, inside(row))
   })
 
-  kept_saves_money = tx.keeps_rule("a swap lowers the projected charge by its recorded saving", saves_money)
+  kept_saves_money =
+    tx.keeps_rule("a swap lowers the projected charge by its recorded saving", saves_money)
   proved require kept_saves_money
 
   // So the customer's total falls by just what the two vans save.
@@ -54,7 +56,14 @@ pub fn is_carried_out(before: State, after: State, business_id: Str, swap: Adopt
 
 // The taker was out on hire with days to go. It has the giver's route from the next day, as the
 // record says, and nothing else about it has changed.
-fn took_route(before: State, after: State, business_id: Str, taker: SwappedVan, giver_id: Str, day: Date) -> Bool {
+fn took_route(
+  before: State,
+  after: State,
+  business_id: Str,
+  taker: SwappedVan,
+  giver_id: Str,
+  day: Date,
+) -> Bool {
   giver = before.vans.get(giver_id) else return false
   old_row = before.vans.get(taker.id) else return false
   new_row = after.vans.get(taker.id) else return false

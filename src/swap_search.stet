@@ -87,6 +87,7 @@ pub fn best_swap(vans: [Van], today: Date) -> Swap? {
   outlooks = vans.map(van => outlook_of(van, today))
   var best: Swap? = none
   for second in 0..vans.size {
+    // No pair that has been tried saves more than the best so far.
     invariant every j in 0..second {
       every i in 0..j {
         real_saving(vans[i], vans[j], today) <= (best?.saving else 0)

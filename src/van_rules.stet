@@ -71,11 +71,13 @@ pub fn keep_to_the_calendar(before: State, after: State, edit tx: Tx) {
       or (latest.date <= today and latest.author_id == tx.user_id)
   })
 
-  kept_readings = tx.keeps_rule("a reading names its author, and isn't dated in the future", readings)
+  kept_readings =
+    tx.keeps_rule("a reading names its author, and isn't dated in the future", readings)
   proved require kept_readings
 
   routes = all_van_edits(before, after, (was, now) => {
-    has_same_routes(was, now) or (now.route is some(route) and has_same_routes(was.with_route(route, today), now))
+    has_same_routes(was, now)
+      or (now.route is some(route) and has_same_routes(was.with_route(route, today), now))
   })
 
   kept_routes = tx.keeps_rule("a change of route starts tomorrow", routes)
