@@ -5,6 +5,7 @@ The spec doesn't settle these. Each says what the app does today.
 
 - **What happens to a mistyped reading?** If it had to stand, an extra digit would be billed, since the true final reading would be lower. So the depot, and nobody else, can strike out a van's latest reading. It stays in the van's history, and the next reading is compared with the one before it.
 - **What if the depot confirms a wrong final reading?** It stands, and the van's next hire can't start below it. The form shows the resulting charge first. Nothing reopens a hire.
+- **What if a van's first route is mistyped?** It counts from the latest reading, and a correction starts tomorrow, even on the same day. So the wrong miles stay in the projection until the next reading. The final charge isn't affected.
 - **Who drives a route once its van has gone back?** The app assumes a new hire does, and counts each van only up to its own end date. A swap can therefore save money by giving the longer route to the van that goes back first. The suggestion says so when it does.
 - **Is a route driven every day?** The customer chooses Monday to Friday, Monday to Saturday or every day. Bank holidays count as ordinary days.
 - **Where is the depot?** In Britain. Money is in pounds, a rate is in whole pence, and today is the date in London.

@@ -9,29 +9,39 @@ That needs Node 22.15 or later, and one script needs Python 3. Sign in as the ad
 
 ## What's proved, and what's tested
 Proved for every mutation, including any that's added later:
-- When a swap is recorded, both vans take each other's routes in the same change, and both are that customer's. The record never changes.
+- When a swap is recorded, two of that customer's vans take each other's routes from tomorrow, in the same change. Both are on hire with days to go, and no other van changes.
+- A swap lowers the projected charge by just the saving in its record. The record has the real day, author, registrations and routes, and never changes.
 - No customer can change another's van, and a hire never moves to another customer.
-- No reading is edited. The depot alone can strike out the latest one, which is kept, or remove a hire that has only its handover reading.
+- A hire is opened, or given another van's registration, only if that van's other hires have all ended, no higher and no later than this one starts. So a van is on one hire at a time, and its odometer carries on from one to the next. Which registrations name the same van is only tested.
+- No reading is edited or dated in the future, and each one after handover names whoever entered it. The depot alone can strike out the latest one, which is kept, or remove a hire that has only its handover reading.
+- A hire begins with no route. Its first counts from the start, and any other from tomorrow, with the earlier ones kept.
 - Only the depot adds businesses, links people to them, opens hires, sets terms or confirms a final reading. It can't change a van's route.
 - A hire never changes once its final reading is confirmed.
 
+Those are about changes, so they say nothing of rows that an earlier release saved. A server that refused everything would keep them too, and that a valid request is accepted is only tested.
+
 Proved for the function that decides:
-- The swap that's found saves more than nothing, saves just what it says, and no other pair saves more. If none is found, no pair saves anything. That's by the app's own projection. The projection itself, and which vans take part, are only tested.
-- A route's miles between two dates count each of its working days once, and no projection is below the miles that have been read.
+- A van's projection is the miles that its readings show, plus the miles of each day since the latest, up to its end date, or to today if it's overdue. A van that has gone back adds nothing. A change of route leaves the days up to today as they were, and gives each later day just the new route. The day-by-day sum holds as long as the server's clock hasn't been put back past a change of route.
 - The charge is nothing within the allowance, and the rate for each mile past it.
+- A customer's home screen is sent all the vans of the business that they're linked to and no others, each with its own projected charge. Only staff are sent the depot's overview.
+- The swap that's suggested is of two of that customer's vans that have routes and days to go. Its figures are those vans' projections, before and after. It saves more than nothing, and no other such pair saves more. If none is suggested, no such pair saves anything.
+- A swap is adopted only if it's the one that the page sent back and is still the best. Both vans then have the routes, miles and charges that it showed.
 - An odometer takes a reading exactly when it's no lower and no earlier than the latest, and isn't in the future.
-- Apart from the store's rules and indexes, a saved van or swap can be opened only for the depot or for someone linked to its business. That each query passes its own caller is only tested.
+- Apart from the store's rules and indexes, a saved van or swap can be opened only for the depot or for someone linked to its business.
+- Another customer's hire makes no difference to the reply for any van's screen, or to the refusal of its own readings, so neither shows that it exists. That no other reply depends on it is only tested, and timing isn't covered.
 
-Checked on every change:
+The proofs are about calls that return, so they don't rule out a panic. They take the store's and the other libraries' word for what those do, and share the code's idea of today's date in London, which is only tested.
+
+Checked at run time, on every change:
 - The readings of a hire that haven't been struck out never go backward. That's part of their type.
-- An adopted swap lowers the projected charge of its two vans.
-- A van is on one hire at a time.
+- No two businesses have the same name, and only staff set someone else's name.
 
-Everything else is only tested, including all that the page shows, and that a van's next hire starts no lower than its last one ended. The tests read figures, bars and the chart back from the page, and compare the search with a model that drives each van a day at a time. They also try stale screens, people acting at once, lost replies, crashes, strangers and a fleet of 500 vans.
+Everything else is only tested, including all that the page shows, the totals, the chart, accounts and invitations. A plain model, in src/plain_van.tests, drives each van a day at a time. The projection and the search are compared with it over drawn histories of readings, routes, swaps and returns, and so is the whole server, with two customers and restarts. Other tests read figures, bars and the chart back from the page, and break each of the store's rules on purpose. They also try stale screens, people acting at once, lost replies, crashes, strangers and a fleet of 500 vans.
 
 ## Finding your way
-- src/van.stet projects a van's miles, from src/odometer.stet and share/. src/swap_search.stet finds the swap.
-- src/state.stet has the saved data and, with van_rules.stet and swap_rules.stet, its rules. src/access.stet says who may see what.
+- src/van.stet projects a van's miles, from src/odometer.stet and share/. src/swap_search.stet finds the swap, and src/suggestions.stet works out its figures.
+- src/state.stet has the saved data and, with van_rules.stet, plate_rules.stet and swap_rules.stet, its rules. src/access.stet says who may see what.
+- src/projection_proof.stet and src/privacy.stet hold only proofs.
 - src/routes.stet lists the files whose exports the page calls. The page starts in site/src/app.stet.
 
 The page uses Stet's look, data tables, dialogs, menus, tabs, toasts and icons. It leaves the combobox, since a plain select is enough for one depot's customers, and tooltips, since every figure is written out for phones. Stet has no chart, so that's drawn here.
@@ -45,3 +55,5 @@ For a hosting service, run `stet release --verify --target x86_64-linux-gnu` and
 - DATA is the folder that it saves in, which has to be on a disk that lasts. After the first start, set DATA_THERE=1, so that it won't start empty if that disk is missing. Back it up with `out/backup --from FOLDER --to NEW_FOLDER`, and never with cp.
 - ADMIN_EMAIL and ADMIN_PASSWORD add an admin. Use an address that's yours, since its mail can reset the password. If no admin can sign in, a new address adds another.
 - SMTP is the mail relay's HOST:PORT, and SMTP_LOGIN is user:password@HOST if it needs a login. MAIL_FROM is the sender's address, and SITE_URL is where a mail's links lead.
+
+Releases before January 2027 took some look-alike registrations, such as one with a no-break space, for different vans. If two such hires are both open, this release won't start, and its log gives their ids. Go back to the earlier release, and remove, end or rename one of them.
