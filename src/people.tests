@@ -111,6 +111,46 @@ test "nobody links themselves, or is linked to a business that doesn't exist" wi
   })
 }
 
+// ## Staff work for the depot, and for no business
+
+test "a clerk can't keep a customer's vans by linking themselves before they're demoted"
+    with scenarios {
+  play(() => {
+    (admin, (dee, id)) = (signed_in("admin"), invited("dee", :staff))
+    petal = admin.send(Server.businesses.add("Petal"))
+    linking = dee.post_call(Server.people.link(id, Edit.of(none, some(petal))))
+    admin.send(Server.people.set_role(id, :member))
+    expect dee.send(Server.home.show()) is :unlinked
+    expect linking.contains("work for the depot")
+  })
+}
+
+test "a customer who joins the depot's staff doesn't get their old vans back on leaving it"
+    with scenarios {
+  play(() => {
+    admin = signed_in("admin")
+    (ann, id) = invited("ann", business_id: admin.send(Server.businesses.add("Petal")))
+
+    // An old screen can ask for the role that they already have.
+    admin.send(Server.people.set_role(id, :member))
+    expect ann.send(Server.home.show()) is :customer(_)
+
+    admin.send(Server.people.set_role(id, each(:staff, :admin)))
+    admin.send(Server.people.set_role(id, :member))
+    expect ann.send(Server.home.show()) is :unlinked
+  })
+}
+
+test "nobody is invited as staff with a business" with scenarios {
+  play(() => {
+    admin = signed_in("admin")
+    petal = admin.send(Server.businesses.add("Petal"))
+    inviting = Server.people.invite("dee", "dee@example.com", each(:staff, :admin), petal)
+    expect admin.send(inviting) fails e and e.message.contains("work for the depot")
+    expect emails(admin) == ["admin@example.com"]
+  })
+}
+
 // ## Invitations that haven't been accepted
 
 fn emails(staff: TestClient) -> List<Text> {
