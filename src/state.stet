@@ -134,12 +134,27 @@ pub State is saved_state.Stored {
       tx.keeps_rule("only the depot links someone to a business", is_depot or same_contacts)
     proved require kept_contacts
 
+    // A link that staff had would give them that customer's vans once they were demoted.
+    links_members = contacts.all_changes(before.contacts, (member_id, _, business_id) => {
+      business_id is none or not is_staff(tx.members, member_id)
+    })
+
+    tx.guard_rule("staff aren't linked to a business", links_members)
+
+    unlinks_staff =
+      tx.members.new_roles().all(it => it.role < Role.staff.rank() or not contacts.has(it.id))
+    tx.guard_rule("someone who is made staff loses their link", unlinks_staff)
+
     van_rules.keep_to_roles(before, after, edit tx)
     van_rules.keep_history(before, after, edit tx)
     van_rules.keep_to_the_calendar(before, after, edit tx)
     plate_rules.keep_hires_in_turn(before, after, edit tx)
     swap_rules.keep_swaps_fair(before, after, edit tx)
   }
+}
+
+pub fn is_staff(everyone: members.Members, id: Str) -> Bool {
+  everyone.get(id) is some(member) and member.role >= Role.staff.rank()
 }
 
 // Only the rules may use this, as a claim in main.stet says.

@@ -82,6 +82,25 @@ test "only the depot links someone to a business" {
   expect not is_allowed("flo", db => db.contacts.put("flo", "bakery"))
 }
 
+test "staff aren't linked to a business, whether the link or the role comes first" {
+  (role, was_linked) = (each(Role.all), each(true, false))
+  var before = State {}, after = State {}, tx = tx_of("dee")
+  id = copy members.add_account(edit tx, "bo@example.com", members.no_password(), database).id
+  members.set_role(edit tx, id, role.rank(), members.allowed_by_app(), database)
+  if was_linked { before.contacts.put(id, "bakery") }
+  after.contacts.put(id, "bakery")
+  saved_state.run_rules(before, after, edit tx)
+
+  broken = tx.broken_rule.map(error => Text(error.text()))
+  if role == :member {
+    expect broken is none
+  } else if was_linked {
+    expect broken == "someone who is made staff loses their link"
+  } else {
+    expect broken == "staff aren't linked to a business"
+  }
+}
+
 test "a van is changed only by its customer or the depot, and never moves to another" {
   for user_id in ["ann", "dee"] { expect may_save(user_id, read_by(user_id)) }
   for user_id in ["flo", "mal", ""] { expect not may_save(user_id, read_by(user_id)) }
