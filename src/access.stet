@@ -37,7 +37,7 @@ pub fn as_route_planner(db: State, tx: Tx) -> Viewer {
 // Only the server can make a Staff, so having one is the check.
 pub fn as_depot(_: Staff) -> Viewer { Viewer { standing: :depot } }
 
-// Staff act for the depot, even if they were once linked to a business.
+// Staff act for the depot, even if an earlier release left them linked to a business.
 fn viewer_for(db: State, user_id: Str, role: Int) -> Viewer {
   claim (result.standing == :depot) == (role >= Role.staff.rank())
   claim if result.standing is :customer(business_id) { db.contacts.row(user_id) == business_id }

@@ -95,8 +95,9 @@ fn set_up_users(name: Str) -> Customer {
   give_route(user, hire_out(admin, business_id, terms_for("{name} 1")), "{name} coast", 100)
   give_route(user, hire_out(admin, business_id, terms_for("{name} 2", 9_000)), "{name} town", 10)
 
-  // The test can't make this call up, so it needs an example.
-  _ = admin.send(Server.people.link(leaver_id, Edit.of(none, some(business_id))))
+  // The test can't make these calls up, so it needs examples.
+  _ = (send_invitation(admin, "boss-{name}", :admin), send_invitation(admin, "new-{name}"))
+  _ = admin.send(Server.people.link(id_of(admin, "new-{name}"), Edit.of(none, some(business_id))))
   Customer {
     people: [user],
     staff: [copy admin, copy clerk],  // They may see every user's data.

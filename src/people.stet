@@ -80,7 +80,9 @@ Invitation is backend.Change {
     member = password_reset.invite(edit tx, @email, members.as_staff(staff), database)
     members.set_role(edit tx, member.id, @role.rank(), members.as_staff(staff), database)
     db.names.put(member.id, @name)
-    set_business(edit db, member.id, @business_id)  // even if none, to undo an earlier invitation's
+
+    // Even if that's none, to undo an earlier invitation's link.
+    set_business(edit db, tx, member.id, @business_id)
   }
 }
 
@@ -97,13 +99,17 @@ export mutation link(
   }
 
   chosen = business_id.over(db.contacts.get(id))
-  set_business(edit db, id, chosen)
+  set_business(edit db, tx, id, chosen)
   tx.withhold_stored_responses(id)  // Those may be about the business that they've left.
   chosen
 }
 
-fn set_business(edit db: State, user_id: Str, business_id: Text?) {
+fn set_business(edit db: State, tx: Tx, user_id: Str, business_id: Text?) {
   if business_id is some(id) {
+    if state.is_staff(tx.members, user_id) {
+      fail calls.invalid("Staff work for the depot, so they can't be linked to a business.")
+    }
+
     businesses.check_exists(db, id)
     db.contacts.put(user_id, id)
   } else {
@@ -118,8 +124,10 @@ export mutation withdraw(staff: Staff, edit db: State, edit tx: Tx, id: Text) {
   db.contacts.remove(id)
 }
 
-export mutation set_role(staff: Staff, edit _db: State, edit tx: Tx, id: Text, role: Role) {
+// Joining the staff ends a link. So does leaving it, since earlier releases let staff have one.
+export mutation set_role(staff: Staff, edit db: State, edit tx: Tx, id: Text, role: Role) {
   roles.check_at_least(staff.role, :admin)
+  if role is not :member or state.is_staff(tx.members, id) { db.contacts.remove(id) }
   members.set_role(edit tx, id, role.rank(), members.as_staff(staff), database)
 }
 
