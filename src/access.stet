@@ -134,8 +134,8 @@ pub fn all_hires(db: State, staff: Staff) -> List<Hire> {
   db.vans.all().keys().map(id => hire(db, as_depot(staff), id))
 }
 
-// Every hire of one van, whoever the customer was.
-pub fn hires_with_plate(db: State, staff: Staff, plate_key: Str) -> List<Hire> {
+// Every hire of one van, whoever the customer was, so this too refuses anyone who can't read them.
+pub fn hires_with_plate(db: State, viewer: Viewer, plate_key: Str) -> List<Hire> {
   claim if succeeds {
     every id: Text {
       if db.vans.rows_with(it => it.plate, plate_key).get(id) is some(row) {
@@ -144,7 +144,7 @@ pub fn hires_with_plate(db: State, staff: Staff, plate_key: Str) -> List<Hire> {
     }
   }
 
-  db.vans.all_with_key(it => it.plate, plate_key).keys().map(id => hire(db, as_depot(staff), id))
+  db.vans.all_with_key(it => it.plate, plate_key).keys().map(id => hire(db, viewer, id))
 }
 
 // ## Swaps

@@ -3,7 +3,7 @@ import calls { Edit, Seen }
 import time { Date }
 import server/backend { Staff, Tx }
 import ../share/terms { Miles, Terms }
-import ./access
+import ./access { Viewer }
 import ./businesses
 import ./depot_time
 import ./odometer { Odometer, Reading }
@@ -27,7 +27,7 @@ export mutation open(
 
   id = tx.new_id()
   handover = Reading { date: start_date, miles: start_miles, kind: :handover, author_id: staff.id }
-  check_terms(db, staff, id, terms, handover)
+  check_terms(db, access.as_depot(staff), id, terms, handover)
   van = Van { terms, odometer: Odometer { readings: [handover] }, route_after: start_date }
   db.add_van(id, business_id, van)
   id
@@ -36,7 +36,7 @@ export mutation open(
 export mutation change_terms(staff: Staff, edit db: State, id: Text, terms: Edit<Terms>) -> Terms {
   hire = access.hire_to_change(db, access.as_depot(staff), id)
   changed = terms.over(hire.van.terms)
-  check_terms(db, staff, id, changed, hire.van.odometer.first())
+  check_terms(db, access.as_depot(staff), id, changed, hire.van.odometer.first())
   db.put_van(id, hire.business_id, Van { ..hire.van, terms: changed })
   changed
 }
@@ -52,7 +52,7 @@ export mutation remove(staff: Staff, edit db: State, id: Text, seen: Seen<Terms>
   db.vans.remove(id)
 }
 
-fn check_terms(db: State, staff: Staff, id: Str, terms: Terms, handover: Reading) {
+fn check_terms(db: State, viewer: Viewer, id: Str, terms: Terms, handover: Reading) {
   claim if succeeds {
     terms.has_plain_plate() and plate_rules.others_end_by(db, id, terms.plate_key(), handover)
   }
@@ -68,7 +68,7 @@ fn check_terms(db: State, staff: Staff, id: Str, terms: Terms, handover: Reading
     fail calls.invalid("A hire can't end before it starts.", field: "end_date")
   }
 
-  for other in access.hires_with_plate(db, staff, terms.plate_key()) {
+  for other in access.hires_with_plate(db, viewer, terms.plate_key()) {
     if other.id != id { check_follows(other.van, handover) }
   }
 }

@@ -1,11 +1,13 @@
 import tasks
+import server/saved_state
 import server/scenarios { TestClient }
 import ../share/route { march }
 import ./account { signed_in }
 import ./fleets
 import ./main { play }
 import ./people { invited }
-import ./van { sample_van }
+import ./roles { Role }
+import ./van { read_at, sample_van }
 
 // The hire ends on 31 March, and costs 10p for each mile over.
 pub fn terms_for(registration: Str, allowance: Miles = 2_000) -> Terms {
@@ -97,4 +99,17 @@ test "a customer can't open, change or remove a hire" with scenarios {
     expect ann.send(Server.hires.change_terms(id, more_miles)) fails e and e.kind is :forbidden
     expect ann.send(Server.hires.remove(id, Seen.of(terms))) fails e and e.kind is :forbidden
   })
+}
+
+// Earlier releases took such registrations for different vans, so one van's hires may overlap.
+test "a hire that an earlier release saved can still be given more miles" {
+  registration = each("FAR", "F.AR")
+  (older, twin) = (Van { ..sample_van(), terms: terms_for(registration) }, terms_for("F\u{a0}AR"))
+  var db = State {}
+  db.put_van("older", "bakery", older)
+  db.put_van("twin", "bakery", read_at(Van { ..sample_van(), terms: twin }, 5, 5_400, :final))
+
+  tx = saved_state.fake_tx("dee", march(6).start_of_day(), Role.staff.rank())
+  more_miles = terms_for(registration, 3_000)
+  check_terms(db, access.as_author(db, tx), "older", more_miles, older.odometer.first())
 }
