@@ -8,7 +8,7 @@ import ./businesses
 import ./depot_time
 import ./odometer { Odometer, Reading }
 import ./plate_rules
-import ./state { State }
+import ./state { State, inside }
 import ./van { Van }
 
 export mutation open(
@@ -55,6 +55,13 @@ export mutation remove(staff: Staff, edit db: State, id: Text, seen: Seen<Terms>
 fn check_terms(db: State, viewer: Viewer, id: Str, terms: Terms, handover: Reading) {
   claim if succeeds {
     terms.has_plain_plate() and plate_rules.others_end_by(db, id, terms.plate_key(), handover)
+  }
+
+  // Whatever else is saved, the depot can change a hire's other terms.
+  claim if db.vans.row(id) is some(row) and viewer.may_see(row.owner) {
+    if inside(row).terms.registration == terms.registration {
+      succeeds == (terms.end_date >= handover.date)
+    }
   }
 
   if not terms.has_plain_plate() {
