@@ -53,31 +53,43 @@ export mutation remove(staff: Staff, edit db: State, id: Text, seen: Seen<Terms>
 }
 
 fn check_terms(db: State, viewer: Viewer, id: Str, terms: Terms, handover: Reading) {
-  claim if succeeds {
-    terms.has_plain_plate() and plate_rules.others_end_by(db, id, terms.plate_key(), handover)
+  claim if succeeds and saved_terms(db, id)?.registration != terms.registration {
+    terms.has_plain_plate()
+  }
+
+  claim if succeeds and saved_terms(db, id)?.plate_key() != terms.plate_key() {
+    plate_rules.others_end_by(db, id, terms.plate_key(), handover)
   }
 
   // Whatever else is saved, the depot can change a hire's other terms.
-  claim if db.vans.row(id) is some(row) and viewer.may_see(row.owner) {
-    if inside(row).terms.registration == terms.registration {
-      succeeds == (terms.end_date >= handover.date)
-    }
-  }
-
-  if not terms.has_plain_plate() {
-    fail calls.invalid(
-      "Enter a registration in the letters A to Z and digits.",
-      field: "registration",
-    )
+  claim if viewer.is_depot() and saved_terms(db, id)?.registration == terms.registration {
+    succeeds == (terms.end_date >= handover.date)
   }
 
   if terms.end_date < handover.date {
     fail calls.invalid("A hire can't end before it starts.", field: "end_date")
   }
 
-  for other in access.hires_with_plate(db, viewer, terms.plate_key()) {
-    if other.id != id { check_follows(other.van, handover) }
+  // Only what changes is checked, since a hire that an earlier release saved may not pass.
+  saved: Terms? = if db.vans.has(id) { access.hire(db, viewer, id).van.terms } else { none }
+  if saved?.registration != terms.registration and not terms.has_plain_plate() {
+    fail calls.invalid(
+      "Enter a registration in the letters A to Z and digits.",
+      field: "registration",
+    )
   }
+
+  if saved?.plate_key() != terms.plate_key() {
+    check_van_is_free(db, viewer, id, terms.plate_key(), handover)
+  }
+}
+
+spec fn saved_terms(db: State, id: Str) -> Terms? { inside(try db.vans.row(id)).terms }
+
+fn check_van_is_free(db: State, viewer: Viewer, id: Str, plate_key: Str, handover: Reading) {
+  claim if succeeds { plate_rules.others_end_by(db, id, plate_key, handover) }
+
+  for other in access.hires_with_plate(db, viewer, plate_key) { check_follows(other.van, handover) }
 }
 
 // A van's odometer carries on from one hire to the next.
