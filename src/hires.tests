@@ -57,6 +57,21 @@ test "a registration that only looks different doesn't get a van a second hire" 
   })
 }
 
+// U+202E can't be seen, but a browser draws what follows it from right to left.
+test "a registration that's drawn backwards doesn't get a van a second hire" with scenarios {
+  play(() => {
+    (depot, (_, bakery)) = (signed_in("admin"), customer("ann", "Crust Bakery"))
+    _ = hire_out(depot, bakery, terms_for("FAR"))
+    backwards = terms_for("\u{202e}RAF")
+    expect hire_out(depot, bakery, backwards) fails e and e.message.contains("A to Z")
+
+    other = hire_out(depot, bakery, terms_for("RAF"))
+    expect depot.send(
+      Server.hires.change_terms(other, Edit.of(terms_for("RAF"), backwards))
+    ) fails e and e.message.contains("A to Z")
+  })
+}
+
 test "if two clerks hire out one van at once, only one customer gets it" with scenarios {
   play(() => {
     clerks = [signed_in("admin"), invited("dee", :staff).0]
