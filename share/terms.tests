@@ -42,3 +42,24 @@ test "no character gets a second FAR accepted, unless it's a letter or a digit t
     }
   }
 }
+
+// Only a direction control, or a character from a script that's read from right to left, can make
+// a browser draw a plate's letters and digits in another order.
+test "no character that's accepted can have a plate drawn in another order" {
+  set_time_limit(2m)
+  controls = unicode.property_ranges("Bidi_Control") else panic("Unicode has that property")
+  harmless_controls = "\u{200e}\u{202a}\u{202c}\u{202d}\u{2066}\u{2068}\u{2069}"
+  left_to_right: List<unicode.Script> = [
+    :common, :inherited, :unknown, :latin, :armenian, :canadian_aboriginal, :hangul, :khmer,
+    :mongolian, :ogham,
+  ]
+
+  plane = each(0, 1, 14)
+  for code in plane * 0x10000..(plane + 1) * 0x10000 {
+    c = Char.of(u32(code)) else continue
+    if not plated("F{c}AR").has_plain_plate() { continue }
+    is_control = controls.chunks(2).any(range => range[0] <= code <= range[1])
+    expect not is_control or harmless_controls.contains("{c}")
+    expect left_to_right.has(unicode.script(c))
+  }
+}

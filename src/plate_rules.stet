@@ -8,27 +8,26 @@ import ./state { State, inside }
 import ./van { Van }
 
 pub fn keep_hires_in_turn(before: State, after: State, edit tx: Tx) {
-  plates = all_new_plates(before, after, (_, van) => van.terms.has_plain_plate())
+  plates = after.vans.all_changes(before.vans, (_, was, now) => {
+    row = now else return true
+    (was is some(old_row) and inside(old_row).terms.registration == inside(row).terms.registration)
+      or inside(row).terms.has_plain_plate()
+  })
+
   kept_plates = tx.keeps_rule("a registration can't pass for another", plates)
   proved require kept_plates
 
-  in_turn = all_new_plates(
-    before,
-    after,
-    (id, van) => follows_the_others(after, id, van.terms.plate_key(), van.odometer.first()),
-  )
+  // This tests each hire that was opened, or whose registration now names another van.
+  in_turn = after.vans.all_changes(before.vans, (id, was, now) => {
+    row = now else return true
+    van = inside(row)
+    (was is some(old_row) and inside(old_row).terms.plate_key() == van.terms.plate_key())
+      or follows_the_others(after, id, van.terms.plate_key(), van.odometer.first())
+  })
+
   kept_in_turn =
     tx.keeps_rule("a van's next hire starts where its last one ended, or later", in_turn)
   proved require kept_in_turn
-}
-
-// Tests each hire that was opened, or whose registration now names another van.
-fn all_new_plates(before: State, after: State, rule: fn(Text, Van) -> Bool) -> Bool {
-  after.vans.all_changes(before.vans, (id, was, now) => {
-    row = now else return true
-    (was is some(old_row) and inside(old_row).terms.plate_key() == inside(row).terms.plate_key())
-      or rule(id, inside(row))
-  })
 }
 
 fn follows_the_others(db: State, id: Str, plate_key: Str, handover: Reading) -> Bool {

@@ -234,6 +234,9 @@ test "no hire is given a registration that could pass for another" {
   expect not is_allowed("dee", db => db.put_van("next", "bakery", new_hire(cyrillic)))
   expect not is_allowed("dee", db => db.put_van("spare", "bakery", spare_van(cyrillic)))
 
+  // This is still SP1 to the index, but it's drawn as 1PS.
+  expect not is_allowed("dee", db => db.put_van("spare", "bakery", spare_van("\u{202e}SP1")))
+
   // One that was saved before this rule can still be read, and handed back.
   older = spare_van(cyrillic)
   expect is_allowed(
