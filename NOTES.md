@@ -42,7 +42,7 @@ The spec doesn't settle these. Each says what the app does today.
 - A van that's kept past its end date is projected up to today. One that's due back today or earlier isn't offered for a swap.
 - A van that has been handed back stops at that reading and isn't offered for a swap. An ordinary reading puts it back on hire.
 - The depot can confirm a final reading whether or not the customer has handed the van back.
-- A van is known by the letters and digits of its registration, ignoring their case and width, any kind of space or dash, and characters that can't be seen. A registration with anything else in it, such as a full stop or a Cyrillic letter, is refused. O and 0 are different, and so are I and 1.
+- A van is known by the letters and digits of its registration, ignoring their case and width, any kind of space or dash, and characters that can't be seen. A registration with anything else in it, such as a full stop or a Cyrillic letter, is refused, and so is one with a character that makes text run from right to left. O and 0 are different, and so are I and 1.
 - A hire keeps a registration that an earlier release took, and its other terms can still be changed.
 - A hire is entered on or after the day of handover, and can be removed only while it has no later readings.
 - An invitation can be withdrawn until it's accepted, which ends its link and frees its address. Inviting someone again replaces their name, role and business, so choosing no business unlinks them.

@@ -41,8 +41,22 @@ fn is_spacing(c: Char) -> Bool {
 // van's. This isn't part of the type, since a hire that's already saved may not meet it.
 pub fn Terms.has_plain_plate(self) -> Bool {
   key = @plate_key()
-  not key.is_empty() and key.bytes.all(c => c is 'a'..='z' | '0'..='9')
+  not key.is_empty()
+    and key.bytes.all(c => c is 'a'..='z' | '0'..='9')
+    and not right_to_left.any(mark => @registration.contains(mark))
 }
+
+// The key ignores these, but they can have RAF drawn as FAR. The last three are hyphens.
+const right_to_left: List<Text> = [
+  "\u{61c}",
+  "\u{200f}",
+  "\u{202b}",
+  "\u{202e}",
+  "\u{2067}",
+  "\u{5be}",
+  "\u{10d6e}",
+  "\u{10ead}",
+]
 
 pub fn Terms.charge_for(self, miles_driven: Int) -> Int {
   claim if miles_driven <= @allowance {
