@@ -26,6 +26,20 @@ test "the depot adds and renames customers, and no two have the same name"
   })
 }
 
+test "a name that's drawn just like a customer's doesn't make a second customer" with scenarios {
+  play(() => {
+    depot = signed_in("admin")
+    bakery = depot.send(Server.businesses.add("Crust Bakery"))
+    florist = depot.send(Server.businesses.add("Petal"))
+    typed: BusinessName = each("Crust  Bakery", "Crust\u{a0}Bakery", "Crust Bakery\u{200b}")
+    taken = "Crust Bakery is already a customer."
+    expect depot.send(Server.businesses.add(typed)) fails e and e.message == taken
+    expect depot.send(Server.businesses.rename(florist, Edit.of("Petal", typed))) fails e
+      and e.message == taken
+    expect depot.send(Server.businesses.rename(bakery, Edit.of("Crust Bakery", typed))) == typed
+  })
+}
+
 test "only the depot lists or adds customers" with scenarios {
   play(() => {
     ann = joined("ann")
