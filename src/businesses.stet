@@ -39,9 +39,10 @@ export mutation rename(
   new_name
 }
 
-fn check_name_is_free(db: State, name: Str, own_id: Str) {
-  (id, other) = db.businesses.find(it => it.name, unicode.name_key(name)) else return
-  if id != own_id {
-    fail calls.invalid("{other.name} is already a customer.", field: "name")
+fn check_name_is_free(db: State, name: BusinessName, own_id: Str) {
+  for row in db.businesses.all_with_key(it => it.name, unicode.name_key(name)) {
+    if row.key() != own_id {
+      fail calls.invalid("{row.value().name} is already a customer.", field: "name")
+    }
   }
 }

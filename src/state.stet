@@ -21,12 +21,22 @@ pub type BusinessName = Text
   where not it.is_blank() and it.char_count() <= 80, "Enter a name of up to 80 characters."
 
 pub data Business { name: BusinessName }
+
+// Names that differ only in case, width, spacing or what can't be seen have the same key.
+pub fn Business.name_key(self) -> Text {
+  var visible = ""
+  for c in unicode.nfkc(@name).chars {
+    if not unicode.is_default_ignorable(c) { visible.push_char(c) }
+  }
+
+  unicode.name_key(unicode.words(visible).join(" "))
+}
+
+// The key isn't unique, since two names that an earlier release saved may share one.
 pub data BusinessIndexes { name: store.Index<Text> }
 
 pub BusinessIndexes is store.Indexes<Text, Business> {
-  fn add_keys(edit self, _id: Text, business: Business) {
-    @name.add_unique(unicode.name_key(business.name))
-  }
+  fn add_keys(edit self, _id: Text, business: Business) { @name.add(business.name_key()) }
 }
 
 // `open_plate` has only the hires that are still open.
@@ -128,6 +138,13 @@ pub State is saved_state.Stored {
     kept_businesses =
       tx.keeps_rule("only the depot adds or renames a business", is_depot or same_businesses)
     proved require kept_businesses
+
+    distinct_names = businesses.all_new_values(
+      before.businesses,
+      business => business.name_key(),
+      key => businesses.count_by(it => it.name, key) == 1,
+    )
+    tx.guard_rule("a business isn't given another's name", distinct_names)
 
     same_contacts = contacts.all_changes(before.contacts, (_, _, _) => false)
     kept_contacts =

@@ -77,6 +77,30 @@ test "only the depot adds or renames a business" {
   expect not is_allowed("ann", db => db.businesses.put("bakery", bakery))
 }
 
+fn may_add_beside(saved: BusinessName, added: BusinessName) -> Bool {
+  is_allowed("dee", db => {
+    db.businesses.put("saved", Business { name: saved })
+    db.businesses.put("added", Business { name: added })
+  })
+}
+
+test "no kind of space or invisible character gives a business another's name" {
+  expect may_add_beside(
+    "Crust Bakery",
+    each("Crusty Bakery", "Crust Bakery 2", "Cr\u{fb}st Bakery"),
+  )
+  expect not may_add_beside("Crust Bakery", each("CRUST BAKERY", "\u{ff23}rust Bakery"))
+
+  kind = each("White_Space", "Default_Ignorable_Code_Point")
+  ranges = unicode.property_ranges(kind) else panic("Unicode has that property")
+  for range in ranges.chunks(2) {
+    for code in range[0]..=range[1] {
+      c = Char.of(u32(code)) else continue
+      expect not may_add_beside("Crust Bakery", "{c}Crust {c}Bakery{c}")
+    }
+  }
+}
+
 test "only the depot links someone to a business" {
   expect is_allowed("dee", db => db.contacts.put("flo", "bakery"))
   expect not is_allowed("flo", db => db.contacts.put("flo", "bakery"))
