@@ -45,4 +45,5 @@ The spec doesn't settle these. Each says what the app does today.
 - A van is known by the letters and digits of its registration, ignoring their case and width, any kind of space or dash, and characters that can't be seen. A registration with anything else in it, such as a full stop or a Cyrillic letter, is refused, and so is one with a character that makes text run from right to left. O and 0 are different, and so are I and 1.
 - A hire keeps a registration that an earlier release took, and its other terms can still be changed.
 - A hire is entered on or after the day of handover, and can be removed only while it has no later readings.
+- A business can't be given another's name, ignoring case, width, extra spaces and characters that can't be seen. Two that an earlier release took stay as they are until one is renamed.
 - An invitation can be withdrawn until it's accepted, which ends its link and frees its address. Inviting someone again replaces their name, role and business, so choosing no business unlinks them.

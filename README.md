@@ -34,7 +34,7 @@ The proofs are about calls that return, so they don't rule out a panic. They tak
 
 Checked at run time, on every change:
 - The readings of a hire that haven't been struck out never go backward. That's part of their type.
-- No two businesses have the same name, and only staff set someone else's name.
+- No business is given another's name, and only staff set someone else's name.
 - Staff can't be linked to a business, and someone who is made staff loses their link.
 
 Everything else is only tested, including all that the page shows, the totals, the chart, accounts and invitations. A plain model, in src/plain_van.tests, drives each van a day at a time. The projection and the search are compared with it over drawn histories of readings, routes, swaps and returns, and so is the whole server, with two customers and restarts. Other tests read figures, bars and the chart back from the page, and break each of the store's rules on purpose. They also try stale screens, people acting at once, lost replies, crashes, strangers and a fleet of 500 vans.

@@ -1,6 +1,5 @@
 // The businesses that hire vans, which the depot's staff look after.
 import calls { Edit }
-import unicode
 import server/backend { Staff, Tx }
 import ./state { Business, State }
 
@@ -40,7 +39,7 @@ export mutation rename(
 }
 
 fn check_name_is_free(db: State, name: BusinessName, own_id: Str) {
-  for row in db.businesses.all_with_key(it => it.name, unicode.name_key(name)) {
+  for row in db.businesses.all_with_key(it => it.name, Business { name }.name_key()) {
     if row.key() != own_id {
       fail calls.invalid("{row.value().name} is already a customer.", field: "name")
     }
