@@ -6,7 +6,7 @@ import server/backend { Tx }
 import ./access { Hire, Viewer }
 import ./account
 import ./depot_time
-import ./state { AdoptedSwap, State, SwappedVan }
+import ./state { AdoptedSwap, State, SwappedVan, inside }
 import ./swap_rules
 import ./suggestions { Suggestion, route_of }
 
@@ -15,6 +15,22 @@ export mutation adopt(edit db: State, edit tx: Tx, seen: Seen<Suggestion>) {
   claim if succeeds {
     seen.value.first.has_come_true(db, depot_time.today(tx.now))
       and seen.value.second.has_come_true(db, depot_time.today(tx.now))
+  }
+
+  // No other swap of theirs would have saved more.
+  claim if succeeds {
+    (old db).vans.row(seen.value.first.van_id) is some(row)
+      and suggestions.is_best_for(old db, row.owner, seen.value, depot_time.today(tx.now))
+  }
+
+  // It's recorded, and so the store's rules for swaps apply to it.
+  claim if succeeds {
+    any key: (Text, Text) {
+      (old db).swaps.row(key) is none
+        and db.swaps.row(key) is some(row)
+        and inside(row).first.id == seen.value.first.van_id
+        and inside(row).second.id == seen.value.second.van_id
+    }
   }
 
   viewer = access.as_route_planner(db, tx)
