@@ -4,9 +4,11 @@
 The spec doesn't settle these. Each says what the app does today.
 
 - **What happens to a mistyped reading?** If it had to stand, an extra digit would be billed, since the true final reading would be lower. So the depot, and nobody else, can strike out a van's latest reading. It stays in the van's history, and the next reading is compared with the one before it.
-- **What if the depot confirms a wrong final reading?** It stands, and the van's next hire can't start below it. The form shows the resulting charge first. Nothing reopens a hire.
-- **What if a van's first route is mistyped?** It counts from the latest reading, and a correction starts tomorrow, even on the same day. So the wrong miles stay in the projection until the next reading. The final charge isn't affected.
-- **Who drives a route once its van has gone back?** The app assumes a new hire does, and counts each van only up to its own end date. A swap can therefore save money by giving the longer route to the van that goes back first. The suggestion says so when it does.
+- **What if the depot confirms a wrong final reading?** It stands, and the van's next hire can't start below it. So 71250 typed for 7125 charges for 64,125 miles too many, and the van can't be hired out again at its true mileage. The form shows the resulting charge first, but nothing reopens a hire. The alternative is to let an admin strike out a final reading until the van's next hire.
+- **What if the handover reading is mistyped?** The depot removes the hire and enters it again, but can't once it has had another reading, even one that's been struck out. One that's too low then charges for miles that weren't driven, unless the depot adds them to the allowance. The alternative is to let the depot correct it, and keep the old figure.
+- **May the depot remove a hire that has been in a swap?** Yes, if it has had no reading since handover. Its route goes with it, and the other van keeps the one that it took. So only one van has changed, and the projected charge leaves a route out with no warning. The swap's record stays. The alternative is to refuse, but then a mistyped handover couldn't be mended after a swap.
+- **What if a van's first route is mistyped?** It counts from the latest reading, and a correction starts tomorrow, even on the same day. So the wrong miles stay in the projection until the next reading, and a swap may be suggested because of them. The final charge isn't affected. The alternative is to take a second route on the same day as a correction, though it might be meant for tomorrow.
+- **Who drives a route once its van has gone back?** The app assumes a new hire does, and counts each van only up to its own end date. A swap can therefore save money by giving the longer route to the van that goes back first, even if that's tomorrow, and the miles then fall on a hire that isn't counted. The suggestion says so when it does. The alternative is to compare the two vans only up to the earlier end date.
 - **Is a route driven every day?** The customer chooses Monday to Friday, Monday to Saturday or every day. Bank holidays count as ordinary days.
 - **Where is the depot?** In Britain. Money is in pounds, a rate is in whole pence, and today is the date in London.
 

@@ -12,20 +12,20 @@ Proved for every mutation, including any that's added later:
 - When a swap is recorded, two of that customer's vans take each other's routes from tomorrow, in the same change. Both are on hire with days to go, and no other van changes.
 - A swap lowers the projected charge by just the saving in its record. The record has the real day, author, registrations and routes, and never changes.
 - No customer can change another's van, and a hire never moves to another customer.
-- A hire is opened, or given another van's registration, only if that van's other hires have all ended, no higher and no later than this one starts. So a van is on one hire at a time, and its odometer carries on from one to the next. Which registrations name the same van is only tested.
+- A hire is opened, or given another van's registration, only if that van's other hires have all ended, no higher and no later than this one starts. So a van is on one hire at a time, and its odometer carries on from one to the next. Finding those other hires, by their registrations, is only tested.
 - No reading is edited or dated in the future, and each one after handover names whoever entered it. The depot alone can strike out the latest one, which is kept, or remove a hire that has only its handover reading.
 - A hire begins with no route. Its first applies from handover, and any other from tomorrow, with the earlier ones kept.
-- Only the depot adds businesses, links people to them, opens hires, sets terms or confirms a final reading. It can't change a van's route.
+- Only the depot adds businesses, links people to them, opens hires, sets terms or confirms a final reading. It can't change a van's route, though a hire that it removes takes its route with it, even after a swap.
 - A hire never changes once its final reading is confirmed.
 
-Those are about changes, so they say nothing of rows that an earlier release saved. A server that refused everything would keep them too, and that a valid request is accepted is only tested.
+Those are about changes, so they say nothing of rows that an earlier release saved. A server that refused everything would keep them too. That a valid request is accepted, and that a reading, a route or a hire's terms are saved as they were typed, is only tested.
 
 Proved for the function that decides:
 - A van's projection is the miles that its readings show, plus the miles of each day since the latest, up to its end date, or to today if it's overdue. A van that has gone back adds nothing. Replacing its route leaves the days up to today as they were, and gives each later day just the new one. Both hold as long as the server's clock hasn't been put back past a change of route.
 - The charge is nothing within the allowance, and the rate for each mile past it.
 - A customer's home screen is sent all the vans of the business that they're linked to and no others, each with its own projected charge. Only staff are sent the depot's overview.
 - The swap that's suggested is of two of that customer's vans that are on hire, with routes and days to go, and with no reading or change of route dated after today. Its figures are those vans' projections, before and after. It saves more than nothing, and no other such pair saves more. If none is suggested, no such pair saves anything.
-- A swap is adopted only if it's the one that the page sent back and is still the best. Both vans then have the routes, miles and charges that it showed.
+- A swap is adopted only if it's the one that the page sent back and is still the best. It's then recorded, and both vans have the routes, miles and charges that it showed.
 - An odometer takes a reading exactly when it's no lower and no earlier than the latest, and isn't in the future.
 - Apart from the store's rules and indexes, a saved van or swap can be opened only for the depot or for someone linked to its business.
 - Another customer's hire makes no difference to the reply for any van's screen, or to the refusal of its own readings, so neither shows that it exists. That no other reply depends on it is only tested, and timing isn't covered.
@@ -57,4 +57,4 @@ For a hosting service, run `stet release --verify --target x86_64-linux-gnu` and
 - ADMIN_EMAIL and ADMIN_PASSWORD add an admin. Use an address that's yours, since its mail can reset the password. If no admin can sign in, a new address adds another.
 - SMTP is the mail relay's HOST:PORT, and SMTP_LOGIN is user:password@HOST if it needs a login. MAIL_FROM is the sender's address, and SITE_URL is where a mail's links lead.
 
-Releases before January 2027 took some look-alike registrations, such as one with a no-break space, for different vans. If two such hires are both open, this release won't start, and its log gives their ids. Go back to the earlier release, and remove, end or rename one of them.
+Releases before January 2027 took some look-alike registrations, such as one with a no-break space, for different vans. If two such hires are both open, this release won't start, and its log gives their ids. Go back to the earlier release, and remove, end or rename one of them. They also let staff be linked to a business. Demoting someone now ends that link, but check under People that nobody who was demoted earlier still has one.
