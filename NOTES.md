@@ -19,7 +19,7 @@ The spec doesn't settle these. Each says what the app does today.
 - A customer sees their own business's vans, and nothing of any other business. They enter readings, set routes, adopt swaps and hand vans back.
 - The depot's staff see every business. They add businesses, link people to them, hire out vans, change a hire's terms, enter and strike out readings, and confirm final readings. They can't set a customer's routes or adopt a swap.
 - An admin is staff, and also gives out roles.
-- Staff aren't linked to a business. Someone who joins or leaves the staff loses their link, so they see no customer's vans afterwards until the depot links them again.
+- Staff aren't linked to a business. Someone who is made staff loses their link, and someone who is demoted sees no vans until the depot links them again.
 
 ### Swaps
 - A swap is suggested only if it lowers the customer's total projected charge, and no other single swap would lower it more.
