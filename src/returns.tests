@@ -1,6 +1,6 @@
 import calls { Edit }
 import test_tabs { css }
-import server/scenarios { wait }
+import server/scenarios { TestClient, wait }
 import ../share/route { march }
 import ./account { signed_in }
 import ./hires { customer, hire_out, terms_for }
@@ -104,5 +104,57 @@ test "a hire that has ended can't be changed, and its van can be hired again" {
     expect depot.send(Server.hires.open(bakery, march(0), 8_000, agreed)) fails e
       and e.message.contains("still on its last hire")
     _ = depot.send(Server.hires.open(bakery, march(1), 8_000, agreed))
+  })
+}
+
+// ## Striking out a final reading
+
+pub fn check_in(depot: TestClient, id: Str, miles: Miles, day: Int = 1) {
+  seen = Seen.of(depot.send(Server.vans.show(id)).summary.terms)
+  depot.send(Server.returns.confirm(id, seen, miles, march(day)))
+}
+
+fn hire_aa11(depot: TestClient, business_id: Str, miles: Miles) -> Text {
+  depot.send(Server.hires.open(business_id, march(1), miles, terms_for("AA11", 6_000)))
+}
+
+// Returns the admin, Ann, her bakery's id, and the id of a hire that should have ended at 7,125.
+fn mistyped_return() -> (TestClient, TestClient, Text, Text) {
+  (admin, (ann, bakery)) = (signed_in("admin"), customer("ann", "Crust Bakery"))
+  id = hire_aa11(admin, bakery, 1_000)
+  ann.send(Server.readings.add(id, 7_120, march(1), is_hand_back: true))
+  check_in(admin, id, 71_250)
+  (admin, ann, bakery, id)
+}
+
+test "an admin strikes out a mistyped final reading, and the van is checked in afresh" {
+  play(() => {
+    (admin, ann, bakery, id) = mistyped_return()
+    office = admin.open_tab("/vans/{id}")
+    office.click("Strike out the final reading")
+    expect office.has_text(css("dialog"), "Strike out 71,250?")
+    expect office.has_text(css("dialog"), "The charge of £6,425.00 is withdrawn")
+    office.click("Cancel")
+    expect office.is_visible("Final charge") and office.is_visible("£6,425.00")
+
+    office.click("Strike out the final reading")
+    office.click("Strike out")
+    expect office.has_text(css(".alert"), "This van has been handed back.")
+    office.visit("/returns")
+    expect office.is_visible("No hire has ended yet.")
+    office.click("Check in AA11")
+    expect office.value("Final reading") == "7120"
+    office.type("Final reading", "7125")
+    office.click("Confirm final reading")
+
+    tab = ann.open_tab("/vans/{id}")
+    expect tab.is_visible("Final charge") and tab.is_visible("£12.50")
+    expect tab.texts(css("tbody tr")) == [
+      "1 Mar 2027 Struck out Admin 71,250",
+      "1 Mar 2027 Final, confirmed Admin 7,125",
+      "1 Mar 2027 Handed back ann 7,120",
+      "1 Mar 2027 Start of hire Admin 1,000",
+    ]
+    _ = hire_aa11(admin, bakery, 7_125)
   })
 }
