@@ -1,0 +1,86 @@
+// A typing mistake that's put right on the page has to leave the hire as though it had been typed
+// right. So each test draws a history for two vans, mistypes a figure for one, and compares them.
+import random { Rng }
+import test_tabs
+import server/scenarios { TestClient }
+import ../share/route { march }
+import ../share/terms { Miles, Terms }
+import ./account { signed_in }
+import ./hires { customer, terms_for }
+import ./main { play }
+import ./odometer { Reading, reading }
+import ./readings
+import ./returns { check_in }
+import ./vans { give_route }
+
+with scenarios, test_tabs
+
+data Twins { depot: TestClient, ann: TestClient, right: Text, wrong: Text }
+
+// Both went out 20 days ago, on the same terms.
+fn twins(edit rng: Rng, right_miles: Miles = 5_000, wrong_miles: Miles = 5_000) -> Twins {
+  (depot, (ann, bakery)) = (signed_in("admin"), customer("ann", "Crust Bakery"))
+  terms = Terms { ..terms_for("R1", rng.below(8) * 500), end_date: march(rng.below(30) - 5) }
+  right = depot.send(Server.hires.open(bakery, march(-19), right_miles, terms))
+  wrong = depot.send(Server.hires.open(bakery, march(-19), wrong_miles, Terms {
+    ..terms,
+    registration: "W1",
+  }))
+
+  Twins { depot, ann, right, wrong }
+}
+
+// Gives both a route and up to three readings, from 5,000 to 8,000, which may hand them back.
+fn Twins.drive(self, edit rng: Rng) {
+  var entered = List<Reading>(), miles = 5_000
+  for week in 0..rng.below(4) {
+    miles += rng.below(3) * 500
+    entered.push(
+      reading(week * 7 - 19, miles, if rng.below(3) == 0 { :hand_back } else { :routine })
+    )
+  }
+
+  daily_miles = rng.below(200)
+  for id in [@right, @wrong] {
+    give_route(@ann, id, "Round", daily_miles)
+    for it in entered {
+      @ann.send(Server.readings.add(id, it.miles, it.date, it.kind == :hand_back))
+    }
+  }
+}
+
+// The customer and the depot are each sent the same figures for both.
+fn Twins.expect_alike(self) {
+  for client in [@ann, @depot] {
+    right = client.send(Server.vans.show(@right))
+    var wrong = client.send(Server.vans.show(@wrong))
+    wrong.summary.id = right.summary.id
+    wrong.summary.terms.registration = right.summary.terms.registration
+    expect wrong.summary == right.summary and wrong.course == right.course
+    expect wrong.start_date == right.start_date and wrong.may_manage == right.may_manage
+  }
+}
+
+fn Twins.struck_out(self) -> List<Int> {
+  @ann.send(Server.readings.list(@wrong)).filter(it => it.is_struck).map(it => Int(it.miles))
+}
+
+test "striking out a final reading leaves a hire as it was before" (seed: u32) {
+  set_time_limit(2m)
+  play(() => {
+    var rng = random.new(seed)
+    pair = twins(edit rng)
+    pair.drive(edit rng)
+    typo = 8_000 + rng.below(90_000)
+    check_in(pair.depot, pair.wrong, typo, day: 1 - rng.below(5))
+
+    office = pair.depot.open_tab("/vans/{pair.wrong}")
+    office.click("Strike out the final reading")
+    office.click("Strike out")
+    pair.expect_alike()
+
+    for id in [pair.right, pair.wrong] { check_in(pair.depot, id, 8_000) }
+    pair.expect_alike()
+    expect pair.struck_out() == [typo]
+  })
+}
