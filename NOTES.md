@@ -4,7 +4,6 @@
 The spec doesn't settle these. Each says what the app does today.
 
 - **What happens to a mistyped reading?** If it had to stand, an extra digit would be billed, since the true final reading would be lower. So the depot, and nobody else, can strike out a van's latest reading. It stays in the van's history, and the next reading is compared with the one before it.
-- **What if the depot confirms a wrong final reading?** It stands, and the van's next hire can't start below it. So 71250 typed for 7125 charges for 64,125 miles too many, and the van can't be hired out again at its true mileage. The form shows the resulting charge first, but nothing reopens a hire. The alternative is to let an admin strike out a final reading until the van's next hire.
 - **What if the handover reading is mistyped?** The depot removes the hire and enters it again, but can't once it has had another reading, even one that's been struck out. One that's too low then charges for miles that weren't driven, unless the depot adds them to the allowance. The alternative is to let the depot correct it, and keep the old figure.
 - **May the depot remove a hire that has been in a swap?** Yes, if it has had no reading since handover. Its route goes with it, and the other van keeps the one that it took. So only one van has changed, and the projected charge leaves a route out with no warning. The swap's record stays. The alternative is to refuse, but then a mistyped handover couldn't be mended after a swap.
 - **What if a van's first route is mistyped?** It counts from the latest reading, and a correction starts tomorrow, even on the same day. So the wrong miles stay in the projection until the next reading, and a swap may be suggested because of them. The final charge isn't affected. The alternative is to take a second route on the same day as a correction, though it might be meant for tomorrow.
@@ -18,7 +17,7 @@ The spec doesn't settle these. Each says what the app does today.
 - Someone who has joined sees no vans until the depot links them to a business.
 - A customer sees their own business's vans, and nothing of any other business. They enter readings, set routes, adopt swaps and hand vans back.
 - The depot's staff see every business. They add businesses, link people to them, hire out vans, change a hire's terms, enter and strike out readings, and confirm final readings. They can't set a customer's routes or adopt a swap.
-- An admin is staff, and also gives out roles.
+- An admin is staff, and also gives out roles and strikes out final readings.
 - Staff aren't linked to a business. Someone who is made staff loses their link, and someone who is demoted sees no vans until the depot links them again.
 
 ### Swaps
@@ -32,7 +31,7 @@ The spec doesn't settle these. Each says what the app does today.
 - Odometer readings never go backward, in miles or in date, within a hire or from one hire of a van to its next.
 - No reading is edited, and none after handover is lost. Only the depot can strike one out.
 - Only the depot sets a hire's terms or confirms a final reading.
-- Once its final reading is confirmed, a hire and its charge never change.
+- A confirmed hire and its charge change only when an admin strikes out its final reading, and never while the van has a later hire, open or ended.
 - A hire never moves to another customer, and a van is on only one hire at a time.
 - Nobody is charged for miles within their allowance.
 
@@ -44,6 +43,8 @@ The spec doesn't settle these. Each says what the app does today.
 - A van that's kept past its end date is projected up to today. One that's due back today or earlier isn't offered for a swap.
 - A van that has been handed back stops at that reading and isn't offered for a swap. An ordinary reading puts it back on hire.
 - The depot can confirm a final reading whether or not the customer has handed the van back.
+- Before a final reading is struck out, the admin is shown the charge that's withdrawn. The hire is then as it was just before, on hire or handed back, and can be confirmed afresh.
+- A van's hires are in the order of their readings, and one that's open is the latest. Of two with just the same readings, the later is the one that was entered last.
 - A van is known by the letters and digits of its registration, ignoring their case and width, any kind of space or dash, and characters that can't be seen. A registration with anything else in it, such as a full stop or a Cyrillic letter, is refused, and so is one with a character that makes text run from right to left. O and 0 are different, and so are I and 1.
 - A hire keeps a registration that an earlier release took, and its other terms can still be changed.
 - A hire is entered on or after the day of handover, and can be removed only while it has no later readings.

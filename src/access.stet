@@ -34,6 +34,17 @@ pub fn as_route_planner(db: State, tx: Tx) -> Viewer {
   viewer
 }
 
+// Only an admin can reopen a hire, by striking out its final reading.
+pub fn may_reopen(role: Int) -> Bool { role >= Role.admin.rank() }
+
+pub fn as_reopener(db: State, tx: Tx) -> Viewer {
+  if not may_reopen(tx.role) {
+    fail calls.forbidden("Only an admin can strike out a final reading.")
+  }
+
+  as_author(db, tx)
+}
+
 // Only the server can make a Staff, so having one is the check.
 pub fn as_depot(_: Staff) -> Viewer { Viewer { standing: :depot } }
 

@@ -9,7 +9,7 @@ import ./hires { customer, hire_out, terms_for }
 import ./main { play }
 import ./people { id_of, invited, send_invitation }
 import ./readings
-import ./returns
+import ./returns { check_in, final_seen }
 import ./swaps { bakery, own_fleet, suggested }
 import ./vans { give_route, one_van }
 
@@ -105,7 +105,11 @@ fn set_up_users(name: Str) -> Customer {
       "/_calls/businesses/*", "/_calls/fleets/*", "/_calls/hires/*", "/_calls/people/*",
       "/_calls/readings/strike_latest", "/_calls/returns/*",
     ],
-    refused: [(signed_out, "/_calls/account/my_name"), (clerk, only_for_admins)],
+    refused: [
+      (signed_out, "/_calls/account/my_name"),
+      (copy clerk, only_for_admins),
+      (clerk, "/_calls/returns/strike_final"),
+    ],
     leavers: [(leaver, admin.new_call(Server.people.set_disabled(leaver_id, true)))],
   }
 }
@@ -126,7 +130,9 @@ fn set_up_with_history(name: Str) -> Customer {
   third = terms_for("{name} 3")
   depot.send(Server.hires.remove(hire_out(depot, van.business_id, third), Seen.of(third)))
   id = hire_out(depot, van.business_id, third)
-  depot.send(Server.returns.confirm(id, Seen.of(third), 8_000, march(1)))
+  check_in(depot, id, 80_000)
+  depot.send(Server.returns.strike_final(id, final_seen(depot, id)))
+  check_in(depot, id, 8_000)
 
   // One invitation is withdrawn, and one is left open.
   for guest in ["gone-{name}", "guest-{name}"] {

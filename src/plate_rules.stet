@@ -1,7 +1,8 @@
 // How one van's hires follow each other. `State.rules` runs these after every change.
 //
 // They aren't `invariants`, which would stop the server from starting on older rows that break
-// them, since a hire that has ended can't be mended.
+// them, since a hire that another has followed can't be mended.
+import time { Date }
 import server/saved_state { Tx }
 import ./odometer { Reading }
 import ./state { State, inside }
@@ -28,6 +29,15 @@ pub fn keep_hires_in_turn(before: State, after: State, edit tx: Tx) {
   kept_in_turn =
     tx.keeps_rule("a van's next hire starts where its last one ended, or later", in_turn)
   proved require kept_in_turn
+
+  last_hires = after.vans.all_changes(before.vans, (id, was, _) => {
+    row = was else return true
+    inside(row).stage() != :returned or is_the_last(before, id, inside(row))
+  })
+
+  kept_last_hires =
+    tx.keeps_rule("a confirmed hire never changes while its van has a later one", last_hires)
+  proved require kept_last_hires
 }
 
 fn follows_the_others(db: State, id: Str, plate_key: Str, handover: Reading) -> Bool {
@@ -63,4 +73,41 @@ pub proof fn carries_on(earlier: Van, later: Van, i: Size, j: Size) {
 
   // The later one is at least its hire's first.
   odometer.never_goes_backward(later.odometer, 0, j)
+}
+
+// ## Which hire is the last
+
+fn is_the_last(db: State, id: Str, ended: Van) -> Bool {
+  claim result == has_no_later_hire(db, id, ended)
+
+  db.vans.all_with_key(it => it.plate, ended.terms.plate_key()).keys().all(other_id => {
+    db.vans.get(other_id) is some(other) and not is_later(other_id, inside(other), id, ended)
+  })
+}
+
+pub spec fn has_no_later_hire(db: State, id: Str, ended: Van) -> Bool {
+  every other_id: Text {
+    if db.vans.rows_with(it => it.plate, ended.terms.plate_key()).get(other_id) is some(row) {
+      not is_later(other_id, inside(row), id, ended)
+    }
+  }
+}
+
+// Whether `other` comes after a hire of the same van that has ended. Ids only break a tie, since a
+// hire that was entered first may have been given this registration last.
+pub fn is_later(other_id: Str, other: Van, id: Str, ended: Van) -> Bool {
+  claim if other.stage() != :returned { result }
+
+  // If just one of the two could have followed the other, that's the later.
+  claim if ends_by(ended, other.odometer.first()) != ends_by(other, ended.odometer.first())
+      and ended.stage() == :returned {
+    result == ends_by(ended, other.odometer.first())
+  }
+
+  other.stage() != :returned or (span_of(other), other_id) > (span_of(ended), id)
+}
+
+fn span_of(van: Van) -> (Date, Int, Date, Int) {
+  (first, last) = (van.odometer.first(), van.odometer.latest())
+  (first.date, first.miles, last.date, last.miles)
 }

@@ -3,12 +3,14 @@ import calls { Seen }
 import time { Date }
 import server/backend { Now, Staff, Tx }
 import ../share/terms { Miles, Terms }
-import ./access
+import ./access { Hire, Viewer }
 import ./depot_time
 import ./odometer { Reading }
+import ./plate_rules
 import ./readings
 import ./state { State }
 import ./summary { VanSummary }
+import ./van { Van }
 
 // A van is expected from this many days before its end date.
 const notice_days = 14
@@ -40,4 +42,45 @@ export mutation confirm(
   hire = access.hire_to_change(db, access.as_depot(staff), id)
   seen.check_unchanged(hire.van.terms)
   readings.record(edit db, tx, hire, Reading { date, miles, kind: :final, author_id: tx.user_id })
+}
+
+// ## Striking out a final reading
+
+// `struck_before` tells apart one that was struck out and then confirmed again.
+pub data FinalReading { struck_before: Int, miles: Miles, charge: Int }
+
+pub fn final_of(van: Van) -> FinalReading? {
+  if van.stage() != :returned { return none }
+  FinalReading {
+    struck_before: van.odometer.struck.size,
+    miles: van.odometer.latest().miles,
+    charge: van.terms.charge_for(van.miles_read()),
+  }
+}
+
+export mutation strike_final(
+  _staff: Staff,
+  edit db: State,
+  edit tx: Tx,
+  id: Text,
+  seen: Seen<FinalReading>,
+) {
+  viewer = access.as_reopener(db, tx)
+  hire = access.hire(db, viewer, id)
+  final =
+    final_of(hire.van) else fail calls.invalid("This hire has no final reading to strike out.")
+  seen.check_unchanged(final)
+  if has_later_hire(db, viewer, hire) {
+    fail calls.invalid("This van has been hired out again, so this final reading stands.")
+  }
+
+  reopened = hire.van.odometer.with_latest_struck()
+  db.put_van(id, hire.business_id, Van { ..hire.van, odometer: reopened })
+}
+
+pub fn has_later_hire(db: State, viewer: Viewer, ended: Hire) -> Bool {
+  claim if succeeds and not result { plate_rules.has_no_later_hire(db, ended.id, ended.van) }
+
+  access.hires_with_plate(db, viewer, ended.van.terms.plate_key())
+    .any(other => plate_rules.is_later(other.id, other.van, ended.id, ended.van))
 }

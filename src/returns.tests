@@ -1,10 +1,12 @@
 import calls { Edit }
+import tasks
 import test_tabs { css }
 import server/scenarios { TestClient, wait }
 import ../share/route { march }
 import ./account { signed_in }
 import ./hires { customer, hire_out, terms_for }
 import ./main { play }
+import ./people { invited }
 import ./vans { give_route, one_van }
 
 with scenarios, test_tabs
@@ -156,5 +158,101 @@ test "an admin strikes out a mistyped final reading, and the van is checked in a
       "1 Mar 2027 Start of hire Admin 1,000",
     ]
     _ = hire_aa11(admin, bakery, 7_125)
+  })
+}
+
+pub fn final_seen(client: TestClient, id: Str) -> Seen<FinalReading> {
+  Seen.of(client.send(Server.vans.show(id)).final else panic("it has been confirmed"))
+}
+
+test "nobody but an admin strikes out a final reading" {
+  play(() => {
+    (admin, ann, _, id) = mistyped_return()
+    for client in [invited("dee", :staff).0, ann] {
+      expect not client.open_tab("/vans/{id}").is_visible("Strike out the final reading")
+      expect client.send(Server.returns.strike_final(id, final_seen(admin, id))) fails e
+        and e.kind is :forbidden
+    }
+
+    expect ann.send(Server.vans.show(id)).summary.charge == 642_500
+  })
+}
+
+const hired_again = "This van has been hired out again, so this final reading stands."
+
+test "a final reading stands while its van has a later hire, open or ended" {
+  play(() => {
+    ((admin, _, _, first), (_, florist)) = (mistyped_return(), customer("flo", "Petal"))
+    striking = Server.returns.strike_final(first, final_seen(admin, first))
+    later = hire_aa11(admin, florist, 71_250)
+    expect not admin.open_tab("/vans/{first}").is_visible("Strike out the final reading")
+    expect admin.send(striking) fails e and e.message == hired_again
+
+    if each(true, false) {
+      admin.send(Server.hires.remove(later, Seen.of(terms_for("AA11", 6_000))))
+      admin.send(striking)
+      expect admin.send(Server.vans.show(first)).summary.stage == :handed_back
+    } else {
+      check_in(admin, later, each(71_250, 71_300))
+      expect admin.send(striking) fails e and e.message == hired_again
+      admin.send(Server.returns.strike_final(later, final_seen(admin, later)))
+      expect admin.send(Server.vans.show(later)).summary.stage == :on_hire
+      expect admin.send(striking) fails e and e.message == hired_again
+    }
+  })
+}
+
+test "a hire is the later one if it was given the registration later, though entered first" {
+  play(() => {
+    (admin, (_, bakery)) = (signed_in("admin"), customer("ann", "Crust Bakery"))
+    renamed = hire_out(admin, bakery, terms_for("AA1"))
+    first = hire_aa11(admin, bakery, 1_000)
+    check_in(admin, first, 5_000)
+    _ = admin.send(
+      Server.hires.change_terms(renamed, Edit.of(terms_for("AA1"), terms_for("aa 11")))
+    )
+    check_in(admin, renamed, 5_000)
+    expect admin.send(Server.returns.strike_final(first, final_seen(admin, first))) fails e
+      and e.message == hired_again
+    admin.send(Server.returns.strike_final(renamed, final_seen(admin, renamed)))
+  })
+}
+
+test "a final reading that was confirmed again isn't struck out from an old screen" {
+  play(() => {
+    (admin, _, _, id) = mistyped_return()
+    (office, striking) =
+      (admin.open_tab("/vans/{id}"), Server.returns.strike_final(id, final_seen(admin, id)))
+    office.click("Strike out the final reading")
+    admin.send(striking)
+    expect admin.send(striking) fails e and e.message.contains("no final reading")
+
+    (miles, saw_it_open) = (each(7_125, 71_250), each(true, false))
+    if saw_it_open { wait(15s) }
+    check_in(admin, id, miles)
+    expect admin.send(striking) fails e and e.code == "changed_elsewhere"
+
+    // The question was about the first one, so it has either gone or is stopped.
+    wait(15s)
+    if saw_it_open { expect office.count(css("dialog")) == 0 } else { office.click("Strike out") }
+
+    expect admin.send(Server.vans.show(id)).final?.miles == miles
+  })
+}
+
+test "if a final reading is struck out as its van is hired again, only one of them happens" {
+  play(() => {
+    (admin, _, bakery, id) = mistyped_return()
+    (clerk, seen) = (invited("dee", :staff).0, final_seen(admin, id))
+    simulate(only: [], () => {
+      replies = tasks.map_index(2, i => if i == 0 {
+        admin.post_call(Server.returns.strike_final(id, seen))
+      } else {
+        clerk.post_call(Server.hires.open(bakery, march(1), 71_250, terms_for("AA11")))
+      })
+
+      expect replies.map(reply => reply.status()).sorted() == [200, 400]
+      expect (admin.send(Server.vans.show(id)).final is none) == (replies[0].status() == 200)
+    })
   })
 }

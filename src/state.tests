@@ -23,7 +23,7 @@ fn new_hire(registration: Str, day: Int = 5, miles: Miles = 5_500) -> Van {
   }
 }
 
-// Ann works for the bakery, Flo for the florist, and Dee for the depot.
+// Ann works for the bakery, Flo for the florist, and Dee for the depot, whose admin is Ada.
 fn state_with(van: Van) -> State {
   var db = State {}
   db.contacts.put("ann", "bakery")
@@ -38,7 +38,12 @@ fn state_with(van: Van) -> State {
 
 // It's 6 March.
 fn tx_of(user_id: Str) -> saved_state.Tx {
-  role = if user_id == "dee" { Role.staff } else { Role.member }
+  role = match user_id {
+    "ada" => Role.admin
+    "dee" => Role.staff
+    else => Role.member
+  }
+
   saved_state.fake_tx(user_id, march(6).start_of_day(), role.rank())
 }
 
@@ -182,13 +187,21 @@ test "only its customer sets a van's route" {
   expect may_save("ann", rerouted) and not may_save("dee", rerouted)
 }
 
-test "a hire never changes once its final reading is confirmed" {
+fn reopened(van: Van) -> Van { Van { ..van, odometer: van.odometer.with_latest_struck() } }
+
+test "a confirmed hire changes only when an admin strikes out its final reading" {
   closed = read_at(bakery_van(), 6, 5_500, :final)
   var dearer = copy closed
   dearer.terms.pence_per_mile = 99
-  reopened = Van { ..closed, odometer: closed.odometer.with_latest_struck() }
-  changed = each(dearer, reopened)
-  expect not is_allowed("dee", closed, db => db.put_van("van", "bakery", changed))
+  for user_id in ["ann", "dee", "ada"] {
+    expect is_allowed(user_id, closed, db => db.put_van("van", "bakery", reopened(closed)))
+      == (user_id == "ada")
+    for changed in [dearer, reopened(dearer), bakery_van(), reopened(reopened(closed))] {
+      expect not is_allowed(user_id, closed, db => db.put_van("van", "bakery", changed))
+    }
+
+    expect not is_allowed(user_id, closed, db => db.vans.remove("van"))
+  }
 }
 
 test "a hire begins with its handover reading, and no route" {
@@ -242,6 +255,31 @@ test "a van isn't hired out again until its final reading is confirmed" {
   still_open = read_at(bakery_van(), 5, 5_500, each(:routine, :hand_back))
   next = new_hire(each("AB12 CDE", "AB12\u{a0}CDE"))
   expect broken_rule("dee", still_open, db => db.put_van("next", "florist", next)) == in_turn
+}
+
+fn may_reopen(ended: Van, other_id: Str, other: Van) -> Bool {
+  var after = state_with(ended), tx = tx_of("ada")
+  after.put_van(other_id, "florist", other)
+  before = copy after
+  after.put_van("van", "bakery", reopened(ended))
+  saved_state.run_rules(before, after, edit tx)
+  broken = tx.broken_rule else return true
+  expect broken.text() == "a confirmed hire never changes while its van has a later one"
+  false
+}
+
+test "a confirmed hire never changes while its van has a later one" {
+  (ended, other_id) = (read_at(bakery_van(), 5, 5_500, :final), each("a", "z"))
+  next = new_hire("ab12cde")
+  next_ended = read_at(next, each(5, 6), each(5_500, 5_600), :final)
+  expect not may_reopen(ended, other_id, next) and not may_reopen(ended, other_id, next_ended)
+  expect may_reopen(next_ended, other_id, ended)
+  expect may_reopen(ended, other_id, new_hire("XY34 ZZZ"))
+}
+
+test "of two hires with just the same readings, the one that was entered last is the later" {
+  unused = read_at(new_hire("AB12 CDE"), 5, 5_500, :final)
+  expect may_reopen(unused, "a", unused) and not may_reopen(unused, "z", unused)
 }
 
 // The spare van was handed over on 1 March, with 5,000 on the clock.

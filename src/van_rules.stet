@@ -48,9 +48,18 @@ pub fn keep_history(before: State, after: State, edit tx: Tx) {
   kept_removals = tx.keeps_rule("a hire that has readings isn't removed", removals)
   proved require kept_removals
 
-  closed_hires = after.vans.all_old_rows(before.vans, row => not is_closed(inside(row)))
-  kept_closed_hires =
-    tx.keeps_rule("a hire never changes once its final reading is confirmed", closed_hires)
+  closed_hires = after.vans.all_changes(before.vans, (_, was, now) => {
+    row = was else return true
+    not is_closed(inside(row))
+      or (tx.role >= Role.admin.rank()
+        and now is some(new_row)
+        and is_reopened(inside(row), inside(new_row)))
+  })
+
+  kept_closed_hires = tx.keeps_rule(
+    "a confirmed hire changes only when an admin strikes out its final reading",
+    closed_hires,
+  )
   proved require kept_closed_hires
 }
 
@@ -120,6 +129,10 @@ fn only_strikes_the_latest(was: Van, now: Van) -> Bool {
     and struck.size >= 1
     and struck[..struck.size - 1] == was.odometer.struck
     and struck.last() == readings.last()
+}
+
+fn is_reopened(was: Van, now: Van) -> Bool {
+  only_strikes_the_latest(was, now) and now.terms == was.terms and has_same_routes(was, now)
 }
 
 fn has_same_routes(was: Van, now: Van) -> Bool {

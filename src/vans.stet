@@ -7,6 +7,7 @@ import ./access
 import ./course { Course }
 import ./depot_time
 import ./readings { LatestReading }
+import ./returns { FinalReading }
 import ./state { State }
 import ./summary { VanSummary }
 
@@ -16,10 +17,12 @@ pub data VanDetail {
   start_date: Date,
   course: Course,
   latest: LatestReading,
+  final: FinalReading?,
   miles_today: Int,  // an estimate, unless the van was read today
   may_set_route: Bool,
   may_manage: Bool,
   may_strike: Bool,
+  may_strike_final: Bool,
   may_remove: Bool,
 }
 
@@ -35,10 +38,14 @@ export query show(user: User, db: State, now: Now, id: Text) -> VanDetail {
     start_date: van.odometer.first().date,
     course: course.of_van(van, today),
     latest: readings.latest_of(van),
+    final: returns.final_of(van),
     miles_today: van.miles_by(today),
     may_set_route: is_open and not viewer.is_depot(),
     may_manage,
     may_strike: may_manage and van.odometer.readings.size > 1,
+    may_strike_final: not is_open
+      and access.may_reopen(user.role)
+      and not returns.has_later_hire(db, viewer, hire),
     may_remove: may_manage and van.odometer.is_untouched(),
   }
 }

@@ -5,7 +5,9 @@ import extra/data_table
 import widgets/dialog
 import ../../src/odometer { ReadingKind }
 import ../../src/readings { ListedReading }
+import ../../src/returns { FinalReading }
 import ../../src/vans { VanDetail }
+import ./words
 
 pub view ReadingList(detail: VanDetail, history: List<ListedReading>) {
   live columns = [
@@ -20,6 +22,9 @@ pub view ReadingList(detail: VanDetail, history: List<ListedReading>) {
     <header>
       <h2>"Readings"</h2>
       if detail.may_strike { <StrikeButton detail={detail}/> }
+      if detail.may_strike_final and detail.final is some(final) {
+        <StrikeFinalButton id={detail.summary.id} final={final}/>
+      }
     </header>
     <data_table.Table table={@table} label="Readings">
       view cell(reading, field) {
@@ -63,5 +68,27 @@ view StrikeButton(detail: VanDetail) {
     }
   >
     "Strike out the latest"
+  </button>
+}
+
+view StrikeFinalButton(id: Str, final: FinalReading) {
+  live decision = calls.deciding_on(final)
+
+  <button
+    class="small"
+    on.click={
+      effect = "The charge of {words.pounds(final.charge)} is withdrawn, and the hire is open "
+        + "until the van is checked in again. The reading stays in the list."
+      if await dialog.confirm(
+        "Strike out {final.miles.with_commas()}?",
+        detail: effect,
+        accept: "Strike out",
+        is_destructive: true,
+      ) {
+        await Server.returns.strike_final(id, @decision.seen)
+      }
+    }
+  >
+    "Strike out the final reading"
   </button>
 }

@@ -37,7 +37,7 @@ pub view ReturnDialog(van: VanSummary, today: Date, on.close) {
         driven = miles - @start_odometer
         <p class="alert" role="status">
           "{words.miles(driven)} driven, {words.over_or_spare(driven - van.terms.allowance)}. "
-          "The charge is {words.pounds(van.terms.charge_for(driven))}, and can't be changed afterwards."
+          "The charge is {words.pounds(van.terms.charge_for(driven))}, and only an admin can withdraw it."
         </p>
       }
       <FormButtons submit="Confirm final reading" on.cancel={on.close()}/>
