@@ -2,8 +2,11 @@ import tasks
 import test_tabs { BrowserTab, css }
 import server/scenarios { TestClient, kill, start, wait }
 import ../share/route { march }
+import ../share/terms { Terms }
+import ./account { signed_in }
 import ./hires { customer, terms_for }
 import ./main { play }
+import ./people { invited }
 import ./vans { give_route, one_van }
 
 with scenarios, test_tabs
@@ -110,5 +113,41 @@ test "another customer can't see or add a van's readings" {
     ((_, _, id), (flo, _)) = (one_van(), customer("flo", "Petal"))
     expect flo.send(Server.readings.list(id)) fails e and e.kind is :not_found
     expect flo.send(Server.readings.add(id, 9_000, march(1))) fails e and e.kind is :not_found
+  })
+}
+
+// ## Correcting a handover
+
+// Returns a clerk, Ann, and the id of a hire that ends today, and really went out at 42,000.
+fn mistyped_handover() -> (TestClient, TestClient, Text) {
+  (admin, (ann, bakery)) = (signed_in("admin"), customer("ann", "Crust Bakery"))
+  terms = Terms { ..terms_for("BB22", 6_000), end_date: march(1) }
+  id = admin.send(Server.hires.open(bakery, march(-27), 4_200, terms))
+  ann.send(Server.readings.add(id, 45_000, march(1)))
+  (invited("dee", :staff).0, ann, id)
+}
+
+test "a clerk corrects a mistyped handover, and the customer sees both figures" {
+  play(() => {
+    (clerk, ann, id) = mistyped_handover()
+    office = clerk.open_tab("/vans/{id}")
+    expect office.texts(css(".stats dd"))[..2] == ["£3,480.00", "40,800"]
+    office.click("Correct the handover")
+    expect office.value("Odometer at handover") == "4200"
+    office.type("Odometer at handover", "45001")
+    office.click("Save correction")
+    expect office.has_text(css("dialog"), "the next reading was 45,000.")
+    office.type("Odometer at handover", "42000")
+    office.click("Save correction")
+    expect office.count(css("dialog")) == 0
+
+    tab = ann.open_tab("/vans/{id}")
+    expect tab.texts(css(".stats dd"))[..2] == ["£0.00", "3,000"]
+    expect tab.texts(css("tbody tr")) == [
+      "1 Mar 2027 On the road ann 45,000",
+      "1 Feb 2027 Start of hire dee 42,000",
+      "1 Feb 2027 Struck out Admin 4,200",
+    ]
+    expect not tab.is_visible("Correct the handover")
   })
 }
