@@ -17,11 +17,11 @@ with scenarios, test_tabs
 
 data Twins { depot: TestClient, ann: TestClient, right: Text, wrong: Text }
 
-// Both went out 20 days ago, on the same terms.
-fn twins(edit rng: Rng, right_miles: Miles = 5_000, wrong_miles: Miles = 5_000) -> Twins {
+// Both went out 20 days ago, with 5,000 on the clock and on the same terms.
+fn twins(edit rng: Rng, wrong_miles: Miles = 5_000) -> Twins {
   (depot, (ann, bakery)) = (signed_in("admin"), customer("ann", "Crust Bakery"))
   terms = Terms { ..terms_for("R1", rng.below(8) * 500), end_date: march(rng.below(30) - 5) }
-  right = depot.send(Server.hires.open(bakery, march(-19), right_miles, terms))
+  right = depot.send(Server.hires.open(bakery, march(-19), 5_000, terms))
   wrong = depot.send(Server.hires.open(bakery, march(-19), wrong_miles, Terms {
     ..terms,
     registration: "W1",
@@ -77,6 +77,28 @@ test "striking out a final reading leaves a hire as it was before" (seed: u32) {
     office = pair.depot.open_tab("/vans/{pair.wrong}")
     office.click("Strike out the final reading")
     office.click("Strike out")
+    pair.expect_alike()
+
+    for id in [pair.right, pair.wrong] { check_in(pair.depot, id, 8_000) }
+    pair.expect_alike()
+    expect pair.struck_out() == [typo]
+  })
+}
+
+test "correcting a handover leaves a hire as though it had been typed right" (seed: u32) {
+  set_time_limit(2m)
+  play(() => {
+    var rng = random.new(seed)
+    typo = if rng.below(3) == 0 { 5_001 + rng.below(90_000) } else { rng.below(5_000) }
+    pair = twins(edit rng, wrong_miles: typo)
+
+    // One that's too high is noticed at the first reading, which it refuses.
+    if typo < 5_000 { pair.drive(edit rng) }
+    office = pair.depot.open_tab("/vans/{pair.wrong}")
+    office.click("Correct the handover")
+    office.type("Odometer at handover", "5000")
+    office.click("Save correction")
+    if typo > 5_000 { pair.drive(edit rng) }
     pair.expect_alike()
 
     for id in [pair.right, pair.wrong] { check_in(pair.depot, id, 8_000) }
