@@ -4,7 +4,6 @@
 The spec doesn't settle these. Each says what the app does today.
 
 - **What happens to a mistyped reading?** If it had to stand, an extra digit would be billed, since the true final reading would be lower. So the depot, and nobody else, can strike out a van's latest reading. It stays in the van's history, and the next reading is compared with the one before it.
-- **What if the handover reading is mistyped?** The depot removes the hire and enters it again, but can't once it has had another reading, even one that's been struck out. One that's too low then charges for miles that weren't driven, unless the depot adds them to the allowance. The alternative is to let the depot correct it, and keep the old figure.
 - **May the depot remove a hire that has been in a swap?** Yes, if it has had no reading since handover. Its route goes with it, and the other van keeps the one that it took. So only one van has changed, and the projected charge leaves a route out with no warning. The swap's record stays. The alternative is to refuse, but then a mistyped handover couldn't be mended after a swap.
 - **What if a van's first route is mistyped?** It counts from the latest reading, and a correction starts tomorrow, even on the same day. So the wrong miles stay in the projection until the next reading, and a swap may be suggested because of them. The final charge isn't affected. The alternative is to take a second route on the same day as a correction, though it might be meant for tomorrow.
 - **Who drives a route once its van has gone back?** The app assumes a new hire does, and counts each van only up to its own end date. A swap can therefore save money by giving the longer route to the van that goes back first, even if that's tomorrow, and the miles then fall on a hire that isn't counted. The suggestion says so when it does. The alternative is to compare the two vans only up to the earlier end date.
@@ -16,7 +15,7 @@ The spec doesn't settle these. Each says what the app does today.
 - A visitor can only sign in, join or reset a password.
 - Someone who has joined sees no vans until the depot links them to a business.
 - A customer sees their own business's vans, and nothing of any other business. They enter readings, set routes, adopt swaps and hand vans back.
-- The depot's staff see every business. They add businesses, link people to them, hire out vans, change a hire's terms, enter and strike out readings, and confirm final readings. They can't set a customer's routes or adopt a swap.
+- The depot's staff see every business. They add businesses, link people to them, hire out vans, change a hire's terms, enter and strike out readings, correct handovers, and confirm final readings. They can't set a customer's routes or adopt a swap.
 - An admin is staff, and also gives out roles and strikes out final readings.
 - Staff aren't linked to a business. Someone who is made staff loses their link, and someone who is demoted sees no vans until the depot links them again.
 
@@ -28,8 +27,8 @@ The spec doesn't settle these. Each says what the app does today.
 - The record of an adopted swap has the day, the person, the routes and the saving of what was really done, and never changes.
 
 ### Readings and hires
-- Odometer readings never go backward, in miles or in date, within a hire or from one hire of a van to its next.
-- No reading is edited, and none after handover is lost. Only the depot can strike one out.
+- The odometer readings that stand never go backward, in miles or in date, within a hire or from one hire of a van to its next.
+- No reading is edited, and a hire's history loses no figure. Only the depot can strike one out, or correct a handover.
 - Only the depot sets a hire's terms or confirms a final reading.
 - A confirmed hire and its charge change only when an admin strikes out its final reading, and never while the van has a later hire, open or ended.
 - A hire never moves to another customer, and a van is on only one hire at a time.
@@ -47,6 +46,8 @@ The spec doesn't settle these. Each says what the app does today.
 - A van's hires are in the order of their readings, and one that's open is the latest. Of two with just the same readings, the later is the one that was entered last.
 - A van is known by the letters and digits of its registration, ignoring their case and width, any kind of space or dash, and characters that can't be seen. A registration with anything else in it, such as a full stop or a Cyrillic letter, is refused, and so is one with a character that makes text run from right to left. O and 0 are different, and so are I and 1.
 - A hire keeps a registration that an earlier release took, and its other terms can still be changed.
-- A hire is entered on or after the day of handover, and can be removed only while it has no later readings.
+- A hire is entered on or after the day of handover. It can be removed only while it has had no later reading, even one that's been struck out. A corrected handover doesn't count as one.
+- The miles at handover can be corrected until the final reading is confirmed, to no more than the next reading that stands, and no less than the final reading of the van's previous hire. The date stays, the new figure names whoever corrected it, and the old one is struck out, where the customer sees it. The same figure again changes nothing.
+- Earlier releases let look-alike hires of one van overlap. One that ended after another's day of handover sets no limit on correcting it.
 - A business can't be given another's name, ignoring case, width, extra spaces and characters that can't be seen. Two that an earlier release took stay as they are until one is renamed.
 - An invitation can be withdrawn until it's accepted, which ends its link and frees its address. Inviting someone again replaces their name, role and business, so choosing no business unlinks them.

@@ -8,7 +8,7 @@ import ./account { joined, signed_in }
 import ./hires { customer, hire_out, terms_for }
 import ./main { play }
 import ./people { id_of, invited, send_invitation }
-import ./readings
+import ./readings { correct }
 import ./returns { check_in, final_seen }
 import ./swaps { bakery, own_fleet, suggested }
 import ./vans { give_route, one_van }
@@ -103,7 +103,7 @@ fn set_up_users(name: Str) -> Customer {
     staff: [copy admin, copy clerk],  // They may see every user's data.
     staff_only: [
       "/_calls/businesses/*", "/_calls/fleets/*", "/_calls/hires/*", "/_calls/people/*",
-      "/_calls/readings/strike_latest", "/_calls/returns/*",
+      "/_calls/readings/correct_handover", "/_calls/readings/strike_latest", "/_calls/returns/*",
     ],
     refused: [
       (signed_out, "/_calls/account/my_name"),
@@ -126,6 +126,7 @@ fn set_up_with_history(name: Str) -> Customer {
   user.send(Server.readings.add(van.id, 6_000, march(1)))
   latest = copy user.send(Server.vans.show(van.id)).latest
   depot.send(Server.readings.strike_latest(van.id, Seen.of(latest)))
+  correct(depot, van.id, 5_500)
 
   third = terms_for("{name} 3")
   depot.send(Server.hires.remove(hire_out(depot, van.business_id, third), Seen.of(third)))

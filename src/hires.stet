@@ -45,7 +45,7 @@ export mutation change_terms(staff: Staff, edit db: State, id: Text, terms: Edit
 export mutation remove(staff: Staff, edit db: State, id: Text, seen: Seen<Terms>) {
   hire = access.hire_to_change(db, access.as_depot(staff), id)
   seen.check_unchanged(hire.van.terms)
-  if not hire.van.odometer.is_untouched() {
+  if not hire.van.odometer.has_only_handover() {
     fail calls.invalid("This hire has readings, so it can only be ended by a final reading.")
   }
 

@@ -30,7 +30,10 @@ pub proof fn never_goes_backward(history: Odometer, earlier: Size, later: Size) 
 pub fn Odometer.first(self) -> read Reading { @readings[0] }
 pub fn Odometer.latest(self) -> read Reading { @readings[@readings.size - 1] }
 
-pub fn Odometer.is_untouched(self) -> Bool { @readings.size == 1 and @struck.is_empty() }
+// It has had no reading since handover, though that one may have been corrected.
+pub fn Odometer.has_only_handover(self) -> Bool {
+  @readings.size == 1 and @struck.all(reading => reading.kind == :handover)
+}
 
 // Fails with words for the person who typed the reading.
 pub fn Odometer.with_reading(self, reading: Reading, today: Date) -> Odometer {
@@ -65,4 +68,25 @@ pub fn Odometer.with_latest_struck(self) -> Odometer {
   }
 
   Odometer { readings: @readings[..@readings.size - 1], struck: @struck + [@latest()] }
+}
+
+// The old figure is struck out, and the new one keeps its date.
+pub fn Odometer.with_handover_at(self, miles: Miles, author_id: Str) -> Odometer {
+  claim succeeds == (@readings.size == 1 or miles <= @readings[1].miles)
+  claim if succeeds {
+    result.first() == Reading { ..@first(), miles, author_id }
+      and result.readings[1..] == @readings[1..]
+      and result.struck == @struck + [@first()]
+  }
+
+  if @readings.get(1) is some(next) and miles > next.miles {
+    fail calls.invalid(
+      "Odometers don't go backward, and the next reading was {next.miles.with_commas()}.",
+      field: "miles",
+    )
+  }
+
+  var readings = copy @readings
+  readings[0] = Reading { ..@first(), miles, author_id }
+  Odometer { readings, struck: @struck + [@first()] }
 }

@@ -30,6 +30,17 @@ pub fn keep_hires_in_turn(before: State, after: State, edit tx: Tx) {
     tx.keeps_rule("a van's next hire starts where its last one ended, or later", in_turn)
   proved require kept_in_turn
 
+  corrections = after.vans.all_changes(before.vans, (id, was, now) => {
+    (some(old_row), some(row)) = (was, now) else return true
+    handover = inside(row).odometer.first()
+    inside(old_row).odometer.first() == handover
+      or is_above_the_previous(after, id, inside(row).terms.plate_key(), handover)
+  })
+
+  kept_corrections =
+    tx.keeps_rule("a handover isn't corrected to below the van's last final reading", corrections)
+  proved require kept_corrections
+
   last_hires = after.vans.all_changes(before.vans, (id, was, _) => {
     row = was else return true
     inside(row).stage() != :returned or is_the_last(before, id, inside(row))
@@ -73,6 +84,37 @@ pub proof fn carries_on(earlier: Van, later: Van, i: Size, j: Size) {
 
   // The later one is at least its hire's first.
   odometer.never_goes_backward(later.odometer, 0, j)
+}
+
+// ## Correcting a handover
+
+fn is_above_the_previous(db: State, id: Str, plate_key: Str, handover: Reading) -> Bool {
+  claim result == none_came_back_higher(db, id, plate_key, handover)
+
+  db.vans.all_with_key(it => it.plate, plate_key).keys().all(other_id => {
+    other_id == id
+      or (db.vans.get(other_id) is some(other) and not came_back_higher(inside(other), handover))
+  })
+}
+
+pub spec fn none_came_back_higher(db: State, id: Str, plate_key: Str, handover: Reading) -> Bool {
+  every other_id: Text {
+    if other_id != id and db.vans.rows_with(it => it.plate, plate_key).get(other_id) is some(row) {
+      not came_back_higher(inside(row), handover)
+    }
+  }
+}
+
+// A hire that ended after the day of handover isn't a previous one. Earlier releases saved some.
+pub fn came_back_higher(other: Van, handover: Reading) -> Bool {
+  last = other.odometer.latest()
+  last.kind == :final and last.date <= handover.date and last.miles > handover.miles
+}
+
+// So a hire that followed another still does, once its handover is corrected.
+pub proof fn still_follows(earlier: Van, mistake: Reading, corrected: Reading) {
+  require ends_by(earlier, mistake) and corrected.date == mistake.date
+  claim ends_by(earlier, corrected) == not came_back_higher(earlier, corrected)
 }
 
 // ## Which hire is the last

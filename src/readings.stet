@@ -1,13 +1,14 @@
-// Entering a van's odometer readings, and striking out a mistake.
-import calls { Seen }
+// Entering a van's odometer readings, and putting mistakes right.
+import calls { Edit, Seen }
 import fields
 import time { Date }
 import server/backend { Staff, Tx, User }
 import ../share/terms { Miles }
-import ./access { Hire }
+import ./access { Hire, Viewer }
 import ./account
 import ./depot_time
 import ./odometer { Reading, ReadingKind }
+import ./plate_rules
 import ./state { State }
 import ./van { Van }
 
@@ -70,4 +71,52 @@ export mutation strike_latest(staff: Staff, edit db: State, id: Text, seen: Seen
   seen.check_unchanged(latest_of(hire.van))
   mended = hire.van.odometer.with_latest_struck()
   db.put_van(id, hire.business_id, Van { ..hire.van, odometer: mended })
+}
+
+// ## Correcting a handover
+
+// `corrections` tells apart a figure that was corrected and then put back.
+pub data Handover { miles: Miles, corrections: Int }
+
+pub fn handover_of(van: Van) -> Handover {
+  corrections = van.odometer.struck.count(reading => reading.kind == :handover)
+  Handover { miles: van.odometer.first().miles, corrections }
+}
+
+export mutation correct_handover(
+  staff: Staff,
+  edit db: State,
+  edit tx: Tx,
+  id: Text,
+  handover: Edit<Handover>,
+) -> Handover {
+  hire = access.hire_to_change(db, access.as_depot(staff), id)
+  saved = handover_of(hire.van)
+  miles = handover.over(saved).miles
+  if miles == saved.miles { return saved }
+
+  mended = Van { ..hire.van, odometer: hire.van.odometer.with_handover_at(miles, tx.user_id) }
+  check_previous_hires(
+    db,
+    access.as_depot(staff),
+    id,
+    mended.terms.plate_key(),
+    mended.odometer.first(),
+  )
+  db.put_van(id, hire.business_id, mended)
+  handover_of(mended)
+}
+
+fn check_previous_hires(db: State, viewer: Viewer, id: Str, plate_key: Str, handover: Reading) {
+  claim if succeeds {
+    plate_rules.none_came_back_higher(db, id, plate_key, handover)
+  }
+
+  hires = access.hires_with_plate(db, viewer, plate_key)
+  higher = hires.filter(other => plate_rules.came_back_higher(other.van, handover))
+  least = higher.map(other => other.van.odometer.latest().miles).max() else return
+  fail calls.invalid(
+    "Odometers don't go backward, and this van came back with {least.with_commas()}.",
+    field: "miles",
+  )
 }

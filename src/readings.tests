@@ -1,12 +1,16 @@
 import tasks
 import test_tabs { BrowserTab, css }
+import server/saved_state
 import server/scenarios { TestClient, kill, start, wait }
 import ../share/route { march }
 import ../share/terms { Terms }
 import ./account { signed_in }
-import ./hires { customer, terms_for }
+import ./hires { customer, hire_out, terms_for }
 import ./main { play }
 import ./people { invited }
+import ./returns { check_in }
+import ./roles { Role }
+import ./van { read_at, sample_van }
 import ./vans { give_route, one_van }
 
 with scenarios, test_tabs
@@ -150,4 +154,110 @@ test "a clerk corrects a mistyped handover, and the customer sees both figures" 
     ]
     expect not tab.is_visible("Correct the handover")
   })
+}
+
+pub fn correcting(client: TestClient, id: Str, miles: Miles) -> Edit<Handover> {
+  seen = copy client.send(Server.vans.show(id)).handover
+  Edit.of(seen, Handover { ..seen, miles })
+}
+
+pub fn correct(client: TestClient, id: Str, miles: Miles) {
+  _ = client.send(Server.readings.correct_handover(id, correcting(client, id, miles)))
+}
+
+test "only the depot corrects a handover, and only until the final reading is confirmed" {
+  play(() => {
+    (clerk, ann, id) = mistyped_handover()
+    expect correct(ann, id, 42_000) fails e and e.kind is :forbidden
+    correct(clerk, id, 42_000)
+    correct(clerk, id, 42_000)
+    check_in(clerk, id, 45_100)
+    expect correct(clerk, id, 42_001) fails e and e.message.contains("has been confirmed")
+    expect miles_listed(ann, id) == [45_100, 45_000, 42_000, 4_200]
+  })
+}
+
+test "a handover can be corrected up to the next reading that stands" {
+  play(() => {
+    (clerk, _, id) = mistyped_handover()
+    correct(clerk, id, 45_000)
+    clerk.send(Server.readings.strike_latest(id, Seen.of(clerk.send(Server.vans.show(id)).latest)))
+    correct(clerk, id, 46_000)
+    expect clerk.send(Server.vans.show(id)).summary.odometer == 46_000
+  })
+}
+
+test "a handover isn't corrected to below the van's last hire, and can still be removed" {
+  play(() => {
+    (depot, (_, bakery)) = (signed_in("admin"), customer("ann", "Crust Bakery"))
+    terms = terms_for("AA11")
+    check_in(depot, depot.send(Server.hires.open(bakery, march(1), 0, terms)), 5_000)
+    check_in(depot, hire_out(depot, bakery, terms_for("aa 11")), 7_125)
+    id = depot.send(Server.hires.open(bakery, march(1), 7_200, terms))
+    for miles in [720, 7_124] {
+      expect correct(depot, id, miles) fails e
+        and e.message == "Odometers don't go backward, and this van came back with 7,125."
+    }
+
+    correct(depot, id, 7_125)
+    office = depot.open_tab("/vans/{id}")
+    office.click("Entered by mistake?")
+    office.click("Remove")
+    expect office.is_visible("No vans are on hire.")
+  })
+}
+
+test "a handover that a colleague has corrected isn't overwritten from an old screen" {
+  play(() => {
+    (clerk, ann, id) = mistyped_handover()
+    stale = Server.readings.correct_handover(id, correcting(clerk, id, 42_000))
+    office = clerk.open_tab("/vans/{id}")
+    office.click("Correct the handover")
+    office.type("Odometer at handover", "42000")
+
+    // It's refused even once the figure has been put back.
+    for miles in [40_000, 4_200] {
+      correct(signed_in("admin"), id, miles)
+      expect clerk.send(stale) fails e and e.code == "changed_elsewhere"
+    }
+
+    wait(15s)
+    office.click("Save correction")
+    expect miles_listed(ann, id) == [45_000, 40_000, 4_200, 4_200]
+  })
+}
+
+test "if a handover is raised as a lower reading arrives, only one of them is saved" {
+  play(() => {
+    (depot, ann, id) = one_van()
+    raising = Server.readings.correct_handover(id, correcting(depot, id, 6_000))
+    simulate(only: [], () => {
+      replies = tasks.map_index(2, i => {
+        if i == 0 {
+          depot.post_call(raising)
+        } else {
+          ann.post_call(Server.readings.add(id, 5_500, march(1)))
+        }
+      })
+
+      expect replies.map(reply => reply.status()).sorted() == [200, 400]
+      expect miles_listed(ann, id)
+        == [if replies[0].status() == 200 { 6_000 } else { 5_500 }, 5_000]
+    })
+  })
+}
+
+// Earlier releases took such registrations for different vans, so one van's hires may overlap.
+test "a look-alike hire that ended after a handover doesn't stop its correction" {
+  (twin, day) = (Van { ..sample_van(), terms: terms_for("F\u{a0}AR") }, each(1, 5))
+  var db = State {}
+  db.put_van("twin", "bakery", read_at(twin, day, 5_400, :final))
+  viewer =
+    access.as_author(db, saved_state.fake_tx("dee", march(6).start_of_day(), Role.staff.rank()))
+  handover = odometer.reading(1, 5_100, :handover)
+  if day == 1 {
+    expect check_previous_hires(db, viewer, "open", "far", handover) fails _
+  } else {
+    check_previous_hires(db, viewer, "open", "far", handover)
+  }
 }

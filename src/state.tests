@@ -182,6 +182,34 @@ test "a reading that's been struck out is never edited or lost" {
   }))
 }
 
+fn corrected(van: Van, miles: Miles, author_id: Str = "dee") -> Van {
+  Van { ..van, odometer: van.odometer.with_handover_at(miles, author_id) }
+}
+
+test "only the depot corrects a handover, which keeps its date and its old figure" {
+  mended = corrected(bakery_van(), 5_100)
+  expect may_save("dee", mended) and not may_save("ann", corrected(bakery_van(), 5_100, "ann"))
+
+  (handover, latest) = (mended.odometer.first(), mended.odometer.latest())
+  tampered = each(
+    odometer.Odometer { ..mended.odometer, struck: [] },
+    odometer.Odometer { ..mended.odometer, struck: [reading(1, 5_001, :handover)] },
+    odometer.Odometer { ..mended.odometer, readings: [handover] },
+    odometer.Odometer {
+      ..mended.odometer,
+      readings: [Reading { ..handover, date: march(2) }, latest],
+    },
+    corrected(bakery_van(), 5_100, "ann").odometer,
+    corrected(bakery_van(), 5_000).odometer,
+  )
+
+  expect not may_save("dee", Van { ..mended, odometer: tampered })
+}
+
+test "a correction doesn't stop a hire from being removed" {
+  expect is_allowed("dee", corrected(sample_van(), 5_100), db => db.vans.remove("van"))
+}
+
 test "only its customer sets a van's route" {
   rerouted = bakery_van().with_route(daily(5), march(6))
   expect may_save("ann", rerouted) and not may_save("dee", rerouted)
@@ -196,7 +224,8 @@ test "a confirmed hire changes only when an admin strikes out its final reading"
   for user_id in ["ann", "dee", "ada"] {
     expect is_allowed(user_id, closed, db => db.put_van("van", "bakery", reopened(closed)))
       == (user_id == "ada")
-    for changed in [dearer, reopened(dearer), bakery_van(), reopened(reopened(closed))] {
+    mended = corrected(closed, 5_100, user_id)
+    for changed in [dearer, mended, reopened(dearer), bakery_van(), reopened(reopened(closed))] {
       expect not is_allowed(user_id, closed, db => db.put_van("van", "bakery", changed))
     }
 
@@ -212,6 +241,7 @@ test "a hire begins with its handover reading, and no route" {
   odd = each(
     new_hire("XY34 ZZZ", day: 7),
     read_at(plain, 6, 9_000),
+    corrected(plain, 5_600),
     Van { ..plain, odometer: odometer.Odometer { readings: [reading(5, 5_500, :final)] } },
     Van { ..plain, route: daily(5) },
     Van { ..plain, past_routes: [past] },
@@ -257,14 +287,26 @@ test "a van isn't hired out again until its final reading is confirmed" {
   expect broken_rule("dee", still_open, db => db.put_van("next", "florist", next)) == in_turn
 }
 
-fn may_reopen(ended: Van, other_id: Str, other: Van) -> Bool {
-  var after = state_with(ended), tx = tx_of("ada")
+// The rule that an admin breaks by changing the bakery's van, while the florist has `other`.
+fn broken_beside(other_id: Str, other: Van, was: Van, now: Van) -> Text? {
+  var after = state_with(was), tx = tx_of("ada")
   after.put_van(other_id, "florist", other)
   before = copy after
-  after.put_van("van", "bakery", reopened(ended))
+  after.put_van("van", "bakery", now)
   saved_state.run_rules(before, after, edit tx)
-  broken = tx.broken_rule else return true
-  expect broken.text() == "a confirmed hire never changes while its van has a later one"
+  tx.broken_rule.map(error => Text(error.text()))
+}
+
+test "a handover isn't corrected to below the van's last final reading" {
+  (ended, next) = (read_at(bakery_van(), 5, 5_450, :final), new_hire("ab12cde"))
+  expect broken_beside("ended", ended, next, corrected(next, 5_450, "ada")) is none
+  expect broken_beside("ended", ended, next, corrected(next, 5_449, "ada"))
+    == "a handover isn't corrected to below the van's last final reading"
+}
+
+fn may_reopen(ended: Van, other_id: Str, other: Van) -> Bool {
+  broken = broken_beside(other_id, other, ended, reopened(ended)) else return true
+  expect broken == "a confirmed hire never changes while its van has a later one"
   false
 }
 

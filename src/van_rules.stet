@@ -2,6 +2,7 @@
 import time { Date }
 import server/saved_state { Tx }
 import ./depot_time
+import ./odometer { Reading }
 import ./roles { Role }
 import ./state { State, inside }
 import ./van { Van }
@@ -34,7 +35,9 @@ pub fn keep_history(before: State, after: State, edit tx: Tx) {
   is_depot = tx.role >= Role.staff.rank()
 
   readings = all_van_edits(before, after, (was, now) => {
-    only_adds_a_reading(was, now) or (is_depot and only_strikes_the_latest(was, now))
+    only_adds_a_reading(was, now)
+      or (is_depot and only_strikes_the_latest(was, now))
+      or (is_depot and only_corrects_the_handover(was, now, tx.user_id))
   })
 
   kept_readings =
@@ -42,7 +45,7 @@ pub fn keep_history(before: State, after: State, edit tx: Tx) {
   proved require kept_readings
 
   removals = after.vans.all_changes(before.vans, (_, was, now) => {
-    now is not none or (was is some(row) and inside(row).odometer.is_untouched())
+    now is not none or (was is some(row) and inside(row).odometer.has_only_handover())
   })
 
   kept_removals = tx.keeps_rule("a hire that has readings isn't removed", removals)
@@ -95,7 +98,8 @@ pub fn keep_to_the_calendar(before: State, after: State, edit tx: Tx) {
 
 fn is_just_handed_over(van: Van, today: Date) -> Bool {
   handover = van.odometer.first()
-  van.odometer.is_untouched()
+  van.odometer.readings.size == 1
+    and van.odometer.struck.is_empty()
     and handover.kind == :handover
     and handover.date <= today
     and van.route is none
@@ -129,6 +133,18 @@ fn only_strikes_the_latest(was: Van, now: Van) -> Bool {
     and struck.size >= 1
     and struck[..struck.size - 1] == was.odometer.struck
     and struck.last() == readings.last()
+}
+
+// The handover reading was moved, unchanged, to those that are struck out. The one in its place has
+// the same date and other miles, and names whoever corrected it.
+fn only_corrects_the_handover(was: Van, now: Van, author_id: Str) -> Bool {
+  (mistake, handover, struck) = (was.odometer.first(), now.odometer.first(), now.odometer.struck)
+  handover == Reading { ..mistake, miles: handover.miles, author_id }
+    and handover.miles != mistake.miles
+    and now.odometer.readings[1..] == was.odometer.readings[1..]
+    and struck.size >= 1
+    and struck[..struck.size - 1] == was.odometer.struck
+    and struck.last() == mistake
 }
 
 fn is_reopened(was: Van, now: Van) -> Bool {

@@ -6,7 +6,7 @@ import ../share/route { Route }
 import ./access
 import ./course { Course }
 import ./depot_time
-import ./readings { LatestReading }
+import ./readings { Handover, LatestReading }
 import ./returns { FinalReading }
 import ./state { State }
 import ./summary { VanSummary }
@@ -16,6 +16,7 @@ pub data VanDetail {
   today: Date,
   start_date: Date,
   course: Course,
+  handover: Handover,
   latest: LatestReading,
   final: FinalReading?,
   miles_today: Int,  // an estimate, unless the van was read today
@@ -37,6 +38,7 @@ export query show(user: User, db: State, now: Now, id: Text) -> VanDetail {
     today,
     start_date: van.odometer.first().date,
     course: course.of_van(van, today),
+    handover: readings.handover_of(van),
     latest: readings.latest_of(van),
     final: returns.final_of(van),
     miles_today: van.miles_by(today),
@@ -46,7 +48,7 @@ export query show(user: User, db: State, now: Now, id: Text) -> VanDetail {
     may_strike_final: not is_open
       and access.may_reopen(user.role)
       and not returns.has_later_hire(db, viewer, hire),
-    may_remove: may_manage and van.odometer.is_untouched(),
+    may_remove: may_manage and van.odometer.has_only_handover(),
   }
 }
 

@@ -1,7 +1,8 @@
-// The depot's forms for a hire's terms.
+// The depot's forms for a hire's terms and its handover.
 import editing { Draft }
 import time { Date }
 import ../../src/hires
+import ../../src/readings { Handover }
 import ../../src/summary { VanSummary }
 import ./forms { Field, FormButtons, FormDialog }
 
@@ -58,6 +59,27 @@ pub view TermsDialog(van: VanSummary, on.close) {
         <Field label="End date" type="date" value={edit @draft.end_date} required/>
       </div>
       <FormButtons submit="Save terms" on.cancel={on.close()}/>
+    </form>
+  </FormDialog>
+}
+
+pub view HandoverDialog(van: VanSummary, handover: Handover, on.close) {
+  var draft = Draft.of(handover)
+
+  <FormDialog title="Handover of {van.terms.registration}" on.close={on.close()}>
+    <form
+      edits={edit @draft}
+      key={van.id}
+      on.submit={
+        await Server.readings.correct_handover(van.id, form)
+        on.close()
+      }
+    >
+      <Field label="Odometer at handover" value={edit @draft.miles} inputmode="numeric" required/>
+      <p class="muted">
+        "The date stays. The old figure is kept, struck out, and the customer sees it too."
+      </p>
+      <FormButtons submit="Save correction" on.cancel={on.close()}/>
     </form>
   </FormDialog>
 }

@@ -7,6 +7,7 @@ import ../../src/odometer { ReadingKind }
 import ../../src/readings { ListedReading }
 import ../../src/returns { FinalReading }
 import ../../src/vans { VanDetail }
+import ./hire_forms { HandoverDialog }
 import ./words
 
 pub view ReadingList(detail: VanDetail, history: List<ListedReading>) {
@@ -17,10 +18,14 @@ pub view ReadingList(detail: VanDetail, history: List<ListedReading>) {
     data_table.column("miles", "Reading", cell_class: "card-top"),
   ]
   live table = data_table.table(history, reading => reading.id, @columns)
+  var is_correcting = false
 
   <section>
     <header>
       <h2>"Readings"</h2>
+      if detail.may_manage {
+        <button class="small" on.click={@is_correcting = true}>"Correct the handover"</button>
+      }
       if detail.may_strike { <StrikeButton detail={detail}/> }
       if detail.may_strike_final and detail.final is some(final) {
         <StrikeFinalButton id={detail.summary.id} final={final}/>
@@ -40,6 +45,9 @@ pub view ReadingList(detail: VanDetail, history: List<ListedReading>) {
     </data_table.Table>
     if @table.page_count > 1 { <data_table.Footer table={@table}/> }
   </section>
+  if @is_correcting {
+    <HandoverDialog van={detail.summary} handover={detail.handover} on.close={@is_correcting = false}/>
+  }
 }
 
 table label(kind: ReadingKind) -> Str {
