@@ -41,7 +41,7 @@ The spec doesn't settle these. Each says what the app does today.
 - A van with no route is projected to drive no further, and isn't offered for a swap. A spare van's route has 0 daily miles.
 - A van that's kept past its end date is projected up to today. One that's due back today or earlier isn't offered for a swap.
 - A van that has been handed back stops at that reading and isn't offered for a swap. An ordinary reading puts it back on hire.
-- The depot can confirm a final reading whether or not the customer has handed the van back.
+- The depot can confirm a final reading whether or not the customer has handed the van back. It's refused if the terms or the handover have changed since the form showed the charge.
 - Before a final reading is struck out, the admin is shown the charge that's withdrawn. The hire is then as it was just before, on hire or handed back, and can be confirmed afresh.
 - A van's hires are in the order of their readings, and one that's open is the latest. Of two with just the same readings, the later is the one that was entered last.
 - A van is known by the letters and digits of its registration, ignoring their case and width, any kind of space or dash, and characters that can't be seen. A registration with anything else in it, such as a full stop or a Cyrillic letter, is refused, and so is one with a character that makes text run from right to left. O and 0 are different, and so are I and 1.

@@ -1,4 +1,3 @@
-import calls { Seen }
 import test_tabs { css }
 import server/scenarios { becomes_true }
 import ../share/route { march }
@@ -9,7 +8,7 @@ import ./main { play }
 import ./swaps { bakery }
 import ./vans { give_route }
 import ./readings
-import ./returns
+import ./returns { check_in }
 
 with scenarios, test_tabs
 
@@ -37,7 +36,7 @@ test "the depot sees every customer's overruns, largest first, until they're che
     expect tab.texts(css("tbody .charge")) == ["£100.00", "£80.00", "£50.00", "£3.00"]
     expect tab.is_visible("1 day overdue") and tab.is_visible("Handed back")
 
-    depot.send(Server.returns.confirm(back, Seen.of(terms_for("BACK")), 7_030, march(1)))
+    check_in(depot, back, 7_030)
     expect becomes_true(15s, () => not tab.is_visible("BACK"))
     expect tab.texts(css(".stats dd"))[..4] == ["£230.00", "3 of 4", "2,300", "0"]
 

@@ -29,18 +29,24 @@ fn is_expected(van: VanSummary) -> Bool {
   van.stage == :handed_back or (van.stage == :on_hire and van.days_left <= notice_days)
 }
 
-// `seen` has the terms from which the page worked out the charge that's being confirmed.
+// What the page worked out the charge from, along with the final reading.
+pub data ChargeBasis { terms: Terms, start_miles: Int }
+
 export mutation confirm(
   staff: Staff,
   edit db: State,
   edit tx: Tx,
   id: Text,
-  seen: Seen<Terms>,
+  seen: Seen<ChargeBasis>,
   miles: Miles,
   date: Date,
 ) {
   hire = access.hire_to_change(db, access.as_depot(staff), id)
-  seen.check_unchanged(hire.van.terms)
+  seen.check_unchanged(ChargeBasis {
+    terms: hire.van.terms,
+    start_miles: hire.van.odometer.first().miles,
+  })
+
   readings.record(edit db, tx, hire, Reading { date, miles, kind: :final, author_id: tx.user_id })
 }
 

@@ -7,9 +7,19 @@ import ./account { signed_in }
 import ./hires { customer, hire_out, terms_for }
 import ./main { play }
 import ./people { invited }
+import ./readings { correct }
 import ./vans { give_route, one_van }
 
 with scenarios, test_tabs
+
+fn basis_seen(depot: TestClient, id: Str) -> Seen<ChargeBasis> {
+  detail = depot.send(Server.vans.show(id))
+  Seen.of(ChargeBasis { terms: detail.summary.terms, start_miles: detail.handover.miles })
+}
+
+pub fn check_in(depot: TestClient, id: Str, miles: Miles, day: Int = 1) {
+  depot.send(Server.returns.confirm(id, basis_seen(depot, id), miles, march(day)))
+}
 
 test "a customer hands a van back, and the depot's final reading sets the charge" {
   play(() => {
@@ -73,7 +83,7 @@ test "vans are expected once they're handed back or due within two weeks" {
 test "only the depot confirms a final reading, and only on the terms that it saw" {
   play(() => {
     (depot, ann, id) = one_van()
-    confirming = Server.returns.confirm(id, Seen.of(terms_for("AB12 CDE")), 8_000, march(1))
+    confirming = Server.returns.confirm(id, basis_seen(depot, id), 8_000, march(1))
     expect ann.send(confirming) fails e and e.kind is :forbidden
     _ = depot.send(
       Server.hires.change_terms(id, Edit.of(terms_for("AB12 CDE"), terms_for("AB12 CDE", 10)))
@@ -82,11 +92,31 @@ test "only the depot confirms a final reading, and only on the terms that it saw
   })
 }
 
+test "a charge isn't confirmed unseen, if the handover is corrected behind the form" {
+  play(() => {
+    (depot, _, id) = one_van()
+    confirming = Server.returns.confirm(id, basis_seen(depot, id), 7_000, march(1))
+    office = depot.open_tab("/vans/{id}")
+    office.click("Check in")
+    office.type("Final reading", "7000")
+    expect office.has_text(css("dialog"), "The charge is £0.00")
+
+    correct(depot, id, 4_000)
+    expect depot.send(confirming) fails e and e.code == "changed_elsewhere"
+    wait(15s)
+    office.click("Confirm final reading")
+    expect depot.send(Server.vans.show(id)).final is none
+    expect office.has_text(css("dialog"), "The charge is £100.00")
+    office.click("Confirm final reading")
+    expect depot.send(Server.vans.show(id)).final?.charge == 10_000
+  })
+}
+
 test "a hire that has ended can't be changed, and its van can be hired again" {
   play(() => {
     (depot, ann, id) = one_van()
     agreed = terms_for("AB12 CDE")
-    confirming = Server.returns.confirm(id, Seen.of(agreed), 8_000, march(1))
+    confirming = Server.returns.confirm(id, basis_seen(depot, id), 8_000, march(1))
     depot.send(confirming)
 
     detail = depot.send(Server.vans.show(id))
@@ -110,11 +140,6 @@ test "a hire that has ended can't be changed, and its van can be hired again" {
 }
 
 // ## Striking out a final reading
-
-pub fn check_in(depot: TestClient, id: Str, miles: Miles, day: Int = 1) {
-  seen = Seen.of(depot.send(Server.vans.show(id)).summary.terms)
-  depot.send(Server.returns.confirm(id, seen, miles, march(day)))
-}
 
 fn hire_aa11(depot: TestClient, business_id: Str, miles: Miles) -> Text {
   depot.send(Server.hires.open(business_id, march(1), miles, terms_for("AA11", 6_000)))

@@ -12,7 +12,7 @@ import ./home
 import ./main { play }
 import ./plain_van { PlainReading, PlainTerms, PlainVan }
 import ./readings
-import ./returns
+import ./returns { ChargeBasis }
 import ./swaps { own_fleet, suggested }
 import ./vans { route_of }
 
@@ -75,7 +75,8 @@ fn World.apply(edit self, i: Int, step: Step) {
     :read(more_miles, days_ago, kind) => {
       (day, miles) = (@today - days_ago, hire.plain.latest().miles + more_miles)
       reply = if kind == :final {
-        @depot.post_call(Server.returns.confirm(id, Seen.of(hire.terms()), miles, march(day)))
+        basis = ChargeBasis { terms: hire.terms(), start_miles: hire.plain.readings[0].miles }
+        @depot.post_call(Server.returns.confirm(id, Seen.of(basis), miles, march(day)))
       } else {
         client.post_call(
           Server.readings.add(id, miles, march(day), is_hand_back: kind == :hand_back)

@@ -3,14 +3,14 @@ import calls
 import time { Date }
 import widgets/toasts
 import ../../share/terms { Miles }
-import ../../src/returns
+import ../../src/returns { ChargeBasis }
 import ../../src/summary { VanSummary }
 import ./forms { Field, FormButtons, FormDialog }
 import ./words
 
 pub view ReturnDialog(van: VanSummary, today: Date, on.close) {
-  live decision = calls.deciding_on(van.terms)
   live start_odometer = van.odometer - van.miles_read
+  live decision = calls.deciding_on(ChargeBasis { terms: van.terms, start_miles: @start_odometer })
   var typed_miles: Miles? = if van.stage == :handed_back { Miles.of(van.odometer) } else { none }
   var typed_date: Date? = if van.stage == :handed_back { van.read_on } else { today }
 
