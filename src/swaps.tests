@@ -169,3 +169,40 @@ test "the depot sees a customer's suggestion, but can't adopt it" {
     expect depot.send(Server.swaps.adopt(Seen.of(suggested(ann)))) fails e and e.kind is :forbidden
   })
 }
+
+// ## After a swap
+
+// Returns the depot, Ann, and the ids of CC33 and DD44, whose swap has halved a charge of £200.
+pub fn swapped_pair() -> (TestClient, TestClient, Text, Text) {
+  (depot, (ann, id)) = (signed_in("admin"), customer("ann", "Crust Bakery"))
+  (cc33, dd44) =
+    (hire_out(depot, id, terms_for("CC33", 1_000)), hire_out(depot, id, terms_for("DD44", 2_000)))
+  give_route(ann, cc33, "Coast", 100)
+  give_route(ann, dd44, "Town", 20)
+  expect own_fleet(ann).totals.charge == 20_000
+  ann.send(Server.swaps.adopt(Seen.of(suggested(ann))))
+  (depot, ann, cc33, dd44)
+}
+
+fn expect_both_stay(depot: TestClient, ann: TestClient) {
+  for van in own_fleet(ann).vans {
+    expect depot.send(Server.hires.remove(van.id, Seen.of(van.terms))) fails e
+      and e.message.contains("Correct the handover or confirm a final reading instead.")
+    expect not depot.open_tab("/vans/{van.id}").is_visible("Entered by mistake?")
+  }
+
+  expect own_fleet(ann).vans.size == 2
+}
+
+test "a hire that has ever been in a swap can't be removed" {
+  play(() => {
+    (depot, ann, cc33, dd44) = swapped_pair()
+    expect_both_stay(depot, ann)
+    expect own_fleet(ann).totals.charge == 10_000
+
+    wait(24h)
+    give_route(ann, cc33, "Hills", 10)
+    give_route(ann, dd44, "Market", 30)
+    expect_both_stay(depot, ann)
+  })
+}
