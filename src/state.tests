@@ -32,7 +32,8 @@ fn state_with(van: Van) -> State {
   db.put_van("spare", "bakery", spare_van("SP1"))
   db.put_van("third", "bakery", spare_van("SP3"))
   db.put_van("flowers", "florist", spare_van("SP2"))
-  db.add_swap("earlier", "bakery", AdoptedSwap { ..honest_swap(), date: march(2) })
+  third = SwappedVan { id: "third", registration: "SP3", new_route: daily(0) }
+  db.add_swap("earlier", "bakery", AdoptedSwap { ..honest_swap(), date: march(2), first: third })
   db
 }
 
@@ -445,6 +446,13 @@ test "a swap's record is never edited or removed" {
     give_routes(edit db, honest_swap())
     db.swaps.put(("bakery", "earlier"), Private("bakery", honest_swap()))
   })
+}
+
+test "a hire that has been in a swap isn't removed" {
+  id = each("third", "spare")
+  expect broken_rule("dee", db => db.vans.remove(id))
+    == "a hire that has been in a swap isn't removed"
+  expect is_allowed("dee", db => db.vans.remove("flowers"))
 }
 
 test "a van that's handed back or due back isn't swapped" {

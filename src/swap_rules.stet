@@ -48,6 +48,33 @@ pub fn keep_swaps_fair(before: State, after: State, edit tx: Tx) {
   proved require kept_no_others
 }
 
+// Removing one of its vans would leave half a swap.
+pub fn keep_swapped_hires(before: State, after: State, edit tx: Tx) {
+  swapped_hires = after.vans.all_changes(before.vans, (id, was, now) => {
+    row = was else return true
+    now is not none or is_in_no_swap(after, row.owner, id)
+  })
+
+  kept_swapped_hires = tx.keeps_rule("a hire that has been in a swap isn't removed", swapped_hires)
+  proved require kept_swapped_hires
+}
+
+fn is_in_no_swap(db: State, business_id: Str, id: Str) -> Bool {
+  claim result == was_never_swapped(db, business_id, id)
+
+  db.swaps.all().under(business_id).keys().all(key => {
+    db.swaps.get(key) is some(row) and inside(row).first.id != id and inside(row).second.id != id
+  })
+}
+
+pub spec fn was_never_swapped(db: State, business_id: Str, id: Str) -> Bool {
+  every swap_id: Text {
+    if db.swaps.row((business_id, swap_id)) is some(row) {
+      inside(row).first.id != id and inside(row).second.id != id
+    }
+  }
+}
+
 pub fn is_carried_out(before: State, after: State, business_id: Str, swap: AdoptedSwap) -> Bool {
   swap.first.id != swap.second.id
     and took_route(before, after, business_id, swap.first, swap.second.id, swap.date)
