@@ -4,7 +4,6 @@
 The spec doesn't settle these. Each says what the app does today.
 
 - **What happens to a mistyped reading?** If it had to stand, an extra digit would be billed, since the true final reading would be lower. So the depot, and nobody else, can strike out a van's latest reading. It stays in the van's history, and the next reading is compared with the one before it.
-- **May the depot remove a hire that has been in a swap?** Yes, if it has had no reading since handover. Its route goes with it, and the other van keeps the one that it took. So only one van has changed, and the projected charge leaves a route out with no warning. The swap's record stays. The alternative is to refuse, but then a mistyped handover couldn't be mended after a swap.
 - **What if a van's first route is mistyped?** It counts from the latest reading, and a correction starts tomorrow, even on the same day. So the wrong miles stay in the projection until the next reading, and a swap may be suggested because of them. The final charge isn't affected. The alternative is to take a second route on the same day as a correction, though it might be meant for tomorrow.
 - **Who drives a route once its van has gone back?** The app assumes a new hire does, and counts each van only up to its own end date. A swap can therefore save money by giving the longer route to the van that goes back first, even if that's tomorrow, and the miles then fall on a hire that isn't counted. The suggestion says so when it does. The alternative is to compare the two vans only up to the earlier end date.
 - **Is a route driven every day?** The customer chooses Monday to Friday, Monday to Saturday or every day. Bank holidays count as ordinary days.
@@ -23,6 +22,7 @@ The spec doesn't settle these. Each says what the app does today.
 - A swap is suggested only if it lowers the customer's total projected charge, and no other single swap would lower it more.
 - A swap never involves another customer's van.
 - Both vans change routes together, or neither does.
+- No hire that has been in a swap is removed. The depot is told to correct the handover or confirm a final reading instead.
 - Nobody adopts a swap other than the one that they were shown.
 - The record of an adopted swap has the day, the person, the routes and the saving of what was really done, and never changes.
 

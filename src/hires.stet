@@ -45,6 +45,13 @@ export mutation change_terms(staff: Staff, edit db: State, id: Text, terms: Edit
 export mutation remove(staff: Staff, edit db: State, id: Text, seen: Seen<Terms>) {
   hire = access.hire_to_change(db, access.as_depot(staff), id)
   seen.check_unchanged(hire.van.terms)
+  if access.has_been_swapped(db, access.as_depot(staff), hire) {
+    fail calls.invalid(
+      "This hire has been in a swap, so it can't be removed. "
+        + "Correct the handover or confirm a final reading instead."
+    )
+  }
+
   if not hire.van.odometer.has_only_handover() {
     fail calls.invalid("This hire has readings, so it can only be ended by a final reading.")
   }

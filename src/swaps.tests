@@ -206,3 +206,39 @@ test "a hire that has ever been in a swap can't be removed" {
     expect_both_stay(depot, ann)
   })
 }
+
+test "a swap doesn't stop its customer's other hires from being removed" {
+  play(() => {
+    (depot, ann, id) = bakery()
+    ann.send(Server.swaps.adopt(Seen.of(suggested(ann))))
+    office = depot.open_tab("/customers/{id}")
+    office.click(css("tbody a", text: "CC33"))
+    office.click("Entered by mistake?")
+    office.click("Remove")
+    expect route_names(ann) == ["Town", "Coast"]
+  })
+}
+
+test "if a hire is removed as its swap is adopted, only one of them happens" {
+  play(() => {
+    (depot, ann, _) = bakery()
+    swap = suggested(ann)
+    removing = Server.hires.remove(swap.second.van_id, Seen.of(swap.second.terms))
+    simulate(only: [], () => {
+      replies = tasks.map_index(2, i => {
+        if i == 0 {
+          depot.post_call(removing)
+        } else {
+          ann.post_call(Server.swaps.adopt(Seen.of(swap)))
+        }
+      })
+
+      expect replies.map(reply => reply.status()).sorted() == [200, 400]
+      if replies[0].status() == 200 {
+        expect route_names(ann) == ["Coast", "Hills"]
+      } else {
+        expect route_names(ann) == ["Town", "Coast", "Hills"]
+      }
+    })
+  })
+}

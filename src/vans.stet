@@ -48,7 +48,9 @@ export query show(user: User, db: State, now: Now, id: Text) -> VanDetail {
     may_strike_final: not is_open
       and access.may_reopen(user.role)
       and not returns.has_later_hire(db, viewer, hire),
-    may_remove: may_manage and van.odometer.has_only_handover(),
+    may_remove: may_manage
+      and van.odometer.has_only_handover()
+      and not access.has_been_swapped(db, viewer, hire),
   }
 }
 
