@@ -1,7 +1,8 @@
 import calls { Seen }
-import test_tabs { css }
+import test_tabs { BrowserTab, css }
 import server/scenarios { TestClient, anonymous, wait }
-import ../share/route { DailyMiles, RouteName }
+import ../share/route { DailyMiles, RouteName, march }
+import ../share/terms { Terms }
 import ./account { joined, signed_in }
 import ./hires { customer, hire_out, terms_for }
 import ./main { play }
@@ -94,5 +95,35 @@ test "a route that a colleague has changed isn't overwritten from an old screen"
     stale = Edit.of(none, some(Route { name: "Town", daily_miles: 20 }))
     expect ann.send(Server.vans.set_route(id, stale)) fails e and e.code == "changed_elsewhere"
     expect route_of(ann, id)?.name == "Coast"
+  })
+}
+
+// ## Correcting a route
+
+// Returns the depot, Ann, and the id of a 90-day hire that has 10,000 allowed and no readings.
+fn long_hire(days_ago: Int, daily_miles: DailyMiles) -> (TestClient, TestClient, Text) {
+  (depot, (ann, bakery)) = (signed_in("admin"), customer("ann", "Crust Bakery"))
+  terms = Terms { ..terms_for("EE55", 10_000), end_date: march(91 - days_ago) }
+  id = depot.send(Server.hires.open(bakery, march(1 - days_ago), 5_000, terms))
+  give_route(ann, id, "Coast", daily_miles)
+  (depot, ann, id)
+}
+
+fn retype_route(tab: BrowserTab, daily_miles: Str, meaning: Str) {
+  tab.click("Set route")
+  tab.type("Daily miles", daily_miles)
+  tab.click(meaning)
+  tab.click("Save route")
+}
+
+test "a mistyped route is corrected from its first day, or changed from tomorrow" {
+  play(() => {
+    (_, ann, id) = long_hire(60, 1_000)
+    tab = ann.open_tab("/vans/{id}")
+    (meaning, charge, miles) =
+      each(("A correction", "£0.00", "9,000"), ("A change from tomorrow", "£5,300.00", "63,000"))
+
+    retype_route(tab, "100", meaning)
+    expect tab.texts(css(".stats dd"))[..2] == [charge, miles]
   })
 }
