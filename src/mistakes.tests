@@ -1,17 +1,19 @@
 // A typing mistake that's put right on the page has to leave the hire as though it had been typed
 // right. So each test draws a history for two vans, mistypes a figure for one, and compares them.
+import calls { Edit }
 import random { Rng }
 import test_tabs
-import server/scenarios { TestClient }
-import ../share/route { march }
+import server/scenarios { TestClient, wait }
+import ../share/route { Route, march }
 import ../share/terms { Miles, Terms }
 import ./account { signed_in }
+import ./histories { draw_route }
 import ./hires { customer, terms_for }
 import ./main { play }
 import ./odometer { Reading, reading }
 import ./readings
 import ./returns { check_in }
-import ./vans { give_route }
+import ./vans { give_route, route_of }
 
 with scenarios, test_tabs
 
@@ -104,5 +106,32 @@ test "correcting a handover leaves a hire as though it had been typed right" (se
     for id in [pair.right, pair.wrong] { check_in(pair.depot, id, 8_000) }
     pair.expect_alike()
     expect pair.struck_out() == [typo]
+  })
+}
+
+fn Twins.set_route(self, id: Str, route: Route) {
+  _ = @ann.send(Server.vans.set_route(id, Edit.of(route_of(@ann, id), some(route))))
+}
+
+test "correcting a route leaves a hire as though it had been typed right" (seed: u32) {
+  set_time_limit(2m)
+  play(() => {
+    var rng = random.new(seed)
+    pair = twins(edit rng)
+    if rng.below(3) > 0 { pair.drive(edit rng) }
+    wait(24h * rng.below(3))
+    meant = Route { ..draw_route(edit rng), name: "Coast" }
+    pair.set_route(pair.right, meant)
+    pair.set_route(pair.wrong, Route { ..draw_route(edit rng), name: "Cost" })
+
+    wait(24h * rng.below(4))
+    tab = pair.ann.open_tab("/vans/{pair.wrong}")
+    tab.click("Set route")
+    tab.type("Route name", meant.name)
+    tab.type("Daily miles", "{meant.daily_miles}")
+    tab.type("Days", meant.week.label)
+    tab.click("A correction")
+    tab.click("Save route")
+    pair.expect_alike()
   })
 }
