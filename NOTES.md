@@ -4,7 +4,6 @@
 The spec doesn't settle these. Each says what the app does today.
 
 - **What happens to a mistyped reading?** If it had to stand, an extra digit would be billed, since the true final reading would be lower. So the depot, and nobody else, can strike out a van's latest reading. It stays in the van's history, and the next reading is compared with the one before it.
-- **What if a van's first route is mistyped?** It counts from the latest reading, and a correction starts tomorrow, even on the same day. So the wrong miles stay in the projection until the next reading, and a swap may be suggested because of them. The final charge isn't affected. The alternative is to take a second route on the same day as a correction, though it might be meant for tomorrow.
 - **Who drives a route once its van has gone back?** The app assumes a new hire does, and counts each van only up to its own end date. A swap can therefore save money by giving the longer route to the van that goes back first, even if that's tomorrow, and the miles then fall on a hire that isn't counted. The suggestion says so when it does. The alternative is to compare the two vans only up to the earlier end date.
 - **Is a route driven every day?** The customer chooses Monday to Friday, Monday to Saturday or every day. Bank holidays count as ordinary days.
 - **Where is the depot?** In Britain. Money is in pounds, a rate is in whole pence, and today is the date in London.
@@ -13,8 +12,8 @@ The spec doesn't settle these. Each says what the app does today.
 ### Who may see and do what
 - A visitor can only sign in, join or reset a password.
 - Someone who has joined sees no vans until the depot links them to a business.
-- A customer sees their own business's vans, and nothing of any other business. They enter readings, set routes, adopt swaps and hand vans back.
-- The depot's staff see every business. They add businesses, link people to them, hire out vans, change a hire's terms, enter and strike out readings, correct handovers, and confirm final readings. They can't set a customer's routes or adopt a swap.
+- A customer sees their own business's vans, and nothing of any other business. They enter readings, set and correct routes, adopt swaps and hand vans back.
+- The depot's staff see every business. They add businesses, link people to them, hire out vans, change a hire's terms, enter and strike out readings, correct handovers, and confirm final readings. They can't set or correct a customer's routes or adopt a swap.
 - An admin is staff, and also gives out roles and strikes out final readings.
 - Staff aren't linked to a business. Someone who is made staff loses their link, and someone who is demoted sees no vans until the depot links them again.
 
@@ -38,6 +37,7 @@ The spec doesn't settle these. Each says what the app does today.
 - A reading counts as taken at the end of its day, and can't be dated in the future.
 - A van's projection is its latest reading, plus its route's daily miles for each day that the route runs from then to the end date.
 - A swap or a change of route starts tomorrow. The days up to then are counted on the old route. A van's first route is counted from its latest reading.
+- When a van has a route, its form asks whether the new one is a change or a correction, and has no default. A correction replaces the current route's name, miles and week from that route's first day. Earlier routes, readings, other vans and the records of swaps stay as they are.
 - A van with no route is projected to drive no further, and isn't offered for a swap. A spare van's route has 0 daily miles.
 - A van that's kept past its end date is projected up to today. One that's due back today or earlier isn't offered for a swap.
 - A van that has been handed back stops at that reading and isn't offered for a swap. An ordinary reading puts it back on hire.

@@ -173,9 +173,12 @@ pub fn swaps_of(db: State, viewer: Viewer, business_id: Str) -> List<(Text, Adop
 }
 
 pub fn has_been_swapped(db: State, viewer: Viewer, hired: Hire) -> Bool {
-  claim if viewer.is_depot() { result != swap_rules.was_never_swapped(db, hired.business_id, hired.id) }
+  claim if viewer.is_depot() {
+    result != swap_rules.was_never_swapped(db, hired.business_id, hired.id)
+  }
 
   db.swaps.all().under(hired.business_id).values().any(stored => {
-    look_inside(viewer, stored) is some(swap) and (swap.first.id == hired.id or swap.second.id == hired.id)
+    look_inside(viewer, stored) is some(swap)
+      and (swap.first.id == hired.id or swap.second.id == hired.id)
   })
 }

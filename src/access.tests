@@ -11,7 +11,7 @@ import ./people { id_of, invited, send_invitation }
 import ./readings { correct }
 import ./returns { check_in, final_seen }
 import ./swaps { bakery, own_fleet, suggested }
-import ./vans { give_route, one_van }
+import ./vans { correct_miles, give_route, one_van }
 
 // This fails if a user can see or change what's another's, or use what's only for staff. It finds
 // each export by itself. If the app is meant to share something, list that here.
@@ -127,6 +127,7 @@ fn set_up_with_history(name: Str) -> Customer {
   latest = copy user.send(Server.vans.show(van.id)).latest
   depot.send(Server.readings.strike_latest(van.id, Seen.of(latest)))
   correct(depot, van.id, 5_500)
+  correct_miles(user, van.id, user.send(Server.vans.show(van.id)), 15)
 
   third = terms_for("{name} 3")
   depot.send(Server.hires.remove(hire_out(depot, van.business_id, third), Seen.of(third)))

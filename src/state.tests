@@ -257,17 +257,28 @@ test "a reading names its author, and isn't dated in the future" {
   expect not may_save("ann", each(read_by("dee"), read_by("ann", day: 7)))
 }
 
+const route_dates = "a route changes from tomorrow, or is corrected from its first day"
+
 test "a change of route starts tomorrow, and the earlier ones are kept" {
   misdated = each(
     bakery_van().with_route(daily(5), march(5)),
     bakery_van().with_route(daily(5), march(7)),
-    Van { ..bakery_van(), route: daily(5) },
     Van { ..bakery_van(), route: daily(5), route_after: march(6) },
     Van { ..bakery_van(), route: none },
   )
 
-  expect broken_rule("ann", db => db.put_van("van", "bakery", misdated))
-    == "a change of route starts tomorrow"
+  expect broken_rule("ann", db => db.put_van("van", "bakery", misdated)) == route_dates
+}
+
+test "only its customer corrects a route, which keeps its first day and the earlier routes" {
+  van = bakery_van().with_route(daily(50), march(3))
+  mended = van.with_route_corrected(daily(5))
+  for user_id in ["ann", "dee", "flo"] {
+    expect is_allowed(user_id, van, db => db.put_van("van", "bakery", mended)) == (user_id == "ann")
+  }
+
+  rewritten = each(Van { ..mended, past_routes: [] }, Van { ..mended, route_after: march(2) })
+  expect broken_rule("ann", van, db => db.put_van("van", "bakery", rewritten)) == route_dates
 }
 
 // ## One van's hires
@@ -428,6 +439,18 @@ test "the rules for swaps don't rely on those for vans" {
     == trades_routes
   expect broken_swap_rule("ann", AdoptedSwap { ..honest_swap(), date: march(each(5, 7)) })
     == "a swap is recorded under its customer, its day and its author"
+}
+
+test "a swap doesn't pass as a correction of the days that have gone" {
+  broken = broken_rule("ann", db => {
+    for party in [honest_swap().first, honest_swap().second] {
+      edit_van(edit db, party.id, van => van.with_route_corrected(party.new_route))
+    }
+
+    record(edit db, honest_swap())
+  })
+
+  expect broken == trades_routes
 }
 
 test "a swap changes nothing about its vans but their routes" {

@@ -14,6 +14,7 @@ pub data VanSummary {
   customer: Text,
   terms: Terms,
   route: Route?,
+  route_after: Date,  // The route is driven on the days that follow this.
   stage: Stage,
   days_left: Int,  // negative once the end date has passed
   read_on: Date,
@@ -46,6 +47,7 @@ pub fn summarize(db: State, hire: Hire, today: Date) -> VanSummary {
     customer: businesses.name_of(db, hire.business_id),
     terms: van.terms,
     route: van.route,
+    route_after: van.route_after,
     stage: van.stage(),
     days_left: time.days_between(today, van.terms.end_date),
     read_on: latest.date,

@@ -125,3 +125,19 @@ pub fn Van.with_route(self, route: Route, today: Date) -> Van {
 
   changed
 }
+
+// The current route is replaced from its first day.
+pub fn Van.with_route_corrected(self, route: Route) -> Van {
+  // No earlier day changes.
+  claim every day: Int {
+    if day <= @route_after.day_number() { result.miles_on(day) == @miles_on(day) }
+  }
+
+  Van { ..self, route }
+}
+
+// A route that's corrected leaves no trace of its mistake.
+pub proof fn is_as_though_typed_so(van: Van, typed_on: Date, mistake: Route, meant: Route) {
+  claim van.with_route(mistake, typed_on).with_route_corrected(meant)
+    == van.with_route(meant, typed_on)
+}

@@ -90,9 +90,11 @@ pub fn keep_to_the_calendar(before: State, after: State, edit tx: Tx) {
   routes = all_van_edits(before, after, (was, now) => {
     has_same_routes(was, now)
       or (now.route is some(route) and has_same_routes(was.with_route(route, today), now))
+      or only_corrects_the_route(was, now)
   })
 
-  kept_routes = tx.keeps_rule("a change of route starts tomorrow", routes)
+  kept_routes =
+    tx.keeps_rule("a route changes from tomorrow, or is corrected from its first day", routes)
   proved require kept_routes
 }
 
@@ -149,6 +151,13 @@ fn only_corrects_the_handover(was: Van, now: Van, author_id: Str) -> Bool {
 
 fn is_reopened(was: Van, now: Van) -> Bool {
   only_strikes_the_latest(was, now) and now.terms == was.terms and has_same_routes(was, now)
+}
+
+fn only_corrects_the_route(was: Van, now: Van) -> Bool {
+  was.route is not none
+    and now.route is not none
+    and now.route_after == was.route_after
+    and now.past_routes == was.past_routes
 }
 
 fn has_same_routes(was: Van, now: Van) -> Bool {

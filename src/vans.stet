@@ -1,5 +1,5 @@
 // One van's own screen, and its route.
-import calls { Edit }
+import calls { Edit, Seen }
 import time { Date }
 import server/backend { Now, Tx, User }
 import ../share/route { Route }
@@ -8,7 +8,7 @@ import ./course { Course }
 import ./depot_time
 import ./readings { Handover, LatestReading }
 import ./returns { FinalReading }
-import ./state { State }
+import ./state { State, inside }
 import ./summary { VanSummary }
 
 pub data VanDetail {
@@ -55,13 +55,49 @@ export query show(user: User, db: State, now: Now, id: Text) -> VanDetail {
 }
 
 export mutation set_route(edit db: State, edit tx: Tx, id: Text, route: Edit<Route?>) -> Route? {
-  hire = access.hire_to_change(db, access.as_route_planner(db, tx), id)
-  chosen = route.over(hire.van.route)
-    else fail calls.invalid("Enter a route. For a spare van, give it 0 daily miles.")
+  // The store's rules would let this rewrite the days that have gone, as a correction does.
+  claim if succeeds {
+    (old db).vans.row(id) is some(was)
+      and db.vans.row(id) is some(now)
+      and result is some(saved)
+      and inside(now).route == saved
+      and (inside(now) == inside(was)
+        or inside(now) == inside(was).with_route(saved, depot_time.today(tx.now)))
+  }
 
+  hire = access.hire_to_change(db, access.as_route_planner(db, tx), id)
+  chosen = route.over(hire.van.route) else fail calls.invalid(needs_a_route)
   if chosen != hire.van.route {
     db.put_van(id, hire.business_id, hire.van.with_route(chosen, depot_time.today(tx.now)))
   }
 
   chosen
 }
+
+// The same route may have been set again since it was shown, so `seen_after` says which it was.
+export mutation correct_route(
+  edit db: State,
+  edit tx: Tx,
+  id: Text,
+  seen_after: Seen<Date>,
+  route: Edit<Route?>,
+) -> Route? {
+  claim if succeeds {
+    (old db).vans.row(id) is some(was)
+      and db.vans.row(id) is some(now)
+      and result is some(saved)
+      and inside(was).route_after == seen_after.value
+      and inside(now) == inside(was).with_route_corrected(saved)
+  }
+
+  claim db.vans.differs_only_at((old db).vans, id)
+
+  hire = access.hire_to_change(db, access.as_route_planner(db, tx), id)
+  chosen = route.over(hire.van.route) else fail calls.invalid(needs_a_route)
+  seen_after.check_unchanged(hire.van.route_after)
+  if hire.van.route is none { fail calls.invalid("This van has no route to correct.") }
+  db.put_van(id, hire.business_id, hire.van.with_route_corrected(chosen))
+  chosen
+}
+
+const needs_a_route = "Enter a route. For a spare van, give it 0 daily miles."

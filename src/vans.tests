@@ -6,6 +6,8 @@ import ../share/terms { Terms }
 import ./account { joined, signed_in }
 import ./hires { customer, hire_out, terms_for }
 import ./main { play }
+import ./returns { check_in }
+import ./swaps { own_fleet, swapped_pair }
 
 with scenarios, test_tabs
 
@@ -49,6 +51,7 @@ test "a customer sets a route, and sees how the projection adds up" {
     tab.click("Set route")
     tab.type("Daily miles", "50")
     tab.type("Days", "Mon–Sat")
+    tab.click("A change from tomorrow")
     tab.click("Save route")
     expect tab.texts(css("#workings dd")) == ["0 miles", "240 miles", "1,200 miles", "1,440 miles"]
   })
@@ -125,5 +128,90 @@ test "a mistyped route is corrected from its first day, or changed from tomorrow
 
     retype_route(tab, "100", meaning)
     expect tab.texts(css(".stats dd"))[..2] == [charge, miles]
+  })
+}
+
+pub fn correct_miles(client: TestClient, id: Str, shown: VanDetail, daily_miles: DailyMiles) {
+  route = Route { name: shown.summary.route?.name else "Coast", daily_miles, week: :every_day }
+  change = Edit.of(shown.summary.route, some(route))
+  _ = client.send(Server.vans.correct_route(id, Seen.of(shown.summary.route_after), change))
+}
+
+test "the form doesn't guess whether a second route is a change or a correction" {
+  play(() => {
+    (_, ann, id) = long_hire(60, 1_000)
+    tab = ann.open_tab("/vans/{id}")
+    tab.click("Set route")
+    expect tab.has_text(
+      css("dialog"),
+      "A correction replaces Coast on every day after 31 Dec 2026.",
+    )
+    tab.type("Daily miles", "100")
+    tab.click("Save route")
+    expect tab.count(css("dialog .field-error")) == 1 and route_of(ann, id)?.daily_miles == 1_000
+  })
+}
+
+test "a correction leaves the routes before the current one as they were" {
+  play(() => {
+    (_, ann, id) = long_hire(50, 100)
+    give_route(ann, id, "Hills", 500)
+    wait(24h * 10)
+    tab = signed_in("ann").open_tab("/vans/{id}")
+    expect tab.texts(css(".stats dd"))[1] == "25,000"
+    retype_route(tab, "50", "A correction")
+    expect tab.texts(css("#workings dd"))
+      == ["0 miles", "5,500 miles", "1,500 miles", "7,000 miles"]
+  })
+}
+
+test "correcting a swapped route leaves the other van and the swap's record as they were" {
+  play(() => {
+    (_, ann, _, dd44) = swapped_pair()
+    record = copy own_fleet(ann).past_swaps
+    retype_route(ann.open_tab("/vans/{dd44}"), "60", "A correction")
+    fleet = own_fleet(ann)
+    expect fleet.vans.map(van => (van.projected_miles, van.charge)) == [(600, 0), (1_800, 0)]
+    expect fleet.past_swaps == record and record[0].saving == 10_000
+  })
+}
+
+test "only its customer corrects a route, and only one that an open hire has" {
+  play(() => {
+    (depot, ann, id) = one_van()
+    expect correct_miles(ann, id, ann.send(Server.vans.show(id)), 100) fails e
+      and e.message == "This van has no route to correct."
+
+    give_route(ann, id, "Coast", 1_000)
+    shown = ann.send(Server.vans.show(id))
+    expect correct_miles(depot, id, shown, 100) fails e and e.kind is :forbidden
+    expect correct_miles(customer("flo", "Petal").0, id, shown, 100) fails e
+      and e.kind is :not_found
+    check_in(depot, id, 6_000)
+    expect correct_miles(ann, id, shown, 100) fails e and e.message.contains("has been confirmed")
+    expect route_of(ann, id)?.daily_miles == 1_000
+  })
+}
+
+test "a route isn't corrected from an old screen, even if the same one has been set again" {
+  play(() => {
+    (_, ann, id) = long_hire(60, 1_000)
+    (shown, tab) = (ann.send(Server.vans.show(id)), ann.open_tab("/vans/{id}"))
+    tab.click("Set route")
+    tab.type("Daily miles", "100")
+    tab.click("A correction")
+
+    if each(true, false) {
+      correct_miles(ann, id, shown, 900)
+    } else {
+      give_route(ann, id, "Town", 20)
+      give_route(ann, id, "Coast", 1_000)
+    }
+
+    current = ann.send(Server.vans.show(id))
+    expect correct_miles(ann, id, shown, 100) fails e and e.code == "changed_elsewhere"
+    wait(15s)
+    tab.click("Save route")
+    expect ann.send(Server.vans.show(id)) == current
   })
 }

@@ -46,7 +46,11 @@ pub view ReadingList(detail: VanDetail, history: List<ListedReading>) {
     if @table.page_count > 1 { <data_table.Footer table={@table}/> }
   </section>
   if @is_correcting {
-    <HandoverDialog van={detail.summary} handover={detail.handover} on.close={@is_correcting = false}/>
+    <HandoverDialog
+      van={detail.summary}
+      handover={detail.handover}
+      on.close={@is_correcting = false}
+    />
   }
 }
 

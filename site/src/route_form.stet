@@ -1,22 +1,36 @@
 // The customer's form for a van's route.
+import calls { Edit }
 import editing { Draft }
-import ../../share/route { Week }
+import locale
+import ../../share/route { Route, Week }
 import ../../src/summary { VanSummary }
 import ../../src/vans
 import ./forms { Field, FormButtons, FormDialog }
 
+table Meaning | label: Str {
+  change      | "A change from tomorrow"
+  correction  | "A correction"
+}
+
 pub view RouteDialog(van: VanSummary, on.close) {
   var draft = Draft.of(van.route)
+  live decision = calls.deciding_on(van.route_after)
+
+  // A van's first route has no `meaning`, since that isn't asked.
+  action save(route: Edit<Route?>, meaning: Meaning?) {
+    skip if running
+
+    if meaning == :correction {
+      _ = await Server.vans.correct_route(van.id, @decision.seen, route)
+    } else {
+      _ = await Server.vans.set_route(van.id, route)
+    }
+
+    await on.close()
+  }
 
   <FormDialog title="Route for {van.terms.registration}" on.close={on.close()}>
-    <form
-      edits={edit @draft}
-      key={van.id}
-      on.submit={
-        await Server.vans.set_route(van.id, form)
-        on.close()
-      }
-    >
+    <form edits={edit @draft} key={van.id} on.submit={save(form)}>
       <Field label="Route name" value={edit @draft.name} required/>
       <div class="field-pairs">
         <Field label="Daily miles" value={edit @draft.daily_miles} inputmode="numeric" required/>
@@ -27,13 +41,24 @@ pub view RouteDialog(van: VanSummary, on.close) {
           </select>
         </label>
       </div>
-      <p class="muted">
-        if van.route is none {
+      if van.route is some(route) {
+        <fieldset name="meaning">
+          <legend>"Is this a change or a correction?"</legend>
+          for choice in Meaning.all {
+            <label>
+              <input type="radio" name="meaning" value={choice.name} required/>{choice.label}
+            </label>
+          }
+        </fieldset>
+        <p class="muted">
+          "A change leaves the days up to today as they are. "
+          "A correction replaces {route.name} on every day after {locale.date(van.route_after)}."
+        </p>
+      } else {
+        <p class="muted">
           "It's counted from the van's last reading. For a spare van, enter 0 daily miles."
-        } else {
-          "A change starts tomorrow. To correct the miles up to today, add a reading."
-        }
-      </p>
+        </p>
+      }
       <FormButtons submit="Save route" on.cancel={on.close()}/>
     </form>
   </FormDialog>
