@@ -52,7 +52,8 @@ pub view RouteDialog(van: VanSummary, on.close) {
         </fieldset>
         <p class="muted">
           "A change leaves the days up to today as they are. "
-          "A correction replaces {route.name} on every day after {locale.date(van.route_after)}."
+          "A correction replaces {route.name} on every day after {locale.date(van.route_after)}. "
+          "To correct the miles of an earlier route, add a reading."
         </p>
       } else {
         <p class="muted">
