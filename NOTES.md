@@ -36,7 +36,7 @@ The spec doesn't settle these. Each says what the app does today.
 ## Other rules
 - A reading counts as taken at the end of its day, and can't be dated in the future.
 - A van's projection is its latest reading, plus its route's daily miles for each day that the route runs from then to the end date.
-- A swap or a change of route starts tomorrow. The days up to then are counted on the old route. A van's first route is counted from its latest reading.
+- A swap or a change of route starts tomorrow. The days up to then are counted on the old route, and a change to the same route changes nothing. A van's first route is counted from its latest reading.
 - When a van has a route, its form asks whether the new one is a change or a correction, and has no default. A correction replaces the current route's name, miles and week from that route's first day. Earlier routes, readings, other vans and the records of swaps stay as they are.
 - A van with no route is projected to drive no further, and isn't offered for a swap. A spare van's route has 0 daily miles.
 - A van that's kept past its end date is projected up to today. One that's due back today or earlier isn't offered for a swap.

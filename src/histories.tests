@@ -8,25 +8,32 @@ import ./swap_search
 import ./van { Van, sample_van }
 
 // A reading's miles are counted from the latest, and its day back from today. Either may be
-// negative, so that some are refused.
+// negative, so that some are refused. A correction's miles are counted from the handover's.
 pub type Step =
   | pass_days(Int)
   | read(more_miles: Int, days_ago: Int, kind: ReadingKind)
   | strike
+  | strike_final
+  | correct_handover(more_miles: Int)
   | set_route(Route)
+  | correct_route(Route)
   | set_terms(PlainTerms)
   | adopt_swap
 
 // Numbers are drawn evenly from narrow ranges, so that vans are often near their allowances and
 // their end dates. Those that a test's parameters give are mostly tiny or huge.
 pub fn draw_step(edit rng: random.Rng) -> Step {
-  match rng.below(20) {
+  match rng.below(26) {
     0..=3 => :pass_days(1 + rng.below(5))
     4..=7 => draw_reading(edit rng, :routine)
-    8 => draw_reading(edit rng, if rng.below(4) == 0 { :final } else { :hand_back })
+    8 => draw_reading(edit rng, :hand_back)
     9..=10 => :strike
     11..=15 => :set_route(draw_route(edit rng))
     16 => :set_terms(draw_terms(edit rng))
+    17 => :strike_final
+    18..=19 => :correct_handover([-200, -1, 0, 1, 75, 400][rng.below(6)])
+    20..=21 => :correct_route(draw_route(edit rng))
+    22 => draw_reading(edit rng, :final)
     else => :adopt_swap
   }
 }
@@ -71,6 +78,9 @@ fn Yard.apply(edit self, i: Int, step: Step) {
   today = march(@today)
   match step {
     :pass_days(days) => @today += days
+    :strike_final => if @plain[i].strike_final() {
+      @real[i].odometer = @real[i].odometer.with_latest_struck()
+    }
     _ if @plain[i].is_closed() => {}
     :read(more_miles, days_ago, kind) => {
       (day, miles) = (@today - days_ago, @plain[i].latest().miles + more_miles)
@@ -84,6 +94,17 @@ fn Yard.apply(edit self, i: Int, step: Step) {
     :set_route(route) => {
       @plain[i].set_route(route, @today)
       @real[i] = @real[i].with_route(route, today)
+    }
+    :correct_handover(more_miles) => {
+      miles = @plain[i].readings[0].miles + more_miles
+      if @plain[i].correct_handover(miles) {
+        @real[i].odometer = @real[i].odometer.with_handover_at(miles, "dee")
+      } else {
+        expect @real[i].odometer.with_handover_at(miles, "dee") fails _
+      }
+    }
+    :correct_route(route) => if @plain[i].correct_route(route) {
+      @real[i] = @real[i].with_route_corrected(route)
     }
     :set_terms(terms) => @set_terms(i, terms)
     :adopt_swap => if plain_van.cheapest_swap(@plain, @today) is some(swap) {
@@ -147,11 +168,15 @@ test "the drawn histories reach each kind of van while there's a swap to find" {
 
         if i != swap.first and i != swap.second { continue }
         if van.odometer.readings.size > 1 { _ = reached.add("read") }
-        if not van.odometer.struck.is_empty() { _ = reached.add("struck") }
+        for struck in van.odometer.struck {
+          if struck.kind == :routine { _ = reached.add("struck") }
+          if struck.kind == :handover { _ = reached.add("corrected") }
+        }
+
         if van.past_routes.size > 1 { _ = reached.add("rerouted twice") }
       }
     })
   }
 
-  expect reached.size == 6
+  expect reached.size == 7
 }

@@ -12,6 +12,9 @@ pub data PlainVan {
   terms: PlainTerms,
   readings: List<PlainReading>,
   diary: List<Route?> = [],  // empty until it's given a route
+  route_from: Int = 0,  // the first day of its current route
+  struck: List<PlainReading> = [],
+  was_swapped: Bool = false,
 }
 
 pub fn PlainVan.latest(self) -> PlainReading { @readings[@readings.size - 1] }
@@ -20,8 +23,15 @@ pub fn PlainVan.is_out(self) -> Bool { not @is_closed() and @latest().kind != :h
 pub fn PlainVan.route(self) -> Route? { try @diary.last() }
 
 pub fn PlainVan.set_route(edit self, route: Route, today: Int) {
-  if @diary.is_empty() { @diary = List.filled(last_day + 1, some(route)) }
+  if @diary.is_empty() { @diary = List.filled(last_day + 1, some(route)) } else { @route_from = today + 1 }
   for day in today + 1..=last_day { @diary[day] = route }
+}
+
+// Returns whether there was one to correct.
+pub fn PlainVan.correct_route(edit self, route: Route) -> Bool {
+  if @is_closed() or @diary.is_empty() { return false }
+  for day in @route_from..=last_day { @diary[day] = route }
+  true
 }
 
 // Returns whether it's taken.
@@ -35,8 +45,27 @@ pub fn PlainVan.add_reading(edit self, reading: PlainReading, today: Int) -> Boo
 // Returns whether there was one to strike out.
 pub fn PlainVan.strike(edit self) -> Bool {
   if @is_closed() or @readings.size == 1 { return false }
-  _ = @readings.pop()
+  @struck.push(@readings.remove(@readings.size - 1))
   true
+}
+
+// Returns whether there was one to strike out.
+pub fn PlainVan.strike_final(edit self) -> Bool {
+  if not @is_closed() { return false }
+  @struck.push(@readings.remove(@readings.size - 1))
+  true
+}
+
+// Returns whether it's taken.
+pub fn PlainVan.correct_handover(edit self, miles: Int) -> Bool {
+  if @is_closed() or @readings[1..].any(later => later.miles < miles) { return false }
+  if miles != @readings[0].miles { @struck.push(@readings[0]) }
+  @readings[0].miles = miles
+  true
+}
+
+pub fn PlainVan.may_be_removed(self) -> Bool {
+  not @was_swapped and (@readings + @struck).all(reading => reading.kind == :handover)
 }
 
 pub fn PlainVan.miles_by(self, last: Int) -> Int {
@@ -89,6 +118,7 @@ pub fn trade_routes(edit vans: List<PlainVan>, first: Int, second: Int, today: I
   (some(a), some(b)) = (vans[first].route(), vans[second].route()) else panic("both have routes")
   vans[first].set_route(b, today)
   vans[second].set_route(a, today)
+  for i in [first, second] { vans[i].was_swapped = true }
 }
 
 // It tries each pair, and adds up the whole fleet's charges afresh. A tie goes to the earlier vans.

@@ -11,8 +11,8 @@ import ./hires { customer, terms_for }
 import ./home
 import ./main { play }
 import ./plain_van { PlainReading, PlainTerms, PlainVan }
-import ./readings
-import ./returns { ChargeBasis }
+import ./readings { correcting }
+import ./returns { ChargeBasis, FinalReading }
 import ./swaps { own_fleet, suggested }
 import ./vans { route_of }
 
@@ -91,10 +91,33 @@ fn World.apply(edit self, i: Int, step: Step) {
       expect @depot.post_call(Server.readings.strike_latest(id, seen)).status()
         == status_if(@hires[i].plain.strike())
     }
+    :strike_final => {
+      unconfirmed = FinalReading { struck_before: 0, miles: 0, charge: 0 }
+      shown = @depot.send(Server.vans.show(id))
+      if shown.final is some(final) { expect final.charge == hire.plain.charge(@today) }
+      is_last = not @hires[i + 1..].any(later => later.van == hire.van)
+      is_taken = is_last and @hires[i].plain.strike_final()
+      striking = Server.returns.strike_final(id, Seen.of(shown.final else unconfirmed))
+      expect shown.may_strike_final == is_taken
+      expect @depot.post_call(striking).status() == status_if(is_taken)
+    }
+    :correct_handover(more_miles) => {
+      miles = hire.plain.readings[0].miles + more_miles
+      previous = @hires[..i].last_where(earlier => earlier.van == hire.van)
+      is_taken =
+        miles >= (previous?.plain.latest().miles else 0) and @hires[i].plain.correct_handover(miles)
+      reply = @depot.post_call(Server.readings.correct_handover(id, correcting(@depot, id, miles)))
+      expect reply.status() == status_if(is_taken)
+    }
+    :correct_route(route) => {
+      seen = Seen.of(client.send(Server.vans.show(id)).summary.route_after)
+      mending = Server.vans.correct_route(id, seen, Edit.of(hire.plain.route(), some(route)))
+      expect client.post_call(mending).status() == status_if(@hires[i].plain.correct_route(route))
+    }
     :set_route(route) => {
       setting = Server.vans.set_route(id, Edit.of(hire.plain.route(), some(route)))
       expect client.post_call(setting).status() == status_if(is_open)
-      if is_open { @hires[i].plain.set_route(route, @today) }
+      if is_open and route != hire.plain.route() { @hires[i].plain.set_route(route, @today) }
     }
     :set_terms(terms) => {
       is_taken = is_open and terms.end_day >= hire.plain.readings[0].day
@@ -104,6 +127,15 @@ fn World.apply(edit self, i: Int, step: Step) {
       if is_taken { @hires[i].plain.terms = terms }
     }
   }
+}
+
+fn World.remove(edit self, i: Int) {
+  hire = copy @hires[i]
+  is_taken = hire.plain.may_be_removed()
+  expect @depot.send(Server.vans.show(hire.id)).may_remove == is_taken
+  expect @depot.post_call(Server.hires.remove(hire.id, Seen.of(hire.terms()))).status()
+    == status_if(is_taken)
+  if is_taken { _ = @hires.remove(i) }
 }
 
 fn status_if(is_taken: Bool) -> Int {
@@ -182,11 +214,29 @@ test "the server agrees with the plain model, whatever people do" (seed: u32) wi
         }
 
         world.hire_out(edit rng, world.hires[i].van)
+
+        // The new hire may stand in the way of one mending, and the old one of another.
+        match rng.below(4) {
+          0 => world.apply(i, :strike_final)
+          1 => world.apply(world.hires.size - 1, :correct_handover(-1))
+          else => {}
+        }
+      } else if rng.below(15) == 0 and world.hires.size > 1 {
+        world.remove(i)
       } else {
         world.apply(i, draw_step(edit rng))
       }
 
       world.compare()
+    }
+
+    for hire in world.hires {
+      listed = world.clients[hire.customer].send(Server.readings.list(hire.id))
+      expect listed.map(it => (it.is_struck, Int(it.miles))).sorted()
+        == (
+          hire.plain.readings.map(it => (false, it.miles))
+            + hire.plain.struck.map(it => (true, it.miles))
+        ).sorted()
     }
   })
 }
