@@ -177,8 +177,9 @@ pub fn has_been_swapped(db: State, viewer: Viewer, hired: Hire) -> Bool {
     result != swap_rules.was_never_swapped(db, hired.business_id, hired.id)
   }
 
-  db.swaps.all().under(hired.business_id).values().any(stored => {
-    look_inside(viewer, stored) is some(swap)
+  db.swaps.all().under(hired.business_id).keys().any(key => {
+    db.swaps.get(key) is some(stored)
+      and look_inside(viewer, stored) is some(swap)
       and (swap.first.id == hired.id or swap.second.id == hired.id)
   })
 }

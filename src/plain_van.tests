@@ -12,7 +12,7 @@ pub data PlainVan {
   terms: PlainTerms,
   readings: List<PlainReading>,
   diary: List<Route?> = [],  // empty until it's given a route
-  route_from: Int = 0,  // the first day of its current route
+  route_from: Int = 0,       // the first day of its current route
   struck: List<PlainReading> = [],
   was_swapped: Bool = false,
 }
@@ -23,7 +23,12 @@ pub fn PlainVan.is_out(self) -> Bool { not @is_closed() and @latest().kind != :h
 pub fn PlainVan.route(self) -> Route? { try @diary.last() }
 
 pub fn PlainVan.set_route(edit self, route: Route, today: Int) {
-  if @diary.is_empty() { @diary = List.filled(last_day + 1, some(route)) } else { @route_from = today + 1 }
+  if @diary.is_empty() {
+    @diary = List.filled(last_day + 1, some(route))
+  } else {
+    @route_from = today + 1
+  }
+
   for day in today + 1..=last_day { @diary[day] = route }
 }
 
