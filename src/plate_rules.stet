@@ -34,7 +34,7 @@ pub fn keep_hires_in_turn(before: State, after: State, edit tx: Tx) {
     (some(old_row), some(row)) = (was, now) else return true
     handover = inside(row).odometer.first()
     inside(old_row).odometer.first() == handover
-      or is_above_the_previous(after, id, inside(row).terms.plate_key(), handover)
+      or follows_the_previous(after, id, inside(row).terms.plate_key(), handover)
   })
 
   kept_corrections =
@@ -88,7 +88,7 @@ pub proof fn carries_on(earlier: Van, later: Van, i: Size, j: Size) {
 
 // ## Correcting a handover
 
-fn is_above_the_previous(db: State, id: Str, plate_key: Str, handover: Reading) -> Bool {
+fn follows_the_previous(db: State, id: Str, plate_key: Str, handover: Reading) -> Bool {
   claim result == none_came_back_higher(db, id, plate_key, handover)
 
   db.vans.all_with_key(it => it.plate, plate_key).keys().all(other_id => {

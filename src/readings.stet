@@ -90,19 +90,14 @@ export mutation correct_handover(
   id: Text,
   handover: Edit<Handover>,
 ) -> Handover {
-  hire = access.hire_to_change(db, access.as_depot(staff), id)
+  viewer = access.as_depot(staff)
+  hire = access.hire_to_change(db, viewer, id)
   saved = handover_of(hire.van)
   miles = handover.over(saved).miles
   if miles == saved.miles { return saved }
 
   mended = Van { ..hire.van, odometer: hire.van.odometer.with_handover_at(miles, tx.user_id) }
-  check_previous_hires(
-    db,
-    access.as_depot(staff),
-    id,
-    mended.terms.plate_key(),
-    mended.odometer.first(),
-  )
+  check_previous_hires(db, viewer, id, mended.terms.plate_key(), mended.odometer.first())
   db.put_van(id, hire.business_id, mended)
   handover_of(mended)
 }
