@@ -3,10 +3,8 @@
 ## Open questions
 The spec doesn't settle these. Each says what the app does today.
 
-- **What happens to a mistyped reading?** If it had to stand, an extra digit would be billed, since the true final reading would be lower. So the depot, and nobody else, can strike out a van's latest reading. It stays in the van's history, and the next reading is compared with the one before it.
-- **Who drives a route once its van has gone back?** The app assumes a new hire does, and counts each van only up to its own end date. A swap can therefore save money by giving the longer route to the van that goes back first, even if that's tomorrow, and the miles then fall on a hire that isn't counted. The suggestion says so when it does. The alternative is to compare the two vans only up to the earlier end date.
-- **Is a route driven every day?** The customer chooses Monday to Friday, Monday to Saturday or every day. Bank holidays count as ordinary days.
-- **Where is the depot?** In Britain. Money is in pounds, a rate is in whole pence, and today is the date in London.
+- **What if a mistyped route has already been followed by another?** Only the current route can be corrected. So if 1,000 a day was mended to 100 as a change, as it had to be in earlier releases, the days up to then stay at 1,000 until the next reading. The form says to add one. The alternative is to let a customer correct an earlier route.
+- **May a hire be removed once its only later reading, a final one, is struck out?** No, since its history would lose that figure, though the hire could be removed just before it was confirmed. It has to be ended by a final reading.
 
 ## Rules that always hold
 ### Who may see and do what
@@ -34,10 +32,15 @@ The spec doesn't settle these. Each says what the app does today.
 - Nobody is charged for miles within their allowance.
 
 ## Other rules
+- The depot is in Britain. Money is in pounds, a rate is in whole pence, and today is the date in London.
 - A reading counts as taken at the end of its day, and can't be dated in the future.
+- The depot can strike out a van's latest reading. It stays in the van's history, and the next reading is compared with the one before it.
+- A route is driven Monday to Friday, Monday to Saturday or every day. Bank holidays count as ordinary days.
+- Each van is counted only up to its own end date. So a swap can save money by giving the longer route to the van that goes back first, and the suggestion says so when it does.
 - A van's projection is its latest reading, plus its route's daily miles for each day that the route runs from then to the end date.
 - A swap or a change of route starts tomorrow. The days up to then are counted on the old route, and a change to the same route changes nothing. A van's first route is counted from its latest reading.
 - When a van has a route, its form asks whether the new one is a change or a correction, and has no default. A correction replaces the current route's name, miles and week from that route's first day. Earlier routes, readings, other vans and the records of swaps stay as they are.
+- A strike-out or a correction is refused if what it would replace has changed since the screen showed it. A route that's been put back just as it was, with the same first day, counts as unchanged.
 - A van with no route is projected to drive no further, and isn't offered for a swap. A spare van's route has 0 daily miles.
 - A van that's kept past its end date is projected up to today. One that's due back today or earlier isn't offered for a swap.
 - A van that has been handed back stops at that reading and isn't offered for a swap. An ordinary reading puts it back on hire.

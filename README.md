@@ -7,21 +7,32 @@ A van depot's portal. Its business customers enter odometer readings and each va
 
 That needs Node 22.15 or later, and one script needs Python 3. Sign in as the admin, add a business under Customers, and hire out its vans. Then invite someone from it under People, or link someone who has joined. `stet run` prints the mail that it would send. With no settings the server still starts, but has no admin. Admins give out roles, and can demote or disable each other.
 
+## Putting a mistake right
+Each of these is on the van's own screen. A reading that's replaced stays in its history, struck out.
+- **A final reading:** an admin strikes it out, which withdraws the charge, and the van is checked in again. **Once the van has a later hire, open or ended, the final reading stands.** So mend it before the van goes out again, or remove that hire first if it can still be removed.
+- **A handover:** staff correct its miles, until the final reading is confirmed.
+- **Any other reading:** staff strike out the latest.
+- **A route:** the customer sets it again, and chooses "A correction".
+- **A whole hire:** staff remove it, unless it has had a reading since handover or has been in a swap.
+
 ## What's proved, and what's tested
 Proved for every mutation, including any that's added later:
 - When a swap is recorded, two of that customer's vans take each other's routes from tomorrow, in the same change. Both are on hire with days to go, and no other van changes.
 - A swap lowers the projected charge by just the saving in its record. The record has the real day, author, registrations and routes, and never changes.
 - No customer can change another's van, and a hire never moves to another customer.
-- A hire is opened, or given another van's registration, only if that van's other hires have all ended, no higher and no later than this one starts. So a van is on one hire at a time, and its odometer carries on from one to the next. Finding those other hires, by their registrations, is only tested.
-- No reading is edited or dated in the future, and each one after handover names whoever entered it. The depot alone can strike out the latest one, which is kept, or remove a hire that has only its handover reading.
-- A hire begins with no route. Its first applies from handover, and any other from tomorrow, with the earlier ones kept.
-- Only the depot adds businesses, links people to them, opens hires, sets terms or confirms a final reading. It can't change a van's route, though a hire that it removes takes its route with it, even after a swap.
-- A hire never changes once its final reading is confirmed.
+- A hire is opened, or given another van's registration, only if that van's other hires have all ended, no higher and no later than this one starts. So a van is on one hire at a time, and its odometer carries on from one to the next.
+- No reading is edited or dated in the future, and each one after handover names whoever entered it. The depot alone can strike out the latest one or correct the miles at handover, and the old figure is kept.
+- A corrected handover keeps its date and names whoever corrected it. It's never below the final reading of a hire of that van that had ended by that day.
+- Only the depot removes a hire, and never one that has had a reading since handover or has been in a swap.
+- A hire begins with no route. Its first applies from handover. Any other either starts tomorrow or replaces the current one from its first day, and the earlier ones are kept.
+- Only the depot adds businesses, links people to them, opens hires, sets terms or confirms a final reading. It can't change a van's route, though a hire that it removes takes its route with it.
+- A confirmed hire changes only when an admin strikes out its final reading, which changes nothing else about it. That never happens while the van has another hire that's open, or that its readings show to be later.
 
-Those are about changes, so they say nothing of rows that an earlier release saved. A server that refused everything would keep them too. That a valid request is accepted, and that a reading, a route or a hire's terms are saved as they were typed, is only tested.
+Those are about changes, so they say nothing of rows that an earlier release saved. A server that refused everything would keep them too. Finding a van's other hires, by their registrations, is only tested. That a valid request is accepted, that one from a stale screen is refused, and that a reading, a correction, a route or a hire's terms are saved as they were typed, is only tested.
 
 Proved for the function that decides:
-- A van's projection is the miles that its readings show, plus the miles of each day since the latest, up to its end date, or to today if it's overdue. A van that has gone back adds nothing. Replacing its route leaves the days up to today as they were, and gives each later day just the new one. Both hold as long as the server's clock hasn't been put back past a change of route.
+- A van's projection is the miles that its readings show, plus the miles of each day since the latest, up to its end date, or to today if it's overdue. A van that has gone back adds nothing. Changing its route leaves the days up to today as they were, and gives each later day just the new one. Both hold as long as the server's clock hasn't been put back past a change of route.
+- Correcting a route leaves the van just as though it had been typed so, and changes no earlier day and no other van. That the form sends a change or a correction as was chosen is only tested.
 - The charge is nothing within the allowance, and the rate for each mile past it.
 - A customer's home screen is sent all the vans of the business that they're linked to and no others, each with its own projected charge. Only staff are sent the depot's overview.
 - The swap that's suggested is of two of that customer's vans that are on hire, with routes and days to go, and with no reading or change of route dated after today. Its figures are those vans' projections, before and after. It saves more than nothing, and no other such pair saves more. If none is suggested, no such pair saves anything.
@@ -37,7 +48,7 @@ Checked at run time, on every change:
 - No business is given another's name, and only staff set someone else's name.
 - Staff can't be linked to a business, and someone who is made staff loses their link.
 
-Everything else is only tested, including all that the page shows, the totals, the chart, accounts and invitations. A plain model, in src/plain_van.tests, drives each van a day at a time. The projection and the search are compared with it over drawn histories of readings, routes, swaps and returns, and so is the whole server, with two customers and restarts. Other tests read figures, bars and the chart back from the page, and break each of the store's rules on purpose. They also try stale screens, people acting at once, lost replies, crashes, strangers and a fleet of 500 vans.
+Everything else is only tested, including all that the page shows, the totals, the chart, accounts and invitations. A plain model, in src/plain_van.tests, drives each van a day at a time. The projection and the search are compared with it over drawn histories of readings, routes, corrections, swaps and returns, and so is the whole server, with two customers and restarts. src/mistakes.tests mends drawn mistakes on the page, and compares each hire with one that was typed right. Other tests read figures, bars and the chart back from the page, and break each of the store's rules on purpose. They also try stale screens, people acting at once, lost replies, crashes, strangers and a fleet of 500 vans.
 
 ## Finding your way
 - src/van.stet projects a van's miles, from src/odometer.stet and share/. src/swap_search.stet finds the swap, and src/suggestions.stet works out its figures.
