@@ -50,7 +50,7 @@ test "one customer can't tell how far another's van has gone" with scenarios {
   })
 }
 
-type Deed = takes_a_van | sets_a_route | adopts_a_swap
+type Deed = takes_a_van | sets_a_route | corrects_a_route | adopts_a_swap
 
 // Flo's own van is over its allowance, and would gain by a swap with any of the bakery's.
 test "one customer can't tell what vans, routes or swaps another has" with scenarios {
@@ -61,13 +61,22 @@ test "one customer can't tell what vans, routes or swaps another has" with scena
     give_route(flo, hire_out(depot, florist, terms_for("ZZ99", 0)), "Market", 150)
     (swap, spare) = (suggested(ann), Route { name: "Spare", daily_miles: 0 })
     roomy = swap.second
+    correction = Server.vans.correct_route(
+      roomy.van_id,
+      Seen.of(march(1)),
+      Edit.of(some(roomy.now.route), some(spare)),
+    )
     _ = worlds.secretly(owner: ann, outsiders: [flo], () => match deed {
       :takes_a_van => depot.post_call(Server.hires.open(id, march(1), 0, terms_for("DD44")))
       :sets_a_route => ann.post_call(
         Server.vans.set_route(roomy.van_id, Edit.of(some(roomy.now.route), some(spare)))
       )
+      :corrects_a_route => ann.post_call(correction)
       :adopts_a_swap => ann.post_call(Server.swaps.adopt(Seen.of(swap)))
     })
+
+    // The test can't make this call up. Its reply would show whether the route had changed.
+    _ = flo.post_call(correction)
   })
 }
 
@@ -93,7 +102,9 @@ fn set_up_users(name: Str) -> Customer {
 
   // These give them a swap to adopt.
   give_route(user, hire_out(admin, business_id, terms_for("{name} 1")), "{name} coast", 100)
-  give_route(user, hire_out(admin, business_id, terms_for("{name} 2", 9_000)), "{name} town", 10)
+  roomy = hire_out(admin, business_id, terms_for("{name} 2", 9_000))
+  give_route(user, roomy, "{name} town", 1_000)
+  correct_miles(user, roomy, user.send(Server.vans.show(roomy)), 10)
 
   // The test can't make these calls up, so it needs examples.
   _ = (send_invitation(admin, "boss-{name}", :admin), send_invitation(admin, "new-{name}"))
@@ -127,7 +138,6 @@ fn set_up_with_history(name: Str) -> Customer {
   latest = copy user.send(Server.vans.show(van.id)).latest
   depot.send(Server.readings.strike_latest(van.id, Seen.of(latest)))
   correct(depot, van.id, 5_500)
-  correct_miles(user, van.id, user.send(Server.vans.show(van.id)), 15)
 
   third = terms_for("{name} 3")
   depot.send(Server.hires.remove(hire_out(depot, van.business_id, third), Seen.of(third)))
