@@ -3,25 +3,26 @@
 ## Open questions
 The spec doesn't settle these. Each says what the app does today.
 
-- **What if a mistyped route has already been followed by another?** Only the current route can be corrected. So if 1,000 a day was mended to 100 as a change, as it had to be in earlier releases, the days up to then stay at 1,000 until the next reading. The form says to add one. The alternative is to let a customer correct an earlier route.
-- **May a hire be removed once its only later reading, a final one, is struck out?** No, since its history would lose that figure, though the hire could be removed just before it was confirmed. It has to be ended by a final reading.
+- **Does a strike-out end a swap, if it leaves the van handed back?** That happens when the depot strikes out the reading that had put a van back on hire. Today then becomes the swap's last day, as for any van that's handed back, since otherwise a route would be left on a van that isn't driving it.
 
 ## Rules that always hold
 ### Who may see and do what
 - A visitor can only sign in, join or reset a password.
 - Someone who has joined sees no vans until the depot links them to a business.
-- A customer sees their own business's vans, and nothing of any other business. They enter readings, set and correct routes, adopt swaps and hand vans back.
-- The depot's staff see every business. They add businesses, link people to them, hire out vans, change a hire's terms, enter and strike out readings, correct handovers, and confirm final readings. They can't set or correct a customer's routes or adopt a swap.
+- A customer sees their own business's vans, and nothing of any other business. They enter readings, set and correct routes, adopt and end swaps, and hand vans back.
+- The depot's staff see every business. They add businesses, link people to them, hire out vans, change a hire's terms, enter and strike out readings, correct handovers, and confirm final readings. They can't set or correct a customer's routes, or adopt or end a swap. Their only say in routes is that a swap is cut short when one of its vans goes back or its end date moves.
 - An admin is staff, and also gives out roles and strikes out final readings.
 - Staff aren't linked to a business. Someone who is made staff loses their link, and someone who is demoted sees no vans until the depot links them again.
 
 ### Swaps
-- A swap is suggested only if it lowers the customer's total projected charge, and no other single swap would lower it more.
+- A swap is suggested only if it lowers the customer's total projected charge. It lowers it by just what it says, and no other pair on offer, with any last day, would lower it more.
+- A swap moves miles and never loses any. When a customer adopts or ends one, the two vans' projected miles add up to what they did before.
 - A swap never involves another customer's van.
-- Both vans change routes together, or neither does.
+- Both vans change routes together, or neither does, and both get their routes back on the same day.
+- No van is in two running swaps, and nothing lengthens or restarts a swap.
 - No hire that has been in a swap is removed. The depot is told to correct the handover or confirm a final reading instead.
-- Nobody adopts a swap other than the one that they were shown.
-- The record of an adopted swap has the day, the person, the routes and the saving of what was really done, and never changes.
+- Nobody adopts a swap other than the one that they were shown, or ends one on totals other than those that they were shown.
+- The record of an adopted swap has the day, the person and the routes of what was really done, with the last day and the saving that were promised, and never changes.
 
 ### Readings and hires
 - The odometer readings that stand never go backward, in miles or in date, within a hire or from one hire of a van to its next.
@@ -36,10 +37,9 @@ The spec doesn't settle these. Each says what the app does today.
 - A reading counts as taken at the end of its day, and can't be dated in the future.
 - The depot can strike out a van's latest reading. It stays in the van's history, and the next reading is compared with the one before it.
 - A route is driven Monday to Friday, Monday to Saturday or every day. Bank holidays count as ordinary days.
-- Each van is counted only up to its own end date. So a swap can save money by giving the longer route to the van that goes back first, and the suggestion says so when it does.
-- A van's projection is its latest reading, plus its route's daily miles for each day that the route runs from then to the end date.
+- A van's projection is its latest reading, plus its route's daily miles for each day that the route runs from then to the end date. That counts a swap back.
 - A swap or a change of route starts tomorrow. The days up to then are counted on the old route, and a change to the same route changes nothing. A van's first route is counted from its latest reading.
-- When a van has a route, its form asks whether the new one is a change or a correction, and has no default. A correction replaces the current route's name, miles and week from that route's first day. Earlier routes, readings, other vans and the records of swaps stay as they are.
+- When a van has a route, its form asks whether the new one is a change or a correction, and has no default. A correction replaces the current route's name, miles and week from that route's first day. Only the current route can be corrected. Earlier routes, readings and the records of swaps stay as they are, and so do other vans, apart from one that will get this route back.
 - A strike-out or a correction is refused if what it would replace has changed since the screen showed it. A route that's been put back just as it was, with the same first day, counts as unchanged.
 - A van with no route is projected to drive no further, and isn't offered for a swap. A spare van's route has 0 daily miles.
 - A van that's kept past its end date is projected up to today. One that's due back today or earlier isn't offered for a swap.
@@ -49,8 +49,21 @@ The spec doesn't settle these. Each says what the app does today.
 - A van's hires are in the order of their readings, and one that's open is the latest. Of two with just the same readings, the later is the one that was entered last.
 - A van is known by the letters and digits of its registration, ignoring their case and width, any kind of space or dash, and characters that can't be seen. A registration with anything else in it, such as a full stop or a Cyrillic letter, is refused, and so is one with a character that makes text run from right to left. O and 0 are different, and so are I and 1.
 - A hire keeps a registration that an earlier release took, and its other terms can still be changed.
-- A hire is entered on or after the day of handover. It can be removed only while it has had no later reading, even one that's been struck out. A corrected handover doesn't count as one.
+- A hire is entered on or after the day of handover. It can be removed only while it has had no later reading, even one that's been struck out, and even a final one. A corrected handover doesn't count as one.
 - The miles at handover can be corrected until the final reading is confirmed, to no more than the next reading that stands, and no less than the final reading of the van's previous hire. The date stays, the new figure names whoever corrected it, and the old one is struck out, where the customer sees it. The same figure again changes nothing.
 - Earlier releases let look-alike hires of one van overlap. One that ended after another's day of handover sets no limit on correcting it.
 - A business can't be given another's name, ignoring case, width, extra spaces and characters that can't be seen. Two that an earlier release took stay as they are until one is renamed.
 - An invitation can be withdrawn until it's accepted, which ends its link and frees its address. Inviting someone again replaces their name, role and business, so choosing no business unlinks them.
+
+### How long a swap lasts
+- A swap runs from tomorrow through a last day, no later than the earlier of the two end dates. Each van then has its own route back, without anyone doing anything.
+- A pair takes the earliest of its best last days. Of pairs that save the same, the one whose later hire was entered first is suggested, and then the one whose earlier hire was.
+- A swap is running from its adoption until its last day arrives. Neither van is offered meanwhile, and if that leaves no suggestion for a van that's heading over, the page says that they were left out.
+- Running swaps are listed, soonest to end first, on the customer's home screen and on the depot's screen for that customer. The depot's home screen lists every customer's. Each van's screen says which route it gets back and when, and its chart bends there.
+- In a running swap, a change or a correction applies to the route that the van has taken, which returns to its own van as altered. A correction reaches no further back than the swap's first day.
+- On the last day, the home screen says to swap back tomorrow, and what each van does then, which may be to start another swap. Both vans already show their own routes and can be offered again. From then, a correction reaches no further back than the day after the last day.
+- Today becomes a running swap's last day when its customer ends it, or when either van is handed back or has its final reading confirmed, whatever that reading's date. That holds on the day of adoption too, and the swap stays in Past swaps.
+- Before a customer ends a swap, they're shown their total projected charge before and after. It's refused if either figure has changed since.
+- If the depot moves either end date to before a running swap's last day, the new date becomes the last day, or today does if that date has passed.
+- Past swaps has every swap that was adopted, running or not, with the last day and the saving that were promised, and the real last day if it differs.
+- A swap that an earlier release saved has no last day. It stays for good, and isn't running.
