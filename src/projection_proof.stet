@@ -2,15 +2,13 @@
 part of van
 
 proof fn adds_up_day_by_day(van: Van, after: Date, through: Date) {
-  claim if van.has_no_changes_after(through) {
-    van.miles_driven(after.day_number(), through.day_number())
-      == miles_since(van.past_routes, after)
-        + if van.route is some(route) {
-          route.miles_between(max(after, van.route_after), through)
-        } else {
-          0
-        }
-  }
+  claim van.miles_driven(after.day_number(), through.day_number())
+    == miles_on_past_routes(van.past_routes, after, through)
+      + if van.route is some(route) {
+        route.miles_between(max(after, van.route_after), through)
+      } else {
+        0
+      }
 
   bulk_is_daily(van, after.day_number(), through.day_number())
   if van.route is some(route) {
@@ -18,10 +16,10 @@ proof fn adds_up_day_by_day(van: Van, after: Date, through: Date) {
   }
 
   prove every past in van.past_routes {
-    past.route.miles_between(max(after, past.after), past.through)
-      == past_stretch(past, after.day_number(), past.through.day_number())
+    past.route.miles_between(max(after, past.after), min(through, past.through))
+      == past_stretch(past, after.day_number(), through.day_number())
   } by {
-    stretch_is_miles_between(past.route, after, past.after, past.through)
+    stretch_is_miles_between(past.route, after, past.after, min(through, past.through))
   }
 }
 

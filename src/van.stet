@@ -9,7 +9,8 @@ part projection_proof
 pub data PastRoute { route: Route, after: Date, through: Date }
 
 // The van drives `route` on the days that follow `route_after`. Its past routes are kept because
-// they account for the days between its latest reading and then.
+// they account for the days between its latest reading and then. The last of them may still have
+// days to run, and the van then goes back to `route` without anything being saved.
 pub data Van {
   terms: Terms,
   odometer: Odometer,
@@ -46,7 +47,7 @@ pub spec fn Van.miles_driven(self, after: Int, through: Int) -> Int {
   range_list(after + 1, through + 1).sum(day => @miles_on(day))
 }
 
-// This is true of today, unless the server's clock has been put back.
+// This is true of today, unless a swap is running or the server's clock has been put back.
 pub spec fn Van.has_no_changes_after(self, day: Date) -> Bool {
   every past in @past_routes { past.through.day_number() <= day.day_number() }
 }
@@ -59,7 +60,7 @@ pub fn Van.miles_by(self, day: Date) -> Int {
   // It adds each day since the latest reading, on that day's route, unless the van has gone back.
   claim if @odometer.latest().kind is :hand_back | :final {
     result == @odometer.latest().miles - @odometer.readings[0].miles
-  } else if @has_no_changes_after(day) {
+  } else {
     result
       == @odometer.latest().miles
         - @odometer.readings[0].miles
@@ -76,11 +77,13 @@ pub fn Van.miles_by(self, day: Date) -> Int {
     0
   }
 
-  @miles_read() + miles_since(@past_routes, read_on) + on_this_route
+  @miles_read() + miles_on_past_routes(@past_routes, read_on, day) + on_this_route
 }
 
-fn miles_since(past_routes: [PastRoute], day: Date) -> Int {
-  past_routes.sum(past => past.route.miles_between(max(day, past.after), past.through))
+fn miles_on_past_routes(past_routes: [PastRoute], after: Date, through: Date) -> Int {
+  past_routes.sum(
+    past => past.route.miles_between(max(after, past.after), min(through, past.through))
+  )
 }
 
 // A van that's overdue is still being driven, so it's projected up to today.
@@ -124,6 +127,25 @@ pub fn Van.with_route(self, route: Route, today: Date) -> Van {
   }
 
   changed
+}
+
+// The van drives `taken` from tomorrow through `last_day`, and then the route that it has now.
+pub fn Van.with_route_until(self, taken: Route, today: Date, last_day: Date) -> Van {
+  claim if @route is not none
+      and @route_after <= today < last_day
+      and @has_no_changes_after(today) {
+    every day: Int {
+      result.miles_on(day)
+        == if today.day_number() < day <= last_day.day_number() {
+          taken.miles_on(day)
+        } else {
+          @miles_on(day)
+        }
+    }
+  }
+
+  own = @route else panic("only a van with a route takes another for a while")
+  @with_route(taken, today).with_route(own, last_day)
 }
 
 // The current route is replaced from its first day.

@@ -59,3 +59,10 @@ test "a mistyped route that's mended the same day leaves no trace" {
   mended = van.with_route(daily(1_000), march(11)).with_route(daily(10), march(11))
   expect mended == van.with_route(daily(10), march(11))
 }
+
+test "a route that's taken for a while is counted on just those days" {
+  van = sample_van(daily(100)).with_route_until(daily(10), march(6), march(16))
+  expect [6, 7, 16, 17].map(day => van.miles_by(march(day))) == [500, 510, 600, 700]
+  expect van.projected_miles(march(each(6, 16, 20))) == 500 + 100 + 1_500
+  expect read_at(van, 11, 5_400).projected_miles(march(11)) == 400 + 50 + 1_500
+}
