@@ -5,6 +5,7 @@ import ../share/terms { Terms }
 import ./odometer { Odometer }
 
 part projection_proof
+part van_swaps
 
 pub data PastRoute { route: Route, after: Date, through: Date }
 
@@ -17,6 +18,7 @@ pub data Van {
   route: Route? = none,
   route_after: Date,
   past_routes: List<PastRoute> = [],
+  stints: List<Stint> = [],  // oldest first, and without the swaps that are for good
 }
 
 pub type Stage = on_hire | handed_back | returned

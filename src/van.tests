@@ -66,3 +66,38 @@ test "a route that's taken for a while is counted on just those days" {
   expect van.projected_miles(march(each(6, 16, 20))) == 500 + 100 + 1_500
   expect read_at(van, 11, 5_400).projected_miles(march(11)) == 400 + 50 + 1_500
 }
+
+// ## One van's side of a swap
+
+// It has 100 a day of its own, and on 6 March took 10 a day through the 16th.
+fn swapped_van() -> Van {
+  stint = Stint { swap_id: "swap", partner_id: "other", last_day: march(16) }
+  sample_van(daily(100)).with_swap(stint, daily(10), march(6))
+}
+
+test "a swap is running until its last day arrives" {
+  van = swapped_van()
+  for today in [6, 15].map(march) {
+    expect van.running_swap(today)?.last_day == march(16)
+    expect van.current_route(today) == daily(10) and van.current_route_after(today) == march(6)
+  }
+
+  for today in [16, 17].map(march) {
+    expect van.running_swap(today) is none
+    expect van.current_route(today) == daily(100) and van.current_route_after(today) == march(16)
+  }
+}
+
+test "a swap that's cut short is counted through its new last day" {
+  (today, last_day, miles) = each((6, 6, 3_000), (8, 8, 2_820), (8, 11, 2_550))
+  van = swapped_van().with_swap_cut_short(march(today), march(last_day))
+  expect van.projected_miles(march(today)) == miles
+  expect van.is_in_swap(march(today)) == (today < last_day)
+  expect van.stints.map(stint => stint.last_day) == [march(last_day)]
+}
+
+test "a swap that ended on the day of handover isn't running if the clock is put back" {
+  stint = Stint { swap_id: "swap", partner_id: "other", last_day: march(16) }
+  van = sample_van(daily(100)).with_swap(stint, daily(10), march(1))
+  expect van.with_swap_cut_short(march(1), march(1)).current_route(march(0)) == daily(100)
+}

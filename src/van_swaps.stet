@@ -1,0 +1,56 @@
+// One van's side of a swap. While that's running, the route that the van has taken is the last of
+// its past routes, and `route` is the one that it gets back. So nothing is saved when a swap ends.
+part of van
+
+// A van's part in one swap. `last_day` is the real one, which may be earlier than was promised.
+pub data Stint { swap_id: Text, partner_id: Text, last_day: Date }
+
+pub fn Van.running_swap(self, today: Date) -> Stint? {
+  if @is_in_swap(today) { @stints.last() } else { none }
+}
+
+// A swap is running until its last day arrives. The other tests only matter if the server's clock
+// has been put back into a swap that was over.
+pub fn Van.is_in_swap(self, today: Date) -> Bool {
+  @stints.last() is some(stint)
+    and today < stint.last_day
+    and @route is not none
+    and @route_after == stint.last_day
+    and @past_routes.last() is some(taken)
+    and taken.after < taken.through == stint.last_day
+}
+
+// The route that the van drives next, which is the one that's shown, changed and corrected.
+pub fn Van.current_route(self, today: Date) -> Route? {
+  if @is_in_swap(today) { @past_routes[@past_routes.size - 1].route } else { @route }
+}
+
+// The current route is driven on the days that follow this.
+pub fn Van.current_route_after(self, today: Date) -> Date {
+  if @is_in_swap(today) { @past_routes[@past_routes.size - 1].after } else { @route_after }
+}
+
+// The van as it would be if it kept its current route for good.
+pub fn Van.without_swap_back(self, today: Date) -> Van {
+  if not @is_in_swap(today) { return self }
+  Van {
+    ..self,
+    route: @current_route(today),
+    route_after: @current_route_after(today),
+    past_routes: @past_routes[..@past_routes.size - 1],
+  }
+}
+
+pub fn Van.with_swap(self, stint: Stint, taken: Route, today: Date) -> Van {
+  Van { ..@with_route_until(taken, today, stint.last_day), stints: @stints + [stint] }
+}
+
+// The van gets its own route back after `last_day`, which is today or later.
+pub fn Van.with_swap_cut_short(self, today: Date, last_day: Date) -> Van {
+  (some(stint), some(own)) =
+    (@running_swap(today), @route) else panic("only a running swap is cut short")
+  Van {
+    ..@without_swap_back(today).with_route(own, last_day),
+    stints: @stints[..@stints.size - 1] + [Stint { ..stint, last_day }],
+  }
+}
