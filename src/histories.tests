@@ -1,11 +1,11 @@
-// Takes four vans through a drawn history, and compares them with the plain model after each step.
+// Takes five vans through a drawn history, and compares them with the plain model after each step.
 import random
 import ../share/route { Route, Week, march }
 import ./course
 import ./odometer { ReadingKind, reading }
 import ./plain_van { PlainReading, PlainTerms, PlainVan }
 import ./swap_search
-import ./van { Van, sample_van }
+import ./van { Stint, Van, sample_van }
 
 // A reading's miles are counted from the latest, and its day back from today. Either may be
 // negative, so that some are refused. A correction's miles are counted from the handover's.
@@ -91,7 +91,7 @@ fn Yard.apply(edit self, i: Int, step: Step) {
       }
     }
     :strike => if @plain[i].strike() { @real[i].odometer = @real[i].odometer.with_latest_struck() }
-    :set_route(route) => {
+    :set_route(route) => if @plain[i].running_swap(@today) is none {
       @plain[i].set_route(route, @today)
       @real[i] = @real[i].with_route(route, today)
     }
@@ -103,14 +103,15 @@ fn Yard.apply(edit self, i: Int, step: Step) {
         expect @real[i].odometer.with_handover_at(miles, "dee") fails _
       }
     }
-    :correct_route(route) => if @plain[i].correct_route(route) {
+    :correct_route(route) => if @plain[i].correct_route(route, @today) {
       @real[i] = @real[i].with_route_corrected(route)
     }
     :set_terms(terms) => @set_terms(i, terms)
     :adopt_swap => if plain_van.cheapest_swap(@plain, @today) is some(swap) {
-      plain_van.trade_routes(edit @plain, swap.first, swap.second, @today)
-      for taker in [swap.first, swap.second] {
-        @real[taker] = @real[taker].with_route(@plain[taker].route() else never, today)
+      plain_van.adopt(edit @plain, swap, @today)
+      for (taker, giver) in [(swap.first, swap.second), (swap.second, swap.first)] {
+        stint = Stint { swap_id: "swap", partner_id: "{giver}", last_day: march(swap.last_day) }
+        @real[taker] = @real[taker].with_swap(stint, @plain[taker].route(@today) else never, today)
       }
     }
   }
@@ -118,9 +119,12 @@ fn Yard.apply(edit self, i: Int, step: Step) {
 
 fn after_each_step(seed: u32, compare: fn(Yard)) {
   var rng = random.new(seed), yard = Yard {}
-  for _ in 0..4 { yard.hire(draw_terms(edit rng)) }
+  for _ in 0..5 { yard.hire(draw_terms(edit rng)) }
+
+  // A swap ties up two vans, so most begin with a route, or few would be left on offer.
+  for i in 0..4 { yard.apply(i, :set_route(draw_route(edit rng))) }
   for _ in 0..step_count {
-    yard.apply(rng.below(4), draw_step(edit rng))
+    yard.apply(rng.below(5), draw_step(edit rng))
     compare(yard)
   }
 }
@@ -133,6 +137,7 @@ test "whatever has happened to a van, it's projected as if driven a day at a tim
     today = march(yard.today)
     for i, van in yard.real {
       plain = yard.plain[i]
+      expect van.current_route(today) == plain.route(yard.today)
       expect van.miles_by(today) == plain.miles_by(yard.today)
       expect van.projected_miles(today) == plain.miles_at_return(yard.today)
       expect van.projected_charge(today) == plain.charge(yard.today)
@@ -146,7 +151,7 @@ test "whatever has happened to a fleet, the swap that's found is the cheapest" (
     found = swap_search.best_swap(yard.real, march(yard.today))
     if plain_van.cheapest_swap(yard.plain, yard.today) is some(cheapest) {
       expect found?.first == cheapest.first and found?.second == cheapest.second
-      expect found?.saving == cheapest.saving
+      expect found?.last_day == march(cheapest.last_day) and found?.saving == cheapest.saving
     } else {
       expect found is none
     }
@@ -166,6 +171,7 @@ test "the drawn histories reach each kind of van while there's a swap to find" {
           _ = reached.add("overdue")
         }
 
+        if van.is_in_swap(march(yard.today)) { _ = reached.add("in a swap") }
         if i != swap.first and i != swap.second { continue }
         if van.odometer.readings.size > 1 { _ = reached.add("read") }
         for struck in van.odometer.struck {
@@ -173,10 +179,11 @@ test "the drawn histories reach each kind of van while there's a swap to find" {
           if struck.kind == :handover { _ = reached.add("corrected") }
         }
 
+        if not van.stints.is_empty() { _ = reached.add("swapped back") }
         if van.past_routes.size > 1 { _ = reached.add("rerouted twice") }
       }
     })
   }
 
-  expect reached.size == 7
+  expect reached.size == 9
 }

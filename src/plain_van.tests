@@ -3,39 +3,47 @@
 import ../share/route { Route }
 import ./odometer { ReadingKind }
 
-const last_day = 200
+const diary_days = 200
 
 pub data PlainReading { day: Int, miles: Int, kind: ReadingKind }
 pub data PlainTerms { end_day: Int, allowance: Int, pence: Int }
+
+// Both vans of a swap have the same `number`.
+pub data PlainStint { number: Int, last_day: Int }
 
 pub data PlainVan {
   terms: PlainTerms,
   readings: List<PlainReading>,
   diary: List<Route?> = [],  // empty until it's given a route
-  route_from: Int = 0,       // the first day of its current route
+  route_from: Int = 0,       // the first day of the route that it was last given or took
   struck: List<PlainReading> = [],
-  was_swapped: Bool = false,
+  swaps: List<PlainStint> = [],
 }
 
 pub fn PlainVan.latest(self) -> PlainReading { @readings[@readings.size - 1] }
 pub fn PlainVan.is_closed(self) -> Bool { @latest().kind == :final }
 pub fn PlainVan.is_out(self) -> Bool { not @is_closed() and @latest().kind != :hand_back }
-pub fn PlainVan.route(self) -> Route? { try @diary.last() }
+pub fn PlainVan.route(self, today: Int) -> Route? { try @diary.get(today + 1) }
+
+pub fn PlainVan.running_swap(self, today: Int) -> PlainStint? {
+  @swaps.first_where(swap => today < swap.last_day)
+}
 
 pub fn PlainVan.set_route(edit self, route: Route, today: Int) {
   if @diary.is_empty() {
-    @diary = List.filled(last_day + 1, some(route))
+    @diary = List.filled(diary_days + 1, some(route))
   } else {
     @route_from = today + 1
   }
 
-  for day in today + 1..=last_day { @diary[day] = route }
+  for day in today + 1..=diary_days { @diary[day] = route }
 }
 
 // Returns whether there was one to correct.
-pub fn PlainVan.correct_route(edit self, route: Route) -> Bool {
-  if @is_closed() or @diary.is_empty() { return false }
-  for day in @route_from..=last_day { @diary[day] = route }
+pub fn PlainVan.correct_route(edit self, route: Route, today: Int) -> Bool {
+  if @is_closed() or @diary.is_empty() or @running_swap(today) is not none { return false }
+  swapped_back = @swaps.filter(swap => swap.last_day <= today).map(swap => swap.last_day + 1)
+  for day in max(@route_from, swapped_back.max() else 0)..=diary_days { @diary[day] = route }
   true
 }
 
@@ -70,7 +78,7 @@ pub fn PlainVan.correct_handover(edit self, miles: Int) -> Bool {
 }
 
 pub fn PlainVan.may_be_removed(self) -> Bool {
-  not @was_swapped and (@readings + @struck).all(reading => reading.kind == :handover)
+  @swaps.is_empty() and (@readings + @struck).all(reading => reading.kind == :handover)
 }
 
 pub fn PlainVan.miles_by(self, last: Int) -> Int {
@@ -113,30 +121,45 @@ pub fn PlainVan.first_day_over(self, today: Int) -> Int? {
 
 // ## One customer's vans
 
-pub data PlainSwap { first: Int, second: Int, saving: Int }
+pub data PlainSwap { first: Int, second: Int, last_day: Int, saving: Int }
 
 pub fn total_charge(vans: [PlainVan], today: Int) -> Int {
   vans.filter(van => not van.is_closed()).sum(van => van.charge(today))
 }
 
-pub fn trade_routes(edit vans: List<PlainVan>, first: Int, second: Int, today: Int) {
-  (some(a), some(b)) = (vans[first].route(), vans[second].route()) else panic("both have routes")
-  vans[first].set_route(b, today)
-  vans[second].set_route(a, today)
-  for i in [first, second] { vans[i].was_swapped = true }
+fn trade_day(edit vans: List<PlainVan>, first: Int, second: Int, day: Int) {
+  (a, b) = (vans[first].diary[day], vans[second].diary[day])
+  vans[first].diary[day] = b
+  vans[second].diary[day] = a
 }
 
-// It tries each pair, and adds up the whole fleet's charges afresh. A tie goes to the earlier vans.
+pub fn adopt(edit vans: List<PlainVan>, swap: PlainSwap, today: Int) {
+  number = vans.sum(van => van.swaps.size) / 2
+  for day in today + 1..=swap.last_day { trade_day(edit vans, swap.first, swap.second, day) }
+  for i in [swap.first, swap.second] {
+    vans[i].swaps.push(PlainStint { number, last_day: swap.last_day })
+    vans[i].route_from = today + 1
+  }
+}
+
+fn PlainVan.is_offered(self, today: Int) -> Bool {
+  @is_out() and @route(today) is not none and @running_swap(today) is none
+}
+
+// It tries each pair for a day longer at a time, and adds up their charges afresh. A tie goes to the
+// earlier vans, and then to the earlier day.
 pub fn cheapest_swap(vans: [PlainVan], today: Int) -> PlainSwap? {
-  offered = vans.map(van => van.is_out() and van.route() is not none and van.terms.end_day > today)
   var best: PlainSwap? = none
   for second in 0..vans.size {
     for first in 0..second {
-      if not offered[first] or not offered[second] { continue }
-      var traded = vans.map(van => van)
-      trade_routes(edit traded, first, second, today)
-      saving = total_charge(vans, today) - total_charge(traded, today)
-      if saving > (best?.saving else 0) { best = PlainSwap { first, second, saving } }
+      var pair: List<PlainVan> = [vans[first], vans[second]]
+      if not pair.all(van => van.is_offered(today)) { continue }
+      charge = total_charge(pair, today)
+      for last_day in today + 1..=min(vans[first].terms.end_day, vans[second].terms.end_day) {
+        trade_day(edit pair, 0, 1, last_day)
+        saving = charge - total_charge(pair, today)
+        if saving > (best?.saving else 0) { best = PlainSwap { first, second, last_day, saving } }
+      }
     }
   }
 

@@ -57,13 +57,15 @@ pub VanIndexes is store.Indexes<Text, Private<Van>> {
 
 pub data SwappedVan { id: Text, registration: Text, new_route: Route }
 
-// `saving` is in pence, as it was projected on that day.
+// `saving` is in pence, and it and `last_day` are as they were promised on that day. The vans have
+// the real last day. An earlier release's swaps have none, and are for good.
 pub data AdoptedSwap {
   date: Date,
   author_id: Text,
   first: SwappedVan,
   second: SwappedVan,
   saving: Int,
+  last_day: Date? = none,
 }
 
 pub type State {

@@ -3,7 +3,7 @@
 import ../share/route { march }
 import ../share/terms { Miles, Terms }
 import ./odometer { Reading, ReadingKind, reading }
-import ./van { PastRoute, daily, read_at, sample_van }
+import ./van { PastRoute, Stint, daily, read_at, sample_van }
 
 // Its latest reading is 5,400.
 fn bakery_van() -> Van { read_at(sample_van(daily(100)), 5, 5_400) }
@@ -247,6 +247,7 @@ test "a hire begins with its handover reading, and no route" {
     Van { ..plain, route: daily(5) },
     Van { ..plain, past_routes: [past] },
     Van { ..plain, route_after: march(6) },
+    Van { ..plain, stints: [Stint { swap_id: "swap", partner_id: "van", last_day: march(6) }] },
   )
 
   expect broken_rule("dee", db => db.put_van("other", "bakery", odd))
@@ -367,7 +368,8 @@ test "no hire is given a registration that could pass for another" {
 const trades_routes = "a swap trades the routes of two of its customer's vans, and its record stays"
 const saves_money = "a swap lowers the projected charge by its recorded saving"
 
-// The bakery's van was heading for 400 + 26 * 100 miles, which is 1,000 over at 10p each.
+// The bakery's van was heading for 400 + 26 * 100 miles, which is 1,000 over at 10p each. Ten days
+// off the road clear that.
 fn honest_swap() -> AdoptedSwap {
   AdoptedSwap {
     date: march(6),
@@ -375,6 +377,7 @@ fn honest_swap() -> AdoptedSwap {
     first: SwappedVan { id: "van", registration: "AB12 CDE", new_route: daily(0) },
     second: SwappedVan { id: "spare", registration: "SP1", new_route: daily(100) },
     saving: 10_000,
+    last_day: march(16),
   }
 }
 
@@ -387,9 +390,10 @@ fn record(edit db: State, swap: AdoptedSwap, listed_under: Str = "bakery") {
   db.swaps.put((listed_under, "swap"), Private("bakery", swap))
 }
 
-fn give_routes(edit db: State, swap: AdoptedSwap) {
-  for party in [swap.first, swap.second] {
-    edit_van(edit db, party.id, van => van.with_route(party.new_route, march(6)))
+fn give_routes(edit db: State, swap: AdoptedSwap, day: Date = march(6)) {
+  for (taker, giver) in [(swap.first, swap.second), (swap.second, swap.first)] {
+    stint = Stint { swap_id: "swap", partner_id: giver.id, last_day: swap.last_day else march(16) }
+    edit_van(edit db, taker.id, van => van.with_swap(stint, taker.new_route, day))
   }
 }
 
@@ -417,10 +421,7 @@ test "a swap changes both routes, and only of its customer's vans" {
 fn broken_swap_rule(user_id: Str, swap: AdoptedSwap) -> Text? {
   var after = state_with(bakery_van()), tx = tx_of(user_id)
   before = copy after
-  for party in [swap.first, swap.second] {
-    edit_van(edit after, party.id, van => van.with_route(party.new_route, swap.date))
-  }
-
+  give_routes(edit after, swap, swap.date)
   record(edit after, swap)
   tx.skip_proof()
   swap_rules.keep_swaps_fair(before, after, edit tx)
@@ -485,6 +486,12 @@ test "a van that's handed back or due back isn't swapped" {
   expect broken_rule("ann", van, db => force_swap(edit db, honest_swap())) == trades_routes
 }
 
+test "a swap has a last day, from tomorrow to the earlier end date" {
+  expect broken_swap_rule("ann", AdoptedSwap { ..honest_swap(), last_day: march(31) }) is none
+  last_day: Date? = each(none, some(march(6)), some(march(32)))
+  expect broken_swap_rule("ann", AdoptedSwap { ..honest_swap(), last_day }) == trades_routes
+}
+
 test "a swap's record has the routes and the vans that were really swapped" {
   var wrong_route = honest_swap(), wrong_plate = honest_swap()
   wrong_route.second.new_route.name = "Coast"
@@ -523,6 +530,14 @@ test "a swap lowers its customer's projected charge, by just what its record say
   pointless.second.new_route = daily(10)
   within_allowance = sample_van(daily(10))
   expect broken_rule("ann", within_allowance, db => force_swap(edit db, pointless)) == saves_money
+}
+
+// The other rules leave only one way to lose miles, which is a clock that has been put back.
+test "a swap moves miles, and never loses any" {
+  read_tomorrow = read_at(bakery_van(), 7, 5_600)
+  swap = AdoptedSwap { ..honest_swap(), saving: 9_000 }
+  expect broken_rule("ann", read_tomorrow, db => force_swap(edit db, swap))
+    == "a swap moves miles, and never loses any"
 }
 
 test "a swap changes no other van" {

@@ -4,23 +4,22 @@ import ../share/route { Route }
 import ../share/terms { Terms }
 import ./access { Hire }
 import ./state { State, inside }
-import ./swap_search { real_saving, takes_part }
+import ./swap_search { Swap, real_saving, saves_at_most }
 import ./van { Van }
 
 pub data Forecast { route: Route, miles: Int, charge: Int }
 pub data Side { van_id: Text, terms: Terms, miles_read: Int, now: Forecast, swapped: Forecast }
-pub data Suggestion { first: Side, second: Side, saving: Int }
+pub data Suggestion { first: Side, second: Side, last_day: Date, saving: Int }
 
-// The figures for one van, as it is and with the other's route.
-spec fn Side.shows(self, hire: Hire, other: Hire, today: Date) -> Bool {
-  takes_part(hire.van, today)
-    and @van_id == hire.id
+// The figures for one van, as it is and with the other's route through `last_day`.
+spec fn Side.shows(self, hire: Hire, other: Hire, today: Date, last_day: Date) -> Bool {
+  @van_id == hire.id
     and @terms == hire.van.terms
     and @miles_read == hire.van.miles_read()
     and @now.route == hire.van.route
     and @now.is_for(hire.van, today)
     and @swapped.route == other.van.route
-    and @swapped.is_for(hire.van.with_route(@swapped.route, today), today)
+    and @swapped.is_for(hire.van.with_route_until(@swapped.route, today, last_day), today)
 }
 
 spec fn Forecast.is_for(self, van: Van, today: Date) -> Bool {
@@ -30,27 +29,31 @@ spec fn Forecast.is_for(self, van: Van, today: Date) -> Bool {
 pub spec fn Suggestion.shows(self, a: Hire, b: Hire, today: Date) -> Bool {
   opaque
   a.id != b.id
-    and @first.shows(a, b, today)
-    and @second.shows(b, a, today)
+    and swap_search.may_swap(a.van, b.van, today, @last_day)
+    and swap_search.saves_less_before(a.van, b.van, today, @last_day)
+    and @first.shows(a, b, today, @last_day)
+    and @second.shows(b, a, today, @last_day)
     and @saving > 0
     and @saving
       == @first.now.charge + @second.now.charge - @first.swapped.charge - @second.swapped.charge
 }
 
-// The saved van now has the route, the miles and the charge that were shown for it.
-pub spec fn Side.has_come_true(self, db: State, today: Date) -> Bool {
+// The saved van now has the routes, the last day, the miles and the charge that were shown for it.
+pub spec fn Side.has_come_true(self, db: State, today: Date, last_day: Date) -> Bool {
   db.vans.row(@van_id) is some(row)
-    and inside(row).route == @swapped.route
+    and inside(row).current_route(today) == @swapped.route
+    and inside(row).running_swap(today)?.last_day == last_day
+    and inside(row).route == @now.route
     and @swapped.is_for(inside(row), today)
 }
 
 spec fn no_pair_saves_over(hires: [Hire], limit: Int, today: Date) -> Bool {
   every a in hires {
-    every b in hires { a.id == b.id or real_saving(a.van, b.van, today) <= limit }
+    every b in hires { a.id == b.id or saves_at_most(a.van, b.van, today, limit) }
   }
 }
 
-// Both vans are saved as this customer's, and no other pair of theirs would save more.
+// Both vans are saved as this customer's, and no pair of theirs would save more with any last day.
 pub spec fn is_best_for(db: State, business_id: Str, suggestion: Suggestion?, today: Date) -> Bool {
   opaque
   is_own_pair = if suggestion is some(best) {
@@ -66,7 +69,7 @@ pub spec fn is_best_for(db: State, business_id: Str, suggestion: Suggestion?, to
       if first_id != second_id
           and saved_hire(db, business_id, first_id) is some(a)
           and saved_hire(db, business_id, second_id) is some(b) {
-        real_saving(a.van, b.van, today) <= (suggestion?.saving else 0)
+        saves_at_most(a.van, b.van, today, suggestion?.saving else 0)
       }
     }
   }
@@ -91,35 +94,39 @@ pub fn suggest(hires: [Hire], today: Date) -> Suggestion? {
 
   open = hires.filter(hire => hire.van.stage() == :on_hire)
   swap = try swap_search.best_swap(open.map(hire => hire.van), today)
-  suggestion_for(open[swap.first], open[swap.second], swap.saving, today)
+  suggestion_for(open[swap.first], open[swap.second], swap, today)
 }
 
-fn suggestion_for(a: Hire, b: Hire, saving: Int, today: Date) -> Suggestion {
-  claim result.saving == saving
-  claim if a.id != b.id and 0 < saving == real_saving(a.van, b.van, today) {
+fn suggestion_for(a: Hire, b: Hire, swap: Swap, today: Date) -> Suggestion {
+  claim result.saving == swap.saving
+  claim if a.id != b.id
+      and 0 < swap.saving == real_saving(a.van, b.van, today, swap.last_day)
+      and swap_search.saves_less_before(a.van, b.van, today, swap.last_day) {
     result.shows(a, b, today)
   }
 
-  proof swap_search.saving_is_real(a.van, b.van, today)
-  Suggestion { first: side(a, b, today), second: side(b, a, today), saving }
+  proof swap_search.saving_is_real(a.van, b.van, today, swap.last_day)
+  Suggestion {
+    first: side(a, b, today, swap.last_day),
+    second: side(b, a, today, swap.last_day),
+    last_day: swap.last_day,
+    saving: swap.saving,
+  }
 }
 
-fn side(hire: Hire, other: Hire, today: Date) -> Side {
+fn side(hire: Hire, other: Hire, today: Date, last_day: Date) -> Side {
+  taken = route_of(other.van)
   Side {
     van_id: hire.id,
     terms: hire.van.terms,
     miles_read: hire.van.miles_read(),
-    now: forecast(hire.van, today),
-    swapped: forecast(hire.van.with_route(route_of(other.van), today), today),
+    now: forecast(hire.van, route_of(hire.van), today),
+    swapped: forecast(hire.van.with_route_until(taken, today, last_day), taken, today),
   }
 }
 
-fn forecast(van: Van, today: Date) -> Forecast {
-  Forecast {
-    route: route_of(van),
-    miles: van.projected_miles(today),
-    charge: van.projected_charge(today),
-  }
+fn forecast(van: Van, route: Route, today: Date) -> Forecast {
+  Forecast { route, miles: van.projected_miles(today), charge: van.projected_charge(today) }
 }
 
 pub fn route_of(van: Van) -> Route { van.route else panic("only a van with a route is suggested") }

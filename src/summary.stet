@@ -46,8 +46,8 @@ pub fn summarize(db: State, hire: Hire, today: Date) -> VanSummary {
     business_id: hire.business_id,
     customer: businesses.name_of(db, hire.business_id),
     terms: van.terms,
-    route: van.route,
-    route_after: van.route_after,
+    route: van.current_route(today),
+    route_after: van.current_route_after(today),
     stage: van.stage(),
     days_left: time.days_between(today, van.terms.end_date),
     read_on: latest.date,

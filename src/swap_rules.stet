@@ -3,15 +3,16 @@ import time { Date }
 import server/saved_state { Tx }
 import ./depot_time
 import ./state { AdoptedSwap, State, SwappedVan, inside }
+import ./van { Stint }
 
 pub fn keep_swaps_fair(before: State, after: State, edit tx: Tx) {
   employer = before.contacts.get(tx.user_id)
 
-  both_vans = after.swaps.all_changes(before.swaps, (_, was, now) => {
+  both_vans = after.swaps.all_changes(before.swaps, (key, was, now) => {
     was is none
       and now is some(row)
       and row.owner == employer
-      and is_carried_out(before, after, row.owner, inside(row))
+      and is_carried_out(before, after, row.owner, key.1, inside(row))
   })
 
   kept_both_vans = tx.keeps_rule(
@@ -38,6 +39,13 @@ pub fn keep_swaps_fair(before: State, after: State, edit tx: Tx) {
   kept_saves_money =
     tx.keeps_rule("a swap lowers the projected charge by its recorded saving", saves_money)
   proved require kept_saves_money
+
+  same_miles = after.swaps.all_changes(before.swaps, (_, _, now) => {
+    now is some(row) and loses_no_miles(before, after, inside(row))
+  })
+
+  kept_same_miles = tx.keeps_rule("a swap moves miles, and never loses any", same_miles)
+  proved require kept_same_miles
 
   // So the customer's total falls by just what the two vans save.
   no_others = after.swaps.all_changes(before.swaps, (_, _, now) => {
@@ -75,23 +83,26 @@ pub spec fn was_never_swapped(db: State, business_id: Str, id: Str) -> Bool {
   }
 }
 
-pub fn is_carried_out(before: State, after: State, business_id: Str, swap: AdoptedSwap) -> Bool {
+pub fn is_carried_out(before: State, after: State, business_id: Str, swap_id: Str, swap: AdoptedSwap) -> Bool {
+  last_day = swap.last_day else return false
+  first = Stint { swap_id, partner_id: swap.second.id, last_day }
+  second = Stint { swap_id, partner_id: swap.first.id, last_day }
   swap.first.id != swap.second.id
-    and took_route(before, after, business_id, swap.first, swap.second.id, swap.date)
-    and took_route(before, after, business_id, swap.second, swap.first.id, swap.date)
+    and took_route(before, after, business_id, swap.first, first, swap.date)
+    and took_route(before, after, business_id, swap.second, second, swap.date)
 }
 
-// The taker was out on hire with days to go. It has the giver's route from the next day, as the
-// record says, and nothing else about it has changed.
+// The taker was out on hire until the last day, and in no other running swap. It has the giver's
+// route from the next day until then, as the record says, and nothing else about it has changed.
 fn took_route(
   before: State,
   after: State,
   business_id: Str,
   taker: SwappedVan,
-  giver_id: Str,
+  stint: Stint,
   day: Date,
 ) -> Bool {
-  giver = before.vans.get(giver_id) else return false
+  giver = before.vans.get(stint.partner_id) else return false
   old_row = before.vans.get(taker.id) else return false
   new_row = after.vans.get(taker.id) else return false
   was = inside(old_row)
@@ -99,8 +110,10 @@ fn took_route(
     and inside(giver).route == taker.new_route
     and was.terms.registration == taker.registration
     and was.stage() == :on_hire
-    and day < was.terms.end_date
-    and inside(new_row) == was.with_route(taker.new_route, day)
+    and was.route is not none
+    and not was.is_in_swap(day)
+    and day < stint.last_day <= was.terms.end_date
+    and inside(new_row) == was.with_swap(stint, taker.new_route, day)
 }
 
 pub fn saves_what_it_says(before: State, after: State, swap: AdoptedSwap) -> Bool {
@@ -112,6 +125,17 @@ pub fn saves_what_it_says(before: State, after: State, swap: AdoptedSwap) -> Boo
 fn saving_on(before: State, after: State, van_id: Str, day: Date) -> Int? {
   (was, now) = (try before.vans.get(van_id), try after.vans.get(van_id))
   inside(was).projected_charge(day) - inside(now).projected_charge(day)
+}
+
+pub fn loses_no_miles(before: State, after: State, swap: AdoptedSwap) -> Bool {
+  first = miles_gained(before, after, swap.first.id, swap.date) else return false
+  second = miles_gained(before, after, swap.second.id, swap.date) else return false
+  first == -second
+}
+
+fn miles_gained(before: State, after: State, van_id: Str, day: Date) -> Int? {
+  (was, now) = (try before.vans.get(van_id), try after.vans.get(van_id))
+  inside(now).projected_miles(day) - inside(was).projected_miles(day)
 }
 
 fn changes_no_other_van(before: State, after: State, swap: AdoptedSwap) -> Bool {

@@ -9,12 +9,13 @@ import ./depot_time
 import ./state { AdoptedSwap, State, SwappedVan, inside }
 import ./swap_rules
 import ./suggestions { Suggestion, route_of }
+import ./van { Stint, Van }
 
 export mutation adopt(edit db: State, edit tx: Tx, seen: Seen<Suggestion>) {
   // The customer gets what they were shown.
   claim if succeeds {
-    seen.value.first.has_come_true(db, depot_time.today(tx.now))
-      and seen.value.second.has_come_true(db, depot_time.today(tx.now))
+    seen.value.first.has_come_true(db, depot_time.today(tx.now), seen.value.last_day)
+      and seen.value.second.has_come_true(db, depot_time.today(tx.now), seen.value.last_day)
   }
 
   // No other swap of theirs would have saved more.
@@ -30,6 +31,7 @@ export mutation adopt(edit db: State, edit tx: Tx, seen: Seen<Suggestion>) {
         and db.swaps.row(key) is some(row)
         and inside(row).first.id == seen.value.first.van_id
         and inside(row).second.id == seen.value.second.van_id
+        and inside(row).last_day == seen.value.last_day
     }
   }
 
@@ -39,8 +41,15 @@ export mutation adopt(edit db: State, edit tx: Tx, seen: Seen<Suggestion>) {
   first = access.hire_to_change(db, viewer, best.first.van_id)
   second = access.hire_to_change(db, viewer, best.second.van_id)
   prove first.business_id == second.business_id and best.shows(first, second, today)
+  id = tx.new_id()
   spec before = db
-  trade_routes(edit db, first, second, today)
+  put_both(
+    edit db,
+    first,
+    swapped(first, second, id, today, best.last_day),
+    second,
+    swapped(second, first, id, today, best.last_day),
+  )
 
   adopted = AdoptedSwap {
     date: today,
@@ -48,10 +57,11 @@ export mutation adopt(edit db: State, edit tx: Tx, seen: Seen<Suggestion>) {
     first: for_the_record(first, second),
     second: for_the_record(second, first),
     saving: best.saving,
+    last_day: best.last_day,
   }
 
-  proof keeps_the_rules(before, db, first, second, best, adopted)
-  db.add_swap(tx.new_id(), first.business_id, adopted)
+  proof keeps_the_rules(before, db, first, second, best, id, adopted)
+  db.add_swap(id, first.business_id, adopted)
 }
 
 // `seen` comes from the browser, so it's only compared with what the server would suggest now.
@@ -72,16 +82,19 @@ fn still_the_best(db: State, viewer: Viewer, seen: Seen<Suggestion>, today: Date
 const out_of_date =
   "Your vans have changed since that swap was suggested, so please take another look."
 
-fn trade_routes(edit db: State, a: Hire, b: Hire, today: Date) {
+fn swapped(taker: Hire, giver: Hire, swap_id: Str, today: Date, last_day: Date) -> Van {
+  taker.van.with_swap(Stint { swap_id, partner_id: giver.id, last_day }, route_of(giver.van), today)
+}
+
+fn put_both(edit db: State, a: Hire, take new_a: Van, b: Hire, take new_b: Van) {
   proved require a.id != b.id
-  claim db.has_van(a.id, a.business_id, a.van.with_route(route_of(b.van), today))
-  claim db.has_van(b.id, b.business_id, b.van.with_route(route_of(a.van), today))
+  claim db.has_van(a.id, a.business_id, new_a) and db.has_van(b.id, b.business_id, new_b)
   claim every id: Text {
     id == a.id or id == b.id or identical(db.vans.row(id), (old db).vans.row(id))
   }
 
-  db.put_van(a.id, a.business_id, a.van.with_route(route_of(b.van), today))
-  db.put_van(b.id, b.business_id, b.van.with_route(route_of(a.van), today))
+  db.put_van(a.id, a.business_id, new_a)
+  db.put_van(b.id, b.business_id, new_b)
 }
 
 fn for_the_record(taker: Hire, giver: Hire) -> SwappedVan {
@@ -122,13 +135,17 @@ proof fn keeps_the_rules(
   a: Hire,
   b: Hire,
   best: Suggestion,
+  id: Str,
   swap: AdoptedSwap,
 ) {
   require before.has_van(a.id, a.business_id, a.van) and before.has_van(b.id, a.business_id, b.van)
-  require best.shows(a, b, swap.date) and swap.saving == best.saving
+  require best.shows(a, b, swap.date)
+    and swap.saving == best.saving
+    and swap.last_day == best.last_day
   require swap.first == for_the_record(a, b) and swap.second == for_the_record(b, a)
-  require after.has_van(a.id, a.business_id, a.van.with_route(route_of(b.van), swap.date))
-  require after.has_van(b.id, a.business_id, b.van.with_route(route_of(a.van), swap.date))
-  claim swap_rules.is_carried_out(before, after, a.business_id, swap)
+  require after.has_van(a.id, a.business_id, swapped(a, b, id, swap.date, best.last_day))
+  require after.has_van(b.id, a.business_id, swapped(b, a, id, swap.date, best.last_day))
+  claim swap_rules.is_carried_out(before, after, a.business_id, id, swap)
   claim swap_rules.saves_what_it_says(before, after, swap)
+  claim swap_rules.loses_no_miles(before, after, swap)
 }

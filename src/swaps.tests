@@ -1,7 +1,8 @@
+import calls { Edit }
 import tasks
 import test_tabs { css }
 import server/scenarios { TestClient, becomes_true, wait }
-import ../share/route { march }
+import ../share/route { DailyMiles, Route, Week, march }
 import ./account { signed_in }
 import ./fleets { Fleet }
 import ./hires { customer, hire_out, terms_for }
@@ -15,7 +16,7 @@ import ../share/terms { Terms }
 with scenarios, test_tabs
 
 // There are 30 days to go. AA11 will be 1,000 miles over, which costs £100, and CC33 500 over,
-// which costs £50. BB22 has room for most of AA11's route.
+// which costs £50. BB22 has room for 13 days of AA11's route, which clear its charge.
 pub fn bakery() -> (TestClient, TestClient, Text) {
   (depot, (ann, id)) = (signed_in("admin"), customer("ann", "Crust Bakery"))
   give_route(ann, hire_out(depot, id, terms_for("AA11", 2_000)), "Coast", 100)
@@ -42,44 +43,94 @@ test "a customer sees the best swap, adopts it, and pays what it promised" {
     (_, ann, _) = bakery()
     tab = ann.open_tab("/")
     expect tab.texts(css(".stats dd"))[..3] == ["£150.00", "2 of 3", "1,500"]
-    expect tab.is_visible("Swap two routes and save £80.00")
-    expect tab.is_visible("Projected charges would fall from £150.00 to £70.00.")
+    expect tab.is_visible("Swap two routes and save £100.00")
+    expect tab.is_visible("Projected charges would fall from £150.00 to £50.00.")
+    expect tab.is_visible("Swap from tomorrow through 14 Mar 2027, and then swap back.")
     expect tab.texts(css(".swap .plate")) == ["AA11", "BB22"]
     expect tab.texts(css(".forecast")) == [
       "Now Coast 100 miles a day, Mon–Sun £100.00 3,000 of 2,000 1,000 over",
-      "After Town 20 miles a day, Mon–Sun £0.00 600 of 2,000 1,400 to spare",
+      "Swap Town 20 miles a day, Mon–Sun £0.00 1,960 of 2,000 40 to spare",
       "Now Town 20 miles a day, Mon–Sun £0.00 600 of 2,800 2,200 to spare",
-      "After Coast 100 miles a day, Mon–Sun £20.00 3,000 of 2,800 200 over",
+      "Swap Coast 100 miles a day, Mon–Sun £0.00 1,640 of 2,800 1,160 to spare",
     ]
-    expect not tab.has_text(css(".swap"), "goes back first")
 
     tab.click("Adopt this swap")
-    expect tab.is_visible("From tomorrow, AA11 drives Town and BB22 drives Coast.")
+    expect tab.is_visible(
+      "From tomorrow through 14 Mar 2027, AA11 drives Town and BB22 drives Coast. Then they swap back."
+    )
     tab.click("Swap routes")
     expect route_names(ann) == ["Town", "Coast", "Hills"]
-    expect tab.texts(css(".stats dd"))[..3] == ["£70.00", "2 of 3", "700"]
-
-    // That has made room on AA11 for CC33's route.
-    tab.click("Adopt this swap")
-    tab.click("Swap routes")
-    expect route_names(ann) == ["Hills", "Coast", "Town"]
+    expect tab.texts(css(".stats dd"))[..3] == ["£50.00", "1 of 3", "500"]
     expect tab.has_text(css(".alert"), "No single swap would lower the charge.")
-    tab.click("Past swaps")
-    expect tab.texts(css("tbody tr")) == [
-      "1 Mar 2027 AA11 took Hills CC33 took Town ann £50.00",
-      "1 Mar 2027 AA11 took Town BB22 took Coast ann £80.00",
+
+    // On its last day BB22 is on offer again, and has room for CC33's route.
+    wait(24h * 13)
+    later = signed_in("ann").open_tab("/")
+    later.click("Adopt this swap")
+    later.click("Swap routes")
+    expect route_names(signed_in("ann")) == ["Coast", "Hills", "Town"]
+    later.click("Past swaps")
+    expect later.texts(css("tbody tr")) == [
+      "14 Mar 2027 BB22 took Hills CC33 took Town ann £50.00",
+      "1 Mar 2027 AA11 took Town BB22 took Coast ann £100.00",
     ]
   })
 }
 
-test "the customer is told when a swap leaves a route without a van" {
+// Returns the depot, Ann, and the ids of her two vans, which drive Coast and Town.
+pub fn two_vans(
+  first: Terms,
+  coast: Route,
+  second: Terms,
+  town: Route,
+) -> (TestClient, TestClient, Text, Text) {
+  (depot, (ann, id)) = (signed_in("admin"), customer("ann", "Crust Bakery"))
+  ids = [(first, coast), (second, town)].map(((terms, route)) => {
+    van_id = hire_out(depot, id, terms)
+    _ = ann.send(Server.vans.set_route(van_id, Edit.of(none, some(route))))
+    van_id
+  })
+
+  (depot, ann, ids[0], ids[1])
+}
+
+pub fn coast(week: Week = :every_day) -> Route { Route { name: "Coast", daily_miles: 100, week } }
+
+pub fn town(daily_miles: DailyMiles = 20, week: Week = :every_day) -> Route {
+  Route { name: "Town", daily_miles, week }
+}
+
+fn ending_on(day: Int, terms: Terms) -> Terms { Terms { ..terms, end_date: march(day) } }
+
+test "a swap ends by the earlier end date, so no route is left without a van" {
   play(() => {
-    (depot, ann, id) = bakery()
-    short_hire = Terms { ..terms_for("DD44"), end_date: march(11) }
-    give_route(ann, hire_out(depot, id, short_hire), "Spare", 0)
-    expect ann.open_tab("/").is_visible(
-      "DD44 goes back first, on 11 Mar 2027, so Coast will need another van after that."
-    )
+    (dd44, cc33) = (ending_on(101, terms_for("DD44", 5_000)), ending_on(11, terms_for("CC33")))
+    (_, ann, _, _) = two_vans(dd44, coast(), cc33, town())
+    swap = suggested(ann)
+    expect (swap.saving, swap.last_day) == (8_000, march(11))
+    expect (swap.first.swapped.miles, swap.second.swapped.miles) == (9_200, 1_000)
+    expect not ann.open_tab("/").has_text(css(".swap"), "another van")
+  })
+}
+
+test "no swap is suggested if neither route runs before the earlier van goes back" {
+  play(() => {
+    (dd44, cc33) = (ending_on(101, terms_for("DD44", 5_000)), ending_on(7, terms_for("CC33")))
+    _ = two_vans(dd44, coast(:weekdays), cc33, town(week: :weekdays))
+    wait(24h * 3)
+    expect suggested(signed_in("ann")).last_day == march(5)
+    wait(24h)
+    expect own_fleet(signed_in("ann")).suggestion is none
+  })
+}
+
+test "a pair takes the earliest of its best days" {
+  play(() => {
+    (allowance, pence_per_mile, last_day, saving) =
+      each((3_000, 10, 26, 4_000), (2_100, 25, 18, 2_800))
+    ff66 = Terms { ..terms_for("FF66", allowance), pence_per_mile }
+    (_, ann, _, _) = two_vans(terms_for("EE55", 1_500), coast(:weekdays), ff66, town(60))
+    expect (suggested(ann).last_day, suggested(ann).saving) == (march(last_day), saving)
   })
 }
 
@@ -101,11 +152,11 @@ test "a different swap that arrives behind the question isn't adopted unseen" {
     (depot, ann, id) = bakery()
     tab = ann.open_tab("/")
     tab.click("Adopt this swap")
-    give_route(ann, hire_out(depot, id, terms_for("DD44", 9_000)), "Spare", 0)
+    give_route(ann, hire_out(depot, id, terms_for("DD44", 500)), "Market", 70)
     wait(15s)
     tab.click("Swap routes")
-    expect tab.is_visible("Swap two routes and save £100.00")
-    expect route_names(ann) == ["Coast", "Town", "Hills", "Spare"]
+    expect tab.is_visible("Swap two routes and save £150.00")
+    expect route_names(ann) == ["Coast", "Town", "Hills", "Market"]
   })
 }
 
@@ -164,7 +215,7 @@ test "the depot sees a customer's suggestion, but can't adopt it" {
   play(() => {
     (depot, ann, id) = bakery()
     tab = depot.open_tab("/customers/{id}")
-    expect tab.is_visible("Swap two routes and save £80.00")
+    expect tab.is_visible("Swap two routes and save £100.00")
       and not tab.is_visible("Adopt this swap")
     expect depot.send(Server.swaps.adopt(Seen.of(suggested(ann)))) fails e and e.kind is :forbidden
   })
@@ -172,7 +223,8 @@ test "the depot sees a customer's suggestion, but can't adopt it" {
 
 // ## After a swap
 
-// Returns the depot, Ann, and the ids of CC33 and DD44, whose swap has halved a charge of £200.
+// Returns the depot, Ann, and the ids of CC33 and DD44, whose swap through 19 March has cut a
+// charge of £200 to £60.
 pub fn swapped_pair() -> (TestClient, TestClient, Text, Text) {
   (depot, (ann, id)) = (signed_in("admin"), customer("ann", "Crust Bakery"))
   (cc33, dd44) =
@@ -195,12 +247,13 @@ fn expect_both_stay(depot: TestClient, ann: TestClient) {
 }
 
 test "a hire that has ever been in a swap can't be removed" {
+  set_time_limit(2m)
   play(() => {
     (depot, ann, cc33, dd44) = swapped_pair()
     expect_both_stay(depot, ann)
-    expect own_fleet(ann).totals.charge == 10_000
+    expect own_fleet(ann).totals.charge == 6_000
 
-    wait(24h)
+    wait(24h * 18)
     give_route(ann, cc33, "Hills", 10)
     give_route(ann, dd44, "Market", 30)
     expect_both_stay(depot, ann)

@@ -87,15 +87,20 @@ pub fn keep_to_the_calendar(before: State, after: State, edit tx: Tx) {
     tx.keeps_rule("a reading names its author, and isn't dated in the future", readings)
   proved require kept_readings
 
+  // A swap back that's still to come has rules of its own.
   routes = all_van_edits(before, after, (was, now) => {
-    has_same_routes(was, now)
-      or (now.route is some(route) and has_same_routes(was.with_route(route, today), now))
-      or only_corrects_the_route(was, now)
+    keeps_route_dates(was.without_swap_back(today), now.without_swap_back(today), today)
   })
 
   kept_routes =
     tx.keeps_rule("a route changes from tomorrow, or is corrected from its first day", routes)
   proved require kept_routes
+}
+
+fn keeps_route_dates(was: Van, now: Van, today: Date) -> Bool {
+  has_same_routes(was, now)
+    or (now.route is some(route) and has_same_routes(was.with_route(route, today), now))
+    or only_corrects_the_route(was, now)
 }
 
 fn is_just_handed_over(van: Van, today: Date) -> Bool {
@@ -106,6 +111,7 @@ fn is_just_handed_over(van: Van, today: Date) -> Bool {
     and handover.date <= today
     and van.route is none
     and van.past_routes.is_empty()
+    and van.stints.is_empty()
     and van.route_after == handover.date
 }
 

@@ -10,6 +10,7 @@ import ./readings { Handover, LatestReading }
 import ./returns { FinalReading }
 import ./state { State, inside }
 import ./summary { VanSummary }
+import ./van { Van }
 
 pub data VanDetail {
   summary: VanSummary,
@@ -66,6 +67,7 @@ export mutation set_route(edit db: State, edit tx: Tx, id: Text, route: Edit<Rou
   }
 
   hire = access.hire_to_change(db, access.as_route_planner(db, tx), id)
+  check_not_in_swap(hire.van, depot_time.today(tx.now))
   chosen = route.over(hire.van.route) else fail calls.invalid(needs_a_route)
   if chosen != hire.van.route {
     db.put_van(id, hire.business_id, hire.van.with_route(chosen, depot_time.today(tx.now)))
@@ -93,11 +95,18 @@ export mutation correct_route(
   claim db.vans.differs_only_at((old db).vans, id)
 
   hire = access.hire_to_change(db, access.as_route_planner(db, tx), id)
+  check_not_in_swap(hire.van, depot_time.today(tx.now))
   chosen = route.over(hire.van.route) else fail calls.invalid(needs_a_route)
   seen_after.check_unchanged(hire.van.route_after)
   if hire.van.route is none { fail calls.invalid("This van has no route to correct.") }
   db.put_van(id, hire.business_id, hire.van.with_route_corrected(chosen))
   chosen
+}
+
+fn check_not_in_swap(van: Van, today: Date) {
+  if van.is_in_swap(today) {
+    fail calls.invalid("This van's route can't be altered until its swap ends.")
+  }
 }
 
 const needs_a_route = "Enter a route. For a spare van, give it 0 daily miles."

@@ -165,14 +165,16 @@ test "a correction leaves the routes before the current one as they were" {
   })
 }
 
-test "correcting a swapped route leaves the other van and the swap's record as they were" {
+test "correcting a route after a swap leaves the other van and the swap's record as they were" {
   play(() => {
     (_, ann, _, dd44) = swapped_pair()
     record = copy own_fleet(ann).past_swaps
-    retype_route(ann.open_tab("/vans/{dd44}"), "60", "A correction")
-    fleet = own_fleet(ann)
-    expect fleet.vans.map(van => (van.projected_miles, van.charge)) == [(600, 0), (1_800, 0)]
-    expect fleet.past_swaps == record and record[0].saving == 10_000
+    wait(24h * 18)
+    retype_route(signed_in("ann").open_tab("/vans/{dd44}"), "60", "A correction")
+    fleet = own_fleet(signed_in("ann"))
+    expect fleet.vans.map(van => (van.projected_miles, van.charge))
+      == [(1_560, 5_600), (2_520, 5_200)]
+    expect fleet.past_swaps == record and record[0].saving == 14_000
   })
 }
 

@@ -111,13 +111,15 @@ fn World.apply(edit self, i: Int, step: Step) {
     }
     :correct_route(route) => {
       seen = Seen.of(client.send(Server.vans.show(id)).summary.route_after)
-      mending = Server.vans.correct_route(id, seen, Edit.of(hire.plain.route(), some(route)))
-      expect client.post_call(mending).status() == status_if(@hires[i].plain.correct_route(route))
+      mending = Server.vans.correct_route(id, seen, Edit.of(hire.plain.route(@today), some(route)))
+      expect client.post_call(mending).status()
+        == status_if(@hires[i].plain.correct_route(route, @today))
     }
     :set_route(route) => {
-      setting = Server.vans.set_route(id, Edit.of(hire.plain.route(), some(route)))
-      expect client.post_call(setting).status() == status_if(is_open)
-      if is_open and route != hire.plain.route() { @hires[i].plain.set_route(route, @today) }
+      setting = Server.vans.set_route(id, Edit.of(hire.plain.route(@today), some(route)))
+      is_taken = is_open and hire.plain.running_swap(@today) is none
+      expect client.post_call(setting).status() == status_if(is_taken)
+      if is_taken and route != hire.plain.route(@today) { @hires[i].plain.set_route(route, @today) }
     }
     :set_terms(terms) => {
       is_taken = is_open and terms.end_day >= hire.plain.readings[0].day
@@ -158,7 +160,7 @@ fn World.adopt_swap(edit self, customer: Int) {
   swap = plain_van.cheapest_swap(vans, @today) else return
   @clients[customer].send(Server.swaps.adopt(Seen.of(suggested(@clients[customer]))))
 
-  plain_van.trade_routes(edit vans, swap.first, swap.second, @today)
+  plain_van.adopt(edit vans, swap, @today)
   for edit hire in @hires {
     if fleet.find_where(it => it.id == hire.id) is some(at) { hire.plain = vans[at] }
   }
@@ -173,13 +175,21 @@ fn World.compare(self) {
     expect shown.vans.map(van => van.id) == fleet.map(hire => hire.id)
     expect shown.vans.map(van => (van.route, van.odometer, van.projected_miles, van.charge))
       == vans.map(
-        van => (van.route(), van.latest().miles, van.miles_at_return(@today), van.charge(@today))
+        van => (
+          van.route(@today),
+          van.latest().miles,
+          van.miles_at_return(@today),
+          van.charge(@today),
+        )
       )
     expect shown.totals.charge == plain_van.total_charge(vans, @today)
     expect shown.past_swaps.map(swap => swap.saving) == @savings[customer]
-    expect shown.suggestion.map(swap => (swap.first.van_id, swap.second.van_id, swap.saving))
-      == plain_van.cheapest_swap(vans, @today)
-        .map(swap => (fleet[swap.first].id, fleet[swap.second].id, swap.saving))
+    expect shown.suggestion.map(
+      swap => (swap.first.van_id, swap.second.van_id, swap.last_day, swap.saving)
+    )
+      == plain_van.cheapest_swap(vans, @today).map(
+        swap => (fleet[swap.first].id, fleet[swap.second].id, march(swap.last_day), swap.saving)
+      )
   }
 
   :depot(overview) = @depot.send(Server.home.show()) else panic("they're staff")

@@ -41,6 +41,9 @@ view SwapCard(suggestion: Suggestion, total: Int, may_adopt: Bool) {
           "Swap two routes and save " <span class="success">{words.pounds(suggestion.saving)}</span>
         </h2>
         <p>
+          "Swap from tomorrow through {locale.date(suggestion.last_day)}, and then swap back."
+        </p>
+        <p>
           "Projected charges would fall from {words.pounds(total)} to {words.pounds(total - suggestion.saving)}."
         </p>
       </hgroup>
@@ -51,8 +54,6 @@ view SwapCard(suggestion: Suggestion, total: Int, may_adopt: Bool) {
       <span class="exchange"><Icon name={icons.arrow_left_right}/></span>
       <SideOfSwap side={suggestion.second}/>
     </div>
-    <EarlyReturn side={suggestion.first} other={suggestion.second}/>
-    <EarlyReturn side={suggestion.second} other={suggestion.first}/>
   </article>
 }
 
@@ -63,7 +64,7 @@ view SideOfSwap(side: Side) {
       <span class="muted">{side.terms.model}</span>
     </div>
     <ForecastLine label="Now" side={side} forecast={side.now}/>
-    <ForecastLine label="After" side={side} forecast={side.swapped}/>
+    <ForecastLine label="Swap" side={side} forecast={side.swapped}/>
   </div>
 }
 
@@ -82,23 +83,14 @@ view ForecastLine(label: Str, side: Side, forecast: Forecast) {
   </div>
 }
 
-// The saving doesn't count a route's miles after its van has gone back.
-view EarlyReturn(side: Side, other: Side) {
-  if side.terms.end_date < other.terms.end_date and side.swapped.route.daily_miles > 0 {
-    <p class="muted">
-      "{side.terms.registration} goes back first, on {locale.date(side.terms.end_date)}, so "
-      "{side.swapped.route.name} will need another van after that."
-    </p>
-  }
-}
-
 view AdoptButton(suggestion: Suggestion) {
   live decision = calls.deciding_on(suggestion)
 
   <button
     class="primary"
     on.click={
-      plan = "From tomorrow, {new_duty(suggestion.first)} and {new_duty(suggestion.second)}."
+      plan = "From tomorrow through {locale.date(suggestion.last_day)}, "
+        + "{new_duty(suggestion.first)} and {new_duty(suggestion.second)}. Then they swap back."
       if await dialog.confirm("Swap these routes?", detail: plan, accept: "Swap routes") {
         await Server.swaps.adopt(@decision.seen)
         toasts.show("Swapped. Remember to tell both drivers.", kind: :success)
