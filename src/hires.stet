@@ -8,6 +8,7 @@ import ./businesses
 import ./depot_time
 import ./odometer { Odometer, Reading }
 import ./plate_rules
+import ./running_swaps
 import ./state { State, inside }
 import ./van { Van }
 
@@ -33,11 +34,13 @@ export mutation open(
   id
 }
 
-export mutation change_terms(staff: Staff, edit db: State, id: Text, terms: Edit<Terms>) -> Terms {
-  hire = access.hire_to_change(db, access.as_depot(staff), id)
+export mutation change_terms(staff: Staff, edit db: State, edit tx: Tx, id: Text, terms: Edit<Terms>) -> Terms {
+  viewer = access.as_depot(staff)
+  hire = access.hire_to_change(db, viewer, id)
   changed = terms.over(hire.van.terms)
-  check_terms(db, access.as_depot(staff), id, changed, hire.van.odometer.first())
-  db.put_van(id, hire.business_id, Van { ..hire.van, terms: changed })
+  check_terms(db, viewer, id, changed, hire.van.odometer.first())
+  van = Van { ..hire.van, terms: changed }
+  running_swaps.save_hire(edit db, viewer, hire, van, depot_time.today(tx.now))
   changed
 }
 

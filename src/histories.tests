@@ -1,5 +1,6 @@
 // Takes five vans through a drawn history, and compares them with the plain model after each step.
 import random
+import time { Date }
 import ../share/route { Route, Week, march }
 import ./course
 import ./odometer { ReadingKind, reading }
@@ -114,6 +115,23 @@ fn Yard.apply(edit self, i: Int, step: Step) {
         @real[taker] = @real[taker].with_swap(stint, @plain[taker].route(@today) else never, today)
       }
     }
+  }
+
+  plain_van.follow_up(edit @plain, i, @today)
+  if @real[i].running_swap(march(@today)) is some(stint) {
+    last_day = @real[i].out_until(march(@today))
+    if last_day < stint.last_day { @cut_short(i, last_day) }
+  }
+}
+
+// A van's id is its position.
+fn Yard.partner(self, i: Int) -> Int? {
+  (try @real[i].running_swap(march(@today))).partner_id.to_int()
+}
+
+fn Yard.cut_short(edit self, i: Int, last_day: Date) {
+  for j in [i, @partner(i) else never] {
+    @real[j] = @real[j].with_swap_cut_short(march(@today), last_day)
   }
 }
 

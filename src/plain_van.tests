@@ -134,12 +134,39 @@ fn trade_day(edit vans: List<PlainVan>, first: Int, second: Int, day: Int) {
 }
 
 pub fn adopt(edit vans: List<PlainVan>, swap: PlainSwap, today: Int) {
-  number = vans.sum(van => van.swaps.size) / 2
+  number = vans.sum(van => van.swaps.size)
   for day in today + 1..=swap.last_day { trade_day(edit vans, swap.first, swap.second, day) }
   for i in [swap.first, swap.second] {
     vans[i].swaps.push(PlainStint { number, last_day: swap.last_day })
     vans[i].route_from = today + 1
   }
+}
+
+// The position of the other van in a running swap.
+pub fn partner(vans: [PlainVan], i: Int, today: Int) -> Int? {
+  swap = try vans[i].running_swap(today)
+  for j, other in vans {
+    if j != i and other.swaps.has(swap) { return j }
+  }
+
+  panic("a swap has two vans")
+}
+
+// From the day after `last_day`, each van drives what the other drives tomorrow.
+pub fn swap_back_after(edit vans: List<PlainVan>, i: Int, last_day: Int, today: Int) {
+  j = partner(vans, i, today) else panic("it's in a running swap")
+  for (taker, route) in [(i, vans[j].route(today)), (j, vans[i].route(today))] {
+    for day in last_day + 1..=diary_days { vans[taker].diary[day] = route }
+    for edit swap in vans[taker].swaps { swap.last_day = min(swap.last_day, last_day) }
+  }
+}
+
+// What follows for a running swap, once something has happened to one of its vans.
+pub fn follow_up(edit vans: List<PlainVan>, i: Int, today: Int) {
+  var last_day = (vans[i].running_swap(today) else return).last_day
+  if vans[i].terms.end_day < last_day { last_day = vans[i].terms.end_day }
+  if last_day < today or not vans[i].is_out() { last_day = today }
+  swap_back_after(edit vans, i, last_day, today)
 }
 
 fn PlainVan.is_offered(self, today: Int) -> Bool {

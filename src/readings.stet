@@ -9,6 +9,7 @@ import ./account
 import ./depot_time
 import ./odometer { Reading, ReadingKind }
 import ./plate_rules
+import ./running_swaps
 import ./state { State }
 import ./van { Van }
 
@@ -54,8 +55,9 @@ export mutation add(
 }
 
 pub fn record(edit db: State, tx: Tx, hire: Hire, reading: Reading) {
-  longer = hire.van.odometer.with_reading(reading, depot_time.today(tx.now))
-  db.put_van(hire.id, hire.business_id, Van { ..hire.van, odometer: longer })
+  today = depot_time.today(tx.now)
+  changed = Van { ..hire.van, odometer: hire.van.odometer.with_reading(reading, today) }
+  running_swaps.save_hire(edit db, access.as_author(db, tx), hire, changed, today)
 }
 
 // A van's latest reading, as the depot saw it. `number` tells apart two that are otherwise alike.
@@ -66,11 +68,13 @@ pub fn latest_of(van: Van) -> LatestReading {
   LatestReading { number: van.odometer.readings.size, date: latest.date, miles: latest.miles }
 }
 
-export mutation strike_latest(staff: Staff, edit db: State, id: Text, seen: Seen<LatestReading>) {
-  hire = access.hire_to_change(db, access.as_depot(staff), id)
+// This may leave the van handed back, if the reading had put it back on hire.
+export mutation strike_latest(staff: Staff, edit db: State, edit tx: Tx, id: Text, seen: Seen<LatestReading>) {
+  viewer = access.as_depot(staff)
+  hire = access.hire_to_change(db, viewer, id)
   seen.check_unchanged(latest_of(hire.van))
-  mended = hire.van.odometer.with_latest_struck()
-  db.put_van(id, hire.business_id, Van { ..hire.van, odometer: mended })
+  mended = Van { ..hire.van, odometer: hire.van.odometer.with_latest_struck() }
+  running_swaps.save_hire(edit db, viewer, hire, mended, depot_time.today(tx.now))
 }
 
 // ## Correcting a handover

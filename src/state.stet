@@ -7,8 +7,10 @@ import server/private_rows { Private }
 import server/saved_state
 import server/store
 import ../share/route { Route }
+import ./access { Hire }
 import ./plate_rules
 import ./roles { Role }
+import ./running_rules
 import ./swap_rules
 import ./van { Van }
 import ./van_rules
@@ -91,6 +93,17 @@ pub fn State.put_van(edit self, id: Str, business_id: Str, take van: Van) {
   @vans.put(id, Private(business_id, van))
 }
 
+pub fn State.put_both(edit self, a: Hire, take new_a: Van, b: Hire, take new_b: Van) {
+  proved require a.id != b.id
+  claim @has_van(a.id, a.business_id, new_a) and @has_van(b.id, b.business_id, new_b)
+  claim every id: Text {
+    id == a.id or id == b.id or identical(@vans.row(id), (old @vans).row(id))
+  }
+
+  @put_van(a.id, a.business_id, new_a)
+  @put_van(b.id, b.business_id, new_b)
+}
+
 pub fn State.add_van(edit self, id: Str, business_id: Str, take van: Van) {
   claim @has_van(id, business_id, van) and @vans.differs_only_at(old @vans, id)
   claim (old @vans).row(id) is none
@@ -170,6 +183,7 @@ pub State is saved_state.Stored {
     plate_rules.keep_hires_in_turn(before, after, edit tx)
     swap_rules.keep_swaps_fair(before, after, edit tx)
     swap_rules.keep_swapped_hires(before, after, edit tx)
+    running_rules.keep_swaps_in_step(before, after, edit tx)
   }
 }
 

@@ -548,3 +548,93 @@ test "a swap changes no other van" {
 
   expect broken == "a swap changes no other van"
 }
+
+// ## Running swaps
+
+const in_step = "both vans of a swap get their routes back, on the same day"
+
+const cut_short =
+  "a swap begins with its record, and is only cut short by its customer or a van's going back"
+
+// The rule that this user breaks, while the bakery's van and its spare are swapped through 16
+// March.
+fn broken_in_swap(user_id: Str, make_edit: fn(edit State)) -> Text? {
+  var after = state_with(bakery_van()), tx = tx_of(user_id)
+  force_swap(edit after, honest_swap())
+  before = copy after
+  make_edit(edit after)
+  saved_state.run_rules(before, after, edit tx)
+  tx.broken_rule.map(error => Text(error.text()))
+}
+
+fn move_last_day(edit db: State, ids: [Str], day: Int) {
+  for id in ids {
+    edit_van(edit db, id, van => van.with_swap_cut_short(march(6), march(day)))
+  }
+}
+
+fn move_end_date(edit db: State, day: Int) {
+  edit_van(edit db, "spare", van => Van {
+    ..van,
+    terms: Terms { ..van.terms, end_date: march(day) },
+  })
+}
+
+test "both vans get their routes back on the same day" {
+  expect broken_in_swap("ann", db => move_last_day(edit db, ["van", "spare"], 6)) is none
+  id = each("van", "spare")
+  expect broken_in_swap("ann", db => move_last_day(edit db, [id], 6)) == in_step
+}
+
+test "a swap doesn't outlast either van" {
+  expect broken_in_swap("dee", db => move_end_date(edit db, 16)) is none
+  expect broken_in_swap("dee", db => move_end_date(edit db, 15)) == in_step
+  handed_back = read_by("ann", :hand_back).odometer
+  expect broken_in_swap("ann", db => edit_van(edit db, "van", van => Van {
+    ..van,
+    odometer: handed_back,
+  })) == in_step
+}
+
+test "the depot cuts a swap short only to a new end date, or to today if that has passed" {
+  (end_date, last_day) = (each(3, 10, 31), each(5, 6, 9, 10, 17))
+  broken = broken_in_swap("dee", db => {
+    move_end_date(edit db, end_date)
+    move_last_day(edit db, ["van", "spare"], last_day)
+  })
+
+  expect (broken is none) == ((end_date, last_day) is (3, 6) | (10, 10))
+}
+
+test "a customer ends a swap today, and on no other day" {
+  expect broken_in_swap("ann", db => move_last_day(edit db, ["van", "spare"], each(7, 17)))
+    == cut_short
+  expect broken_in_swap(each("ann", "flo"), db => move_last_day(edit db, ["van", "spare"], 5))
+    is not none
+}
+
+test "a swap doesn't begin without its record, or lose its swap back" {
+  expect broken_rule("ann", db => give_routes(edit db, honest_swap())) == cut_short
+  for_good = broken_in_swap("ann", db => {
+    for id in ["van", "spare"] {
+      edit_van(edit db, id, van => van.without_swap_back(march(6)))
+    }
+  })
+
+  expect for_good == cut_short
+}
+
+test "no van is in two running swaps" {
+  second = AdoptedSwap {
+    ..honest_swap(),
+    second: SwappedVan { id: "third", registration: "SP3", new_route: daily(100) },
+  }
+
+  var after = state_with(bakery_van()), tx = tx_of("ann")
+  give_routes(edit after, honest_swap())
+  before = copy after
+  force_swap(edit after, second)
+  tx.skip_proof()
+  swap_rules.keep_swaps_fair(before, after, edit tx)
+  expect tx.broken_rule.map(error => Text(error.text())) == trades_routes
+}

@@ -43,8 +43,7 @@ export mutation adopt(edit db: State, edit tx: Tx, seen: Seen<Suggestion>) {
   prove first.business_id == second.business_id and best.shows(first, second, today)
   id = tx.new_id()
   spec before = db
-  put_both(
-    edit db,
+  db.put_both(
     first,
     swapped(first, second, id, today, best.last_day),
     second,
@@ -84,17 +83,6 @@ const out_of_date =
 
 fn swapped(taker: Hire, giver: Hire, swap_id: Str, today: Date, last_day: Date) -> Van {
   taker.van.with_swap(Stint { swap_id, partner_id: giver.id, last_day }, route_of(giver.van), today)
-}
-
-fn put_both(edit db: State, a: Hire, take new_a: Van, b: Hire, take new_b: Van) {
-  proved require a.id != b.id
-  claim db.has_van(a.id, a.business_id, new_a) and db.has_van(b.id, b.business_id, new_b)
-  claim every id: Text {
-    id == a.id or id == b.id or identical(db.vans.row(id), (old db).vans.row(id))
-  }
-
-  db.put_van(a.id, a.business_id, new_a)
-  db.put_van(b.id, b.business_id, new_b)
 }
 
 fn for_the_record(taker: Hire, giver: Hire) -> SwappedVan {

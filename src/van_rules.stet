@@ -26,7 +26,12 @@ pub fn keep_to_roles(before: State, after: State, edit tx: Tx) {
   kept_terms = tx.keeps_rule("only the depot sets terms or confirms a final reading", terms)
   proved require kept_terms
 
-  routes = not is_depot or all_van_edits(before, after, has_same_routes)
+  // running_rules.stet says when the depot may cut a swap short.
+  routes = not is_depot
+    or all_van_edits(before, after, (was, now) => {
+      has_same_routes(was, now) or only_cuts_a_swap_short(was, now, depot_time.today(tx.now))
+    })
+
   kept_routes = tx.keeps_rule("only its customer sets a van's route", routes)
   proved require kept_routes
 }
@@ -164,6 +169,14 @@ fn only_corrects_the_route(was: Van, now: Van) -> Bool {
     and now.route is not none
     and now.route_after == was.route_after
     and now.past_routes == was.past_routes
+}
+
+// The van gets its own route back sooner, but not before tomorrow.
+pub fn only_cuts_a_swap_short(was: Van, now: Van, today: Date) -> Bool {
+  (some(running), some(stint)) = (was.running_swap(today), now.stints.last()) else return false
+  if not (today <= stint.last_day < running.last_day) { return false }
+  shortened = was.with_swap_cut_short(today, stint.last_day)
+  has_same_routes(shortened, now) and now.stints == shortened.stints
 }
 
 fn has_same_routes(was: Van, now: Van) -> Bool {

@@ -54,3 +54,21 @@ pub fn Van.with_swap_cut_short(self, today: Date, last_day: Date) -> Van {
     stints: @stints[..@stints.size - 1] + [Stint { ..stint, last_day }],
   }
 }
+
+// The latest day that a swap of this van can run through.
+pub fn Van.out_until(self, today: Date) -> Date {
+  if @stage() == :on_hire { max(today, @terms.end_date) } else { today }
+}
+
+// Both are in the same running swap, through the same day, and each gets back what the other drives.
+pub fn are_paired(a_id: Str, a: Van, b_id: Str, b: Van, today: Date) -> Bool {
+  a_id != b_id and a.has_lent_route(b_id, b, today) and b.has_lent_route(a_id, a, today)
+}
+
+fn Van.has_lent_route(self, other_id: Str, other: Van, today: Date) -> Bool {
+  @running_swap(today) is some(own)
+    and other.running_swap(today) is some(theirs)
+    and own == Stint { ..theirs, partner_id: other_id }
+    and own.last_day <= @out_until(today)
+    and @route == other.current_route(today)
+}

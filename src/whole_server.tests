@@ -69,6 +69,7 @@ fn World.hire_out(edit self, edit rng: Rng, van: Int) {
 fn World.apply(edit self, i: Int, step: Step) {
   hire = copy @hires[i]
   (id, client, is_open) = (hire.id, copy @clients[hire.customer], not hire.plain.is_closed())
+  position = @fleet(hire.customer).find_where(it => it.id == id) else never
   match step {
     :pass_days(days) => @pass_days(days)
     :adopt_swap => @adopt_swap(hire.customer)
@@ -129,6 +130,18 @@ fn World.apply(edit self, i: Int, step: Step) {
       if is_taken { @hires[i].plain.terms = terms }
     }
   }
+
+  today = @today
+  @edit_fleet(hire.customer, vans => plain_van.follow_up(edit vans, position, today))
+}
+
+fn World.edit_fleet(edit self, customer: Int, change: fn(edit List<PlainVan>)) {
+  fleet = @fleet(customer)
+  var vans = fleet.map(hire => hire.plain)
+  change(edit vans)
+  for edit hire in @hires {
+    if fleet.find_where(it => it.id == hire.id) is some(at) { hire.plain = vans[at] }
+  }
 }
 
 fn World.remove(edit self, i: Int) {
@@ -155,16 +168,10 @@ fn World.pass_days(edit self, days: Int) {
 }
 
 fn World.adopt_swap(edit self, customer: Int) {
-  fleet = @fleet(customer)
-  var vans = fleet.map(hire => hire.plain)
-  swap = plain_van.cheapest_swap(vans, @today) else return
+  today = @today
+  swap = plain_van.cheapest_swap(@fleet(customer).map(hire => hire.plain), today) else return
   @clients[customer].send(Server.swaps.adopt(Seen.of(suggested(@clients[customer]))))
-
-  plain_van.adopt(edit vans, swap, @today)
-  for edit hire in @hires {
-    if fleet.find_where(it => it.id == hire.id) is some(at) { hire.plain = vans[at] }
-  }
-
+  @edit_fleet(customer, vans => plain_van.adopt(edit vans, swap, today))
   @savings[customer].insert(0, swap.saving)
 }
 

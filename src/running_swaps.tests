@@ -1,0 +1,135 @@
+import calls { Edit, Seen }
+import test_tabs { css }
+import server/scenarios { TestClient, kill, start, wait }
+import ../share/route { march }
+import ../share/terms { Terms }
+import ./account { signed_in }
+import ./hires { terms_for }
+import ./main { play }
+import ./returns { ChargeBasis, final_seen }
+import ./swaps { coast, own_fleet, suggested, town, two_vans }
+import ./readings
+import ./vans
+
+with scenarios, test_tabs
+
+// AA11 and BB22 swapped on 1 March, through the 14th. AA11 has Coast, 100 a day, for its own route,
+// and BB22 has Town, 20 a day. Each has 2,000 allowed.
+data Pair { today: Int = 1, depot: TestClient, ann: TestClient, aa11: Text, bb22: Text }
+
+fn pair_on(day: Int) -> Pair {
+  (depot, ann, aa11, bb22) = two_vans(terms_for("AA11"), coast(), terms_for("BB22"), town())
+  ann.send(Server.swaps.adopt(Seen.of(suggested(ann))))
+  var pair = Pair { depot, ann, aa11, bb22 }
+  pair.go_to(day)
+  pair
+}
+
+// The server is restarted on the way.
+fn Pair.go_to(edit self, day: Int) {
+  kill()
+  wait(24h * (day - @today))
+  start([])
+  @today = day
+  @depot = signed_in("admin")
+  @ann = signed_in("ann")
+}
+
+fn Pair.miles(self) -> List<Int> { own_fleet(@ann).vans.map(van => van.projected_miles) }
+
+fn Pair.routes(self) -> List<Text> {
+  own_fleet(@ann).vans.map(van => Text(van.route?.name else "none"))
+}
+
+fn Pair.strike_latest(self, id: Str) {
+  @depot.send(Server.readings.strike_latest(id, Seen.of(@depot.send(Server.vans.show(id)).latest)))
+}
+
+fn Pair.move_end_date(self, id: Str, day: Int) {
+  terms = copy @depot.send(Server.vans.show(id)).summary.terms
+  _ = @depot.send(Server.hires.change_terms(id, Edit.of(terms, Terms {
+    ..terms,
+    end_date: march(day),
+  })))
+}
+
+test "each van has its own route back after the last day, without anyone doing anything" {
+  play(() => {
+    var pair = pair_on(1)
+    for day in [1, 13, 14, 15] {
+      pair.go_to(day)
+      expect pair.miles() == [1_960, 1_640]
+      expect pair.routes() == if day < 14 { ["Town", "Coast"] } else { ["Coast", "Town"] }
+    }
+  })
+}
+
+// ## When a van goes back
+
+test "a swap ends today if a van goes back, whatever the reading's date, and doesn't restart" {
+  play(() => {
+    (pair, is_final) = (pair_on(6), each(false, true))
+    if is_final {
+      basis = Seen.of(ChargeBasis { terms: terms_for("BB22"), start_miles: 5_000 })
+      pair.depot.send(Server.returns.confirm(pair.bb22, basis, 5_300, march(4)))
+    } else {
+      pair.ann.send(Server.readings.add(pair.bb22, 5_300, march(4), is_hand_back: true))
+    }
+
+    aa11 = copy own_fleet(pair.ann).vans[0]
+    expect (aa11.route, aa11.route_after) == (some(coast()), march(6))
+    expect (aa11.projected_miles, aa11.charge) == (2_600, 6_000)
+
+    if is_final {
+      pair.depot.send(Server.returns.strike_final(pair.bb22, final_seen(pair.depot, pair.bb22)))
+    } else {
+      pair.strike_latest(pair.bb22)
+    }
+
+    expect own_fleet(pair.ann).vans[1].stage == :on_hire
+    expect pair.routes() == ["Coast", "Town"] and pair.miles() == [2_600, 1_000]
+  })
+}
+
+test "an ordinary reading doesn't end a swap, or restart one" {
+  play(() => {
+    pair = pair_on(6)
+    pair.ann.send(Server.readings.add(pair.bb22, 5_400, march(6)))
+    expect pair.routes() == ["Town", "Coast"] and pair.miles() == [1_960, 1_540]
+    for is_hand_back in [true, false] {
+      pair.ann.send(Server.readings.add(pair.bb22, 5_400, march(6), is_hand_back))
+    }
+
+    expect pair.routes() == ["Coast", "Town"] and pair.miles() == [2_600, 900]
+  })
+}
+
+test "a swap ends if a strike-out leaves one of its vans handed back" {
+  play(() => {
+    (depot, ann, aa11, bb22) = two_vans(terms_for("AA11"), coast(), terms_for("BB22"), town())
+    for is_hand_back in [true, false] {
+      ann.send(Server.readings.add(bb22, 5_000, march(1), is_hand_back))
+    }
+
+    ann.send(Server.swaps.adopt(Seen.of(suggested(ann))))
+    pair = Pair { depot, ann, aa11, bb22 }
+    pair.strike_latest(bb22)
+    expect pair.routes() == ["Coast", "Town"] and pair.miles() == [3_000, 0]
+  })
+}
+
+test "an end date that's moved to before the last day shortens a swap, and nothing lengthens it" {
+  play(() => {
+    pair = pair_on(6)
+    pair.move_end_date(pair.bb22, 14)
+    expect pair.miles() == [1_960, 1_300]
+    pair.move_end_date(pair.bb22, 10)
+    expect pair.routes() == ["Town", "Coast"] and pair.miles() == [2_280, 900]
+    pair.move_end_date(pair.bb22, 31)
+    expect pair.miles() == [2_280, 1_320]
+
+    // That date has passed, so the swap ends today, and AA11 is overdue.
+    pair.move_end_date(pair.aa11, 3)
+    expect pair.routes() == ["Coast", "Town"] and pair.miles() == [100, 1_000]
+  })
+}
