@@ -92,9 +92,10 @@ fn Yard.apply(edit self, i: Int, step: Step) {
       }
     }
     :strike => if @plain[i].strike() { @real[i].odometer = @real[i].odometer.with_latest_struck() }
-    :set_route(route) => if @plain[i].running_swap(@today) is none {
+    :set_route(route) => {
       @plain[i].set_route(route, @today)
-      @real[i] = @real[i].with_route(route, today)
+      @real[i] = @real[i].with_current_changed(route, today)
+      @pass_on(i, route)
     }
     :correct_handover(more_miles) => {
       miles = @plain[i].readings[0].miles + more_miles
@@ -105,7 +106,8 @@ fn Yard.apply(edit self, i: Int, step: Step) {
       }
     }
     :correct_route(route) => if @plain[i].correct_route(route, @today) {
-      @real[i] = @real[i].with_route_corrected(route)
+      @real[i] = @real[i].with_current_corrected(route, today)
+      @pass_on(i, route)
     }
     :set_terms(terms) => @set_terms(i, terms)
     :adopt_swap => if plain_van.cheapest_swap(@plain, @today) is some(swap) {
@@ -127,6 +129,10 @@ fn Yard.apply(edit self, i: Int, step: Step) {
 // A van's id is its position.
 fn Yard.partner(self, i: Int) -> Int? {
   (try @real[i].running_swap(march(@today))).partner_id.to_int()
+}
+
+fn Yard.pass_on(edit self, i: Int, route: Route) {
+  if @partner(i) is some(j) { @real[j] = @real[j].with_route_corrected(route) }
 }
 
 fn Yard.cut_short(edit self, i: Int, last_day: Date) {

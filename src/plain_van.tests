@@ -41,7 +41,7 @@ pub fn PlainVan.set_route(edit self, route: Route, today: Int) {
 
 // Returns whether there was one to correct.
 pub fn PlainVan.correct_route(edit self, route: Route, today: Int) -> Bool {
-  if @is_closed() or @diary.is_empty() or @running_swap(today) is not none { return false }
+  if @is_closed() or @diary.is_empty() { return false }
   swapped_back = @swaps.filter(swap => swap.last_day <= today).map(swap => swap.last_day + 1)
   for day in max(@route_from, swapped_back.max() else 0)..=diary_days { @diary[day] = route }
   true

@@ -1,7 +1,7 @@
 import calls { Edit, Seen }
 import test_tabs { css }
 import server/scenarios { TestClient, kill, start, wait }
-import ../share/route { march }
+import ../share/route { DailyMiles, march }
 import ../share/terms { Terms }
 import ./account { signed_in }
 import ./hires { terms_for }
@@ -9,7 +9,7 @@ import ./main { play }
 import ./returns { ChargeBasis, final_seen }
 import ./swaps { coast, own_fleet, suggested, town, two_vans }
 import ./readings
-import ./vans
+import ./vans { correct_miles, give_route, retype_route }
 
 with scenarios, test_tabs
 
@@ -61,6 +61,61 @@ test "each van has its own route back after the last day, without anyone doing a
       expect pair.miles() == [1_960, 1_640]
       expect pair.routes() == if day < 14 { ["Town", "Coast"] } else { ["Coast", "Town"] }
     }
+  })
+}
+
+// ## Altering a route
+
+test "a route that's changed or corrected in a swap returns to its own van as altered" {
+  play(() => {
+    var pair = pair_on(6)
+    (meaning, bb22_miles) = each(("A change from tomorrow", 1_800), ("A correction", 1_900))
+    record = copy own_fleet(pair.ann).past_swaps
+    tab = pair.ann.open_tab("/vans/{pair.bb22}")
+    retype_route(tab, "120", meaning)
+    tab.close()
+    expect pair.miles() == [2_300, bb22_miles] and own_fleet(pair.ann).past_swaps == record
+
+    pair.go_to(14)
+    expect own_fleet(pair.ann).vans.map(van => van.route?.daily_miles) == [120, 20]
+  })
+}
+
+fn Pair.correct(self, id: Str, daily_miles: DailyMiles) {
+  correct_miles(@ann, id, @ann.send(Server.vans.show(id)), daily_miles)
+}
+
+test "from the last day, a correction reaches no further back than the day after it" {
+  play(() => {
+    pair = pair_on(each(14, 20))
+    pair.correct(pair.aa11, 110)
+    expect pair.miles() == [2_130, 1_640]
+  })
+}
+
+test "in a swap, a correction reaches no further back than the swap's first day" {
+  play(() => {
+    (depot, ann, aa11, bb22) = two_vans(terms_for("AA11"), coast(), terms_for("BB22"), town())
+    var pair = Pair { depot, ann, aa11, bb22 }
+    pair.go_to(3)
+    pair.ann.send(Server.swaps.adopt(Seen.of(suggested(pair.ann))))
+    pair.go_to(6)
+    pair.correct(bb22, 120)
+
+    // The swap runs from the 4th through the 16th.
+    expect pair.miles() == [2 * 100 + 13 * 20 + 15 * 120, 2 * 20 + 13 * 120 + 15 * 20]
+  })
+}
+
+test "a taken route isn't altered from a screen that missed the swap back" {
+  play(() => {
+    var pair = pair_on(13)
+    shown = pair.ann.send(Server.vans.show(pair.bb22))
+    pair.go_to(14)
+    expect correct_miles(pair.ann, pair.bb22, shown, 120) fails e and e.code == "changed_elsewhere"
+    changing = Server.vans.set_route(pair.bb22, Edit.of(shown.summary.route, some(town(50))))
+    expect pair.ann.send(changing) fails e and e.code == "changed_elsewhere"
+    expect pair.miles() == [1_960, 1_640]
   })
 }
 

@@ -586,6 +586,21 @@ test "both vans get their routes back on the same day" {
   expect broken_in_swap("ann", db => move_last_day(edit db, [id], 6)) == in_step
 }
 
+test "a route that's altered in a swap returns to its own van as altered" {
+  (alters_taken, alters_returned) = (each(true, false), each(true, false))
+  broken = broken_in_swap("ann", db => {
+    if alters_taken {
+      edit_van(edit db, "spare", van => van.with_current_corrected(daily(120), march(6)))
+    }
+
+    if alters_returned {
+      edit_van(edit db, "van", van => van.with_route_corrected(daily(120)))
+    }
+  })
+
+  expect broken == if alters_taken == alters_returned { none } else { some(Text(in_step)) }
+}
+
 test "a swap doesn't outlast either van" {
   expect broken_in_swap("dee", db => move_end_date(edit db, 16)) is none
   expect broken_in_swap("dee", db => move_end_date(edit db, 15)) == in_step

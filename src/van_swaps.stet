@@ -55,6 +55,39 @@ pub fn Van.with_swap_cut_short(self, today: Date, last_day: Date) -> Van {
   }
 }
 
+// The new route starts tomorrow, and lasts until any swap back.
+pub fn Van.with_current_changed(self, route: Route, today: Date) -> Van {
+  claim if not @is_in_swap(today) { result == @with_route(route, today) }
+  claim result.current_route(today) == route
+  claim if @is_in_swap(today)
+      and @current_route_after(today) <= today
+      and @without_swap_back(today).has_no_changes_after(today) {
+    every day: Int {
+      result.miles_on(day)
+        == if today.day_number() < day <= @route_after.day_number() { route.miles_on(day) } else { @miles_on(day) }
+    }
+  }
+
+  @add_swap_back_to(@without_swap_back(today).with_route(route, today), today)
+}
+
+// The current route is replaced from its first day, until any swap back.
+pub fn Van.with_current_corrected(self, route: Route, today: Date) -> Van {
+  claim if not @is_in_swap(today) { result == @with_route_corrected(route) }
+  claim result.current_route(today) == route
+  claim every day: Int {
+    if day <= @current_route_after(today).day_number() or (@is_in_swap(today) and day > @route_after.day_number()) {
+      result.miles_on(day) == @miles_on(day)
+    }
+  }
+
+  @add_swap_back_to(@without_swap_back(today).with_route_corrected(route), today)
+}
+
+fn Van.add_swap_back_to(self, take altered: Van, today: Date) -> Van {
+  if @is_in_swap(today) and @route is some(own) { altered.with_route(own, @route_after) } else { altered }
+}
+
 // The latest day that a swap of this van can run through.
 pub fn Van.out_until(self, today: Date) -> Date {
   if @stage() == :on_hire { max(today, @terms.end_date) } else { today }

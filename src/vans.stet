@@ -8,9 +8,9 @@ import ./course { Course }
 import ./depot_time
 import ./readings { Handover, LatestReading }
 import ./returns { FinalReading }
+import ./running_swaps
 import ./state { State, inside }
 import ./summary { VanSummary }
-import ./van { Van }
 
 pub data VanDetail {
   summary: VanSummary,
@@ -61,16 +61,18 @@ export mutation set_route(edit db: State, edit tx: Tx, id: Text, route: Edit<Rou
     (old db).vans.row(id) is some(was)
       and db.vans.row(id) is some(now)
       and result is some(saved)
-      and inside(now).route == saved
+      and inside(now).current_route(depot_time.today(tx.now)) == saved
       and (inside(now) == inside(was)
-        or inside(now) == inside(was).with_route(saved, depot_time.today(tx.now)))
+        or inside(now) == inside(was).with_current_changed(saved, depot_time.today(tx.now)))
   }
 
-  hire = access.hire_to_change(db, access.as_route_planner(db, tx), id)
-  check_not_in_swap(hire.van, depot_time.today(tx.now))
-  chosen = route.over(hire.van.route) else fail calls.invalid(needs_a_route)
-  if chosen != hire.van.route {
-    db.put_van(id, hire.business_id, hire.van.with_route(chosen, depot_time.today(tx.now)))
+  (viewer, today) = (access.as_route_planner(db, tx), depot_time.today(tx.now))
+  hire = access.hire_to_change(db, viewer, id)
+  current = hire.van.current_route(today)
+  chosen = route.over(current) else fail calls.invalid(needs_a_route)
+  if chosen != current {
+    changed = hire.van.with_current_changed(chosen, today)
+    running_swaps.save_route(edit db, viewer, hire, changed, today)
   }
 
   chosen
@@ -88,25 +90,26 @@ export mutation correct_route(
     (old db).vans.row(id) is some(was)
       and db.vans.row(id) is some(now)
       and result is some(saved)
-      and inside(was).route_after == seen_after.value
-      and inside(now) == inside(was).with_route_corrected(saved)
+      and inside(was).current_route_after(depot_time.today(tx.now)) == seen_after.value
+      and inside(now) == inside(was).with_current_corrected(saved, depot_time.today(tx.now))
   }
 
-  claim db.vans.differs_only_at((old db).vans, id)
+  // No other van changes, apart from one that will get this route back.
+  claim every other: Text {
+    other == id
+      or identical(db.vans.row(other), (old db).vans.row(other))
+      or ((old db).vans.row(id) is some(was)
+        and inside(was).running_swap(depot_time.today(tx.now))?.partner_id == other)
+  }
 
-  hire = access.hire_to_change(db, access.as_route_planner(db, tx), id)
-  check_not_in_swap(hire.van, depot_time.today(tx.now))
-  chosen = route.over(hire.van.route) else fail calls.invalid(needs_a_route)
-  seen_after.check_unchanged(hire.van.route_after)
+  (viewer, today) = (access.as_route_planner(db, tx), depot_time.today(tx.now))
+  hire = access.hire_to_change(db, viewer, id)
+  chosen = route.over(hire.van.current_route(today)) else fail calls.invalid(needs_a_route)
+  seen_after.check_unchanged(hire.van.current_route_after(today))
   if hire.van.route is none { fail calls.invalid("This van has no route to correct.") }
-  db.put_van(id, hire.business_id, hire.van.with_route_corrected(chosen))
+  corrected = hire.van.with_current_corrected(chosen, today)
+  running_swaps.save_route(edit db, viewer, hire, corrected, today)
   chosen
-}
-
-fn check_not_in_swap(van: Van, today: Date) {
-  if van.is_in_swap(today) {
-    fail calls.invalid("This van's route can't be altered until its swap ends.")
-  }
 }
 
 const needs_a_route = "Enter a route. For a spare van, give it 0 daily miles."

@@ -112,7 +112,7 @@ fn long_hire(days_ago: Int, daily_miles: DailyMiles) -> (TestClient, TestClient,
   (depot, ann, id)
 }
 
-fn retype_route(tab: BrowserTab, daily_miles: Str, meaning: Str) {
+pub fn retype_route(tab: BrowserTab, daily_miles: Str, meaning: Str) {
   tab.click("Set route")
   tab.type("Daily miles", daily_miles)
   tab.click(meaning)

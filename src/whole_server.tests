@@ -118,9 +118,8 @@ fn World.apply(edit self, i: Int, step: Step) {
     }
     :set_route(route) => {
       setting = Server.vans.set_route(id, Edit.of(hire.plain.route(@today), some(route)))
-      is_taken = is_open and hire.plain.running_swap(@today) is none
-      expect client.post_call(setting).status() == status_if(is_taken)
-      if is_taken and route != hire.plain.route(@today) { @hires[i].plain.set_route(route, @today) }
+      expect client.post_call(setting).status() == status_if(is_open)
+      if is_open and route != hire.plain.route(@today) { @hires[i].plain.set_route(route, @today) }
     }
     :set_terms(terms) => {
       is_taken = is_open and terms.end_day >= hire.plain.readings[0].day
