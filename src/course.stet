@@ -14,8 +14,16 @@ pub fn of_van(van: Van, today: Date) -> Course {
     projected = [
       Point { date: van.odometer.latest().date, miles: van.miles_read() },
       Point { date: today, miles: van.miles_by(today) },
-      Point { date: max(today, van.terms.end_date), miles: van.projected_miles(today) },
     ]
+
+    if van.running_swap(today) is some(stint) {
+      projected.push(Point { date: stint.last_day, miles: van.miles_by(stint.last_day) })
+    }
+
+    projected.push(Point {
+      date: max(today, van.terms.end_date),
+      miles: van.projected_miles(today),
+    })
   }
 
   Course {

@@ -64,6 +64,39 @@ test "each van has its own route back after the last day, without anyone doing a
   })
 }
 
+test "a van's screen says which route it gets back, and when" {
+  play(() => {
+    pair = pair_on(each(13, 14))
+    for client in [pair.ann, pair.depot] {
+      tab = client.open_tab("/vans/{pair.aa11}")
+      if pair.today == 13 {
+        expect tab.texts(css(".alert")) == [
+          "This van is in a swap through 14 Mar 2027. "
+            + "The next day it gets Coast back, which is 100 miles a day, Mon–Sun.",
+        ]
+        expect tab.texts(css("#route dd"))[0] == "Town"
+      } else {
+        expect tab.count(css(".alert")) == 0 and tab.texts(css("#route dd"))[0] == "Coast"
+      }
+    }
+  })
+}
+
+test "the chart bends at the swap back, and the day that a van goes over counts it" {
+  play(() => {
+    pair = pair_on(7)
+    pair.ann.send(Server.readings.add(pair.aa11, 5_860, march(7)))
+
+    // It reaches 1,000 miles on the 14th, and then 2,700. The chart is 30 days by 3,000 miles.
+    tab = pair.ann.open_tab("/vans/{pair.aa11}")
+    last_leg = css("line.projected:last-child")
+    expect ["x1", "y1", "x2", "y2"].map(name => tab.attribute(last_leg, name) else "")
+      == ["43.3%", "66.7%", "100.0%", "10.0%"]
+    expect tab.is_visible("Goes over on 25 Mar 2027")
+    expect tab.texts(css("#workings dd")) == ["860 miles", "0 miles", "1,840 miles", "2,700 miles"]
+  })
+}
+
 // ## Altering a route
 
 test "a route that's changed or corrected in a swap returns to its own van as altered" {

@@ -6,7 +6,10 @@ import ../share/terms { Terms }
 import ./access { Hire }
 import ./businesses
 import ./state { State }
-import ./van { Stage }
+import ./van { Stage, Van }
+
+// The route that a van in a running swap gets back, on the day after the swap's last.
+pub data SwapBack { route: Route, last_day: Date }
 
 pub data VanSummary {
   key id: Text,
@@ -15,6 +18,7 @@ pub data VanSummary {
   terms: Terms,
   route: Route?,
   route_after: Date,  // The route is driven on the days that follow this.
+  swap_back: SwapBack?,
   stage: Stage,
   days_left: Int,  // negative once the end date has passed
   read_on: Date,
@@ -48,6 +52,7 @@ pub fn summarize(db: State, hire: Hire, today: Date) -> VanSummary {
     terms: van.terms,
     route: van.current_route(today),
     route_after: van.current_route_after(today),
+    swap_back: swap_back_of(van, today),
     stage: van.stage(),
     days_left: time.days_between(today, van.terms.end_date),
     read_on: latest.date,
@@ -59,6 +64,11 @@ pub fn summarize(db: State, hire: Hire, today: Date) -> VanSummary {
     miles_over: projected_miles - van.terms.allowance,
     charge: van.projected_charge(today),
   }
+}
+
+fn swap_back_of(van: Van, today: Date) -> SwapBack? {
+  stint = try van.running_swap(today)
+  SwapBack { route: try van.route, last_day: stint.last_day }
 }
 
 // These leave out the hires that have ended. One van's spare miles don't offset another's overrun.

@@ -188,6 +188,11 @@ fn World.compare(self) {
           van.charge(@today),
         )
       )
+    expect shown.vans.map(van => van.swap_back.map(back => (some(back.route), back.last_day)))
+      == vans.map(
+        van => van.running_swap(@today)
+          .map(swap => (van.route(swap.last_day), march(swap.last_day)))
+      )
     expect shown.totals.charge == plain_van.total_charge(vans, @today)
     expect shown.past_swaps.map(swap => swap.saving) == @savings[customer]
     expect shown.suggestion.map(

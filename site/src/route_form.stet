@@ -55,6 +55,11 @@ pub view RouteDialog(van: VanSummary, on.close) {
           "A correction replaces {route.name} on every day after {locale.date(van.route_after)}. "
           "To correct the miles of an earlier route, add a reading."
         </p>
+        if van.swap_back is some(back) {
+          <p class="muted">
+            "This van took {route.name} in a swap. After {locale.date(back.last_day)} the route returns to its own van, as you leave it."
+          </p>
+        }
       } else {
         <p class="muted">
           "It's counted from the van's last reading. For a spare van, enter 0 daily miles."

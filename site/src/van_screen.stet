@@ -35,6 +35,12 @@ view VanScreen(id: Text) at "/vans/{id}" in Shell {
       "This van has been handed back. The depot has yet to confirm its final reading."
     </p>
   }
+  if @van.swap_back is some(back) {
+    <p class="alert primary">
+      "This van is in a swap through {locale.date(back.last_day)}. "
+      "The next day it gets {back.route.name} back, which is {words.schedule(back.route)}."
+    </p>
+  }
   <Figures van={@van}/>
   <MileageChart detail={@detail}/>
   <div class="columns">
