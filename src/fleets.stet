@@ -5,6 +5,7 @@ import server/backend { Now, Staff }
 import ./access { Viewer }
 import ./businesses { BusinessName }
 import ./depot_time
+import ./running_swaps { RunningSwap }
 import ./state { State, inside }
 import ./suggestions { Suggestion }
 import ./summary { Totals, VanSummary }
@@ -16,6 +17,7 @@ pub data Fleet {
   vans: List<VanSummary>,
   totals: Totals,
   suggestion: Suggestion?,
+  running_swaps: List<RunningSwap>,
   past_swaps: List<PastSwap>,
   may_plan_routes: Bool,
 }
@@ -46,6 +48,7 @@ pub fn fleet_of(db: State, viewer: Viewer, business_id: Str, today: Date) -> Fle
     totals: summary.add_up(vans),
     vans,
     suggestion: suggestions.suggest(hires, today),
+    running_swaps: running_swaps.list(db, hires, today),
     past_swaps: swaps.history(db, viewer, business_id),
     may_plan_routes: not viewer.is_depot(),
   }

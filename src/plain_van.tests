@@ -152,6 +152,18 @@ pub fn partner(vans: [PlainVan], i: Int, today: Int) -> Int? {
   panic("a swap has two vans")
 }
 
+// Each one's vans and last day, soonest to end first.
+pub fn running_swaps(vans: [PlainVan], today: Int) -> List<(Int, Int, Int)> {
+  var found = List<(Int, Int, Int, Int)>()
+  for i, van in vans {
+    if van.running_swap(today) is some(swap) and partner(vans, i, today) is some(j) and i < j {
+      found.push((swap.last_day, swap.number, i, j))
+    }
+  }
+
+  found.sorted().map(((last_day, _, i, j)) => (i, j, last_day))
+}
+
 // From the day after `last_day`, each van drives what the other drives tomorrow.
 pub fn swap_back_after(edit vans: List<PlainVan>, i: Int, last_day: Int, today: Int) {
   j = partner(vans, i, today) else panic("it's in a running swap")

@@ -1,9 +1,55 @@
 // Swaps that have been adopted, and whose last day hasn't arrived.
 import calls
+import fields
 import time { Date }
+import ../share/route { Route }
 import ./access { Hire, Viewer }
+import ./businesses
 import ./state { State }
 import ./van { Van, are_paired }
+
+// `route` is the one that the van has taken, as it stands.
+pub data Party { van_id: Text, registration: Text, route: Route }
+
+pub data RunningSwap {
+  key id: Text,
+  business_id: Text,
+  customer: Text,
+  first: Party,
+  second: Party,
+  last_day: Date,
+}
+
+pub RunningSwap is fields.Fields
+
+// Soonest to end first, and then in the order that they were adopted.
+pub fn list(db: State, hires: [Hire], today: Date) -> List<RunningSwap> {
+  var swaps = List<RunningSwap>(), firsts = Map<Text, Hire>()
+  for hire in hires.filter(it => it.van.is_in_swap(today)).sorted_by(it => it.id[..]) {
+    stint = hire.van.running_swap(today) else never
+    if firsts.get(stint.swap_id) is some(first) {
+      swaps.push(RunningSwap {
+        id: stint.swap_id,
+        business_id: hire.business_id,
+        customer: businesses.name_of(db, hire.business_id),
+        first: party(first, today),
+        second: party(hire, today),
+        last_day: stint.last_day,
+      })
+    } else {
+      firsts[stint.swap_id] = hire
+    }
+  }
+
+  swaps.sorted_by(swap => (swap.last_day, swap.id[..]))
+}
+
+fn party(hire: Hire, today: Date) -> Party {
+  route = hire.van.current_route(today) else panic("a van in a swap has a route")
+  Party { van_id: hire.id, registration: hire.van.terms.registration, route }
+}
+
+// ## Keeping both vans in step
 
 // The other van of a running swap. The two only disagree if the clock has been put back into a swap
 // that was over, and one of them has changed since.

@@ -1,10 +1,10 @@
 import calls { Edit, Seen }
 import test_tabs { css }
 import server/scenarios { TestClient, kill, start, wait }
-import ../share/route { DailyMiles, march }
-import ../share/terms { Terms }
+import ../share/route { DailyMiles, RouteName, march }
+import ../share/terms { Miles, Terms }
 import ./account { signed_in }
-import ./hires { terms_for }
+import ./hires { hire_out, terms_for }
 import ./main { play }
 import ./returns { ChargeBasis, final_seen }
 import ./swaps { coast, own_fleet, suggested, town, two_vans }
@@ -61,6 +61,96 @@ test "each van has its own route back after the last day, without anyone doing a
       expect pair.miles() == [1_960, 1_640]
       expect pair.routes() == if day < 14 { ["Town", "Coast"] } else { ["Coast", "Town"] }
     }
+  })
+}
+
+fn Pair.business_id(self) -> Text { own_fleet(@ann).vans[0].business_id }
+
+fn Pair.add_van(
+  self,
+  registration: Str,
+  allowance: Miles,
+  route: RouteName,
+  daily_miles: DailyMiles,
+) -> Text {
+  id = hire_out(@depot, @business_id(), terms_for(registration, allowance))
+  give_route(@ann, id, route, daily_miles)
+  id
+}
+
+const all_within = "Every van is on course to stay within its allowance."
+
+test "the home screen lists a swap until its last day, and then says to swap back tomorrow" {
+  play(() => {
+    pair = pair_on(each(13, 14, 15))
+    for tab in [pair.ann.open_tab("/"), pair.depot.open_tab("/customers/{pair.business_id()}")] {
+      expect tab.texts(css("#running .plate"))
+        == if pair.today == 13 { ["AA11", "BB22"] } else { [] }
+      expect tab.texts(css(".alert"))
+        == if pair.today == 14 {
+          ["Swap back tomorrow. AA11 drives Coast. BB22 drives Town.", all_within]
+        } else {
+          [all_within]
+        }
+    }
+  })
+}
+
+test "running swaps are listed with their vans and routes, soonest to end first" {
+  play(() => {
+    pair = pair_on(1)
+    _ = (pair.add_van("CC33", 1_300, "Hills", 50), pair.add_van("DD44", 2_000, "Spare", 0))
+    pair.ann.send(Server.swaps.adopt(Seen.of(suggested(pair.ann))))
+    give_route(pair.ann, pair.bb22, "Cliffs", 90)
+
+    rows = [
+      "CC33 drives Spare 0 miles a day, Mon–Sun DD44 drives Hills 50 miles a day, Mon–Sun",
+      "AA11 drives Town 20 miles a day, Mon–Sun BB22 drives Cliffs 90 miles a day, Mon–Sun",
+    ]
+    expect pair.ann.open_tab("/").texts(css("#running tbody tr"))
+      == ["{rows[0]} 5 Mar 2027", "{rows[1]} 14 Mar 2027"]
+    expect pair.depot.open_tab("/").texts(css("#running tbody tr"))
+      == ["{rows[0]} Crust Bakery 5 Mar 2027", "{rows[1]} Crust Bakery 14 Mar 2027"]
+  })
+}
+
+test "the vans of a running swap are left out, and are offered again on its last day" {
+  play(() => {
+    (depot, ann, aa11, bb22) = two_vans(terms_for("AA11"), coast(), terms_for("BB22"), town())
+    var pair = Pair { depot, ann, aa11, bb22 }
+    gg77 = pair.add_van("GG77", 1_000, "Hills", 50)
+    expect own_fleet(ann).totals.charge == 15_000 and suggested(ann).last_day == march(14)
+    ann.send(Server.swaps.adopt(Seen.of(suggested(ann))))
+    expect own_fleet(ann).totals.charge == 5_000
+
+    pair.go_to(13)
+    earlier = pair.ann.open_tab("/")
+    expect earlier.count(css(".swap")) == 0
+    expect earlier.has_text(css(".alert"), "The vans in a running swap were left out")
+    earlier.close()
+
+    pair.go_to(14)
+    swap = suggested(pair.ann)
+    expect (swap.first.van_id, swap.second.van_id) == (bb22, gg77)
+    expect (swap.last_day, swap.saving) == (march(26), 3_600)
+    pair.ann.send(Server.swaps.adopt(Seen.of(swap)))
+    expect pair.ann.open_tab("/")
+      .is_visible("Swap back tomorrow. AA11 drives Coast. BB22 drives Hills, in a new swap.")
+  })
+}
+
+test "the notice to swap back gives no route to a van that won't be there" {
+  play(() => {
+    (pair, is_due) = (pair_on(6), each(true, false))
+    if is_due {
+      pair.move_end_date(pair.bb22, 6)
+    } else {
+      pair.ann.send(Server.readings.add(pair.bb22, 5_500, march(6), is_hand_back: true))
+    }
+
+    state = if is_due { "is due back at" } else { "has gone back to" }
+    expect pair.ann.open_tab("/")
+      .is_visible("Swap back tomorrow. AA11 drives Coast. BB22 {state} the depot.")
   })
 }
 

@@ -19,6 +19,7 @@ pub data VanSummary {
   route: Route?,
   route_after: Date,  // The route is driven on the days that follow this.
   swap_back: SwapBack?,
+  has_swap_ending_today: Bool,
   stage: Stage,
   days_left: Int,  // negative once the end date has passed
   read_on: Date,
@@ -53,6 +54,7 @@ pub fn summarize(db: State, hire: Hire, today: Date) -> VanSummary {
     route: van.current_route(today),
     route_after: van.current_route_after(today),
     swap_back: swap_back_of(van, today),
+    has_swap_ending_today: van.stints.any(stint => stint.last_day == today),
     stage: van.stage(),
     days_left: time.days_between(today, van.terms.end_date),
     read_on: latest.date,

@@ -61,7 +61,8 @@ test "a customer sees the best swap, adopts it, and pays what it promised" {
     tab.click("Swap routes")
     expect route_names(ann) == ["Town", "Coast", "Hills"]
     expect tab.texts(css(".stats dd"))[..3] == ["£50.00", "1 of 3", "500"]
-    expect tab.has_text(css(".alert"), "No single swap would lower the charge.")
+    expect tab.has_text(css(".alert"), "The vans in a running swap were left out")
+    tab.close()
 
     // On its last day BB22 is on offer again, and has room for CC33's route.
     wait(24h * 13)
@@ -70,7 +71,7 @@ test "a customer sees the best swap, adopts it, and pays what it promised" {
     later.click("Swap routes")
     expect route_names(signed_in("ann")) == ["Coast", "Hills", "Town"]
     later.click("Past swaps")
-    expect later.texts(css("tbody tr")) == [
+    expect later.texts(css("[role=tabpanel] tbody tr")) == [
       "14 Mar 2027 BB22 took Hills CC33 took Town ann £50.00",
       "1 Mar 2027 AA11 took Town BB22 took Coast ann £100.00",
     ]
@@ -121,6 +122,8 @@ test "no swap is suggested if neither route runs before the earlier van goes bac
     expect suggested(signed_in("ann")).last_day == march(5)
     wait(24h)
     expect own_fleet(signed_in("ann")).suggestion is none
+    tab = signed_in("ann").open_tab("/")
+    expect tab.has_text(css(".alert"), "No single swap would lower the charge.")
   })
 }
 

@@ -193,6 +193,11 @@ fn World.compare(self) {
         van => van.running_swap(@today)
           .map(swap => (van.route(swap.last_day), march(swap.last_day)))
       )
+    expect shown.vans.map(van => van.has_swap_ending_today)
+      == vans.map(van => van.swaps.any(swap => swap.last_day == @today))
+    expect shown.running_swaps.map(swap => (swap.first.van_id, swap.second.van_id, swap.last_day))
+      == plain_van.running_swaps(vans, @today)
+        .map(((i, j, day)) => (fleet[i].id, fleet[j].id, march(day)))
     expect shown.totals.charge == plain_van.total_charge(vans, @today)
     expect shown.past_swaps.map(swap => swap.saving) == @savings[customer]
     expect shown.suggestion.map(

@@ -5,6 +5,7 @@ import widgets/tabs
 import ../../src/fleets { Fleet }
 import ./reading_form { ReadingDialog }
 import ./route_form { RouteDialog }
+import ./running_list { RunningSwaps, SwapBackNotice }
 import ./swap_card { Advice }
 import ./swap_history { SwapHistory }
 import ./van_parts { BarLegend, TotalsStrip }
@@ -20,7 +21,9 @@ pub view FleetView(fleet: Fleet) {
   var tab = Tab.on_hire
 
   <TotalsStrip totals={fleet.totals}/>
+  <SwapBackNotice vans={fleet.vans}/>
   <Advice fleet={fleet}/>
+  <RunningSwaps swaps={fleet.running_swaps}/>
   <tabs.Tabs id="fleet" aria-label="Lists" items={Tab.all} selected={@tab} on.select={@tab = value}>
     view label(item) { {item.label} }
   </tabs.Tabs>

@@ -3,6 +3,7 @@ import locale
 import extra/data_table
 import ../../src/overview { Overview }
 import ../../src/people
+import ./running_list { RunningSwaps }
 import ./van_parts { TotalsStrip }
 import ./van_table { VanCell }
 
@@ -35,6 +36,7 @@ pub view DepotOverview(shown: Overview) {
     empty="No vans are out. To hire one out, go to Customers."
     cell={VanCell}
   />
+  <RunningSwaps swaps={shown.running_swaps} shows_customer/>
 }
 
 view Newcomers() {

@@ -24,6 +24,10 @@ pub view Advice(fleet: Fleet) {
       total={fleet.totals.charge}
       may_adopt={fleet.may_plan_routes}
     />
+  } else if fleet.totals.vans_over > 0 and not fleet.running_swaps.is_empty() {
+    <p class="alert">
+      "No other swap would lower the charge. The vans in a running swap were left out, and are offered again on its last day."
+    </p>
   } else if fleet.totals.vans_over > 0 {
     <p class="alert">
       "No single swap would lower the charge. The depot may be able to add miles to an allowance."
