@@ -172,6 +172,17 @@ pub fn swaps_of(db: State, viewer: Viewer, business_id: Str) -> List<(Text, Adop
   found
 }
 
+// Another customer's swap gets the same answer as one that doesn't exist.
+pub fn own_swap(db: State, viewer: Viewer, id: Str) -> AdoptedSwap {
+  if viewer.standing is :customer(business_id)
+      and db.swaps.get((business_id, id)) is some(stored)
+      and look_inside(viewer, stored) is some(swap) {
+    return swap
+  }
+
+  fail calls.not_found("We can't find that swap.")
+}
+
 pub fn has_been_swapped(db: State, viewer: Viewer, hired: Hire) -> Bool {
   claim if viewer.is_depot() {
     result != swap_rules.was_never_swapped(db, hired.business_id, hired.id)

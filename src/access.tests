@@ -10,6 +10,7 @@ import ./main { play }
 import ./people { id_of, invited, send_invitation }
 import ./readings { correct }
 import ./returns { check_in, final_seen }
+import ./running_swaps { ending_seen }
 import ./swaps { bakery, own_fleet, suggested }
 import ./vans { correct_miles, give_route, one_van }
 
@@ -107,6 +108,9 @@ fn set_up_users(name: Str) -> Customer {
   correct_miles(user, roomy, user.send(Server.vans.show(roomy)), 10)
 
   // The test can't make these calls up, so it needs examples.
+  user.send(Server.swaps.adopt(Seen.of(suggested(user))))
+  (swap_id, totals) = ending_seen(user)
+  user.send(Server.running_swaps.end(swap_id, totals))
   _ = (send_invitation(admin, "boss-{name}", :admin), send_invitation(admin, "new-{name}"))
   _ = admin.send(Server.people.link(id_of(admin, "new-{name}"), Edit.of(none, some(business_id))))
   Customer {

@@ -20,11 +20,12 @@ pub type Step =
   | correct_route(Route)
   | set_terms(PlainTerms)
   | adopt_swap
+  | end_swap
 
 // Numbers are drawn evenly from narrow ranges, so that vans are often near their allowances and
 // their end dates. Those that a test's parameters give are mostly tiny or huge.
 pub fn draw_step(edit rng: random.Rng) -> Step {
-  match rng.below(26) {
+  match rng.below(29) {
     0..=3 => :pass_days(1 + rng.below(5))
     4..=7 => draw_reading(edit rng, :routine)
     8 => draw_reading(edit rng, :hand_back)
@@ -35,6 +36,7 @@ pub fn draw_step(edit rng: random.Rng) -> Step {
     18..=19 => :correct_handover([-200, -1, 0, 1, 75, 400][rng.below(6)])
     20..=21 => :correct_route(draw_route(edit rng))
     22 => draw_reading(edit rng, :final)
+    23..=24 => :end_swap
     else => :adopt_swap
   }
 }
@@ -110,6 +112,10 @@ fn Yard.apply(edit self, i: Int, step: Step) {
       @pass_on(i, route)
     }
     :set_terms(terms) => @set_terms(i, terms)
+    :end_swap => if @plain[i].running_swap(@today) is not none {
+      plain_van.swap_back_after(edit @plain, i, @today, @today)
+      @cut_short(i, today)
+    }
     :adopt_swap => if plain_van.cheapest_swap(@plain, @today) is some(swap) {
       plain_van.adopt(edit @plain, swap, @today)
       for (taker, giver) in [(swap.first, swap.second), (swap.second, swap.first)] {
@@ -185,7 +191,7 @@ test "whatever has happened to a fleet, the swap that's found is the cheapest" (
 // Otherwise a change to how steps are drawn could leave the tests above with little to compare.
 test "the drawn histories reach each kind of van while there's a swap to find" {
   var reached = Set<Text>()
-  for seed in 0..10 {
+  for seed in 0..30 {
     after_each_step(u32(seed), yard => {
       swap = plain_van.cheapest_swap(yard.plain, yard.today) else return
       for i, van in yard.real {

@@ -11,6 +11,7 @@ import ./people
 import ./readings
 import ./reset
 import ./returns
+import ./running_swaps
 import ./state { database }
 import ./swaps
 import ./vans
@@ -33,6 +34,7 @@ pub fn add(edit router: backend.Router) {
   readings.add_routes(edit router)
   reset.add_routes(edit router)
   returns.add_routes(edit router)
+  running_swaps.add_routes(edit router)
   swaps.add_routes(edit router)
   vans.add_routes(edit router)
   backend.add_sign_out(edit router, database)

@@ -1,11 +1,14 @@
-// Swaps that have been adopted, and whose last day hasn't arrived.
-import calls
+// Swaps that have been adopted, and whose last day hasn't arrived. Money is in pence.
+import calls { Seen }
 import fields
 import time { Date }
+import server/backend { Tx }
 import ../share/route { Route }
 import ./access { Hire, Viewer }
 import ./businesses
-import ./state { State }
+import ./depot_time
+import ./state { State, inside }
+import ./summary
 import ./van { Van, are_paired }
 
 // `route` is the one that the van has taken, as it stands.
@@ -18,6 +21,7 @@ pub data RunningSwap {
   first: Party,
   second: Party,
   last_day: Date,
+  cost_of_ending: Int,  // what that would add to the customer's total, which may be negative
 }
 
 pub RunningSwap is fields.Fields
@@ -35,6 +39,7 @@ pub fn list(db: State, hires: [Hire], today: Date) -> List<RunningSwap> {
         first: party(first, today),
         second: party(hire, today),
         last_day: stint.last_day,
+        cost_of_ending: cost_of_ending(first.van, today) + cost_of_ending(hire.van, today),
       })
     } else {
       firsts[stint.swap_id] = hire
@@ -49,16 +54,93 @@ fn party(hire: Hire, today: Date) -> Party {
   Party { van_id: hire.id, registration: hire.van.terms.registration, route }
 }
 
+// ## Ending a swap early
+
+fn cost_of_ending(van: Van, today: Date) -> Int {
+  van.with_swap_cut_short(today, today).projected_charge(today) - van.projected_charge(today)
+}
+
+// The customer's total projected charge, with the swap and without the rest of it.
+pub data Ending { before: Int, after: Int }
+
+export mutation end(edit db: State, edit tx: Tx, id: Text, seen: Seen<Ending>) {
+  claim if succeeds {
+    any a: Text {
+      any b: Text {
+        has_ended(old db, db, id, a, b, seen.value, depot_time.today(tx.now))
+      }
+    }
+  }
+
+  (viewer, today) = (access.as_route_planner(db, tx), depot_time.today(tx.now))
+  first = access.hire(db, viewer, access.own_swap(db, viewer, id).first.id)
+  if first.van.running_swap(today)?.swap_id != id {
+    fail calls.invalid("This swap isn't running, so it can't be ended.")
+  }
+
+  second = partner_of(db, viewer, first, today)
+  hires = access.hires_of(db, viewer, first.business_id)
+  before = summary.add_up(hires.map(hire => summary.summarize(db, hire, today))).charge
+  after = before + cost_of_ending(first.van, today) + cost_of_ending(second.van, today)
+  seen.check_unchanged(
+    Ending { before, after },
+    "Your projected charges have changed since they were shown, so please take another look.",
+  )
+
+  db.put_both(
+    first,
+    first.van.with_swap_cut_short(today, today),
+    second,
+    second.van.with_swap_cut_short(today, today),
+  )
+}
+
+// These two vans were in that swap, and each has its own route from tomorrow. No mile is lost, no
+// other van changes, and their charges change by just as much as the totals that were shown.
+spec fn has_ended(
+  before: State,
+  after: State,
+  swap_id: Str,
+  a: Str,
+  b: Str,
+  shown: Ending,
+  today: Date,
+) -> Bool {
+  (some(old_a), some(old_b)) = (saved_van(before, a), saved_van(before, b)) else return false
+  (some(new_a), some(new_b)) = (saved_van(after, a), saved_van(after, b)) else return false
+  a != b
+    and has_left(old_a, new_a, swap_id, today)
+    and has_left(old_b, new_b, swap_id, today)
+    and new_a.projected_miles(today) + new_b.projected_miles(today)
+      == old_a.projected_miles(today) + old_b.projected_miles(today)
+    and new_a.projected_charge(today) + new_b.projected_charge(today) - shown.after
+      == old_a.projected_charge(today) + old_b.projected_charge(today) - shown.before
+    and every id: Text {
+      id == a or id == b or identical(after.vans.row(id), before.vans.row(id))
+    }
+}
+
+spec fn has_left(was: Van, now: Van, swap_id: Str, today: Date) -> Bool {
+  was.running_swap(today)?.swap_id == swap_id
+    and now.stints.last()?.last_day == today
+    and now.current_route(today) == was.route
+    and now.current_route_after(today) == today
+}
+
+spec fn saved_van(db: State, id: Str) -> Van? { inside(try db.vans.row(id)) }
+
 // ## Keeping both vans in step
 
-// The other van of a running swap. The two only disagree if the clock has been put back into a swap
-// that was over, and one of them has changed since.
+// The other van of a running swap. They're only out of step if the server's clock has been put
+// back.
 fn partner_of(db: State, viewer: Viewer, hire: Hire, today: Date) -> Hire {
   stint = hire.van.running_swap(today) else panic("only a van in a running swap has a partner")
   partner = access.hire(db, viewer, stint.partner_id)
   if partner.business_id != hire.business_id
       or not are_paired(hire.id, hire.van, partner.id, partner.van, today) {
-    fail calls.invalid("This van's swap has already ended, so the server's date must be wrong.")
+    fail calls.invalid(
+      "This swap has changes dated after today, so the server's clock must be wrong."
+    )
   }
 
   partner

@@ -1,11 +1,13 @@
 import calls { Edit, Seen }
+import tasks
 import test_tabs { css }
 import server/scenarios { TestClient, kill, start, wait }
 import ../share/route { DailyMiles, RouteName, march }
 import ../share/terms { Miles, Terms }
 import ./account { signed_in }
-import ./hires { hire_out, terms_for }
+import ./hires { customer, hire_out, terms_for }
 import ./main { play }
+import ./people { invited }
 import ./returns { ChargeBasis, final_seen }
 import ./swaps { coast, own_fleet, suggested, town, two_vans }
 import ./readings
@@ -108,7 +110,7 @@ test "running swaps are listed with their vans and routes, soonest to end first"
       "AA11 drives Town 20 miles a day, Mon–Sun BB22 drives Cliffs 90 miles a day, Mon–Sun",
     ]
     expect pair.ann.open_tab("/").texts(css("#running tbody tr"))
-      == ["{rows[0]} 5 Mar 2027", "{rows[1]} 14 Mar 2027"]
+      == ["{rows[0]} 5 Mar 2027 End early", "{rows[1]} 14 Mar 2027 End early"]
     expect pair.depot.open_tab("/").texts(css("#running tbody tr"))
       == ["{rows[0]} Crust Bakery 5 Mar 2027", "{rows[1]} Crust Bakery 14 Mar 2027"]
   })
@@ -239,6 +241,120 @@ test "a taken route isn't altered from a screen that missed the swap back" {
     changing = Server.vans.set_route(pair.bb22, Edit.of(shown.summary.route, some(town(50))))
     expect pair.ann.send(changing) fails e and e.code == "changed_elsewhere"
     expect pair.miles() == [1_960, 1_640]
+  })
+}
+
+// ## Ending a swap early
+
+// The id of their first running swap, and the totals that they'd be shown for ending it.
+pub fn ending_seen(client: TestClient) -> (Text, Seen<Ending>) {
+  fleet = own_fleet(client)
+  (swap, before) = (fleet.running_swaps[0], fleet.totals.charge)
+  (swap.id, Seen.of(Ending { before, after: before + swap.cost_of_ending }))
+}
+
+const end_early = "End the swap of AA11 and BB22 early"
+const not_running = "This swap isn't running, so it can't be ended."
+
+test "its customer is shown the totals and ends a swap, and nobody else can" {
+  play(() => {
+    pair = pair_on(6)
+    (id, seen) = ending_seen(pair.ann)
+    ending = Server.running_swaps.end(id, seen)
+    expect pair.depot.send(ending) fails e and e.kind is :forbidden
+    expect customer("flo", "Petal").0.send(ending) fails e and e.kind is :not_found
+    office = pair.depot.open_tab("/customers/{pair.business_id()}")
+    expect office.is_visible("Running swaps") and not office.is_visible(end_early)
+
+    tab = pair.ann.open_tab("/")
+    tab.click(end_early)
+    expect tab.has_text(css("dialog"), "Projected charges would rise from £0.00 to £60.00.")
+    tab.click("End swap")
+    expect pair.miles() == [2_600, 1_000] and not tab.is_visible("Running swaps")
+    expect tab.is_visible("Swap back tomorrow. AA11 drives Coast. BB22 drives Town.")
+    expect pair.ann.send(ending) fails e and e.message == not_running
+
+    // Ending the first swap again doesn't end the next.
+    swap = suggested(pair.ann)
+    expect (swap.last_day, swap.saving) == (march(14), 6_000)
+    pair.ann.send(Server.swaps.adopt(Seen.of(swap)))
+    expect pair.ann.send(ending) fails e and e.message == not_running
+    expect pair.miles() == [1_960, 1_640]
+  })
+}
+
+test "the totals for ending a swap count the other vans, and may fall or stay as they are" {
+  play(() => {
+    pair = pair_on(6)
+    _ = pair.add_van("GG77", 1_000, "Hills", 50)
+    (daily_miles, effect) = each((20, "stay at £50.00"), (300, "fall from £174.00 to £100.00"))
+    give_route(pair.ann, pair.bb22, "Coast", daily_miles)
+    if daily_miles == 300 { pair.move_end_date(pair.aa11, 14) }
+    tab = pair.ann.open_tab("/")
+    tab.click(end_early)
+    expect tab.has_text(css("dialog"), "Projected charges would {effect}.")
+  })
+}
+
+test "a swap isn't ended on totals that have changed, even by another van" {
+  play(() => {
+    pair = pair_on(6)
+    gg77 = pair.add_van("GG77", 2_000, "Hills", 50)
+    tab = pair.ann.open_tab("/")
+    tab.click(end_early)
+
+    // AA11's reading changes only the total after the ending.
+    (id, miles) = each((copy gg77, 6_000), (copy pair.aa11, 5_110))
+    pair.depot.send(Server.readings.add(id, miles, march(6)))
+    wait(each(0s, 15s))
+    tab.click("End swap")
+    expect tab.has_text(css("body"), "Your projected charges have changed since they were shown")
+    expect pair.routes() == ["Town", "Coast", "Hills"]
+  })
+}
+
+test "a swap that's ended on the day of its adoption moves no miles" {
+  play(() => {
+    pair = pair_on(1)
+    (id, seen) = ending_seen(pair.ann)
+    pair.ann.send(Server.running_swaps.end(id, seen))
+    expect pair.routes() == ["Coast", "Town"] and pair.miles() == [3_000, 600]
+  })
+}
+
+test "if a swap is ended as a route is changed and an end date moves, both vans stay in step" {
+  set_time_limit(2m)
+  play(() => {
+    pair = pair_on(6)
+    bo = invited("bo", business_id: pair.business_id()).0
+    (id, seen) = ending_seen(pair.ann)
+    faster = Edit.of(some(coast()), some(Route { ..coast(), daily_miles: 120 }))
+    sooner = Edit.of(terms_for("BB22"), Terms { ..terms_for("BB22"), end_date: march(10) })
+    simulate(only: [], () => {
+      replies = tasks.map_index(3, i => match i {
+        0 => pair.ann.post_call(Server.running_swaps.end(id, seen))
+        1 => bo.post_call(Server.vans.set_route(pair.bb22, faster))
+        else => pair.depot.post_call(Server.hires.change_terms(pair.bb22, sooner))
+      })
+
+      // Whichever of the first two comes second is refused, and the third makes the totals stale.
+      taken = replies.map(reply => reply.status() == 200)
+      expect taken[2] and taken[0] != taken[1]
+      expect pair.miles() == if taken[0] { [2_600, 580] } else { [2_700, 980] }
+    })
+  })
+}
+
+test "a swap ends for both vans or neither, even if the server crashes or its disk fails" {
+  set_time_limit(2m)
+  play(() => {
+    pair = pair_on(1)
+    (id, seen) = ending_seen(pair.ann)
+    same_call = pair.ann.with_header("idempotency-key", "end")
+    _ = simulate(() => same_call.post_call(Server.running_swaps.end(id, seen)))
+    expect pair.miles() is [1_960, 1_640] | [3_000, 600]
+    same_call.send(Server.running_swaps.end(id, seen))
+    expect pair.miles() == [3_000, 600]
   })
 }
 

@@ -98,10 +98,13 @@ pub fn are_paired(a_id: Str, a: Van, b_id: Str, b: Van, today: Date) -> Bool {
   a_id != b_id and a.has_lent_route(b_id, b, today) and b.has_lent_route(a_id, a, today)
 }
 
+// The last two dates are only after today if the server's clock has been put back.
 fn Van.has_lent_route(self, other_id: Str, other: Van, today: Date) -> Bool {
   @running_swap(today) is some(own)
     and other.running_swap(today) is some(theirs)
     and own == Stint { ..theirs, partner_id: other_id }
     and own.last_day <= @out_until(today)
     and @route == other.current_route(today)
+    and @current_route_after(today) <= today
+    and @odometer.latest().date <= today
 }

@@ -13,6 +13,7 @@ import ./main { play }
 import ./plain_van { PlainReading, PlainTerms, PlainVan }
 import ./readings { correcting }
 import ./returns { ChargeBasis, FinalReading }
+import ./running_swaps { Ending }
 import ./swaps { own_fleet, suggested }
 import ./vans { route_of }
 
@@ -73,6 +74,7 @@ fn World.apply(edit self, i: Int, step: Step) {
   match step {
     :pass_days(days) => @pass_days(days)
     :adopt_swap => @adopt_swap(hire.customer)
+    :end_swap => @end_swap(hire.customer)
     :read(more_miles, days_ago, kind) => {
       (day, miles) = (@today - days_ago, hire.plain.latest().miles + more_miles)
       reply = if kind == :final {
@@ -172,6 +174,20 @@ fn World.adopt_swap(edit self, customer: Int) {
   @clients[customer].send(Server.swaps.adopt(Seen.of(suggested(@clients[customer]))))
   @edit_fleet(customer, vans => plain_van.adopt(edit vans, swap, today))
   @savings[customer].insert(0, swap.saving)
+}
+
+// It's the model's totals that are sent, so the server has to agree with those.
+fn World.end_swap(edit self, customer: Int) {
+  (today, was) = (@today, @fleet(customer).map(hire => hire.plain))
+  (first, _, _) = plain_van.running_swaps(was, today).first() else return
+  @edit_fleet(customer, vans => plain_van.swap_back_after(edit vans, first, today, today))
+  now = @fleet(customer).map(hire => hire.plain)
+  expect now.sum(van => van.miles_at_return(today)) == was.sum(van => van.miles_at_return(today))
+
+  (before, after) = (plain_van.total_charge(was, today), plain_van.total_charge(now, today))
+  shown = copy own_fleet(@clients[customer]).running_swaps[0]
+  expect shown.cost_of_ending == after - before
+  @clients[customer].send(Server.running_swaps.end(shown.id, Seen.of(Ending { before, after })))
 }
 
 fn World.compare(self) {

@@ -1,17 +1,22 @@
 // The swaps that are running, and those whose last day is today.
+import calls
 import locale
 import extra/data_table
-import ../../src/running_swaps { Party, RunningSwap }
+import widgets/dialog
+import widgets/toasts
+import ../../src/running_swaps { Ending, Party, RunningSwap }
 import ../../src/summary { VanSummary }
 import ./van_parts { Plate }
 import ./words
 
-pub view RunningSwaps(swaps: List<RunningSwap>, shows_customer: Bool = false) {
+// Only someone who may end them has an `own_total`, which is their total projected charge.
+pub view RunningSwaps(swaps: List<RunningSwap>, own_total: Int? = none, shows_customer: Bool = false) {
   live columns = [
     data_table.column("first.registration", "One van"),
     data_table.column("second.registration", "The other"),
     data_table.column("customer", "Customer", hidden: not shows_customer),
     data_table.column("last_day", "Last day"),
+    data_table.Column { ..data_table.actions_column("End early", 130), hidden: own_total is none },
   ]
   live table = data_table.table(swaps, swap => swap.id, @columns)
 
@@ -25,6 +30,7 @@ pub view RunningSwaps(swaps: List<RunningSwap>, shows_customer: Bool = false) {
           "second.registration" => <PartyCell party={swap.second}/>
           "customer" => <a href="/customers/{swap.business_id}">{swap.customer}</a>
           "last_day" => "{locale.date(swap.last_day)}"
+          "actions" => if own_total is some(total) { <EndButton key={swap.id} swap={swap} total={total}/> }
           else => {}
         }
       }
@@ -41,6 +47,34 @@ view PartyCell(party: Party) {
     </div>
     <small>{words.schedule(party.route)}</small>
   </div>
+}
+
+view EndButton(swap: RunningSwap, total: Int) {
+  live ending = Ending { before: total, after: total + swap.cost_of_ending }
+  live vans = "{swap.first.registration} and {swap.second.registration}"
+
+  <button
+    class="small"
+    aria-label="End the swap of {@vans} early"
+    on.click={
+      // The totals are only shown in the question, so it's those that mustn't have changed.
+      seen = calls.Seen.of(@ending)
+      detail = "From tomorrow, {@vans} drive their own routes. {effect_of(@ending)}"
+      if await dialog.confirm("End this swap today?", detail, accept: "End swap") {
+        await Server.running_swaps.end(swap.id, seen)
+        toasts.show("Ended. Remember to tell both drivers.", kind: :success)
+      }
+    }
+  >
+    "End early"
+  </button>
+}
+
+fn effect_of(ending: Ending) -> Text {
+  (before, after) = (words.pounds(ending.before), words.pounds(ending.after))
+  if ending.after == ending.before { return "Projected charges would stay at {before}." }
+  verb = if ending.after > ending.before { "rise" } else { "fall" }
+  "Projected charges would {verb} from {before} to {after}."
 }
 
 pub view SwapBackNotice(vans: List<VanSummary>) {
