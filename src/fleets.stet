@@ -49,7 +49,7 @@ pub fn fleet_of(db: State, viewer: Viewer, business_id: Str, today: Date) -> Fle
     vans,
     suggestion: suggestions.suggest(hires, today),
     running_swaps: running_swaps.list(db, hires, today),
-    past_swaps: swaps.history(db, viewer, business_id),
+    past_swaps: swaps.history(db, viewer, business_id, hires),
     may_plan_routes: not viewer.is_depot(),
   }
 }

@@ -273,6 +273,10 @@ test "its customer is shown the totals and ends a swap, and nobody else can" {
     expect pair.miles() == [2_600, 1_000] and not tab.is_visible("Running swaps")
     expect tab.is_visible("Swap back tomorrow. AA11 drives Coast. BB22 drives Town.")
     expect pair.ann.send(ending) fails e and e.message == not_running
+    tab.click("Past swaps")
+    expect tab.texts(css("tbody tr")) == [
+      "1 Mar 2027 AA11 took Town BB22 took Coast 14 Mar 2027 Cut short to 6 Mar 2027 ann £100.00",
+    ]
 
     // Ending the first swap again doesn't end the next.
     swap = suggested(pair.ann)
@@ -381,6 +385,7 @@ test "a swap ends today if a van goes back, whatever the reading's date, and doe
     }
 
     expect own_fleet(pair.ann).vans[1].stage == :on_hire
+    expect own_fleet(pair.ann).running_swaps.is_empty()
     expect pair.routes() == ["Coast", "Town"] and pair.miles() == [2_600, 1_000]
   })
 }
@@ -421,6 +426,8 @@ test "an end date that's moved to before the last day shortens a swap, and nothi
     expect pair.routes() == ["Town", "Coast"] and pair.miles() == [2_280, 900]
     pair.move_end_date(pair.bb22, 31)
     expect pair.miles() == [2_280, 1_320]
+    expect own_fleet(pair.ann).past_swaps.map(swap => (swap.last_day, swap.real_last_day))
+      == [(some(march(14)), some(march(10)))]
 
     // That date has passed, so the swap ends today, and AA11 is overdue.
     pair.move_end_date(pair.aa11, 3)

@@ -96,17 +96,32 @@ fn for_the_record(taker: Hire, giver: Hire) -> SwappedVan {
 // ## Past swaps
 
 pub data Duty { registration: Text, route_name: Text }
-pub data PastSwap { key id: Text, date: Date, author: Text, first: Duty, second: Duty, saving: Int }
+
+// `last_day` and `saving` are as they were promised. A swap that's for good has neither last day.
+pub data PastSwap {
+  key id: Text,
+  date: Date,
+  author: Text,
+  first: Duty,
+  second: Duty,
+  last_day: Date?,
+  real_last_day: Date?,
+  saving: Int,
+}
 
 pub PastSwap is fields.Fields
 
-pub fn history(db: State, viewer: Viewer, business_id: Str) -> List<PastSwap> {
+pub fn history(db: State, viewer: Viewer, business_id: Str, hires: [Hire]) -> List<PastSwap> {
+  stints = hires.flat_map(hire => hire.van.stints)
+  real_last_days = Map.of(stints, stint => (stint.swap_id, stint.last_day))
   access.swaps_of(db, viewer, business_id).map(((id, swap)) => PastSwap {
     id,
     date: swap.date,
     author: account.name_of(db, swap.author_id),
     first: duty_of(swap.first),
     second: duty_of(swap.second),
+    last_day: swap.last_day,
+    real_last_day: real_last_days.get(id),
     saving: swap.saving,
   })
 }

@@ -1,6 +1,7 @@
 import calls { Edit }
 import tasks
 import test_tabs { css }
+import server/saved_state
 import server/scenarios { TestClient, becomes_true, wait }
 import ../share/route { DailyMiles, Route, Week, march }
 import ./account { signed_in }
@@ -8,6 +9,7 @@ import ./fleets { Fleet }
 import ./hires { customer, hire_out, terms_for }
 import ./main { play }
 import ./people { invited }
+import ./van { sample_van }
 import ./vans { give_route }
 import ./home
 import ./readings
@@ -72,8 +74,8 @@ test "a customer sees the best swap, adopts it, and pays what it promised" {
     expect route_names(signed_in("ann")) == ["Coast", "Hills", "Town"]
     later.click("Past swaps")
     expect later.texts(css("[role=tabpanel] tbody tr")) == [
-      "14 Mar 2027 BB22 took Hills CC33 took Town ann £50.00",
-      "1 Mar 2027 AA11 took Town BB22 took Coast ann £100.00",
+      "14 Mar 2027 BB22 took Hills CC33 took Town 31 Mar 2027 ann £50.00",
+      "1 Mar 2027 AA11 took Town BB22 took Coast 14 Mar 2027 ann £100.00",
     ]
   })
 }
@@ -222,6 +224,36 @@ test "the depot sees a customer's suggestion, but can't adopt it" {
       and not tab.is_visible("Adopt this swap")
     expect depot.send(Server.swaps.adopt(Seen.of(suggested(ann)))) fails e and e.kind is :forbidden
   })
+}
+
+// An earlier release gave each van the other's route, and saved no last day.
+test "a swap that was adopted for good stays so, and isn't running" {
+  var db = State {}
+  db.businesses.put("bakery", state.Business { name: "Crust Bakery" })
+  db.contacts.put("ann", "bakery")
+  for (id, was, now) in [("AA11", coast(), town()), ("BB22", town(), coast())] {
+    db.put_van(id, "bakery", Van {
+      ..sample_van(was).with_route(now, march(3)),
+      terms: terms_for(id),
+    })
+  }
+
+  first = SwappedVan { id: "AA11", registration: "AA11", new_route: town() }
+  second = SwappedVan { id: "BB22", registration: "BB22", new_route: coast() }
+  db.add_swap("old", "bakery", AdoptedSwap {
+    date: march(3),
+    author_id: "ann",
+    first,
+    second,
+    saving: 1_600,
+  })
+
+  viewer = access.as_author(db, saved_state.fake_tx("ann", march(3).start_of_day(), 0))
+  fleet = fleets.fleet_of(db, viewer, "bakery", march(each(3, 4, 20)))
+  expect fleet.vans.map(van => (van.route?.name, van.projected_miles))
+    == [(some("Town"), 760), (some("Coast"), 2_840)]
+  expect fleet.running_swaps.is_empty() and fleet.suggestion is not none
+  expect fleet.past_swaps.map(swap => (swap.last_day, swap.real_last_day)) == [(none, none)]
 }
 
 // ## After a swap

@@ -10,7 +10,7 @@ import ./histories { Step, draw_route, draw_step, draw_terms, step_count }
 import ./hires { customer, terms_for }
 import ./home
 import ./main { play }
-import ./plain_van { PlainReading, PlainTerms, PlainVan }
+import ./plain_van { PlainReading, PlainSwap, PlainTerms, PlainVan }
 import ./readings { correcting }
 import ./returns { ChargeBasis, FinalReading }
 import ./running_swaps { Ending }
@@ -29,7 +29,7 @@ data World {
   clients: List<TestClient>,
   business_ids: List<Text>,
   hires: List<PlainHire> = [],
-  savings: List<List<Int>> = [[], []],  // of each customer's swaps, newest first
+  promises: List<List<PlainSwap>> = [[], []],  // each customer's swaps, newest first
 }
 
 fn real_terms(registration: Str, terms: PlainTerms) -> Terms {
@@ -173,7 +173,7 @@ fn World.adopt_swap(edit self, customer: Int) {
   swap = plain_van.cheapest_swap(@fleet(customer).map(hire => hire.plain), today) else return
   @clients[customer].send(Server.swaps.adopt(Seen.of(suggested(@clients[customer]))))
   @edit_fleet(customer, vans => plain_van.adopt(edit vans, swap, today))
-  @savings[customer].insert(0, swap.saving)
+  @promises[customer].insert(0, swap)
 }
 
 // It's the model's totals that are sent, so the server has to agree with those.
@@ -215,7 +215,13 @@ fn World.compare(self) {
       == plain_van.running_swaps(vans, @today)
         .map(((i, j, day)) => (fleet[i].id, fleet[j].id, march(day)))
     expect shown.totals.charge == plain_van.total_charge(vans, @today)
-    expect shown.past_swaps.map(swap => swap.saving) == @savings[customer]
+    expect shown.past_swaps.map(swap => (swap.last_day, swap.saving))
+      == @promises[customer].map(swap => (some(march(swap.last_day)), swap.saving))
+
+    // Each swap is on both of its vans.
+    stints = vans.flat_map(van => van.swaps).sorted_by(swap => -swap.number)
+    expect shown.past_swaps.map(swap => swap.real_last_day)
+      == stints.chunks(2).map(both => some(march(both[0].last_day)))
     expect shown.suggestion.map(
       swap => (swap.first.van_id, swap.second.van_id, swap.last_day, swap.saving)
     )

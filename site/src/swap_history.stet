@@ -10,6 +10,7 @@ pub view SwapHistory(swaps: List<PastSwap>) {
     data_table.column("date", "Adopted"),
     data_table.column("first.registration", "One van"),
     data_table.column("second.registration", "The other"),
+    data_table.column("last_day", "Last day"),
     data_table.column("author", "By"),
     data_table.column("saving", "Projected saving", cell_class: "card-top"),
   ]
@@ -21,6 +22,7 @@ pub view SwapHistory(swaps: List<PastSwap>) {
         "date" => "{locale.date(swap.date)}"
         "first.registration" => <NewDuty duty={swap.first}/>
         "second.registration" => <NewDuty duty={swap.second}/>
+        "last_day" => <LastDay swap={swap}/>
         "saving" => <span class="charge success">{words.pounds(swap.saving)}</span>
         else => "{@table.cell_text(swap, field)}"
       }
@@ -31,4 +33,17 @@ pub view SwapHistory(swaps: List<PastSwap>) {
 
 view NewDuty(duty: Duty) {
   <span><Plate registration={duty.registration}/>" took {duty.route_name}"</span>
+}
+
+view LastDay(swap: PastSwap) {
+  if swap.last_day is some(promised) {
+    <div class="two-lines">
+      <div>{locale.date(promised)}</div>
+      if swap.real_last_day is some(real) and real != promised {
+        <small>"Cut short to {locale.date(real)}"</small>
+      }
+    </div>
+  } else {
+    <span class="muted">"For good"</span>
+  }
 }
