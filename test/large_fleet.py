@@ -1,5 +1,5 @@
 #!/usr/bin/env python3
-"""Gives one customer 500 vans on the built server, since the search for a swap tries every pair."""
+"""Gives one customer 500 vans on three-year hires, since the search for a swap tries every pair."""
 import datetime
 import json
 import os
@@ -45,19 +45,29 @@ def join(call, log_path):
 
 
 def add_van(depot, ann, business_id, number):
-    """Only the last van will go over its allowance, and only the first has room for its route."""
+    """Half of the vans will go over, and the others have some room, so many swaps save something.
+    The last will go 169,000 miles over, and only the first has room for that."""
+    if number == 1:
+        allowance, daily_miles, week = 200_000, 10, "every_day"
+    elif number == VAN_COUNT:
+        allowance, daily_miles, week = 50_000, 200, "every_day"
+    elif number % 2 == 0:
+        allowance, daily_miles, week = 40_000 + number, 60, "weekdays"
+    else:
+        allowance, daily_miles, week = 15_000 + number, 10, "six_days"
+
     start = datetime.date.today() - datetime.timedelta(days=1)
     terms = dict(
         registration=f"VAN {number}",
         model="Transit",
-        end_date=str(start + datetime.timedelta(days=100)),
-        allowance=50_000 if number == 1 else 2_000,
+        end_date=str(start + datetime.timedelta(days=1_095)),
+        allowance=allowance,
         pence_per_mile=10,
     )
     van_id = depot(
         "hires/open", business_id=business_id, start_date=str(start), start_miles=0, terms=terms
     )
-    route = dict(name="Round", daily_miles=200 if number == VAN_COUNT else 10, week="every_day")
+    route = dict(name="Round", daily_miles=daily_miles, week=week)
     ann("vans/set_route", id=van_id, route=dict(now=route))
 
 
@@ -73,12 +83,23 @@ def check(log_path):
         add_van(depot, ann, business_id, number)
 
     began = time.monotonic()
-    swap = depot("fleets/show", business_id=business_id)["suggestion"]
-    print(f"A fleet of {VAN_COUNT} vans took {time.monotonic() - began:.3f} s.")
+    fleet = ann("home/show")["customer"]
+    seconds = time.monotonic() - began
+    print(f"A fleet of {VAN_COUNT} vans took {seconds:.3f} s.")
+    assert seconds < 1, seconds
+
+    swap, total = fleet["suggestion"], fleet["totals"]["charge"]
     plates = [swap[side]["terms"]["registration"] for side in ("first", "second")]
     assert plates == ["VAN 1", f"VAN {VAN_COUNT}"], plates
+    last_day = datetime.date.fromisoformat(fleet["today"]) + datetime.timedelta(days=890)
+    assert (swap["last_day"], swap["saving"]) == (str(last_day), 1_690_000), swap
+
     ann("swaps/adopt", seen=swap)
-    assert depot("fleets/show", business_id=business_id)["totals"]["charge"] == 0
+    fleet = depot("fleets/show", business_id=business_id)
+    assert fleet["totals"]["charge"] == total - 1_690_000
+    totals = dict(before=total - 1_690_000, after=total)
+    ann("running_swaps/end", id=fleet["running_swaps"][0]["id"], seen=totals)
+    assert ann("home/show")["customer"]["totals"]["charge"] == total
 
 
 with tempfile.TemporaryDirectory() as folder, open(f"{folder}/log", "w") as log:
