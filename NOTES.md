@@ -61,7 +61,7 @@ The spec doesn't settle these. Each says what the app does today.
 - A swap is running from its adoption until its last day arrives. Neither van is offered meanwhile, and if that leaves no suggestion for a van that's heading over, the page says that they were left out.
 - Running swaps are listed, soonest to end first, on the customer's home screen and on the depot's screen for that customer. The depot's home screen lists every customer's. Each van's screen says which route it gets back and when, and its chart bends there.
 - In a running swap, a change or a correction applies to the route that the van has taken, which returns to its own van as altered. A correction reaches no further back than the swap's first day.
-- On the last day, the home screen says to swap back tomorrow, and what each van does then, which may be to start another swap. Both vans already show their own routes and can be offered again. From then, a correction reaches no further back than the day after the last day.
+- On the last day, the home screen says to swap back tomorrow, and what each van does then, which may be to start another swap. It says nothing of a pair that has been swapped again with each other. Both vans already show their own routes and can be offered again. From then, a correction reaches no further back than the day after the last day.
 - Today becomes a running swap's last day when its customer ends it, or when either van is handed back or has its final reading confirmed, whatever that reading's date. That holds on the day of adoption too, and the swap stays in Past swaps.
 - Before a customer ends a swap, they're shown their total projected charge before and after. It's refused if either figure has changed since.
 - If the depot moves either end date to before a running swap's last day, the new date becomes the last day, or today does if that date has passed.

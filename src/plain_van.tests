@@ -152,6 +152,12 @@ pub fn partner(vans: [PlainVan], i: Int, today: Int) -> Int? {
   panic("a swap has two vans")
 }
 
+pub fn swaps_back_tomorrow(vans: [PlainVan], i: Int, today: Int) -> Bool {
+  ending = vans[i].swaps.filter(swap => swap.last_day == today)
+  j = partner(vans, i, today) else return not ending.is_empty()
+  ending.any(swap => not vans[j].swaps.has(swap))
+}
+
 // Each one's vans and last day, soonest to end first.
 pub fn running_swaps(vans: [PlainVan], today: Int) -> List<(Int, Int, Int)> {
   var found = List<(Int, Int, Int, Int)>()

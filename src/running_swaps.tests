@@ -284,6 +284,7 @@ test "its customer is shown the totals and ends a swap, and nobody else can" {
     pair.ann.send(Server.swaps.adopt(Seen.of(swap)))
     expect pair.ann.send(ending) fails e and e.message == not_running
     expect pair.miles() == [1_960, 1_640]
+    expect pair.ann.open_tab("/").texts(css(".alert")) == [all_within]
   })
 }
 

@@ -19,7 +19,7 @@ pub data VanSummary {
   route: Route?,
   route_after: Date,  // The route is driven on the days that follow this.
   swap_back: SwapBack?,
-  has_swap_ending_today: Bool,
+  swaps_back_tomorrow: Bool,
   stage: Stage,
   days_left: Int,  // negative once the end date has passed
   read_on: Date,
@@ -54,7 +54,7 @@ pub fn summarize(db: State, hire: Hire, today: Date) -> VanSummary {
     route: van.current_route(today),
     route_after: van.current_route_after(today),
     swap_back: swap_back_of(van, today),
-    has_swap_ending_today: van.stints.any(stint => stint.last_day == today),
+    swaps_back_tomorrow: swaps_back_tomorrow(van, today),
     stage: van.stage(),
     days_left: time.days_between(today, van.terms.end_date),
     read_on: latest.date,
@@ -71,6 +71,12 @@ pub fn summarize(db: State, hire: Hire, today: Date) -> VanSummary {
 fn swap_back_of(van: Van, today: Date) -> SwapBack? {
   stint = try van.running_swap(today)
   SwapBack { route: try van.route, last_day: stint.last_day }
+}
+
+// A pair that has been swapped again just carries on.
+fn swaps_back_tomorrow(van: Van, today: Date) -> Bool {
+  next_partner = van.running_swap(today)?.partner_id
+  van.stints.any(stint => stint.last_day == today and stint.partner_id != next_partner)
 }
 
 // These leave out the hires that have ended. One van's spare miles don't offset another's overrun.

@@ -209,8 +209,8 @@ fn World.compare(self) {
         van => van.running_swap(@today)
           .map(swap => (van.route(swap.last_day), march(swap.last_day)))
       )
-    expect shown.vans.map(van => van.has_swap_ending_today)
-      == vans.map(van => van.swaps.any(swap => swap.last_day == @today))
+    expect shown.vans.map(van => van.swaps_back_tomorrow)
+      == List.filled_by(vans.size, i => plain_van.swaps_back_tomorrow(vans, i, @today))
     expect shown.running_swaps.map(swap => (swap.first.van_id, swap.second.van_id, swap.last_day))
       == plain_van.running_swaps(vans, @today)
         .map(((i, j, day)) => (fleet[i].id, fleet[j].id, march(day)))

@@ -57,7 +57,7 @@ view EndButton(swap: RunningSwap, total: Int) {
     class="small"
     aria-label="End the swap of {@vans} early"
     on.click={
-      // The totals are only shown in the question, so it's those that mustn't have changed.
+      // allow(unchecked-edit): The totals are only shown in the question, and these are those.
       seen = calls.Seen.of(@ending)
       detail = "From tomorrow, {@vans} drive their own routes. {effect_of(@ending)}"
       if await dialog.confirm("End this swap today?", detail, accept: "End swap") {
@@ -78,7 +78,7 @@ fn effect_of(ending: Ending) -> Text {
 }
 
 pub view SwapBackNotice(vans: List<VanSummary>) {
-  live plans = vans.filter(van => van.has_swap_ending_today).map(van => plan_for(van))
+  live plans = vans.filter(van => van.swaps_back_tomorrow).map(van => plan_for(van))
 
   if not @plans.is_empty() {
     <p class="alert primary">"Swap back tomorrow. {@plans.join(" ")}"</p>
