@@ -52,3 +52,30 @@ pub fn Route.miles_between(self, after: Date, through: Date) -> Int {
 
   @daily_miles * @week.days_between(after, through)
 }
+
+pub proof fn splits_at(route: Route, after: Date, day: Date, through: Date) {
+  require after <= day <= through
+  claim route.miles_between(after, through)
+    == route.miles_between(after, day) + route.miles_between(day, through)
+}
+
+// Each further week adds the miles of the first.
+pub proof fn repeats_weekly(
+  route: Route,
+  after: Date,
+  week_on: Date,
+  day: Date,
+  weeks: Int,
+  through: Date,
+) {
+  require week_on.day_number() == after.day_number() + 7 and after <= day and weeks >= 0
+  require through.day_number() == day.day_number() + 7 * weeks
+  claim route.miles_between(after, through)
+    == route.miles_between(after, day) + weeks * route.miles_between(after, week_on)
+
+  prove route.week.days_between(after, week_on) == route.week.days by { cases route.week }
+  prove route.week.days_between(after, through)
+      == route.week.days_between(after, day) + weeks * route.week.days by {
+    cases route.week
+  }
+}

@@ -1,4 +1,5 @@
-// Proves that a projection, which counts whole weeks at once, is the sum of its days.
+// Proves that a projection, which counts whole weeks at once, is the sum of its days, and says
+// what a new route does to it.
 part of van
 
 proof fn adds_up_day_by_day(van: Van, after: Date, through: Date) {
@@ -85,4 +86,60 @@ proof fn bulk_is_daily(van: Van, after: Int, through: Int) {
       stretch_grows(route, max(after, van.route_after.day_number()), through)
     }
   }
+}
+
+// ## What a new route does to a projection
+
+// A van's projection while it's on hire. A caller can't use a claim about every van unless its sums
+// are known not to overflow, which is so of a spec function's.
+pub spec fn Van.miles_at_end(self) -> Int {
+  opaque
+  on_this_route = @route?.miles_between(max(@odometer.latest().date, @route_after), @terms.end_date)
+  @miles_read() + @miles_on_past() + (on_this_route else 0)
+}
+
+spec fn Van.miles_on_past(self) -> Int {
+  opaque
+  (read_on, end) = (@odometer.latest().date, @terms.end_date)
+  @past_routes.sum(
+    past => past.route.miles_between(max(read_on, past.after), min(end, past.through))
+  )
+}
+
+pub proof fn is_the_projection(van: Van, today: Date) {
+  require van.stage() == :on_hire and today <= van.terms.end_date
+  claim van.projected_miles(today) == van.miles_at_end()
+}
+
+// It replaces the miles from the next day to the end date, and no others.
+pub proof fn replaces_the_rest(van: Van, own: Route, next: Route, day: Date) {
+  require van.route == own and van.route_after <= day
+  require van.odometer.latest().date <= day <= van.terms.end_date
+  claim van.with_route(next, day).miles_at_end()
+    == van.miles_at_end()
+      - own.miles_between(day, van.terms.end_date)
+      + next.miles_between(day, van.terms.end_date)
+
+  (read_on, end, changed) =
+    (van.odometer.latest().date, van.terms.end_date, van.with_route(next, day))
+  splits_at(own, max(read_on, van.route_after), day, end)
+  prove changed.route == next and max(read_on, changed.route_after) == day
+  prove changed.miles_on_past()
+      == van.miles_on_past() + own.miles_between(max(read_on, van.route_after), day) by {
+    cases van.route_after < day
+  }
+}
+
+pub proof fn trades_those_days(van: Van, own: Route, taken: Route, today: Date, last_day: Date) {
+  require van.route == own and van.route_after <= today
+  require van.odometer.latest().date <= today < last_day <= van.terms.end_date
+  claim van.with_route(taken, today).with_route(own, last_day).miles_at_end()
+    == van.miles_at_end()
+      - own.miles_between(today, last_day)
+      + taken.miles_between(today, last_day)
+
+  replaces_the_rest(van, own, taken, today)
+  replaces_the_rest(van.with_route(taken, today), taken, own, last_day)
+  splits_at(own, today, last_day, van.terms.end_date)
+  splits_at(taken, today, last_day, van.terms.end_date)
 }

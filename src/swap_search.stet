@@ -1,8 +1,9 @@
 // Finds the pair of vans and the last day whose swap would save a customer the most.
 import time { Date }
+import ../share/route { repeats_weekly }
 import ../share/terms { Terms }
-import ./swap_length { Outlook }
-import ./van { Van }
+import ./swap_length { Outlook, saving_over }
+import ./van { Van, is_the_projection, trades_those_days }
 
 // `first` and `second` are positions in the list of vans.
 pub data Swap { first: Size, second: Size, last_day: Date, saving: Int }
@@ -35,10 +36,10 @@ pub spec fn real_saving(a: Van, b: Van, today: Date, last_day: Date) -> Int {
   route_a = a.route else return 0
   route_b = b.route else return 0
   moved = route_a.miles_between(today, last_day) - route_b.miles_between(today, last_day)
-  charge_at(a.terms, miles_at_end(a))
-    + charge_at(b.terms, miles_at_end(b))
-    - charge_at(a.terms, miles_at_end(a) - moved)
-    - charge_at(b.terms, miles_at_end(b) + moved)
+  charge_at(a.terms, a.miles_at_end())
+    + charge_at(b.terms, b.miles_at_end())
+    - charge_at(a.terms, a.miles_at_end() - moved)
+    - charge_at(b.terms, b.miles_at_end() + moved)
 }
 
 pub spec fn saves_at_most(a: Van, b: Van, today: Date, limit: Int) -> Bool {
@@ -54,29 +55,33 @@ pub spec fn saves_less_before(a: Van, b: Van, today: Date, last_day: Date) -> Bo
 }
 
 spec fn charge_at(terms: Terms, miles: Int) -> Int {
-  max(0, miles - terms.allowance) * terms.pence_per_mile
-}
-
-spec fn miles_at_end(van: Van) -> Int {
   opaque
-  (read_on, end) = (van.odometer.latest().date, van.terms.end_date)
-  van.miles_read()
-    + van.past_routes.sum(
-      past => past.route.miles_between(max(read_on, past.after), min(end, past.through))
-    )
-    + (van.route?.miles_between(max(read_on, van.route_after), end) else 0)
+  max(0, miles - terms.allowance) * terms.pence_per_mile
 }
 
 // That's just how much less the customer's screen would then show, and no mile is lost on the way.
 pub proof fn saving_is_real(a: Van, b: Van, today: Date, last_day: Date) {
   claim if may_swap(a, b, today, last_day)
       and a.route is some(route_a)
-      and b.route is some(route_b) {
+      and b.route is some(route_b)
+      and a.with_route_until(route_b, today, last_day) returns new_a
+      and b.with_route_until(route_a, today, last_day) returns new_b {
     real_saving(a, b, today, last_day)
-      == a.projected_charge(today)
-        + b.projected_charge(today)
-        - a.with_route_until(route_b, today, last_day).projected_charge(today)
-        - b.with_route_until(route_a, today, last_day).projected_charge(today)
+        == a.projected_charge(today)
+          + b.projected_charge(today)
+          - new_a.projected_charge(today)
+          - new_b.projected_charge(today)
+      and a.projected_miles(today) + b.projected_miles(today)
+        == new_a.projected_miles(today) + new_b.projected_miles(today)
+  }
+
+  if may_swap(a, b, today, last_day) and a.route is some(route_a) and b.route is some(route_b) {
+    trades_those_days(a, route_a, route_b, today, last_day)
+    trades_those_days(b, route_b, route_a, today, last_day)
+    charge_follows_miles(a, today)
+    charge_follows_miles(b, today)
+    charge_follows_miles(a.with_route(route_b, today).with_route(route_a, last_day), today)
+    charge_follows_miles(b.with_route(route_a, today).with_route(route_b, last_day), today)
   }
 }
 
@@ -113,25 +118,47 @@ pub fn best_swap(vans: [Van], today: Date) -> Swap? {
         saves_at_most(vans[i], vans[second], today, best?.saving else 0)
       }
 
-      if outlooks[first] is some(a)
-          and outlooks[second] is some(b)
-          and swap_length.best_length(a, b) is some(length)
-          and length.saving > (best?.saving else 0) {
-        best = Swap {
-          first,
-          second,
-          last_day: days_after(today, length.days),
-          saving: length.saving,
-        }
-      }
+      found = best_of_pair(vans, outlooks, first, second, today)
+      if found is some(swap) and swap.saving > (best?.saving else 0) { best = swap }
     }
   }
 
   best
 }
 
+fn best_of_pair(
+  vans: [Van],
+  outlooks: [Outlook?],
+  first: Size,
+  second: Size,
+  today: Date,
+) -> Swap? {
+  proved require first < second < vans.size == outlooks.size
+  proved require describes(outlooks[first], vans[first], today)
+  proved require describes(outlooks[second], vans[second], today)
+  claim saves_at_most(vans[first], vans[second], today, result?.saving else 0)
+  claim if result is some(swap) {
+    swap.first == first
+      and swap.second == second
+      and 0 < swap.saving == real_saving(vans[first], vans[second], today, swap.last_day)
+      and saves_less_before(vans[first], vans[second], today, swap.last_day)
+  }
+
+  prove every day: Date {
+    real_saving(vans[first], vans[second], today, day)
+      == saving_until(outlooks[first], outlooks[second], today, day)
+  } by {
+    outlooks_suffice(vans[first], vans[second], outlooks[first], outlooks[second], today, day)
+  }
+
+  length = try swap_length.best_length(try outlooks[first], try outlooks[second])
+  Swap { first, second, last_day: days_after(today, length.days), saving: length.saving }
+}
+
 // This is none if the van isn't on offer.
 fn outlook_of(van: Van, today: Date) -> Outlook? {
+  claim describes(result, van, today)
+
   route = try van.route
   is_offered = van.stage() == :on_hire
     and today < van.terms.end_date
@@ -140,12 +167,81 @@ fn outlook_of(van: Van, today: Date) -> Outlook? {
     and van.route_after <= today
 
   if not is_offered { return none }
-  Outlook {
+  next_week = List.filled_by(7, day => days_after(today, day + 1))
+  outlook = Outlook {
     miles_over: van.projected_miles(today) - van.terms.allowance,
     pence_per_mile: van.terms.pence_per_mile,
     days_left: time.days_between(today, van.terms.end_date),
-    first_week: List.filled_by(7, day => route.miles_between(today, days_after(today, day + 1))),
+    first_week: next_week.map(day => route.miles_between(today, day)),
   }
+
+  proof is_the_projection(van, today)
+  prove every day: Date {
+    if today < day {
+      outlook.miles_in(days_until(today, day)) == route.miles_between(today, day)
+    }
+  } by {
+    elapsed = days_until(today, day) - 1
+    repeats_weekly(
+      route,
+      today,
+      next_week[6],
+      next_week[elapsed.floor_mod(7)],
+      elapsed.floor_div(7),
+      day,
+    )
+  }
+
+  outlook
 }
 
-fn days_after(today: Date, days: Int) -> Date { Date.from_day_number(today.day_number() + days) }
+fn days_after(today: Date, days: Int) -> Date {
+  claim days_until(today, result) == days
+
+  Date.from_day_number(today.day_number() + days)
+}
+
+// ## Lemmas
+
+spec fn days_until(today: Date, day: Date) -> Int { day.day_number() - today.day_number() }
+
+spec fn describes(found: Outlook?, van: Van, today: Date) -> Bool {
+  opaque
+  outlook = found else return not takes_part(van, today)
+  takes_part(van, today)
+    and outlook.miles_over == van.miles_at_end() - van.terms.allowance
+    and outlook.pence_per_mile == van.terms.pence_per_mile
+    and outlook.days_left == days_until(today, van.terms.end_date)
+    and van.route is some(route)
+    and every day: Date {
+      if today < day {
+        outlook.miles_in(days_until(today, day)) == route.miles_between(today, day)
+      }
+    }
+}
+
+spec fn saving_until(first: Outlook?, second: Outlook?, today: Date, last_day: Date) -> Int {
+  (some(a), some(b)) = (first, second) else return 0
+  days = days_until(today, last_day)
+  if 1 <= days <= min(a.days_left, b.days_left) { saving_over(a, b, days) } else { 0 }
+}
+
+proof fn outlooks_suffice(
+  a: Van,
+  b: Van,
+  of_a: Outlook?,
+  of_b: Outlook?,
+  today: Date,
+  last_day: Date,
+) {
+  require describes(of_a, a, today) and describes(of_b, b, today)
+  claim real_saving(a, b, today, last_day) == saving_until(of_a, of_b, today, last_day)
+}
+
+proof fn charge_follows_miles(van: Van, today: Date) {
+  require van.stage() == :on_hire and today <= van.terms.end_date
+  claim van.projected_miles(today) == van.miles_at_end()
+  claim van.projected_charge(today) == charge_at(van.terms, van.miles_at_end())
+
+  is_the_projection(van, today)
+}

@@ -1,6 +1,6 @@
 // One hire of a van, and the projection of its miles and its charge. Money is in pence.
 import time { Date }
-import ../share/route { Route }
+import ../share/route { Route, splits_at }
 import ../share/terms { Terms }
 import ./odometer { Odometer }
 

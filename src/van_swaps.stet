@@ -14,7 +14,6 @@ pub fn Van.running_swap(self, today: Date) -> Stint? {
 pub fn Van.is_in_swap(self, today: Date) -> Bool {
   @stints.last() is some(stint)
     and today < stint.last_day
-    and @route is not none
     and @route_after == stint.last_day
     and @past_routes.last() is some(taken)
     and taken.after < taken.through == stint.last_day
@@ -64,7 +63,11 @@ pub fn Van.with_current_changed(self, route: Route, today: Date) -> Van {
       and @without_swap_back(today).has_no_changes_after(today) {
     every day: Int {
       result.miles_on(day)
-        == if today.day_number() < day <= @route_after.day_number() { route.miles_on(day) } else { @miles_on(day) }
+        == if today.day_number() < day <= @route_after.day_number() {
+          route.miles_on(day)
+        } else {
+          @miles_on(day)
+        }
     }
   }
 
@@ -76,7 +79,8 @@ pub fn Van.with_current_corrected(self, route: Route, today: Date) -> Van {
   claim if not @is_in_swap(today) { result == @with_route_corrected(route) }
   claim result.current_route(today) == route
   claim every day: Int {
-    if day <= @current_route_after(today).day_number() or (@is_in_swap(today) and day > @route_after.day_number()) {
+    if day <= @current_route_after(today).day_number()
+        or (@is_in_swap(today) and day > @route_after.day_number()) {
       result.miles_on(day) == @miles_on(day)
     }
   }
@@ -85,7 +89,8 @@ pub fn Van.with_current_corrected(self, route: Route, today: Date) -> Van {
 }
 
 fn Van.add_swap_back_to(self, take altered: Van, today: Date) -> Van {
-  if @is_in_swap(today) and @route is some(own) { altered.with_route(own, @route_after) } else { altered }
+  if not @is_in_swap(today) { return altered }
+  altered.with_route(@route else panic("a van in a swap has a route to get back"), @route_after)
 }
 
 // The latest day that a swap of this van can run through.
@@ -93,7 +98,8 @@ pub fn Van.out_until(self, today: Date) -> Date {
   if @stage() == :on_hire { max(today, @terms.end_date) } else { today }
 }
 
-// Both are in the same running swap, through the same day, and each gets back what the other drives.
+// Both are in the same running swap, through the same day, and each gets back what the other
+// drives.
 pub fn are_paired(a_id: Str, a: Van, b_id: Str, b: Van, today: Date) -> Bool {
   a_id != b_id and a.has_lent_route(b_id, b, today) and b.has_lent_route(a_id, a, today)
 }

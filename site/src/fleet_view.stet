@@ -23,7 +23,10 @@ pub view FleetView(fleet: Fleet) {
   <TotalsStrip totals={fleet.totals}/>
   <SwapBackNotice vans={fleet.vans}/>
   <Advice fleet={fleet}/>
-  <RunningSwaps swaps={fleet.running_swaps} own_total={if fleet.may_plan_routes { fleet.totals.charge } else { none }}/>
+  <RunningSwaps
+    swaps={fleet.running_swaps}
+    own_total={if fleet.may_plan_routes { fleet.totals.charge } else { none }}
+  />
   <tabs.Tabs id="fleet" aria-label="Lists" items={Tab.all} selected={@tab} on.select={@tab = value}>
     view label(item) { {item.label} }
   </tabs.Tabs>

@@ -10,7 +10,11 @@ import ./van_parts { Plate }
 import ./words
 
 // Only someone who may end them has an `own_total`, which is their total projected charge.
-pub view RunningSwaps(swaps: List<RunningSwap>, own_total: Int? = none, shows_customer: Bool = false) {
+pub view RunningSwaps(
+  swaps: List<RunningSwap>,
+  own_total: Int? = none,
+  shows_customer: Bool = false,
+) {
   live columns = [
     data_table.column("first.registration", "One van"),
     data_table.column("second.registration", "The other"),
@@ -30,7 +34,9 @@ pub view RunningSwaps(swaps: List<RunningSwap>, own_total: Int? = none, shows_cu
           "second.registration" => <PartyCell party={swap.second}/>
           "customer" => <a href="/customers/{swap.business_id}">{swap.customer}</a>
           "last_day" => "{locale.date(swap.last_day)}"
-          "actions" => if own_total is some(total) { <EndButton key={swap.id} swap={swap} total={total}/> }
+          "actions" => if own_total is some(total) {
+            <EndButton key={swap.id} swap={swap} total={total}/>
+          }
           else => {}
         }
       }
@@ -91,5 +97,9 @@ fn plan_for(van: VanSummary) -> Text {
   if van.stage != :on_hire { return "{name} has gone back to the depot." }
   if van.days_left <= 0 { return "{name} is due back at the depot." }
   route = van.route else panic("a van that has been in a swap has a route")
-  if van.swap_back is none { "{name} drives {route.name}." } else { "{name} drives {route.name}, in a new swap." }
+  if van.swap_back is none {
+    "{name} drives {route.name}."
+  } else {
+    "{name} drives {route.name}, in a new swap."
+  }
 }

@@ -44,9 +44,7 @@ view SwapCard(suggestion: Suggestion, total: Int, may_adopt: Bool) {
         <h2>
           "Swap two routes and save " <span class="success">{words.pounds(suggestion.saving)}</span>
         </h2>
-        <p>
-          "Swap from tomorrow through {locale.date(suggestion.last_day)}, and then swap back."
-        </p>
+        <p>"Swap from tomorrow through {locale.date(suggestion.last_day)}, and then swap back."</p>
         <p>
           "Projected charges would fall from {words.pounds(total)} to {words.pounds(total - suggestion.saving)}."
         </p>
