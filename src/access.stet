@@ -174,6 +174,12 @@ pub fn swaps_of(db: State, viewer: Viewer, business_id: Str) -> List<(Text, Adop
 
 // Another customer's swap gets the same answer as one that doesn't exist.
 pub fn own_swap(db: State, viewer: Viewer, id: Str) -> AdoptedSwap {
+  claim if succeeds {
+    viewer.standing is :customer(business_id)
+      and db.swaps.row((business_id, id)) is some(row)
+      and identical(state.inside(row), result)
+  }
+
   if viewer.standing is :customer(business_id)
       and db.swaps.get((business_id, id)) is some(stored)
       and look_inside(viewer, stored) is some(swap) {

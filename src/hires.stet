@@ -3,7 +3,7 @@ import calls { Edit, Seen }
 import time { Date }
 import server/backend { Staff, Tx }
 import ../share/terms { Miles, Terms }
-import ./access { Viewer }
+import ./access { Hire, Viewer }
 import ./businesses
 import ./depot_time
 import ./odometer { Odometer, Reading }
@@ -34,13 +34,21 @@ export mutation open(
   id
 }
 
-export mutation change_terms(staff: Staff, edit db: State, edit tx: Tx, id: Text, terms: Edit<Terms>) -> Terms {
+export mutation change_terms(
+  staff: Staff,
+  edit db: State,
+  edit tx: Tx,
+  id: Text,
+  terms: Edit<Terms>,
+) -> Terms {
   viewer = access.as_depot(staff)
   hire = access.hire_to_change(db, viewer, id)
   changed = terms.over(hire.van.terms)
   check_terms(db, viewer, id, changed, hire.van.odometer.first())
   van = Van { ..hire.van, terms: changed }
+  spec before = db
   running_swaps.save_hire(edit db, viewer, hire, van, depot_time.today(tx.now))
+  proof others_still_end_by(before, db, hire, changed.plate_key(), van.odometer.first())
   changed
 }
 
@@ -117,5 +125,24 @@ fn check_follows(earlier: Van, handover: Reading) {
 
   if handover.date < last.date {
     fail calls.invalid("That van was still on its last hire on that start date.")
+  }
+}
+
+// Cutting a swap short doesn't change the other van's registration or its readings.
+proof fn others_still_end_by(
+  before: State,
+  after: State,
+  hire: Hire,
+  plate_key: Str,
+  handover: Reading,
+) {
+  require running_swaps.changes_only_the_pair(before, after, hire)
+  require if hire.van.stints.last() is some(stint) and stint.partner_id != hire.id {
+    identical(after.vans.row(stint.partner_id), before.vans.row(stint.partner_id))
+      or running_swaps.keeps_its_hire(before, after, stint.partner_id, hire.business_id)
+  }
+
+  claim if plate_rules.others_end_by(before, hire.id, plate_key, handover) {
+    plate_rules.others_end_by(after, hire.id, plate_key, handover)
   }
 }

@@ -191,8 +191,8 @@ fn PlainVan.is_offered(self, today: Int) -> Bool {
   @is_out() and @route(today) is not none and @running_swap(today) is none
 }
 
-// It tries each pair for a day longer at a time, and adds up their charges afresh. A tie goes to the
-// earlier vans, and then to the earlier day.
+// It tries each pair for a day longer at a time, and adds up their charges afresh. A tie goes to
+// the earlier vans, and then to the earlier day.
 pub fn cheapest_swap(vans: [PlainVan], today: Int) -> PlainSwap? {
   var best: PlainSwap? = none
   for second in 0..vans.size {

@@ -106,9 +106,24 @@ spec fn Van.miles_on_past(self) -> Int {
   )
 }
 
+spec fn Van.is_out_on(self, day: Date) -> Bool { @stage() == :on_hire and day <= @terms.end_date }
+
 pub proof fn is_the_projection(van: Van, today: Date) {
-  require van.stage() == :on_hire and today <= van.terms.end_date
+  require van.is_out_on(today)
   claim van.projected_miles(today) == van.miles_at_end()
+}
+
+// A van's stints make no difference to it.
+proof fn goes_by_the_routes(a: Van, b: Van, today: Date) {
+  require a.has_same_routes(b) and identical(a.terms, b.terms) and identical(a.odometer, b.odometer)
+  claim if a.is_out_on(today) { a.projected_miles(today) == b.projected_miles(today) }
+  claim if a.is_out_on(today) { a.projected_charge(today) == b.projected_charge(today) }
+
+  if a.is_out_on(today) {
+    is_the_projection(a, today)
+    is_the_projection(b, today)
+    prove a.miles_at_end() == b.miles_at_end()
+  }
 }
 
 // It replaces the miles from the next day to the end date, and no others.
@@ -142,4 +157,28 @@ pub proof fn trades_those_days(van: Van, own: Route, taken: Route, today: Date, 
   replaces_the_rest(van.with_route(taken, today), taken, own, last_day)
   splits_at(own, today, last_day, van.terms.end_date)
   splits_at(taken, today, last_day, van.terms.end_date)
+}
+
+// Ending a swap gives the van its own route for the days that were left, in place of the other.
+pub proof fn trades_back(van: Van, ended: Van, own: Route, taken: Route, today: Date) {
+  require van.is_in_swap(today) and van.route == own and van.current_route(today) == taken
+  require van.current_route_after(today) <= today and van.odometer.latest().date <= today
+  require van.route_after <= van.out_until(today)
+  require identical(ended.terms, van.terms) and identical(ended.odometer, van.odometer)
+  require ended.has_same_routes(van.without_swap_back(today).with_route(own, today))
+  claim ended.projected_miles(today)
+    == van.projected_miles(today)
+      - taken.miles_between(today, van.route_after)
+      + own.miles_between(today, van.route_after)
+
+  (kept, last_day) = (van.without_swap_back(today), van.route_after)
+  prove kept.with_route(own, last_day).has_same_routes(van)
+  prove kept.with_route(own, last_day).miles_at_end() == van.miles_at_end()
+  prove kept.with_route(own, today).miles_at_end() == ended.miles_at_end()
+  replaces_the_rest(kept, taken, own, last_day)
+  replaces_the_rest(kept, taken, own, today)
+  splits_at(own, today, last_day, van.terms.end_date)
+  splits_at(taken, today, last_day, van.terms.end_date)
+  is_the_projection(van, today)
+  is_the_projection(ended, today)
 }

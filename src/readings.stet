@@ -55,6 +55,8 @@ export mutation add(
 }
 
 pub fn record(edit db: State, tx: Tx, hire: Hire, reading: Reading) {
+  proved require db.has_van(hire.id, hire.business_id, hire.van)
+
   today = depot_time.today(tx.now)
   changed = Van { ..hire.van, odometer: hire.van.odometer.with_reading(reading, today) }
   running_swaps.save_hire(edit db, access.as_author(db, tx), hire, changed, today)
@@ -69,7 +71,13 @@ pub fn latest_of(van: Van) -> LatestReading {
 }
 
 // This may leave the van handed back, if the reading had put it back on hire.
-export mutation strike_latest(staff: Staff, edit db: State, edit tx: Tx, id: Text, seen: Seen<LatestReading>) {
+export mutation strike_latest(
+  staff: Staff,
+  edit db: State,
+  edit tx: Tx,
+  id: Text,
+  seen: Seen<LatestReading>,
+) {
   viewer = access.as_depot(staff)
   hire = access.hire_to_change(db, viewer, id)
   seen.check_unchanged(latest_of(hire.van))

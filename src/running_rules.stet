@@ -1,4 +1,7 @@
 // What has to be true of a swap once it's running. `State.rules` runs these after every change.
+//
+// The small claims here, and on the other rules' helpers, let a proof take a helper as a whole.
+// Without them it reads every helper's code at once, and gets lost.
 import time { Date }
 import server/saved_state { Tx }
 import ./depot_time
@@ -10,29 +13,16 @@ import ./van_rules
 pub fn keep_swaps_in_step(before: State, after: State, edit tx: Tx) {
   (today, is_depot) = (depot_time.today(tx.now), tx.role >= Role.staff.rank())
 
-  // Another rule stops these hires from being removed. One is only out of step to begin with if the
-  // server's clock has been put back.
+  // Another rule stops these hires from being removed.
   pairs = after.vans.all_changes(before.vans, (id, _, now) => {
-    if now is none or not is_in_step(before, id, today) { return true }
-    is_in_step(after, id, today) and is_in_step(after, partner_id(before, id, today) else id, today)
+    now is none or stays_in_step(before, after, id, today)
   })
 
   kept_pairs = tx.keeps_rule("both vans of a swap get their routes back, on the same day", pairs)
   proved require kept_pairs
 
-  last_days = after.vans.all_changes(before.vans, (id, old_row, new_row) => {
-    (some(old_stored), some(stored)) = (old_row, new_row) else return true
-    (was, now) = (inside(old_stored), inside(stored))
-    if now.stints == was.stints { return now.is_in_swap(today) == was.is_in_swap(today) }
-    stint = now.stints.last() else return false
-    if now.stints.size > was.stints.size {
-      return is_just_recorded(before, after, (stored.owner, stint.swap_id), id)
-    }
-
-    partner = after.vans.get(stint.partner_id) else return false
-    van_rules.only_cuts_a_swap_short(was, now, today)
-      and (stint.last_day == min(now.out_until(today), inside(partner).out_until(today))
-        or (stint.last_day == today and not is_depot))
+  last_days = after.vans.all_changes(before.vans, (id, was, now) => {
+    was is none or now is none or keeps_its_last_day(before, after, id, today, is_depot)
   })
 
   kept_last_days = tx.keeps_rule(
@@ -40,6 +30,41 @@ pub fn keep_swaps_in_step(before: State, after: State, edit tx: Tx) {
     last_days,
   )
   proved require kept_last_days
+}
+
+// A van is only out of step to begin with if the server's clock has been put back.
+pub fn stays_in_step(before: State, after: State, id: Str, today: Date) -> Bool {
+  claim if before.vans.row(id) is none
+      and after.vans.row(id) is some(row)
+      and inside(row).stints.is_empty() {
+    result
+  }
+
+  if not is_in_step(before, id, today) { return true }
+  is_in_step(after, id, today) and is_in_step(after, partner_id(before, id, today) else id, today)
+}
+
+pub fn keeps_its_last_day(
+  before: State,
+  after: State,
+  id: Str,
+  today: Date,
+  is_depot: Bool,
+) -> Bool {
+  claim if result { after.vans.row(id) is not none }
+
+  (some(old_row), some(row)) = (before.vans.get(id), after.vans.get(id)) else return false
+  (was, now) = (inside(old_row), inside(row))
+  if now.stints == was.stints { return now.is_in_swap(today) == was.is_in_swap(today) }
+  stint = now.stints.last() else return false
+  if now.stints.size > was.stints.size {
+    return is_just_recorded(before, after, (row.owner, stint.swap_id), id)
+  }
+
+  partner = after.vans.get(stint.partner_id) else return false
+  van_rules.only_cuts_a_swap_short(was, now, today)
+    and (stint.last_day == min(now.out_until(today), inside(partner).out_until(today))
+      or (stint.last_day == today and not is_depot))
 }
 
 fn partner_id(db: State, id: Str, today: Date) -> Text? {

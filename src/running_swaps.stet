@@ -7,9 +7,13 @@ import ../share/route { Route }
 import ./access { Hire, Viewer }
 import ./businesses
 import ./depot_time
+import ./running_rules { keeps_its_last_day, stays_in_step }
 import ./state { State, inside }
 import ./summary
-import ./van { Van, are_paired }
+import ./van { Van, are_paired, trades_back }
+import ./van_rules { keeps_route_dates, only_cuts_a_swap_short }
+
+part running_proof
 
 // `route` is the one that the van has taken, as it stands.
 pub data Party { van_id: Text, registration: Text, route: Route }
@@ -65,11 +69,9 @@ pub data Ending { before: Int, after: Int }
 
 export mutation end(edit db: State, edit tx: Tx, id: Text, seen: Seen<Ending>) {
   claim if succeeds {
-    any a: Text {
-      any b: Text {
-        has_ended(old db, db, id, a, b, seen.value, depot_time.today(tx.now))
-      }
-    }
+    db.contacts.row(tx.user_id) is some(business_id)
+      and db.swaps.row((business_id, id)) is some(row)
+      and has_ended(old db, db, id, inside(row).first.id, seen.value, depot_time.today(tx.now))
   }
 
   (viewer, today) = (access.as_route_planner(db, tx), depot_time.today(tx.now))
@@ -87,25 +89,24 @@ export mutation end(edit db: State, edit tx: Tx, id: Text, seen: Seen<Ending>) {
     "Your projected charges have changed since they were shown, so please take another look.",
   )
 
-  db.put_both(
-    first,
-    first.van.with_swap_cut_short(today, today),
-    second,
-    second.van.with_swap_cut_short(today, today),
-  )
+  spec saved = db
+  cut_short(edit db, first, first.van, second, today, today)
+  proof ends_as_shown(saved, db, id, first, second, seen.value, today)
 }
 
-// These two vans were in that swap, and each has its own route from tomorrow. No mile is lost, no
-// other van changes, and their charges change by just as much as the totals that were shown.
+// This van and its partner were in that swap, and each has its own route from tomorrow. No mile is
+// lost, no other van changes, and their charges change by just as much as the totals that were
+// shown.
 spec fn has_ended(
   before: State,
   after: State,
   swap_id: Str,
   a: Str,
-  b: Str,
   shown: Ending,
   today: Date,
 ) -> Bool {
+  opaque
+  b = saved_van(before, a)?.running_swap(today)?.partner_id else return false
   (some(old_a), some(old_b)) = (saved_van(before, a), saved_van(before, b)) else return false
   (some(new_a), some(new_b)) = (saved_van(after, a), saved_van(after, b)) else return false
   a != b
@@ -134,6 +135,13 @@ spec fn saved_van(db: State, id: Str) -> Van? { inside(try db.vans.row(id)) }
 // The other van of a running swap. They're only out of step if the server's clock has been put
 // back.
 fn partner_of(db: State, viewer: Viewer, hire: Hire, today: Date) -> Hire {
+  claim if succeeds {
+    db.has_van(result.id, hire.business_id, result.van)
+      and result.business_id == hire.business_id
+      and result.van.stage() == :on_hire
+      and are_paired(hire.id, hire.van, result.id, result.van, today)
+  }
+
   stint = hire.van.running_swap(today) else panic("only a van in a running swap has a partner")
   partner = access.hire(db, viewer, stint.partner_id)
   if partner.business_id != hire.business_id
@@ -148,27 +156,82 @@ fn partner_of(db: State, viewer: Viewer, hire: Hire, today: Date) -> Hire {
 
 // Saves a hire whose readings or terms have changed. A swap can't outlast either of its vans, so
 // that may cut it short for both.
-pub fn save_hire(edit db: State, viewer: Viewer, hire: Hire, take changed: Van, today: Date) {
+pub fn save_hire(edit db: State, viewer: Viewer, hire: Hire, changed: Van, today: Date) {
+  proved require db.has_van(hire.id, hire.business_id, hire.van)
+    and is_with_same_routes(changed, hire.van, today)
+  claim if succeeds {
+    db.vans.row(hire.id) is some(row)
+      and row.owner == hire.business_id
+      and identical(inside(row).terms, changed.terms)
+      and identical(inside(row).odometer, changed.odometer)
+      and is_lawful(old db, db, hire.id, today, is_depot: true)
+      and is_lawful(old db, db, hire.id, today, is_depot: false)
+  }
+
+  claim changes_only_the_pair(old db, db, hire)
+  claim if succeeds and hire.van.stints.last() is some(stint) and stint.partner_id != hire.id {
+    identical(db.vans.row(stint.partner_id), (old db).vans.row(stint.partner_id))
+      or (keeps_its_hire(old db, db, stint.partner_id, hire.business_id)
+        and is_lawful(old db, db, stint.partner_id, today, is_depot: true)
+        and is_lawful(old db, db, stint.partner_id, today, is_depot: false))
+  }
+
   last_day = changed.out_until(today)
+  spec saved = db
   if changed.running_swap(today) is some(stint) and last_day < stint.last_day {
-    partner = partner_of(db, viewer, hire, today)
-    db.put_both(
-      hire,
-      changed.with_swap_cut_short(today, last_day),
-      partner,
-      partner.van.with_swap_cut_short(today, last_day),
-    )
+    cut_short(edit db, hire, changed, partner_of(db, viewer, hire, today), today, last_day)
   } else {
     db.put_van(hire.id, hire.business_id, changed)
+    proof carrying_on_is_lawful(saved, db, hire, changed, today)
   }
+}
+
+// `changed` is the first van, with any new readings or terms.
+fn cut_short(edit db: State, a: Hire, changed: Van, b: Hire, today: Date, last_day: Date) {
+  proved require may_cut_short(db, a, changed, b, today, last_day)
+  claim db.has_van(a.id, a.business_id, changed.with_swap_cut_short(today, last_day))
+  claim db.has_van(b.id, a.business_id, b.van.with_swap_cut_short(today, last_day))
+  claim every id: Text {
+    id == a.id or id == b.id or identical(db.vans.row(id), (old db).vans.row(id))
+  }
+
+  claim is_lawful(old db, db, a.id, today, is_depot: false)
+    and is_lawful(old db, db, b.id, today, is_depot: false)
+  claim if last_day == changed.out_until(today) {
+    is_lawful(old db, db, a.id, today, is_depot: true)
+      and is_lawful(old db, db, b.id, today, is_depot: true)
+  }
+
+  (new_a, new_b) =
+    (changed.with_swap_cut_short(today, last_day), b.van.with_swap_cut_short(today, last_day))
+  spec saved = db
+  db.put_both(a, new_a, b, new_b)
+  proof cutting_short_is_lawful(saved, db, a, changed, b, new_a, new_b, today, last_day)
 }
 
 // Saves a hire whose current route has been changed or corrected. If that's another van's, it will
 // return to it as altered.
-pub fn save_route(edit db: State, viewer: Viewer, hire: Hire, take altered: Van, today: Date) {
+pub fn save_route(edit db: State, viewer: Viewer, hire: Hire, altered: Van, today: Date) {
+  proved require db.has_van(hire.id, hire.business_id, hire.van)
+    and is_altered(altered, hire.van, today)
+  claim if succeeds {
+    db.has_van(hire.id, hire.business_id, altered)
+      and is_lawful(old db, db, hire.id, today, is_depot: false)
+  }
+
+  claim changes_only_the_pair(old db, db, hire)
+  claim if succeeds and hire.van.stints.last() is some(stint) and stint.partner_id != hire.id {
+    identical(db.vans.row(stint.partner_id), (old db).vans.row(stint.partner_id))
+      or (hire.van.is_in_swap(today)
+        and keeps_its_hire(old db, db, stint.partner_id, hire.business_id)
+        and is_lawful(old db, db, stint.partner_id, today, is_depot: false))
+  }
+
+  spec saved = db
   if hire.van.is_in_swap(today) and altered.current_route(today) is some(route) {
     partner = partner_of(db, viewer, hire, today)
     db.put_both(hire, altered, partner, partner.van.with_route_corrected(route))
+    proof passing_on_is_lawful(saved, db, hire, altered, partner, route, today)
   } else {
     db.put_van(hire.id, hire.business_id, altered)
   }

@@ -93,7 +93,7 @@ pub fn State.put_van(edit self, id: Str, business_id: Str, take van: Van) {
   @vans.put(id, Private(business_id, van))
 }
 
-pub fn State.put_both(edit self, a: Hire, take new_a: Van, b: Hire, take new_b: Van) {
+pub fn State.put_both(edit self, a: Hire, new_a: Van, b: Hire, new_b: Van) {
   proved require a.id != b.id
   claim @has_van(a.id, a.business_id, new_a) and @has_van(b.id, b.business_id, new_b)
   claim every id: Text {

@@ -12,7 +12,7 @@ pub data Side { van_id: Text, terms: Terms, miles_read: Int, now: Forecast, swap
 pub data Suggestion { first: Side, second: Side, last_day: Date, saving: Int }
 
 // The figures for one van, as it is and with the other's route through `last_day`.
-spec fn Side.shows(self, hire: Hire, other: Hire, today: Date, last_day: Date) -> Bool {
+pub spec fn Side.shows(self, hire: Hire, other: Hire, today: Date, last_day: Date) -> Bool {
   @van_id == hire.id
     and @terms == hire.van.terms
     and @miles_read == hire.van.miles_read()
@@ -33,6 +33,7 @@ pub spec fn Suggestion.shows(self, a: Hire, b: Hire, today: Date) -> Bool {
     and swap_search.saves_less_before(a.van, b.van, today, @last_day)
     and @first.shows(a, b, today, @last_day)
     and @second.shows(b, a, today, @last_day)
+    and @first.swapped.miles + @second.swapped.miles == @first.now.miles + @second.now.miles
     and @saving > 0
     and @saving
       == @first.now.charge + @second.now.charge - @first.swapped.charge - @second.swapped.charge
@@ -40,11 +41,13 @@ pub spec fn Suggestion.shows(self, a: Hire, b: Hire, today: Date) -> Bool {
 
 // The saved van now has the routes, the last day, the miles and the charge that were shown for it.
 pub spec fn Side.has_come_true(self, db: State, today: Date, last_day: Date) -> Bool {
-  db.vans.row(@van_id) is some(row)
-    and inside(row).current_route(today) == @swapped.route
-    and inside(row).running_swap(today)?.last_day == last_day
-    and inside(row).route == @now.route
-    and @swapped.is_for(inside(row), today)
+  opaque
+  row = db.vans.row(@van_id) else return false
+  van = inside(row)
+  van.current_route(today) == @swapped.route
+    and van.running_swap(today)?.last_day == last_day
+    and van.route == @now.route
+    and @swapped.is_for(van, today)
 }
 
 spec fn no_pair_saves_over(hires: [Hire], limit: Int, today: Date) -> Bool {
@@ -93,7 +96,18 @@ pub fn suggest(hires: [Hire], today: Date) -> Suggestion? {
   claim no_pair_saves_over(hires, result?.saving else 0, today)
 
   open = hires.filter(hire => hire.van.stage() == :on_hire)
-  swap = try swap_search.best_swap(open.map(hire => hire.van), today)
+  found = swap_search.best_swap(open.map(hire => hire.van), today)
+  spec limit = found?.saving else 0
+  prove every a in hires {
+    every b in hires {
+      saves_at_most(a.van, b.van, today, limit) == saves_at_most(b.van, a.van, today, limit)
+        and (a.van.stage() == :on_hire or saves_at_most(a.van, b.van, today, limit))
+    }
+  } by {
+    swap_search.holds_either_way(a.van, b.van, today, limit)
+  }
+
+  swap = try found
   suggestion_for(open[swap.first], open[swap.second], swap, today)
 }
 

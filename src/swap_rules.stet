@@ -1,9 +1,11 @@
 // What has to be true of an adopted swap. `State.rules` runs these after every change.
 import time { Date }
 import server/saved_state { Tx }
+import ../share/route { Route }
 import ./depot_time
 import ./state { AdoptedSwap, State, SwappedVan, inside }
-import ./van { Stint }
+import ./van { Stint, Van }
+import ./van_rules
 
 pub fn keep_swaps_fair(before: State, after: State, edit tx: Tx) {
   employer = before.contacts.get(tx.user_id)
@@ -83,7 +85,15 @@ pub spec fn was_never_swapped(db: State, business_id: Str, id: Str) -> Bool {
   }
 }
 
-pub fn is_carried_out(before: State, after: State, business_id: Str, swap_id: Str, swap: AdoptedSwap) -> Bool {
+pub fn is_carried_out(
+  before: State,
+  after: State,
+  business_id: Str,
+  swap_id: Str,
+  swap: AdoptedSwap,
+) -> Bool {
+  claim if result { swap.last_day is not none }
+
   last_day = swap.last_day else return false
   first = Stint { swap_id, partner_id: swap.second.id, last_day }
   second = Stint { swap_id, partner_id: swap.first.id, last_day }
@@ -109,14 +119,25 @@ fn took_route(
   giver.owner == business_id
     and inside(giver).route == taker.new_route
     and was.terms.registration == taker.registration
-    and was.stage() == :on_hire
-    and was.route is not none
+    and has_taken(was, inside(new_row), stint, taker.new_route, day)
+}
+
+pub fn has_taken(was: Van, now: Van, stint: Stint, route: Route, day: Date) -> Bool {
+  was.stage() == :on_hire
     and not was.is_in_swap(day)
-    and day < stint.last_day <= was.terms.end_date
-    and inside(new_row) == was.with_swap(stint, taker.new_route, day)
+    and stint.last_day <= was.terms.end_date
+    and now.running_swap(day) == stint
+    and now.stints[..now.stints.size - 1] == was.stints
+    and now.current_route(day) == route
+    and van_rules.starts_a_route_after(was, now.without_swap_back(day), day)
+    and now.route == was.route
+    and now.terms == was.terms
+    and now.odometer == was.odometer
 }
 
 pub fn saves_what_it_says(before: State, after: State, swap: AdoptedSwap) -> Bool {
+  claim if result { swap.saving > 0 }
+
   first = saving_on(before, after, swap.first.id, swap.date) else return false
   second = saving_on(before, after, swap.second.id, swap.date) else return false
   swap.saving > 0 and swap.saving == first + second
@@ -128,6 +149,8 @@ fn saving_on(before: State, after: State, van_id: Str, day: Date) -> Int? {
 }
 
 pub fn loses_no_miles(before: State, after: State, swap: AdoptedSwap) -> Bool {
+  claim if result { after.vans.row(swap.first.id) is not none }
+
   first = miles_gained(before, after, swap.first.id, swap.date) else return false
   second = miles_gained(before, after, swap.second.id, swap.date) else return false
   first == -second

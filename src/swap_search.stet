@@ -43,6 +43,7 @@ pub spec fn real_saving(a: Van, b: Van, today: Date, last_day: Date) -> Int {
 }
 
 pub spec fn saves_at_most(a: Van, b: Van, today: Date, limit: Int) -> Bool {
+  opaque
   every last_day: Date { real_saving(a, b, today, last_day) <= limit }
 }
 
@@ -82,6 +83,16 @@ pub proof fn saving_is_real(a: Van, b: Van, today: Date, last_day: Date) {
     charge_follows_miles(b, today)
     charge_follows_miles(a.with_route(route_b, today).with_route(route_a, last_day), today)
     charge_follows_miles(b.with_route(route_a, today).with_route(route_b, last_day), today)
+  }
+}
+
+// It doesn't matter which van comes first, and one that isn't out saves nothing.
+pub proof fn holds_either_way(a: Van, b: Van, today: Date, limit: Int) {
+  claim saves_at_most(a, b, today, limit) == saves_at_most(b, a, today, limit)
+  claim if a.stage() != :on_hire and limit >= 0 { saves_at_most(a, b, today, limit) }
+
+  prove every day: Date {
+    real_saving(a, b, today, day) == real_saving(b, a, today, day)
   }
 }
 

@@ -6,10 +6,13 @@ import server/backend { Tx }
 import ./access { Hire, Viewer }
 import ./account
 import ./depot_time
+import ./running_swaps
 import ./state { AdoptedSwap, State, SwappedVan, inside }
 import ./swap_rules
-import ./suggestions { Suggestion, route_of }
-import ./van { Stint, Van }
+import ./swap_search
+import ./suggestions { Side, Suggestion, route_of }
+import ./van { Stint, Van, are_paired }
+import ./van_rules { keeps_route_dates }
 
 export mutation adopt(edit db: State, edit tx: Tx, seen: Seen<Suggestion>) {
   // The customer gets what they were shown.
@@ -38,18 +41,8 @@ export mutation adopt(edit db: State, edit tx: Tx, seen: Seen<Suggestion>) {
   viewer = access.as_route_planner(db, tx)
   today = depot_time.today(tx.now)
   best = still_the_best(db, viewer, seen, today)
-  first = access.hire_to_change(db, viewer, best.first.van_id)
-  second = access.hire_to_change(db, viewer, best.second.van_id)
-  prove first.business_id == second.business_id and best.shows(first, second, today)
+  (first, second) = hires_in(db, viewer, best, today)
   id = tx.new_id()
-  spec before = db
-  db.put_both(
-    first,
-    swapped(first, second, id, today, best.last_day),
-    second,
-    swapped(second, first, id, today, best.last_day),
-  )
-
   adopted = AdoptedSwap {
     date: today,
     author_id: tx.user_id,
@@ -59,8 +52,7 @@ export mutation adopt(edit db: State, edit tx: Tx, seen: Seen<Suggestion>) {
     last_day: best.last_day,
   }
 
-  proof keeps_the_rules(before, db, first, second, best, id, adopted)
-  db.add_swap(id, first.business_id, adopted)
+  carry_out(edit db, first, second, best, id, adopted)
 }
 
 // `seen` comes from the browser, so it's only compared with what the server would suggest now.
@@ -81,8 +73,64 @@ fn still_the_best(db: State, viewer: Viewer, seen: Seen<Suggestion>, today: Date
 const out_of_date =
   "Your vans have changed since that swap was suggested, so please take another look."
 
-fn swapped(taker: Hire, giver: Hire, swap_id: Str, today: Date, last_day: Date) -> Van {
-  taker.van.with_swap(Stint { swap_id, partner_id: giver.id, last_day }, route_of(giver.van), today)
+fn hires_in(db: State, viewer: Viewer, best: Suggestion, today: Date) -> (Hire, Hire) {
+  proved require db.vans.row(best.first.van_id) is some(row)
+    and suggestions.is_best_for(db, row.owner, best, today)
+  claim if succeeds {
+    result.0.id == best.first.van_id
+      and result.1.id == best.second.van_id
+      and result.0.business_id == result.1.business_id
+      and viewer.may_see(result.0.business_id)
+      and db.has_van(result.0.id, result.0.business_id, result.0.van)
+      and db.has_van(result.1.id, result.0.business_id, result.1.van)
+  }
+
+  claim if succeeds { best.shows(result.0, result.1, today) }
+
+  (
+    access.hire_to_change(db, viewer, best.first.van_id),
+    access.hire_to_change(db, viewer, best.second.van_id),
+  )
+}
+
+// Gives each van the other's route, and saves the record.
+fn carry_out(edit db: State, a: Hire, b: Hire, best: Suggestion, id: Str, swap: AdoptedSwap) {
+  proved require db.has_van(a.id, a.business_id, a.van) and db.has_van(b.id, a.business_id, b.van)
+  proved require a.business_id == b.business_id and best.shows(a, b, swap.date)
+  proved require swap.first == for_the_record(a, b) and swap.second == for_the_record(b, a)
+  proved require swap.saving == best.saving and swap.last_day == best.last_day
+  claim db.swaps.row((a.business_id, id)) is some(row)
+    and row.owner == a.business_id
+    and identical(inside(row), swap)
+  claim db.swaps.differs_only_at((old db).swaps, (a.business_id, id))
+    and (old db).swaps.row((a.business_id, id)) is none
+  claim swap_rules.is_carried_out(old db, db, a.business_id, id, swap)
+  claim swap_rules.saves_what_it_says(old db, db, swap)
+  claim swap_rules.loses_no_miles(old db, db, swap)
+  claim running_swaps.keeps_its_hire(old db, db, a.id, a.business_id)
+    and running_swaps.keeps_its_hire(old db, db, b.id, a.business_id)
+  claim best.first.has_come_true(db, swap.date, best.last_day)
+  claim best.second.has_come_true(db, swap.date, best.last_day)
+  claim running_swaps.is_lawful(old db, db, a.id, swap.date, is_depot: false)
+  claim running_swaps.is_lawful(old db, db, b.id, swap.date, is_depot: false)
+  claim every other: Text {
+    other == a.id or other == b.id or identical(db.vans.row(other), (old db).vans.row(other))
+  }
+
+  (of_a, of_b) = (stint_with(b, id, best), stint_with(a, id, best))
+  new_a = a.van.with_swap(of_a, best.first.swapped.route, swap.date)
+  new_b = b.van.with_swap(of_b, best.second.swapped.route, swap.date)
+  proof is_as_shown(best.first, a, b, new_a, of_a, swap.date)
+  proof is_as_shown(best.second, b, a, new_b, of_b, swap.date)
+  prove are_paired(a.id, new_a, b.id, new_b, swap.date)
+  spec saved = db
+  db.put_both(a, new_a, b, new_b)
+  db.add_swap(id, a.business_id, swap)
+  proof running_swaps.pair_stays_in_step(saved, db, a, b, new_a, new_b, swap.date)
+}
+
+fn stint_with(partner: Hire, swap_id: Str, best: Suggestion) -> Stint {
+  Stint { swap_id, partner_id: partner.id, last_day: best.last_day }
 }
 
 fn for_the_record(taker: Hire, giver: Hire) -> SwappedVan {
@@ -132,23 +180,15 @@ fn duty_of(party: SwappedVan) -> Duty {
 
 // ## Lemmas
 
-proof fn keeps_the_rules(
-  before: State,
-  after: State,
-  a: Hire,
-  b: Hire,
-  best: Suggestion,
-  id: Str,
-  swap: AdoptedSwap,
-) {
-  require before.has_van(a.id, a.business_id, a.van) and before.has_van(b.id, a.business_id, b.van)
-  require best.shows(a, b, swap.date)
-    and swap.saving == best.saving
-    and swap.last_day == best.last_day
-  require swap.first == for_the_record(a, b) and swap.second == for_the_record(b, a)
-  require after.has_van(a.id, a.business_id, swapped(a, b, id, swap.date, best.last_day))
-  require after.has_van(b.id, a.business_id, swapped(b, a, id, swap.date, best.last_day))
-  claim swap_rules.is_carried_out(before, after, a.business_id, id, swap)
-  claim swap_rules.saves_what_it_says(before, after, swap)
-  claim swap_rules.loses_no_miles(before, after, swap)
+proof fn is_as_shown(side: Side, hire: Hire, other: Hire, now: Van, stint: Stint, today: Date) {
+  require side.shows(hire, other, today, stint.last_day)
+  require swap_search.may_swap(hire.van, other.van, today, stint.last_day)
+  require identical(now, hire.van.with_swap(stint, side.swapped.route, today))
+  claim side.swapped.miles == now.projected_miles(today)
+  claim side.swapped.charge == now.projected_charge(today)
+  claim keeps_route_dates(hire.van, now, today)
+  claim swap_rules.has_taken(hire.van, now, stint, side.swapped.route, today)
+  claim now.running_swap(today) == stint and stint.last_day <= now.out_until(today)
+  claim now.route == side.now.route and now.current_route(today) == side.swapped.route
+  claim now.current_route_after(today) <= today and now.odometer.latest().date <= today
 }

@@ -3,6 +3,7 @@ import time { Date }
 import ../share/route { Route, splits_at }
 import ../share/terms { Terms }
 import ./odometer { Odometer }
+import ./van_rules { keeps_route_dates }
 
 part projection_proof
 part van_swaps
@@ -33,6 +34,10 @@ pub fn Van.stage(self) -> Stage {
 
 // The miles of this hire that its readings show.
 pub fn Van.miles_read(self) -> Int { @odometer.latest().miles - @odometer.first().miles }
+
+pub fn Van.has_same_routes(self, other: Van) -> Bool {
+  @route == other.route and @route_after == other.route_after and @past_routes == other.past_routes
+}
 
 // The miles that the van drives on one day, which is given by its number.
 pub spec fn Van.miles_on(self, day: Int) -> Int {
@@ -133,6 +138,8 @@ pub fn Van.with_route(self, route: Route, today: Date) -> Van {
 
 // The van drives `taken` from tomorrow through `last_day`, and then the route that it has now.
 pub fn Van.with_route_until(self, taken: Route, today: Date, last_day: Date) -> Van {
+  require @route is not none
+  claim never panics
   claim if @route is not none
       and @route_after <= today < last_day
       and @has_no_changes_after(today) {
@@ -146,7 +153,7 @@ pub fn Van.with_route_until(self, taken: Route, today: Date, last_day: Date) -> 
     }
   }
 
-  own = @route else panic("only a van with a route takes another for a while")
+  own = @route else never
   @with_route(taken, today).with_route(own, last_day)
 }
 

@@ -5,7 +5,7 @@ import ./depot_time
 import ./odometer { Reading }
 import ./roles { Role }
 import ./state { State, inside }
-import ./van { Van }
+import ./van { PastRoute, Stint, Van }
 
 pub fn keep_to_roles(before: State, after: State, edit tx: Tx) {
   is_depot = tx.role >= Role.staff.rank()
@@ -27,10 +27,9 @@ pub fn keep_to_roles(before: State, after: State, edit tx: Tx) {
   proved require kept_terms
 
   // running_rules.stet says when the depot may cut a swap short.
-  routes = not is_depot
-    or all_van_edits(before, after, (was, now) => {
-      has_same_routes(was, now) or only_cuts_a_swap_short(was, now, depot_time.today(tx.now))
-    })
+  routes = not is_depot or all_van_edits(before, after, (was, now) => {
+    now.has_same_routes(was) or only_cuts_a_swap_short(was, now, depot_time.today(tx.now))
+  })
 
   kept_routes = tx.keeps_rule("only its customer sets a van's route", routes)
   proved require kept_routes
@@ -92,19 +91,19 @@ pub fn keep_to_the_calendar(before: State, after: State, edit tx: Tx) {
     tx.keeps_rule("a reading names its author, and isn't dated in the future", readings)
   proved require kept_readings
 
-  // A swap back that's still to come has rules of its own.
-  routes = all_van_edits(before, after, (was, now) => {
-    keeps_route_dates(was.without_swap_back(today), now.without_swap_back(today), today)
-  })
-
+  routes = all_van_edits(before, after, (was, now) => keeps_route_dates(was, now, today))
   kept_routes =
     tx.keeps_rule("a route changes from tomorrow, or is corrected from its first day", routes)
   proved require kept_routes
 }
 
-fn keeps_route_dates(was: Van, now: Van, today: Date) -> Bool {
-  has_same_routes(was, now)
-    or (now.route is some(route) and has_same_routes(was.with_route(route, today), now))
+// A swap back that's still to come is left to running_rules.stet.
+pub fn keeps_route_dates(old_van: Van, new_van: Van, today: Date) -> Bool {
+  claim if new_van.has_same_routes(old_van) and new_van.stints == old_van.stints { result }
+
+  (was, now) = (old_van.without_swap_back(today), new_van.without_swap_back(today))
+  now.has_same_routes(was)
+    or starts_a_route_after(was, now, today)
     or only_corrects_the_route(was, now)
 }
 
@@ -161,7 +160,21 @@ fn only_corrects_the_handover(was: Van, now: Van, author_id: Str) -> Bool {
 }
 
 fn is_reopened(was: Van, now: Van) -> Bool {
-  only_strikes_the_latest(was, now) and now.terms == was.terms and has_same_routes(was, now)
+  only_strikes_the_latest(was, now) and now.terms == was.terms and now.has_same_routes(was)
+}
+
+// The old route is kept through that day. If there was none, or it hadn't begun, it's just
+// replaced.
+pub fn starts_a_route_after(was: Van, now: Van, day: Date) -> Bool {
+  if now.route is none { return false }
+  past = now.past_routes
+  if was.route is some(route) and was.route_after < day {
+    now.route_after == day
+      and past.last() == PastRoute { route, after: was.route_after, through: day }
+      and past[..past.size - 1] == was.past_routes
+  } else {
+    now.route_after == was.route_after and past == was.past_routes
+  }
 }
 
 fn only_corrects_the_route(was: Van, now: Van) -> Bool {
@@ -173,14 +186,12 @@ fn only_corrects_the_route(was: Van, now: Van) -> Bool {
 
 // The van gets its own route back sooner, but not before tomorrow.
 pub fn only_cuts_a_swap_short(was: Van, now: Van, today: Date) -> Bool {
-  (some(running), some(stint)) = (was.running_swap(today), now.stints.last()) else return false
-  if not (today <= stint.last_day < running.last_day) { return false }
-  shortened = was.with_swap_cut_short(today, stint.last_day)
-  has_same_routes(shortened, now) and now.stints == shortened.stints
-}
+  claim if result { now.route == was.route }
 
-fn has_same_routes(was: Van, now: Van) -> Bool {
-  now.route == was.route
-    and now.route_after == was.route_after
-    and now.past_routes == was.past_routes
+  (some(running), some(stint)) = (was.running_swap(today), now.stints.last()) else return false
+  today <= stint.last_day < running.last_day
+    and stint == Stint { ..running, last_day: stint.last_day }
+    and now.stints[..now.stints.size - 1] == was.stints[..was.stints.size - 1]
+    and now.route == was.route
+    and starts_a_route_after(was.without_swap_back(today), now, stint.last_day)
 }

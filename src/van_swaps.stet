@@ -41,11 +41,52 @@ pub fn Van.without_swap_back(self, today: Date) -> Van {
 }
 
 pub fn Van.with_swap(self, stint: Stint, taken: Route, today: Date) -> Van {
-  Van { ..@with_route_until(taken, today, stint.last_day), stints: @stints + [stint] }
+  claim identical(result.terms, @terms) and identical(result.odometer, @odometer)
+  claim if @is_out_on(today) and @with_route_until(taken, today, stint.last_day) returns shown {
+    result.projected_miles(today) == shown.projected_miles(today)
+  }
+
+  claim if @is_out_on(today) and @with_route_until(taken, today, stint.last_day) returns shown {
+    result.projected_charge(today) == shown.projected_charge(today)
+  }
+
+  claim result.stints.size == @stints.size + 1 and result.stints.last() == stint
+  claim result.stints[..@stints.size] == @stints
+  claim if @route_after <= today < stint.last_day {
+    result.running_swap(today) == stint
+      and result.route == @route
+      and result.current_route(today) == taken
+      and result.current_route_after(today) == today
+      and result.without_swap_back(today).has_same_routes(@with_route(taken, today))
+  }
+
+  var swapped = @with_route_until(taken, today, stint.last_day)
+  spec rerouted = swapped
+  swapped.stints.push(stint)
+  proof goes_by_the_routes(swapped, rerouted, today)
+  swapped
 }
 
 // The van gets its own route back after `last_day`, which is today or later.
 pub fn Van.with_swap_cut_short(self, today: Date, last_day: Date) -> Van {
+  claim identical(result.terms, @terms) and identical(result.odometer, @odometer)
+  claim result.route == @route and result.stints.size == @stints.size
+  claim result.stints[..result.stints.size - 1] == @stints[..@stints.size - 1]
+  claim @route is some(returned)
+    and result.has_same_routes(@without_swap_back(today).with_route(returned, last_day))
+  claim @running_swap(today) is some(running)
+    and result.stints.last() == Stint { ..running, last_day }
+  claim if @current_route_after(today) <= today < last_day {
+    result.is_in_swap(today)
+      and result.current_route(today) == @current_route(today)
+      and result.current_route_after(today) == @current_route_after(today)
+      and result.without_swap_back(today).has_same_routes(@without_swap_back(today))
+  }
+
+  claim if @current_route_after(today) <= today == last_day {
+    not result.is_in_swap(today) and result.route_after == today
+  }
+
   (some(stint), some(own)) =
     (@running_swap(today), @route) else panic("only a running swap is cut short")
   Van {
@@ -56,36 +97,29 @@ pub fn Van.with_swap_cut_short(self, today: Date, last_day: Date) -> Van {
 
 // The new route starts tomorrow, and lasts until any swap back.
 pub fn Van.with_current_changed(self, route: Route, today: Date) -> Van {
-  claim if not @is_in_swap(today) { result == @with_route(route, today) }
-  claim result.current_route(today) == route
-  claim if @is_in_swap(today)
-      and @current_route_after(today) <= today
-      and @without_swap_back(today).has_no_changes_after(today) {
-    every day: Int {
-      result.miles_on(day)
-        == if today.day_number() < day <= @route_after.day_number() {
-          route.miles_on(day)
-        } else {
-          @miles_on(day)
-        }
-    }
-  }
+  claim result.current_route(today) == route and result.keeps_the_rest_of(self, today)
+  claim if @current_route_after(today) <= today { result.current_route_after(today) <= today }
+  claim keeps_route_dates(self, result, today)
 
   @add_swap_back_to(@without_swap_back(today).with_route(route, today), today)
 }
 
 // The current route is replaced from its first day, until any swap back.
 pub fn Van.with_current_corrected(self, route: Route, today: Date) -> Van {
-  claim if not @is_in_swap(today) { result == @with_route_corrected(route) }
-  claim result.current_route(today) == route
-  claim every day: Int {
-    if day <= @current_route_after(today).day_number()
-        or (@is_in_swap(today) and day > @route_after.day_number()) {
-      result.miles_on(day) == @miles_on(day)
-    }
-  }
+  claim result.current_route(today) == route and result.keeps_the_rest_of(self, today)
+  claim result.current_route_after(today) == @current_route_after(today)
+  claim if @route is not none { keeps_route_dates(self, result, today) }
 
   @add_swap_back_to(@without_swap_back(today).with_route_corrected(route), today)
+}
+
+// Only its current route differs, so any swap ends as it would have.
+pub spec fn Van.keeps_the_rest_of(self, was: Van, today: Date) -> Bool {
+  identical(@terms, was.terms)
+    and identical(@odometer, was.odometer)
+    and identical(@stints, was.stints)
+    and @is_in_swap(today) == was.is_in_swap(today)
+    and (not was.is_in_swap(today) or @route == was.route)
 }
 
 fn Van.add_swap_back_to(self, take altered: Van, today: Date) -> Van {
@@ -113,4 +147,49 @@ fn Van.has_lent_route(self, other_id: Str, other: Van, today: Date) -> Bool {
     and @route == other.current_route(today)
     and @current_route_after(today) <= today
     and @odometer.latest().date <= today
+}
+
+// ## Which days a change or a correction touches
+
+pub proof fn changes_just_the_days_left(van: Van, route: Route, today: Date) {
+  claim if not van.is_in_swap(today) and van.with_current_changed(route, today) returns changed {
+    changed == van.with_route(route, today)
+  }
+
+  claim if van.is_in_swap(today)
+      and van.current_route_after(today) <= today
+      and van.without_swap_back(today).has_no_changes_after(today)
+      and van.with_current_changed(route, today) returns changed {
+    every day: Int {
+      changed.miles_on(day)
+        == if today.day_number() < day <= van.route_after.day_number() {
+          route.miles_on(day)
+        } else {
+          van.miles_on(day)
+        }
+    }
+  } by {
+    unfold Van.with_current_changed
+    kept = van.without_swap_back(today)
+    if van.route is some(own) {
+      prove kept.with_route(own, van.route_after) == van
+      prove kept.with_route(route, today).with_route(own, van.route_after)
+        == van.with_current_changed(route, today)
+    }
+  }
+}
+
+pub proof fn corrects_just_its_own_days(van: Van, route: Route, today: Date) {
+  claim if not van.is_in_swap(today) {
+    van.with_current_corrected(route, today) == van.with_route_corrected(route)
+  }
+
+  claim if van.with_current_corrected(route, today) returns corrected {
+    every day: Int {
+      if day <= van.current_route_after(today).day_number()
+          or (van.is_in_swap(today) and day > van.route_after.day_number()) {
+        corrected.miles_on(day) == van.miles_on(day)
+      }
+    }
+  }
 }
