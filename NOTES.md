@@ -67,3 +67,4 @@ The spec doesn't settle these. Each says what the app does today.
 - If the depot moves either end date to before a running swap's last day, the new date becomes the last day, or today does if that date has passed.
 - Past swaps has every swap that was adopted, running or not, with the last day and the saving that were promised, and the real last day if it differs.
 - A swap that an earlier release saved has no last day. It stays for good, and isn't running.
+- If the server's clock is put back to before a reading or a change of route on either van of a running swap, whatever would alter that swap or its routes is refused until the clock catches up.
