@@ -155,6 +155,16 @@ proof fn cutting_short_is_lawful(
   prove new_a.stints.last() is some(of_a) and of_a.partner_id == b.id and of_a.last_day == last_day
   prove new_b.stints.last() is some(of_b) and of_b.partner_id == a.id and of_b.last_day == last_day
   prove new_a.out_until(today) == changed.out_until(today) and last_day <= new_b.out_until(today)
+  prove new_a.stints.size == a.van.stints.size and new_b.stints.size == b.van.stints.size
+  prove keeps_its_last_day(before, after, a.id, today, is_depot: false)
+  prove keeps_its_last_day(before, after, b.id, today, is_depot: false)
+  prove if last_day == changed.out_until(today) {
+    keeps_its_last_day(before, after, a.id, today, is_depot: true)
+  }
+
+  prove if last_day == changed.out_until(today) {
+    keeps_its_last_day(before, after, b.id, today, is_depot: true)
+  }
 }
 
 // ## An altered route

@@ -130,7 +130,20 @@ pub fn best_swap(vans: [Van], today: Date) -> Swap? {
       }
 
       found = best_of_pair(vans, outlooks, first, second, today)
+      spec so_far = best?.saving else 0
       if found is some(swap) and swap.saving > (best?.saving else 0) { best = swap }
+      proof raises_the_limit(
+        vans[first],
+        vans[second],
+        today,
+        found?.saving else 0,
+        best?.saving else 0,
+      )
+      prove every i in 0..first {
+        saves_at_most(vans[i], vans[second], today, best?.saving else 0)
+      } by {
+        raises_the_limit(vans[i], vans[second], today, so_far, best?.saving else 0)
+      }
     }
   }
 
@@ -247,6 +260,12 @@ proof fn outlooks_suffice(
 ) {
   require describes(of_a, a, today) and describes(of_b, b, today)
   claim real_saving(a, b, today, last_day) == saving_until(of_a, of_b, today, last_day)
+}
+
+proof fn raises_the_limit(a: Van, b: Van, today: Date, limit: Int, higher: Int) {
+  claim if limit <= higher and saves_at_most(a, b, today, limit) {
+    saves_at_most(a, b, today, higher)
+  }
 }
 
 proof fn charge_follows_miles(van: Van, today: Date) {
