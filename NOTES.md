@@ -3,13 +3,14 @@
 ## Open questions
 The spec doesn't settle these. Each says what the app does today.
 
-- **Does a strike-out end a swap, if it leaves the van handed back?** That happens when the depot strikes out the reading that had put a van back on hire. Today then becomes the swap's last day, as for any van that's handed back, since otherwise a route would be left on a van that isn't driving it.
+- **May a swap add or lose miles because of days off the road?** If one van is off while the other drives, a swap changes which route goes undriven, and could "save" money by giving the long route to a van that's in the garage. The rule that a swap never loses miles is kept, so a pair isn't offered a last day that would change their total miles. Days off are no obstacle if both vans share them, if both routes are the same length on them, or if they cancel out by the last day.
+- **May a swap be ended early, if days off mean that the two vans' miles would change?** By the same rule, that's refused. The customer is told to cancel those bookings, end the swap and book the days again. Booking and cancelling are never refused because of a swap, since a van goes into the garage regardless.
 
 ## Rules that always hold
 ### Who may see and do what
 - A visitor can only sign in, join or reset a password.
 - Someone who has joined sees no vans until the depot links them to a business.
-- A customer sees their own business's vans, and nothing of any other business. They enter readings, set and correct routes, adopt and end swaps, and hand vans back.
+- A customer sees their own business's vans, and nothing of any other business. They enter readings, set and correct routes, adopt and end swaps, book and cancel days off the road, and hand vans back.
 - The depot's staff see every business. They add businesses, link people to them, hire out vans, change a hire's terms, enter and strike out readings, correct handovers, and confirm final readings. They can't set or correct a customer's routes, or adopt or end a swap. Their only say in routes is that a swap is cut short when one of its vans goes back or its end date moves.
 - An admin is staff, and also gives out roles and strikes out final readings.
 - Staff aren't linked to a business. Someone who is made staff loses their link, and someone who is demoted sees no vans until the depot links them again.
@@ -24,6 +25,10 @@ The spec doesn't settle these. Each says what the app does today.
 - Nobody adopts a swap other than the one that they were shown, or ends one on totals other than those that they were shown.
 - The record of an adopted swap has the day, the person and the routes of what was really done, with the last day and the saving that were promised, and never changes.
 
+### Days off the road
+- No mile is projected for a van on a day when it's off the road.
+- Only a van's own customer books or cancels its days off, and neither changes what's counted for any day up to today.
+
 ### Readings and hires
 - The odometer readings that stand never go backward, in miles or in date, within a hire or from one hire of a van to its next.
 - No reading is edited, and a hire's history loses no figure. Only the depot can strike one out, or correct a handover.
@@ -37,7 +42,7 @@ The spec doesn't settle these. Each says what the app does today.
 - A reading counts as taken at the end of its day, and can't be dated in the future.
 - The depot can strike out a van's latest reading. It stays in the van's history, and the next reading is compared with the one before it.
 - A route is driven Monday to Friday, Monday to Saturday or every day. Bank holidays count as ordinary days.
-- A van's projection is its latest reading, plus its route's daily miles for each day that the route runs from then to the end date. That counts a swap back.
+- A van's projection is its latest reading, plus its route's daily miles for each day that the route runs from then to the end date, apart from its days off the road. That counts a swap back.
 - A swap or a change of route starts tomorrow. The days up to then are counted on the old route, and a change to the same route changes nothing. A van's first route is counted from its latest reading.
 - When a van has a route, its form asks whether the new one is a change or a correction, and has no default. A correction replaces the current route's name, miles and week from that route's first day. Only the current route can be corrected. Earlier routes, readings and the records of swaps stay as they are, and so do other vans, apart from one that will get this route back.
 - A strike-out or a correction is refused if what it would replace has changed since the screen showed it. A route that's been put back just as it was, with the same first day, counts as unchanged.
@@ -55,14 +60,23 @@ The spec doesn't settle these. Each says what the app does today.
 - A business can't be given another's name, ignoring case, width, extra spaces and characters that can't be seen. Two that an earlier release took stay as they are until one is renamed.
 - An invitation can be withdrawn until it's accepted, which ends its link and frees its address. Inviting someone again replaces their name, role and business, so choosing no business unlinks them.
 
+### Booking a van off the road
+- A booking runs from a first day through a last day, which may be the same. The first is tomorrow or later, and the last is no later than the end date. A van's bookings can't overlap, though one may start the day after another ends. A van that has gone back can't be booked. A refusal says why.
+- The van drives nothing on those days, and nobody makes the miles up. Every projection, charge, total and "goes over on" date counts that, and the chart's projection runs level there.
+- A reading stands for all the days up to its own, booked or not, so the chart's line between two readings stays straight.
+- A booking belongs to the van. It stays when the route is changed, corrected or swapped, when the end date moves, and when the van goes back. A day that's now past the end date still counts as off if the van is kept that long.
+- A van's screen lists the bookings that have a day after today, soonest first, for its customer and the depot.
+- Cancelling frees a booking's days from tomorrow, and any up to today stay off the road. It's refused if the booking is no longer listed as it was shown, or once the final reading is confirmed.
+- If no swap is suggested for a van that's heading over, and any of the customer's vans on hire has days off to come, the page says that those can rule a swap out.
+
 ### How long a swap lasts
 - A swap runs from tomorrow through a last day, no later than the earlier of the two end dates. Each van then has its own route back, without anyone doing anything.
 - A pair takes the earliest of its best last days. Of pairs that save the same, the one whose later hire was entered first is suggested, and then the one whose earlier hire was.
 - A swap is running from its adoption until its last day arrives. Neither van is offered meanwhile, and if that leaves no suggestion for a van that's heading over, the page says that they were left out.
 - Running swaps are listed, soonest to end first, on the customer's home screen and on the depot's screen for that customer. The depot's home screen lists every customer's. Each van's screen says which route it gets back and when, and its chart bends there.
 - In a running swap, a change or a correction applies to the route that the van has taken, which returns to its own van as altered. A correction reaches no further back than the swap's first day.
-- On the last day, the home screen says to swap back tomorrow, and what each van does then, which may be to start another swap. It says nothing of a pair that has been swapped again with each other. Both vans already show their own routes and can be offered again. From then, a correction reaches no further back than the day after the last day.
-- Today becomes a running swap's last day when its customer ends it, or when either van is handed back or has its final reading confirmed, whatever that reading's date. That holds on the day of adoption too, and the swap stays in Past swaps.
+- On the last day, the home screen says to swap back tomorrow, and what each van does then, which may be to start another swap or to be off the road. It says nothing of a pair that has been swapped again with each other. Both vans already show their own routes and can be offered again. From then, a correction reaches no further back than the day after the last day.
+- Today becomes a running swap's last day when its customer ends it, or when either van is handed back or has its final reading confirmed, whatever that reading's date. So does a strike-out that leaves a van handed back. That holds on the day of adoption too, and the swap stays in Past swaps.
 - Before a customer ends a swap, they're shown their total projected charge before and after. It's refused if either figure has changed since.
 - If the depot moves either end date to before a running swap's last day, the new date becomes the last day, or today does if that date has passed.
 - Past swaps has every swap that was adopted, running or not, with the last day and the saving that were promised, and the real last day if it differs.
