@@ -4,7 +4,7 @@ part of van
 
 proof fn adds_up_day_by_day(van: Van, after: Date, through: Date) {
   claim van.miles_driven(after.day_number(), through.day_number())
-    == miles_on_past_routes(van.past_routes, after, through)
+    == van.miles_on_past_routes(after, through)
       + if van.route is some(route) {
         route.miles_between(max(after, van.route_after), through)
       } else {

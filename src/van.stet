@@ -2,6 +2,7 @@
 import time { Date }
 import ../share/route { Route, splits_at }
 import ../share/terms { Terms }
+import ./days_off { DaysOff }
 import ./odometer { Odometer }
 import ./van_rules { keeps_route_dates }
 
@@ -20,6 +21,7 @@ pub data Van {
   route_after: Date,
   past_routes: List<PastRoute> = [],
   stints: List<Stint> = [],  // oldest first, and without the swaps that are for good
+  days_off: DaysOff = DaysOff {},
 }
 
 pub type Stage = on_hire | handed_back | returned
@@ -41,6 +43,7 @@ pub fn Van.has_same_routes(self, other: Van) -> Bool {
 
 // The miles that the van drives on one day, which is given by its number.
 pub spec fn Van.miles_on(self, day: Int) -> Int {
+  if @days_off.has(day) { return 0 }
   on_past_routes = @past_routes.sum(past => past.miles_on(day))
   route = @route else return on_past_routes
   on_past_routes + if day > @route_after.day_number() { route.miles_on(day) } else { 0 }
@@ -79,17 +82,17 @@ pub fn Van.miles_by(self, day: Date) -> Int {
   if @stage() != :on_hire { return @miles_read() }
   read_on = @odometer.latest().date
   on_this_route = if @route is some(route) {
-    route.miles_between(max(read_on, @route_after), day)
+    @days_off.miles_between(route, max(read_on, @route_after), day)
   } else {
     0
   }
 
-  @miles_read() + miles_on_past_routes(@past_routes, read_on, day) + on_this_route
+  @miles_read() + @miles_on_past_routes(read_on, day) + on_this_route
 }
 
-fn miles_on_past_routes(past_routes: [PastRoute], after: Date, through: Date) -> Int {
-  past_routes.sum(
-    past => past.route.miles_between(max(after, past.after), min(through, past.through))
+fn Van.miles_on_past_routes(self, after: Date, through: Date) -> Int {
+  @past_routes.sum(
+    past => @days_off.miles_between(past.route, max(after, past.after), min(through, past.through))
   )
 }
 
@@ -110,18 +113,20 @@ pub fn Van.projected_charge(self, today: Date) -> Int {
 pub fn Van.with_route(self, route: Route, today: Date) -> Van {
   claim result.route == route and result.terms == @terms and result.odometer == @odometer
 
+  claim identical(result.days_off, @days_off)
+
   // No day is left out or driven on two routes.
   claim if @route is not none and @route_after <= today and @has_no_changes_after(today) {
     every day: Int {
       result.miles_on(day)
-        == if day <= today.day_number() { @miles_on(day) } else { route.miles_on(day) }
+        == if day <= today.day_number() { @miles_on(day) } else { @days_off.miles_on(route, day) }
     }
   }
 
   // A first route is counted from the start.
   claim if @route is none and @past_routes.is_empty() {
     every day: Int {
-      if day > @route_after.day_number() { result.miles_on(day) == route.miles_on(day) }
+      if day > @route_after.day_number() { result.miles_on(day) == @days_off.miles_on(route, day) }
     }
   }
 
@@ -146,7 +151,7 @@ pub fn Van.with_route_until(self, taken: Route, today: Date, last_day: Date) -> 
     every day: Int {
       result.miles_on(day)
         == if today.day_number() < day <= last_day.day_number() {
-          taken.miles_on(day)
+          @days_off.miles_on(taken, day)
         } else {
           @miles_on(day)
         }

@@ -1,5 +1,6 @@
 import ../share/route { DailyMiles, march }
 import ../share/terms { Miles }
+import ./days_off { off_on }
 import ./odometer { ReadingKind, reading }
 
 pub fn daily(daily_miles: DailyMiles) -> Route {
@@ -65,6 +66,19 @@ test "a route that's taken for a while is counted on just those days" {
   expect [6, 7, 16, 17].map(day => van.miles_by(march(day))) == [500, 510, 600, 700]
   expect van.projected_miles(march(each(6, 16, 20))) == 500 + 100 + 1_500
   expect read_at(van, 11, 5_400).projected_miles(march(11)) == 400 + 50 + 1_500
+}
+
+test "days off are left out of whichever route they fall on, unless a reading stands for them" {
+  van = Van { ..sample_van(daily(100)), days_off: off_on([(8, 10)]) }
+  expect [7, 8, 10, 11, 31].map(day => van.miles_by(march(day))) == [600, 600, 600, 700, 2_700]
+  expect van.with_route(daily(10), march(8)).projected_miles(march(8)) == 600 + 210
+  expect read_at(van, 9, 5_650).projected_miles(march(9)) == 650 + 2_100
+  expect read_at(van, 11, 5_650).projected_miles(march(11)) == 650 + 2_000
+}
+
+test "an overdue van drives nothing on a day off that's past its end date" {
+  van = Van { ..sample_van(daily(100)), days_off: off_on([(31, 33)]) }
+  expect [31, 33, 34].map(day => van.projected_miles(march(day))) == [2_900, 2_900, 3_000]
 }
 
 // ## One van's side of a swap

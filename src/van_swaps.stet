@@ -163,7 +163,7 @@ pub proof fn changes_just_the_days_left(van: Van, route: Route, today: Date) {
     every day: Int {
       changed.miles_on(day)
         == if today.day_number() < day <= van.route_after.day_number() {
-          route.miles_on(day)
+          van.days_off.miles_on(route, day)
         } else {
           van.miles_on(day)
         }
