@@ -9,7 +9,8 @@ import ./swap_search
 import ./van { Stint, Van, sample_van }
 
 // A reading's miles are counted from the latest, and its day back from today. Either may be
-// negative, so that some are refused. A correction's miles are counted from the handover's.
+// negative, so that some are refused. A correction's miles are counted from the handover's, and a
+// booking's last day from its first.
 pub type Step =
   | pass_days(Int)
   | read(more_miles: Int, days_ago: Int, kind: ReadingKind)
@@ -21,11 +22,13 @@ pub type Step =
   | set_terms(PlainTerms)
   | adopt_swap
   | end_swap
+  | book(days_ahead: Int, more_days: Int)
+  | cancel(choice: Int)
 
 // Numbers are drawn evenly from narrow ranges, so that vans are often near their allowances and
 // their end dates. Those that a test's parameters give are mostly tiny or huge.
 pub fn draw_step(edit rng: random.Rng) -> Step {
-  match rng.below(29) {
+  match rng.below(35) {
     0..=3 => :pass_days(1 + rng.below(5))
     4..=7 => draw_reading(edit rng, :routine)
     8 => draw_reading(edit rng, :hand_back)
@@ -37,6 +40,8 @@ pub fn draw_step(edit rng: random.Rng) -> Step {
     20..=21 => :correct_route(draw_route(edit rng))
     22 => draw_reading(edit rng, :final)
     23..=24 => :end_swap
+    25..=28 => :book(days_ahead: rng.below(9), more_days: rng.below(7) - 1)
+    29..=30 => :cancel(rng.below(3))
     else => :adopt_swap
   }
 }
@@ -112,6 +117,19 @@ fn Yard.apply(edit self, i: Int, step: Step) {
       @pass_on(i, route)
     }
     :set_terms(terms) => @set_terms(i, terms)
+    :book(days_ahead, more_days) => {
+      (first, last) = (@today + days_ahead, @today + days_ahead + more_days)
+      if @plain[i].book(first, last, @today) {
+        @real[i].days_off = @real[i].days_off.with_booking(march(first), march(last), today)
+      }
+    }
+    :cancel(choice) => {
+      listed = @plain[i].listed_bookings(@today)
+      if listed.size > 0 and @plain[i].cancel(listed[choice % listed.size].0, @today) {
+        at = @real[i].days_off.bookings.size - listed.size + choice % listed.size
+        @real[i].days_off = @real[i].days_off.with_cancelled(at, today)
+      }
+    }
     :end_swap => if @plain[i].running_swap(@today) is not none {
       plain_van.swap_back_after(edit @plain, i, @today, @today)
       @cut_short(i, today)
@@ -211,9 +229,14 @@ test "the drawn histories reach each kind of van while there's a swap to find" {
 
         if not van.stints.is_empty() { _ = reached.add("swapped back") }
         if van.past_routes.size > 1 { _ = reached.add("rerouted twice") }
+        for day in yard.today + 1..=yard.plain[i].terms.end_day {
+          if yard.plain[i].is_off(day) {
+            _ = reached.add(if day <= swap.last_day { "off in the swap" } else { "off after it" })
+          }
+        }
       }
     })
   }
 
-  expect reached.size == 9
+  expect reached.size == 11
 }

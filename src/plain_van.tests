@@ -18,6 +18,7 @@ pub data PlainVan {
   route_from: Int = 0,       // the first day of the route that it was last given or took
   struck: List<PlainReading> = [],
   swaps: List<PlainStint> = [],
+  bookings: List<List<Int>> = [],  // the days of each, in the order that they were booked
 }
 
 pub fn PlainVan.latest(self) -> PlainReading { @readings[@readings.size - 1] }
@@ -77,6 +78,36 @@ pub fn PlainVan.correct_handover(edit self, miles: Int) -> Bool {
   true
 }
 
+pub fn PlainVan.is_off(self, day: Int) -> Bool { @bookings.any(days => days.has(day)) }
+
+// Returns whether it's taken.
+pub fn PlainVan.book(edit self, first_day: Int, last_day: Int, today: Int) -> Bool {
+  if not @is_out() or first_day <= today or last_day < first_day or last_day > @terms.end_day {
+    return false
+  }
+
+  days = List.filled_by(last_day - first_day + 1, i => first_day + i)
+  if days.any(day => @is_off(day)) { return false }
+  @bookings.push(days)
+  true
+}
+
+// Each one's first and last days, soonest first.
+pub fn PlainVan.listed_bookings(self, today: Int) -> List<(Int, Int)> {
+  to_come = @bookings.filter(days => days.any(day => day > today))
+  to_come.map(days => (days[0], days[days.size - 1])).sorted()
+}
+
+// Returns whether it's taken.
+pub fn PlainVan.cancel(edit self, first_day: Int, today: Int) -> Bool {
+  if @is_closed() { return false }
+  for edit days in @bookings {
+    if days.has(first_day) { days.retain(day => day <= today) }
+  }
+
+  true
+}
+
 pub fn PlainVan.may_be_removed(self) -> Bool {
   @swaps.is_empty() and (@readings + @struck).all(reading => reading.kind == :handover)
 }
@@ -93,7 +124,7 @@ pub fn PlainVan.miles_by(self, last: Int) -> Int {
       :every_day => false
     }
 
-    if not is_day_off { miles += route.daily_miles }
+    if not is_day_off and not @is_off(day) { miles += route.daily_miles }
   }
 
   miles
@@ -125,6 +156,10 @@ pub data PlainSwap { first: Int, second: Int, last_day: Int, saving: Int }
 
 pub fn total_charge(vans: [PlainVan], today: Int) -> Int {
   vans.filter(van => not van.is_closed()).sum(van => van.charge(today))
+}
+
+pub fn total_miles(vans: [PlainVan], today: Int) -> Int {
+  vans.sum(van => van.miles_at_return(today))
 }
 
 fn trade_day(edit vans: List<PlainVan>, first: Int, second: Int, day: Int) {
@@ -192,16 +227,17 @@ fn PlainVan.is_offered(self, today: Int) -> Bool {
 }
 
 // It tries each pair for a day longer at a time, and adds up their charges afresh. A tie goes to
-// the earlier vans, and then to the earlier day.
+// the earlier vans, and then to the earlier day. A swap that would add or lose miles is passed over.
 pub fn cheapest_swap(vans: [PlainVan], today: Int) -> PlainSwap? {
   var best: PlainSwap? = none
   for second in 0..vans.size {
     for first in 0..second {
       var pair: List<PlainVan> = [vans[first], vans[second]]
       if not pair.all(van => van.is_offered(today)) { continue }
-      charge = total_charge(pair, today)
+      (charge, miles) = (total_charge(pair, today), total_miles(pair, today))
       for last_day in today + 1..=min(vans[first].terms.end_day, vans[second].terms.end_day) {
         trade_day(edit pair, 0, 1, last_day)
+        if total_miles(pair, today) != miles { continue }
         saving = charge - total_charge(pair, today)
         if saving > (best?.saving else 0) { best = PlainSwap { first, second, last_day, saving } }
       }

@@ -4,26 +4,51 @@
 // A swap moves miles from one van to the other. As more are moved, the saving rises, levels off and
 // then falls. The miles don't grow steadily by the day, since the routes may have different days
 // off, but each further week moves the same. So this bisects the weeks, once for each weekday.
+//
+// Days off the road break that pattern, so each stretch between them is searched by itself. They
+// can also make one van shed more miles than the other takes on, and such a length isn't offered.
 import ../share/terms { PencePerMile }
+
+// A booking, in days from today.
+pub data Span { after: Int, through: Int }
 
 // What the search needs to know of a van, which is worked out once and not for each pair.
 pub data Outlook {
   miles_over: Int,  // on its own route, and negative if there are miles to spare
   pence_per_mile: PencePerMile,
   days_left: Int,
-  first_week: List<Int>,  // its route's miles by the end of each of the next seven days
+  first_week: List<Int>,      // its route's miles by the end of each of the next seven days
+  days_off: List<Span> = [],  // soonest first
 } where first_week.size == 7
 
 pub data Length { days: Int, saving: Int }
 
-// Its route's miles in so many days, from tomorrow.
+// Its route's miles in so many days, from tomorrow, whether or not the van is there to drive them.
 pub spec fn Outlook.miles_in(self, days: Int) -> Int {
   (days - 1).floor_div(7) * @first_week[6] + @first_week[(days - 1).floor_mod(7)]
 }
 
+pub spec fn Outlook.is_off(self, day: Int) -> Bool {
+  any span in @days_off { span.after < day <= span.through }
+}
+
+// How many more miles this van would drive on `a`'s route than on `b`'s, in so many days.
+pub spec fn Outlook.moved_in(self, a: Outlook, b: Outlook, days: Int) -> Int {
+  opaque
+  if days <= 0 { return 0 }
+  on_the_day = lead_in(a, b, days) - lead_in(a, b, days - 1)
+  @moved_in(a, b, days - 1) + if @is_off(days) { 0 } else { on_the_day }
+}
+
+pub spec fn lead_in(a: Outlook, b: Outlook, days: Int) -> Int {
+  a.miles_in(days) - b.miles_in(days)
+}
+
+// A length that would add or lose miles counts as saving nothing.
 pub spec fn saving_over(a: Outlook, b: Outlook, days: Int) -> Int {
   opaque
-  saving_by_moving(a, b, a.miles_in(days) - b.miles_in(days))
+  (shed, taken) = (a.moved_in(a, b, days), b.moved_in(a, b, days))
+  if shed == taken { saving_by_moving(a, b, shed) } else { 0 }
 }
 
 // What it saves if `b` drives so many of `a`'s miles. If they're negative, `a` drives `b`'s.
@@ -46,43 +71,105 @@ pub fn best_length(a: Outlook, b: Outlook) -> Length? {
   }
 
   longest = min(a.days_left, b.days_left)
-  var best = Length { days: 0, saving: 0 }
-  for shortest in 1..=min(7, longest) {
-    invariant best.saving == 0 == best.days
-      or (1 <= best.days <= longest and 0 < best.saving == saving_over(a, b, best.days))
-    invariant every days in 1..=longest {
-      if (days - 1).floor_mod(7) + 1 < shortest { best.beats(a, b, days) }
+  var best = no_swap, done = 0, shed = 0, taken = 0
+  while done < longest {
+    ((a_is_off, a_until), (b_is_off, b_until)) =
+      (a.spell_after(done, longest), b.spell_after(done, longest))
+    stretch = Stretch {
+      after: done,
+      through: min(a_until, b_until),
+      a: Side { is_off: a_is_off, moved: shed },
+      b: Side { is_off: b_is_off, moved: taken },
     }
 
-    found = best_of_a_weekday(a, b, shortest, longest)
-    if found.saving > best.saving or (found.saving == best.saving and found.days < best.days) {
-      best = found
-    }
+    best = best.or_better(best_of_a_stretch(a, b, stretch))
+    lead = lead_by(a, b, stretch.through) - lead_by(a, b, done)
+    shed = stretch.a.moved_after(lead)
+    taken = stretch.b.moved_after(lead)
+    done = stretch.through
   }
 
   if best.saving > 0 { best } else { none }
 }
 
-// The best of `shortest` days and the lengths that are whole weeks longer.
-fn best_of_a_weekday(a: Outlook, b: Outlook, shortest: Int, longest: Int) -> Length {
-  require 1 <= shortest <= min(7, longest)
-  claim 1 <= result.days <= longest and result.saving == saving_over(a, b, result.days)
-  claim every days in 1..=longest {
-    if (days - 1).floor_mod(7) + 1 == shortest { result.beats(a, b, days) }
-  }
+const no_swap = Length { days: 0, saving: 0 }
 
-  start = a.first_week[shortest - 1] - b.first_week[shortest - 1]
-  weekly = a.first_week[6] - b.first_week[6]
-  weeks = best_weeks(a, b, start, weekly, (longest - shortest) / 7)
-  best = Length { days: shortest + 7 * weeks, saving: saving_of(a, b, start + weeks * weekly) }
-  proof counts_in_weeks(a, b, shortest, weeks)
-  prove every days in 1..=longest {
-    if (days - 1).floor_mod(7) + 1 == shortest { best.beats(a, b, days) }
-  } by {
-    counts_in_weeks(a, b, shortest, (days - 1).floor_div(7))
+fn Length.or_better(self, other: Length) -> Length {
+  is_better = other.saving > @saving or (other.saving == @saving and other.days < @days)
+  if is_better { other } else { self }
+}
+
+// Days on which neither van goes off the road or comes back.
+data Stretch { after: Int, through: Int, a: Side, b: Side }
+
+// `moved` has the miles that this van has shed or taken on before the stretch.
+data Side { is_off: Bool, moved: Int }
+
+// `lead` is how much further `a`'s route has gone than `b`'s, since the stretch began.
+fn Side.moved_after(self, lead: Int) -> Int {
+  if @is_off { @moved } else { @moved + lead }
+}
+
+// Whether the van is off the road on the next day, and the last day that it stays so.
+fn Outlook.spell_after(self, day: Int, longest: Int) -> (Bool, Int) {
+  require day < longest
+  claim day < result.1 <= longest
+  claim every later in day + 1..=result.1 { @is_off(later) == result.0 }
+
+  at = @days_off.partition_point(span => span.through <= day)
+  next = @days_off.get(at) else return (false, longest)
+  if next.after <= day {
+    (true, min(next.through, longest))
+  } else {
+    (false, min(next.after, longest))
+  }
+}
+
+// How much further `a`'s route goes than `b`'s, in so many days.
+fn lead_by(a: Outlook, b: Outlook, days: Int) -> Int {
+  claim result == lead_in(a, b, days)
+
+  (weeks, weekday) = ((days - 1).floor_div(7), (days - 1).floor_mod(7))
+  weeks * (a.first_week[6] - b.first_week[6]) + a.first_week[weekday] - b.first_week[weekday]
+}
+
+fn best_of_a_stretch(a: Outlook, b: Outlook, stretch: Stretch) -> Length {
+  var best = no_swap
+  for shortest in stretch.after + 1..=min(stretch.after + 7, stretch.through) {
+    best = best.or_better(best_of_a_weekday(a, b, stretch, shortest))
   }
 
   best
+}
+
+// The best of `shortest` days and the lengths in this stretch that are whole weeks longer.
+fn best_of_a_weekday(a: Outlook, b: Outlook, stretch: Stretch, shortest: Int) -> Length {
+  require stretch.after < shortest <= stretch.through
+
+  lead = lead_by(a, b, shortest) - lead_by(a, b, stretch.after)
+  weekly = a.first_week[6] - b.first_week[6]
+  (shed, taken) = (stretch.a.trend(lead, weekly), stretch.b.trend(lead, weekly))
+  weeks = best_even_weeks(a, b, shed, taken, (stretch.through - shortest) / 7) else return no_swap
+  Length { days: shortest + 7 * weeks, saving: saving_of(a, b, shed.after(weeks)) }
+}
+
+// The miles that one van has shed or taken on by some day, and what each further week adds.
+data Trend { start: Int, weekly: Int }
+
+fn Trend.after(self, weeks: Int) -> Int { @start + weeks * @weekly }
+
+fn Side.trend(self, lead: Int, weekly: Int) -> Trend {
+  Trend { start: @moved_after(lead), weekly: if @is_off { 0 } else { weekly } }
+}
+
+// The best of the further weeks after which one van has taken on just what the other has shed.
+fn best_even_weeks(a: Outlook, b: Outlook, shed: Trend, taken: Trend, most: Size) -> Int? {
+  if shed == taken { return best_weeks(a, b, shed.start, shed.weekly, most) }
+  if shed.weekly == taken.weekly { return none }
+
+  // One van is off the road, so the other can draw level with it only once.
+  weeks = (taken.start - shed.start) / (shed.weekly - taken.weekly)
+  if 0 <= weeks <= most and shed.after(weeks) == taken.after(weeks) { weeks } else { none }
 }
 
 // It saves more than so many days would, or as much and ends no later.

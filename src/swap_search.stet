@@ -2,7 +2,7 @@
 import time { Date }
 import ../share/route { repeats_weekly }
 import ../share/terms { Terms }
-import ./swap_length { Outlook, saving_over }
+import ./swap_length { Outlook, Span, saving_over }
 import ./van { Van, is_the_projection, trades_those_days }
 
 // `first` and `second` are positions in the list of vans.
@@ -197,6 +197,10 @@ fn outlook_of(van: Van, today: Date) -> Outlook? {
     pence_per_mile: van.terms.pence_per_mile,
     days_left: time.days_between(today, van.terms.end_date),
     first_week: next_week.map(day => route.miles_between(today, day)),
+    days_off: van.days_off.bookings.map(booking => Span {
+      after: time.days_between(today, booking.after),
+      through: time.days_between(today, booking.through),
+    }),
   }
 
   proof is_the_projection(van, today)

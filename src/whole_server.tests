@@ -75,6 +75,7 @@ fn World.apply(edit self, i: Int, step: Step) {
     :pass_days(days) => @pass_days(days)
     :adopt_swap => @adopt_swap(hire.customer)
     :end_swap => @end_swap(hire.customer)
+    :book(_, _) | :cancel(_) => {}  // The server doesn't take bookings yet.
     :read(more_miles, days_ago, kind) => {
       (day, miles) = (@today - days_ago, hire.plain.latest().miles + more_miles)
       reply = if kind == :final {
