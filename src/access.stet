@@ -35,6 +35,16 @@ pub fn as_route_planner(db: State, tx: Tx) -> Viewer {
   viewer
 }
 
+// So are its vans' days off the road.
+pub fn as_booker(db: State, tx: Tx) -> Viewer {
+  viewer = as_author(db, tx)
+  if viewer.is_depot() {
+    fail calls.forbidden("Only the customer can book or cancel their vans' days off the road.")
+  }
+
+  viewer
+}
+
 // Only an admin can reopen a hire, by striking out its final reading.
 pub fn may_reopen(role: Int) -> Bool { role >= Role.admin.rank() }
 

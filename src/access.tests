@@ -5,6 +5,7 @@ import server/scenarios { anonymous }
 import server/two_worlds
 import ../share/route { Route, march }
 import ./account { joined, signed_in }
+import ./bookings { book, cancel_booking }
 import ./hires { customer, hire_out, terms_for }
 import ./main { play }
 import ./people { id_of, invited, send_invitation }
@@ -51,10 +52,10 @@ test "one customer can't tell how far another's van has gone" with scenarios {
   })
 }
 
-type Deed = takes_a_van | sets_a_route | corrects_a_route | adopts_a_swap
+type Deed = takes_a_van | sets_a_route | corrects_a_route | adopts_a_swap | books_days_off
 
 // Flo's own van is over its allowance, and would gain by a swap with any of the bakery's.
-test "one customer can't tell what vans, routes or swaps another has" with scenarios {
+test "one customer can't tell what vans, routes, swaps or days off another has" with scenarios {
   set_time_limit(5m)
   deed = each(Deed.all)
   two_worlds.run(play, worlds => {
@@ -74,6 +75,7 @@ test "one customer can't tell what vans, routes or swaps another has" with scena
       )
       :corrects_a_route => ann.post_call(correction)
       :adopts_a_swap => ann.post_call(Server.swaps.adopt(Seen.of(swap)))
+      :books_days_off => ann.post_call(Server.bookings.add(roomy.van_id, march(8), march(10)))
     })
 
     // The test can't make this call up. Its reply would show whether the route had changed.
@@ -111,6 +113,8 @@ fn set_up_users(name: Str) -> Customer {
   user.send(Server.swaps.adopt(Seen.of(suggested(user))))
   (swap_id, totals) = ending_seen(user)
   user.send(Server.running_swaps.end(swap_id, totals))
+  for day in [28, 30] { book(user, roomy, day, day + 1) }
+  cancel_booking(user, roomy, 28, 29)
   _ = (send_invitation(admin, "boss-{name}", :admin), send_invitation(admin, "new-{name}"))
   _ = admin.send(Server.people.link(id_of(admin, "new-{name}"), Edit.of(none, some(business_id))))
   Customer {

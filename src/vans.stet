@@ -4,6 +4,7 @@ import time { Date }
 import server/backend { Now, Tx, User }
 import ../share/route { Route }
 import ./access
+import ./bookings { ListedBooking }
 import ./course { Course }
 import ./depot_time
 import ./readings { Handover, LatestReading }
@@ -17,6 +18,7 @@ pub data VanDetail {
   today: Date,
   start_date: Date,
   course: Course,
+  bookings: List<ListedBooking>,
   handover: Handover,
   latest: LatestReading,
   final: FinalReading?,
@@ -39,6 +41,7 @@ export query show(user: User, db: State, now: Now, id: Text) -> VanDetail {
     today,
     start_date: van.odometer.first().date,
     course: course.of_van(van, today),
+    bookings: bookings.list(van, today),
     handover: readings.handover_of(van),
     latest: readings.latest_of(van),
     final: returns.final_of(van),

@@ -1,0 +1,204 @@
+import calls { Edit }
+import server/scenarios { TestClient, anonymous, kill, start, wait }
+import ../share/route { Route, march }
+import ../share/terms { Terms }
+import ./account { joined, signed_in }
+import ./hires { customer, hire_out, terms_for }
+import ./main { play }
+import ./returns { check_in }
+import ./swaps { coast, own_fleet, suggested, town, two_vans }
+import ./vans { correct_miles, give_route, one_van }
+import ./readings
+
+with scenarios
+
+pub fn book(client: TestClient, id: Str, first_day: Int, last_day: Int) {
+  client.send(Server.bookings.add(id, march(first_day), march(last_day)))
+}
+
+pub fn cancel_booking(client: TestClient, id: Str, first_day: Int, last_day: Int) {
+  seen = Seen.of(ListedBooking { first_day: march(first_day), last_day: march(last_day) })
+  client.send(Server.bookings.cancel(id, seen))
+}
+
+// Its van drives Coast, 100 a day, and was booked off from 8 through 10 March on the 1st.
+data Booked { depot: TestClient, ann: TestClient, id: Text }
+
+// The server is restarted on the way to that day.
+fn booked_on(today: Int) -> Booked {
+  (_, ann, id) = one_van()
+  give_route(ann, id, "Coast", 100)
+  book(ann, id, 8, 10)
+  kill()
+  wait(24h * (today - 1))
+  start([])
+  Booked { depot: signed_in("admin"), ann: signed_in("ann"), id }
+}
+
+fn Booked.miles(self) -> Int { @ann.send(Server.vans.show(@id)).summary.projected_miles }
+
+fn Booked.listed(self) -> List<(Int, Int)> {
+  @ann.send(Server.vans.show(@id)).bookings.map(it => (Int(it.first_day.day), Int(it.last_day.day)))
+}
+
+fn Booked.move_end_date(self, day: Int) {
+  terms = copy @depot.send(Server.vans.show(@id)).summary.terms
+  moved = Terms { ..terms, end_date: march(day) }
+  _ = @depot.send(Server.hires.change_terms(@id, Edit.of(terms, moved)))
+}
+
+test "a booking lowers the projection for the customer and the depot, and outlasts a restart" {
+  play(() => {
+    van = booked_on(1)
+    for client in [van.ann, van.depot] {
+      shown = client.send(Server.vans.show(van.id))
+      expect shown.summary.projected_miles == 2_700 and shown.summary.charge == 7_000
+      expect shown.course.goes_over_on == march(25)
+      expect shown.bookings == [ListedBooking { first_day: march(8), last_day: march(10) }]
+    }
+  })
+}
+
+test "a booking is listed until its last day arrives, and still counts after that" {
+  play(() => {
+    today = each(9, 10, 11)
+    van = booked_on(today)
+    expect van.listed() == if today == 9 { [(8, 10)] } else { [] }
+    expect van.miles() == 2_700
+  })
+}
+
+test "cancelling frees the days from tomorrow, and any up to today stay off the road" {
+  play(() => {
+    (today, miles) = each((7, 3_000), (8, 2_900), (9, 2_800))
+    van = booked_on(today)
+    cancel_booking(van.ann, van.id, 8, 10)
+    expect van.miles() == miles and van.listed().is_empty()
+
+    for last_day in [10, today] {
+      expect cancel_booking(van.ann, van.id, 8, last_day) fails e and e.kind is :invalid
+    }
+
+    book(van.ann, van.id, today + 1, 10)
+    expect van.miles() == 2_700
+  })
+}
+
+test "an old screen doesn't cancel a booking that has replaced the one that it showed" {
+  play(() => {
+    van = booked_on(1)
+    cancel_booking(van.ann, van.id, 8, 10)
+    book(van.ann, van.id, 8, 12)
+    expect cancel_booking(van.ann, van.id, 8, 10) fails e and e.kind is :invalid
+    expect van.listed() == [(8, 12)]
+  })
+}
+
+test "nobody but its customer books a van or cancels a booking" {
+  play(() => {
+    van = booked_on(1)
+    (flo, mal) = (customer("flo", "Petal").0, joined("mal"))
+    for (client, status) in [(van.depot, 403), (flo, 404), (mal, 404), (anonymous(), 401)] {
+      seen = Seen.of(ListedBooking { first_day: march(8), last_day: march(10) })
+      expect client.post_call(Server.bookings.add(van.id, march(15), march(16))).status() == status
+      expect client.post_call(Server.bookings.cancel(van.id, seen)).status() == status
+    }
+
+    expect van.listed() == [(8, 10)]
+  })
+}
+
+test "a reading stands for the days off up to its own" {
+  play(() => {
+    van = booked_on(9)
+    van.ann.send(Server.readings.add(van.id, 5_650, march(9)))
+    expect van.miles() == 2_750
+  })
+}
+
+test "a booking stays when the route is changed or corrected" {
+  play(() => {
+    van = booked_on(5)
+    if each(true, false) {
+      give_route(van.ann, van.id, "Coast", 120)
+      expect van.miles() == 3_160
+    } else {
+      correct_miles(van.ann, van.id, van.ann.send(Server.vans.show(van.id)), 120)
+      expect van.miles() == 3_240
+    }
+  })
+}
+
+test "a booking stays when the end date moves" {
+  play(() => {
+    van = booked_on(1)
+    van.move_end_date(9)
+    expect van.miles() == 600 and van.listed() == [(8, 10)]
+    van.move_end_date(31)
+    expect van.miles() == 2_700
+  })
+}
+
+test "a booking that's refused says why" {
+  play(() => {
+    van = booked_on(1)
+    refusals = [
+      (1, 2, "The first day has to be tomorrow or later."),
+      (16, 15, "The last day can't be before the first."),
+      (30, 32, "The last day can't be after the hire's end date."),
+      (10, 12, "This van is already booked off on some of those days."),
+      (2, 31, "This van is already booked off on some of those days."),
+    ]
+
+    for (first_day, last_day, why) in refusals {
+      expect book(van.ann, van.id, first_day, last_day) fails e and e.message == why
+    }
+
+    book(van.ann, van.id, 11, 11)
+    expect van.miles() == 2_600
+    book(van.ann, van.id, 31, 31)
+    book(van.ann, van.id, 2, 2)
+    expect van.listed() == [(2, 2), (8, 10), (11, 11), (31, 31)]
+  })
+}
+
+test "a van that has gone back can't be booked, and keeps its bookings in case it goes out again" {
+  play(() => {
+    van = booked_on(1)
+    van.ann.send(Server.readings.add(van.id, 5_000, march(1), is_hand_back: true))
+    expect book(van.ann, van.id, 15, 16) fails e and e.message.contains("has gone back")
+    van.ann.send(Server.readings.add(van.id, 5_000, march(1)))
+    expect van.miles() == 2_700
+
+    check_in(van.depot, van.id, 5_000)
+    expect book(van.ann, van.id, 15, 16) fails e and e.message.contains("has been confirmed")
+    expect cancel_booking(van.ann, van.id, 8, 10) fails e
+      and e.message.contains("has been confirmed")
+  })
+}
+
+test "a swap that's over before a booking saves what it says" {
+  play(() => {
+    (_, ann, aa11, _) = two_vans(terms_for("AA11"), coast(), terms_for("BB22"), town())
+    book(ann, aa11, 22, 24)
+    swap = suggested(ann)
+    expect own_fleet(ann).totals.charge == 7_000
+    expect swap.last_day == march(10) and swap.saving == 7_000
+    ann.send(Server.swaps.adopt(Seen.of(swap)))
+    expect own_fleet(ann).vans.map(van => van.projected_miles) == [1_980, 1_320]
+  })
+}
+
+test "a swap isn't adopted once a booking would have it lose miles" {
+  play(() => {
+    (_, ann, _, bb22) = two_vans(terms_for("AA11"), coast(), terms_for("BB22"), town())
+    stale = suggested(ann)
+    book(ann, bb22, 8, 10)
+    expect ann.send(Server.swaps.adopt(Seen.of(stale))) fails e and e.code == "changed_elsewhere"
+
+    swap = suggested(ann)
+    expect swap.last_day == march(7) and swap.saving == 4_800
+    ann.send(Server.swaps.adopt(Seen.of(swap)))
+    expect own_fleet(ann).vans.map(van => van.projected_miles) == [3_000 - 480, 540 + 480]
+  })
+}
