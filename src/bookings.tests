@@ -1,10 +1,13 @@
 import calls { Edit }
+import tasks
+import server/saved_state
 import server/scenarios { TestClient, anonymous, kill, start, wait }
 import ../share/route { Route, march }
 import ../share/terms { Terms }
 import ./account { joined, signed_in }
 import ./hires { customer, hire_out, terms_for }
 import ./main { play }
+import ./people { invited }
 import ./returns { check_in }
 import ./swaps { coast, own_fleet, suggested, town, two_vans }
 import ./vans { correct_miles, give_route, one_van }
@@ -174,6 +177,26 @@ test "a van that has gone back can't be booked, and keeps its bookings in case i
     expect book(van.ann, van.id, 15, 16) fails e and e.message.contains("has been confirmed")
     expect cancel_booking(van.ann, van.id, 8, 10) fails e
       and e.message.contains("has been confirmed")
+  })
+}
+
+test "of two people who book the same day at once, just one is taken" {
+  set_time_limit(2m)
+  play(() => {
+    van = booked_on(1)
+    bo = invited("bo", business_id: own_fleet(van.ann).vans[0].business_id).0
+    seen = Seen.of(ListedBooking { first_day: march(8), last_day: march(10) })
+    simulate(only: [], () => {
+      replies = tasks.map_index(3, i => match i {
+        0 => van.ann.post_call(Server.bookings.add(van.id, march(15), march(16)))
+        1 => bo.post_call(Server.bookings.add(van.id, march(16), march(18)))
+        else => bo.post_call(Server.bookings.cancel(van.id, seen))
+      })
+
+      taken = replies.map(reply => reply.status() == 200)
+      expect taken[2] and taken[0] != taken[1]
+      expect van.listed() == if taken[0] { [(15, 16)] } else { [(16, 18)] }
+    })
   })
 }
 

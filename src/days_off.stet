@@ -93,3 +93,19 @@ pub fn DaysOff.with_cancelled(self, at: Size, today: Date) -> DaysOff {
 
   DaysOff { bookings }
 }
+
+// Each booking that has begun is in the other too, with the same days up to today.
+pub fn DaysOff.has_its_past_in(self, other: DaysOff, today: Date) -> Bool {
+  claim if result {
+    every day: Int {
+      if day <= today.day_number() and @has(day) { other.has(day) }
+    }
+  }
+
+  every i in 0..@bookings.size {
+    @bookings[i].after >= today
+      or (other.bookings.get(i) is some(kept)
+        and kept.after == @bookings[i].after
+        and min(kept.through, today) == min(@bookings[i].through, today))
+  }
+}

@@ -180,6 +180,7 @@ pub State is saved_state.Stored {
     van_rules.keep_to_roles(before, after, edit tx)
     van_rules.keep_history(before, after, edit tx)
     van_rules.keep_to_the_calendar(before, after, edit tx)
+    van_rules.keep_days_off(before, after, edit tx)
     plate_rules.keep_hires_in_turn(before, after, edit tx)
     swap_rules.keep_swaps_fair(before, after, edit tx)
     swap_rules.keep_swapped_hires(before, after, edit tx)

@@ -2,6 +2,7 @@
 // would notice if a rule were weakened or removed.
 import ../share/route { march }
 import ../share/terms { Miles, Terms }
+import ./days_off { off_on }
 import ./odometer { Reading, ReadingKind, reading }
 import ./van { PastRoute, Stint, daily, read_at, sample_van }
 
@@ -247,6 +248,7 @@ test "a hire begins with its handover reading, and no route" {
     Van { ..plain, route: daily(5) },
     Van { ..plain, past_routes: [past] },
     Van { ..plain, route_after: march(6) },
+    Van { ..plain, days_off: off_on([(8, 10)]) },
     Van { ..plain, stints: [Stint { swap_id: "swap", partner_id: "van", last_day: march(6) }] },
   )
 
@@ -280,6 +282,42 @@ test "only its customer corrects a route, which keeps its first day and the earl
 
   rewritten = each(Van { ..mended, past_routes: [] }, Van { ..mended, route_after: march(2) })
   expect broken_rule("ann", van, db => db.put_van("van", "bakery", rewritten)) == route_dates
+}
+
+// ## Days off the road
+
+const own_days_off = "only its customer changes a van's days off, and none up to today"
+
+fn booked(bookings: [(Int, Int)]) -> Van { Van { ..bakery_van(), days_off: off_on(bookings) } }
+
+fn broken_by_saving(user_id: Str, was: Van, now: Van) -> Text? {
+  broken_rule(user_id, was, db => db.put_van("van", "bakery", now))
+}
+
+test "only its customer books or cancels a van's days off" {
+  (was, now) = (booked([(5, 8)]), booked(each([(5, 8), (9, 9)], [(5, 6)])))
+  expect broken_by_saving("ann", was, now) is none
+  expect broken_by_saving(each("dee", "ada"), was, now) == own_days_off
+  expect broken_by_saving("flo", was, now) is not none
+}
+
+test "no day up to today is booked or freed" {
+  expect broken_by_saving("ann", booked([]), booked([(7, 7)])) is none
+  expect broken_by_saving("ann", booked([(7, 7)]), booked([])) is none
+
+  (one, other) = (
+    booked([(2, 2), (5, 8)]),
+    booked(each([(2, 2)], [(5, 8)], [(2, 2), (5, 5)], [(2, 2), (6, 8)], [(2, 3), (5, 8)])),
+  )
+
+  expect broken_by_saving("ann", one, other) == own_days_off
+  expect broken_by_saving("ann", other, one) == own_days_off
+  expect broken_by_saving("ann", booked([]), booked([(6, 7)])) == own_days_off
+}
+
+test "a booking isn't lost along with a change of route or a reading" {
+  now = each(bakery_van().with_route(daily(5), march(6)), read_by("ann"))
+  expect broken_by_saving("ann", booked([(8, 10)]), now) == own_days_off
 }
 
 // ## One van's hires
@@ -532,11 +570,11 @@ test "a swap lowers its customer's projected charge, by just what its record say
   expect broken_rule("ann", within_allowance, db => force_swap(edit db, pointless)) == saves_money
 }
 
-// The other rules leave only one way to lose miles, which is a clock that has been put back.
+// The other rules leave two ways to lose miles: a clock that has been put back, and days off.
 test "a swap moves miles, and never loses any" {
   read_tomorrow = read_at(bakery_van(), 7, 5_600)
   swap = AdoptedSwap { ..honest_swap(), saving: 9_000 }
-  expect broken_rule("ann", read_tomorrow, db => force_swap(edit db, swap))
+  expect broken_rule("ann", each(read_tomorrow, booked([(7, 7)])), db => force_swap(edit db, swap))
     == "a swap moves miles, and never loses any"
 }
 

@@ -97,6 +97,30 @@ pub fn keep_to_the_calendar(before: State, after: State, edit tx: Tx) {
   proved require kept_routes
 }
 
+// `keep_to_roles` stops any other customer.
+pub fn keep_days_off(before: State, after: State, edit tx: Tx) {
+  (today, is_depot) = (depot_time.today(tx.now), tx.role >= Role.staff.rank())
+
+  days_off = all_van_edits(before, after, (was, now) => {
+    now.days_off == was.days_off or (not is_depot and only_rebooks_days_to_come(was, now, today))
+  })
+
+  kept_days_off =
+    tx.keeps_rule("only its customer changes a van's days off, and none up to today", days_off)
+  proved require kept_days_off
+}
+
+pub fn only_rebooks_days_to_come(was: Van, now: Van, today: Date) -> Bool {
+  claim if result { now.has_same_routes(was) }
+
+  was.days_off.has_its_past_in(now.days_off, today)
+    and now.days_off.has_its_past_in(was.days_off, today)
+    and now.has_same_routes(was)
+    and now.stints == was.stints
+    and now.terms == was.terms
+    and now.odometer == was.odometer
+}
+
 // A swap back that's still to come is left to running_rules.stet.
 pub fn keeps_route_dates(old_van: Van, new_van: Van, today: Date) -> Bool {
   claim if new_van.has_same_routes(old_van) and new_van.stints == old_van.stints { result }
@@ -116,6 +140,7 @@ fn is_just_handed_over(van: Van, today: Date) -> Bool {
     and van.route is none
     and van.past_routes.is_empty()
     and van.stints.is_empty()
+    and van.days_off.bookings.is_empty()
     and van.route_after == handover.date
 }
 
