@@ -26,6 +26,7 @@ pub data RunningSwap {
   second: Party,
   last_day: Date,
   cost_of_ending: Int,  // what that would add to the customer's total, which may be negative
+  may_end: Bool,
 }
 
 pub RunningSwap is fields.Fields
@@ -44,6 +45,7 @@ pub fn list(db: State, hires: [Hire], today: Date) -> List<RunningSwap> {
         second: party(hire, today),
         last_day: stint.last_day,
         cost_of_ending: cost_of_ending(first.van, today) + cost_of_ending(hire.van, today),
+        may_end: ending_keeps_miles(first.van, hire.van, today),
       })
     } else {
       firsts[stint.swap_id] = hire
@@ -64,6 +66,15 @@ fn cost_of_ending(van: Van, today: Date) -> Int {
   van.with_swap_cut_short(today, today).projected_charge(today) - van.projected_charge(today)
 }
 
+// If just one van is off the road on a day that's left, ending changes which route goes undriven.
+fn ending_keeps_miles(a: Van, b: Van, today: Date) -> Bool {
+  miles_from_ending(a, today) == -miles_from_ending(b, today)
+}
+
+fn miles_from_ending(van: Van, today: Date) -> Int {
+  van.with_swap_cut_short(today, today).projected_miles(today) - van.projected_miles(today)
+}
+
 // The customer's total projected charge, with the swap and without the rest of it.
 pub data Ending { before: Int, after: Int }
 
@@ -81,6 +92,13 @@ export mutation end(edit db: State, edit tx: Tx, id: Text, seen: Seen<Ending>) {
   }
 
   second = partner_of(db, viewer, first, today)
+  if not ending_keeps_miles(first.van, second.van, today) {
+    fail calls.invalid(
+      "Ending this swap would add or lose miles, because of days off the road. "
+        + "Cancel those bookings, end the swap, and then book the days again."
+    )
+  }
+
   hires = access.hires_of(db, viewer, first.business_id)
   before = summary.add_up(hires.map(hire => summary.summarize(db, hire, today))).charge
   after = before + cost_of_ending(first.van, today) + cost_of_ending(second.van, today)

@@ -6,6 +6,7 @@ import server/scenarios { TestClient, kill, start, wait }
 import ../share/route { DailyMiles, RouteName, march }
 import ../share/terms { Miles, Terms }
 import ./account { signed_in }
+import ./bookings { book, cancel_booking }
 import ./hires { customer, hire_out, terms_for }
 import ./main { play }
 import ./people { invited }
@@ -362,6 +363,64 @@ test "a swap ends for both vans or neither, even if the server crashes or its di
     expect pair.miles() is [1_960, 1_640] | [3_000, 600]
     same_call.send(Server.running_swaps.end(id, seen))
     expect pair.miles() == [3_000, 600]
+  })
+}
+
+// ## Days off the road
+
+test "a van in a swap is booked off whichever route it has on each day" {
+  play(() => {
+    pair = pair_on(6)
+    book(pair.ann, pair.aa11, 13, 15)
+    expect pair.miles() == [1_960 - 20 - 20 - 100, 1_640]
+    expect own_fleet(pair.ann).running_swaps[0].last_day == march(14)
+  })
+}
+
+test "a swap isn't ended while a booking would make that add or lose miles" {
+  play(() => {
+    pair = pair_on(6)
+    van_id = each(pair.aa11, pair.bb22)
+    book(pair.ann, van_id, 8, 10)
+    (id, seen) = ending_seen(pair.ann)
+    expect pair.ann.send(Server.running_swaps.end(id, seen)) fails e
+      and e.message.contains("Cancel those bookings")
+
+    tab = pair.ann.open_tab("/")
+    expect tab.is_visible("Cancel days off first") and not tab.is_visible(end_early)
+    expect tab.has_text(css("#running"), "end the swap, and then book the days again")
+
+    cancel_booking(pair.ann, van_id, 8, 10)
+    tab.reload()
+    tab.click(end_early)
+    tab.click("End swap")
+    book(pair.ann, van_id, 8, 10)
+    expect pair.miles() == if van_id == pair.aa11 { [2_300, 1_000] } else { [2_600, 940] }
+  })
+}
+
+test "days off that both vans share, or that are past or after the swap, don't stop its ending" {
+  play(() => {
+    var pair = pair_on(1)
+    for (first_day, last_day) in [(5, 6), (8, 10), (15, 16)] {
+      book(pair.ann, pair.aa11, first_day, last_day)
+    }
+
+    book(pair.ann, pair.bb22, 8, 10)
+    pair.go_to(6)
+    expect pair.miles() == [1_660, 1_340]
+    (id, seen) = ending_seen(pair.ann)
+    pair.ann.send(Server.running_swaps.end(id, seen))
+    expect pair.miles() == [2_060, 940]
+  })
+}
+
+test "days off don't stop a van in a swap from going back" {
+  play(() => {
+    pair = pair_on(6)
+    book(pair.ann, pair.aa11, 8, 10)
+    pair.ann.send(Server.readings.add(pair.bb22, 5_500, march(6), is_hand_back: true))
+    expect pair.routes() == ["Coast", "Town"] and pair.miles() == [2_300, 500]
   })
 }
 

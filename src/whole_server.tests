@@ -6,6 +6,7 @@ import server/scenarios { TestClient, kill, start, wait }
 import ../share/route { march }
 import ../share/terms { Terms }
 import ./account { signed_in }
+import ./bookings { ListedBooking }
 import ./histories { Step, draw_route, draw_step, draw_terms, step_count }
 import ./hires { customer, terms_for }
 import ./home
@@ -38,6 +39,10 @@ fn real_terms(registration: Str, terms: PlainTerms) -> Terms {
     end_date: march(terms.end_day),
     pence_per_mile: terms.pence,
   }
+}
+
+fn real_booking(days: (Int, Int)) -> ListedBooking {
+  ListedBooking { first_day: march(days.0), last_day: march(days.1) }
 }
 
 fn PlainHire.terms(self) -> Terms { real_terms(@registration, @plain.terms) }
@@ -75,7 +80,19 @@ fn World.apply(edit self, i: Int, step: Step) {
     :pass_days(days) => @pass_days(days)
     :adopt_swap => @adopt_swap(hire.customer)
     :end_swap => @end_swap(hire.customer)
-    :book(_, _) | :cancel(_) => {}  // The server doesn't take bookings yet.
+    :book(days_ahead, more_days) => {
+      (first, last) = (@today + days_ahead, @today + days_ahead + more_days)
+      expect client.post_call(Server.bookings.add(id, march(first), march(last))).status()
+        == status_if(@hires[i].plain.book(first, last, @today))
+    }
+    :cancel(choice) => {
+      listed = hire.plain.listed_bookings(@today)
+      if not listed.is_empty() {
+        days = listed[choice % listed.size]
+        expect client.post_call(Server.bookings.cancel(id, Seen.of(real_booking(days)))).status()
+          == status_if(@hires[i].plain.cancel(days.0, @today))
+      }
+    }
     :read(more_miles, days_ago, kind) => {
       (day, miles) = (@today - days_ago, hire.plain.latest().miles + more_miles)
       reply = if kind == :final {
@@ -135,6 +152,8 @@ fn World.apply(edit self, i: Int, step: Step) {
 
   today = @today
   @edit_fleet(hire.customer, vans => plain_van.follow_up(edit vans, position, today))
+  expect @depot.send(Server.vans.show(id)).bookings
+    == @hires[i].plain.listed_bookings(today).map(real_booking)
 }
 
 fn World.edit_fleet(edit self, customer: Int, change: fn(edit List<PlainVan>)) {
@@ -181,14 +200,21 @@ fn World.adopt_swap(edit self, customer: Int) {
 fn World.end_swap(edit self, customer: Int) {
   (today, was) = (@today, @fleet(customer).map(hire => hire.plain))
   (first, _, _) = plain_van.running_swaps(was, today).first() else return
-  @edit_fleet(customer, vans => plain_van.swap_back_after(edit vans, first, today, today))
-  now = @fleet(customer).map(hire => hire.plain)
-  expect now.sum(van => van.miles_at_return(today)) == was.sum(van => van.miles_at_return(today))
+  var now = copy was
+  plain_van.swap_back_after(edit now, first, today, today)
+  is_taken = plain_van.total_miles(now, today) == plain_van.total_miles(was, today)
+
+  // Only days off can stand in the way.
+  expect is_taken or was.any(van => not van.listed_bookings(today).is_empty())
 
   (before, after) = (plain_van.total_charge(was, today), plain_van.total_charge(now, today))
   shown = copy own_fleet(@clients[customer]).running_swaps[0]
-  expect shown.cost_of_ending == after - before
-  @clients[customer].send(Server.running_swaps.end(shown.id, Seen.of(Ending { before, after })))
+  expect shown.cost_of_ending == after - before and shown.may_end == is_taken
+  ending = Server.running_swaps.end(shown.id, Seen.of(Ending { before, after }))
+  expect @clients[customer].post_call(ending).status() == status_if(is_taken)
+  if is_taken {
+    @edit_fleet(customer, vans => { vans = copy now })
+  }
 }
 
 fn World.compare(self) {

@@ -35,13 +35,23 @@ pub view RunningSwaps(
           "customer" => <a href="/customers/{swap.business_id}">{swap.customer}</a>
           "last_day" => "{locale.date(swap.last_day)}"
           "actions" => if own_total is some(total) {
-            <EndButton key={swap.id} swap={swap} total={total}/>
+            if swap.may_end {
+              <EndButton key={swap.id} swap={swap} total={total}/>
+            } else {
+              <small>"Cancel days off first"</small>
+            }
           }
           else => {}
         }
       }
     </data_table.Table>
     if @table.page_count > 1 { <data_table.Footer table={@table}/> }
+    if own_total is not none and swaps.any(swap => not swap.may_end) {
+      <p class="muted">
+        "A swap can't be ended early if days off the road would make that add or lose miles. "
+        "Cancel those bookings, end the swap, and then book the days again."
+      </p>
+    }
   </section>
 }
 
