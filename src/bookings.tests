@@ -1,5 +1,6 @@
 import calls { Edit }
 import tasks
+import test_tabs { BrowserTab, css }
 import server/saved_state
 import server/scenarios { TestClient, anonymous, kill, start, wait }
 import ../share/route { Route, march }
@@ -13,7 +14,7 @@ import ./swaps { coast, own_fleet, suggested, town, two_vans }
 import ./vans { correct_miles, give_route, one_van }
 import ./readings
 
-with scenarios
+with scenarios, test_tabs
 
 pub fn book(client: TestClient, id: Str, first_day: Int, last_day: Int) {
   client.send(Server.bookings.add(id, march(first_day), march(last_day)))
@@ -223,5 +224,92 @@ test "a swap isn't adopted once a booking would have it lose miles" {
     expect swap.last_day == march(7) and swap.saving == 4_800
     ann.send(Server.swaps.adopt(Seen.of(swap)))
     expect own_fleet(ann).vans.map(van => van.projected_miles) == [3_000 - 480, 540 + 480]
+  })
+}
+
+// ## The van's screen
+
+fn type_booking(tab: BrowserTab, first_day: Int, last_day: Int) {
+  tab.click("Book days off")
+  tab.type("First day", "{march(first_day)}")
+  tab.type("Last day", "{march(last_day)}")
+  tab.click("Save booking")
+}
+
+test "a customer books a van off on its screen, and the depot sees the same figures" {
+  play(() => {
+    (depot, ann, id) = one_van()
+    give_route(ann, id, "Coast", 100)
+    tab = ann.open_tab("/vans/{id}")
+    expect tab.texts(css(".stats dd"))[..2] == ["£100.00", "3,000"]
+    expect tab.is_visible("Goes over on 22 Mar 2027")
+    expect tab.is_visible("This van has no days off to come.")
+    type_booking(tab, 8, 10)
+    expect tab.texts(css("#bookings tbody tr")) == ["8 Mar 2027 10 Mar 2027 Cancel"]
+
+    office = depot.open_tab("/vans/{id}")
+    expect office.texts(css("#bookings tbody tr")) == ["8 Mar 2027 10 Mar 2027"]
+    expect not office.is_visible("Book days off")
+    for screen in [tab, office] {
+      expect screen.texts(css(".stats dd"))[..2] == ["£70.00", "2,700"]
+      expect screen.is_visible("Goes over on 25 Mar 2027")
+      screen.visit("/")
+      expect screen.texts(css(".stats dd"))[..3] == ["£70.00", "1 of 1", "700"]
+    }
+  })
+}
+
+test "only a route's working days are taken off, and bookings are listed soonest first" {
+  play(() => {
+    (depot, (ann, bakery)) = (signed_in("admin"), customer("ann", "Crust Bakery"))
+    id = hire_out(depot, bakery, terms_for("EE55"))
+    _ = ann.send(Server.vans.set_route(id, Edit.of(none, some(coast(:weekdays)))))
+    tab = ann.open_tab("/vans/{id}")
+    type_booking(tab, 20, 21)
+    expect tab.texts(css(".stats dd"))[..2] == ["£20.00", "2,200"]
+    type_booking(tab, 12, 15)
+    expect tab.texts(css(".stats dd"))[..2] == ["£0.00", "2,000"]
+    expect tab.texts(css("#bookings tbody tr"))
+      == ["12 Mar 2027 15 Mar 2027 Cancel", "20 Mar 2027 21 Mar 2027 Cancel"]
+  })
+}
+
+test "the form shows why a booking is refused, and keeps what was typed" {
+  play(() => {
+    van = booked_on(1)
+    tab = van.ann.open_tab("/vans/{van.id}")
+    (first_day, last_day, why) =
+      each((1, 2, "tomorrow or later"), (30, 32, "end date."), (10, 12, "already booked"))
+    type_booking(tab, first_day, last_day)
+    expect tab.has_text(css("dialog"), why) and tab.value("Last day") == "{march(last_day)}"
+  })
+}
+
+test "a customer is told what cancelling frees, and the booking is then no longer listed" {
+  play(() => {
+    (today, effect, miles) = each(
+      (7, "counted again from 8 Mar 2027 through 10 Mar 2027.", "3,000"),
+      (9, "The days up to today stay off the road", "2,800"),
+    )
+
+    van = booked_on(today)
+    tab = van.ann.open_tab("/vans/{van.id}")
+    tab.click("Cancel the booking from 8 Mar 2027")
+    expect tab.has_text(css("dialog"), effect)
+    tab.click("Cancel booking")
+    expect tab.texts(css(".stats dd"))[1] == miles
+    expect tab.is_visible("This van has no days off to come.")
+  })
+}
+
+test "a van that's handed back offers only cancelling, and one that's checked in nothing" {
+  play(() => {
+    (van, cancel) = (booked_on(1), "Cancel the booking from 8 Mar 2027")
+    van.ann.send(Server.readings.add(van.id, 5_000, march(1), is_hand_back: true))
+    tab = van.ann.open_tab("/vans/{van.id}")
+    expect tab.is_visible(cancel) and not tab.is_visible("Book days off")
+    check_in(van.depot, van.id, 5_000)
+    tab.reload()
+    expect not tab.is_visible(cancel) and not tab.is_visible("Book days off")
   })
 }

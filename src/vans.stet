@@ -24,6 +24,8 @@ pub data VanDetail {
   final: FinalReading?,
   miles_today: Int,  // an estimate, unless the van was read today
   may_set_route: Bool,
+  may_book: Bool,
+  may_cancel: Bool,
   may_manage: Bool,
   may_strike: Bool,
   may_strike_final: Bool,
@@ -47,6 +49,8 @@ export query show(user: User, db: State, now: Now, id: Text) -> VanDetail {
     final: returns.final_of(van),
     miles_today: van.miles_by(today),
     may_set_route: is_open and not viewer.is_depot(),
+    may_book: van.stage() == :on_hire and not viewer.is_depot(),
+    may_cancel: is_open and not viewer.is_depot(),
     may_manage,
     may_strike: may_manage and van.odometer.readings.size > 1,
     may_strike_final: not is_open

@@ -4,6 +4,7 @@ import locale
 import router
 import widgets/dialog
 import ../../src/vans { VanDetail }
+import ./booking_list { BookingList }
 import ./hire_forms { TermsDialog }
 import ./layout { Shell }
 import ./mileage_chart { MileageChart }
@@ -48,6 +49,7 @@ view VanScreen(id: Text) at "/vans/{id}" in Shell {
     <RouteSection detail={@detail}/>
     <TermsSection detail={@detail}/>
   </div>
+  <BookingList detail={@detail}/>
   <ReadingList detail={@detail} history={@history}/>
 }
 
