@@ -9,31 +9,29 @@ pub data Course { read: List<Point>, projected: List<Point>, goes_over_on: Date?
 
 pub fn of_van(van: Van, today: Date) -> Course {
   start = van.odometer.first().miles
-  var projected = List<Point>()
-  if van.stage() == :on_hire {
-    projected = [
-      Point { date: van.odometer.latest().date, miles: van.miles_read() },
-      Point { date: today, miles: van.miles_by(today) },
-    ]
-
-    if van.running_swap(today) is some(stint) {
-      projected.push(Point { date: stint.last_day, miles: van.miles_by(stint.last_day) })
-    }
-
-    projected.push(Point {
-      date: max(today, van.terms.end_date),
-      miles: van.projected_miles(today),
-    })
-  }
-
+  days: List<Date> = if van.stage() == :on_hire { corners(van, today) } else { [] }
   Course {
     read: van.odometer.readings.map(reading => Point {
       date: reading.date,
       miles: reading.miles - start,
     }),
-    projected,
+    projected: days.map(date => Point { date, miles: van.miles_by(date) }),
     goes_over_on: first_day_over(van, today),
   }
+}
+
+// Where the projection starts, bends and ends. It's level between the two that a booking adds.
+fn corners(van: Van, today: Date) -> List<Date> {
+  (read_on, end) = (van.odometer.latest().date, max(today, van.terms.end_date))
+  var days: List<Date> = [read_on, today, end]
+  if van.running_swap(today) is some(stint) { days.push(stint.last_day) }
+  for booking in van.days_off.bookings {
+    for day in [booking.after, booking.through] {
+      if read_on < day < end { days.push(day) }
+    }
+  }
+
+  days.sorted()
 }
 
 // This is none if the van is over its allowance already, or never will be.

@@ -1,8 +1,10 @@
 import test_tabs { css }
 import server/scenarios { wait }
 import ../share/route { march }
+import ./bookings { book }
+import ./days_off { off_on }
 import ./main { play }
-import ./van { daily, sample_van }
+import ./van { daily, read_at, sample_van }
 import ./vans { give_route, one_van }
 import ./readings
 
@@ -31,5 +33,32 @@ test "the chart draws the readings, the projection and the allowance to scale"
     expect tab.attribute(css("line.limit"), "y1") == "50.0%"
     expect tab.texts(css("text.scale")) == ["0", "1,000", "2,000", "3,000", "4,000"]
     expect tab.is_visible("Goes over on 17 Mar 2027")
+  })
+}
+
+test "the projection is level on days off, from the latest reading to the end date" {
+  van = Van { ..sample_van(daily(100)), days_off: off_on([(2, 3), (5, 8), (12, 14), (30, 33)]) }
+  course = of_van(read_at(van, 6, 5_250), march(10))
+  expect course.projected.map(point => (Int(point.date.day), point.miles))
+    == [(6, 250), (8, 250), (10, 450), (11, 550), (14, 550), (29, 2_050), (31, 2_050)]
+  expect course.goes_over_on == march(29)
+}
+
+test "a van that uses its last mile before a booking goes over on the day after it" {
+  van = Van { ..sample_van(daily(100)), days_off: off_on([(22, 24)]) }
+  expect first_day_over(van, march(each(1, 23))) == march(25)
+}
+
+test "the chart runs level through a booking" with scenarios, test_tabs {
+  play(() => {
+    (_, ann, id) = one_van()
+    give_route(ann, id, "Coast", 100)
+    book(ann, id, 8, 10)
+
+    // The chart is 30 days wide and 3,000 miles high, and the van stands at 600.
+    tab = ann.open_tab("/vans/{id}")
+    expect ["x1", "y1", "x2", "y2"].map(
+      name => tab.attribute(css("line.projected:nth-child(3)"), name) else ""
+    ) == ["20.0%", "80.0%", "30.0%", "80.0%"]
   })
 }
