@@ -227,6 +227,28 @@ test "a swap isn't adopted once a booking would have it lose miles" {
   })
 }
 
+// Giving Coast to BB22 would clear the charge, but only because nobody would then drive it.
+test "a long route isn't given to a van in the garage, and the page says why there's no swap" {
+  play(() => {
+    (_, ann, _, bb22) = two_vans(terms_for("AA11"), coast(), terms_for("BB22"), town())
+    book(ann, bb22, 2, 20)
+    tab = ann.open_tab("/")
+    expect tab.has_text(css(".alert"), "No single swap would lower the charge.")
+    expect tab.has_text(css(".alert"), "if days off the road would make it add or lose miles.")
+  })
+}
+
+test "a swap runs through days when the whole firm is shut" {
+  play(() => {
+    (_, ann, aa11, bb22) = two_vans(terms_for("AA11"), coast(), terms_for("BB22"), town())
+    for id in [aa11, bb22] { book(ann, id, 8, 10) }
+    swap = suggested(ann)
+    expect swap.last_day == march(13) and swap.saving == 7_000
+    ann.send(Server.swaps.adopt(Seen.of(swap)))
+    expect own_fleet(ann).vans.map(van => van.projected_miles) == [2_700 - 720, 540 + 720]
+  })
+}
+
 // ## The van's screen
 
 fn type_booking(tab: BrowserTab, first_day: Int, last_day: Int) {

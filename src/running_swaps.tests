@@ -415,6 +415,18 @@ test "days off that both vans share, or that are past or after the swap, don't s
   })
 }
 
+test "the notice to swap back says if a van is off the road tomorrow" {
+  play(() => {
+    var pair = pair_on(1)
+    book(pair.ann, pair.aa11, each(14, 15), 15)
+    book(pair.ann, pair.bb22, 14, 14)
+    book(pair.ann, pair.bb22, 16, 16)
+    pair.go_to(14)
+    expect pair.ann.open_tab("/")
+      .is_visible("Swap back tomorrow. AA11 is off the road, but has Coast. BB22 drives Town.")
+  })
+}
+
 test "days off don't stop a van in a swap from going back" {
   play(() => {
     pair = pair_on(6)

@@ -20,6 +20,7 @@ pub data VanSummary {
   route_after: Date,  // The route is driven on the days that follow this.
   swap_back: SwapBack?,
   swaps_back_tomorrow: Bool,
+  days_to_next_day_off: Int?,  // 1 if it's off the road tomorrow
   stage: Stage,
   days_left: Int,  // negative once the end date has passed
   read_on: Date,
@@ -55,6 +56,7 @@ pub fn summarize(db: State, hire: Hire, today: Date) -> VanSummary {
     route_after: van.current_route_after(today),
     swap_back: swap_back_of(van, today),
     swaps_back_tomorrow: swaps_back_tomorrow(van, today),
+    days_to_next_day_off: days_to_next_day_off(van, today),
     stage: van.stage(),
     days_left: time.days_between(today, van.terms.end_date),
     read_on: latest.date,
@@ -77,6 +79,11 @@ fn swap_back_of(van: Van, today: Date) -> SwapBack? {
 fn swaps_back_tomorrow(van: Van, today: Date) -> Bool {
   next_partner = van.running_swap(today)?.partner_id
   van.stints.any(stint => stint.last_day == today and stint.partner_id != next_partner)
+}
+
+fn days_to_next_day_off(van: Van, today: Date) -> Int? {
+  next = try van.days_off.bookings.first_where(booking => booking.through > today)
+  time.days_between(today, max(today, next.after)) + 1
 }
 
 // These leave out the hires that have ended. One van's spare miles don't offset another's overrun.

@@ -107,9 +107,10 @@ fn plan_for(van: VanSummary) -> Text {
   if van.stage != :on_hire { return "{name} has gone back to the depot." }
   if van.days_left <= 0 { return "{name} is due back at the depot." }
   route = van.route else panic("a van that has been in a swap has a route")
+  verb = if van.days_to_next_day_off == 1 { "is off the road, but has" } else { "drives" }
   if van.swap_back is none {
-    "{name} drives {route.name}."
+    "{name} {verb} {route.name}."
   } else {
-    "{name} drives {route.name}, in a new swap."
+    "{name} {verb} {route.name}, in a new swap."
   }
 }

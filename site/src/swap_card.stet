@@ -10,8 +10,12 @@ import ../../src/swaps
 import ./van_parts { AllowanceBar, Plate }
 import ./words
 
+const days_off_note = "A swap isn't offered if days off the road would make it add or lose miles."
+
 pub view Advice(fleet: Fleet) {
   live unrouted = fleet.vans.count(van => van.stage == :on_hire and van.route is none)
+  live has_days_off =
+    fleet.vans.any(van => van.stage == :on_hire and van.days_to_next_day_off is not none)
 
   if @unrouted > 0 {
     <p class="alert warning">
@@ -27,10 +31,12 @@ pub view Advice(fleet: Fleet) {
   } else if fleet.totals.vans_over > 0 and not fleet.running_swaps.is_empty() {
     <p class="alert">
       "No other swap would lower the charge. The vans in a running swap were left out, and are offered again on its last day."
+      if @has_days_off { " {days_off_note}" }
     </p>
   } else if fleet.totals.vans_over > 0 {
     <p class="alert">
       "No single swap would lower the charge. The depot may be able to add miles to an allowance."
+      if @has_days_off { " {days_off_note}" }
     </p>
   } else if fleet.totals.vans > 0 and @unrouted == 0 {
     <p class="alert success">"Every van is on course to stay within its allowance."</p>
