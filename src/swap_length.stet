@@ -70,6 +70,7 @@ pub fn best_length(a: Outlook, b: Outlook) -> Length? {
     saving_over(a, b, days) <= (result?.saving else 0)
   }
 
+  if a.miles_over <= 0 and b.miles_over <= 0 { return none }
   longest = min(a.days_left, b.days_left)
   var best = no_swap, done = 0, shed = 0, taken = 0
   while done < longest {
@@ -134,6 +135,9 @@ fn lead_by(a: Outlook, b: Outlook, days: Int) -> Int {
 }
 
 fn best_of_a_stretch(a: Outlook, b: Outlook, stretch: Stretch) -> Length {
+  // While both drive, or neither does, a difference between them stays as it is.
+  if stretch.a.is_off == stretch.b.is_off and stretch.a.moved != stretch.b.moved { return no_swap }
+
   var best = no_swap
   for shortest in stretch.after + 1..=min(stretch.after + 7, stretch.through) {
     best = best.or_better(best_of_a_weekday(a, b, stretch, shortest))

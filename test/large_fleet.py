@@ -71,6 +71,39 @@ def add_van(depot, ann, business_id, number):
     ann("vans/set_route", id=van_id, route=dict(now=route))
 
 
+def timed_fleet(ann, description, most_seconds):
+    began = time.monotonic()
+    fleet = ann("home/show")["customer"]
+    seconds = time.monotonic() - began
+    print(f"{description} took {seconds:.3f} s.")
+    assert seconds < most_seconds, seconds
+    return fleet
+
+
+def check_days_off(ann, fleet):
+    """The firm shuts for ten days a year, and each van has two days of its own in the garage."""
+    today = datetime.date.fromisoformat(fleet["today"])
+
+    def day(ahead):
+        return str(today + datetime.timedelta(days=ahead))
+
+    for number, van in enumerate(fleet["vans"], 1):
+        for first, days in [(10, 10), (375, 10), (740, 10), (20 + number % 350, 2)]:
+            ann("bookings/add", id=van["id"], first_day=day(first), last_day=day(first + days - 1))
+
+    # The last van is now 162,600 miles over. That takes 856 days to move, and 32 move nothing.
+    fleet = timed_fleet(ann, "With four bookings each, it", most_seconds=3)
+    swap = fleet["suggestion"]
+    assert (swap["last_day"], swap["saving"]) == (day(888), 1_626_000), swap
+
+    ann("swaps/adopt", seen=swap)
+    miles = [
+        sum(van["projected_miles"] for van in shown["vans"])
+        for shown in (fleet, ann("home/show")["customer"])
+    ]
+    assert miles[0] == miles[1], miles
+
+
 def check(log_path):
     eventually(lambda: urllib.request.urlopen(f"{URL}/healthz"))
     depot, ann = new_client(), new_client()
@@ -82,12 +115,7 @@ def check(log_path):
     for number in range(1, VAN_COUNT + 1):
         add_van(depot, ann, business_id, number)
 
-    began = time.monotonic()
-    fleet = ann("home/show")["customer"]
-    seconds = time.monotonic() - began
-    print(f"A fleet of {VAN_COUNT} vans took {seconds:.3f} s.")
-    assert seconds < 1, seconds
-
+    fleet = timed_fleet(ann, f"A fleet of {VAN_COUNT} vans", most_seconds=1)
     swap, total = fleet["suggestion"], fleet["totals"]["charge"]
     plates = [swap[side]["terms"]["registration"] for side in ("first", "second")]
     assert plates == ["VAN 1", f"VAN {VAN_COUNT}"], plates
@@ -100,6 +128,7 @@ def check(log_path):
     totals = dict(before=total - 1_690_000, after=total)
     ann("running_swaps/end", id=fleet["running_swaps"][0]["id"], seen=totals)
     assert ann("home/show")["customer"]["totals"]["charge"] == total
+    check_days_off(ann, fleet)
 
 
 with tempfile.TemporaryDirectory() as folder, open(f"{folder}/log", "w") as log:
