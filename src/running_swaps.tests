@@ -387,7 +387,7 @@ test "a swap isn't ended while a booking would make that add or lose miles" {
       and e.message.contains("Cancel those bookings")
 
     tab = pair.ann.open_tab("/")
-    expect tab.is_visible("Cancel days off first") and not tab.is_visible(end_early)
+    expect tab.is_visible("Can't be ended early") and not tab.is_visible(end_early)
     expect tab.has_text(css("#running"), "end the swap, and then book the days again")
 
     cancel_booking(pair.ann, van_id, 8, 10)

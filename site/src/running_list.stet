@@ -38,7 +38,7 @@ pub view RunningSwaps(
             if swap.may_end {
               <EndButton key={swap.id} swap={swap} total={total}/>
             } else {
-              <small>"Cancel days off first"</small>
+              <small>"Can't be ended early"</small>
             }
           }
           else => {}
