@@ -3,11 +3,13 @@ import calls { Seen }
 import fields
 import time { Date }
 import server/backend { Tx }
-import ./access
-import ./days_off { Booking }
+import ./access { Hire }
+import ./days_off { Booking, DaysOff }
 import ./depot_time
+import ./running_swaps
 import ./state { State, inside }
 import ./van { Van }
+import ./van_rules { only_rebooks_days_to_come }
 
 pub data ListedBooking { key first_day: Date, last_day: Date }
 
@@ -49,8 +51,8 @@ export mutation add(edit db: State, edit tx: Tx, id: Text, first_day: Date, last
     fail calls.invalid("The last day can't be after the hire's end date.", field: "last_day")
   }
 
-  booked = hire.van.days_off.with_booking(first_day, last_day, depot_time.today(tx.now))
-  db.put_van(id, hire.business_id, Van { ..hire.van, days_off: booked })
+  today = depot_time.today(tx.now)
+  save(edit db, hire, hire.van.days_off.with_booking(first_day, last_day, today), today)
 }
 
 export mutation cancel(edit db: State, edit tx: Tx, id: Text, seen: Seen<ListedBooking>) {
@@ -68,6 +70,18 @@ export mutation cancel(edit db: State, edit tx: Tx, id: Text, seen: Seen<ListedB
   today = depot_time.today(tx.now)
   at = hire.van.days_off.bookings.find_where(it => it.through > today and listed(it) == seen.value)
     else fail calls.invalid("That booking has been cancelled, or has no days still to come.")
-  freed = hire.van.days_off.with_cancelled(at, today)
-  db.put_van(id, hire.business_id, Van { ..hire.van, days_off: freed })
+  save(edit db, hire, hire.van.days_off.with_cancelled(at, today), today)
+}
+
+// Any running swap carries on, and its other van doesn't change.
+fn save(edit db: State, hire: Hire, days_off: DaysOff, today: Date) {
+  proved require db.has_van(hire.id, hire.business_id, hire.van)
+  proved require only_rebooks_days_to_come(hire.van, Van { ..hire.van, days_off }, today)
+  claim db.has_van(hire.id, hire.business_id, Van { ..hire.van, days_off })
+    and db.vans.differs_only_at((old db).vans, hire.id)
+  claim running_swaps.is_lawful(old db, db, hire.id, today, is_depot: false)
+
+  spec saved = db
+  db.put_van(hire.id, hire.business_id, Van { ..hire.van, days_off })
+  proof running_swaps.rebooking_is_lawful(saved, db, hire, Van { ..hire.van, days_off }, today)
 }

@@ -1,7 +1,6 @@
 import calls { Edit }
 import tasks
 import test_tabs { BrowserTab, css }
-import server/saved_state
 import server/scenarios { TestClient, anonymous, kill, start, wait }
 import ../share/route { Route, march }
 import ../share/terms { Terms }

@@ -3,6 +3,8 @@ import calls
 import time { Date }
 import ../share/route { Route }
 
+part days_off_proof
+
 // Like a past route, it has the days that come after one date, up to and including another.
 pub data Booking { after: Date, through: Date } where after < through
 
@@ -40,7 +42,9 @@ pub spec fn DaysOff.miles_driven(self, route: Route, after: Int, through: Int) -
 }
 
 pub fn DaysOff.miles_between(self, route: Route, after: Date, through: Date) -> Int {
-  claim result == @miles_driven(route, after.day_number(), through.day_number())
+  claim result == @miles_driven(route, after.day_number(), through.day_number()) by {
+    adds_up_day_by_day(self, route, after, through)
+  }
 
   missed = @bookings.sum(
     booking => route.miles_between(max(after, booking.after), min(through, booking.through))
@@ -58,6 +62,10 @@ pub fn DaysOff.with_booking(self, first_day: Date, last_day: Date, today: Date) 
     every day: Int { result.has(day) == (@has(day) or first <= day <= last) }
   }
 
+  claim if succeeds {
+    result.has_its_past_in(self, today) and @has_its_past_in(result, today)
+  }
+
   if first_day <= today {
     fail calls.invalid("The first day has to be tomorrow or later.", field: "first_day")
   }
@@ -66,14 +74,17 @@ pub fn DaysOff.with_booking(self, first_day: Date, last_day: Date, today: Date) 
     fail calls.invalid("The last day can't be before the first.", field: "last_day")
   }
 
+  proof never_overlap(self)
   booking = Booking { after: Date.from_day_number(first_day.day_number() - 1), through: last_day }
   at = @bookings.partition_point(other => other.through <= booking.after)
   if @bookings.get(at) is some(next) and next.after < last_day {
+    prove @has(max(first, next.after.day_number() + 1))
     fail calls.invalid("This van is already booked off on some of those days.")
   }
 
   var bookings = copy @bookings
   bookings.insert(at, booking)
+  prove every i in at..@bookings.size { @bookings[i].after >= today }
   DaysOff { bookings }
 }
 
@@ -84,6 +95,10 @@ pub fn DaysOff.with_cancelled(self, at: Size, today: Date) -> DaysOff {
     result.has(day) == (@has(day) and (day <= today.day_number() or not @bookings[at].has(day)))
   }
 
+  claim result.has_its_past_in(self, today) and @has_its_past_in(result, today)
+
+  proof never_overlap(self)
+  prove every i in at + 1..@bookings.size { @bookings[i].after >= today }
   var bookings = copy @bookings
   if bookings[at].after < today {
     bookings[at] = Booking { after: bookings[at].after, through: today }
@@ -96,16 +111,10 @@ pub fn DaysOff.with_cancelled(self, at: Size, today: Date) -> DaysOff {
 
 // Each booking that has begun is in the other too, with the same days up to today.
 pub fn DaysOff.has_its_past_in(self, other: DaysOff, today: Date) -> Bool {
-  claim if result {
-    every day: Int {
-      if day <= today.day_number() and @has(day) { other.has(day) }
-    }
-  }
+  every i in 0..@bookings.size { @bookings[i].has_its_past_in(other.bookings.get(i), today) }
+}
 
-  every i in 0..@bookings.size {
-    @bookings[i].after >= today
-      or (other.bookings.get(i) is some(kept)
-        and kept.after == @bookings[i].after
-        and min(kept.through, today) == min(@bookings[i].through, today))
-  }
+fn Booking.has_its_past_in(self, other: Booking?, today: Date) -> Bool {
+  if @after >= today { return true }
+  other is some(kept) and kept.after == @after and min(kept.through, today) == min(@through, today)
 }

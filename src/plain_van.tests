@@ -227,7 +227,8 @@ fn PlainVan.is_offered(self, today: Int) -> Bool {
 }
 
 // It tries each pair for a day longer at a time, and adds up their charges afresh. A tie goes to
-// the earlier vans, and then to the earlier day. A swap that would add or lose miles is passed over.
+// the earlier vans, and then to the earlier day. A swap that would add or lose miles is passed
+// over.
 pub fn cheapest_swap(vans: [PlainVan], today: Int) -> PlainSwap? {
   var best: PlainSwap? = none
   for second in 0..vans.size {

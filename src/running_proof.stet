@@ -21,13 +21,14 @@ pub spec fn changes_only_the_pair(before: State, after: State, hire: Hire) -> Bo
   }
 }
 
-// It's this customer's and on hire, and has the terms and the readings that it had.
+// It's this customer's and on hire, and has the terms, the readings and the days off that it had.
 pub spec fn keeps_its_hire(before: State, after: State, id: Str, business_id: Str) -> Bool {
   (some(was), some(now)) = (before.vans.row(id), after.vans.row(id)) else return false
   was.owner == business_id == now.owner
     and inside(was).stage() == :on_hire
     and identical(inside(now).terms, inside(was).terms)
     and identical(inside(now).odometer, inside(was).odometer)
+    and identical(inside(now).days_off, inside(was).days_off)
 }
 
 // Only its terms and readings differ, and no new reading is dated after today.
@@ -192,6 +193,34 @@ proof fn passing_on_is_lawful(
   pair_stays_in_step(before, after, a, b, altered, new_b, today)
 }
 
+// ## New days off
+
+pub proof fn rebooking_is_lawful(
+  before: State,
+  after: State,
+  hire: Hire,
+  changed: Van,
+  today: Date,
+) {
+  require before.has_van(hire.id, hire.business_id, hire.van)
+  require after.has_van(hire.id, hire.business_id, changed)
+    and after.vans.differs_only_at(before.vans, hire.id)
+  require identical(changed, Van { ..hire.van, days_off: changed.days_off })
+  claim is_lawful(before, after, hire.id, today, is_depot: false)
+
+  if hire.van.running_swap(today) is some(stint)
+      and before.vans.row(stint.partner_id) is some(row)
+      and row.owner == hire.business_id
+      and are_paired(hire.id, hire.van, stint.partner_id, inside(row), today) {
+    partner = Hire { id: stint.partner_id, business_id: row.owner, van: inside(row) }
+    prove are_paired(hire.id, changed, partner.id, partner.van, today)
+    pair_stays_in_step(before, after, hire, partner, changed, partner.van, today)
+  }
+
+  prove stays_in_step(before, after, hire.id, today)
+  prove keeps_route_dates(hire.van, changed, today)
+}
+
 // ## Ending a swap
 
 proof fn ends_as_shown(
@@ -211,15 +240,30 @@ proof fn ends_as_shown(
     id == a.id or id == b.id or identical(after.vans.row(id), before.vans.row(id))
   }
 
+  require ending_keeps_miles(a.van, b.van, today)
   require shown.after == shown.before + cost_of_ending(a.van, today) + cost_of_ending(b.van, today)
   claim has_ended(before, after, swap_id, a.id, shown, today)
 
   (new_a, new_b) =
     (a.van.with_swap_cut_short(today, today), b.van.with_swap_cut_short(today, today))
-  if a.van.route is some(route_a) and b.van.route is some(route_b) {
-    trades_back(a.van, new_a, route_a, route_b, today)
-    trades_back(b.van, new_b, route_b, route_a, today)
+  prove has_left(a.van, new_a, swap_id, today) and has_left(b.van, new_b, swap_id, today)
+}
+
+// Only a day that's left on which just one van is off can stop an ending, so cancelling clears the
+// way.
+pub proof fn ends_freely_without_days_off(a: Hire, b: Hire, today: Date) {
+  require are_paired(a.id, a.van, b.id, b.van, today)
+  require every day in today.day_number() + 1..=a.van.route_after.day_number() {
+    a.van.days_off.has(day) == b.van.days_off.has(day)
   }
 
-  prove has_left(a.van, new_a, swap_id, today) and has_left(b.van, new_b, swap_id, today)
+  claim if ending_keeps_miles(a.van, b.van, today) returns keeps_miles { keeps_miles }
+
+  if a.van.route is some(route_a) and b.van.route is some(route_b) {
+    trades_back(a.van, a.van.with_swap_cut_short(today, today), route_a, route_b, today)
+    trades_back(b.van, b.van.with_swap_cut_short(today, today), route_b, route_a, today)
+    (after, through) = (today.day_number(), a.van.route_after.day_number())
+    drive_the_same(a.van.days_off, b.van.days_off, route_a, after, through)
+    drive_the_same(a.van.days_off, b.van.days_off, route_b, after, through)
+  }
 }

@@ -6,6 +6,7 @@ import server/backend { Tx }
 import ../share/route { Route }
 import ./access { Hire, Viewer }
 import ./businesses
+import ./days_off { drive_the_same }
 import ./depot_time
 import ./running_rules { keeps_its_last_day, stays_in_step }
 import ./state { State, inside }
@@ -182,6 +183,7 @@ pub fn save_hire(edit db: State, viewer: Viewer, hire: Hire, changed: Van, today
       and row.owner == hire.business_id
       and identical(inside(row).terms, changed.terms)
       and identical(inside(row).odometer, changed.odometer)
+      and identical(inside(row).days_off, changed.days_off)
       and is_lawful(old db, db, hire.id, today, is_depot: true)
       and is_lawful(old db, db, hire.id, today, is_depot: false)
   }

@@ -1,7 +1,8 @@
 // Finds the pair of vans and the last day whose swap would save a customer the most.
 import time { Date }
-import ../share/route { repeats_weekly }
+import ../share/route { Route, repeats_weekly }
 import ../share/terms { Terms }
+import ./days_off { grows_by_a_day, never_overlap, stretch_grows, stretch_is_miles_between }
 import ./swap_length { Outlook, Span, saving_over }
 import ./van { Van, is_the_projection, trades_those_days }
 
@@ -27,15 +28,17 @@ pub spec fn may_swap(a: Van, b: Van, today: Date, last_day: Date) -> Bool {
     and last_day <= b.terms.end_date
 }
 
-// What trading these two vans' routes through `last_day` would save. It doesn't call the
-// projection, since a caller can't use a claim about every pair unless its sums are known not to
-// overflow.
+// What trading these two vans' routes through `last_day` would save, or nothing if that would add
+// or lose miles. It doesn't call the projection, since a caller can't use a claim about every pair
+// unless its sums are known not to overflow.
 pub spec fn real_saving(a: Van, b: Van, today: Date, last_day: Date) -> Int {
   opaque
   if not may_swap(a, b, today, last_day) { return 0 }
   route_a = a.route else return 0
   route_b = b.route else return 0
-  moved = route_a.miles_between(today, last_day) - route_b.miles_between(today, last_day)
+  moved = a.miles_of(route_a, today, last_day) - a.miles_of(route_b, today, last_day)
+  taken = b.miles_of(route_a, today, last_day) - b.miles_of(route_b, today, last_day)
+  if taken != moved { return 0 }
   charge_at(a.terms, a.miles_at_end())
     + charge_at(b.terms, b.miles_at_end())
     - charge_at(a.terms, a.miles_at_end() - moved)
@@ -60,20 +63,24 @@ spec fn charge_at(terms: Terms, miles: Int) -> Int {
   max(0, miles - terms.allowance) * terms.pence_per_mile
 }
 
-// That's just how much less the customer's screen would then show, and no mile is lost on the way.
+// That's just how much less the customer's screen would then show, and a swap is passed over only
+// if the two vans' miles wouldn't add up to what they did.
 pub proof fn saving_is_real(a: Van, b: Van, today: Date, last_day: Date) {
   claim if may_swap(a, b, today, last_day)
       and a.route is some(route_a)
       and b.route is some(route_b)
       and a.with_route_until(route_b, today, last_day) returns new_a
       and b.with_route_until(route_a, today, last_day) returns new_b {
-    real_saving(a, b, today, last_day)
+    if a.projected_miles(today) + b.projected_miles(today)
+        == new_a.projected_miles(today) + new_b.projected_miles(today) {
+      real_saving(a, b, today, last_day)
         == a.projected_charge(today)
           + b.projected_charge(today)
           - new_a.projected_charge(today)
           - new_b.projected_charge(today)
-      and a.projected_miles(today) + b.projected_miles(today)
-        == new_a.projected_miles(today) + new_b.projected_miles(today)
+    } else {
+      real_saving(a, b, today, last_day) == 0
+    }
   }
 
   if may_swap(a, b, today, last_day) and a.route is some(route_a) and b.route is some(route_b) {
@@ -204,6 +211,12 @@ fn outlook_of(van: Van, today: Date) -> Outlook? {
   }
 
   proof is_the_projection(van, today)
+  proof never_overlap(van.days_off)
+  prove outlook.is_in_turn()
+  prove every days: Int {
+    outlook.is_off(days) == van.days_off.has(today.day_number() + days)
+  }
+
   prove every day: Date {
     if today < day {
       outlook.miles_in(days_until(today, day)) == route.miles_between(today, day)
@@ -240,12 +253,12 @@ spec fn describes(found: Outlook?, van: Van, today: Date) -> Bool {
     and outlook.miles_over == van.miles_at_end() - van.terms.allowance
     and outlook.pence_per_mile == van.terms.pence_per_mile
     and outlook.days_left == days_until(today, van.terms.end_date)
+    and outlook.is_in_turn()
+    and (every days: Int {
+      outlook.is_off(days) == van.days_off.has(today.day_number() + days)
+    })
     and van.route is some(route)
-    and every day: Date {
-      if today < day {
-        outlook.miles_in(days_until(today, day)) == route.miles_between(today, day)
-      }
-    }
+    and has_miles_of(outlook, route, today)
 }
 
 spec fn saving_until(first: Outlook?, second: Outlook?, today: Date, last_day: Date) -> Int {
@@ -264,6 +277,62 @@ proof fn outlooks_suffice(
 ) {
   require describes(of_a, a, today) and describes(of_b, b, today)
   claim real_saving(a, b, today, last_day) == saving_until(of_a, of_b, today, last_day)
+
+  if of_a is some(first)
+      and of_b is some(second)
+      and a.route is some(route_a)
+      and b.route is some(route_b)
+      and today < last_day {
+    moves_the_difference(a, first, first, second, route_a, route_b, today, last_day)
+    moves_the_difference(b, second, first, second, route_a, route_b, today, last_day)
+  }
+}
+
+spec fn has_miles_of(outlook: Outlook, route: Route, today: Date) -> Bool {
+  every day: Date {
+    if today < day {
+      outlook.miles_in(days_until(today, day)) == route.miles_between(today, day)
+    }
+  }
+}
+
+proof fn adds_a_day(outlook: Outlook, route: Route, today: Date, eve: Date, day: Date) {
+  require has_miles_of(outlook, route, today) and today <= eve and days_until(eve, day) == 1
+  claim outlook.miles_in(days_until(today, day))
+    == outlook.miles_in(days_until(today, eve)) + route.miles_on(day.day_number())
+
+  stretch_is_miles_between(route, today, today, day)
+  stretch_is_miles_between(route, today, today, eve)
+  stretch_grows(route, today.day_number(), day.day_number())
+}
+
+proof fn moves_the_difference(
+  van: Van,
+  own: Outlook,
+  a: Outlook,
+  b: Outlook,
+  route_a: Route,
+  route_b: Route,
+  today: Date,
+  day: Date,
+) {
+  require every days: Int {
+    own.is_off(days) == van.days_off.has(today.day_number() + days)
+  }
+
+  require has_miles_of(a, route_a, today) and has_miles_of(b, route_b, today) and today <= day
+  decreases days_until(today, day)
+  claim own.moved_in(a, b, days_until(today, day))
+    == van.miles_of(route_a, today, day) - van.miles_of(route_b, today, day)
+
+  if today < day {
+    eve = Date.from_day_number(day.day_number() - 1)
+    moves_the_difference(van, own, a, b, route_a, route_b, today, eve)
+    adds_a_day(a, route_a, today, eve, day)
+    adds_a_day(b, route_b, today, eve, day)
+    grows_by_a_day(van.days_off, route_a, today.day_number(), day.day_number())
+    grows_by_a_day(van.days_off, route_b, today.day_number(), day.day_number())
+  }
 }
 
 proof fn raises_the_limit(a: Van, b: Van, today: Date, limit: Int, higher: Int) {

@@ -126,6 +126,8 @@ fn carry_out(edit db: State, a: Hire, b: Hire, best: Suggestion, id: Str, swap: 
   spec saved = db
   db.put_both(a, new_a, b, new_b)
   db.add_swap(id, a.business_id, swap)
+  proof comes_true(best.first, a, b, new_a, of_a, swap.date, db)
+  proof comes_true(best.second, b, a, new_b, of_b, swap.date, db)
   proof running_swaps.pair_stays_in_step(saved, db, a, b, new_a, new_b, swap.date)
 }
 
@@ -191,4 +193,22 @@ proof fn is_as_shown(side: Side, hire: Hire, other: Hire, now: Van, stint: Stint
   claim now.running_swap(today) == stint and stint.last_day <= now.out_until(today)
   claim now.route == side.now.route and now.current_route(today) == side.swapped.route
   claim now.current_route_after(today) <= today and now.odometer.latest().date <= today
+}
+
+proof fn comes_true(
+  side: Side,
+  hire: Hire,
+  other: Hire,
+  now: Van,
+  stint: Stint,
+  today: Date,
+  db: State,
+) {
+  require side.shows(hire, other, today, stint.last_day)
+  require swap_search.may_swap(hire.van, other.van, today, stint.last_day)
+  require identical(now, hire.van.with_swap(stint, side.swapped.route, today))
+  require db.has_van(hire.id, hire.business_id, now)
+  claim side.has_come_true(db, today, stint.last_day)
+
+  is_as_shown(side, hire, other, now, stint, today)
 }

@@ -1,10 +1,10 @@
 // One hire of a van, and the projection of its miles and its charge. Money is in pence.
 import time { Date }
-import ../share/route { Route, splits_at }
+import ../share/route { Route }
 import ../share/terms { Terms }
-import ./days_off { DaysOff }
+import ./days_off { DaysOff, grows_by_a_day }
 import ./odometer { Odometer }
-import ./van_rules { keeps_route_dates }
+import ./van_rules { keeps_route_dates, only_rebooks_days_to_come }
 
 part projection_proof
 part van_swaps
@@ -87,12 +87,12 @@ pub fn Van.miles_by(self, day: Date) -> Int {
     0
   }
 
-  @miles_read() + @miles_on_past_routes(read_on, day) + on_this_route
+  @miles_read() + miles_on_past_routes(@past_routes, @days_off, read_on, day) + on_this_route
 }
 
-fn Van.miles_on_past_routes(self, after: Date, through: Date) -> Int {
-  @past_routes.sum(
-    past => @days_off.miles_between(past.route, max(after, past.after), min(through, past.through))
+fn miles_on_past_routes(past_routes: [PastRoute], off: DaysOff, after: Date, through: Date) -> Int {
+  past_routes.sum(
+    past => off.miles_between(past.route, max(after, past.after), min(through, past.through))
   )
 }
 

@@ -42,6 +42,7 @@ pub fn Van.without_swap_back(self, today: Date) -> Van {
 
 pub fn Van.with_swap(self, stint: Stint, taken: Route, today: Date) -> Van {
   claim identical(result.terms, @terms) and identical(result.odometer, @odometer)
+  claim identical(result.days_off, @days_off)
   claim if @is_out_on(today) and @with_route_until(taken, today, stint.last_day) returns shown {
     result.projected_miles(today) == shown.projected_miles(today)
   }
@@ -70,6 +71,7 @@ pub fn Van.with_swap(self, stint: Stint, taken: Route, today: Date) -> Van {
 // The van gets its own route back after `last_day`, which is today or later.
 pub fn Van.with_swap_cut_short(self, today: Date, last_day: Date) -> Van {
   claim identical(result.terms, @terms) and identical(result.odometer, @odometer)
+  claim identical(result.days_off, @days_off)
   claim result.route == @route and result.stints.size == @stints.size
   claim result.stints[..result.stints.size - 1] == @stints[..@stints.size - 1]
   claim @route is some(returned)
@@ -118,6 +120,7 @@ pub spec fn Van.keeps_the_rest_of(self, was: Van, today: Date) -> Bool {
   identical(@terms, was.terms)
     and identical(@odometer, was.odometer)
     and identical(@stints, was.stints)
+    and identical(@days_off, was.days_off)
     and @is_in_swap(today) == was.is_in_swap(today)
     and (not was.is_in_swap(today) or @route == was.route)
 }

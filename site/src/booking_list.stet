@@ -41,7 +41,9 @@ pub view BookingList(detail: VanDetail) {
       if @table.page_count > 1 { <data_table.Footer table={@table}/> }
     }
   </section>
-  if @is_booking { <BookingDialog van={detail.summary} on.close={@is_booking = false}/> }
+  if @is_booking {
+    <BookingDialog van={detail.summary} on.close={@is_booking = false}/>
+  }
 }
 
 view BookingDialog(van: VanSummary, on.close) {
