@@ -5,7 +5,7 @@ import server/scenarios { anonymous }
 import server/two_worlds
 import ../share/route { Route, march }
 import ./account { joined, signed_in }
-import ./bookings { book, cancel_booking }
+import ./bookings { ListedBooking, book, cancel_booking }
 import ./hires { customer, hire_out, terms_for }
 import ./main { play }
 import ./people { id_of, invited, send_invitation }
@@ -78,8 +78,10 @@ test "one customer can't tell what vans, routes, swaps or days off another has" 
       :books_days_off => ann.post_call(Server.bookings.add(roomy.van_id, march(8), march(10)))
     })
 
-    // The test can't make this call up. Its reply would show whether the route had changed.
+    // The test can't make these calls up. Their replies would show a new route or a booking.
     _ = flo.post_call(correction)
+    booking = ListedBooking { first_day: march(8), last_day: march(10) }
+    _ = flo.post_call(Server.bookings.cancel(roomy.van_id, Seen.of(booking)))
   })
 }
 
