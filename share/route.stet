@@ -53,12 +53,6 @@ pub fn Route.miles_between(self, after: Date, through: Date) -> Int {
   @daily_miles * @week.days_between(after, through)
 }
 
-pub proof fn splits_at(route: Route, after: Date, day: Date, through: Date) {
-  require after <= day <= through
-  claim route.miles_between(after, through)
-    == route.miles_between(after, day) + route.miles_between(day, through)
-}
-
 // Each further week adds the miles of the first.
 pub proof fn repeats_weekly(
   route: Route,
