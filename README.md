@@ -18,39 +18,44 @@ Apart from ending a swap, each of these is on the van's own screen. A reading th
 - **A whole hire:** staff remove it, unless it has had a reading since handover or has been in a swap.
 
 ## What's proved, and what's tested
-Proved for every mutation, including any that's added later:
-- When a swap is recorded, two of that customer's vans take each other's routes from tomorrow through its last day, in the same change. Both are on hire until then, neither is in another running swap, and no other van changes.
-- A swap lowers the projected charge by just the saving in its record, and the two vans' projected miles add up to what they did before. The record has the real day, author, registrations and routes, with the last day that both vans were given, and never changes.
-- While a swap is running, both vans are on hire, have the same last day, and don't end before it. Each will get back the route that the other is driving, however that's been altered. This holds as long as the server's clock hasn't been put back.
-- No swap begins without its record, or is lengthened or restarted. One is only cut short to today by its customer, to today because a van has gone back, or to a van's end date, or today if that has passed.
-- A hire begins with no days off the road, and only its own customer changes them. That changes none up to today, and so no miles that are counted by then. It changes nothing else about the van either, so a booking stays through any change of route, terms or readings.
+Proved of every change to the saved data, including by code that's added later:
+- When a swap is adopted, two of that customer's vans take each other's routes from tomorrow through its last day, in one step. Both are on hire until then, neither is in another running swap, and no other van changes.
+- Adopting a swap lowers the projected charge by just the saving in its record, and leaves the two vans' total projected miles as they were. That's about the moment of adoption. A later booking, cancellation or cutting short can change both.
+- A swap's record has the real day, person, registrations, routes and promised last day, and never changes.
+- While a swap is running, both vans are on hire, have the same last day, and aren't due back before it. Each will get back the route that the other is driving, however that's been altered.
+- No swap begins without its record, or is lengthened or restarted. It's cut short in only three ways: its customer ends it today, a van goes back and it ends today, or a van's end date moves and it ends then, or today if that has passed.
+- A hire begins with no days off the road, and only its own customer books or cancels them. Neither changes the miles counted for any day up to today, or anything else about the van. A booking stays through any change of route, terms or readings.
 - No customer can change another's van, and a hire never moves to another customer.
 - A hire is opened, or given another van's registration, only if that van's other hires have all ended, no higher and no later than this one starts. So a van is on one hire at a time, and its odometer carries on from one to the next.
 - No reading is edited or dated in the future, and each one after handover names whoever entered it. The depot alone can strike out the latest one or correct the miles at handover, and the old figure is kept.
 - A corrected handover keeps its date and names whoever corrected it. It's never below the final reading of a hire of that van that had ended by that day.
 - Only the depot removes a hire, and never one that has had a reading since handover or has been in a swap.
-- A hire begins with no route. Its first applies from handover. Apart from a swap back, any other either starts tomorrow or replaces the current one from its first day, and the earlier ones are kept.
-- Only the depot adds businesses, links people to them, opens hires, sets terms or confirms a final reading. It can't change a van's route, except by cutting a swap short in those ways, though a hire that it removes takes its route with it.
+- A hire begins with no route, and its first applies from handover. Apart from a swap back, a later route either starts tomorrow or replaces the current one from its first day. The routes before that are kept.
+- Only the depot adds businesses, links people to them, opens hires, sets terms or confirms a final reading. It can't change a van's route, except by cutting a swap short or removing the whole hire.
 - A confirmed hire changes only when an admin strikes out its final reading, which changes nothing else about it. That never happens while the van has another hire that's open, or that its readings show to be later.
 
-Those are about changes, so they say nothing of rows that an earlier release saved. A server that refused everything would keep them too. Finding a van's other hires, by their registrations, is only tested. That a valid request is accepted, that one from a stale screen is refused, and that a reading, a correction, a route or a hire's terms are saved as they were typed, is only tested.
+Those rules are about changes, so they say nothing of what an earlier release saved. A server that refused everything would keep them too. So these are only tested:
+- That a valid request is accepted, and one from an out-of-date screen is refused.
+- That a reading, a correction, a route or a hire's terms are saved as they were typed.
+- Finding a van's other hires by their registrations.
 
-Proved for the function that decides:
-- A van's projection is the miles that its readings show, plus the miles of each day since the latest, up to its end date, or to today if it's overdue. A day off the road adds nothing, and nor does a van that has gone back.
-- A booking is taken only for a van that's on hire, from tomorrow or later through its end date at the latest, and on days that aren't booked already. It adds just the days that were typed. Cancelling frees just the days that the page sent back, from tomorrow.
-- Changing a route leaves the days up to today as they were, and gives each later day on the road just the new one, up to any swap back. Taking a route in a swap changes just the days from tomorrow through the last. Both hold as long as the server's clock hasn't been put back past a change of route.
-- Correcting a route changes no earlier day, none after a swap back, and no other van but one that will get the route back. Outside a swap, it leaves the van just as though it had been typed so. That the form sends a change or a correction as was chosen is only tested.
+Proved of the code that does each job:
+- A van's projection is the miles that its readings show, plus its route's miles for each day since the latest, up to its end date, or to today if it's overdue. A day off the road adds nothing, and nor does a van that has gone back.
+- A booking is taken only if the van is on hire, the first day is tomorrow or later, the last is no later than the end date, and none of the days is booked already. It adds just the days that were typed. Cancelling frees just that booking's days from tomorrow.
+- Changing a route leaves the days up to today as they were. Each later day on the road has just the new route, up to any swap back. A swap changes just the days from tomorrow through its last.
+- Correcting a route changes no day before that route began, none after a swap back, and no other van but one that will get the route back. Outside a swap, it leaves the van just as though the route had been typed right. That the form sends a change or a correction, as was chosen, is only tested.
 - The charge is nothing within the allowance, and the rate for each mile past it.
-- A customer's home screen is sent all the vans of the business that they're linked to and no others, each with its own projected charge. Only staff are sent the depot's overview.
-- The swap that's suggested is of two of that customer's vans that are on hire, with routes, in no running swap, and with no reading or change of route dated after today. Its last day is from tomorrow to the earlier end date. Its figures are those vans' projections, before and after, and their miles add up to the same. Among the swaps of such pairs that keep their total miles, it saves more than nothing, the same pair would save less with an earlier last day, and none saves more. If none is suggested, none of those saves anything. Which pair wins a tie is only tested.
-- A swap is adopted only if it's the one that the page sent back and is still the best. It's then recorded, and both vans have the routes, last day, miles and charges that it showed.
-- Only a running swap is ended, and only by someone linked to its business. Both vans then have their own routes from tomorrow, and no other van changes. Their charges change by the difference between the two totals that the page sent back. That those are the customer's real totals is only tested.
-- An ending is checked on every call to leave the two vans' projected miles adding up to what they did before, and is refused otherwise. It's proved to pass that check if both vans have the same days off, or none, in what's left of the swap.
+- A customer's home screen is sent all the vans of their business and no others, each with its own projected charge. Only staff are sent the depot's overview.
+- A suggested swap is of two of that customer's vans that are on hire, have routes and are in no running swap. Its last day is from tomorrow to the earlier end date. Its figures are those vans' projections, before and after, and it saves money.
+- **Only swaps that keep the two vans' total miles are considered,** so days off can rule out one that would save more. Of those that are considered, none saves more than the one that's suggested, and the same pair would save less with an earlier last day. If none is suggested, none of them saves anything. Which pair wins a tie is only tested.
+- A swap is adopted only if it's the one that was shown and is still the best. It's then recorded, and both vans have the routes, last day, miles and charges that were shown.
+- "End early" works only on a running swap, and only for someone from its business. Both vans then have their own routes from tomorrow, and no other van changes. Their charges change by the difference between the two totals that were shown. That those are the customer's real totals is only tested.
+- "End early" is checked on every call to keep the two vans' total projected miles, and is refused otherwise. It's proved to pass if both vans have the same days off, or none, in what's left of the swap. There's no such check when a van goes back or its end date moves.
 - An odometer takes a reading exactly when it's no lower and no earlier than the latest, and isn't in the future.
-- Apart from the store's rules and indexes, a saved van or swap can be opened only for the depot or for someone linked to its business.
-- Another customer's hire makes no difference to the reply for any van's screen, or to the refusal of its own readings, so neither shows that it exists. That no other reply depends on it is only tested, and timing isn't covered.
+- A saved van or swap can be opened only for the depot or for someone from its business, apart from by the store's own rules and indexes.
+- A customer can't learn that another's hire exists from any van's screen, or by asking for that hire's readings. That no other reply gives it away is only tested, and how long a reply takes isn't covered.
 
-The proofs are about calls that return, so they don't rule out a panic. They take the store's and the other libraries' word for what those do, and share the code's idea of today's date in London, which is only tested.
+The rules on running swaps, changes of route and suggestions assume that the server's clock hasn't been put back. Today's date in London is only tested. The proofs don't rule out a panic, and they trust the store and the other libraries.
 
 Checked at run time, on every change:
 - The readings of a hire that haven't been struck out never go backward. That's part of their type.
