@@ -1,10 +1,7 @@
 # Notes
 
 ## Open questions
-The spec doesn't settle these. Each says what the app does today.
-
-- **May a swap add or lose miles because of days off the road?** If one van is off while the other drives, a swap changes which route goes undriven, and could "save" money by giving the long route to a van that's in the garage. The rule that a swap never loses miles is kept, so a pair isn't offered a last day that would change their total miles. Days off are no obstacle if both vans share them, if both routes are the same length on them, or if they cancel out by the last day.
-- **May a swap be ended early, if days off mean that the two vans' miles would change?** By the same rule, that's refused. The customer is told to cancel those bookings, end the swap and book the days again. Booking and cancelling are never refused because of a swap, since a van goes into the garage regardless.
+None.
 
 ## Rules that always hold
 ### Who may see and do what
@@ -52,12 +49,12 @@ The spec doesn't settle these. Each says what the app does today.
 - The depot can confirm a final reading whether or not the customer has handed the van back. It's refused if the terms or the handover have changed since the form showed the charge.
 - Before a final reading is struck out, the admin is shown the charge that's withdrawn. The hire is then as it was just before, on hire or handed back, and can be confirmed afresh.
 - A van's hires are in the order of their readings, and one that's open is the latest. Of two with just the same readings, the later is the one that was entered last.
-- A van is known by the letters and digits of its registration, ignoring their case and width, any kind of space or dash, and characters that can't be seen. A registration with anything else in it, such as a full stop or a Cyrillic letter, is refused, and so is one with a character that makes text run from right to left. O and 0 are different, and so are I and 1.
+- A van is known by the letters and digits of its registration, ignoring their case and width, any kind of space or dash, and characters that can't be seen. A registration with anything else in it, such as a full stop or a Cyrillic letter, is refused, and so is one with a character that makes text run from right to left. O and 0 are different, and so are I and 1. A symbol that stands for letters, such as ™, is taken, and counts as those letters.
 - A hire keeps a registration that an earlier release took, and its other terms can still be changed.
 - A hire is entered on or after the day of handover. It can be removed only while it has had no later reading, even one that's been struck out, and even a final one. A corrected handover doesn't count as one.
 - The miles at handover can be corrected until the final reading is confirmed, to no more than the next reading that stands, and no less than the final reading of the van's previous hire. The date stays, the new figure names whoever corrected it, and the old one is struck out, where the customer sees it. The same figure again changes nothing.
 - Earlier releases let look-alike hires of one van overlap. One that ended after another's day of handover sets no limit on correcting it.
-- A business can't be given another's name, ignoring case, width, extra spaces and characters that can't be seen. Two that an earlier release took stay as they are until one is renamed.
+- A business can't be given another's name, ignoring case, width, extra spaces and characters that can't be seen. Two that an earlier release took stay as they are until one is renamed. A name can still pass for another by a blank Braille character, right-to-left text or another alphabet.
 - An invitation can be withdrawn until it's accepted, which ends its link and frees its address. Inviting someone again replaces their name, role and business, so choosing no business unlinks them.
 
 ### Booking a van off the road
@@ -67,6 +64,8 @@ The spec doesn't settle these. Each says what the app does today.
 - A booking belongs to the van. It stays when the route is changed, corrected or swapped, when the end date moves, and when the van goes back. A day that's now past the end date still counts as off if the van is kept that long.
 - A van's screen lists the bookings that have a day after today, soonest first, for its customer and the depot.
 - Cancelling frees a booking's days from tomorrow, and any up to today stay off the road. It's refused if the booking is no longer listed as it was shown, or once the final reading is confirmed.
+- A pair isn't offered a last day if days off would make that swap add or lose miles. They're no obstacle if both vans share them, if both routes are the same length on them, or if they cancel out by the last day.
+- Nor can a swap be ended early if days off would make that add or lose miles. The customer is told to cancel those bookings, end the swap and book the days again. Booking and cancelling are never refused because of a swap.
 - If no swap is suggested for a van that's heading over, and any of the customer's vans on hire has days off to come, the page says that those can rule a swap out.
 
 ### How long a swap lasts
