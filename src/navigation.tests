@@ -1,7 +1,9 @@
 // The links in the bar, which is at the top of a wide window and at the foot of a phone's screen.
-import test_tabs { css }
+import test_tabs { BrowserTab, css }
 import server/scenarios
+import ./account { joined }
 import ./main { play }
+import ./people { invited }
 import ./vans { one_van }
 
 with scenarios, test_tabs
@@ -13,6 +15,45 @@ test "Vans leads home from a van's screen" {
       tab = client.open_tab("/vans/{id}")
       tab.click("Vans")
       expect tab.texts(css("h1")) == [heading]
+    }
+  })
+}
+
+fn follow(tab: BrowserTab, link: Str, home: Str) {
+  heading = match link {
+    "Vans" => home
+    "Account" => "Your account"
+    else => link
+  }
+
+  tab.click(css("nav a", text: link))
+  expect tab.texts(css("h1")) == [heading] and tab.texts(css("nav [aria-current]")) == [link]
+}
+
+// The links are read from the bar, so one that's added later is tried too.
+test "every link in the bar opens its screen, from any other, for everyone who's shown it" {
+  set_time_limit(2m)
+  play(() => {
+    (admin, ann, id) = one_van()
+    (client, home, start) = match each("customer", "newcomer", "clerk", "admin") {
+      "customer" => (ann, "Crust Bakery", "/vans/{id}")
+      "newcomer" => (joined("mal"), "Nearly there", "/account")
+      "clerk" => (invited("dee", :staff).0, "Vans on hire", "/vans/{id}")
+      else => (admin, "Vans on hire", "/vans/{id}")
+    }
+
+    tab = client.open_tab("/account")
+    tab.resize(each(1_280, 390), 800)
+    links = tab.texts(css("nav a"))
+    expect links.size == if home == "Vans on hire" { 4 } else { 2 }
+
+    for link in links {
+      tab.visit(start)
+      follow(tab, link, home)
+      for next in links {
+        follow(tab, next, home)
+        follow(tab, link, home)
+      }
     }
   })
 }
