@@ -6,6 +6,7 @@ None.
 ## Rules that always hold
 ### Who may see and do what
 - A visitor can only sign in, join or reset a password.
+- Every link in the bar opens its screen, for everyone who's shown it.
 - Someone who has joined sees no vans until the depot links them to a business.
 - A customer sees their own business's vans, and nothing of any other business. They enter readings, set and correct routes, adopt and end swaps, book and cancel days off the road, and hand vans back.
 - The depot's staff see every business. They add businesses, link people to them, hire out vans, change a hire's terms, enter and strike out readings, correct handovers, and confirm final readings. They can't set or correct a customer's routes, or adopt or end a swap. Their only say in routes is that a swap is cut short when one of its vans goes back or its end date moves.

@@ -26,8 +26,8 @@ fn follow(tab: BrowserTab, link: Str, home: Str) {
     else => link
   }
 
-  tab.click(css("nav a", text: link))
-  expect tab.texts(css("h1")) == [heading] and tab.texts(css("nav [aria-current]")) == [link]
+  tab.click(css("header nav a", text: link))
+  expect tab.texts(css("h1")) == [heading] and tab.texts(css("header nav [aria-current]")) == [link]
 }
 
 // The links are read from the bar, so one that's added later is tried too.
@@ -44,7 +44,7 @@ test "every link in the bar opens its screen, from any other, for everyone who's
 
     tab = client.open_tab("/account")
     tab.resize(each(1_280, 390), 800)
-    links = tab.texts(css("nav a"))
+    links = tab.texts(css("header nav a"))
     expect links.size == if home == "Vans on hire" { 4 } else { 2 }
 
     for link in links {

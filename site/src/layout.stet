@@ -31,13 +31,13 @@ pub view Shell(children: view()) in Layout {
     <header>
       <a class="brand" href="/"><Icon name={icons.van}/>"Swap Vans, Save Miles"</a>
       <nav>
-        <NavLink section=""><Icon name={icons.gauge}/>"Vans"</NavLink>
+        <NavLink href="/"><Icon name={icons.gauge}/>"Vans"</NavLink>
         if @is_staff {
-          <NavLink section="returns"><Icon name={icons.clipboard_check}/>"Returns"</NavLink>
-          <NavLink section="customers"><Icon name={icons.store}/>"Customers"</NavLink>
-          <NavLink section="people"><Icon name={icons.users}/>"People"</NavLink>
+          <NavLink href="/returns"><Icon name={icons.clipboard_check}/>"Returns"</NavLink>
+          <NavLink href="/customers"><Icon name={icons.store}/>"Customers"</NavLink>
+          <NavLink href="/people"><Icon name={icons.users}/>"People"</NavLink>
         } else {
-          <NavLink section="account"><Icon name={icons.user}/>"Account"</NavLink>
+          <NavLink href="/account"><Icon name={icons.user}/>"Account"</NavLink>
         }
       </nav>
       <div class="row"><AccountMenu name={@name}/></div>
@@ -48,10 +48,10 @@ pub view Shell(children: view()) in Layout {
   <toasts.ToastList/>
 }
 
-view NavLink(section: Str, children: view()) {
-  live is_current = (router.segments().first() else "") == section
+view NavLink(href: Href, children: view()) {
+  live section = router.segments().first() else ""
 
-  <a href="/{section}" aria-current={if @is_current { "page" }}>
+  <a href={href} aria-current={if href.text() == "/{@section}" { "page" }}>
     children()
   </a>
 }
