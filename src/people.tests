@@ -1,12 +1,14 @@
 import tasks
 import test_tabs { css, open_tab }
-import server/scenarios { TestClient, anonymous, becomes_true, checkpoint }
+import server/scenarios { TestClient, anonymous, becomes_true, checkpoint, kill, start }
 import ./account { joined, mailed_code, signed_in }
+import ./hires { hire_out, terms_for }
 import ./home
 import ./main { play }
 import ./people
 import ./reset
 import ./roles { Role }
+import ./swaps { own_fleet }
 
 // Returns someone whom the admin has invited, and their account's id.
 pub fn invited(name: Str, role: Role = :member, business_id: Text? = none) -> (TestClient, Text) {
@@ -239,5 +241,59 @@ test "inviting someone again replaces the first invitation, and its business" wi
     expect accept(mistaken) fails _
     accept(mended)
     expect signed_in("ann").send(Server.home.show()) is :unlinked
+  })
+}
+
+// ## When an invitation's sender is disabled or demoted
+
+test "the invitations of an admin who's disabled or demoted are withdrawn, and stay so"
+    with scenarios {
+  play(() => {
+    (admin, (eve, eve_id)) = (signed_in("admin"), invited("eve", :admin))
+    bakery = admin.send(Server.businesses.add("Crust Bakery"))
+    van_id = hire_out(admin, bakery, terms_for("AA11"))
+    withdrawn = [
+      send_invitation(eve, "fay", :admin),
+      send_invitation(eve, "gus", business_id: bakery),
+    ]
+    accept(send_invitation(eve, "hal", business_id: bakery))
+    to_ivy = send_invitation(admin, "ivy")
+
+    match each(none, some(Role.staff), some(Role.member)) {
+      none => admin.send(Server.people.set_disabled(eve_id, true))
+      some(role) => admin.send(Server.people.set_role(eve_id, role))
+    }
+
+    if each(false, true) {
+      admin.send(Server.people.set_disabled(eve_id, false))
+      admin.send(Server.people.set_role(eve_id, :admin))
+      kill()
+      start([])
+    }
+
+    for code in withdrawn { expect accept(code) fails e and e.code == "bad-link" }
+    expect emails(admin) == ["admin", "eve", "hal", "ivy"].map(name => "{name}@example.com")
+    expect own_fleet(signed_in("hal")).vans.map(van => van.id) == [van_id]
+    accept(to_ivy)
+  })
+}
+
+test "an invitation belongs to whoever sent it last" with scenarios {
+  play(() => {
+    (admin, (sam, sam_id)) = (signed_in("admin"), invited("sam", :staff))
+    _ = send_invitation(sam, "gus")
+    latest = send_invitation(admin, "gus")
+    admin.send(Server.people.set_disabled(sam_id, true))
+    accept(latest)
+  })
+}
+
+// An old screen can ask for the role that they already have.
+test "an invitation stays if its sender's role is raised or left as it is" with scenarios {
+  play(() => {
+    (admin, (sam, sam_id)) = (signed_in("admin"), invited("sam", :staff))
+    code = send_invitation(sam, "gus")
+    admin.send(Server.people.set_role(sam_id, each(:admin, :staff)))
+    accept(code)
   })
 }
