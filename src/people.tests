@@ -29,7 +29,7 @@ pub fn send_invitation(
   mailed_code(name, since)
 }
 
-fn accept(code: Str) {
+pub fn accept(code: Str) {
   anonymous().send(Server.reset.set_password(code, "a-password"))
 }
 
