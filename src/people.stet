@@ -14,7 +14,7 @@ import ./account { UserName }
 import ./account_mail
 import ./businesses
 import ./roles { Role }
-import ./state { database, State }
+import ./state { database, Inviter, State }
 
 // If the role went to whoever joined first, a stranger could take over a new server. If no admin
 // can sign in, a new ADMIN_EMAIL adds another, who can then disable the old ones.
@@ -80,6 +80,7 @@ Invitation is backend.Change {
     member = password_reset.invite(edit tx, @email, members.as_staff(staff), database)
     members.set_role(edit tx, member.id, @role.rank(), members.as_staff(staff), database)
     db.names.put(member.id, @name)
+    db.inviters.put(member.id, Inviter { id: tx.user_id, rank: tx.role })
 
     // Even if that's none, to undo an earlier invitation's link.
     set_business(edit db, tx, member.id, @business_id)
@@ -122,6 +123,7 @@ export mutation withdraw(staff: Staff, edit db: State, edit tx: Tx, id: Text) {
   members.withdraw_invitation(edit tx, id, members.as_staff(staff), database)
   db.names.remove(id)
   db.contacts.remove(id)
+  db.inviters.remove(id)
 }
 
 // Joining the staff ends a link. So does leaving it, since earlier releases let staff have one.

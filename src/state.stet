@@ -70,11 +70,17 @@ pub data AdoptedSwap {
   last_day: Date? = none,
 }
 
+// Whoever sent an invitation last, and the rank that they had then.
+pub data Inviter { id: Text, rank: Int }
+
 pub type State {
   // By user id. Show these to others, and not email addresses.
   pub names: store.Table<Text, UserName> = store.Table(),
   pub businesses: store.Table<Text, Business, store.InMemory, BusinessIndexes> = store.Table(),
   pub contacts: store.Table<Text, Text> = store.Table(),  // each user's business, by their ids
+
+  // By the id of someone who has yet to accept. An earlier release's invitations have no row.
+  pub inviters: store.Table<Text, Inviter> = store.Table(),
 
   // By the hire's id. A row's owner is the business that has hired the van.
   pub vans: store.Table<Text, Private<Van>, store.InMemory, VanIndexes> = store.Table(),
@@ -143,7 +149,7 @@ pub State is saved_state.Stored {
   // nothing is saved.
   fn rules(before: State, after: State, edit tx: saved_state.Tx) {
     // A new table won't compile until it's listed here. Give it a rule, or write `name: _`.
-    State { names, businesses, contacts, vans: _, swaps: _ } = after
+    State { names, businesses, contacts, inviters: _, vans: _, swaps: _ } = after
     is_depot = tx.role >= Role.staff.rank()
 
     only_own_name = names.all_changes(before.names, (member_id, _, _) => member_id == tx.user_id)
@@ -177,6 +183,7 @@ pub State is saved_state.Stored {
       tx.members.new_roles().all(it => it.role < Role.staff.rank() or not contacts.has(it.id))
     tx.guard_rule("someone who is made staff loses their link", unlinks_staff)
 
+    keep_invitations_backed(before, after, edit tx)
     van_rules.keep_to_roles(before, after, edit tx)
     van_rules.keep_history(before, after, edit tx)
     van_rules.keep_to_the_calendar(before, after, edit tx)
@@ -186,6 +193,24 @@ pub State is saved_state.Stored {
     swap_rules.keep_swapped_hires(before, after, edit tx)
     running_rules.keep_swaps_in_step(before, after, edit tx)
   }
+}
+
+fn keep_invitations_backed(before: State, after: State, edit tx: saved_state.Tx) {
+  is_recorded = after.inviters.all_changes(before.inviters, (invited_id, _, now) => match now {
+    some(inviter) => inviter.id == tx.user_id and inviter.rank == tx.role
+    none => tx.members.get(invited_id)?.invited != true
+  })
+
+  tx.guard_rule("an invitation names its sender until it's accepted or withdrawn", is_recorded)
+
+  // Disabling someone changes no row, so this has to look at them all.
+  is_backed = after.inviters.all().values().all(inviter => {
+    tx.members.get(inviter.id) is some(sender)
+      and not sender.disabled
+      and sender.role >= inviter.rank
+  })
+
+  tx.guard_rule("no invitation outlasts its sender's being disabled or demoted", is_backed)
 }
 
 pub fn is_staff(everyone: members.Members, id: Str) -> Bool {

@@ -1,5 +1,6 @@
 // These tests break each rule in `State.rules` on purpose. The mutations never do, so nothing else
 // would notice if a rule were weakened or removed.
+import server/password_reset
 import ../share/route { march }
 import ../share/terms { Miles, Terms }
 import ./days_off { off_on }
@@ -116,8 +117,7 @@ test "only the depot links someone to a business" {
 test "staff aren't linked to a business, whether the link or the role comes first" {
   (role, was_linked) = (each(Role.all), each(true, false))
   var before = State {}, after = State {}, tx = tx_of("dee")
-  id = copy members.add_account(edit tx, "bo@example.com", members.no_password(), database).id
-  members.set_role(edit tx, id, role.rank(), members.allowed_by_app(), database)
+  id = new_account(edit tx, "bo", role)
   if was_linked { before.contacts.put(id, "bakery") }
   after.contacts.put(id, "bakery")
   saved_state.run_rules(before, after, edit tx)
@@ -130,6 +130,53 @@ test "staff aren't linked to a business, whether the link or the role comes firs
   } else {
     expect broken == "staff aren't linked to a business"
   }
+}
+
+fn new_account(edit tx: saved_state.Tx, name: Str, role: Role) -> Text {
+  id = copy members.add_account(edit tx, "{name}@example.com", members.no_password(), database).id
+  members.set_role(edit tx, id, role.rank(), members.allowed_by_app(), database)
+  id
+}
+
+test "no invitation outlasts its sender's being disabled or demoted" {
+  (role, is_disabled) = (each(Role.all), each(true, false))
+  var db = State {}, tx = tx_of("ada")
+  id = new_account(edit tx, "sam", role)
+  if is_disabled {
+    members.disable(edit tx, id, members.allowed_by_app(), database)
+  }
+
+  db.inviters.put("gus", Inviter { id, rank: Role.staff.rank() })
+  saved_state.run_rules(db, db, edit tx)
+
+  broken = tx.broken_rule.map(error => Text(error.text()))
+  if is_disabled or role == :member {
+    expect broken == "no invitation outlasts its sender's being disabled or demoted"
+  } else {
+    expect broken is none
+  }
+}
+
+const names_its_sender = "an invitation names its sender until it's accepted or withdrawn"
+
+test "an invitation isn't saved as someone else's, or with a rank that its sender doesn't have" {
+  (id, role) = each(("ada", Role.staff), ("dee", Role.member))
+  expect broken_rule("dee", db => db.inviters.put("gus", Inviter { id, rank: role.rank() }))
+    == names_its_sender
+}
+
+test "an invitation's sender isn't forgotten while it can still be accepted" {
+  is_withdrawn = each(true, false)
+  var before = State {}, tx = tx_of("dee")
+  id = copy password_reset.invite(edit tx, "gus@example.com", members.allowed_by_app(), database).id
+  before.inviters.put(id, Inviter { id: "dee", rank: Role.staff.rank() })
+  if is_withdrawn {
+    members.withdraw_invitation(edit tx, id, members.allowed_by_app(), database)
+  }
+
+  saved_state.run_rules(before, State {}, edit tx)
+  expect tx.broken_rule.map(error => Text(error.text()))
+    == if is_withdrawn { none } else { some(names_its_sender) }
 }
 
 test "a van is changed only by its customer or the depot, and never moves to another" {
