@@ -12,6 +12,7 @@ None.
 - The depot's staff see every business. They add businesses, link people to them, hire out vans, change a hire's terms, enter and strike out readings, correct handovers, and confirm final readings. They can't set or correct a customer's routes, or adopt or end a swap. Their only say in routes is that a swap is cut short when one of its vans goes back or its end date moves.
 - An admin is staff, and also gives out roles and strikes out final readings.
 - Staff aren't linked to a business. Someone who is made staff loses their link, and someone who is demoted sees no vans until the depot links them again.
+- Nobody gets in on an invitation whose sender has since been disabled or demoted, unless it was saved with no known sender.
 
 ### Swaps
 - A swap is suggested only if it lowers the customer's total projected charge. It lowers it by just what it says, and no other pair on offer, with any last day, would lower it more.
@@ -57,6 +58,7 @@ None.
 - Earlier releases let look-alike hires of one van overlap. One that ended after another's day of handover sets no limit on correcting it.
 - A business can't be given another's name, ignoring case, width, extra spaces and characters that can't be seen. Two that an earlier release took stay as they are until one is renamed. A name can still pass for another by a blank Braille character, right-to-left text or another alphabet.
 - An invitation can be withdrawn until it's accepted, which ends its link and frees its address. Inviting someone again replaces their name, role and business, so choosing no business unlinks them.
+- An invitation belongs to whoever sent it last, even if someone else has since changed its role or business. When they're disabled or their role is lowered, each of theirs that hasn't been accepted is withdrawn in the same step, whatever its role. Enabling or promoting them again brings none back. Accepted accounts stay, and so do invitations with no known sender.
 
 ### Booking a van off the road
 - A booking runs from a first day through a last day, which may be the same. The first is tomorrow or later, and the last is no later than the end date. A van's bookings can't overlap, though one may start the day after another ends. A van that has gone back can't be booked. A refusal says why.

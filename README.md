@@ -5,7 +5,7 @@ A van depot's portal. Its business customers enter odometer readings and each va
     ADMIN_EMAIL=you@example.com ADMIN_PASSWORD=… stet run --watch    # http://127.0.0.1:8081
     stet prove --thorough && stet test --thorough --scripts
 
-That needs Node 22.15 or later, and one script needs Python 3. Sign in as the admin, add a business under Customers, and hire out its vans. Then invite someone from it under People, or link someone who has joined. `stet run` prints the mail that it would send. With no settings the server still starts, but has no admin. Admins give out roles, and can demote or disable each other.
+That needs Node 22.15 or later, and one script needs Python 3. Sign in as the admin, add a business under Customers, and hire out its vans. Then invite someone from it under People, or link someone who has joined. `stet run` prints the mail that it would send. With no settings the server still starts, but has no admin. Admins give out roles, and can demote or disable each other. Demoting or disabling someone withdraws the invitations that they sent and nobody has accepted.
 
 ## Putting a mistake right
 Apart from ending a swap, each of these is on the van's own screen. A reading that's replaced stays in its history, struck out.
@@ -63,6 +63,7 @@ Checked at run time, on every change:
 - No business is given another's name, and only staff set someone else's name.
 - Before a swap is cut short or its routes are altered, its two vans are checked to be in step, with nothing dated after today. If they aren't, the request is refused.
 - Staff can't be linked to a business, and someone who is made staff loses their link.
+- An invitation that names its sender does so until it's accepted or withdrawn, and that sender is enabled and has at least the role that they sent it with. That every new invitation names one is only tested, as is withdrawing it when a sender who was promoted goes back to that role.
 
 Everything else is only tested, including all that the page shows, the totals, the lists of running swaps and of bookings, the "goes over on" date, the notice to swap back, the chart, accounts and invitations. A plain model, in src/plain_van.tests, drives each van a day at a time. The projection and the search are compared with it over drawn histories of readings, routes, corrections, bookings, cancellations, swaps, early endings and returns, and so is the whole server, with two customers and restarts. src/mistakes.tests mends drawn mistakes on the page, and compares each hire with one that was typed right. Other tests read figures, bars and the chart back from the page, and break each of the store's rules on purpose. They also try stale screens, people acting at once, lost replies, crashes, strangers and a fleet of 500 vans on three-year hires, whose home screen the server has to send within a second, or within three once each van has four bookings.
 
@@ -85,8 +86,10 @@ For a hosting service, run `stet release --verify --target x86_64-linux-gnu` and
 - ADMIN_EMAIL and ADMIN_PASSWORD add an admin. Use an address that's yours, since its mail can reset the password. If no admin can sign in, a new address adds another.
 - SMTP is the mail relay's HOST:PORT, and SMTP_LOGIN is user:password@HOST if it needs a login. MAIL_FROM is the sender's address, and SITE_URL is where a mail's links lead.
 
-Back up before you first start a release that has days off the road, or whose swaps have last days. It opens older data with the same projections, and any swap without a last day stays for good. But an earlier release won't start on what it saves.
+Back up before you first start a release that saves who sent an invitation, that has days off the road, or whose swaps have last days. It opens older data with the same projections, and any swap without a last day stays for good. But an earlier release won't start on what it saves.
 
 Releases before January 2027 took some look-alike registrations, such as one with a no-break space, for different vans. If two such hires are both open, this release won't start, and its log gives their ids. Go back to the earlier release, and remove, end or rename one of them.
+
+**Check the invitations that an earlier release sent.** They have no known sender, so they stay when anyone is disabled or demoted. Under People, look at everyone who's marked "invited", above all as an admin or staff. Withdraw any that you don't trust, and invite the rest again, which makes them yours.
 
 Earlier releases let staff be linked to a business. Demoting someone now ends that link, but check under People that nobody who was demoted before still has one.

@@ -120,29 +120,43 @@ fn set_business(edit db: State, tx: Tx, user_id: Str, business_id: Text?) {
 
 // Removes someone who hasn't accepted, which ends their link and frees their address.
 export mutation withdraw(staff: Staff, edit db: State, edit tx: Tx, id: Text) {
+  withdraw_invitation(staff, edit db, edit tx, id)
+}
+
+fn withdraw_invitation(staff: Staff, edit db: State, edit tx: Tx, id: Str) {
   members.withdraw_invitation(edit tx, id, members.as_staff(staff), database)
   db.names.remove(id)
   db.contacts.remove(id)
   db.inviters.remove(id)
 }
 
+// Any of them could be to another address of the sender's, and so let them back in.
+fn withdraw_all_sent_by(staff: Staff, edit db: State, edit tx: Tx, sender_id: Str) {
+  for (id, inviter) in db.inviters.all().to_list() {
+    if inviter.id == sender_id { withdraw_invitation(staff, edit db, edit tx, id) }
+  }
+}
+
 // Joining the staff ends a link. So does leaving it, since earlier releases let staff have one.
 export mutation set_role(staff: Staff, edit db: State, edit tx: Tx, id: Text, role: Role) {
   roles.check_at_least(staff.role, :admin)
   if role is not :member or state.is_staff(tx.members, id) { db.contacts.remove(id) }
+  is_lowered = tx.members.get(id) is some(member) and role.rank() < member.role
   members.set_role(edit tx, id, role.rank(), members.as_staff(staff), database)
+  if is_lowered { withdraw_all_sent_by(staff, edit db, edit tx, id) }
 }
 
 // For someone who has left. They're signed out and can't sign in, and their rows stay.
 export mutation set_disabled(
   staff: Staff,
-  edit _db: State,
+  edit db: State,
   edit tx: Tx,
   id: Text,
   is_disabled: Bool,
 ) {
   if is_disabled {
     members.disable(edit tx, id, members.as_staff(staff), database)
+    withdraw_all_sent_by(staff, edit db, edit tx, id)
   } else {
     members.enable(edit tx, id, members.as_staff(staff), database)
   }

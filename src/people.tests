@@ -297,3 +297,57 @@ test "an invitation stays if its sender's role is raised or left as it is" with 
     accept(code)
   })
 }
+
+test "a clerk who's promoted and then demoted again loses what they sent before" with scenarios {
+  play(() => {
+    (admin, (sam, sam_id)) = (signed_in("admin"), invited("sam", :staff))
+    code = send_invitation(sam, "gus")
+    for role in [Role.admin, Role.staff] { admin.send(Server.people.set_role(sam_id, role)) }
+    expect accept(code) fails e and e.code == "bad-link"
+  })
+}
+
+test "an invitation that's since been disabled, or made an admin's, goes with its sender"
+    with scenarios {
+  play(() => {
+    (admin, (sam, sam_id)) = (signed_in("admin"), invited("sam", :staff))
+    _ = send_invitation(sam, "gus")
+    admin.send(Server.people.set_role(id_of(admin, "gus"), each(Role.all)))
+    admin.send(Server.people.set_disabled(id_of(admin, "gus"), each(true, false)))
+    admin.send(Server.people.set_disabled(sam_id, true))
+    expect emails(admin) == ["admin@example.com", "sam@example.com"]
+  })
+}
+
+test "nobody slips in while an admin is being disabled or demoted" with scenarios {
+  set_time_limit(2m)
+  play(() => {
+    (admin, (eve, eve_id)) = (signed_in("admin"), invited("eve", :admin))
+    (code, is_demoted) = (send_invitation(eve, "fay", :admin), each(true, false))
+    simulate(only: [], () => {
+      replies = tasks.map_index(3, i => match i {
+        0 if is_demoted => admin.post_call(Server.people.set_role(eve_id, :staff))
+        0 => admin.post_call(Server.people.set_disabled(eve_id, true))
+        1 => eve.post_call(Server.people.invite("gus", "gus@example.com", :admin))
+        else => anonymous().post_call(Server.reset.set_password(code, "a-password"))
+      })
+
+      // Fay stays only if she had accepted first. Gus is refused or withdrawn.
+      expect replies[0].status() == 200
+      others = admin.send(Server.people.list())[2..].map(it => (it.name, it.is_invited))
+      expect others == if replies[2].status() == 200 { [("fay", false)] } else { [] }
+    })
+  })
+}
+
+test "a sender and their invitations go together, even if the server crashes or its disk fails"
+    with scenarios {
+  set_time_limit(2m)
+  play(() => {
+    (admin, (eve, eve_id)) = (signed_in("admin"), invited("eve", :admin))
+    _ = (send_invitation(eve, "fay", :admin), send_invitation(eve, "gus"))
+    _ = simulate(() => admin.post_call(Server.people.set_disabled(eve_id, true)))
+    everyone = admin.send(Server.people.list())
+    expect everyone.size == if everyone[1].is_disabled { 2 } else { 4 }
+  })
+}
