@@ -20,9 +20,9 @@ with scenarios, test_tabs
 
 // AA11 and BB22 swapped on 1 March, through the 14th. AA11 has Coast, 100 a day, for its own route,
 // and BB22 has Town, 20 a day. Each has 2,000 allowed.
-data Pair { today: Int = 1, depot: TestClient, ann: TestClient, aa11: Text, bb22: Text }
+pub data Pair { today: Int = 1, depot: TestClient, ann: TestClient, aa11: Text, bb22: Text }
 
-fn pair_on(day: Int) -> Pair {
+pub fn pair_on(day: Int) -> Pair {
   (depot, ann, aa11, bb22) = two_vans(terms_for("AA11"), coast(), terms_for("BB22"), town())
   ann.send(Server.swaps.adopt(Seen.of(suggested(ann))))
   var pair = Pair { depot, ann, aa11, bb22 }
@@ -31,7 +31,7 @@ fn pair_on(day: Int) -> Pair {
 }
 
 // The server is restarted on the way.
-fn Pair.go_to(edit self, day: Int) {
+pub fn Pair.go_to(edit self, day: Int) {
   kill()
   wait(24h * (day - @today))
   start([])
@@ -40,17 +40,17 @@ fn Pair.go_to(edit self, day: Int) {
   @ann = signed_in("ann")
 }
 
-fn Pair.miles(self) -> List<Int> { own_fleet(@ann).vans.map(van => van.projected_miles) }
+pub fn Pair.miles(self) -> List<Int> { own_fleet(@ann).vans.map(van => van.projected_miles) }
 
 fn Pair.routes(self) -> List<Text> {
   own_fleet(@ann).vans.map(van => Text(van.route?.name else "none"))
 }
 
-fn Pair.strike_latest(self, id: Str) {
+pub fn Pair.strike_latest(self, id: Str) {
   @depot.send(Server.readings.strike_latest(id, Seen.of(@depot.send(Server.vans.show(id)).latest)))
 }
 
-fn Pair.move_end_date(self, id: Str, day: Int) {
+pub fn Pair.move_end_date(self, id: Str, day: Int) {
   terms = copy @depot.send(Server.vans.show(id)).summary.terms
   _ = @depot.send(Server.hires.change_terms(id, Edit.of(terms, Terms {
     ..terms,
@@ -69,9 +69,9 @@ test "each van has its own route back after the last day, without anyone doing a
   })
 }
 
-fn Pair.business_id(self) -> Text { own_fleet(@ann).vans[0].business_id }
+pub fn Pair.business_id(self) -> Text { own_fleet(@ann).vans[0].business_id }
 
-fn Pair.add_van(
+pub fn Pair.add_van(
   self,
   registration: Str,
   allowance: Miles,

@@ -1,0 +1,128 @@
+// The warning on a form that would cut a swap short, and the notice once one has been.
+import calls { Seen }
+import test_tabs { BrowserTab, css }
+import server/scenarios { TestClient, wait }
+import ../share/route { march }
+import ./hires { customer }
+import ./main { play }
+import ./running_swaps { pair_on }
+import ./swaps { own_fleet, suggested }
+
+with scenarios, test_tabs
+
+fn warnings(tab: BrowserTab) -> List<Text> { tab.texts(css("dialog .alert.warning")) }
+
+fn warning(partner: Str, day: Int) -> Text {
+  "Saving this cuts a swap short. This van's swap with {partner} will end on {day} Mar 2027."
+}
+
+fn notices(client: TestClient) -> List<Text> {
+  tab = client.open_tab("/")
+  shown = tab.texts(css(".alert", showing: "cut short"))
+  tab.close()
+  shown
+}
+
+fn notice(day: Int, promised: Int = 14, vans: Str = "AA11 and BB22") -> Text {
+  "The swap of {vans} was cut short: its last day is {day} Mar 2027, not {promised} Mar 2027. "
+    + "They have their own routes back from {day + 1} Mar 2027."
+}
+
+const has_gone_back = "The van has gone back to the depot"
+
+test "the form for a check-in says that it ends the swap, and the customer is told for a week" {
+  play(() => {
+    var pair = pair_on(3)
+    wait(9h)
+    office = pair.depot.open_tab("/vans/{pair.aa11}")
+    office.click("Check in")
+    expect warnings(office) == [warning("BB22", 3)]
+    office.type("Final reading", "5040")
+    office.click("Confirm final reading")
+    office.close()
+    expect pair.miles() == [40, 760]
+
+    wait(13h)
+    pair.today = 4
+    expect notices(pair.ann) == [notice(3)] and notices(customer("flo", "Petal").0) == []
+    for day in [4, 10, 11] {
+      pair.go_to(day)
+      expect notices(pair.ann) == if day < 11 { [notice(3)] } else { [] }
+    }
+  })
+}
+
+test "the form for a reading warns only while it's ticked as a hand-back" {
+  play(() => {
+    pair = pair_on(3)
+    (client, address, button) = each(
+      (copy pair.ann, "/", "Add a reading for AA11"),
+      (copy pair.ann, "/vans/{pair.aa11}", "Add a reading"),
+      (copy pair.depot, "/customers/{pair.business_id()}", "Add a reading for AA11"),
+    )
+    tab = client.open_tab(address)
+    tab.click(button)
+    expect warnings(tab) == []
+    tab.click(has_gone_back)
+    expect warnings(tab) == [warning("BB22", 3)]
+    tab.click(has_gone_back)
+    expect warnings(tab) == []
+  })
+}
+
+test "the form for terms warns of an end date that's too soon, and putting it back mends nothing" {
+  play(() => {
+    var pair = pair_on(1)
+    office = pair.depot.open_tab("/vans/{pair.bb22}")
+    office.click("Change terms")
+    for day in [20, 14, 6] {
+      office.type("End date", "{march(day)}")
+      expect warnings(office) == if day == 6 { [warning("AA11", 6)] } else { [] }
+    }
+
+    office.click("Save terms")
+    office.close()
+    pair.move_end_date(pair.bb22, 31)
+    expect own_fleet(pair.ann).vans.map(van => (van.projected_miles, van.charge))
+      == [(2_600, 6_000), (1_000, 0)]
+
+    is_swapped_again = each(false, true)
+    for day in [1, 6, 13, 14] {
+      pair.go_to(day)
+      if day == 6 and is_swapped_again {
+        expect notices(pair.ann) == [notice(6)]
+        pair.ann.send(Server.swaps.adopt(Seen.of(suggested(pair.ann))))
+      }
+
+      is_over = day == 14 or (day >= 6 and is_swapped_again)
+      expect notices(pair.ann) == if is_over { [] } else { [notice(6)] }
+    }
+  })
+}
+
+test "a swap that's left alone, or whose van goes back on its last day, isn't cut short" {
+  play(() => {
+    var pair = pair_on(1)
+    for day in [1, 13, 14] {
+      pair.go_to(day)
+      expect notices(pair.ann) == []
+    }
+
+    home = pair.ann.open_tab("/")
+    expect home.is_visible("Swap back tomorrow. AA11 drives Coast. BB22 drives Town.")
+    home.close()
+    if each(false, true) {
+      office = pair.depot.open_tab("/vans/{pair.aa11}")
+      office.click("Check in")
+      expect warnings(office) == []
+      office.type("Final reading", "5260")
+      office.click("Confirm final reading")
+      office.close()
+    }
+
+    for day in [14, 15, 21] {
+      pair.go_to(day)
+      expect notices(pair.ann) == []
+    }
+  })
+}
