@@ -1,12 +1,14 @@
 // The warning on a form that would cut a swap short, and the notice once one has been.
 import calls { Seen }
+import random { Rng }
 import test_tabs { BrowserTab, css }
 import server/scenarios { TestClient, wait }
 import ../share/route { march }
 import ./hires { customer }
 import ./main { play }
-import ./running_swaps { pair_on }
+import ./running_swaps { Pair, ending_seen, pair_on }
 import ./swaps { own_fleet, suggested }
+import ./vans
 
 with scenarios, test_tabs
 
@@ -123,6 +125,71 @@ test "a swap that's left alone, or whose van goes back on its last day, isn't cu
     for day in [14, 15, 21] {
       pair.go_to(day)
       expect notices(pair.ann) == []
+    }
+  })
+}
+
+// ## Whatever is done to a swap
+
+fn real_last_day(pair: Pair) -> Int {
+  (own_fleet(pair.ann).past_swaps[0].real_last_day else panic("it has a last day")).day
+}
+
+// Fills in one of the depot's forms for a van, and returns the button that saves it.
+fn fill_in_a_form(office: BrowserTab, today: Int, edit rng: Rng) -> Text {
+  read_on = "{march(today - rng.below(2))}"
+  match rng.below(5) {
+    0 => {
+      office.click("Check in")
+      office.type("Final reading", "5000")
+      office.type("Returned on", read_on)
+      "Confirm final reading"
+    }
+    1 => {
+      office.click("Add a reading")
+      office.type("Odometer", "5000")
+      office.type("Read on", read_on)
+      if rng.below(2) == 0 { office.click(has_gone_back) }
+      "Save reading"
+    }
+    else => {
+      office.click("Change terms")
+      office.type("End date", "{march(rng.below(20) - 1)}")
+      "Save terms"
+    }
+  }
+}
+
+// What's shown is compared with what the server really does to the swap.
+test "a form warns just if saving it cuts a swap short, and a notice follows any cut" (seed: u32) {
+  set_time_limit(3m)
+  play(() => {
+    var rng = random.new(seed), pair = pair_on(2)
+    while pair.today < 24 {
+      (id, partner) = if rng.below(2) == 0 {
+        (copy pair.aa11, "BB22")
+      } else {
+        (copy pair.bb22, "AA11")
+      }
+
+      was = real_last_day(pair)
+      if rng.below(8) == 0 and pair.today < was {
+        (swap_id, totals) = ending_seen(pair.ann)
+        pair.ann.send(Server.running_swaps.end(swap_id, totals))
+      } else if pair.depot.send(Server.vans.show(id)).may_manage {
+        office = pair.depot.open_tab("/vans/{id}")
+        save = fill_in_a_form(office, pair.today, edit rng)
+        warned = warnings(office)
+        office.click(save)
+        office.close()
+        now = real_last_day(pair)
+        expect warned == if now == was { [] } else { [warning(partner, now)] }
+      }
+
+      last_day = real_last_day(pair)
+      expect notices(pair.ann)
+        == if last_day < 14 and pair.today <= last_day + 7 { [notice(last_day)] } else { [] }
+      pair.go_to(pair.today + 1 + rng.below(6))
     }
   })
 }
