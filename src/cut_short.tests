@@ -1,13 +1,14 @@
 // The warning on a form that would cut a swap short, and the notice once one has been.
-import calls { Seen }
+import calls { Edit, Seen }
 import random { Rng }
 import test_tabs { BrowserTab, css }
-import server/scenarios { TestClient, wait }
+import server/scenarios { TestClient, becomes_true, wait }
 import ../share/route { march }
-import ./hires { customer }
+import ../share/terms { Terms }
+import ./hires { customer, terms_for }
 import ./main { play }
 import ./running_swaps { Pair, ending_seen, pair_on }
-import ./swaps { own_fleet, suggested }
+import ./swaps { coast, own_fleet, suggested, town, two_vans }
 import ./vans
 
 with scenarios, test_tabs
@@ -191,5 +192,18 @@ test "a form warns just if saving it cuts a swap short, and a notice follows any
         == if last_day < 14 and pair.today <= last_day + 7 { [notice(last_day)] } else { [] }
       pair.go_to(pair.today + 1 + rng.below(6))
     }
+  })
+}
+
+test "a form that's already open warns of a swap that's adopted behind it" {
+  play(() => {
+    (depot, ann, aa11, _) = two_vans(terms_for("AA11"), coast(), terms_for("BB22"), town())
+    due_soon = Terms { ..terms_for("AA11", 1_000), end_date: march(15) }
+    _ = depot.send(Server.hires.change_terms(aa11, Edit.of(terms_for("AA11"), due_soon)))
+    office = depot.open_tab("/returns")
+    office.click("Check in AA11")
+    expect warnings(office) == []
+    ann.send(Server.swaps.adopt(Seen.of(suggested(ann))))
+    expect becomes_true(15s, () => warnings(office) == [warning("BB22", 1)])
   })
 }

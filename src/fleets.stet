@@ -41,7 +41,7 @@ pub fn fleet_of(db: State, viewer: Viewer, business_id: Str, today: Date) -> Fle
   claim if succeeds { result.is_of(db, business_id, today) }
 
   hires = access.hires_of(db, viewer, business_id)
-  vans = hires.map(hire => summary.summarize(db, hire, today))
+  vans = hires.map(hire => summary.summarize(db, viewer, hire, today))
   Fleet {
     name: businesses.name_of(db, business_id),
     today,
@@ -64,10 +64,10 @@ pub data ListedFleet { key business_id: Text, name: BusinessName, totals: Totals
 pub ListedFleet is fields.Fields
 
 export query list(staff: Staff, db: State, now: Now) -> List<ListedFleet> {
-  today = depot_time.today(now)
+  (viewer, today) = (access.as_depot(staff), depot_time.today(now))
   db.businesses.all_by(it => it.name).keys().map(business_id => {
-    hires = access.hires_of(db, access.as_depot(staff), business_id)
-    totals = summary.add_up(hires.map(hire => summary.summarize(db, hire, today)))
+    hires = access.hires_of(db, viewer, business_id)
+    totals = summary.add_up(hires.map(hire => summary.summarize(db, viewer, hire, today)))
     ListedFleet { business_id, name: businesses.name_of(db, business_id), totals }
   })
 }

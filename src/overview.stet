@@ -16,7 +16,7 @@ pub data Overview {
 
 pub fn of_depot(db: State, viewer: Viewer, today: Date) -> Overview {
   hires = access.open_hires(db, viewer)
-  vans = hires.map(hire => summary.summarize(db, hire, today))
+  vans = hires.map(hire => summary.summarize(db, viewer, hire, today))
   Overview {
     today,
     totals: summary.add_up(vans),

@@ -19,8 +19,8 @@ pub data Returns { today: Date, expected: List<VanSummary>, ended: List<VanSumma
 
 // Those that have been handed back come first, and then the rest by their end dates.
 export query list(staff: Staff, db: State, now: Now) -> Returns {
-  today = depot_time.today(now)
-  vans = access.all_hires(db, staff).map(hire => summary.summarize(db, hire, today))
+  (viewer, today) = (access.as_depot(staff), depot_time.today(now))
+  vans = access.all_hires(db, staff).map(hire => summary.summarize(db, viewer, hire, today))
   expected = vans.filter(is_expected).sorted_by(van => (van.stage == :on_hire, van.days_left))
   Returns { today, expected, ended: vans.filter(van => van.stage == :returned) }
 }

@@ -101,7 +101,7 @@ export mutation end(edit db: State, edit tx: Tx, id: Text, seen: Seen<Ending>) {
   }
 
   hires = access.hires_of(db, viewer, first.business_id)
-  before = summary.add_up(hires.map(hire => summary.summarize(db, hire, today))).charge
+  before = summary.add_up(hires.map(hire => summary.summarize(db, viewer, hire, today))).charge
   after = before + cost_of_ending(first.van, today) + cost_of_ending(second.van, today)
   seen.check_unchanged(
     Ending { before, after },

@@ -3,13 +3,14 @@ import fields
 import time { Date }
 import ../share/route { Route }
 import ../share/terms { Terms }
-import ./access { Hire }
+import ./access { Hire, Viewer }
 import ./businesses
 import ./state { State }
 import ./van { Stage, Van }
 
-// The route that a van in a running swap gets back, on the day after the swap's last.
-pub data SwapBack { route: Route, last_day: Date }
+// The route that a van in a running swap gets back, on the day after the swap's last. `partner` is
+// the other van's registration.
+pub data SwapBack { route: Route, last_day: Date, partner: Text }
 
 pub data VanSummary {
   key id: Text,
@@ -35,7 +36,7 @@ pub data VanSummary {
 
 pub VanSummary is fields.Fields
 
-pub fn summarize(db: State, hire: Hire, today: Date) -> VanSummary {
+pub fn summarize(db: State, viewer: Viewer, hire: Hire, today: Date) -> VanSummary {
   claim if succeeds {
     result.id == hire.id
       and result.charge == hire.van.projected_charge(today)
@@ -54,7 +55,7 @@ pub fn summarize(db: State, hire: Hire, today: Date) -> VanSummary {
     terms: van.terms,
     route: van.current_route(today),
     route_after: van.current_route_after(today),
-    swap_back: swap_back_of(van, today),
+    swap_back: swap_back_of(db, viewer, van, today),
     swaps_back_tomorrow: swaps_back_tomorrow(van, today),
     days_to_next_day_off: days_to_next_day_off(van, today),
     stage: van.stage(),
@@ -70,9 +71,10 @@ pub fn summarize(db: State, hire: Hire, today: Date) -> VanSummary {
   }
 }
 
-fn swap_back_of(van: Van, today: Date) -> SwapBack? {
+fn swap_back_of(db: State, viewer: Viewer, van: Van, today: Date) -> SwapBack? {
   stint = try van.running_swap(today)
-  SwapBack { route: try van.route, last_day: stint.last_day }
+  partner = access.hire(db, viewer, stint.partner_id).van.terms.registration
+  SwapBack { route: try van.route, last_day: stint.last_day, partner }
 }
 
 // A pair that has been swapped again just carries on.

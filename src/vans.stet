@@ -39,7 +39,7 @@ export query show(user: User, db: State, now: Now, id: Text) -> VanDetail {
   is_open = van.stage() != :returned
   may_manage = is_open and viewer.is_depot()
   VanDetail {
-    summary: summary.summarize(db, hire, today),
+    summary: summary.summarize(db, viewer, hire, today),
     today,
     start_date: van.odometer.first().date,
     course: course.of_van(van, today),

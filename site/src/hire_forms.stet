@@ -4,6 +4,7 @@ import time { Date }
 import ../../src/hires
 import ../../src/readings { Handover }
 import ../../src/summary { VanSummary }
+import ./cut_short { CutShortWarning }
 import ./forms { Field, FormButtons, FormDialog }
 
 pub view NewHireDialog(business_id: Str, today: Date, on.close) {
@@ -29,7 +30,7 @@ pub view NewHireDialog(business_id: Str, today: Date, on.close) {
   </FormDialog>
 }
 
-pub view TermsDialog(van: VanSummary, on.close) {
+pub view TermsDialog(van: VanSummary, start_date: Date, today: Date, on.close) {
   var draft = Draft.of(van.terms)
 
   <FormDialog title="Terms for {van.terms.registration}" on.close={on.close()}>
@@ -58,6 +59,11 @@ pub view TermsDialog(van: VanSummary, on.close) {
         />
         <Field label="End date" type="date" value={edit @draft.end_date} required/>
       </div>
+
+      // An end date before the start is refused, and so cuts nothing short.
+      if @draft.end_date.value() is some(end_date) and end_date >= start_date {
+        <CutShortWarning van={van} out_until={max(today, end_date)}/>
+      }
       <FormButtons submit="Save terms" on.cancel={on.close()}/>
     </form>
   </FormDialog>

@@ -5,10 +5,13 @@ import widgets/toasts
 import ../../share/terms { Miles }
 import ../../src/readings
 import ../../src/summary { VanSummary }
+import ./cut_short { CutShortWarning }
 import ./forms { Field, FormButtons, FormDialog }
 import ./words
 
 pub view ReadingDialog(van: VanSummary, today: Date, on.close) {
+  var is_ticked = false
+
   action save(miles: Miles, date: Date, is_hand_back: Bool) {
     skip if running
 
@@ -30,13 +33,15 @@ pub view ReadingDialog(van: VanSummary, today: Date, on.close) {
       <Field label="Odometer" name="miles" inputmode="numeric" required autocomplete="off"/>
       <Field label="Read on" name="date" type="date" value="{today}" required/>
       <label>
-        <input name="is_hand_back" type="checkbox"/>"The van has gone back to the depot"
+        <input name="is_hand_back" type="checkbox" checked={edit @is_ticked}/>
+        "The van has gone back to the depot"
       </label>
       if van.stage == :handed_back {
         <p class="muted">
           "It's marked as handed back. Leave that unticked to put it back on hire."
         </p>
       }
+      if @is_ticked { <CutShortWarning van={van} out_until={today}/> }
       <FormButtons submit="Save reading" on.cancel={on.close()}/>
     </form>
   </FormDialog>

@@ -5,6 +5,7 @@ import widgets/toasts
 import ../../share/terms { Miles }
 import ../../src/returns { ChargeBasis }
 import ../../src/summary { VanSummary }
+import ./cut_short { CutShortWarning }
 import ./forms { Field, FormButtons, FormDialog }
 import ./words
 
@@ -40,6 +41,7 @@ pub view ReturnDialog(van: VanSummary, today: Date, on.close) {
           "The charge is {words.pounds(van.terms.charge_for(driven))}, and only an admin can withdraw it."
         </p>
       }
+      <CutShortWarning van={van} out_until={today}/>
       <FormButtons submit="Confirm final reading" on.cancel={on.close()}/>
     </form>
   </FormDialog>

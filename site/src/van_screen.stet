@@ -133,5 +133,12 @@ view TermsSection(detail: VanDetail) {
       <p><button class="link" on.click={remove()}>"Entered by mistake?"</button></p>
     }
   </section>
-  if @is_editing { <TermsDialog van={@van} on.close={@is_editing = false}/> }
+  if @is_editing {
+    <TermsDialog
+      van={@van}
+      start_date={detail.start_date}
+      today={detail.today}
+      on.close={@is_editing = false}
+    />
+  }
 }
