@@ -7,6 +7,8 @@ import ../share/route { march }
 import ../share/terms { Terms }
 import ./hires { customer, terms_for }
 import ./main { play }
+import ./readings
+import ./returns { check_in }
 import ./running_swaps { Pair, ending_seen, pair_on }
 import ./swaps { coast, own_fleet, suggested, town, two_vans }
 import ./vans
@@ -127,6 +129,72 @@ test "a swap that's left alone, or whose van goes back on its last day, isn't cu
       pair.go_to(day)
       expect notices(pair.ann) == []
     }
+  })
+}
+
+test "a strike-out that leaves a van handed back brings the notice too" {
+  play(() => {
+    (depot, ann, aa11, bb22) = two_vans(terms_for("AA11"), coast(), terms_for("BB22"), town())
+    for is_hand_back in [true, false] {
+      ann.send(Server.readings.add(bb22, 5_000, march(1), is_hand_back))
+    }
+
+    ann.send(Server.swaps.adopt(Seen.of(suggested(ann))))
+    Pair { depot, ann, aa11, bb22 }.strike_latest(bb22)
+    expect notices(ann) == [notice(1)]
+  })
+}
+
+test "the notice stays if a van is swapped with another, and goes if it's the same van rehired" {
+  play(() => {
+    (pair, registration) = (pair_on(3), each("CC33", "aa 11"))
+    check_in(pair.depot, pair.aa11, 5_000)
+    _ = pair.add_van(registration, 2_000, "Coast", 100)
+    pair.ann.send(Server.swaps.adopt(Seen.of(suggested(pair.ann))))
+    expect notices(pair.ann) == if registration == "CC33" { [notice(3)] } else { [] }
+  })
+}
+
+test "a swap's notice doesn't come back when the pair's next swap is over" {
+  play(() => {
+    var pair = pair_on(3)
+    for day in [3, 4] {
+      pair.go_to(day)
+      if day == 4 {
+        pair.ann.send(Server.swaps.adopt(Seen.of(suggested(pair.ann))))
+      }
+
+      (id, totals) = ending_seen(pair.ann)
+      pair.ann.send(Server.running_swaps.end(id, totals))
+    }
+
+    expect notices(pair.ann) == [notice(4, promised: 15)]
+  })
+}
+
+test "the warning and the notice use a registration as it's since been corrected" {
+  play(() => {
+    pair = pair_on(3)
+    _ = pair.depot.send(
+      Server.hires.change_terms(pair.bb22, Edit.of(terms_for("BB22"), terms_for("BB23")))
+    )
+    office = pair.depot.open_tab("/vans/{pair.aa11}")
+    office.click("Check in")
+    expect warnings(office) == [warning("BB23", 3)]
+    check_in(pair.depot, pair.aa11, 5_040)
+    expect notices(pair.ann) == [notice(3, vans: "AA11 and BB23")]
+  })
+}
+
+test "a form that's left open past midnight warns of the new day" {
+  play(() => {
+    pair = pair_on(3)
+    wait(14h + 50m)
+    office = pair.depot.open_tab("/vans/{pair.aa11}")
+    office.click("Check in")
+    expect warnings(office) == [warning("BB22", 3)]
+    wait(15m)
+    expect warnings(office) == [warning("BB22", 4)]
   })
 }
 

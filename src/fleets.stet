@@ -9,7 +9,7 @@ import ./running_swaps { RunningSwap }
 import ./state { State, inside }
 import ./suggestions { Suggestion }
 import ./summary { Totals, VanSummary }
-import ./swaps { PastSwap }
+import ./swaps { PastSwap, ShortenedSwap }
 
 pub data Fleet {
   name: BusinessName,
@@ -19,6 +19,7 @@ pub data Fleet {
   suggestion: Suggestion?,
   running_swaps: List<RunningSwap>,
   past_swaps: List<PastSwap>,
+  cut_short: List<ShortenedSwap>,
   may_plan_routes: Bool,
 }
 
@@ -50,6 +51,7 @@ pub fn fleet_of(db: State, viewer: Viewer, business_id: Str, today: Date) -> Fle
     suggestion: suggestions.suggest(hires, today),
     running_swaps: running_swaps.list(db, hires, today),
     past_swaps: swaps.history(db, viewer, business_id, hires),
+    cut_short: swaps.cut_short_lately(db, viewer, business_id, hires, today),
     may_plan_routes: not viewer.is_depot(),
   }
 }

@@ -2,6 +2,7 @@
 // After each step, what it took or refused and what each person sees have to match the plain model.
 import calls { Edit, Seen }
 import random { Rng }
+import time { Date }
 import server/scenarios { TestClient, kill, start, wait }
 import ../share/route { march }
 import ../share/terms { Terms }
@@ -30,8 +31,11 @@ data World {
   clients: List<TestClient>,
   business_ids: List<Text>,
   hires: List<PlainHire> = [],
-  promises: List<List<PlainSwap>> = [[], []],  // each customer's swaps, newest first
+  promises: List<List<Promise>> = [[], []],  // each customer's swaps, newest first
 }
+
+// A swap as it was adopted, with its two hires as they were then.
+data Promise { swap: PlainSwap, first: PlainHire, second: PlainHire }
 
 fn real_terms(registration: Str, terms: PlainTerms) -> Terms {
   Terms {
@@ -193,7 +197,12 @@ fn World.adopt_swap(edit self, customer: Int) {
   swap = plain_van.cheapest_swap(@fleet(customer).map(hire => hire.plain), today) else return
   @clients[customer].send(Server.swaps.adopt(Seen.of(suggested(@clients[customer]))))
   @edit_fleet(customer, vans => plain_van.adopt(edit vans, swap, today))
-  @promises[customer].insert(0, swap)
+  fleet = @fleet(customer)
+  @promises[customer].insert(0, Promise {
+    swap,
+    first: fleet[swap.first],
+    second: fleet[swap.second],
+  })
 }
 
 // It's the model's totals that are sent, so the server has to agree with those.
@@ -215,6 +224,20 @@ fn World.end_swap(edit self, customer: Int) {
   if is_taken {
     @edit_fleet(customer, vans => { vans = copy now })
   }
+}
+
+fn notices(promises: [Promise], last_days: [Int], today: Int) -> List<(Text, Text, Date, Date)> {
+  var due = List<(Text, Text, Date, Date)>()
+  for i, Promise { swap, first, second } in promises {
+    vans = [first.van, second.van]
+    is_swapped_again =
+      promises[..i].any(later => vans.has(later.first.van) and vans.has(later.second.van))
+    if last_days[i] < swap.last_day and today <= last_days[i] + 7 and not is_swapped_again {
+      due.push((first.registration, second.registration, march(swap.last_day), march(last_days[i])))
+    }
+  }
+
+  due
 }
 
 fn World.compare(self) {
@@ -243,12 +266,14 @@ fn World.compare(self) {
         .map(((i, j, day)) => (fleet[i].id, fleet[j].id, march(day)))
     expect shown.totals.charge == plain_van.total_charge(vans, @today)
     expect shown.past_swaps.map(swap => (swap.last_day, swap.saving))
-      == @promises[customer].map(swap => (some(march(swap.last_day)), swap.saving))
+      == @promises[customer].map(it => (some(march(it.swap.last_day)), it.swap.saving))
 
     // Each swap is on both of its vans.
     stints = vans.flat_map(van => van.swaps).sorted_by(swap => -swap.number)
     expect shown.past_swaps.map(swap => swap.real_last_day)
       == stints.chunks(2).map(both => some(march(both[0].last_day)))
+    expect shown.cut_short.map(it => (it.first, it.second, it.promised, it.last_day))
+      == notices(@promises[customer], stints.chunks(2).map(both => both[0].last_day), @today)
     expect shown.suggestion.map(
       swap => (swap.first.van_id, swap.second.van_id, swap.last_day, swap.saving)
     )

@@ -3,6 +3,7 @@ import icons { Icon }
 import extra/data_table
 import widgets/tabs
 import ../../src/fleets { Fleet }
+import ./cut_short { CutShortNotice }
 import ./reading_form { ReadingDialog }
 import ./route_form { RouteDialog }
 import ./running_list { RunningSwaps, SwapBackNotice }
@@ -22,6 +23,7 @@ pub view FleetView(fleet: Fleet) {
 
   <TotalsStrip totals={fleet.totals}/>
   <SwapBackNotice vans={fleet.vans}/>
+  for swap in fleet.cut_short { <CutShortNotice swap={swap}/> }
   <Advice fleet={fleet}/>
   <RunningSwaps
     swaps={fleet.running_swaps}
