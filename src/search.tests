@@ -1,6 +1,8 @@
 // Searching the tables of vans.
+import random { Rng }
 import test_tabs { BrowserTab, css }
 import server/scenarios
+import ../share/terms { Terms }
 import ./account { signed_in }
 import ./hires { customer, hire_out, terms_for }
 import ./main { play }
@@ -27,5 +29,82 @@ test "a van is found with or without the space in its registration, on hire and 
     expect found(tab, "xy34 zzz") == ["XY34ZZZ"]
     expect found(tab, "Crust") == ["AB12 CDE", "XY34ZZZ"]
     expect found(tab, "AB13CDE") == []
+  })
+}
+
+// Each screen that has a search of vans, with these on it. Their models are Van 0, Van 1 and so on.
+fn each_search_of(plates: [Text]) -> BrowserTab {
+  (depot, (ann, bakery)) = (signed_in("admin"), customer("ann", "Crust Co-op"))
+  ids = List.filled_by(plates.size, i => {
+    hire_out(depot, bakery, Terms { ..terms_for(plates[i]), model: "Van {i}" })
+  })
+
+  screen = each("depot", "returns", "customer", "own")
+  if screen == "depot" { return depot.open_tab("/") }
+  for id in ids { check_in(depot, id, 5_000) }
+  if screen == "returns" { return depot.open_tab("/returns") }
+  tab = if screen == "own" { ann.open_tab("/") } else { depot.open_tab("/customers/{bakery}") }
+  tab.click("Ended hires")
+  tab
+}
+
+const spacings: List<Text> = [" ", " ", "-", "\u{a0}", "\u{2013}", "\u{200b}"]
+
+// Writes these capitals and digits in any case and width, with up to five spaces or dashes.
+fn respelled(plain: Str, edit rng: Rng) -> Text {
+  var text = "", gaps = 0
+  for c in plain.chars {
+    if gaps < 5 and rng.below(3) == 0 {
+      text.add(spacings[rng.below(spacings.size)])
+      gaps += 1
+    }
+
+    text.add(match rng.below(8) {
+      0 => "{Char.of(u32(c) + 0xfee0) else panic("it has a wide form")}"
+      1 | 2 | 3 => "{c}".lower_ascii()
+      else => "{c}"
+    })
+  }
+
+  text
+}
+
+test "every search finds a van by any part of its registration, however either is written" (
+  seed: u32,
+) {
+  set_time_limit(2m)
+  play(() => {
+    var rng = random.new(seed)
+    plain = ["AB12CDE", "XY34ZZZ", "QK89JWV"]
+    tab = each_search_of(plain.map(it => respelled(it, edit rng)))
+    for _ in 0..6 {
+      (i, start) = (rng.below(3), rng.below(7))
+      part = plain[i][start..start + 1 + rng.below(7 - start)]
+      tab.type("Search", respelled(part, edit rng))
+      expect tab.texts(css("tbody td:first-child small")).has("Van {i}")
+
+      // No van has an F, and nor does anything else in its row.
+      tab.type("Search", respelled("{part}FF", edit rng))
+      expect tab.count(css("tbody .plate")) == 0
+    }
+  })
+}
+
+test "a search still finds a van by its model, its customer or a date" {
+  play(() => {
+    (depot, (_, bakery)) = (signed_in("admin"), customer("ann", "Crust Co-op"))
+    _ = hire_out(depot, bakery, terms_for("AB12 CDE"))
+    _ = hire_out(depot, customer("flo", "Petal").1, Terms {
+      ..terms_for("COOP 1"),
+      model: "E-Crafter",
+    })
+
+    tab = depot.open_tab("/")
+    for typed in ["transit", "cde crust", "crust co-op 2027-03-31"] {
+      expect found(tab, typed) == ["AB12 CDE"]
+    }
+
+    expect found(tab, "e-crafter") == ["COOP 1"]
+    expect found(tab, "co-op").has("AB12 CDE") and found(tab, "31 Mar").size == 2
   })
 }
