@@ -52,6 +52,7 @@ None.
 - Before a final reading is struck out, the admin is shown the charge that's withdrawn. The hire is then as it was just before, on hire or handed back, and can be confirmed afresh.
 - A van's hires are in the order of their readings, and one that's open is the latest. Of two with just the same readings, the later is the one that was entered last.
 - A van is known by the letters and digits of its registration, ignoring their case and width, any kind of space or dash, and characters that can't be seen. A registration with anything else in it, such as a full stop or a Cyrillic letter, is refused, and so is one with a character that makes text run from right to left. O and 0 are different, and so are I and 1. A symbol that stands for letters, such as ™, is taken, and counts as those letters.
+- Every search of vans finds one by its registration or a part of it, whatever the case, width, spaces and dashes of either.
 - A hire keeps a registration that an earlier release took, and its other terms can still be changed.
 - A hire is entered on or after the day of handover. It can be removed only while it has had no later reading, even one that's been struck out, and even a final one. A corrected handover doesn't count as one.
 - The miles at handover can be corrected until the final reading is confirmed, to no more than the next reading that stands, and no less than the final reading of the van's previous hire. The date stays, the new figure names whoever corrected it, and the old one is struck out, where the customer sees it. The same figure again changes nothing.

@@ -22,11 +22,13 @@ pub data Terms {
   pence_per_mile: PencePerMile,
 }
 
+pub fn Terms.plate_key(self) -> Text { plate_key_of(@registration) }
+
 // "AB12 CDE" and "ab12cde" are the same van. Pasted text can have other kinds of space or dash,
 // characters that can't be seen, or letters in another width, and those make no difference either.
-pub fn Terms.plate_key(self) -> Text {
+pub fn plate_key_of(text: Str) -> Text {
   var key = ""
-  for c in unicode.name_key(unicode.nfkc(@registration)).chars {
+  for c in unicode.name_key(unicode.nfkc(text)).chars {
     if not is_spacing(c) { key.push_char(c) }
   }
 

@@ -108,3 +108,18 @@ test "a search still finds a van by its model, its customer or a date" {
     expect found(tab, "co-op").has("AB12 CDE") and found(tab, "31 Mar").size == 2
   })
 }
+
+test "what a search finds can be sorted and paged, and Reset brings the rest back" {
+  play(() => {
+    (depot, (_, bakery)) = (signed_in("admin"), customer("ann", "Crust Bakery"))
+    for n in 10..40 { _ = hire_out(depot, bakery, terms_for("AB{n} CDE")) }
+    _ = hire_out(depot, bakery, terms_for("AA11"))
+    tab = depot.open_tab("/")
+    tab.type("Search", "c-de")
+    tab.click("Van")
+    tab.click("Next page")
+    expect tab.texts(css("tbody .plate")) == List.filled_by(5, i => "AB{35 + i} CDE")
+    tab.click("Reset")
+    expect tab.value("Search") == "" and tab.texts(css("tbody .plate"))[0] == "AA11"
+  })
+}

@@ -17,6 +17,7 @@ pub data VanSummary {
   business_id: Text,
   customer: Text,
   terms: Terms,
+  plate_key: Text,
   route: Route?,
   route_after: Date,  // The route is driven on the days that follow this.
   swap_back: SwapBack?,
@@ -53,6 +54,7 @@ pub fn summarize(db: State, viewer: Viewer, hire: Hire, today: Date) -> VanSumma
     business_id: hire.business_id,
     customer: businesses.name_of(db, hire.business_id),
     terms: van.terms,
+    plate_key: van.terms.plate_key(),
     route: van.current_route(today),
     route_after: van.current_route_after(today),
     swap_back: swap_back_of(db, viewer, van, today),

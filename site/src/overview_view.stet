@@ -13,7 +13,7 @@ pub view DepotOverview(shown: Overview) {
     data_table.column("customer", "Customer", filter: true, cell_class: "wrap"),
     data_table.column("route.name", "Route"),
   ] + van_table.projection_columns()
-  live table = data_table.table(shown.vans, van => van.id, @columns, default_sort: "-charge")
+  live search = van_table.searchable(shown.vans, @columns, default_sort: "-charge")
 
   <title>"Vans on hire"</title>
   <hgroup>
@@ -31,7 +31,7 @@ pub view DepotOverview(shown: Overview) {
     </div>
   </TotalsStrip>
   <data_table.DataTable
-    table={@table}
+    table={@search.table}
     label="Vans on hire"
     empty="No vans are out. To hire one out, go to Customers."
     cell={VanCell}

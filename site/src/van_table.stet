@@ -1,6 +1,7 @@
 // The tables of vans. Each screen chooses its columns, and they all share these cells.
 import locale
-import extra/data_table { Column }
+import extra/data_table { Column, Query }
+import ../../share/terms { plate_key_of }
 import ../../src/summary { VanSummary }
 import ./van_parts { AllowanceBar, Plate }
 import ./words
@@ -9,7 +10,28 @@ import ./words
 const fresh_days = 14
 
 pub fn van_column() -> Column {
-  data_table.column("terms.registration", "Van", also_shows: ["terms.model"])
+  data_table.column("terms.registration", "Van", also_shows: ["terms.model", "plate_key"])
+}
+
+// A table of vans that has a search. That looks for each word as it's typed, so it wouldn't find
+// "AB12-CDE" in a plate's key. Such a word is added to the key of each van that it's a part of.
+pub helper searchable(vans: List<VanSummary>, columns: [Column], default_sort: Str) {
+  var query = Query {}
+  live odd_words = @query.search_words().filter(word => plate_key_of(word) != word)
+
+  live rows = vans.map(van => {
+    parts = @odd_words.filter(word => van.plate_key.contains(plate_key_of(word)))
+    VanSummary { ..van, plate_key: "{van.plate_key} {parts.join(" ")}" }
+  })
+
+  pub live table = data_table.table(
+    @rows,
+    van => van.id,
+    columns,
+    @query,
+    default_sort: default_sort,
+    on.query: @query = value,
+  )
 }
 
 pub fn projection_columns() -> List<Column> {
@@ -30,16 +52,16 @@ pub view EndedHires(vans: List<VanSummary>, shows_customer: Bool = false) {
     data_table.column("miles_over", "Miles driven", searchable: false),
     data_table.column("charge", "Final charge", cell_class: "card-top", searchable: false),
   ]
-  live table = data_table.table(vans, van => van.id, @columns, default_sort: "-read_on")
+  live search = searchable(vans, @columns, default_sort: "-read_on")
 
-  if not vans.is_empty() { <data_table.Search table={@table}/> }
+  if not vans.is_empty() { <data_table.Search table={@search.table}/> }
   <data_table.Table
-    table={@table}
+    table={@search.table}
     label="Ended hires"
     empty="No hire has ended yet."
     cell={VanCell}
   />
-  if @table.page_count > 1 { <data_table.Footer table={@table}/> }
+  if @search.table.page_count > 1 { <data_table.Footer table={@search.table}/> }
 }
 
 pub view VanCell(van: VanSummary, field: Text) {
