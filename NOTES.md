@@ -37,6 +37,7 @@ None.
 - Nobody is charged for miles within their allowance.
 
 ## Other rules
+- At 1,280 pixels wide, every table's columns and buttons show without scrolling sideways, for any text that the app accepts. Long names wrap, even with no spaces. A table cuts off text that a browser can't break, such as a run of joined emoji, and the bar shortens your own name.
 - The depot is in Britain. Money is in pounds, a rate is in whole pence, and today is the date in London.
 - A reading counts as taken at the end of its day, and can't be dated in the future.
 - The depot can strike out a van's latest reading. It stays in the van's history, and the next reading is compared with the one before it.

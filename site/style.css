@@ -11,6 +11,13 @@
 .sign-in-again::backdrop { background: var(--background) }
 fieldset[name=code] { display: contents }
 
+/* A name may have no spaces. A table's column of names also needs the cell_class "wrap". */
+main, dialog { overflow-wrap: anywhere }
+.own-name { max-width: 14rem; overflow: hidden; text-overflow: ellipsis }
+
+/* A browser won't break some text at all, such as a run of joined emoji, so a cell cuts that off. Its max-width only limits what it asks for, and it still shares any spare room. */
+@media (min-width: 40rem) { td.wrap { min-width: 6.5rem; max-width: 10.25rem; overflow: hidden } }
+
 main > .stats { margin-block: 1.5rem }
 main > .alert { max-width: none }
 dialog form > p { margin: 0 }
@@ -23,6 +30,6 @@ dialog form > p { margin: 0 }
 /* A list of labels, each with its value at the far end of the line. */
 .facts { display: block }
 .facts > div { display: flex; align-items: baseline; justify-content: space-between; gap: 1rem; padding-block: 0.35rem }
-.facts dt { color: var(--muted-foreground) }
+.facts dt { flex: none; color: var(--muted-foreground) }
 .facts dd { margin: 0; text-align: end; font-variant-numeric: tabular-nums }
 .facts > .total { border-top: 1px solid var(--border); font-weight: 650 }

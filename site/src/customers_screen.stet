@@ -8,7 +8,7 @@ import ./words
 view CustomersScreen() at "/customers" in Shell {
   live customers = await Server.fleets.list()
   live columns = [
-    data_table.column("name", "Customer"),
+    data_table.column("name", "Customer", cell_class: "wrap"),
     data_table.column("totals.vans", "Vans on hire"),
     data_table.column("totals.vans_over", "Heading over"),
     data_table.column("totals.charge", "Projected charges", searchable: false),

@@ -43,7 +43,10 @@ pub view FleetView(fleet: Fleet) {
 
 view OpenHires(fleet: Fleet) {
   live vans = fleet.vans.filter(van => van.stage != :returned)
-  live columns = [van_table.van_column(), data_table.column("route.name", "Route")]
+  live columns = [
+    van_table.van_column(),
+    data_table.column("route.name", "Route", cell_class: "wrap"),
+  ]
     + van_table.projection_columns()
     + [data_table.actions_column("Add a reading", 130)]
   live table = data_table.table(@vans, van => van.id, @columns, default_sort: "-charge")

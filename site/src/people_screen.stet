@@ -14,9 +14,9 @@ view PeopleScreen() at "/people" in Shell {
   live is_admin = await Server.account.is_admin()
   live customers = await Server.businesses.list()
   live columns = [
-    data_table.column("name", "Name"),
-    data_table.column("email", "Email"),
-    data_table.column("business", "Works for"),
+    data_table.column("name", "Name", cell_class: "wrap"),
+    data_table.column("email", "Email", cell_class: "wrap"),
+    data_table.column("business", "Works for", cell_class: "wrap"),
     data_table.column("role", "Role"),
     data_table.actions_column("Actions"),
   ]

@@ -14,7 +14,7 @@ pub view ReadingList(detail: VanDetail, history: List<ListedReading>) {
   live columns = [
     data_table.column("date", "Date"),
     data_table.column("kind", "Kind"),
-    data_table.column("author", "Entered by"),
+    data_table.column("author", "Entered by", cell_class: "wrap"),
     data_table.column("miles", "Reading", cell_class: "card-top"),
   ]
   live table = data_table.table(history, reading => reading.id, @columns)

@@ -23,7 +23,10 @@ view ReturnsScreen() at "/returns" in Shell {
 }
 
 view ExpectedVans(vans: List<VanSummary>, today: Date) {
-  live columns = [van_table.van_column(), data_table.column("customer", "Customer")]
+  live columns = [
+    van_table.van_column(),
+    data_table.column("customer", "Customer", cell_class: "wrap"),
+  ]
     + van_table.projection_columns()
     + [data_table.actions_column("Check in", 120)]
   live table = data_table.table(vans, van => van.id, @columns)

@@ -16,11 +16,11 @@ pub view RunningSwaps(
   shows_customer: Bool = false,
 ) {
   live columns = [
-    data_table.column("first.registration", "One van"),
-    data_table.column("second.registration", "The other"),
-    data_table.column("customer", "Customer", hidden: not shows_customer),
+    data_table.column("first.registration", "One van", cell_class: "wrap"),
+    data_table.column("second.registration", "The other", cell_class: "wrap"),
+    data_table.column("customer", "Customer", hidden: not shows_customer, cell_class: "wrap"),
     data_table.column("last_day", "Last day"),
-    data_table.Column { ..data_table.actions_column("End early", 130), hidden: own_total is none },
+    data_table.Column { ..data_table.actions_column("End early", 170), hidden: own_total is none },
   ]
   live table = data_table.table(swaps, swap => swap.id, @columns)
 

@@ -8,10 +8,10 @@ import ./words
 pub view SwapHistory(swaps: List<PastSwap>) {
   live columns = [
     data_table.column("date", "Adopted"),
-    data_table.column("first.registration", "One van"),
-    data_table.column("second.registration", "The other"),
+    data_table.column("first.registration", "One van", cell_class: "wrap"),
+    data_table.column("second.registration", "The other", cell_class: "wrap"),
     data_table.column("last_day", "Last day"),
-    data_table.column("author", "By"),
+    data_table.column("author", "By", cell_class: "wrap"),
     data_table.column("saving", "Projected saving", cell_class: "card-top"),
   ]
   live table = data_table.table(swaps, swap => swap.id, @columns)

@@ -1,6 +1,8 @@
 /* A British rear number plate, which is yellow in the dark too. */
 .plate {
   display: inline-block;
+  width: max-content;
+  max-width: 10em;
   padding: 0 0.4em;
   border: 1px solid #0005;
   border-radius: 0.22em;
@@ -9,11 +11,11 @@
   font-weight: 700;
   letter-spacing: 0.05em;
   text-transform: uppercase;
-  white-space: nowrap;
+  white-space: normal;
 }
 
 .allowance { display: grid; gap: 0.35rem; min-width: 13rem; width: 100% }
-.allowance small { display: flex; justify-content: space-between; gap: 0.75rem; white-space: nowrap }
+.allowance small { display: flex; flex-wrap: wrap; justify-content: space-between; gap: 0 0.75rem; white-space: nowrap }
 .allowance b { font-weight: 600 }
 .track { position: relative; height: 0.5rem; margin-top: 0.25rem; border-radius: 2px; background: var(--border) }
 .track span { position: absolute; inset-block: 0; inset-inline-start: 0; border-radius: 2px }

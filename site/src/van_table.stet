@@ -10,7 +10,8 @@ import ./words
 const fresh_days = 14
 
 pub fn van_column() -> Column {
-  data_table.column("terms.registration", "Van", also_shows: ["terms.model", "plate_key"])
+  searched: List<Text> = ["terms.model", "plate_key"]
+  data_table.column("terms.registration", "Van", cell_class: "wrap", also_shows: searched)
 }
 
 // A table of vans that has a search. That looks for each word as it's typed, so it wouldn't find
@@ -46,7 +47,7 @@ pub fn projection_columns() -> List<Column> {
 pub view EndedHires(vans: List<VanSummary>, shows_customer: Bool = false) {
   live columns = [
     van_column(),
-    data_table.column("customer", "Customer", hidden: not shows_customer),
+    data_table.column("customer", "Customer", hidden: not shows_customer, cell_class: "wrap"),
     data_table.column("read_on", "Returned"),
     data_table.column("odometer", "Odometer"),
     data_table.column("miles_over", "Miles driven", searchable: false),
