@@ -83,7 +83,7 @@ None.
 - Today becomes a running swap's last day when its customer ends it, or when either van is handed back or has its final reading confirmed, whatever that reading's date. So does a strike-out that leaves a van handed back. That holds on the day of adoption too, and the swap stays in Past swaps.
 - Before a customer ends a swap, they're shown their total projected charge before and after. It's refused if either figure has changed since.
 - If the depot moves either end date to before a running swap's last day, the new date becomes the last day, or today does if that date has passed.
-- If saving a check-in, a hand-back or an end date would cut a running swap short, its form says so beforehand, with the other van and the new last day. It says nothing of the kind otherwise, and the save isn't refused.
+- If saving a check-in, a hand-back or an end date would cut a running swap short, its form says so beforehand, with the other van and the new last day. It says nothing of the kind otherwise, and the save isn't refused. A strike-out that leaves a van handed back has no warning.
 - Once a swap's real last day is earlier than the promised one, however that came about, the customer's home screen has a notice, and so does the depot's screen for that customer. It names both vans and both dates, and says that they have their own routes back from the day after. It stays through the seventh day after the real last day, unless those two vans are swapped with each other again, even on a later hire.
 - Past swaps has every swap that was adopted, running or not, with the last day and the saving that were promised, and the real last day if it differs.
 - A swap that an earlier release saved has no last day. It stays for good, and isn't running.

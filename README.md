@@ -1,11 +1,11 @@
 # Swap Vans, Save Miles
 
-A van depot's portal. Its business customers enter odometer readings and each van's route, and book vans off the road for days when they won't be driven. The portal projects every van's miles at return, and shows the one swap of routes that would save the most and how long it should last. The customer can adopt it, and end it early. After its last day, each van has its own route back. The depot sees the projected overruns, and checks vans in by confirming their final readings. NOTES.md has the rules and the open questions.
+A van depot's portal. Its business customers enter odometer readings and each van's route, and book vans off the road for days when they won't be driven. The portal projects every van's miles at return, and shows the one swap of routes that would save the most and how long it should last. The customer can adopt it, and end it early. After its last day, each van has its own route back, and the customer is told if that day has been brought forward. The depot sees the projected overruns, and checks vans in by confirming their final readings. NOTES.md has the rules and the open questions.
 
     ADMIN_EMAIL=you@example.com ADMIN_PASSWORD=… stet run --watch    # http://127.0.0.1:8081
     stet prove --thorough && stet test --thorough --scripts
 
-That needs Node 22.15 or later, and one script needs Python 3. Sign in as the admin, add a business under Customers, and hire out its vans. Then invite someone from it under People, or link someone who has joined. `stet run` prints the mail that it would send. With no settings the server still starts, but has no admin. Admins give out roles, and can demote or disable each other. Demoting or disabling someone withdraws the invitations that they sent and nobody has accepted.
+That needs Node 22.15 or later. One script needs Python 3, and the tests of layout need Chromium. Sign in as the admin, add a business under Customers, and hire out its vans. Then invite someone from it under People, or link someone who has joined. `stet run` prints the mail that it would send. With no settings the server still starts, but has no admin. Admins give out roles, and can demote or disable each other. Demoting or disabling someone withdraws the invitations that they sent and nobody has accepted.
 
 ## Putting a mistake right
 Apart from ending a swap, each of these is on the van's own screen. A reading that's replaced stays in its history, struck out.
@@ -65,11 +65,11 @@ Checked at run time, on every change:
 - Staff can't be linked to a business, and someone who is made staff loses their link.
 - An invitation that names its sender does so until it's accepted or withdrawn, and that sender is enabled and has at least the role that they sent it with. That every new invitation names one is only tested, as is withdrawing it when a sender who was promoted goes back to that role.
 
-Everything else is only tested, including all that the page shows, the totals, the lists of running swaps and of bookings, the "goes over on" date, the notice to swap back, the chart, accounts and invitations. A plain model, in src/plain_van.tests, drives each van a day at a time. The projection and the search are compared with it over drawn histories of readings, routes, corrections, bookings, cancellations, swaps, early endings and returns, and so is the whole server, with two customers and restarts. src/mistakes.tests mends drawn mistakes on the page, and compares each hire with one that was typed right. Other tests read figures, bars and the chart back from the page, and break each of the store's rules on purpose. They also try stale screens, people acting at once, lost replies, crashes, strangers and a fleet of 500 vans on three-year hires, whose home screen the server has to send within a second, or within three once each van has four bookings.
+Everything else is only tested, including all that the page shows, the totals, the lists of running swaps and of bookings, the "goes over on" date, the notices to swap back and that a swap was cut short, the forms' warnings of that, the searches, the chart and accounts. A plain model, in src/plain_van.tests, drives each van a day at a time. The projection and the search are compared with it over drawn histories of readings, routes, corrections, bookings, cancellations, swaps, early endings and returns, and so is the whole server, with two customers and restarts. src/mistakes.tests mends drawn mistakes on the page, and compares each hire with one that was typed right. src/invitations.tests compares drawn invitations, roles and disablings with a model, and src/cut_short.tests compares each form's warning with what saving it does. src/long_names.tests measures the screens in Chromium, with the longest text that's allowed. Other tests follow the bar's links, read figures, bars and the chart back from the page, and break each of the store's rules on purpose. They also try stale screens, people acting at once, lost replies, crashes, strangers and a fleet of 500 vans on three-year hires, whose home screen the server has to send within a second, or within three once each van has four bookings.
 
 ## Finding your way
 - src/van.stet projects a van's miles, from src/odometer.stet, src/days_off.stet and share/. src/bookings.stet books and cancels days off. src/swap_search.stet finds the swap, with src/swap_length.stet for how long each pair's should be, and src/suggestions.stet works out its figures.
-- src/swaps.stet adopts a swap, and src/van_swaps.stet has one van's side of it. Its swap back is saved at adoption, so no job runs when it ends. src/running_swaps.stet keeps the two vans in step, and ends a swap early.
+- src/swaps.stet adopts a swap and lists those that were cut short, and src/van_swaps.stet has one van's side of it. Its swap back is saved at adoption, so no job runs when it ends. src/running_swaps.stet keeps the two vans in step, and ends a swap early.
 - src/state.stet has the saved data and, with van_rules.stet, plate_rules.stet, swap_rules.stet and running_rules.stet, its rules. src/access.stet says who may see what.
 - src/days_off_proof.stet, src/projection_proof.stet, src/running_proof.stet and src/privacy.stet hold only proofs.
 - src/routes.stet lists the files whose exports the page calls. The page starts in site/src/app.stet.
