@@ -8,7 +8,7 @@ import ./depot_time
 import ./odometer { Reading }
 import ./plate_rules
 import ./readings
-import ./state { State }
+import ./state { State, inside }
 import ./summary { VanSummary }
 import ./van { Van }
 
@@ -41,6 +41,15 @@ export mutation confirm(
   miles: Miles,
   date: Date,
 ) {
+  // No hire that had been confirmed changes, though this may cut short another van's swap.
+  claim if succeeds {
+    every other: Text {
+      if (old db).vans.row(other) is some(was) and inside(was).stage() == :returned {
+        identical(db.vans.row(other), (old db).vans.row(other))
+      }
+    }
+  }
+
   hire = access.hire_to_change(db, access.as_depot(staff), id)
   seen.check_unchanged(ChargeBasis {
     terms: hire.van.terms,
