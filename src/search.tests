@@ -69,8 +69,11 @@ fn respelled(plain: Str, edit rng: Rng) -> Text {
   text
 }
 
+// Each seed starts four servers, one for each screen.
+type Seed = u32 where it < 50
+
 test "every search finds a van by any part of its registration, however either is written" (
-  seed: u32,
+  seed: Seed,
 ) {
   set_time_limit(2m)
   play(() => {
