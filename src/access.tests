@@ -5,15 +5,19 @@ import server/scenarios { anonymous }
 import server/two_worlds
 import ../share/route { Route, march }
 import ./account { joined, signed_in }
-import ./bookings { ListedBooking, book, cancel_booking }
-import ./hires { customer, hire_out, terms_for }
+import ./actions {
+  adopt_suggestion, book, cancel_booking, check_in, correct_handover_to, correct_miles, customer,
+  end_first_swap, final_seen, give_route, hire_out, own_fleet, strike_latest_reading, suggested,
+  terms_for,
+}
+import ./bookings { ListedBooking }
+import ./hires
 import ./main { play }
 import ./people { id_of, invited, send_invitation }
-import ./readings { correct }
-import ./returns { check_in, final_seen }
-import ./running_swaps { ending_seen }
-import ./swaps { bakery, own_fleet, suggested }
-import ./vans { correct_miles, give_route, one_van }
+import ./readings
+import ./returns
+import ./swaps { bakery }
+import ./vans { one_van }
 
 // This fails if a user can see or change what's another's, or use what's only for staff. It finds
 // each export by itself. If the app is meant to share something, list that here.
@@ -112,9 +116,8 @@ fn set_up_users(name: Str) -> Customer {
   correct_miles(user, roomy, user.send(Server.vans.show(roomy)), 10)
 
   // The test can't make these calls up, so it needs examples.
-  user.send(Server.swaps.adopt(Seen.of(suggested(user))))
-  (swap_id, totals) = ending_seen(user)
-  user.send(Server.running_swaps.end(swap_id, totals))
+  adopt_suggestion(user)
+  end_first_swap(user)
   for day in [28, 30] { book(user, roomy, day, day + 1) }
   cancel_booking(user, roomy, 28, 29)
   _ = (send_invitation(admin, "boss-{name}", :admin), send_invitation(admin, "new-{name}"))
@@ -139,15 +142,14 @@ fn set_up_users(name: Str) -> Customer {
 fn set_up_with_history(name: Str) -> Customer {
   users = set_up_users(name)
   (user, depot) = (users.people[0], users.staff[0])
-  user.send(Server.swaps.adopt(Seen.of(suggested(user))))
+  adopt_suggestion(user)
 
   van = copy own_fleet(user).vans[0]
   fewer_miles = terms_for(van.terms.registration, 100)
   _ = depot.send(Server.hires.change_terms(van.id, Edit.of(van.terms, fewer_miles)))
   user.send(Server.readings.add(van.id, 6_000, march(1)))
-  latest = copy user.send(Server.vans.show(van.id)).latest
-  depot.send(Server.readings.strike_latest(van.id, Seen.of(latest)))
-  correct(depot, van.id, 5_500)
+  strike_latest_reading(depot, van.id)
+  correct_handover_to(depot, van.id, 5_500)
 
   third = terms_for("{name} 3")
   depot.send(Server.hires.remove(hire_out(depot, van.business_id, third), Seen.of(third)))

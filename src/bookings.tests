@@ -1,28 +1,20 @@
-import calls { Edit }
+import calls
 import tasks
 import test_tabs { BrowserTab, css }
-import server/scenarios { TestClient, anonymous, kill, start, wait }
-import ../share/route { Route, march }
-import ../share/terms { Terms }
+import server/scenarios { TestClient, anonymous }
+import ../share/route { march }
 import ./account { joined, signed_in }
-import ./hires { customer, hire_out, terms_for }
+import ./actions {
+  book, cancel_booking, change_route, check_in, correct_miles, customer, give_route, hire_out,
+  move_end_date, own_fleet, restart, suggested, terms_for,
+}
 import ./main { play }
 import ./people { invited }
-import ./returns { check_in }
-import ./swaps { coast, own_fleet, suggested, town, two_vans }
-import ./vans { correct_miles, give_route, one_van }
+import ./swaps { coast, town, two_vans }
+import ./vans { one_van }
 import ./readings
 
 with scenarios, test_tabs
-
-pub fn book(client: TestClient, id: Str, first_day: Int, last_day: Int) {
-  client.send(Server.bookings.add(id, march(first_day), march(last_day)))
-}
-
-pub fn cancel_booking(client: TestClient, id: Str, first_day: Int, last_day: Int) {
-  seen = Seen.of(ListedBooking { first_day: march(first_day), last_day: march(last_day) })
-  client.send(Server.bookings.cancel(id, seen))
-}
 
 // Its van drives Coast, 100 a day, and was booked off from 8 through 10 March on the 1st.
 data Booked { depot: TestClient, ann: TestClient, id: Text }
@@ -32,9 +24,7 @@ fn booked_on(today: Int) -> Booked {
   (_, ann, id) = one_van()
   give_route(ann, id, "Coast", 100)
   book(ann, id, 8, 10)
-  kill()
-  wait(24h * (today - 1))
-  start([])
+  restart(days_later: today - 1)
   Booked { depot: signed_in("admin"), ann: signed_in("ann"), id }
 }
 
@@ -42,12 +32,6 @@ fn Booked.miles(self) -> Int { @ann.send(Server.vans.show(@id)).summary.projecte
 
 fn Booked.listed(self) -> List<(Int, Int)> {
   @ann.send(Server.vans.show(@id)).bookings.map(it => (Int(it.first_day.day), Int(it.last_day.day)))
-}
-
-fn Booked.move_end_date(self, day: Int) {
-  terms = copy @depot.send(Server.vans.show(@id)).summary.terms
-  moved = Terms { ..terms, end_date: march(day) }
-  _ = @depot.send(Server.hires.change_terms(@id, Edit.of(terms, moved)))
 }
 
 test "a booking lowers the projection for the customer and the depot, and outlasts a restart" {
@@ -135,9 +119,9 @@ test "a booking stays when the route is changed or corrected" {
 test "a booking stays when the end date moves" {
   play(() => {
     van = booked_on(1)
-    van.move_end_date(9)
+    move_end_date(van.depot, van.id, 9)
     expect van.miles() == 600 and van.listed() == [(8, 10)]
-    van.move_end_date(31)
+    move_end_date(van.depot, van.id, 31)
     expect van.miles() == 2_700
   })
 }
@@ -284,7 +268,7 @@ test "only a route's working days are taken off, and bookings are listed soonest
   play(() => {
     (depot, (ann, bakery)) = (signed_in("admin"), customer("ann", "Crust Bakery"))
     id = hire_out(depot, bakery, terms_for("EE55"))
-    _ = ann.send(Server.vans.set_route(id, Edit.of(none, some(coast(:weekdays)))))
+    change_route(ann, id, coast(:weekdays))
     tab = ann.open_tab("/vans/{id}")
     type_booking(tab, 20, 21)
     expect tab.texts(css(".stats dd"))[..2] == ["£20.00", "2,200"]

@@ -1,11 +1,11 @@
 import test_tabs { css }
 import server/scenarios { wait }
 import ../share/route { march }
-import ./bookings { book }
+import ./actions { book, give_route }
 import ./days_off { off_on }
 import ./main { play }
 import ./van { daily, read_at, sample_van }
-import ./vans { give_route, one_van }
+import ./vans { one_van }
 import ./readings
 
 test "a van goes over on the day after it uses its last mile" {

@@ -1,16 +1,18 @@
 // The warning on a form that would cut a swap short, and the notice once one has been.
-import calls { Edit, Seen }
+import calls { Edit }
 import random { Rng }
 import test_tabs { BrowserTab, css }
 import server/scenarios { TestClient, becomes_true, wait }
 import ../share/route { march }
-import ../share/terms { Terms }
-import ./hires { customer, terms_for }
+import ./actions {
+  adopt_suggestion, check_in, customer, end_first_swap, move_end_date, own_fleet,
+  strike_latest_reading, terms_for,
+}
+import ./hires
 import ./main { play }
 import ./readings
-import ./returns { check_in }
-import ./running_swaps { Pair, ending_seen, pair_on }
-import ./swaps { coast, own_fleet, suggested, town, two_vans }
+import ./running_swaps { Pair, pair_on }
+import ./swaps { coast, town, two_vans }
 import ./vans
 
 with scenarios, test_tabs
@@ -87,7 +89,7 @@ test "the form for terms warns of an end date that's too soon, and putting it ba
 
     office.click("Save terms")
     office.close()
-    pair.move_end_date(pair.bb22, 31)
+    move_end_date(pair.depot, pair.bb22, 31)
     expect own_fleet(pair.ann).vans.map(van => (van.projected_miles, van.charge))
       == [(2_600, 6_000), (1_000, 0)]
 
@@ -96,7 +98,7 @@ test "the form for terms warns of an end date that's too soon, and putting it ba
       pair.go_to(day)
       if day == 6 and is_swapped_again {
         expect notices(pair.ann) == [notice(6)]
-        pair.ann.send(Server.swaps.adopt(Seen.of(suggested(pair.ann))))
+        adopt_suggestion(pair.ann)
       }
 
       is_over = day == 14 or (day >= 6 and is_swapped_again)
@@ -134,13 +136,13 @@ test "a swap that's left alone, or whose van goes back on its last day, isn't cu
 
 test "a strike-out that leaves a van handed back brings the notice too" {
   play(() => {
-    (depot, ann, aa11, bb22) = two_vans(terms_for("AA11"), coast(), terms_for("BB22"), town())
+    (depot, ann, _, bb22) = two_vans(terms_for("AA11"), coast(), terms_for("BB22"), town())
     for is_hand_back in [true, false] {
       ann.send(Server.readings.add(bb22, 5_000, march(1), is_hand_back))
     }
 
-    ann.send(Server.swaps.adopt(Seen.of(suggested(ann))))
-    Pair { depot, ann, aa11, bb22 }.strike_latest(bb22)
+    adopt_suggestion(ann)
+    strike_latest_reading(depot, bb22)
     expect notices(ann) == [notice(1)]
   })
 }
@@ -150,7 +152,7 @@ test "the notice stays if a van is swapped with another, and goes if it's the sa
     (pair, registration) = (pair_on(3), each("CC33", "aa 11"))
     check_in(pair.depot, pair.aa11, 5_000)
     _ = pair.add_van(registration, 2_000, "Coast", 100)
-    pair.ann.send(Server.swaps.adopt(Seen.of(suggested(pair.ann))))
+    adopt_suggestion(pair.ann)
     expect notices(pair.ann) == if registration == "CC33" { [notice(3)] } else { [] }
   })
 }
@@ -160,12 +162,9 @@ test "a swap's notice doesn't come back when the pair's next swap is over" {
     var pair = pair_on(3)
     for day in [3, 4] {
       pair.go_to(day)
-      if day == 4 {
-        pair.ann.send(Server.swaps.adopt(Seen.of(suggested(pair.ann))))
-      }
+      if day == 4 { adopt_suggestion(pair.ann) }
 
-      (id, totals) = ending_seen(pair.ann)
-      pair.ann.send(Server.running_swaps.end(id, totals))
+      end_first_swap(pair.ann)
     }
 
     expect notices(pair.ann) == [notice(4, promised: 15)]
@@ -243,8 +242,7 @@ test "a form warns just if saving it cuts a swap short, and a notice follows any
 
       was = real_last_day(pair)
       if rng.below(8) == 0 and pair.today < was {
-        (swap_id, totals) = ending_seen(pair.ann)
-        pair.ann.send(Server.running_swaps.end(swap_id, totals))
+        end_first_swap(pair.ann)
       } else if pair.depot.send(Server.vans.show(id)).may_manage {
         office = pair.depot.open_tab("/vans/{id}")
         save = fill_in_a_form(office, pair.today, edit rng)
@@ -266,12 +264,12 @@ test "a form warns just if saving it cuts a swap short, and a notice follows any
 test "a form that's already open warns of a swap that's adopted behind it" {
   play(() => {
     (depot, ann, aa11, _) = two_vans(terms_for("AA11"), coast(), terms_for("BB22"), town())
-    due_soon = Terms { ..terms_for("AA11", 1_000), end_date: march(15) }
+    due_soon = terms_for("AA11", 1_000, end_day: 15)
     _ = depot.send(Server.hires.change_terms(aa11, Edit.of(terms_for("AA11"), due_soon)))
     office = depot.open_tab("/returns")
     office.click("Check in AA11")
     expect warnings(office) == []
-    ann.send(Server.swaps.adopt(Seen.of(suggested(ann))))
+    adopt_suggestion(ann)
     expect becomes_true(15s, () => warnings(office) == [warning("BB22", 1)])
   })
 }

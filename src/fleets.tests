@@ -2,10 +2,10 @@ import test_tabs { css }
 import server/scenarios { becomes_true }
 import ../share/route { march }
 import ./account { signed_in }
-import ./hires { customer, hire_out, terms_for }
+import ./actions { customer, give_route, hire_out, terms_for }
+import ./hires
 import ./main { play }
 import ./readings
-import ./vans { give_route }
 
 with scenarios, test_tabs
 

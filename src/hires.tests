@@ -1,29 +1,14 @@
 import tasks
 import server/saved_state
-import server/scenarios { TestClient }
+import server/scenarios
 import ../share/route { march }
 import ./account { signed_in }
+import ./actions { customer, hire_out, terms_for }
 import ./fleets
 import ./main { play }
 import ./people { invited }
 import ./roles { Role }
 import ./van { read_at, sample_van }
-
-// The hire ends on 31 March, and costs 10p for each mile over.
-pub fn terms_for(registration: Str, allowance: Miles = 2_000) -> Terms {
-  Terms { ..sample_van().terms, registration, allowance }
-}
-
-// Adds a business, and returns someone who works for it and its id.
-pub fn customer(name: Str, business: Str) -> (TestClient, Text) {
-  id = signed_in("admin").send(Server.businesses.add(business))
-  (invited(name, business_id: id).0, id)
-}
-
-// The hire starts on 1 March, as a scene does, with 5,000 on the clock.
-pub fn hire_out(depot: TestClient, business_id: Str, terms: Terms) -> Text {
-  depot.send(Server.hires.open(business_id, march(1), 5_000, terms))
-}
 
 test "a van is on one hire at a time, however its registration is typed" with scenarios {
   play(() => {

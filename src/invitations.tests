@@ -1,8 +1,9 @@
 // Takes the real server through a drawn history of invitations, roles and disablings. Who's under
 // People, and whose link works, have to match a plain model that's written from NOTES.md.
 import random { Rng }
-import server/scenarios { kill, start }
+import server/scenarios
 import ./account { signed_in }
+import ./actions { restart }
 import ./main { play }
 import ./people { accept, id_of, send_invitation }
 import ./roles { Role }
@@ -96,8 +97,7 @@ test "a link works unless it was replaced or withdrawn, or its sender disabled o
       office.compare()
     }
 
-    kill()
-    start([])
+    restart()
     for code in office.ended_codes { expect accept(code) fails e and e.code == "bad-link" }
     for code in office.people.filter_map(person => person.code) { accept(code) }
   })

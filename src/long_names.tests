@@ -1,19 +1,16 @@
 // Long text, measured in a real browser.
-import calls { Seen }
+import calls
 import test_tabs { BrowserTab, css }
 import time { Date }
 import server/scenarios { TestClient, checkpoint }
 import ../share/route { DailyMiles, march }
 import ../share/terms { Terms }
 import ./account { mailed_code, signed_in }
-import ./bookings { book }
-import ./hires { customer, hire_out, terms_for }
+import ./actions { adopt_suggestion, book, check_in, customer, give_route, hire_out, terms_for }
+import ./hires
 import ./main { play }
 import ./people { accept }
 import ./readings
-import ./returns { check_in }
-import ./swaps { suggested }
-import ./vans { give_route }
 import ./businesses
 
 with scenarios, test_tabs
@@ -31,7 +28,7 @@ test "a long business name doesn't push Check in out of view" {
   play(() => {
     name = "The Greater Manchester and District Wholesale Bakers Co-operative Society Ltd"
     (depot, (_, bakery)) = (signed_in("admin"), customer("ann", name))
-    _ = hire_out(depot, bakery, Terms { ..terms_for("AA11"), end_date: march(10) })
+    _ = hire_out(depot, bakery, terms_for("AA11", end_day: 10))
     expect is_in_view(depot.open_tab("/returns"), "Check in AA11")
   })
 }
@@ -67,7 +64,7 @@ fn Filling.text(self, count: Int) -> Text {
 
 // Each of these gives a start date, terms and daily miles. The even vans are heading over.
 fn usual_hire(i: Int) -> (Date, Terms, DailyMiles) {
-  terms = Terms { ..terms_for("AA11", 1_000), end_date: march(15) }
+  terms = terms_for("AA11", 1_000, end_day: 15)
   (march(1), terms, if i % 2 == 0 { 100 } else { 20 })
 }
 
@@ -98,7 +95,7 @@ fn crowded(filling: Filling) -> Crowded {
     named = Terms { ..terms, registration: "{filling.plate}{i}", model: filling.text(60) }
     van_ids.push(depot.send(Server.hires.open(business_id, start, 0, named)))
     give_route(ann, van_ids[i], filling.text(60), daily_miles)
-    if i is 1 | 3 | 5 { ann.send(Server.swaps.adopt(Seen.of(suggested(ann)))) }
+    if i is 1 | 3 | 5 { adopt_suggestion(ann) }
   }
 
   book(ann, van_ids[0], 2, 2)

@@ -1,19 +1,19 @@
 // A typing mistake that's put right on the page has to leave the hire as though it had been typed
 // right. So each test draws a history for two vans, mistypes a figure for one, and compares them.
-import calls { Edit }
+import calls
 import random { Rng }
 import test_tabs
 import server/scenarios { TestClient, wait }
 import ../share/route { Route, march }
 import ../share/terms { Miles, Terms }
 import ./account { signed_in }
+import ./actions { change_route, check_in, customer, give_route, terms_for }
 import ./histories { draw_route }
-import ./hires { customer, terms_for }
+import ./hires
 import ./main { play }
 import ./odometer { Reading, reading }
 import ./readings
-import ./returns { check_in }
-import ./vans { give_route, route_of }
+import ./vans
 
 with scenarios, test_tabs
 
@@ -111,10 +111,6 @@ test "correcting a handover leaves a hire as though it had been typed right" (se
   })
 }
 
-fn Twins.set_route(self, id: Str, route: Route) {
-  _ = @ann.send(Server.vans.set_route(id, Edit.of(route_of(@ann, id), some(route))))
-}
-
 test "correcting a route leaves a hire as though it had been typed right" (seed: u32) {
   set_time_limit(2m)
   play(() => {
@@ -123,8 +119,8 @@ test "correcting a route leaves a hire as though it had been typed right" (seed:
     if rng.below(3) > 0 { pair.drive(edit rng) }
     wait(24h * rng.below(3))
     meant = Route { ..draw_route(edit rng), name: "Coast" }
-    pair.set_route(pair.right, meant)
-    pair.set_route(pair.wrong, Route { ..draw_route(edit rng), name: "Cost" })
+    change_route(pair.ann, pair.right, meant)
+    change_route(pair.ann, pair.wrong, Route { ..draw_route(edit rng), name: "Cost" })
 
     wait(24h * rng.below(4))
     tab = pair.ann.open_tab("/vans/{pair.wrong}")

@@ -1,14 +1,12 @@
 import test_tabs { css }
 import server/scenarios { becomes_true }
 import ../share/route { march }
-import ../share/terms { Terms }
 import ./account { signed_in }
-import ./hires { customer, hire_out, terms_for }
+import ./actions { check_in, customer, give_route, hire_out, terms_for }
+import ./hires
 import ./main { play }
 import ./swaps { bakery }
-import ./vans { give_route }
 import ./readings
-import ./returns { check_in }
 
 with scenarios, test_tabs
 
@@ -25,7 +23,7 @@ test "the depot sees every customer's overruns, largest first, until they're che
     ((depot, _, _), (flo, florist)) = (bakery(), customer("flo", "Petal"))
 
     // This one was due yesterday, and has had 10 days of 280 miles.
-    late_terms = Terms { ..terms_for("LATE"), end_date: march(0) }
+    late_terms = terms_for("LATE", end_day: 0)
     give_route(flo, depot.send(Server.hires.open(florist, march(-9), 0, late_terms)), "Far", 280)
     back = hire_out(depot, florist, terms_for("BACK"))
     flo.send(Server.readings.add(back, 7_030, march(1), is_hand_back: true))

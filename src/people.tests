@@ -1,14 +1,13 @@
 import tasks
-import test_tabs { css, open_tab }
-import server/scenarios { TestClient, anonymous, becomes_true, checkpoint, kill, start }
+import test_tabs { css }
+import server/scenarios { TestClient, anonymous, becomes_true, checkpoint }
 import ./account { joined, mailed_code, signed_in }
-import ./hires { hire_out, terms_for }
+import ./actions { customer, hire_out, own_fleet, restart, terms_for }
 import ./home
 import ./main { play }
 import ./people
 import ./reset
 import ./roles { Role }
-import ./swaps { own_fleet }
 
 // Returns someone whom the admin has invited, and their account's id.
 pub fn invited(name: Str, role: Role = :member, business_id: Text? = none) -> (TestClient, Text) {
@@ -267,8 +266,7 @@ test "the invitations of an admin who's disabled or demoted are withdrawn, and s
     if each(false, true) {
       admin.send(Server.people.set_disabled(eve_id, false))
       admin.send(Server.people.set_role(eve_id, :admin))
-      kill()
-      start([])
+      restart()
     }
 
     for code in withdrawn { expect accept(code) fails e and e.code == "bad-link" }

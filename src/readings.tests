@@ -1,17 +1,19 @@
 import tasks
 import test_tabs { BrowserTab, css }
 import server/saved_state
-import server/scenarios { TestClient, kill, start, wait }
+import server/scenarios { TestClient, wait }
 import ../share/route { march }
-import ../share/terms { Terms }
 import ./account { signed_in }
-import ./hires { customer, hire_out, terms_for }
+import ./actions {
+  check_in, correct_handover_to, customer, give_route, handover_edit, hire_out, restart,
+  strike_latest_reading, terms_for,
+}
+import ./hires
 import ./main { play }
 import ./people { invited }
-import ./returns { check_in }
 import ./roles { Role }
 import ./van { read_at, sample_van }
-import ./vans { give_route, one_van }
+import ./vans { one_van }
 
 with scenarios, test_tabs
 
@@ -106,8 +108,7 @@ test "a reading is saved once whatever the network does, and outlasts a restart"
     tab.set_network(each(:lost_request(1), :lost_reply(1), :repeat(5s)))
     enter(tab, "5100")
     wait(45s)
-    kill()
-    start([])
+    restart()
     expect miles_listed(ann, id) == [5_100, 5_000]
   })
 }
@@ -125,7 +126,7 @@ test "another customer can't see or add a van's readings" {
 // Returns a clerk, Ann, and the id of a hire that ends today, and really went out at 42,000.
 fn mistyped_handover() -> (TestClient, TestClient, Text) {
   (admin, (ann, bakery)) = (signed_in("admin"), customer("ann", "Crust Bakery"))
-  terms = Terms { ..terms_for("BB22", 6_000), end_date: march(1) }
+  terms = terms_for("BB22", 6_000, end_day: 1)
   id = admin.send(Server.hires.open(bakery, march(-27), 4_200, terms))
   ann.send(Server.readings.add(id, 45_000, march(1)))
   (invited("dee", :staff).0, ann, id)
@@ -156,23 +157,15 @@ test "a clerk corrects a mistyped handover, and the customer sees both figures" 
   })
 }
 
-pub fn correcting(client: TestClient, id: Str, miles: Miles) -> Edit<Handover> {
-  seen = copy client.send(Server.vans.show(id)).handover
-  Edit.of(seen, Handover { ..seen, miles })
-}
-
-pub fn correct(client: TestClient, id: Str, miles: Miles) {
-  _ = client.send(Server.readings.correct_handover(id, correcting(client, id, miles)))
-}
-
 test "only the depot corrects a handover, and only until the final reading is confirmed" {
   play(() => {
     (clerk, ann, id) = mistyped_handover()
-    expect correct(ann, id, 42_000) fails e and e.kind is :forbidden
-    correct(clerk, id, 42_000)
-    correct(clerk, id, 42_000)
+    expect correct_handover_to(ann, id, 42_000) fails e and e.kind is :forbidden
+    correct_handover_to(clerk, id, 42_000)
+    correct_handover_to(clerk, id, 42_000)
     check_in(clerk, id, 45_100)
-    expect correct(clerk, id, 42_001) fails e and e.message.contains("has been confirmed")
+    expect correct_handover_to(clerk, id, 42_001) fails e
+      and e.message.contains("has been confirmed")
     expect miles_listed(ann, id) == [45_100, 45_000, 42_000, 4_200]
   })
 }
@@ -180,9 +173,9 @@ test "only the depot corrects a handover, and only until the final reading is co
 test "a handover can be corrected up to the next reading that stands" {
   play(() => {
     (clerk, _, id) = mistyped_handover()
-    correct(clerk, id, 45_000)
-    clerk.send(Server.readings.strike_latest(id, Seen.of(clerk.send(Server.vans.show(id)).latest)))
-    correct(clerk, id, 46_000)
+    correct_handover_to(clerk, id, 45_000)
+    strike_latest_reading(clerk, id)
+    correct_handover_to(clerk, id, 46_000)
     expect clerk.send(Server.vans.show(id)).summary.odometer == 46_000
   })
 }
@@ -195,11 +188,11 @@ test "a handover isn't corrected to below the van's last hire, and can still be 
     check_in(depot, hire_out(depot, bakery, terms_for("aa 11")), 7_125)
     id = depot.send(Server.hires.open(bakery, march(1), 7_200, terms))
     for miles in [720, 7_124] {
-      expect correct(depot, id, miles) fails e
+      expect correct_handover_to(depot, id, miles) fails e
         and e.message == "Odometers don't go backward, and this van came back with 7,125."
     }
 
-    correct(depot, id, 7_125)
+    correct_handover_to(depot, id, 7_125)
     office = depot.open_tab("/vans/{id}")
     office.click("Entered by mistake?")
     office.click("Remove")
@@ -210,14 +203,14 @@ test "a handover isn't corrected to below the van's last hire, and can still be 
 test "a handover that a colleague has corrected isn't overwritten from an old screen" {
   play(() => {
     (clerk, ann, id) = mistyped_handover()
-    stale = Server.readings.correct_handover(id, correcting(clerk, id, 42_000))
+    stale = Server.readings.correct_handover(id, handover_edit(clerk, id, 42_000))
     office = clerk.open_tab("/vans/{id}")
     office.click("Correct the handover")
     office.type("Odometer at handover", "42000")
 
     // It's refused even once the figure has been put back.
     for miles in [40_000, 4_200] {
-      correct(signed_in("admin"), id, miles)
+      correct_handover_to(signed_in("admin"), id, miles)
       expect clerk.send(stale) fails e and e.code == "changed_elsewhere"
     }
 
@@ -230,7 +223,7 @@ test "a handover that a colleague has corrected isn't overwritten from an old sc
 test "if a handover is raised as a lower reading arrives, only one of them is saved" {
   play(() => {
     (depot, ann, id) = one_van()
-    raising = Server.readings.correct_handover(id, correcting(depot, id, 6_000))
+    raising = Server.readings.correct_handover(id, handover_edit(depot, id, 6_000))
     simulate(only: [], () => {
       replies = tasks.map_index(2, i => {
         if i == 0 {

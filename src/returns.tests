@@ -4,22 +4,16 @@ import test_tabs { css }
 import server/scenarios { TestClient, wait }
 import ../share/route { march }
 import ./account { signed_in }
-import ./hires { customer, hire_out, terms_for }
+import ./actions {
+  basis_seen, check_in, correct_handover_to, customer, final_seen, give_route, hire_out, terms_for,
+}
+import ./hires
 import ./main { play }
 import ./people { invited }
-import ./readings { correct }
-import ./vans { give_route, one_van }
+import ./readings
+import ./vans { one_van }
 
 with scenarios, test_tabs
-
-fn basis_seen(depot: TestClient, id: Str) -> Seen<ChargeBasis> {
-  detail = depot.send(Server.vans.show(id))
-  Seen.of(ChargeBasis { terms: detail.summary.terms, start_miles: detail.handover.miles })
-}
-
-pub fn check_in(depot: TestClient, id: Str, miles: Miles, day: Int = 1) {
-  depot.send(Server.returns.confirm(id, basis_seen(depot, id), miles, march(day)))
-}
 
 test "a customer hands a van back, and the depot's final reading sets the charge" {
   play(() => {
@@ -71,7 +65,7 @@ test "vans are expected once they're handed back or due within two weeks" {
   play(() => {
     (depot, (ann, bakery)) = (signed_in("admin"), customer("ann", "Crust Bakery"))
     for day in [16, 15, 1] {
-      _ = hire_out(depot, bakery, Terms { ..terms_for("DUE {day}"), end_date: march(day) })
+      _ = hire_out(depot, bakery, terms_for("DUE {day}", end_day: day))
     }
 
     early = hire_out(depot, bakery, terms_for("EARLY"))
@@ -101,7 +95,7 @@ test "a charge isn't confirmed unseen, if the handover is corrected behind the f
     office.type("Final reading", "7000")
     expect office.has_text(css("dialog"), "The charge is £0.00")
 
-    correct(depot, id, 4_000)
+    correct_handover_to(depot, id, 4_000)
     expect depot.send(confirming) fails e and e.code == "changed_elsewhere"
     wait(15s)
     office.click("Confirm final reading")
@@ -184,10 +178,6 @@ test "an admin strikes out a mistyped final reading, and the van is checked in a
     ]
     _ = hire_aa11(admin, bakery, 7_125)
   })
-}
-
-pub fn final_seen(client: TestClient, id: Str) -> Seen<FinalReading> {
-  Seen.of(client.send(Server.vans.show(id)).final else panic("it has been confirmed"))
 }
 
 test "nobody but an admin strikes out a final reading" {

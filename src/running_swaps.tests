@@ -2,19 +2,23 @@ import calls { Edit, Seen }
 import tasks
 import test_tabs { css }
 import server/saved_state
-import server/scenarios { TestClient, kill, start, wait }
+import server/scenarios { TestClient, wait }
 import ../share/route { DailyMiles, RouteName, march }
-import ../share/terms { Miles, Terms }
+import ../share/terms { Miles }
 import ./account { signed_in }
-import ./bookings { book, cancel_booking }
-import ./hires { customer, hire_out, terms_for }
+import ./actions {
+  adopt_suggestion, book, cancel_booking, correct_miles, customer, end_first_swap, ending_seen,
+  final_seen, give_route, hire_out, move_end_date, own_fleet, restart, retype_route, route_names,
+  strike_latest_reading, suggested, terms_for,
+}
+import ./hires
 import ./main { play }
 import ./people { invited }
-import ./returns { ChargeBasis, final_seen }
-import ./swaps { coast, own_fleet, suggested, town, two_vans }
+import ./returns { ChargeBasis }
+import ./swaps { coast, town, two_vans }
 import ./readings
 import ./van { Stint, read_at, sample_van }
-import ./vans { correct_miles, give_route, retype_route }
+import ./vans
 
 with scenarios, test_tabs
 
@@ -24,7 +28,7 @@ pub data Pair { today: Int = 1, depot: TestClient, ann: TestClient, aa11: Text, 
 
 pub fn pair_on(day: Int) -> Pair {
   (depot, ann, aa11, bb22) = two_vans(terms_for("AA11"), coast(), terms_for("BB22"), town())
-  ann.send(Server.swaps.adopt(Seen.of(suggested(ann))))
+  adopt_suggestion(ann)
   var pair = Pair { depot, ann, aa11, bb22 }
   pair.go_to(day)
   pair
@@ -32,9 +36,7 @@ pub fn pair_on(day: Int) -> Pair {
 
 // The server is restarted on the way.
 pub fn Pair.go_to(edit self, day: Int) {
-  kill()
-  wait(24h * (day - @today))
-  start([])
+  restart(days_later: day - @today)
   @today = day
   @depot = signed_in("admin")
   @ann = signed_in("ann")
@@ -42,29 +44,13 @@ pub fn Pair.go_to(edit self, day: Int) {
 
 pub fn Pair.miles(self) -> List<Int> { own_fleet(@ann).vans.map(van => van.projected_miles) }
 
-fn Pair.routes(self) -> List<Text> {
-  own_fleet(@ann).vans.map(van => Text(van.route?.name else "none"))
-}
-
-pub fn Pair.strike_latest(self, id: Str) {
-  @depot.send(Server.readings.strike_latest(id, Seen.of(@depot.send(Server.vans.show(id)).latest)))
-}
-
-pub fn Pair.move_end_date(self, id: Str, day: Int) {
-  terms = copy @depot.send(Server.vans.show(id)).summary.terms
-  _ = @depot.send(Server.hires.change_terms(id, Edit.of(terms, Terms {
-    ..terms,
-    end_date: march(day),
-  })))
-}
-
 test "each van has its own route back after the last day, without anyone doing anything" {
   play(() => {
     var pair = pair_on(1)
     for day in [1, 13, 14, 15] {
       pair.go_to(day)
       expect pair.miles() == [1_960, 1_640]
-      expect pair.routes() == if day < 14 { ["Town", "Coast"] } else { ["Coast", "Town"] }
+      expect route_names(pair.ann) == if day < 14 { ["Town", "Coast"] } else { ["Coast", "Town"] }
     }
   })
 }
@@ -105,7 +91,7 @@ test "running swaps are listed with their vans and routes, soonest to end first"
   play(() => {
     pair = pair_on(1)
     _ = (pair.add_van("CC33", 1_300, "Hills", 50), pair.add_van("DD44", 2_000, "Spare", 0))
-    pair.ann.send(Server.swaps.adopt(Seen.of(suggested(pair.ann))))
+    adopt_suggestion(pair.ann)
     give_route(pair.ann, pair.bb22, "Cliffs", 90)
 
     rows = [
@@ -125,7 +111,7 @@ test "the vans of a running swap are left out, and are offered again on its last
     var pair = Pair { depot, ann, aa11, bb22 }
     gg77 = pair.add_van("GG77", 1_000, "Hills", 50)
     expect own_fleet(ann).totals.charge == 15_000 and suggested(ann).last_day == march(14)
-    ann.send(Server.swaps.adopt(Seen.of(suggested(ann))))
+    adopt_suggestion(ann)
     expect own_fleet(ann).totals.charge == 5_000
 
     pair.go_to(13)
@@ -148,7 +134,7 @@ test "the notice to swap back gives no route to a van that won't be there" {
   play(() => {
     (pair, is_due) = (pair_on(6), each(true, false))
     if is_due {
-      pair.move_end_date(pair.bb22, 6)
+      move_end_date(pair.depot, pair.bb22, 6)
     } else {
       pair.ann.send(Server.readings.add(pair.bb22, 5_500, march(6), is_hand_back: true))
     }
@@ -226,7 +212,7 @@ test "in a swap, a correction reaches no further back than the swap's first day"
     (depot, ann, aa11, bb22) = two_vans(terms_for("AA11"), coast(), terms_for("BB22"), town())
     var pair = Pair { depot, ann, aa11, bb22 }
     pair.go_to(3)
-    pair.ann.send(Server.swaps.adopt(Seen.of(suggested(pair.ann))))
+    adopt_suggestion(pair.ann)
     pair.go_to(6)
     pair.correct(bb22, 120)
 
@@ -248,13 +234,6 @@ test "a taken route isn't altered from a screen that missed the swap back" {
 }
 
 // ## Ending a swap early
-
-// The id of their first running swap, and the totals that they'd be shown for ending it.
-pub fn ending_seen(client: TestClient) -> (Text, Seen<Ending>) {
-  fleet = own_fleet(client)
-  (swap, before) = (fleet.running_swaps[0], fleet.totals.charge)
-  (swap.id, Seen.of(Ending { before, after: before + swap.cost_of_ending }))
-}
 
 const end_early = "End the swap of AA11 and BB22 early"
 const not_running = "This swap isn't running, so it can't be ended."
@@ -297,7 +276,7 @@ test "the totals for ending a swap count the other vans, and may fall or stay as
     _ = pair.add_van("GG77", 1_000, "Hills", 50)
     (daily_miles, effect) = each((20, "stay at £50.00"), (300, "fall from £174.00 to £100.00"))
     give_route(pair.ann, pair.bb22, "Coast", daily_miles)
-    if daily_miles == 300 { pair.move_end_date(pair.aa11, 14) }
+    if daily_miles == 300 { move_end_date(pair.depot, pair.aa11, 14) }
     tab = pair.ann.open_tab("/")
     tab.click(end_early)
     expect tab.has_text(css("dialog"), "Projected charges would {effect}.")
@@ -317,16 +296,15 @@ test "a swap isn't ended on totals that have changed, even by another van" {
     wait(each(0s, 15s))
     tab.click("End swap")
     expect tab.has_text(css("body"), "Your projected charges have changed since they were shown")
-    expect pair.routes() == ["Town", "Coast", "Hills"]
+    expect route_names(pair.ann) == ["Town", "Coast", "Hills"]
   })
 }
 
 test "a swap that's ended on the day of its adoption moves no miles" {
   play(() => {
     pair = pair_on(1)
-    (id, seen) = ending_seen(pair.ann)
-    pair.ann.send(Server.running_swaps.end(id, seen))
-    expect pair.routes() == ["Coast", "Town"] and pair.miles() == [3_000, 600]
+    end_first_swap(pair.ann)
+    expect route_names(pair.ann) == ["Coast", "Town"] and pair.miles() == [3_000, 600]
   })
 }
 
@@ -337,7 +315,7 @@ test "if a swap is ended as a route is changed and an end date moves, both vans 
     bo = invited("bo", business_id: pair.business_id()).0
     (id, seen) = ending_seen(pair.ann)
     faster = Edit.of(some(coast()), some(Route { ..coast(), daily_miles: 120 }))
-    sooner = Edit.of(terms_for("BB22"), Terms { ..terms_for("BB22"), end_date: march(10) })
+    sooner = Edit.of(terms_for("BB22"), terms_for("BB22", end_day: 10))
     simulate(only: [], () => {
       replies = tasks.map_index(3, i => match i {
         0 => pair.ann.post_call(Server.running_swaps.end(id, seen))
@@ -409,8 +387,7 @@ test "days off that both vans share, or that are past or after the swap, don't s
     book(pair.ann, pair.bb22, 8, 10)
     pair.go_to(6)
     expect pair.miles() == [1_660, 1_340]
-    (id, seen) = ending_seen(pair.ann)
-    pair.ann.send(Server.running_swaps.end(id, seen))
+    end_first_swap(pair.ann)
     expect pair.miles() == [2_060, 940]
   })
 }
@@ -432,7 +409,7 @@ test "days off don't stop a van in a swap from going back" {
     pair = pair_on(6)
     book(pair.ann, pair.aa11, 8, 10)
     pair.ann.send(Server.readings.add(pair.bb22, 5_500, march(6), is_hand_back: true))
-    expect pair.routes() == ["Coast", "Town"] and pair.miles() == [2_300, 500]
+    expect route_names(pair.ann) == ["Coast", "Town"] and pair.miles() == [2_300, 500]
   })
 }
 
@@ -455,12 +432,12 @@ test "a swap ends today if a van goes back, whatever the reading's date, and doe
     if is_final {
       pair.depot.send(Server.returns.strike_final(pair.bb22, final_seen(pair.depot, pair.bb22)))
     } else {
-      pair.strike_latest(pair.bb22)
+      strike_latest_reading(pair.depot, pair.bb22)
     }
 
     expect own_fleet(pair.ann).vans[1].stage == :on_hire
     expect own_fleet(pair.ann).running_swaps.is_empty()
-    expect pair.routes() == ["Coast", "Town"] and pair.miles() == [2_600, 1_000]
+    expect route_names(pair.ann) == ["Coast", "Town"] and pair.miles() == [2_600, 1_000]
   })
 }
 
@@ -468,12 +445,12 @@ test "an ordinary reading doesn't end a swap, or restart one" {
   play(() => {
     pair = pair_on(6)
     pair.ann.send(Server.readings.add(pair.bb22, 5_400, march(6)))
-    expect pair.routes() == ["Town", "Coast"] and pair.miles() == [1_960, 1_540]
+    expect route_names(pair.ann) == ["Town", "Coast"] and pair.miles() == [1_960, 1_540]
     for is_hand_back in [true, false] {
       pair.ann.send(Server.readings.add(pair.bb22, 5_400, march(6), is_hand_back))
     }
 
-    expect pair.routes() == ["Coast", "Town"] and pair.miles() == [2_600, 900]
+    expect route_names(pair.ann) == ["Coast", "Town"] and pair.miles() == [2_600, 900]
   })
 }
 
@@ -484,28 +461,28 @@ test "a swap ends if a strike-out leaves one of its vans handed back" {
       ann.send(Server.readings.add(bb22, 5_000, march(1), is_hand_back))
     }
 
-    ann.send(Server.swaps.adopt(Seen.of(suggested(ann))))
+    adopt_suggestion(ann)
     pair = Pair { depot, ann, aa11, bb22 }
-    pair.strike_latest(bb22)
-    expect pair.routes() == ["Coast", "Town"] and pair.miles() == [3_000, 0]
+    strike_latest_reading(pair.depot, bb22)
+    expect route_names(pair.ann) == ["Coast", "Town"] and pair.miles() == [3_000, 0]
   })
 }
 
 test "an end date that's moved to before the last day shortens a swap, and nothing lengthens it" {
   play(() => {
     pair = pair_on(6)
-    pair.move_end_date(pair.bb22, 14)
+    move_end_date(pair.depot, pair.bb22, 14)
     expect pair.miles() == [1_960, 1_300]
-    pair.move_end_date(pair.bb22, 10)
-    expect pair.routes() == ["Town", "Coast"] and pair.miles() == [2_280, 900]
-    pair.move_end_date(pair.bb22, 31)
+    move_end_date(pair.depot, pair.bb22, 10)
+    expect route_names(pair.ann) == ["Town", "Coast"] and pair.miles() == [2_280, 900]
+    move_end_date(pair.depot, pair.bb22, 31)
     expect pair.miles() == [2_280, 1_320]
     expect own_fleet(pair.ann).past_swaps.map(swap => (swap.last_day, swap.real_last_day))
       == [(some(march(14)), some(march(10)))]
 
     // That date has passed, so the swap ends today, and AA11 is overdue.
-    pair.move_end_date(pair.aa11, 3)
-    expect pair.routes() == ["Coast", "Town"] and pair.miles() == [100, 1_000]
+    move_end_date(pair.depot, pair.aa11, 3)
+    expect route_names(pair.ann) == ["Coast", "Town"] and pair.miles() == [100, 1_000]
   })
 }
 

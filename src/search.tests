@@ -4,9 +4,8 @@ import test_tabs { BrowserTab, css }
 import server/scenarios
 import ../share/terms { Terms }
 import ./account { signed_in }
-import ./hires { customer, hire_out, terms_for }
+import ./actions { check_in, customer, hire_out, terms_for }
 import ./main { play }
-import ./returns { check_in }
 
 with scenarios, test_tabs
 

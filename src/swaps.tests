@@ -1,17 +1,19 @@
-import calls { Edit }
+import calls
 import tasks
 import test_tabs { css }
 import server/saved_state
 import server/scenarios { TestClient, becomes_true, wait }
 import ../share/route { DailyMiles, Route, Week, march }
 import ./account { signed_in }
-import ./fleets { Fleet }
-import ./hires { customer, hire_out, terms_for }
+import ./actions {
+  adopt_suggestion, change_route, customer, give_route, hire_out, own_fleet, route_names, suggested,
+  terms_for,
+}
+import ./fleets
+import ./hires
 import ./main { play }
 import ./people { invited }
 import ./van { sample_van }
-import ./vans { give_route }
-import ./home
 import ./readings
 import ../share/terms { Terms }
 
@@ -25,19 +27,6 @@ pub fn bakery() -> (TestClient, TestClient, Text) {
   give_route(ann, hire_out(depot, id, terms_for("BB22", 2_800)), "Town", 20)
   give_route(ann, hire_out(depot, id, terms_for("CC33", 1_000)), "Hills", 50)
   (depot, ann, id)
-}
-
-pub fn own_fleet(client: TestClient) -> Fleet {
-  :customer(fleet) = client.send(Server.home.show()) else panic("they're a customer")
-  fleet
-}
-
-pub fn suggested(client: TestClient) -> Suggestion {
-  own_fleet(client).suggestion else panic("there's one")
-}
-
-fn route_names(client: TestClient) -> List<Text> {
-  own_fleet(client).vans.map(van => Text(van.route?.name else "none"))
 }
 
 test "a customer sees the best swap, adopts it, and pays what it promised" {
@@ -90,7 +79,7 @@ pub fn two_vans(
   (depot, (ann, id)) = (signed_in("admin"), customer("ann", "Crust Bakery"))
   ids = [(first, coast), (second, town)].map(((terms, route)) => {
     van_id = hire_out(depot, id, terms)
-    _ = ann.send(Server.vans.set_route(van_id, Edit.of(none, some(route))))
+    change_route(ann, van_id, route)
     van_id
   })
 
@@ -103,11 +92,9 @@ pub fn town(daily_miles: DailyMiles = 20, week: Week = :every_day) -> Route {
   Route { name: "Town", daily_miles, week }
 }
 
-fn ending_on(day: Int, terms: Terms) -> Terms { Terms { ..terms, end_date: march(day) } }
-
 test "a swap ends by the earlier end date, so no route is left without a van" {
   play(() => {
-    (dd44, cc33) = (ending_on(101, terms_for("DD44", 5_000)), ending_on(11, terms_for("CC33")))
+    (dd44, cc33) = (terms_for("DD44", 5_000, end_day: 101), terms_for("CC33", end_day: 11))
     (_, ann, _, _) = two_vans(dd44, coast(), cc33, town())
     swap = suggested(ann)
     expect (swap.saving, swap.last_day) == (8_000, march(11))
@@ -118,7 +105,7 @@ test "a swap ends by the earlier end date, so no route is left without a van" {
 
 test "no swap is suggested if neither route runs before the earlier van goes back" {
   play(() => {
-    (dd44, cc33) = (ending_on(101, terms_for("DD44", 5_000)), ending_on(7, terms_for("CC33")))
+    (dd44, cc33) = (terms_for("DD44", 5_000, end_day: 101), terms_for("CC33", end_day: 7))
     _ = two_vans(dd44, coast(:weekdays), cc33, town(week: :weekdays))
     wait(24h * 3)
     expect suggested(signed_in("ann")).last_day == march(5)
@@ -267,7 +254,7 @@ pub fn swapped_pair() -> (TestClient, TestClient, Text, Text) {
   give_route(ann, cc33, "Coast", 100)
   give_route(ann, dd44, "Town", 20)
   expect own_fleet(ann).totals.charge == 20_000
-  ann.send(Server.swaps.adopt(Seen.of(suggested(ann))))
+  adopt_suggestion(ann)
   (depot, ann, cc33, dd44)
 }
 
@@ -298,7 +285,7 @@ test "a hire that has ever been in a swap can't be removed" {
 test "a swap doesn't stop its customer's other hires from being removed" {
   play(() => {
     (depot, ann, id) = bakery()
-    ann.send(Server.swaps.adopt(Seen.of(suggested(ann))))
+    adopt_suggestion(ann)
     office = depot.open_tab("/customers/{id}")
     office.click(css("tbody a", text: "CC33"))
     office.click("Entered by mistake?")

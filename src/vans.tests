@@ -1,25 +1,18 @@
-import calls { Seen }
-import test_tabs { BrowserTab, css }
+import calls
+import test_tabs { css }
 import server/scenarios { TestClient, anonymous, wait }
-import ../share/route { DailyMiles, RouteName, march }
+import ../share/route { DailyMiles, march }
 import ../share/terms { Terms }
 import ./account { joined, signed_in }
-import ./hires { customer, hire_out, terms_for }
+import ./actions {
+  check_in, correct_miles, customer, give_route, hire_out, own_fleet, retype_route, route_of,
+  terms_for,
+}
+import ./hires
 import ./main { play }
-import ./returns { check_in }
-import ./swaps { own_fleet, swapped_pair }
+import ./swaps { swapped_pair }
 
 with scenarios, test_tabs
-
-pub fn route_of(client: TestClient, id: Str) -> Route? {
-  client.send(Server.vans.show(id)).summary.route
-}
-
-// The route is driven every day.
-pub fn give_route(client: TestClient, id: Str, name: RouteName, daily_miles: DailyMiles) {
-  route = Route { name, daily_miles, week: :every_day }
-  _ = client.send(Server.vans.set_route(id, Edit.of(route_of(client, id), some(route))))
-}
 
 // Returns the depot, Ann, and the id of her bakery's one van.
 pub fn one_van() -> (TestClient, TestClient, Text) {
@@ -112,13 +105,6 @@ fn long_hire(days_ago: Int, daily_miles: DailyMiles) -> (TestClient, TestClient,
   (depot, ann, id)
 }
 
-pub fn retype_route(tab: BrowserTab, daily_miles: Str, meaning: Str) {
-  tab.click("Set route")
-  tab.type("Daily miles", daily_miles)
-  tab.click(meaning)
-  tab.click("Save route")
-}
-
 test "a mistyped route is corrected from its first day, or changed from tomorrow" {
   play(() => {
     (_, ann, id) = long_hire(60, 1_000)
@@ -129,12 +115,6 @@ test "a mistyped route is corrected from its first day, or changed from tomorrow
     retype_route(tab, "100", meaning)
     expect tab.texts(css(".stats dd"))[..2] == [charge, miles]
   })
-}
-
-pub fn correct_miles(client: TestClient, id: Str, shown: VanDetail, daily_miles: DailyMiles) {
-  route = Route { name: shown.summary.route?.name else "Coast", daily_miles, week: :every_day }
-  change = Edit.of(shown.summary.route, some(route))
-  _ = client.send(Server.vans.correct_route(id, Seen.of(shown.summary.route_after), change))
 }
 
 test "the form doesn't guess whether a second route is a change or a correction" {

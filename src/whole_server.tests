@@ -3,21 +3,21 @@
 import calls { Edit, Seen }
 import random { Rng }
 import time { Date }
-import server/scenarios { TestClient, kill, start, wait }
+import server/scenarios { TestClient }
 import ../share/route { march }
 import ../share/terms { Terms }
 import ./account { signed_in }
+import ./actions { adopt_suggestion, book, customer, handover_edit, own_fleet, restart, terms_for }
 import ./bookings { ListedBooking }
 import ./histories { Step, draw_route, draw_step, draw_terms, step_count }
-import ./hires { customer, terms_for }
+import ./hires
 import ./home
 import ./main { play }
 import ./plain_van { PlainReading, PlainSwap, PlainTerms, PlainVan }
-import ./readings { correcting }
+import ./readings
 import ./returns { ChargeBasis, FinalReading }
 import ./running_swaps { Ending }
-import ./swaps { own_fleet, suggested }
-import ./vans { route_of }
+import ./vans
 
 const names: List<Text> = ["ann", "flo"]
 const van_count = 7
@@ -131,7 +131,8 @@ fn World.apply(edit self, i: Int, step: Step) {
       previous = @hires[..i].last_where(earlier => earlier.van == hire.van)
       is_taken =
         miles >= (previous?.plain.latest().miles else 0) and @hires[i].plain.correct_handover(miles)
-      reply = @depot.post_call(Server.readings.correct_handover(id, correcting(@depot, id, miles)))
+      reply =
+        @depot.post_call(Server.readings.correct_handover(id, handover_edit(@depot, id, miles)))
       expect reply.status() == status_if(is_taken)
     }
     :correct_route(route) => {
@@ -184,9 +185,7 @@ fn status_if(is_taken: Bool) -> Int {
 
 // The server is restarted too, so that what's compared next has come from its disk.
 fn World.pass_days(edit self, days: Int) {
-  kill()
-  wait(24h * days)
-  start([])
+  restart(days_later: days)
   @today += days
   @depot = signed_in("admin")
   @clients = names.map(name => signed_in(name))
@@ -195,7 +194,7 @@ fn World.pass_days(edit self, days: Int) {
 fn World.adopt_swap(edit self, customer: Int) {
   today = @today
   swap = plain_van.cheapest_swap(@fleet(customer).map(hire => hire.plain), today) else return
-  @clients[customer].send(Server.swaps.adopt(Seen.of(suggested(@clients[customer]))))
+  adopt_suggestion(@clients[customer])
   @edit_fleet(customer, vans => plain_van.adopt(edit vans, swap, today))
   fleet = @fleet(customer)
   @promises[customer].insert(0, Promise {
