@@ -3,21 +3,22 @@ import server/access_test { Customer }
 import server/request_search
 import server/scenarios { anonymous }
 import server/two_worlds
-import ../share/route { Route, march }
+import ../share/route { march }
 import ./account { joined, signed_in }
 import ./actions {
   adopt_suggestion, book, cancel_booking, check_in, correct_handover_to, correct_miles, customer,
   end_first_swap, final_seen, give_route, hire_out, own_fleet, strike_latest_reading, suggested,
   terms_for,
 }
+import ./bakery { bakery, bakery_with_three_vans, spare }
 import ./bookings { ListedBooking }
 import ./hires
 import ./main { play }
 import ./people { id_of, invited, send_invitation }
 import ./readings
 import ./returns
-import ./swaps { bakery }
-import ./vans { one_van }
+import ./swaps
+import ./vans
 
 // This fails if a user can see or change what's another's, or use what's only for staff. It finds
 // each export by itself. If the app is meant to share something, list that here.
@@ -47,11 +48,12 @@ test "only staff can tell what a member's email address is" with scenarios {
 test "one customer can't tell how far another's van has gone" with scenarios {
   set_time_limit(5m)
   two_worlds.run(play, worlds => {
-    ((_, ann, id), (flo, _)) = (one_van(), customer("flo", "Petal"))
+    (crust, (flo, _)) = (bakery(), customer("flo", "Petal"))
+    id = crust.add_van(terms_for("AB12 CDE"))
     _ = worlds.secretly(
-      owner: ann,
+      owner: crust.ann,
       outsiders: [flo, joined("mal"), anonymous()],
-      () => ann.post_call(Server.readings.add(id, 9_000, march(1))),
+      () => crust.ann.post_call(Server.readings.add(id, 9_000, march(1))),
     )
   })
 }
@@ -63,23 +65,24 @@ test "one customer can't tell what vans, routes, swaps or days off another has" 
   set_time_limit(5m)
   deed = each(Deed.all)
   two_worlds.run(play, worlds => {
-    ((depot, ann, id), (flo, florist)) = (bakery(), customer("flo", "Petal"))
-    give_route(flo, hire_out(depot, florist, terms_for("ZZ99", 0)), "Market", 150)
-    (swap, spare) = (suggested(ann), Route { name: "Spare", daily_miles: 0 })
+    (crust, (flo, florist)) = (bakery_with_three_vans(), customer("flo", "Petal"))
+    give_route(flo, hire_out(crust.depot, florist, terms_for("ZZ99", 0)), "Market", 150)
+    swap = suggested(crust.ann)
     roomy = swap.second
     correction = Server.vans.correct_route(
       roomy.van_id,
       Seen.of(march(1)),
-      Edit.of(some(roomy.now.route), some(spare)),
+      Edit.of(some(roomy.now.route), some(spare())),
     )
-    _ = worlds.secretly(owner: ann, outsiders: [flo], () => match deed {
-      :takes_a_van => depot.post_call(Server.hires.open(id, march(1), 0, terms_for("DD44")))
-      :sets_a_route => ann.post_call(
-        Server.vans.set_route(roomy.van_id, Edit.of(some(roomy.now.route), some(spare)))
+    _ = worlds.secretly(owner: crust.ann, outsiders: [flo], () => match deed {
+      :takes_a_van =>
+        crust.depot.post_call(Server.hires.open(crust.business_id, march(1), 0, terms_for("DD44")))
+      :sets_a_route => crust.ann.post_call(
+        Server.vans.set_route(roomy.van_id, Edit.of(some(roomy.now.route), some(spare())))
       )
-      :corrects_a_route => ann.post_call(correction)
-      :adopts_a_swap => ann.post_call(Server.swaps.adopt(Seen.of(swap)))
-      :books_days_off => ann.post_call(Server.bookings.add(roomy.van_id, march(8), march(10)))
+      :corrects_a_route => crust.ann.post_call(correction)
+      :adopts_a_swap => crust.ann.post_call(Server.swaps.adopt(Seen.of(swap)))
+      :books_days_off => crust.ann.post_call(Server.bookings.add(roomy.van_id, march(8), march(10)))
     })
 
     // The test can't make these calls up. Their replies would show a new route or a booking.

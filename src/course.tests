@@ -1,11 +1,11 @@
 import test_tabs { css }
 import server/scenarios { wait }
 import ../share/route { march }
-import ./actions { book, give_route }
+import ./actions { book, terms_for }
+import ./bakery { bakery, coast }
 import ./days_off { off_on }
 import ./main { play }
 import ./van { daily, read_at, sample_van }
-import ./vans { one_van }
 import ./readings
 
 test "a van goes over on the day after it uses its last mile" {
@@ -18,13 +18,13 @@ test "a van goes over on the day after it uses its last mile" {
 test "the chart draws the readings, the projection and the allowance to scale"
     with scenarios, test_tabs {
   play(() => {
-    (_, ann, id) = one_van()
-    give_route(ann, id, "Coast", 100)
+    crust = bakery()
+    id = crust.add_van(terms_for("AB12 CDE"), coast())
     wait(144h)
-    ann.send(Server.readings.add(id, 5_800, march(4)))
+    crust.ann.send(Server.readings.add(id, 5_800, march(4)))
 
     // It's the 7th. The chart is 30 days wide and 4,000 miles high, and the van will reach 3,500.
-    tab = ann.open_tab("/vans/{id}")
+    tab = crust.ann.open_tab("/vans/{id}")
     expect ["x1", "y1", "x2", "y2"].map(name => tab.attribute(css("line.read"), name) else "")
       == ["0.0%", "100.0%", "10.0%", "80.0%"]
     expect ["x1", "y1", "x2", "y2"].map(
@@ -51,12 +51,12 @@ test "a van that uses its last mile before a booking goes over on the day after 
 
 test "the chart runs level through a booking" with scenarios, test_tabs {
   play(() => {
-    (_, ann, id) = one_van()
-    give_route(ann, id, "Coast", 100)
-    book(ann, id, 8, 10)
+    crust = bakery()
+    id = crust.add_van(terms_for("AB12 CDE"), coast())
+    book(crust.ann, id, 8, 10)
 
     // The chart is 30 days wide and 3,000 miles high, and the van stands at 600.
-    tab = ann.open_tab("/vans/{id}")
+    tab = crust.ann.open_tab("/vans/{id}")
     expect ["x1", "y1", "x2", "y2"].map(
       name => tab.attribute(css("line.projected:nth-child(3)"), name) else ""
     ) == ["20.0%", "80.0%", "30.0%", "80.0%"]

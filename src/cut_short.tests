@@ -8,11 +8,10 @@ import ./actions {
   adopt_suggestion, check_in, customer, end_first_swap, move_end_date, own_fleet,
   strike_latest_reading, terms_for,
 }
+import ./bakery { Bakery, bakery_in_swap, bakery_with_two_vans, coast }
 import ./hires
 import ./main { play }
 import ./readings
-import ./running_swaps { Pair, pair_on }
-import ./swaps { coast, town, two_vans }
 import ./vans
 
 with scenarios, test_tabs
@@ -39,33 +38,35 @@ const has_gone_back = "The van has gone back to the depot"
 
 test "the form for a check-in says that it ends the swap, and the customer is told for a week" {
   play(() => {
-    var pair = pair_on(3)
+    var crust = bakery_in_swap(today: 3)
+    aa11 = crust.van_id("AA11")
     wait(9h)
-    office = pair.depot.open_tab("/vans/{pair.aa11}")
+    office = crust.depot.open_tab("/vans/{aa11}")
     office.click("Check in")
     expect warnings(office) == [warning("BB22", 3)]
     office.type("Final reading", "5040")
     office.click("Confirm final reading")
     office.close()
-    expect pair.miles() == [40, 760]
+    expect crust.miles() == [40, 760]
 
     wait(13h)
-    pair.today = 4
-    expect notices(pair.ann) == [notice(3)] and notices(customer("flo", "Petal").0) == []
+    crust.today = 4
+    expect notices(crust.ann) == [notice(3)] and notices(customer("flo", "Petal").0) == []
     for day in [4, 10, 11] {
-      pair.go_to(day)
-      expect notices(pair.ann) == if day < 11 { [notice(3)] } else { [] }
+      crust.go_to(day)
+      expect notices(crust.ann) == if day < 11 { [notice(3)] } else { [] }
     }
   })
 }
 
 test "the form for a reading warns only while it's ticked as a hand-back" {
   play(() => {
-    pair = pair_on(3)
+    crust = bakery_in_swap(today: 3)
+    aa11 = crust.van_id("AA11")
     (client, address, button) = each(
-      (copy pair.ann, "/", "Add a reading for AA11"),
-      (copy pair.ann, "/vans/{pair.aa11}", "Add a reading"),
-      (copy pair.depot, "/customers/{pair.business_id()}", "Add a reading for AA11"),
+      (copy crust.ann, "/", "Add a reading for AA11"),
+      (copy crust.ann, "/vans/{aa11}", "Add a reading"),
+      (copy crust.depot, "/customers/{crust.business_id}", "Add a reading for AA11"),
     )
     tab = client.open_tab(address)
     tab.click(button)
@@ -79,8 +80,9 @@ test "the form for a reading warns only while it's ticked as a hand-back" {
 
 test "the form for terms warns of an end date that's too soon, and putting it back mends nothing" {
   play(() => {
-    var pair = pair_on(1)
-    office = pair.depot.open_tab("/vans/{pair.bb22}")
+    var crust = bakery_in_swap(today: 1)
+    bb22 = crust.van_id("BB22")
+    office = crust.depot.open_tab("/vans/{bb22}")
     office.click("Change terms")
     for day in [20, 14, 6] {
       office.type("End date", "{march(day)}")
@@ -89,37 +91,38 @@ test "the form for terms warns of an end date that's too soon, and putting it ba
 
     office.click("Save terms")
     office.close()
-    move_end_date(pair.depot, pair.bb22, 31)
-    expect own_fleet(pair.ann).vans.map(van => (van.projected_miles, van.charge))
+    move_end_date(crust.depot, bb22, 31)
+    expect own_fleet(crust.ann).vans.map(van => (van.projected_miles, van.charge))
       == [(2_600, 6_000), (1_000, 0)]
 
     is_swapped_again = each(false, true)
     for day in [1, 6, 13, 14] {
-      pair.go_to(day)
+      crust.go_to(day)
       if day == 6 and is_swapped_again {
-        expect notices(pair.ann) == [notice(6)]
-        adopt_suggestion(pair.ann)
+        expect notices(crust.ann) == [notice(6)]
+        adopt_suggestion(crust.ann)
       }
 
       is_over = day == 14 or (day >= 6 and is_swapped_again)
-      expect notices(pair.ann) == if is_over { [] } else { [notice(6)] }
+      expect notices(crust.ann) == if is_over { [] } else { [notice(6)] }
     }
   })
 }
 
 test "a swap that's left alone, or whose van goes back on its last day, isn't cut short" {
   play(() => {
-    var pair = pair_on(1)
+    var crust = bakery_in_swap(today: 1)
+    aa11 = crust.van_id("AA11")
     for day in [1, 13, 14] {
-      pair.go_to(day)
-      expect notices(pair.ann) == []
+      crust.go_to(day)
+      expect notices(crust.ann) == []
     }
 
-    home = pair.ann.open_tab("/")
+    home = crust.ann.open_tab("/")
     expect home.is_visible("Swap back tomorrow. AA11 drives Coast. BB22 drives Town.")
     home.close()
     if each(false, true) {
-      office = pair.depot.open_tab("/vans/{pair.aa11}")
+      office = crust.depot.open_tab("/vans/{aa11}")
       office.click("Check in")
       expect warnings(office) == []
       office.type("Final reading", "5260")
@@ -128,68 +131,72 @@ test "a swap that's left alone, or whose van goes back on its last day, isn't cu
     }
 
     for day in [14, 15, 21] {
-      pair.go_to(day)
-      expect notices(pair.ann) == []
+      crust.go_to(day)
+      expect notices(crust.ann) == []
     }
   })
 }
 
 test "a strike-out that leaves a van handed back brings the notice too" {
   play(() => {
-    (depot, ann, _, bb22) = two_vans(terms_for("AA11"), coast(), terms_for("BB22"), town())
+    crust = bakery_with_two_vans()
+    bb22 = crust.van_id("BB22")
     for is_hand_back in [true, false] {
-      ann.send(Server.readings.add(bb22, 5_000, march(1), is_hand_back))
+      crust.ann.send(Server.readings.add(bb22, 5_000, march(1), is_hand_back))
     }
 
-    adopt_suggestion(ann)
-    strike_latest_reading(depot, bb22)
-    expect notices(ann) == [notice(1)]
+    adopt_suggestion(crust.ann)
+    strike_latest_reading(crust.depot, bb22)
+    expect notices(crust.ann) == [notice(1)]
   })
 }
 
 test "the notice stays if a van is swapped with another, and goes if it's the same van rehired" {
   play(() => {
-    (pair, registration) = (pair_on(3), each("CC33", "aa 11"))
-    check_in(pair.depot, pair.aa11, 5_000)
-    _ = pair.add_van(registration, 2_000, "Coast", 100)
-    adopt_suggestion(pair.ann)
-    expect notices(pair.ann) == if registration == "CC33" { [notice(3)] } else { [] }
+    (crust, registration) = (bakery_in_swap(today: 3), each("CC33", "aa 11"))
+    aa11 = crust.van_id("AA11")
+    check_in(crust.depot, aa11, 5_000)
+    _ = crust.add_van(terms_for(registration), coast())
+    adopt_suggestion(crust.ann)
+    expect notices(crust.ann) == if registration == "CC33" { [notice(3)] } else { [] }
   })
 }
 
 test "a swap's notice doesn't come back when the pair's next swap is over" {
   play(() => {
-    var pair = pair_on(3)
+    var crust = bakery_in_swap(today: 3)
     for day in [3, 4] {
-      pair.go_to(day)
-      if day == 4 { adopt_suggestion(pair.ann) }
+      crust.go_to(day)
+      if day == 4 { adopt_suggestion(crust.ann) }
 
-      end_first_swap(pair.ann)
+      end_first_swap(crust.ann)
     }
 
-    expect notices(pair.ann) == [notice(4, promised: 15)]
+    expect notices(crust.ann) == [notice(4, promised: 15)]
   })
 }
 
 test "the warning and the notice use a registration as it's since been corrected" {
   play(() => {
-    pair = pair_on(3)
-    _ = pair.depot.send(
-      Server.hires.change_terms(pair.bb22, Edit.of(terms_for("BB22"), terms_for("BB23")))
+    crust = bakery_in_swap(today: 3)
+    (aa11, bb22) = (crust.van_id("AA11"), crust.van_id("BB22"))
+    _ = crust.depot.send(
+      Server.hires.change_terms(bb22, Edit.of(terms_for("BB22"), terms_for("BB23")))
     )
-    office = pair.depot.open_tab("/vans/{pair.aa11}")
+    office = crust.depot.open_tab("/vans/{aa11}")
     office.click("Check in")
     expect warnings(office) == [warning("BB23", 3)]
-    check_in(pair.depot, pair.aa11, 5_040)
-    expect notices(pair.ann) == [notice(3, vans: "AA11 and BB23")]
+    check_in(crust.depot, aa11, 5_040)
+    expect notices(crust.ann) == [notice(3, vans: "AA11 and BB23")]
   })
 }
 
 test "a form that's left open past midnight warns of the new day" {
   play(() => {
-    pair = pair_on(3)
+    crust = bakery_in_swap(today: 3)
+    aa11 = crust.van_id("AA11")
     wait(14h + 50m)
-    office = pair.depot.open_tab("/vans/{pair.aa11}")
+    office = crust.depot.open_tab("/vans/{aa11}")
     office.click("Check in")
     expect warnings(office) == [warning("BB22", 3)]
     wait(15m)
@@ -199,8 +206,8 @@ test "a form that's left open past midnight warns of the new day" {
 
 // ## Whatever is done to a swap
 
-fn real_last_day(pair: Pair) -> Int {
-  (own_fleet(pair.ann).past_swaps[0].real_last_day else panic("it has a last day")).day
+fn real_last_day(crust: Bakery) -> Int {
+  (own_fleet(crust.ann).past_swaps[0].real_last_day else panic("it has a last day")).day
 }
 
 // Fills in one of the depot's forms for a van, and returns the button that saves it.
@@ -232,44 +239,42 @@ fn fill_in_a_form(office: BrowserTab, today: Int, edit rng: Rng) -> Text {
 test "a form warns just if saving it cuts a swap short, and a notice follows any cut" (seed: u32) {
   set_time_limit(3m)
   play(() => {
-    var rng = random.new(seed), pair = pair_on(2)
-    while pair.today < 24 {
-      (id, partner) = if rng.below(2) == 0 {
-        (copy pair.aa11, "BB22")
-      } else {
-        (copy pair.bb22, "AA11")
-      }
+    var rng = random.new(seed), crust = bakery_in_swap(today: 2)
+    (aa11, bb22) = (crust.van_id("AA11"), crust.van_id("BB22"))
+    while crust.today < 24 {
+      (id, partner) = if rng.below(2) == 0 { (copy aa11, "BB22") } else { (copy bb22, "AA11") }
 
-      was = real_last_day(pair)
-      if rng.below(8) == 0 and pair.today < was {
-        end_first_swap(pair.ann)
-      } else if pair.depot.send(Server.vans.show(id)).may_manage {
-        office = pair.depot.open_tab("/vans/{id}")
-        save = fill_in_a_form(office, pair.today, edit rng)
+      was = real_last_day(crust)
+      if rng.below(8) == 0 and crust.today < was {
+        end_first_swap(crust.ann)
+      } else if crust.depot.send(Server.vans.show(id)).may_manage {
+        office = crust.depot.open_tab("/vans/{id}")
+        save = fill_in_a_form(office, crust.today, edit rng)
         warned = warnings(office)
         office.click(save)
         office.close()
-        now = real_last_day(pair)
+        now = real_last_day(crust)
         expect warned == if now == was { [] } else { [warning(partner, now)] }
       }
 
-      last_day = real_last_day(pair)
-      expect notices(pair.ann)
-        == if last_day < 14 and pair.today <= last_day + 7 { [notice(last_day)] } else { [] }
-      pair.go_to(pair.today + 1 + rng.below(6))
+      last_day = real_last_day(crust)
+      expect notices(crust.ann)
+        == if last_day < 14 and crust.today <= last_day + 7 { [notice(last_day)] } else { [] }
+      crust.go_to(crust.today + 1 + rng.below(6))
     }
   })
 }
 
 test "a form that's already open warns of a swap that's adopted behind it" {
   play(() => {
-    (depot, ann, aa11, _) = two_vans(terms_for("AA11"), coast(), terms_for("BB22"), town())
+    crust = bakery_with_two_vans()
+    aa11 = crust.van_id("AA11")
     due_soon = terms_for("AA11", 1_000, end_day: 15)
-    _ = depot.send(Server.hires.change_terms(aa11, Edit.of(terms_for("AA11"), due_soon)))
-    office = depot.open_tab("/returns")
+    _ = crust.depot.send(Server.hires.change_terms(aa11, Edit.of(terms_for("AA11"), due_soon)))
+    office = crust.depot.open_tab("/returns")
     office.click("Check in AA11")
     expect warnings(office) == []
-    adopt_suggestion(ann)
+    adopt_suggestion(crust.ann)
     expect becomes_true(15s, () => warnings(office) == [warning("BB22", 1)])
   })
 }

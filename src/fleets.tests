@@ -1,8 +1,8 @@
 import test_tabs { css }
 import server/scenarios { becomes_true }
 import ../share/route { march }
-import ./account { signed_in }
-import ./actions { customer, give_route, hire_out, terms_for }
+import ./actions { customer, give_route, terms_for }
+import ./bakery { bakery, town }
 import ./hires
 import ./main { play }
 import ./readings
@@ -11,9 +11,9 @@ with scenarios, test_tabs
 
 test "a van that the depot hires out appears for that customer, and for no other" {
   play(() => {
-    ((ann, bakery), (flo, _)) = (customer("ann", "Crust Bakery"), customer("flo", "Petal"))
-    (anns, flos) = (ann.open_tab("/"), flo.open_tab("/"))
-    office = signed_in("admin").open_tab("/customers")
+    (crust, (flo, _)) = (bakery(), customer("flo", "Petal"))
+    (anns, flos) = (crust.ann.open_tab("/"), flo.open_tab("/"))
+    office = crust.depot.open_tab("/customers")
     office.click("Crust Bakery")
     office.click("Hire out a van")
     office.type("Registration", "AB12 CDE")
@@ -45,25 +45,27 @@ test "a van that the depot hires out appears for that customer, and for no other
     expect anns.texts(css(".alert")) == ["Every van is on course to stay within its allowance."]
 
     expect flos.is_visible("No vans are on hire.")
-    expect flo.send(Server.fleets.show(bakery)) fails e and e.kind is :forbidden
+    expect flo.send(Server.fleets.show(crust.business_id)) fails e and e.kind is :forbidden
   })
 }
 
 test "a van's bar is to scale, and its reading is flagged once it's over two weeks old" {
   play(() => {
-    (depot, (ann, bakery)) = (signed_in("admin"), customer("ann", "Crust Bakery"))
-    id = depot.send(Server.hires.open(bakery, march(-19), 0, terms_for("AB12 CDE", 1_400)))
-    ann.send(Server.readings.add(id, 700, march(-14)))
-    give_route(ann, id, "Town", 20)
+    crust = bakery()
+    id = crust.depot.send(
+      Server.hires.open(crust.business_id, march(-19), 0, terms_for("AB12 CDE", 1_400))
+    )
+    crust.ann.send(Server.readings.add(id, 700, march(-14)))
+    give_route(crust.ann, id, "Town", 20)
 
     // 45 more days make 1,600 miles. The allowance is at 70%, so each 1% is 20 miles.
-    tab = ann.open_tab("/")
+    tab = crust.ann.open_tab("/")
     for (part, width) in [("driven", 35), ("projected", 70), ("beyond", 80)] {
       expect (tab.attribute(css(".track .{part}"), "style") else "").contains("{width}%")
     }
 
     expect tab.texts(css("small.warning")) == ["15 days ago"]
-    ann.send(Server.readings.add(id, 720, march(-13)))
+    crust.ann.send(Server.readings.add(id, 720, march(-13)))
     expect becomes_true(15s, () => tab.is_visible("14 days ago"))
     expect tab.count(css("small.warning")) == 0
   })
@@ -71,9 +73,9 @@ test "a van's bar is to scale, and its reading is flagged once it's over two wee
 
 test "a van that will use exactly its allowance isn't counted as over" {
   play(() => {
-    (ann, bakery) = customer("ann", "Crust Bakery")
-    give_route(ann, hire_out(signed_in("admin"), bakery, terms_for("AB12 CDE", 600)), "Town", 20)
-    tab = ann.open_tab("/")
+    crust = bakery()
+    _ = crust.add_van(terms_for("AB12 CDE", 600), town())
+    tab = crust.ann.open_tab("/")
     expect tab.texts(css(".stats dd")) == ["£0.00", "0 of 1", "0"]
     expect tab.is_visible("0 to spare")
   })

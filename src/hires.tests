@@ -3,7 +3,8 @@ import server/saved_state
 import server/scenarios
 import ../share/route { march }
 import ./account { signed_in }
-import ./actions { customer, hire_out, terms_for }
+import ./actions { hire_out, terms_for }
+import ./bakery { bakery }
 import ./fleets
 import ./main { play }
 import ./people { invited }
@@ -12,31 +13,31 @@ import ./van { read_at, sample_van }
 
 test "a van is on one hire at a time, however its registration is typed" with scenarios {
   play(() => {
-    (depot, (_, bakery)) = (signed_in("admin"), customer("ann", "Crust Bakery"))
-    first = hire_out(depot, bakery, terms_for("AB12 CDE"))
-    expect hire_out(depot, bakery, terms_for("ab12cde")) fails e
+    crust = bakery()
+    first = crust.add_van(terms_for("AB12 CDE"))
+    expect crust.add_van(terms_for("ab12cde")) fails e
       and e.message == "That van is already out on hire."
 
-    second = hire_out(depot, bakery, terms_for("XY34 ZZZ"))
+    second = crust.add_van(terms_for("XY34 ZZZ"))
     renaming =
       Server.hires.change_terms(second, Edit.of(terms_for("XY34 ZZZ"), terms_for("AB12 CDE")))
-    expect depot.send(renaming) fails e and e.message == "That van is already out on hire."
-    depot.send(Server.hires.remove(first, Seen.of(terms_for("AB12 CDE"))))
-    expect depot.send(renaming).registration == "AB12 CDE"
+    expect crust.depot.send(renaming) fails e and e.message == "That van is already out on hire."
+    crust.depot.send(Server.hires.remove(first, Seen.of(terms_for("AB12 CDE"))))
+    expect crust.depot.send(renaming).registration == "AB12 CDE"
   })
 }
 
 test "a registration that only looks different doesn't get a van a second hire" with scenarios {
   play(() => {
-    (depot, (_, bakery)) = (signed_in("admin"), customer("ann", "Crust Bakery"))
-    _ = hire_out(depot, bakery, terms_for("FAR"))
-    expect hire_out(depot, bakery, terms_for("F\u{a0}AR")) fails e
+    crust = bakery()
+    _ = crust.add_van(terms_for("FAR"))
+    expect crust.add_van(terms_for("F\u{a0}AR")) fails e
       and e.message == "That van is already out on hire."
 
-    other = hire_out(depot, bakery, terms_for("NEAR"))
+    other = crust.add_van(terms_for("NEAR"))
     cyrillic = terms_for("F\u{410}R")
-    expect hire_out(depot, bakery, cyrillic) fails e and e.message.contains("A to Z")
-    expect depot.send(
+    expect crust.add_van(cyrillic) fails e and e.message.contains("A to Z")
+    expect crust.depot.send(
       Server.hires.change_terms(other, Edit.of(terms_for("NEAR"), cyrillic))
     ) fails e and e.message.contains("A to Z")
   })
@@ -45,13 +46,13 @@ test "a registration that only looks different doesn't get a van a second hire" 
 // U+202E can't be seen, but a browser draws what follows it from right to left.
 test "a registration that's drawn backwards doesn't get a van a second hire" with scenarios {
   play(() => {
-    (depot, (_, bakery)) = (signed_in("admin"), customer("ann", "Crust Bakery"))
-    _ = hire_out(depot, bakery, terms_for("FAR"))
+    crust = bakery()
+    _ = crust.add_van(terms_for("FAR"))
     backwards = terms_for("\u{202e}RAF")
-    expect hire_out(depot, bakery, backwards) fails e and e.message.contains("A to Z")
+    expect crust.add_van(backwards) fails e and e.message.contains("A to Z")
 
-    other = hire_out(depot, bakery, terms_for("RAF"))
-    expect depot.send(
+    other = crust.add_van(terms_for("RAF"))
+    expect crust.depot.send(
       Server.hires.change_terms(other, Edit.of(terms_for("RAF"), backwards))
     ) fails e and e.message.contains("A to Z")
   })
@@ -79,25 +80,27 @@ test "if two clerks hire out one van at once, only one customer gets it" with sc
 
 test "a hire needs a real customer, and dates that make sense" with scenarios {
   play(() => {
-    (depot, (_, bakery)) = (signed_in("admin"), customer("ann", "Crust Bakery"))
+    crust = bakery()
     terms = terms_for("AB12 CDE")
-    expect hire_out(depot, "nobody", terms) fails e and e.kind is :not_found
-    expect hire_out(depot, bakery, Terms { ..terms, end_date: march(0) }) fails e
+    expect hire_out(crust.depot, "nobody", terms) fails e and e.kind is :not_found
+    expect crust.add_van(Terms { ..terms, end_date: march(0) }) fails e
       and e.message == "A hire can't end before it starts."
-    expect depot.send(Server.hires.open(bakery, march(2), 0, terms)) fails e
+    expect crust.depot.send(Server.hires.open(crust.business_id, march(2), 0, terms)) fails e
       and e.message.contains("handed over")
   })
 }
 
 test "a customer can't open, change or remove a hire" with scenarios {
   play(() => {
-    (ann, bakery) = customer("ann", "Crust Bakery")
+    crust = bakery()
     terms = terms_for("AB12 CDE")
-    id = hire_out(signed_in("admin"), bakery, terms)
+    id = crust.add_van(terms)
     more_miles = Edit.of(terms, terms_for("AB12 CDE", 9_000))
-    expect hire_out(ann, bakery, terms_for("XY34 ZZZ")) fails e and e.kind is :forbidden
-    expect ann.send(Server.hires.change_terms(id, more_miles)) fails e and e.kind is :forbidden
-    expect ann.send(Server.hires.remove(id, Seen.of(terms))) fails e and e.kind is :forbidden
+    expect hire_out(crust.ann, crust.business_id, terms_for("XY34 ZZZ")) fails e
+      and e.kind is :forbidden
+    expect crust.ann.send(Server.hires.change_terms(id, more_miles)) fails e
+      and e.kind is :forbidden
+    expect crust.ann.send(Server.hires.remove(id, Seen.of(terms))) fails e and e.kind is :forbidden
   })
 }
 

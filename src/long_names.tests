@@ -6,7 +6,8 @@ import server/scenarios { TestClient, checkpoint }
 import ../share/route { DailyMiles, march }
 import ../share/terms { Terms }
 import ./account { mailed_code, signed_in }
-import ./actions { adopt_suggestion, book, check_in, customer, give_route, hire_out, terms_for }
+import ./actions { adopt_suggestion, book, check_in, give_route, terms_for }
+import ./bakery { bakery }
 import ./hires
 import ./main { play }
 import ./people { accept }
@@ -27,9 +28,9 @@ test "a long business name doesn't push Check in out of view" {
   set_time_limit(2m)
   play(() => {
     name = "The Greater Manchester and District Wholesale Bakers Co-operative Society Ltd"
-    (depot, (_, bakery)) = (signed_in("admin"), customer("ann", name))
-    _ = hire_out(depot, bakery, terms_for("AA11", end_day: 10))
-    expect is_in_view(depot.open_tab("/returns"), "Check in AA11")
+    crust = bakery(name)
+    _ = crust.add_van(terms_for("AA11", end_day: 10))
+    expect is_in_view(crust.depot.open_tab("/returns"), "Check in AA11")
   })
 }
 

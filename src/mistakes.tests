@@ -6,8 +6,8 @@ import test_tabs
 import server/scenarios { TestClient, wait }
 import ../share/route { Route, march }
 import ../share/terms { Miles, Terms }
-import ./account { signed_in }
-import ./actions { change_route, check_in, customer, give_route, terms_for }
+import ./actions { change_route, check_in, give_route, terms_for }
+import ./bakery { bakery }
 import ./histories { draw_route }
 import ./hires
 import ./main { play }
@@ -21,15 +21,15 @@ data Twins { depot: TestClient, ann: TestClient, right: Text, wrong: Text }
 
 // Both went out 20 days ago, with 5,000 on the clock and on the same terms.
 fn twins(edit rng: Rng, wrong_miles: Miles = 5_000) -> Twins {
-  (depot, (ann, bakery)) = (signed_in("admin"), customer("ann", "Crust Bakery"))
-  terms = Terms { ..terms_for("R1", rng.below(8) * 500), end_date: march(rng.below(30) - 5) }
-  right = depot.send(Server.hires.open(bakery, march(-19), 5_000, terms))
-  wrong = depot.send(Server.hires.open(bakery, march(-19), wrong_miles, Terms {
+  crust = bakery()
+  terms = terms_for("R1", rng.below(8) * 500, end_day: rng.below(30) - 5)
+  right = crust.depot.send(Server.hires.open(crust.business_id, march(-19), 5_000, terms))
+  wrong = crust.depot.send(Server.hires.open(crust.business_id, march(-19), wrong_miles, Terms {
     ..terms,
     registration: "W1",
   }))
 
-  Twins { depot, ann, right, wrong }
+  Twins { depot: crust.depot, ann: crust.ann, right, wrong }
 }
 
 // Gives both a route and up to three readings, from 5,000 to 8,000, which may hand them back.

@@ -2,16 +2,18 @@
 import test_tabs { BrowserTab, css }
 import server/scenarios
 import ./account { joined }
+import ./actions { terms_for }
+import ./bakery { bakery }
 import ./main { play }
 import ./people { invited }
-import ./vans { one_van }
 
 with scenarios, test_tabs
 
 test "Vans leads home from a van's screen" {
   play(() => {
-    (depot, ann, id) = one_van()
-    for (client, heading) in [(ann, "Crust Bakery"), (depot, "Vans on hire")] {
+    crust = bakery()
+    id = crust.add_van(terms_for("AB12 CDE"))
+    for (client, heading) in [(crust.ann, "Crust Bakery"), (crust.depot, "Vans on hire")] {
       tab = client.open_tab("/vans/{id}")
       tab.click("Vans")
       expect tab.texts(css("h1")) == [heading]
@@ -34,12 +36,13 @@ fn follow(tab: BrowserTab, link: Str, home: Str) {
 test "every link in the bar opens its screen, from any other, for everyone who's shown it" {
   set_time_limit(2m)
   play(() => {
-    (admin, ann, id) = one_van()
+    crust = bakery()
+    id = crust.add_van(terms_for("AB12 CDE"))
     (client, home, start) = match each("customer", "newcomer", "clerk", "admin") {
-      "customer" => (ann, "Crust Bakery", "/vans/{id}")
+      "customer" => (crust.ann, "Crust Bakery", "/vans/{id}")
       "newcomer" => (joined("mal"), "Nearly there", "/account")
       "clerk" => (invited("dee", :staff).0, "Vans on hire", "/vans/{id}")
-      else => (admin, "Vans on hire", "/vans/{id}")
+      else => (crust.depot, "Vans on hire", "/vans/{id}")
     }
 
     tab = client.open_tab("/account")

@@ -3,17 +3,16 @@ import test_tabs { BrowserTab, css }
 import server/saved_state
 import server/scenarios { TestClient, wait }
 import ../share/route { march }
-import ./account { signed_in }
 import ./actions {
-  check_in, correct_handover_to, customer, give_route, handover_edit, hire_out, restart,
-  strike_latest_reading, terms_for,
+  check_in, correct_handover_to, customer, handover_edit, restart, strike_latest_reading, terms_for,
 }
+import ./bakery { Bakery, bakery, coast }
 import ./hires
 import ./main { play }
 import ./people { invited }
 import ./roles { Role }
 import ./van { read_at, sample_van }
-import ./vans { one_van }
+import ./vans
 
 with scenarios, test_tabs
 
@@ -28,10 +27,10 @@ fn enter(tab: BrowserTab, miles: Str) {
 
 test "a reading moves the projection, and a lower one is refused" {
   play(() => {
-    (_, ann, id) = one_van()
-    give_route(ann, id, "Coast", 100)
+    crust = bakery()
+    id = crust.add_van(terms_for("AB12 CDE"), coast())
     wait(48h)
-    tab = ann.open_tab("/")
+    tab = crust.ann.open_tab("/")
     tab.click("Add a reading for AB12 CDE")
     expect tab.is_visible("The last reading was 5,000. We'd expect about 5,200 by tonight.")
     enter(tab, "5350")
@@ -47,26 +46,28 @@ test "a reading moves the projection, and a lower one is refused" {
     tab.type("Read on", "2027-03-04")
     enter(tab, "5400")
     expect tab.is_visible("That day hasn't come yet.")
-    expect miles_listed(ann, id) == [5_350, 5_000]
+    expect miles_listed(crust.ann, id) == [5_350, 5_000]
   })
 }
 
 test "a likely typo is queried, and if it's saved anyway the depot strikes it out" {
   play(() => {
-    (depot, ann, id) = one_van()
-    tab = ann.open_tab("/vans/{id}")
+    crust = bakery()
+    id = crust.add_van(terms_for("AB12 CDE"))
+    tab = crust.ann.open_tab("/vans/{id}")
     tab.click("Add a reading")
     enter(tab, "51000")
     tab.click("Let me check")
-    expect miles_listed(ann, id) == [5_000]
+    expect miles_listed(crust.ann, id) == [5_000]
     tab.click("Save reading")
     tab.click("Yes, save it")
 
-    striking = Server.readings.strike_latest(id, Seen.of(ann.send(Server.vans.show(id)).latest))
+    striking =
+      Server.readings.strike_latest(id, Seen.of(crust.ann.send(Server.vans.show(id)).latest))
     expect not tab.is_visible("Strike out the latest")
-    expect ann.send(striking) fails e and e.kind is :forbidden
+    expect crust.ann.send(striking) fails e and e.kind is :forbidden
 
-    office = depot.open_tab("/vans/{id}")
+    office = crust.depot.open_tab("/vans/{id}")
     office.click("Strike out the latest")
     office.click("Strike out")
     tab.click("Add a reading")
@@ -78,22 +79,23 @@ test "a likely typo is queried, and if it's saved anyway the depot strikes it ou
     ]
 
     // A colleague whose screen still shows the typo mustn't strike out its correction.
-    expect depot.send(striking) fails e and e.code == "changed_elsewhere"
-    expect depot.send(Server.hires.remove(id, Seen.of(terms_for("AB12 CDE")))) fails e
+    expect crust.depot.send(striking) fails e and e.code == "changed_elsewhere"
+    expect crust.depot.send(Server.hires.remove(id, Seen.of(terms_for("AB12 CDE")))) fails e
       and e.message.contains("has readings")
   })
 }
 
 test "readings that arrive together are saved in order or refused" {
   play(() => {
-    (depot, ann, id) = one_van()
+    crust = bakery()
+    id = crust.add_van(terms_for("AB12 CDE"))
     simulate(only: [], () => {
-      senders = [copy ann, copy depot, copy ann]
+      senders = [copy crust.ann, copy crust.depot, copy crust.ann]
       replies = tasks.map_index(
         3,
         i => senders[i].post_call(Server.readings.add(id, [5_200, 5_100, 5_300][i], march(1))),
       )
-      saved = miles_listed(ann, id)
+      saved = miles_listed(crust.ann, id)
       expect saved[0] == 5_300 and saved == saved.sorted().reversed()
       expect saved.size == 1 + replies.count(reply => reply.status() == 200)
     })
@@ -102,20 +104,21 @@ test "readings that arrive together are saved in order or refused" {
 
 test "a reading is saved once whatever the network does, and outlasts a restart" {
   play(() => {
-    (_, ann, id) = one_van()
-    tab = ann.open_tab("/vans/{id}")
+    crust = bakery()
+    id = crust.add_van(terms_for("AB12 CDE"))
+    tab = crust.ann.open_tab("/vans/{id}")
     tab.click("Add a reading")
     tab.set_network(each(:lost_request(1), :lost_reply(1), :repeat(5s)))
     enter(tab, "5100")
     wait(45s)
     restart()
-    expect miles_listed(ann, id) == [5_100, 5_000]
+    expect miles_listed(crust.ann, id) == [5_100, 5_000]
   })
 }
 
 test "another customer can't see or add a van's readings" {
   play(() => {
-    ((_, _, id), (flo, _)) = (one_van(), customer("flo", "Petal"))
+    (id, (flo, _)) = (bakery().add_van(terms_for("AB12 CDE")), customer("flo", "Petal"))
     expect flo.send(Server.readings.list(id)) fails e and e.kind is :not_found
     expect flo.send(Server.readings.add(id, 9_000, march(1))) fails e and e.kind is :not_found
   })
@@ -123,18 +126,18 @@ test "another customer can't see or add a van's readings" {
 
 // ## Correcting a handover
 
-// Returns a clerk, Ann, and the id of a hire that ends today, and really went out at 42,000.
-fn mistyped_handover() -> (TestClient, TestClient, Text) {
-  (admin, (ann, bakery)) = (signed_in("admin"), customer("ann", "Crust Bakery"))
+// Returns the id of a hire that ends today, and really went out at 42,000.
+fn add_mistyped_handover(crust: Bakery) -> Text {
   terms = terms_for("BB22", 6_000, end_day: 1)
-  id = admin.send(Server.hires.open(bakery, march(-27), 4_200, terms))
-  ann.send(Server.readings.add(id, 45_000, march(1)))
-  (invited("dee", :staff).0, ann, id)
+  id = crust.depot.send(Server.hires.open(crust.business_id, march(-27), 4_200, terms))
+  crust.ann.send(Server.readings.add(id, 45_000, march(1)))
+  id
 }
 
 test "a clerk corrects a mistyped handover, and the customer sees both figures" {
   play(() => {
-    (clerk, ann, id) = mistyped_handover()
+    (crust, (clerk, _)) = (bakery(), invited("dee", :staff))
+    id = add_mistyped_handover(crust)
     office = clerk.open_tab("/vans/{id}")
     expect office.texts(css(".stats dd"))[..2] == ["£3,480.00", "40,800"]
     office.click("Correct the handover")
@@ -146,7 +149,7 @@ test "a clerk corrects a mistyped handover, and the customer sees both figures" 
     office.click("Save correction")
     expect office.count(css("dialog")) == 0
 
-    tab = ann.open_tab("/vans/{id}")
+    tab = crust.ann.open_tab("/vans/{id}")
     expect tab.texts(css(".stats dd"))[..2] == ["£0.00", "3,000"]
     expect tab.texts(css("tbody tr")) == [
       "1 Mar 2027 On the road ann 45,000",
@@ -159,20 +162,22 @@ test "a clerk corrects a mistyped handover, and the customer sees both figures" 
 
 test "only the depot corrects a handover, and only until the final reading is confirmed" {
   play(() => {
-    (clerk, ann, id) = mistyped_handover()
-    expect correct_handover_to(ann, id, 42_000) fails e and e.kind is :forbidden
+    (crust, (clerk, _)) = (bakery(), invited("dee", :staff))
+    id = add_mistyped_handover(crust)
+    expect correct_handover_to(crust.ann, id, 42_000) fails e and e.kind is :forbidden
     correct_handover_to(clerk, id, 42_000)
     correct_handover_to(clerk, id, 42_000)
     check_in(clerk, id, 45_100)
     expect correct_handover_to(clerk, id, 42_001) fails e
       and e.message.contains("has been confirmed")
-    expect miles_listed(ann, id) == [45_100, 45_000, 42_000, 4_200]
+    expect miles_listed(crust.ann, id) == [45_100, 45_000, 42_000, 4_200]
   })
 }
 
 test "a handover can be corrected up to the next reading that stands" {
   play(() => {
-    (clerk, _, id) = mistyped_handover()
+    (crust, (clerk, _)) = (bakery(), invited("dee", :staff))
+    id = add_mistyped_handover(crust)
     correct_handover_to(clerk, id, 45_000)
     strike_latest_reading(clerk, id)
     correct_handover_to(clerk, id, 46_000)
@@ -182,18 +187,22 @@ test "a handover can be corrected up to the next reading that stands" {
 
 test "a handover isn't corrected to below the van's last hire, and can still be removed" {
   play(() => {
-    (depot, (_, bakery)) = (signed_in("admin"), customer("ann", "Crust Bakery"))
+    crust = bakery()
     terms = terms_for("AA11")
-    check_in(depot, depot.send(Server.hires.open(bakery, march(1), 0, terms)), 5_000)
-    check_in(depot, hire_out(depot, bakery, terms_for("aa 11")), 7_125)
-    id = depot.send(Server.hires.open(bakery, march(1), 7_200, terms))
+    check_in(
+      crust.depot,
+      crust.depot.send(Server.hires.open(crust.business_id, march(1), 0, terms)),
+      5_000,
+    )
+    check_in(crust.depot, crust.add_van(terms_for("aa 11")), 7_125)
+    id = crust.depot.send(Server.hires.open(crust.business_id, march(1), 7_200, terms))
     for miles in [720, 7_124] {
-      expect correct_handover_to(depot, id, miles) fails e
+      expect correct_handover_to(crust.depot, id, miles) fails e
         and e.message == "Odometers don't go backward, and this van came back with 7,125."
     }
 
-    correct_handover_to(depot, id, 7_125)
-    office = depot.open_tab("/vans/{id}")
+    correct_handover_to(crust.depot, id, 7_125)
+    office = crust.depot.open_tab("/vans/{id}")
     office.click("Entered by mistake?")
     office.click("Remove")
     expect office.is_visible("No vans are on hire.")
@@ -202,7 +211,8 @@ test "a handover isn't corrected to below the van's last hire, and can still be 
 
 test "a handover that a colleague has corrected isn't overwritten from an old screen" {
   play(() => {
-    (clerk, ann, id) = mistyped_handover()
+    (crust, (clerk, _)) = (bakery(), invited("dee", :staff))
+    id = add_mistyped_handover(crust)
     stale = Server.readings.correct_handover(id, handover_edit(clerk, id, 42_000))
     office = clerk.open_tab("/vans/{id}")
     office.click("Correct the handover")
@@ -210,31 +220,32 @@ test "a handover that a colleague has corrected isn't overwritten from an old sc
 
     // It's refused even once the figure has been put back.
     for miles in [40_000, 4_200] {
-      correct_handover_to(signed_in("admin"), id, miles)
+      correct_handover_to(crust.depot, id, miles)
       expect clerk.send(stale) fails e and e.code == "changed_elsewhere"
     }
 
     wait(15s)
     office.click("Save correction")
-    expect miles_listed(ann, id) == [45_000, 40_000, 4_200, 4_200]
+    expect miles_listed(crust.ann, id) == [45_000, 40_000, 4_200, 4_200]
   })
 }
 
 test "if a handover is raised as a lower reading arrives, only one of them is saved" {
   play(() => {
-    (depot, ann, id) = one_van()
-    raising = Server.readings.correct_handover(id, handover_edit(depot, id, 6_000))
+    crust = bakery()
+    id = crust.add_van(terms_for("AB12 CDE"))
+    raising = Server.readings.correct_handover(id, handover_edit(crust.depot, id, 6_000))
     simulate(only: [], () => {
       replies = tasks.map_index(2, i => {
         if i == 0 {
-          depot.post_call(raising)
+          crust.depot.post_call(raising)
         } else {
-          ann.post_call(Server.readings.add(id, 5_500, march(1)))
+          crust.ann.post_call(Server.readings.add(id, 5_500, march(1)))
         }
       })
 
       expect replies.map(reply => reply.status()).sorted() == [200, 400]
-      expect miles_listed(ann, id)
+      expect miles_listed(crust.ann, id)
         == [if replies[0].status() == 200 { 6_000 } else { 5_500 }, 5_000]
     })
   })

@@ -2,83 +2,46 @@ import calls { Edit, Seen }
 import tasks
 import test_tabs { css }
 import server/saved_state
-import server/scenarios { TestClient, wait }
-import ../share/route { DailyMiles, RouteName, march }
-import ../share/terms { Miles }
-import ./account { signed_in }
+import server/scenarios { wait }
+import ../share/route { march }
 import ./actions {
   adopt_suggestion, book, cancel_booking, correct_miles, customer, end_first_swap, ending_seen,
-  final_seen, give_route, hire_out, move_end_date, own_fleet, restart, retype_route, route_names,
+  final_seen, give_route, move_end_date, own_fleet, retype_route, route_names,
   strike_latest_reading, suggested, terms_for,
 }
+import ./bakery { bakery_in_swap, bakery_with_two_vans, coast, hills, spare, town }
 import ./hires
 import ./main { play }
 import ./people { invited }
 import ./returns { ChargeBasis }
-import ./swaps { coast, town, two_vans }
+import ./swaps
 import ./readings
 import ./van { Stint, read_at, sample_van }
 import ./vans
 
 with scenarios, test_tabs
 
-// AA11 and BB22 swapped on 1 March, through the 14th. AA11 has Coast, 100 a day, for its own route,
-// and BB22 has Town, 20 a day. Each has 2,000 allowed.
-pub data Pair { today: Int = 1, depot: TestClient, ann: TestClient, aa11: Text, bb22: Text }
-
-pub fn pair_on(day: Int) -> Pair {
-  (depot, ann, aa11, bb22) = two_vans(terms_for("AA11"), coast(), terms_for("BB22"), town())
-  adopt_suggestion(ann)
-  var pair = Pair { depot, ann, aa11, bb22 }
-  pair.go_to(day)
-  pair
-}
-
-// The server is restarted on the way.
-pub fn Pair.go_to(edit self, day: Int) {
-  restart(days_later: day - @today)
-  @today = day
-  @depot = signed_in("admin")
-  @ann = signed_in("ann")
-}
-
-pub fn Pair.miles(self) -> List<Int> { own_fleet(@ann).vans.map(van => van.projected_miles) }
-
 test "each van has its own route back after the last day, without anyone doing anything" {
   play(() => {
-    var pair = pair_on(1)
+    var crust = bakery_in_swap(today: 1)
     for day in [1, 13, 14, 15] {
-      pair.go_to(day)
-      expect pair.miles() == [1_960, 1_640]
-      expect route_names(pair.ann) == if day < 14 { ["Town", "Coast"] } else { ["Coast", "Town"] }
+      crust.go_to(day)
+      expect crust.miles() == [1_960, 1_640]
+      expect route_names(crust.ann) == if day < 14 { ["Town", "Coast"] } else { ["Coast", "Town"] }
     }
   })
-}
-
-pub fn Pair.business_id(self) -> Text { own_fleet(@ann).vans[0].business_id }
-
-pub fn Pair.add_van(
-  self,
-  registration: Str,
-  allowance: Miles,
-  route: RouteName,
-  daily_miles: DailyMiles,
-) -> Text {
-  id = hire_out(@depot, @business_id(), terms_for(registration, allowance))
-  give_route(@ann, id, route, daily_miles)
-  id
 }
 
 const all_within = "Every van is on course to stay within its allowance."
 
 test "the home screen lists a swap until its last day, and then says to swap back tomorrow" {
   play(() => {
-    pair = pair_on(each(13, 14, 15))
-    for tab in [pair.ann.open_tab("/"), pair.depot.open_tab("/customers/{pair.business_id()}")] {
+    crust = bakery_in_swap(today: each(13, 14, 15))
+    for tab in [crust.ann.open_tab("/"), crust.depot.open_tab("/customers/{crust.business_id}")] {
       expect tab.texts(css("#running .plate"))
-        == if pair.today == 13 { ["AA11", "BB22"] } else { [] }
+        == if crust.today == 13 { ["AA11", "BB22"] } else { [] }
       expect tab.texts(css(".alert"))
-        == if pair.today == 14 {
+        == if crust.today == 14 {
           ["Swap back tomorrow. AA11 drives Coast. BB22 drives Town.", all_within]
         } else {
           [all_within]
@@ -89,68 +52,75 @@ test "the home screen lists a swap until its last day, and then says to swap bac
 
 test "running swaps are listed with their vans and routes, soonest to end first" {
   play(() => {
-    pair = pair_on(1)
-    _ = (pair.add_van("CC33", 1_300, "Hills", 50), pair.add_van("DD44", 2_000, "Spare", 0))
-    adopt_suggestion(pair.ann)
-    give_route(pair.ann, pair.bb22, "Cliffs", 90)
+    crust = bakery_in_swap(today: 1)
+    bb22 = crust.van_id("BB22")
+    _ = (
+      crust.add_van(terms_for("CC33", 1_300), hills()),
+      crust.add_van(terms_for("DD44"), spare()),
+    )
+    adopt_suggestion(crust.ann)
+    give_route(crust.ann, bb22, "Cliffs", 90)
 
     rows = [
       "CC33 drives Spare 0 miles a day, Mon–Sun DD44 drives Hills 50 miles a day, Mon–Sun",
       "AA11 drives Town 20 miles a day, Mon–Sun BB22 drives Cliffs 90 miles a day, Mon–Sun",
     ]
-    expect pair.ann.open_tab("/").texts(css("#running tbody tr"))
+    expect crust.ann.open_tab("/").texts(css("#running tbody tr"))
       == ["{rows[0]} 5 Mar 2027 End early", "{rows[1]} 14 Mar 2027 End early"]
-    expect pair.depot.open_tab("/").texts(css("#running tbody tr"))
+    expect crust.depot.open_tab("/").texts(css("#running tbody tr"))
       == ["{rows[0]} Crust Bakery 5 Mar 2027", "{rows[1]} Crust Bakery 14 Mar 2027"]
   })
 }
 
 test "the vans of a running swap are left out, and are offered again on its last day" {
   play(() => {
-    (depot, ann, aa11, bb22) = two_vans(terms_for("AA11"), coast(), terms_for("BB22"), town())
-    var pair = Pair { depot, ann, aa11, bb22 }
-    gg77 = pair.add_van("GG77", 1_000, "Hills", 50)
-    expect own_fleet(ann).totals.charge == 15_000 and suggested(ann).last_day == march(14)
-    adopt_suggestion(ann)
-    expect own_fleet(ann).totals.charge == 5_000
+    var crust = bakery_with_two_vans()
+    bb22 = crust.van_id("BB22")
+    gg77 = crust.add_van(terms_for("GG77", 1_000), hills())
+    expect own_fleet(crust.ann).totals.charge == 15_000
+      and suggested(crust.ann).last_day == march(14)
+    adopt_suggestion(crust.ann)
+    expect own_fleet(crust.ann).totals.charge == 5_000
 
-    pair.go_to(13)
-    earlier = pair.ann.open_tab("/")
+    crust.go_to(13)
+    earlier = crust.ann.open_tab("/")
     expect earlier.count(css(".swap")) == 0
     expect earlier.has_text(css(".alert"), "The vans in a running swap were left out")
     earlier.close()
 
-    pair.go_to(14)
-    swap = suggested(pair.ann)
+    crust.go_to(14)
+    swap = suggested(crust.ann)
     expect (swap.first.van_id, swap.second.van_id) == (bb22, gg77)
     expect (swap.last_day, swap.saving) == (march(26), 3_600)
-    pair.ann.send(Server.swaps.adopt(Seen.of(swap)))
-    expect pair.ann.open_tab("/")
+    crust.ann.send(Server.swaps.adopt(Seen.of(swap)))
+    expect crust.ann.open_tab("/")
       .is_visible("Swap back tomorrow. AA11 drives Coast. BB22 drives Hills, in a new swap.")
   })
 }
 
 test "the notice to swap back gives no route to a van that won't be there" {
   play(() => {
-    (pair, is_due) = (pair_on(6), each(true, false))
+    (crust, is_due) = (bakery_in_swap(today: 6), each(true, false))
+    bb22 = crust.van_id("BB22")
     if is_due {
-      move_end_date(pair.depot, pair.bb22, 6)
+      move_end_date(crust.depot, bb22, 6)
     } else {
-      pair.ann.send(Server.readings.add(pair.bb22, 5_500, march(6), is_hand_back: true))
+      crust.ann.send(Server.readings.add(bb22, 5_500, march(6), is_hand_back: true))
     }
 
     state = if is_due { "is due back at" } else { "has gone back to" }
-    expect pair.ann.open_tab("/")
+    expect crust.ann.open_tab("/")
       .is_visible("Swap back tomorrow. AA11 drives Coast. BB22 {state} the depot.")
   })
 }
 
 test "a van's screen says which route it gets back, and when" {
   play(() => {
-    pair = pair_on(each(13, 14))
-    for client in [pair.ann, pair.depot] {
-      tab = client.open_tab("/vans/{pair.aa11}")
-      if pair.today == 13 {
+    crust = bakery_in_swap(today: each(13, 14))
+    aa11 = crust.van_id("AA11")
+    for client in [crust.ann, crust.depot] {
+      tab = client.open_tab("/vans/{aa11}")
+      if crust.today == 13 {
         expect tab.texts(css(".alert")) == [
           "This van is in a swap through 14 Mar 2027. "
             + "The next day it gets Coast back, which is 100 miles a day, Mon–Sun.",
@@ -165,11 +135,12 @@ test "a van's screen says which route it gets back, and when" {
 
 test "the chart bends at the swap back, and the day that a van goes over counts it" {
   play(() => {
-    pair = pair_on(7)
-    pair.ann.send(Server.readings.add(pair.aa11, 5_860, march(7)))
+    crust = bakery_in_swap(today: 7)
+    aa11 = crust.van_id("AA11")
+    crust.ann.send(Server.readings.add(aa11, 5_860, march(7)))
 
     // It reaches 1,000 miles on the 14th, and then 2,700. The chart is 30 days by 3,000 miles.
-    tab = pair.ann.open_tab("/vans/{pair.aa11}")
+    tab = crust.ann.open_tab("/vans/{aa11}")
     last_leg = css("line.projected:last-child")
     expect ["x1", "y1", "x2", "y2"].map(name => tab.attribute(last_leg, name) else "")
       == ["43.3%", "66.7%", "100.0%", "10.0%"]
@@ -182,54 +153,53 @@ test "the chart bends at the swap back, and the day that a van goes over counts 
 
 test "a route that's changed or corrected in a swap returns to its own van as altered" {
   play(() => {
-    var pair = pair_on(6)
+    var crust = bakery_in_swap(today: 6)
+    bb22 = crust.van_id("BB22")
     (meaning, bb22_miles) = each(("A change from tomorrow", 1_800), ("A correction", 1_900))
-    record = copy own_fleet(pair.ann).past_swaps
-    tab = pair.ann.open_tab("/vans/{pair.bb22}")
+    record = copy own_fleet(crust.ann).past_swaps
+    tab = crust.ann.open_tab("/vans/{bb22}")
     retype_route(tab, "120", meaning)
     tab.close()
-    expect pair.miles() == [2_300, bb22_miles] and own_fleet(pair.ann).past_swaps == record
+    expect crust.miles() == [2_300, bb22_miles] and own_fleet(crust.ann).past_swaps == record
 
-    pair.go_to(14)
-    expect own_fleet(pair.ann).vans.map(van => van.route?.daily_miles) == [120, 20]
+    crust.go_to(14)
+    expect own_fleet(crust.ann).vans.map(van => van.route?.daily_miles) == [120, 20]
   })
-}
-
-fn Pair.correct(self, id: Str, daily_miles: DailyMiles) {
-  correct_miles(@ann, id, @ann.send(Server.vans.show(id)), daily_miles)
 }
 
 test "from the last day, a correction reaches no further back than the day after it" {
   play(() => {
-    pair = pair_on(each(14, 20))
-    pair.correct(pair.aa11, 110)
-    expect pair.miles() == [2_130, 1_640]
+    crust = bakery_in_swap(today: each(14, 20))
+    aa11 = crust.van_id("AA11")
+    correct_miles(crust.ann, aa11, crust.ann.send(Server.vans.show(aa11)), 110)
+    expect crust.miles() == [2_130, 1_640]
   })
 }
 
 test "in a swap, a correction reaches no further back than the swap's first day" {
   play(() => {
-    (depot, ann, aa11, bb22) = two_vans(terms_for("AA11"), coast(), terms_for("BB22"), town())
-    var pair = Pair { depot, ann, aa11, bb22 }
-    pair.go_to(3)
-    adopt_suggestion(pair.ann)
-    pair.go_to(6)
-    pair.correct(bb22, 120)
+    var crust = bakery_with_two_vans()
+    bb22 = crust.van_id("BB22")
+    crust.go_to(3)
+    adopt_suggestion(crust.ann)
+    crust.go_to(6)
+    correct_miles(crust.ann, bb22, crust.ann.send(Server.vans.show(bb22)), 120)
 
     // The swap runs from the 4th through the 16th.
-    expect pair.miles() == [2 * 100 + 13 * 20 + 15 * 120, 2 * 20 + 13 * 120 + 15 * 20]
+    expect crust.miles() == [2 * 100 + 13 * 20 + 15 * 120, 2 * 20 + 13 * 120 + 15 * 20]
   })
 }
 
 test "a taken route isn't altered from a screen that missed the swap back" {
   play(() => {
-    var pair = pair_on(13)
-    shown = pair.ann.send(Server.vans.show(pair.bb22))
-    pair.go_to(14)
-    expect correct_miles(pair.ann, pair.bb22, shown, 120) fails e and e.code == "changed_elsewhere"
-    changing = Server.vans.set_route(pair.bb22, Edit.of(shown.summary.route, some(town(50))))
-    expect pair.ann.send(changing) fails e and e.code == "changed_elsewhere"
-    expect pair.miles() == [1_960, 1_640]
+    var crust = bakery_in_swap(today: 13)
+    bb22 = crust.van_id("BB22")
+    shown = crust.ann.send(Server.vans.show(bb22))
+    crust.go_to(14)
+    expect correct_miles(crust.ann, bb22, shown, 120) fails e and e.code == "changed_elsewhere"
+    changing = Server.vans.set_route(bb22, Edit.of(shown.summary.route, some(town(50))))
+    expect crust.ann.send(changing) fails e and e.code == "changed_elsewhere"
+    expect crust.miles() == [1_960, 1_640]
   })
 }
 
@@ -240,44 +210,45 @@ const not_running = "This swap isn't running, so it can't be ended."
 
 test "its customer is shown the totals and ends a swap, and nobody else can" {
   play(() => {
-    pair = pair_on(6)
-    (id, seen) = ending_seen(pair.ann)
+    crust = bakery_in_swap(today: 6)
+    (id, seen) = ending_seen(crust.ann)
     ending = Server.running_swaps.end(id, seen)
-    expect pair.depot.send(ending) fails e and e.kind is :forbidden
+    expect crust.depot.send(ending) fails e and e.kind is :forbidden
     expect customer("flo", "Petal").0.send(ending) fails e and e.kind is :not_found
-    office = pair.depot.open_tab("/customers/{pair.business_id()}")
+    office = crust.depot.open_tab("/customers/{crust.business_id}")
     expect office.is_visible("Running swaps") and not office.is_visible(end_early)
 
-    tab = pair.ann.open_tab("/")
+    tab = crust.ann.open_tab("/")
     tab.click(end_early)
     expect tab.has_text(css("dialog"), "Projected charges would rise from £0.00 to £60.00.")
     tab.click("End swap")
-    expect pair.miles() == [2_600, 1_000] and not tab.is_visible("Running swaps")
+    expect crust.miles() == [2_600, 1_000] and not tab.is_visible("Running swaps")
     expect tab.is_visible("Swap back tomorrow. AA11 drives Coast. BB22 drives Town.")
-    expect pair.ann.send(ending) fails e and e.message == not_running
+    expect crust.ann.send(ending) fails e and e.message == not_running
     tab.click("Past swaps")
     expect tab.texts(css("tbody tr")) == [
       "1 Mar 2027 AA11 took Town BB22 took Coast 14 Mar 2027 Cut short to 6 Mar 2027 ann £100.00",
     ]
 
     // Ending the first swap again doesn't end the next.
-    swap = suggested(pair.ann)
+    swap = suggested(crust.ann)
     expect (swap.last_day, swap.saving) == (march(14), 6_000)
-    pair.ann.send(Server.swaps.adopt(Seen.of(swap)))
-    expect pair.ann.send(ending) fails e and e.message == not_running
-    expect pair.miles() == [1_960, 1_640]
-    expect pair.ann.open_tab("/").texts(css(".alert")) == [all_within]
+    crust.ann.send(Server.swaps.adopt(Seen.of(swap)))
+    expect crust.ann.send(ending) fails e and e.message == not_running
+    expect crust.miles() == [1_960, 1_640]
+    expect crust.ann.open_tab("/").texts(css(".alert")) == [all_within]
   })
 }
 
 test "the totals for ending a swap count the other vans, and may fall or stay as they are" {
   play(() => {
-    pair = pair_on(6)
-    _ = pair.add_van("GG77", 1_000, "Hills", 50)
+    crust = bakery_in_swap(today: 6)
+    (aa11, bb22) = (crust.van_id("AA11"), crust.van_id("BB22"))
+    _ = crust.add_van(terms_for("GG77", 1_000), hills())
     (daily_miles, effect) = each((20, "stay at £50.00"), (300, "fall from £174.00 to £100.00"))
-    give_route(pair.ann, pair.bb22, "Coast", daily_miles)
-    if daily_miles == 300 { move_end_date(pair.depot, pair.aa11, 14) }
-    tab = pair.ann.open_tab("/")
+    give_route(crust.ann, bb22, "Coast", daily_miles)
+    if daily_miles == 300 { move_end_date(crust.depot, aa11, 14) }
+    tab = crust.ann.open_tab("/")
     tab.click(end_early)
     expect tab.has_text(css("dialog"), "Projected charges would {effect}.")
   })
@@ -285,48 +256,50 @@ test "the totals for ending a swap count the other vans, and may fall or stay as
 
 test "a swap isn't ended on totals that have changed, even by another van" {
   play(() => {
-    pair = pair_on(6)
-    gg77 = pair.add_van("GG77", 2_000, "Hills", 50)
-    tab = pair.ann.open_tab("/")
+    crust = bakery_in_swap(today: 6)
+    aa11 = crust.van_id("AA11")
+    gg77 = crust.add_van(terms_for("GG77"), hills())
+    tab = crust.ann.open_tab("/")
     tab.click(end_early)
 
     // AA11's reading changes only the total after the ending.
-    (id, miles) = each((copy gg77, 6_000), (copy pair.aa11, 5_110))
-    pair.depot.send(Server.readings.add(id, miles, march(6)))
+    (id, miles) = each((copy gg77, 6_000), (copy aa11, 5_110))
+    crust.depot.send(Server.readings.add(id, miles, march(6)))
     wait(each(0s, 15s))
     tab.click("End swap")
     expect tab.has_text(css("body"), "Your projected charges have changed since they were shown")
-    expect route_names(pair.ann) == ["Town", "Coast", "Hills"]
+    expect route_names(crust.ann) == ["Town", "Coast", "Hills"]
   })
 }
 
 test "a swap that's ended on the day of its adoption moves no miles" {
   play(() => {
-    pair = pair_on(1)
-    end_first_swap(pair.ann)
-    expect route_names(pair.ann) == ["Coast", "Town"] and pair.miles() == [3_000, 600]
+    crust = bakery_in_swap(today: 1)
+    end_first_swap(crust.ann)
+    expect route_names(crust.ann) == ["Coast", "Town"] and crust.miles() == [3_000, 600]
   })
 }
 
 test "if a swap is ended as a route is changed and an end date moves, both vans stay in step" {
   set_time_limit(2m)
   play(() => {
-    pair = pair_on(6)
-    bo = invited("bo", business_id: pair.business_id()).0
-    (id, seen) = ending_seen(pair.ann)
+    crust = bakery_in_swap(today: 6)
+    bb22 = crust.van_id("BB22")
+    bo = invited("bo", business_id: crust.business_id).0
+    (id, seen) = ending_seen(crust.ann)
     faster = Edit.of(some(coast()), some(Route { ..coast(), daily_miles: 120 }))
     sooner = Edit.of(terms_for("BB22"), terms_for("BB22", end_day: 10))
     simulate(only: [], () => {
       replies = tasks.map_index(3, i => match i {
-        0 => pair.ann.post_call(Server.running_swaps.end(id, seen))
-        1 => bo.post_call(Server.vans.set_route(pair.bb22, faster))
-        else => pair.depot.post_call(Server.hires.change_terms(pair.bb22, sooner))
+        0 => crust.ann.post_call(Server.running_swaps.end(id, seen))
+        1 => bo.post_call(Server.vans.set_route(bb22, faster))
+        else => crust.depot.post_call(Server.hires.change_terms(bb22, sooner))
       })
 
       // Whichever of the first two comes second is refused, and the third makes the totals stale.
       taken = replies.map(reply => reply.status() == 200)
       expect taken[2] and taken[0] != taken[1]
-      expect pair.miles() == if taken[0] { [2_600, 580] } else { [2_700, 980] }
+      expect crust.miles() == if taken[0] { [2_600, 580] } else { [2_700, 980] }
     })
   })
 }
@@ -334,13 +307,13 @@ test "if a swap is ended as a route is changed and an end date moves, both vans 
 test "a swap ends for both vans or neither, even if the server crashes or its disk fails" {
   set_time_limit(2m)
   play(() => {
-    pair = pair_on(1)
-    (id, seen) = ending_seen(pair.ann)
-    same_call = pair.ann.with_header("idempotency-key", "end")
+    crust = bakery_in_swap(today: 1)
+    (id, seen) = ending_seen(crust.ann)
+    same_call = crust.ann.with_header("idempotency-key", "end")
     _ = simulate(() => same_call.post_call(Server.running_swaps.end(id, seen)))
-    expect pair.miles() is [1_960, 1_640] | [3_000, 600]
+    expect crust.miles() is [1_960, 1_640] | [3_000, 600]
     same_call.send(Server.running_swaps.end(id, seen))
-    expect pair.miles() == [3_000, 600]
+    expect crust.miles() == [3_000, 600]
   })
 }
 
@@ -348,68 +321,73 @@ test "a swap ends for both vans or neither, even if the server crashes or its di
 
 test "a van in a swap is booked off whichever route it has on each day" {
   play(() => {
-    pair = pair_on(6)
-    book(pair.ann, pair.aa11, 13, 15)
-    expect pair.miles() == [1_960 - 20 - 20 - 100, 1_640]
-    expect own_fleet(pair.ann).running_swaps[0].last_day == march(14)
+    crust = bakery_in_swap(today: 6)
+    aa11 = crust.van_id("AA11")
+    book(crust.ann, aa11, 13, 15)
+    expect crust.miles() == [1_960 - 20 - 20 - 100, 1_640]
+    expect own_fleet(crust.ann).running_swaps[0].last_day == march(14)
   })
 }
 
 test "a swap isn't ended while a booking would make that add or lose miles" {
   play(() => {
-    pair = pair_on(6)
-    van_id = each(pair.aa11, pair.bb22)
-    book(pair.ann, van_id, 8, 10)
-    (id, seen) = ending_seen(pair.ann)
-    expect pair.ann.send(Server.running_swaps.end(id, seen)) fails e
+    crust = bakery_in_swap(today: 6)
+    (aa11, bb22) = (crust.van_id("AA11"), crust.van_id("BB22"))
+    van_id = each(aa11, bb22)
+    book(crust.ann, van_id, 8, 10)
+    (id, seen) = ending_seen(crust.ann)
+    expect crust.ann.send(Server.running_swaps.end(id, seen)) fails e
       and e.message.contains("Cancel those bookings")
 
-    tab = pair.ann.open_tab("/")
+    tab = crust.ann.open_tab("/")
     expect tab.is_visible("Can't be ended early") and not tab.is_visible(end_early)
     expect tab.has_text(css("#running"), "end the swap, and then book the days again")
 
-    cancel_booking(pair.ann, van_id, 8, 10)
+    cancel_booking(crust.ann, van_id, 8, 10)
     tab.reload()
     tab.click(end_early)
     tab.click("End swap")
-    book(pair.ann, van_id, 8, 10)
-    expect pair.miles() == if van_id == pair.aa11 { [2_300, 1_000] } else { [2_600, 940] }
+    book(crust.ann, van_id, 8, 10)
+    expect crust.miles() == if van_id == aa11 { [2_300, 1_000] } else { [2_600, 940] }
   })
 }
 
 test "days off that both vans share, or that are past or after the swap, don't stop its ending" {
   play(() => {
-    var pair = pair_on(1)
+    var crust = bakery_in_swap(today: 1)
+    (aa11, bb22) = (crust.van_id("AA11"), crust.van_id("BB22"))
     for (first_day, last_day) in [(5, 6), (8, 10), (15, 16)] {
-      book(pair.ann, pair.aa11, first_day, last_day)
+      book(crust.ann, aa11, first_day, last_day)
     }
 
-    book(pair.ann, pair.bb22, 8, 10)
-    pair.go_to(6)
-    expect pair.miles() == [1_660, 1_340]
-    end_first_swap(pair.ann)
-    expect pair.miles() == [2_060, 940]
+    book(crust.ann, bb22, 8, 10)
+    crust.go_to(6)
+    expect crust.miles() == [1_660, 1_340]
+    end_first_swap(crust.ann)
+    expect crust.miles() == [2_060, 940]
   })
 }
 
 test "the notice to swap back says if a van is off the road tomorrow" {
   play(() => {
-    var pair = pair_on(1)
-    book(pair.ann, pair.aa11, each(14, 15), 15)
-    book(pair.ann, pair.bb22, 14, 14)
-    book(pair.ann, pair.bb22, 16, 16)
-    pair.go_to(14)
-    expect pair.ann.open_tab("/")
+    var crust = bakery_in_swap(today: 1)
+    (aa11, bb22) = (crust.van_id("AA11"), crust.van_id("BB22"))
+    book(crust.ann, aa11, each(14, 15), 15)
+    book(crust.ann, bb22, 14, 14)
+    book(crust.ann, bb22, 16, 16)
+    crust.go_to(14)
+    expect crust.ann.open_tab("/")
       .is_visible("Swap back tomorrow. AA11 is off the road, but has Coast. BB22 drives Town.")
   })
 }
 
 test "days off don't stop a van in a swap from going back" {
   play(() => {
-    pair = pair_on(6)
-    book(pair.ann, pair.aa11, 8, 10)
-    pair.ann.send(Server.readings.add(pair.bb22, 5_500, march(6), is_hand_back: true))
-    expect route_names(pair.ann) == ["Coast", "Town"] and pair.miles() == [2_300, 500]
+    crust = bakery_in_swap(today: 6)
+    (aa11, bb22) = (crust.van_id("AA11"), crust.van_id("BB22"))
+    book(crust.ann, aa11, 8, 10)
+    crust.ann.send(Server.readings.add(bb22, 5_500, march(6), is_hand_back: true))
+    expect route_names(crust.ann) == ["Coast", "Town"] and crust.miles() == [2_300, 500]
   })
 }
 
@@ -417,72 +395,75 @@ test "days off don't stop a van in a swap from going back" {
 
 test "a swap ends today if a van goes back, whatever the reading's date, and doesn't restart" {
   play(() => {
-    (pair, is_final) = (pair_on(6), each(false, true))
+    (crust, is_final) = (bakery_in_swap(today: 6), each(false, true))
+    bb22 = crust.van_id("BB22")
     if is_final {
       basis = Seen.of(ChargeBasis { terms: terms_for("BB22"), start_miles: 5_000 })
-      pair.depot.send(Server.returns.confirm(pair.bb22, basis, 5_300, march(4)))
+      crust.depot.send(Server.returns.confirm(bb22, basis, 5_300, march(4)))
     } else {
-      pair.ann.send(Server.readings.add(pair.bb22, 5_300, march(4), is_hand_back: true))
+      crust.ann.send(Server.readings.add(bb22, 5_300, march(4), is_hand_back: true))
     }
 
-    aa11 = copy own_fleet(pair.ann).vans[0]
+    aa11 = copy own_fleet(crust.ann).vans[0]
     expect (aa11.route, aa11.route_after) == (some(coast()), march(6))
     expect (aa11.projected_miles, aa11.charge) == (2_600, 6_000)
 
     if is_final {
-      pair.depot.send(Server.returns.strike_final(pair.bb22, final_seen(pair.depot, pair.bb22)))
+      crust.depot.send(Server.returns.strike_final(bb22, final_seen(crust.depot, bb22)))
     } else {
-      strike_latest_reading(pair.depot, pair.bb22)
+      strike_latest_reading(crust.depot, bb22)
     }
 
-    expect own_fleet(pair.ann).vans[1].stage == :on_hire
-    expect own_fleet(pair.ann).running_swaps.is_empty()
-    expect route_names(pair.ann) == ["Coast", "Town"] and pair.miles() == [2_600, 1_000]
+    expect own_fleet(crust.ann).vans[1].stage == :on_hire
+    expect own_fleet(crust.ann).running_swaps.is_empty()
+    expect route_names(crust.ann) == ["Coast", "Town"] and crust.miles() == [2_600, 1_000]
   })
 }
 
 test "an ordinary reading doesn't end a swap, or restart one" {
   play(() => {
-    pair = pair_on(6)
-    pair.ann.send(Server.readings.add(pair.bb22, 5_400, march(6)))
-    expect route_names(pair.ann) == ["Town", "Coast"] and pair.miles() == [1_960, 1_540]
+    crust = bakery_in_swap(today: 6)
+    bb22 = crust.van_id("BB22")
+    crust.ann.send(Server.readings.add(bb22, 5_400, march(6)))
+    expect route_names(crust.ann) == ["Town", "Coast"] and crust.miles() == [1_960, 1_540]
     for is_hand_back in [true, false] {
-      pair.ann.send(Server.readings.add(pair.bb22, 5_400, march(6), is_hand_back))
+      crust.ann.send(Server.readings.add(bb22, 5_400, march(6), is_hand_back))
     }
 
-    expect route_names(pair.ann) == ["Coast", "Town"] and pair.miles() == [2_600, 900]
+    expect route_names(crust.ann) == ["Coast", "Town"] and crust.miles() == [2_600, 900]
   })
 }
 
 test "a swap ends if a strike-out leaves one of its vans handed back" {
   play(() => {
-    (depot, ann, aa11, bb22) = two_vans(terms_for("AA11"), coast(), terms_for("BB22"), town())
+    crust = bakery_with_two_vans()
+    bb22 = crust.van_id("BB22")
     for is_hand_back in [true, false] {
-      ann.send(Server.readings.add(bb22, 5_000, march(1), is_hand_back))
+      crust.ann.send(Server.readings.add(bb22, 5_000, march(1), is_hand_back))
     }
 
-    adopt_suggestion(ann)
-    pair = Pair { depot, ann, aa11, bb22 }
-    strike_latest_reading(pair.depot, bb22)
-    expect route_names(pair.ann) == ["Coast", "Town"] and pair.miles() == [3_000, 0]
+    adopt_suggestion(crust.ann)
+    strike_latest_reading(crust.depot, bb22)
+    expect route_names(crust.ann) == ["Coast", "Town"] and crust.miles() == [3_000, 0]
   })
 }
 
 test "an end date that's moved to before the last day shortens a swap, and nothing lengthens it" {
   play(() => {
-    pair = pair_on(6)
-    move_end_date(pair.depot, pair.bb22, 14)
-    expect pair.miles() == [1_960, 1_300]
-    move_end_date(pair.depot, pair.bb22, 10)
-    expect route_names(pair.ann) == ["Town", "Coast"] and pair.miles() == [2_280, 900]
-    move_end_date(pair.depot, pair.bb22, 31)
-    expect pair.miles() == [2_280, 1_320]
-    expect own_fleet(pair.ann).past_swaps.map(swap => (swap.last_day, swap.real_last_day))
+    crust = bakery_in_swap(today: 6)
+    (aa11, bb22) = (crust.van_id("AA11"), crust.van_id("BB22"))
+    move_end_date(crust.depot, bb22, 14)
+    expect crust.miles() == [1_960, 1_300]
+    move_end_date(crust.depot, bb22, 10)
+    expect route_names(crust.ann) == ["Town", "Coast"] and crust.miles() == [2_280, 900]
+    move_end_date(crust.depot, bb22, 31)
+    expect crust.miles() == [2_280, 1_320]
+    expect own_fleet(crust.ann).past_swaps.map(swap => (swap.last_day, swap.real_last_day))
       == [(some(march(14)), some(march(10)))]
 
     // That date has passed, so the swap ends today, and AA11 is overdue.
-    move_end_date(pair.depot, pair.aa11, 3)
-    expect route_names(pair.ann) == ["Coast", "Town"] and pair.miles() == [100, 1_000]
+    move_end_date(crust.depot, aa11, 3)
+    expect route_names(crust.ann) == ["Coast", "Town"] and crust.miles() == [100, 1_000]
   })
 }
 

@@ -3,8 +3,8 @@ import random { Rng }
 import test_tabs { BrowserTab, css }
 import server/scenarios
 import ../share/terms { Terms }
-import ./account { signed_in }
 import ./actions { check_in, customer, hire_out, terms_for }
+import ./bakery { bakery }
 import ./main { play }
 
 with scenarios, test_tabs
@@ -16,14 +16,14 @@ fn found(tab: BrowserTab, typed: Str) -> List<Text> {
 
 test "a van is found with or without the space in its registration, on hire and afterward" {
   play(() => {
-    (depot, (_, bakery)) = (signed_in("admin"), customer("ann", "Crust Bakery"))
-    ids = ["AB12 CDE", "XY34ZZZ"].map(plate => hire_out(depot, bakery, terms_for(plate)))
+    crust = bakery()
+    ids = ["AB12 CDE", "XY34ZZZ"].map(plate => crust.add_van(terms_for(plate)))
     has_ended = each(false, true)
     if has_ended {
-      for id in ids { check_in(depot, id, 5_000) }
+      for id in ids { check_in(crust.depot, id, 5_000) }
     }
 
-    tab = depot.open_tab(if has_ended { "/returns" } else { "/" })
+    tab = crust.depot.open_tab(if has_ended { "/returns" } else { "/" })
     for typed in ["AB12CDE", "ab12 cde", "12cd"] { expect found(tab, typed) == ["AB12 CDE"] }
     expect found(tab, "xy34 zzz") == ["XY34ZZZ"]
     expect found(tab, "Crust") == ["AB12 CDE", "XY34ZZZ"]
@@ -33,16 +33,21 @@ test "a van is found with or without the space in its registration, on hire and 
 
 // Each screen that has a search of vans, with these on it. Their models are Van 0, Van 1 and so on.
 fn each_search_of(plates: [Text]) -> BrowserTab {
-  (depot, (ann, bakery)) = (signed_in("admin"), customer("ann", "Crust Co-op"))
+  crust = bakery("Crust Co-op")
   ids = List.filled_by(plates.size, i => {
-    hire_out(depot, bakery, Terms { ..terms_for(plates[i]), model: "Van {i}" })
+    crust.add_van(Terms { ..terms_for(plates[i]), model: "Van {i}" })
   })
 
   screen = each("depot", "returns", "customer", "own")
-  if screen == "depot" { return depot.open_tab("/") }
-  for id in ids { check_in(depot, id, 5_000) }
-  if screen == "returns" { return depot.open_tab("/returns") }
-  tab = if screen == "own" { ann.open_tab("/") } else { depot.open_tab("/customers/{bakery}") }
+  if screen == "depot" { return crust.depot.open_tab("/") }
+  for id in ids { check_in(crust.depot, id, 5_000) }
+  if screen == "returns" { return crust.depot.open_tab("/returns") }
+  tab = if screen == "own" {
+    crust.ann.open_tab("/")
+  } else {
+    crust.depot.open_tab("/customers/{crust.business_id}")
+  }
+
   tab.click("Ended hires")
   tab
 }
@@ -94,14 +99,14 @@ test "every search finds a van by any part of its registration, however either i
 
 test "a search still finds a van by its model, its customer or a date" {
   play(() => {
-    (depot, (_, bakery)) = (signed_in("admin"), customer("ann", "Crust Co-op"))
-    _ = hire_out(depot, bakery, terms_for("AB12 CDE"))
-    _ = hire_out(depot, customer("flo", "Petal").1, Terms {
+    crust = bakery("Crust Co-op")
+    _ = crust.add_van(terms_for("AB12 CDE"))
+    _ = hire_out(crust.depot, customer("flo", "Petal").1, Terms {
       ..terms_for("COOP 1"),
       model: "E-Crafter",
     })
 
-    tab = depot.open_tab("/")
+    tab = crust.depot.open_tab("/")
     for typed in ["transit", "cde crust", "crust co-op 2027-03-31"] {
       expect found(tab, typed) == ["AB12 CDE"]
     }
@@ -113,10 +118,10 @@ test "a search still finds a van by its model, its customer or a date" {
 
 test "what a search finds can be sorted and paged, and Reset brings the rest back" {
   play(() => {
-    (depot, (_, bakery)) = (signed_in("admin"), customer("ann", "Crust Bakery"))
-    for n in 10..40 { _ = hire_out(depot, bakery, terms_for("AB{n} CDE")) }
-    _ = hire_out(depot, bakery, terms_for("AA11"))
-    tab = depot.open_tab("/")
+    crust = bakery()
+    for n in 10..40 { _ = crust.add_van(terms_for("AB{n} CDE")) }
+    _ = crust.add_van(terms_for("AA11"))
+    tab = crust.depot.open_tab("/")
     tab.type("Search", "c-de")
     tab.click("Van")
     tab.click("Next page")

@@ -2,13 +2,13 @@ import calls
 import tasks
 import test_tabs { css }
 import server/saved_state
-import server/scenarios { TestClient, becomes_true, wait }
-import ../share/route { DailyMiles, Route, Week, march }
+import server/scenarios { becomes_true, wait }
+import ../share/route { march }
 import ./account { signed_in }
 import ./actions {
-  adopt_suggestion, change_route, customer, give_route, hire_out, own_fleet, route_names, suggested,
-  terms_for,
+  adopt_suggestion, customer, give_route, hire_out, own_fleet, route_names, suggested, terms_for,
 }
+import ./bakery { Bakery, bakery, bakery_with_three_vans, bakery_with_two_vans, coast, town }
 import ./fleets
 import ./hires
 import ./main { play }
@@ -19,20 +19,10 @@ import ../share/terms { Terms }
 
 with scenarios, test_tabs
 
-// There are 30 days to go. AA11 will be 1,000 miles over, which costs £100, and CC33 500 over,
-// which costs £50. BB22 has room for 13 days of AA11's route, which clear its charge.
-pub fn bakery() -> (TestClient, TestClient, Text) {
-  (depot, (ann, id)) = (signed_in("admin"), customer("ann", "Crust Bakery"))
-  give_route(ann, hire_out(depot, id, terms_for("AA11", 2_000)), "Coast", 100)
-  give_route(ann, hire_out(depot, id, terms_for("BB22", 2_800)), "Town", 20)
-  give_route(ann, hire_out(depot, id, terms_for("CC33", 1_000)), "Hills", 50)
-  (depot, ann, id)
-}
-
 test "a customer sees the best swap, adopts it, and pays what it promised" {
   play(() => {
-    (_, ann, _) = bakery()
-    tab = ann.open_tab("/")
+    crust = bakery_with_three_vans()
+    tab = crust.ann.open_tab("/")
     expect tab.texts(css(".stats dd"))[..3] == ["£150.00", "2 of 3", "1,500"]
     expect tab.is_visible("Swap two routes and save £100.00")
     expect tab.is_visible("Projected charges would fall from £150.00 to £50.00.")
@@ -50,7 +40,7 @@ test "a customer sees the best swap, adopts it, and pays what it promised" {
       "From tomorrow through 14 Mar 2027, AA11 drives Town and BB22 drives Coast. Then they swap back."
     )
     tab.click("Swap routes")
-    expect route_names(ann) == ["Town", "Coast", "Hills"]
+    expect route_names(crust.ann) == ["Town", "Coast", "Hills"]
     expect tab.texts(css(".stats dd"))[..3] == ["£50.00", "1 of 3", "500"]
     expect tab.has_text(css(".alert"), "The vans in a running swap were left out")
     tab.close()
@@ -69,44 +59,23 @@ test "a customer sees the best swap, adopts it, and pays what it promised" {
   })
 }
 
-// Returns the depot, Ann, and the ids of her two vans, which drive Coast and Town.
-pub fn two_vans(
-  first: Terms,
-  coast: Route,
-  second: Terms,
-  town: Route,
-) -> (TestClient, TestClient, Text, Text) {
-  (depot, (ann, id)) = (signed_in("admin"), customer("ann", "Crust Bakery"))
-  ids = [(first, coast), (second, town)].map(((terms, route)) => {
-    van_id = hire_out(depot, id, terms)
-    change_route(ann, van_id, route)
-    van_id
-  })
-
-  (depot, ann, ids[0], ids[1])
-}
-
-pub fn coast(week: Week = :every_day) -> Route { Route { name: "Coast", daily_miles: 100, week } }
-
-pub fn town(daily_miles: DailyMiles = 20, week: Week = :every_day) -> Route {
-  Route { name: "Town", daily_miles, week }
-}
-
 test "a swap ends by the earlier end date, so no route is left without a van" {
   play(() => {
-    (dd44, cc33) = (terms_for("DD44", 5_000, end_day: 101), terms_for("CC33", end_day: 11))
-    (_, ann, _, _) = two_vans(dd44, coast(), cc33, town())
-    swap = suggested(ann)
+    crust = bakery()
+    _ = crust.add_van(terms_for("DD44", 5_000, end_day: 101), coast())
+    _ = crust.add_van(terms_for("CC33", end_day: 11), town())
+    swap = suggested(crust.ann)
     expect (swap.saving, swap.last_day) == (8_000, march(11))
     expect (swap.first.swapped.miles, swap.second.swapped.miles) == (9_200, 1_000)
-    expect not ann.open_tab("/").has_text(css(".swap"), "another van")
+    expect not crust.ann.open_tab("/").has_text(css(".swap"), "another van")
   })
 }
 
 test "no swap is suggested if neither route runs before the earlier van goes back" {
   play(() => {
-    (dd44, cc33) = (terms_for("DD44", 5_000, end_day: 101), terms_for("CC33", end_day: 7))
-    _ = two_vans(dd44, coast(:weekdays), cc33, town(week: :weekdays))
+    crust = bakery()
+    _ = crust.add_van(terms_for("DD44", 5_000, end_day: 101), coast(:weekdays))
+    _ = crust.add_van(terms_for("CC33", end_day: 7), town(week: :weekdays))
     wait(24h * 3)
     expect suggested(signed_in("ann")).last_day == march(5)
     wait(24h)
@@ -120,56 +89,57 @@ test "a pair takes the earliest of its best days" {
   play(() => {
     (allowance, pence_per_mile, last_day, saving) =
       each((3_000, 10, 26, 4_000), (2_100, 25, 18, 2_800))
-    ff66 = Terms { ..terms_for("FF66", allowance), pence_per_mile }
-    (_, ann, _, _) = two_vans(terms_for("EE55", 1_500), coast(:weekdays), ff66, town(60))
-    expect (suggested(ann).last_day, suggested(ann).saving) == (march(last_day), saving)
+    crust = bakery()
+    _ = crust.add_van(terms_for("EE55", 1_500), coast(:weekdays))
+    _ = crust.add_van(Terms { ..terms_for("FF66", allowance), pence_per_mile }, town(60))
+    expect (suggested(crust.ann).last_day, suggested(crust.ann).saving) == (march(last_day), saving)
   })
 }
 
 test "a swap is refused if a reading overtakes it" {
   play(() => {
-    (depot, ann, _) = bakery()
-    (tab, roomy) = (ann.open_tab("/"), suggested(ann).second.van_id)
+    crust = bakery_with_three_vans()
+    (tab, roomy) = (crust.ann.open_tab("/"), suggested(crust.ann).second.van_id)
     tab.click("Adopt this swap")
     tab.set_network(:late_request(2s))
     tab.click("Swap routes")
-    depot.send(Server.readings.add(roomy, 7_000, march(1)))
+    crust.depot.send(Server.readings.add(roomy, 7_000, march(1)))
     expect becomes_true(15s, () => tab.has_text(css("body"), out_of_date))
-    expect route_names(ann) == ["Coast", "Town", "Hills"]
+    expect route_names(crust.ann) == ["Coast", "Town", "Hills"]
   })
 }
 
 test "a different swap that arrives behind the question isn't adopted unseen" {
   play(() => {
-    (depot, ann, id) = bakery()
-    tab = ann.open_tab("/")
+    crust = bakery_with_three_vans()
+    tab = crust.ann.open_tab("/")
     tab.click("Adopt this swap")
-    give_route(ann, hire_out(depot, id, terms_for("DD44", 500)), "Market", 70)
+    give_route(crust.ann, crust.add_van(terms_for("DD44", 500)), "Market", 70)
     wait(15s)
     tab.click("Swap routes")
     expect tab.is_visible("Swap two routes and save £150.00")
-    expect route_names(ann) == ["Coast", "Town", "Hills", "Market"]
+    expect route_names(crust.ann) == ["Coast", "Town", "Hills", "Market"]
   })
 }
 
 test "yesterday's suggestion is refused" {
   play(() => {
-    (_, ann, _) = bakery()
-    adopting = Server.swaps.adopt(Seen.of(suggested(ann)))
+    crust = bakery_with_three_vans()
+    adopting = Server.swaps.adopt(Seen.of(suggested(crust.ann)))
     wait(24h)
-    expect ann.send(adopting) fails e and e.message == out_of_date
+    expect crust.ann.send(adopting) fails e and e.message == out_of_date
   })
 }
 
 test "if two colleagues adopt a swap at once, the routes aren't swapped back" {
   play(() => {
-    (_, ann, id) = bakery()
-    colleagues = [copy ann, invited("bo", business_id: id).0]
-    adopting = Server.swaps.adopt(Seen.of(suggested(ann)))
+    crust = bakery_with_three_vans()
+    colleagues = [copy crust.ann, invited("bo", business_id: crust.business_id).0]
+    adopting = Server.swaps.adopt(Seen.of(suggested(crust.ann)))
     simulate(only: [], () => {
       replies = tasks.map_index(2, i => colleagues[i].post_call(adopting))
       expect replies.count(reply => reply.status() == 200) == 1
-      expect route_names(ann) == ["Town", "Coast", "Hills"]
+      expect route_names(crust.ann) == ["Town", "Coast", "Hills"]
     })
   })
 }
@@ -177,39 +147,41 @@ test "if two colleagues adopt a swap at once, the routes aren't swapped back" {
 test "both vans change routes or neither does, even if the server crashes or its disk fails" {
   set_time_limit(2m)
   play(() => {
-    (_, ann, _) = bakery()
-    adopting = Server.swaps.adopt(Seen.of(suggested(ann)))
-    same_call = ann.with_header("idempotency-key", "swap")
+    crust = bakery_with_three_vans()
+    adopting = Server.swaps.adopt(Seen.of(suggested(crust.ann)))
+    same_call = crust.ann.with_header("idempotency-key", "swap")
     _ = simulate(() => same_call.post_call(adopting))
-    names = route_names(ann)
+    names = route_names(crust.ann)
     expect names == ["Coast", "Town", "Hills"] or names == ["Town", "Coast", "Hills"]
     same_call.send(adopting)
-    expect route_names(ann) == ["Town", "Coast", "Hills"]
+    expect route_names(crust.ann) == ["Town", "Coast", "Hills"]
   })
 }
 
 test "another customer's van is never suggested, and can't be forced into a swap" {
   play(() => {
-    ((depot, ann, _), (flo, florist)) = (bakery(), customer("flo", "Petal"))
-    ideal = hire_out(depot, florist, terms_for("ZZ99", 50_000))
+    (crust, (flo, florist)) = (bakery_with_three_vans(), customer("flo", "Petal"))
+    ideal = hire_out(crust.depot, florist, terms_for("ZZ99", 50_000))
     give_route(flo, ideal, "Spare", 0)
-    expect suggested(ann).second.terms.registration == "BB22"
-    expect flo.send(Server.swaps.adopt(Seen.of(suggested(ann)))) fails e and e.kind is :not_found
+    expect suggested(crust.ann).second.terms.registration == "BB22"
+    expect flo.send(Server.swaps.adopt(Seen.of(suggested(crust.ann)))) fails e
+      and e.kind is :not_found
 
-    var forged = suggested(ann)
+    var forged = suggested(crust.ann)
     forged.second.van_id = ideal
-    expect ann.send(Server.swaps.adopt(Seen.of(forged))) fails e and e.message == out_of_date
-    expect route_names(flo) == ["Spare"] and route_names(ann) == ["Coast", "Town", "Hills"]
+    expect crust.ann.send(Server.swaps.adopt(Seen.of(forged))) fails e and e.message == out_of_date
+    expect route_names(flo) == ["Spare"] and route_names(crust.ann) == ["Coast", "Town", "Hills"]
   })
 }
 
 test "the depot sees a customer's suggestion, but can't adopt it" {
   play(() => {
-    (depot, ann, id) = bakery()
-    tab = depot.open_tab("/customers/{id}")
+    crust = bakery_with_three_vans()
+    tab = crust.depot.open_tab("/customers/{crust.business_id}")
     expect tab.is_visible("Swap two routes and save £100.00")
       and not tab.is_visible("Adopt this swap")
-    expect depot.send(Server.swaps.adopt(Seen.of(suggested(ann)))) fails e and e.kind is :forbidden
+    expect crust.depot.send(Server.swaps.adopt(Seen.of(suggested(crust.ann)))) fails e
+      and e.kind is :forbidden
   })
 }
 
@@ -245,74 +217,64 @@ test "a swap that was adopted for good stays so, and isn't running" {
 
 // ## After a swap
 
-// Returns the depot, Ann, and the ids of CC33 and DD44, whose swap through 19 March has cut a
-// charge of £200 to £60.
-pub fn swapped_pair() -> (TestClient, TestClient, Text, Text) {
-  (depot, (ann, id)) = (signed_in("admin"), customer("ann", "Crust Bakery"))
-  (cc33, dd44) =
-    (hire_out(depot, id, terms_for("CC33", 1_000)), hire_out(depot, id, terms_for("DD44", 2_000)))
-  give_route(ann, cc33, "Coast", 100)
-  give_route(ann, dd44, "Town", 20)
-  expect own_fleet(ann).totals.charge == 20_000
-  adopt_suggestion(ann)
-  (depot, ann, cc33, dd44)
-}
-
-fn expect_both_stay(depot: TestClient, ann: TestClient) {
-  for van in own_fleet(ann).vans {
-    expect depot.send(Server.hires.remove(van.id, Seen.of(van.terms))) fails e
+fn expect_both_stay(crust: Bakery) {
+  for van in own_fleet(crust.ann).vans {
+    expect crust.depot.send(Server.hires.remove(van.id, Seen.of(van.terms))) fails e
       and e.message.contains("Correct the handover or confirm a final reading instead.")
-    expect not depot.open_tab("/vans/{van.id}").is_visible("Entered by mistake?")
+    expect not crust.depot.open_tab("/vans/{van.id}").is_visible("Entered by mistake?")
   }
 
-  expect own_fleet(ann).vans.size == 2
+  expect own_fleet(crust.ann).vans.size == 2
 }
 
 test "a hire that has ever been in a swap can't be removed" {
   set_time_limit(2m)
   play(() => {
-    (depot, ann, cc33, dd44) = swapped_pair()
-    expect_both_stay(depot, ann)
-    expect own_fleet(ann).totals.charge == 6_000
+    crust = bakery_with_two_vans(aa11_allowance: 1_000)
+    expect own_fleet(crust.ann).totals.charge == 20_000
+    adopt_suggestion(crust.ann)
+    expect_both_stay(crust)
+    expect own_fleet(crust.ann).totals.charge == 6_000
 
+    // The swap ran through 19 March.
     wait(24h * 18)
-    give_route(ann, cc33, "Hills", 10)
-    give_route(ann, dd44, "Market", 30)
-    expect_both_stay(depot, ann)
+    give_route(crust.ann, crust.van_id("AA11"), "Hills", 10)
+    give_route(crust.ann, crust.van_id("BB22"), "Market", 30)
+    expect_both_stay(crust)
   })
 }
 
 test "a swap doesn't stop its customer's other hires from being removed" {
   play(() => {
-    (depot, ann, id) = bakery()
-    adopt_suggestion(ann)
-    office = depot.open_tab("/customers/{id}")
+    crust = bakery_with_three_vans()
+    adopt_suggestion(crust.ann)
+    office = crust.depot.open_tab("/customers/{crust.business_id}")
     office.click(css("tbody a", text: "CC33"))
     office.click("Entered by mistake?")
     office.click("Remove")
-    expect route_names(ann) == ["Town", "Coast"]
+    expect route_names(crust.ann) == ["Town", "Coast"]
   })
 }
 
 test "if a hire is removed as its swap is adopted, only one of them happens" {
   play(() => {
-    (depot, ann, _) = bakery()
-    swap = suggested(ann)
+    crust = bakery_with_three_vans()
+    swap = suggested(crust.ann)
     removing = Server.hires.remove(swap.second.van_id, Seen.of(swap.second.terms))
     simulate(only: [], () => {
       replies = tasks.map_index(2, i => {
         if i == 0 {
-          depot.post_call(removing)
+          crust.depot.post_call(removing)
         } else {
-          ann.post_call(Server.swaps.adopt(Seen.of(swap)))
+          crust.ann.post_call(Server.swaps.adopt(Seen.of(swap)))
         }
       })
 
       expect replies.map(reply => reply.status()).sorted() == [200, 400]
       if replies[0].status() == 200 {
-        expect route_names(ann) == ["Coast", "Hills"]
+        expect route_names(crust.ann) == ["Coast", "Hills"]
       } else {
-        expect route_names(ann) == ["Town", "Coast", "Hills"]
+        expect route_names(crust.ann) == ["Town", "Coast", "Hills"]
       }
     })
   })

@@ -8,6 +8,7 @@ import ../share/route { march }
 import ../share/terms { Terms }
 import ./account { signed_in }
 import ./actions { adopt_suggestion, book, customer, handover_edit, own_fleet, restart, terms_for }
+import ./bakery { bakery }
 import ./bookings { ListedBooking }
 import ./histories { Step, draw_route, draw_step, draw_terms, step_count }
 import ./hires
@@ -294,12 +295,12 @@ fn World.compare(self) {
 test "the server agrees with the plain model, whatever people do" (seed: u32) with scenarios {
   set_time_limit(5m)
   play(() => {
-    ((ann, bakery), (flo, florist)) = (customer("ann", "Crust Bakery"), customer("flo", "Petal"))
+    (crust, (flo, florist)) = (bakery(), customer("flo", "Petal"))
     var rng = random.new(seed)
     var world = World {
-      depot: signed_in("admin"),
-      clients: [ann, flo],
-      business_ids: [bakery, florist],
+      depot: crust.depot,
+      clients: [crust.ann, flo],
+      business_ids: [crust.business_id, florist],
     }
 
     for van in 0..van_count { world.hire_out(edit rng, van) }
