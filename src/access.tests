@@ -10,7 +10,7 @@ import ./actions {
   end_first_swap, final_seen, give_route, hire_out, own_fleet, strike_latest_reading, suggested,
   terms_for,
 }
-import ./bakery { bakery, bakery_with_three_vans, spare }
+import ./bakery { bakery, bakery_with_three_vans, bakery_with_two_vans, spare }
 import ./bookings { ListedBooking }
 import ./hires
 import ./main { play }
@@ -89,6 +89,17 @@ test "one customer can't tell what vans, routes, swaps or days off another has" 
     _ = flo.post_call(correction)
     booking = ListedBooking { first_day: march(8), last_day: march(10) }
     _ = flo.post_call(Server.bookings.cancel(roomy.van_id, Seen.of(booking)))
+  })
+}
+
+test "the depot is told which job is the customer's own" with scenarios {
+  play(() => {
+    crust = bakery_with_two_vans()
+    aa11 = crust.van_id("AA11")
+    expect book(crust.depot, aa11, 8, 10) fails e
+      and e.message == "Only the customer can book or cancel their vans' days off the road."
+    expect give_route(crust.depot, aa11, "Hills", 50) fails e
+      and e.message == "Only the customer can change their vans' routes."
   })
 }
 

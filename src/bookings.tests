@@ -8,7 +8,7 @@ import ./actions {
   book, cancel_booking, check_in, correct_miles, customer, give_route, move_end_date, own_fleet,
   suggested, terms_for,
 }
-import ./bakery { Bakery, bakery, bakery_with_two_vans, coast }
+import ./bakery { Bakery, bakery, bakery_in_swap, bakery_with_two_vans, coast, hills }
 import ./main { play }
 import ./people { invited }
 import ./swaps
@@ -228,6 +228,27 @@ test "a long route isn't given to a van in the garage, and the page says why the
     tab = crust.ann.open_tab("/")
     expect tab.has_text(css(".alert"), "No single swap would lower the charge.")
     expect tab.has_text(css(".alert"), "if days off the road would make it add or lose miles.")
+  })
+}
+
+test "beside a running swap, the page mentions days off only once there are some" {
+  play(() => {
+    crust = bakery_in_swap(today: 1)
+    gg77 = crust.add_van(terms_for("GG77", 1_000), hills())
+    left_out = "No other swap would lower the charge. "
+      + "The vans in a running swap were left out, and are offered again on its last day."
+    tab = crust.ann.open_tab("/")
+    expect tab.texts(css(".alert")) == [left_out]
+
+    book(crust.ann, gg77, 8, 8)
+    tab.reload()
+    expect tab.texts(css(".stats dd"))[0] == "£45.00"
+    expect tab.texts(css(".alert"))
+      == ["{left_out} A swap isn't offered if days off the road would make it add or lose miles."]
+
+    tab.visit("/vans/{gg77}")
+    tab.click("Cancel the booking from 8 Mar 2027")
+    expect tab.is_visible("The van's route is counted again on 8 Mar 2027.")
   })
 }
 

@@ -8,7 +8,7 @@ import ./actions {
   adopt_suggestion, check_in, customer, end_first_swap, move_end_date, own_fleet,
   strike_latest_reading, terms_for,
 }
-import ./bakery { Bakery, bakery_in_swap, bakery_with_two_vans, coast }
+import ./bakery { Bakery, bakery_in_swap, bakery_with_two_vans, coast, hills, spare }
 import ./hires
 import ./main { play }
 import ./readings
@@ -22,8 +22,8 @@ fn warning(partner: Str, day: Int) -> Text {
   "Saving this cuts a swap short. This van's swap with {partner} will end on {day} Mar 2027."
 }
 
-fn notices(client: TestClient) -> List<Text> {
-  tab = client.open_tab("/")
+fn notices(client: TestClient, address: Str = "/") -> List<Text> {
+  tab = client.open_tab(address)
   shown = tab.texts(css(".alert", showing: "cut short"))
   tab.close()
   shown
@@ -173,6 +173,21 @@ test "a swap's notice doesn't come back when the pair's next swap is over" {
     }
 
     expect notices(crust.ann) == [notice(4, promised: 15)]
+  })
+}
+
+test "the newest swap's notice comes first, and the depot sees them only under that customer" {
+  play(() => {
+    crust = bakery_in_swap(today: 6)
+    _ = crust.add_van(terms_for("CC33", 1_300), hills())
+    _ = crust.add_van(terms_for("DD44"), spare())
+    adopt_suggestion(crust.ann)
+    for _ in 0..2 { end_first_swap(crust.ann) }
+
+    both = [notice(6, promised: 10, vans: "CC33 and DD44"), notice(6)]
+    expect notices(crust.ann) == both
+    expect notices(crust.depot, "/customers/{crust.business_id}") == both
+    expect notices(crust.depot) == []
   })
 }
 

@@ -101,6 +101,21 @@ test "a newcomer sees a business only while the depot has them linked to it"
   })
 }
 
+test "the depot is told how many members have no business, apart from those who are disabled"
+    with scenarios, test_tabs {
+  play(() => {
+    admin = signed_in("admin")
+    _ = (joined("mal"), joined("nat"), send_invitation(admin, "gus"))
+    office = admin.open_tab("/")
+    expect office.is_visible("3 people are waiting to be linked to a business.")
+
+    admin.send(Server.people.set_disabled(id_of(admin, "gus"), true))
+    office.reload()
+    office.click("2 people are waiting to be linked to a business.")
+    expect office.has_text(css("tbody tr", showing: "gus@example.com"), "member, invited, disabled")
+  })
+}
+
 test "nobody links themselves, or is linked to a business that doesn't exist" with scenarios {
   play(() => {
     (admin, (ann, id)) = (signed_in("admin"), invited("ann"))

@@ -6,7 +6,7 @@ import ../share/route { march }
 import ./actions {
   check_in, correct_handover_to, customer, handover_edit, restart, strike_latest_reading, terms_for,
 }
-import ./bakery { Bakery, bakery, coast }
+import ./bakery { Bakery, bakery, bakery_with_two_vans, coast }
 import ./hires
 import ./main { play }
 import ./people { invited }
@@ -82,6 +82,43 @@ test "a likely typo is queried, and if it's saved anyway the depot strikes it ou
     expect crust.depot.send(striking) fails e and e.code == "changed_elsewhere"
     expect crust.depot.send(Server.hires.remove(id, Seen.of(terms_for("AB12 CDE")))) fails e
       and e.message.contains("has readings")
+  })
+}
+
+// The route accounts for 200 miles since handover, so the limit is twice that and 500 more.
+test "a reading is queried from the first mile past the limit" {
+  play(() => {
+    var crust = bakery_with_two_vans()
+    aa11 = crust.van_id("AA11")
+    crust.go_to(3)
+    tab = crust.ann.open_tab("/vans/{aa11}")
+    tab.click("Add a reading")
+    enter(tab, "5901")
+    expect tab.is_visible("Is 5,901 right?")
+    tab.click("Let me check")
+    expect miles_listed(crust.ann, aa11) == [5_000]
+
+    enter(tab, "5900")
+    expect tab.count(css("dialog")) == 0 and miles_listed(crust.ann, aa11) == [5_900, 5_000]
+    expect tab.texts(css(".stats dd"))[..2] == ["£170.00", "3,700"]
+  })
+}
+
+test "the form says how to put a van that's handed back on hire again, and that works" {
+  play(() => {
+    crust = bakery_with_two_vans()
+    tab = crust.ann.open_tab("/vans/{crust.van_id("AA11")}")
+    advice = "It's marked as handed back. Leave that unticked to put it back on hire."
+    tab.click("Add a reading")
+    expect not tab.is_visible(advice)
+    tab.click("The van has gone back to the depot")
+    enter(tab, "5050")
+    expect tab.texts(css(".stats dd"))[..2] == ["£0.00", "50"]
+
+    tab.click("Add a reading")
+    expect tab.is_visible(advice) and not tab.is_checked("The van has gone back to the depot")
+    enter(tab, "5050")
+    expect tab.texts(css(".stats dd"))[..2] == ["£105.00", "3,050"]
   })
 }
 

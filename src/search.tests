@@ -116,6 +116,20 @@ test "a search still finds a van by its model, its customer or a date" {
   })
 }
 
+test "a search can mix part of a registration, written with a dash, and a customer" {
+  play(() => {
+    (crust, (_, florist)) = (bakery(), customer("flo", "Petal"))
+    _ = crust.add_van(terms_for("AB12 CDE"))
+    _ = hire_out(crust.depot, florist, terms_for("AB12 XYZ"))
+
+    tab = crust.depot.open_tab("/")
+    expect found(tab, "ab-12") == ["AB12 CDE", "AB12 XYZ"]
+    expect found(tab, "ab-12 crust") == ["AB12 CDE"]
+    for typed in ["petal ab-12", "b12-x"] { expect found(tab, typed) == ["AB12 XYZ"] }
+    expect found(tab, "ab-13") == []
+  })
+}
+
 test "what a search finds can be sorted and paged, and Reset brings the rest back" {
   play(() => {
     crust = bakery()

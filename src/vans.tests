@@ -78,6 +78,18 @@ test "nobody but its customer sets a van's route, and no stranger can tell that 
   })
 }
 
+test "another customer's van gets the same screen as one that doesn't exist" {
+  play(() => {
+    (id, (flo, _)) = (bakery().add_van(terms_for("AA11")), customer("flo", "Petal"))
+    for asked_id in [id, "no-such-van"] {
+      tab = flo.open_tab("/vans/{asked_id}")
+      expect tab.texts(css("h1")) == ["We can't find that van."]
+      tab.click("Back to the vans")
+      expect tab.texts(css("h1")) == ["Petal"]
+    }
+  })
+}
+
 test "a route that a colleague has changed isn't overwritten from an old screen" {
   play(() => {
     crust = bakery()
