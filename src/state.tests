@@ -50,16 +50,39 @@ fn tx_of(user_id: Str) -> saved_state.Tx {
   saved_state.fake_tx(user_id, march(6).start_of_day(), role.rank())
 }
 
-fn broken_rule(user_id: Str, van: Van = bakery_van(), make_edit: fn(edit State)) -> Text? {
-  var after = state_with(van), tx = tx_of(user_id)
-  before = copy after
+// The rules for vans refuse some bad swaps too, which would hide a gap in those for swaps.
+type Rules = every_rule | swap_rules_alone
+
+// Makes the edit in this transaction, and returns the first rule that's broken.
+fn run_edit(
+  take tx: saved_state.Tx,
+  before: State,
+  rules: Rules = :every_rule,
+  make_edit: fn(edit State),
+) -> Text? {
+  var after = copy before
   make_edit(edit after)
-  saved_state.run_rules(before, after, edit tx)
+  match rules {
+    :every_rule => saved_state.run_rules(before, after, edit tx)
+    :swap_rules_alone => {
+      tx.skip_proof()
+      swap_rules.keep_swaps_fair(before, after, edit tx)
+    }
+  }
+
   tx.broken_rule.map(error => Text(error.text()))
 }
 
+fn broken_rule(
+  user_id: Str,
+  before: State = state_with(bakery_van()),
+  make_edit: fn(edit State),
+) -> Text? {
+  run_edit(tx_of(user_id), before, make_edit)
+}
+
 fn is_allowed(user_id: Str, van: Van = bakery_van(), make_edit: fn(edit State)) -> Bool {
-  broken_rule(user_id, van, make_edit) is none
+  broken_rule(user_id, state_with(van), make_edit) is none
 }
 
 // The bakery's van, with a new reading that this user has entered.
@@ -70,8 +93,13 @@ fn read_by(author_id: Str, kind: ReadingKind = :routine, day: Int = 6) -> Van {
   van
 }
 
+// `van` takes the place of the bakery's.
+fn broken_by_saving(user_id: Str, before: State, van: Van) -> Text? {
+  broken_rule(user_id, before, db => db.put_van("van", "bakery", van))
+}
+
 fn may_save(user_id: Str, van: Van) -> Bool {
-  is_allowed(user_id, db => db.put_van("van", "bakery", van))
+  broken_by_saving(user_id, state_with(bakery_van()), van) is none
 }
 
 test "only staff can set someone else's name" {
@@ -116,13 +144,11 @@ test "only the depot links someone to a business" {
 
 test "staff aren't linked to a business, whether the link or the role comes first" {
   (role, was_linked) = (each(Role.all), each(true, false))
-  var before = State {}, after = State {}, tx = tx_of("dee")
+  var before = State {}, tx = tx_of("dee")
   id = new_account(edit tx, "bo", role)
   if was_linked { before.contacts.put(id, "bakery") }
-  after.contacts.put(id, "bakery")
-  saved_state.run_rules(before, after, edit tx)
 
-  broken = tx.broken_rule.map(error => Text(error.text()))
+  broken = run_edit(tx, before, db => db.contacts.put(id, "bakery"))
   if role == :member {
     expect broken is none
   } else if was_linked {
@@ -147,9 +173,8 @@ test "no invitation outlasts its sender's being disabled or demoted" {
   }
 
   db.inviters.put("gus", Inviter { id, rank: Role.staff.rank() })
-  saved_state.run_rules(db, db, edit tx)
 
-  broken = tx.broken_rule.map(error => Text(error.text()))
+  broken = run_edit(tx, db, _ => {})
   if is_disabled or role == :member {
     expect broken == "no invitation outlasts its sender's being disabled or demoted"
   } else {
@@ -174,8 +199,7 @@ test "an invitation's sender isn't forgotten while it can still be accepted" {
     members.withdraw_invitation(edit tx, id, members.allowed_by_app(), database)
   }
 
-  saved_state.run_rules(before, State {}, edit tx)
-  expect tx.broken_rule.map(error => Text(error.text()))
+  expect run_edit(tx, before, db => db.inviters.remove(id))
     == if is_withdrawn { none } else { some(names_its_sender) }
 }
 
@@ -328,7 +352,7 @@ test "only its customer corrects a route, which keeps its first day and the earl
   }
 
   rewritten = each(Van { ..mended, past_routes: [] }, Van { ..mended, route_after: march(2) })
-  expect broken_rule("ann", van, db => db.put_van("van", "bakery", rewritten)) == route_dates
+  expect broken_by_saving("ann", state_with(van), rewritten) == route_dates
 }
 
 // ## Days off the road
@@ -337,34 +361,30 @@ const own_days_off = "only its customer changes a van's days off, and none up to
 
 fn booked(bookings: [(Int, Int)]) -> Van { Van { ..bakery_van(), days_off: off_on(bookings) } }
 
-fn broken_by_saving(user_id: Str, was: Van, now: Van) -> Text? {
-  broken_rule(user_id, was, db => db.put_van("van", "bakery", now))
-}
-
 test "only its customer books or cancels a van's days off" {
   (was, now) = (booked([(5, 8)]), booked(each([(5, 8), (9, 9)], [(5, 6)])))
-  expect broken_by_saving("ann", was, now) is none
-  expect broken_by_saving(each("dee", "ada"), was, now) == own_days_off
-  expect broken_by_saving("flo", was, now) is not none
+  expect broken_by_saving("ann", state_with(was), now) is none
+  expect broken_by_saving(each("dee", "ada"), state_with(was), now) == own_days_off
+  expect broken_by_saving("flo", state_with(was), now) is not none
 }
 
 test "no day up to today is booked or freed" {
-  expect broken_by_saving("ann", booked([]), booked([(7, 7)])) is none
-  expect broken_by_saving("ann", booked([(7, 7)]), booked([])) is none
+  expect broken_by_saving("ann", state_with(booked([])), booked([(7, 7)])) is none
+  expect broken_by_saving("ann", state_with(booked([(7, 7)])), booked([])) is none
 
   (one, other) = (
     booked([(2, 2), (5, 8)]),
     booked(each([(2, 2)], [(5, 8)], [(2, 2), (5, 5)], [(2, 2), (6, 8)], [(2, 3), (5, 8)])),
   )
 
-  expect broken_by_saving("ann", one, other) == own_days_off
-  expect broken_by_saving("ann", other, one) == own_days_off
-  expect broken_by_saving("ann", booked([]), booked([(6, 7)])) == own_days_off
+  expect broken_by_saving("ann", state_with(one), other) == own_days_off
+  expect broken_by_saving("ann", state_with(other), one) == own_days_off
+  expect broken_by_saving("ann", state_with(booked([])), booked([(6, 7)])) == own_days_off
 }
 
 test "a booking isn't lost along with a change of route or a reading" {
   now = each(bakery_van().with_route(daily(5), march(6)), read_by("ann"))
-  expect broken_by_saving("ann", booked([(8, 10)]), now) == own_days_off
+  expect broken_by_saving("ann", state_with(booked([(8, 10)])), now) == own_days_off
 }
 
 // ## One van's hires
@@ -376,34 +396,34 @@ test "a van's next hire starts no lower and no earlier than its last one ended" 
   expect is_allowed("dee", ended, db => db.put_van("next", "florist", new_hire("ab12cde")))
 
   next = each(new_hire("ab12cde", miles: 5_499), new_hire("ab12cde", day: 4))
-  expect broken_rule("dee", ended, db => db.put_van("next", "florist", next)) == in_turn
+  expect broken_rule("dee", state_with(ended), db => db.put_van("next", "florist", next)) == in_turn
 }
 
 test "a van isn't hired out again until its final reading is confirmed" {
   still_open = read_at(bakery_van(), 5, 5_500, each(:routine, :hand_back))
   next = new_hire(each("AB12 CDE", "AB12\u{a0}CDE"))
-  expect broken_rule("dee", still_open, db => db.put_van("next", "florist", next)) == in_turn
+  expect broken_rule("dee", state_with(still_open), db => db.put_van("next", "florist", next))
+    == in_turn
 }
 
-// The rule that an admin breaks by changing the bakery's van, while the florist has `other`.
-fn broken_beside(other_id: Str, other: Van, was: Van, now: Van) -> Text? {
-  var after = state_with(was), tx = tx_of("ada")
-  after.put_van(other_id, "florist", other)
-  before = copy after
-  after.put_van("van", "bakery", now)
-  saved_state.run_rules(before, after, edit tx)
-  tx.broken_rule.map(error => Text(error.text()))
+// The bakery has `van`, and the florist has `other`.
+fn state_with_both(van: Van, other_id: Str, other: Van) -> State {
+  var db = state_with(van)
+  db.put_van(other_id, "florist", other)
+  db
 }
 
 test "a handover isn't corrected to below the van's last final reading" {
   (ended, next) = (read_at(bakery_van(), 5, 5_450, :final), new_hire("ab12cde"))
-  expect broken_beside("ended", ended, next, corrected(next, 5_450, "ada")) is none
-  expect broken_beside("ended", ended, next, corrected(next, 5_449, "ada"))
+  before = state_with_both(next, "ended", ended)
+  expect broken_by_saving("ada", before, corrected(next, 5_450, "ada")) is none
+  expect broken_by_saving("ada", before, corrected(next, 5_449, "ada"))
     == "a handover isn't corrected to below the van's last final reading"
 }
 
 fn may_reopen(ended: Van, other_id: Str, other: Van) -> Bool {
-  broken = broken_beside(other_id, other, ended, reopened(ended)) else return true
+  before = state_with_both(ended, other_id, other)
+  broken = broken_by_saving("ada", before, reopened(ended)) else return true
   expect broken == "a confirmed hire never changes while its van has a later one"
   false
 }
@@ -427,7 +447,8 @@ test "changing a registration doesn't take a van's odometer backward" {
   renamed = spare_van("AB12 CDE")
   for (miles, expected) in [(5_000, none), (5_001, some(Text(in_turn)))] {
     ended = read_at(sample_van(), 1, miles, :final)
-    expect broken_rule("dee", ended, db => db.put_van("spare", "bakery", renamed)) == expected
+    expect broken_rule("dee", state_with(ended), db => db.put_van("spare", "bakery", renamed))
+      == expected
   }
 }
 
@@ -482,8 +503,8 @@ fn give_routes(edit db: State, swap: AdoptedSwap, day: Date = march(6)) {
   }
 }
 
-fn force_swap(edit db: State, swap: AdoptedSwap) {
-  give_routes(edit db, swap)
+fn force_swap(edit db: State, swap: AdoptedSwap, day: Date = march(6)) {
+  give_routes(edit db, swap, day)
   record(edit db, swap)
 }
 
@@ -502,28 +523,25 @@ test "a swap changes both routes, and only of its customer's vans" {
   expect broken_rule("ann", db => record(edit db, honest_swap())) == trades_routes
 }
 
-// The rules for vans refuse some bad swaps too, which would hide a gap in those for swaps.
-fn broken_swap_rule(user_id: Str, swap: AdoptedSwap) -> Text? {
-  var after = state_with(bakery_van()), tx = tx_of(user_id)
-  before = copy after
-  give_routes(edit after, swap, swap.date)
-  record(edit after, swap)
-  tx.skip_proof()
-  swap_rules.keep_swaps_fair(before, after, edit tx)
-  tx.broken_rule.map(error => Text(error.text()))
+// Its routes change on the day that its record gives.
+fn broken_by_adopting(user_id: Str, swap: AdoptedSwap) -> Text? {
+  before = state_with(bakery_van())
+  run_edit(tx_of(user_id), before, :swap_rules_alone, db => force_swap(edit db, swap, swap.date))
 }
 
 test "the rules for swaps don't rely on those for vans" {
-  expect broken_swap_rule("ann", honest_swap()) is none
-  expect broken_swap_rule("flo", AdoptedSwap { ..honest_swap(), author_id: "flo" }) == trades_routes
+  expect broken_by_adopting("ann", honest_swap()) is none
+  expect broken_by_adopting("flo", AdoptedSwap { ..honest_swap(), author_id: "flo" })
+    == trades_routes
 
   flowers = SwappedVan { id: "flowers", registration: "SP2", new_route: daily(100) }
-  expect broken_swap_rule("ann", AdoptedSwap { ..honest_swap(), second: flowers }) == trades_routes
+  expect broken_by_adopting("ann", AdoptedSwap { ..honest_swap(), second: flowers })
+    == trades_routes
 
   itself = SwappedVan { id: "van", registration: "AB12 CDE", new_route: daily(100) }
-  expect broken_swap_rule("ann", AdoptedSwap { ..honest_swap(), first: itself, second: itself })
+  expect broken_by_adopting("ann", AdoptedSwap { ..honest_swap(), first: itself, second: itself })
     == trades_routes
-  expect broken_swap_rule("ann", AdoptedSwap { ..honest_swap(), date: march(each(5, 7)) })
+  expect broken_by_adopting("ann", AdoptedSwap { ..honest_swap(), date: march(each(5, 7)) })
     == "a swap is recorded under its customer, its day and its author"
 }
 
@@ -568,13 +586,14 @@ test "a van that's handed back or due back isn't swapped" {
   var due = bakery_van()
   due.terms.end_date = march(6)
   van = each(due, read_at(bakery_van(), 6, 5_500, :hand_back))
-  expect broken_rule("ann", van, db => force_swap(edit db, honest_swap())) == trades_routes
+  expect broken_rule("ann", state_with(van), db => force_swap(edit db, honest_swap()))
+    == trades_routes
 }
 
 test "a swap has a last day, from tomorrow to the earlier end date" {
-  expect broken_swap_rule("ann", AdoptedSwap { ..honest_swap(), last_day: march(31) }) is none
+  expect broken_by_adopting("ann", AdoptedSwap { ..honest_swap(), last_day: march(31) }) is none
   last_day: Date? = each(none, some(march(6)), some(march(32)))
-  expect broken_swap_rule("ann", AdoptedSwap { ..honest_swap(), last_day }) == trades_routes
+  expect broken_by_adopting("ann", AdoptedSwap { ..honest_swap(), last_day }) == trades_routes
 }
 
 test "a swap's record has the routes and the vans that were really swapped" {
@@ -614,15 +633,19 @@ test "a swap lowers its customer's projected charge, by just what its record say
   var pointless = AdoptedSwap { ..honest_swap(), saving: each(0, 1) }
   pointless.second.new_route = daily(10)
   within_allowance = sample_van(daily(10))
-  expect broken_rule("ann", within_allowance, db => force_swap(edit db, pointless)) == saves_money
+  expect broken_rule("ann", state_with(within_allowance), db => force_swap(edit db, pointless))
+    == saves_money
 }
 
 // The other rules leave two ways to lose miles: a clock that has been put back, and days off.
 test "a swap moves miles, and never loses any" {
   read_tomorrow = read_at(bakery_van(), 7, 5_600)
   swap = AdoptedSwap { ..honest_swap(), saving: 9_000 }
-  expect broken_rule("ann", each(read_tomorrow, booked([(7, 7)])), db => force_swap(edit db, swap))
-    == "a swap moves miles, and never loses any"
+  expect broken_rule(
+    "ann",
+    state_with(each(read_tomorrow, booked([(7, 7)]))),
+    db => force_swap(edit db, swap),
+  ) == "a swap moves miles, and never loses any"
 }
 
 test "a swap changes no other van" {
@@ -641,15 +664,11 @@ const in_step = "both vans of a swap get their routes back, on the same day"
 const cut_short =
   "a swap begins with its record, and is only cut short by its customer or a van's going back"
 
-// The rule that this user breaks, while the bakery's van and its spare are swapped through 16
-// March.
-fn broken_in_swap(user_id: Str, make_edit: fn(edit State)) -> Text? {
-  var after = state_with(bakery_van()), tx = tx_of(user_id)
-  force_swap(edit after, honest_swap())
-  before = copy after
-  make_edit(edit after)
-  saved_state.run_rules(before, after, edit tx)
-  tx.broken_rule.map(error => Text(error.text()))
+// The bakery's van and its spare are swapped through 16 March.
+fn state_in_swap() -> State {
+  var db = state_with(bakery_van())
+  force_swap(edit db, honest_swap())
+  db
 }
 
 fn move_last_day(edit db: State, ids: [Str], day: Int) {
@@ -666,14 +685,15 @@ fn move_end_date(edit db: State, day: Int) {
 }
 
 test "both vans get their routes back on the same day" {
-  expect broken_in_swap("ann", db => move_last_day(edit db, ["van", "spare"], 6)) is none
+  expect broken_rule("ann", state_in_swap(), db => move_last_day(edit db, ["van", "spare"], 6))
+    is none
   id = each("van", "spare")
-  expect broken_in_swap("ann", db => move_last_day(edit db, [id], 6)) == in_step
+  expect broken_rule("ann", state_in_swap(), db => move_last_day(edit db, [id], 6)) == in_step
 }
 
 test "a route that's altered in a swap returns to its own van as altered" {
   (alters_taken, alters_returned) = (each(true, false), each(true, false))
-  broken = broken_in_swap("ann", db => {
+  broken = broken_rule("ann", state_in_swap(), db => {
     if alters_taken {
       edit_van(edit db, "spare", van => van.with_current_corrected(daily(120), march(6)))
     }
@@ -687,10 +707,10 @@ test "a route that's altered in a swap returns to its own van as altered" {
 }
 
 test "a swap doesn't outlast either van" {
-  expect broken_in_swap("dee", db => move_end_date(edit db, 16)) is none
-  expect broken_in_swap("dee", db => move_end_date(edit db, 15)) == in_step
+  expect broken_rule("dee", state_in_swap(), db => move_end_date(edit db, 16)) is none
+  expect broken_rule("dee", state_in_swap(), db => move_end_date(edit db, 15)) == in_step
   handed_back = read_by("ann", :hand_back).odometer
-  expect broken_in_swap("ann", db => edit_van(edit db, "van", van => Van {
+  expect broken_rule("ann", state_in_swap(), db => edit_van(edit db, "van", van => Van {
     ..van,
     odometer: handed_back,
   })) == in_step
@@ -698,7 +718,7 @@ test "a swap doesn't outlast either van" {
 
 test "the depot cuts a swap short only to a new end date, or to today if that has passed" {
   (end_date, last_day) = (each(3, 10, 31), each(5, 6, 9, 10, 17))
-  broken = broken_in_swap("dee", db => {
+  broken = broken_rule("dee", state_in_swap(), db => {
     move_end_date(edit db, end_date)
     move_last_day(edit db, ["van", "spare"], last_day)
   })
@@ -707,15 +727,21 @@ test "the depot cuts a swap short only to a new end date, or to today if that ha
 }
 
 test "a customer ends a swap today, and on no other day" {
-  expect broken_in_swap("ann", db => move_last_day(edit db, ["van", "spare"], each(7, 17)))
-    == cut_short
-  expect broken_in_swap(each("ann", "flo"), db => move_last_day(edit db, ["van", "spare"], 5))
-    is not none
+  expect broken_rule(
+    "ann",
+    state_in_swap(),
+    db => move_last_day(edit db, ["van", "spare"], each(7, 17)),
+  ) == cut_short
+  expect broken_rule(
+    each("ann", "flo"),
+    state_in_swap(),
+    db => move_last_day(edit db, ["van", "spare"], 5),
+  ) is not none
 }
 
 test "a swap doesn't begin without its record, or lose its swap back" {
   expect broken_rule("ann", db => give_routes(edit db, honest_swap())) == cut_short
-  for_good = broken_in_swap("ann", db => {
+  for_good = broken_rule("ann", state_in_swap(), db => {
     for id in ["van", "spare"] {
       edit_van(edit db, id, van => van.without_swap_back(march(6)))
     }
@@ -730,11 +756,8 @@ test "no van is in two running swaps" {
     second: SwappedVan { id: "third", registration: "SP3", new_route: daily(100) },
   }
 
-  var after = state_with(bakery_van()), tx = tx_of("ann")
-  give_routes(edit after, honest_swap())
-  before = copy after
-  force_swap(edit after, second)
-  tx.skip_proof()
-  swap_rules.keep_swaps_fair(before, after, edit tx)
-  expect tx.broken_rule.map(error => Text(error.text())) == trades_routes
+  var before = state_with(bakery_van())
+  give_routes(edit before, honest_swap())
+  expect run_edit(tx_of("ann"), before, :swap_rules_alone, db => force_swap(edit db, second))
+    == trades_routes
 }
