@@ -3,13 +3,12 @@ import calls { Seen }
 import fields
 import time { Date }
 import server/backend { Tx }
-import ./access { Hire }
-import ./days_off { Booking, DaysOff }
+import ./access
+import ./days_off { Booking }
 import ./depot_time
-import ./running_swaps
 import ./state { State, inside }
 import ./van { Van }
-import ./van_rules { only_rebooks_days_to_come }
+import ./van_edits
 
 pub data ListedBooking { key first_day: Date, last_day: Date }
 
@@ -52,7 +51,8 @@ export mutation add(edit db: State, edit tx: Tx, id: Text, first_day: Date, last
   }
 
   today = depot_time.today(tx.now)
-  save(edit db, hire, hire.van.days_off.with_booking(first_day, last_day, today), today)
+  booked = hire.van.days_off.with_booking(first_day, last_day, today)
+  van_edits.save_days_off(edit db, hire, booked, today)
 }
 
 export mutation cancel(edit db: State, edit tx: Tx, id: Text, seen: Seen<ListedBooking>) {
@@ -70,18 +70,5 @@ export mutation cancel(edit db: State, edit tx: Tx, id: Text, seen: Seen<ListedB
   today = depot_time.today(tx.now)
   at = hire.van.days_off.bookings.find_where(it => it.through > today and listed(it) == seen.value)
     else fail calls.invalid("That booking has been cancelled, or has no days still to come.")
-  save(edit db, hire, hire.van.days_off.with_cancelled(at, today), today)
-}
-
-// Any running swap carries on, and its other van doesn't change.
-fn save(edit db: State, hire: Hire, days_off: DaysOff, today: Date) {
-  proved require db.has_van(hire.id, hire.business_id, hire.van)
-  proved require only_rebooks_days_to_come(hire.van, Van { ..hire.van, days_off }, today)
-  claim db.has_van(hire.id, hire.business_id, Van { ..hire.van, days_off })
-    and db.vans.differs_only_at((old db).vans, hire.id)
-  claim running_swaps.is_lawful(old db, db, hire.id, today, is_depot: false)
-
-  spec saved = db
-  db.put_van(hire.id, hire.business_id, Van { ..hire.van, days_off })
-  proof running_swaps.rebooking_is_lawful(saved, db, hire, Van { ..hire.van, days_off }, today)
+  van_edits.save_days_off(edit db, hire, hire.van.days_off.with_cancelled(at, today), today)
 }

@@ -8,9 +8,9 @@ import ./businesses
 import ./depot_time
 import ./odometer { Odometer, Reading }
 import ./plate_rules
-import ./running_swaps
 import ./state { State, inside }
 import ./van { Van }
+import ./van_edits
 
 export mutation open(
   staff: Staff,
@@ -47,7 +47,7 @@ export mutation change_terms(
   check_terms(db, viewer, id, changed, hire.van.odometer.first())
   van = Van { ..hire.van, terms: changed }
   spec before = db
-  running_swaps.save_hire(edit db, viewer, hire, van, depot_time.today(tx.now))
+  van_edits.save_hire(edit db, viewer, hire, van, depot_time.today(tx.now))
   proof others_still_end_by(before, db, hire, changed.plate_key(), van.odometer.first())
   changed
 }
@@ -136,10 +136,10 @@ proof fn others_still_end_by(
   plate_key: Str,
   handover: Reading,
 ) {
-  require running_swaps.changes_only_the_pair(before, after, hire)
+  require van_edits.changes_only_the_pair(before, after, hire)
   require if hire.van.stints.last() is some(stint) and stint.partner_id != hire.id {
     identical(after.vans.row(stint.partner_id), before.vans.row(stint.partner_id))
-      or running_swaps.keeps_its_hire(before, after, stint.partner_id, hire.business_id)
+      or van_edits.keeps_its_hire(before, after, stint.partner_id, hire.business_id)
   }
 
   claim if plate_rules.others_end_by(before, hire.id, plate_key, handover) {

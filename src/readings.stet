@@ -9,9 +9,9 @@ import ./account
 import ./depot_time
 import ./odometer { Reading, ReadingKind }
 import ./plate_rules
-import ./running_swaps
 import ./state { State }
 import ./van { Van }
+import ./van_edits
 
 pub data ListedReading {
   key id: Text,
@@ -59,7 +59,7 @@ pub fn record(edit db: State, tx: Tx, hire: Hire, reading: Reading) {
 
   today = depot_time.today(tx.now)
   changed = Van { ..hire.van, odometer: hire.van.odometer.with_reading(reading, today) }
-  running_swaps.save_hire(edit db, access.as_author(db, tx), hire, changed, today)
+  van_edits.save_hire(edit db, access.as_author(db, tx), hire, changed, today)
 }
 
 // A van's latest reading, as the depot saw it. `number` tells apart two that are otherwise alike.
@@ -82,7 +82,7 @@ export mutation strike_latest(
   hire = access.hire_to_change(db, viewer, id)
   seen.check_unchanged(latest_of(hire.van))
   mended = Van { ..hire.van, odometer: hire.van.odometer.with_latest_struck() }
-  running_swaps.save_hire(edit db, viewer, hire, mended, depot_time.today(tx.now))
+  van_edits.save_hire(edit db, viewer, hire, mended, depot_time.today(tx.now))
 }
 
 // ## Correcting a handover

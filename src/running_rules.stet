@@ -7,7 +7,7 @@ import server/saved_state { Tx }
 import ./depot_time
 import ./roles { Role }
 import ./state { State, inside }
-import ./van { Van, are_paired }
+import ./van { are_paired }
 import ./van_rules
 
 pub fn keep_swaps_in_step(before: State, after: State, edit tx: Tx) {

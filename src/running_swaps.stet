@@ -1,20 +1,17 @@
-// Swaps that have been adopted, and whose last day hasn't arrived. Money is in pence.
+// Listing the swaps whose last day hasn't arrived, and ending one early. Money is in pence.
 import calls { Seen }
 import fields
 import time { Date }
 import server/backend { Tx }
 import ../share/route { Route }
-import ./access { Hire, Viewer }
+import ./access { Hire }
 import ./businesses
 import ./days_off { drive_the_same }
 import ./depot_time
-import ./running_rules { keeps_its_last_day, stays_in_step }
 import ./state { State, inside }
 import ./summary
 import ./van { Van, are_paired, trades_back }
-import ./van_rules { keeps_route_dates, only_cuts_a_swap_short }
-
-part running_proof
+import ./van_edits
 
 // `route` is the one that the van has taken, as it stands.
 pub data Party { van_id: Text, registration: Text, route: Route }
@@ -92,7 +89,7 @@ export mutation end(edit db: State, edit tx: Tx, id: Text, seen: Seen<Ending>) {
     fail calls.invalid("This swap isn't running, so it can't be ended.")
   }
 
-  second = partner_of(db, viewer, first, today)
+  second = van_edits.partner_of(db, viewer, first, today)
   if not ending_keeps_miles(first.van, second.van, today) {
     fail calls.invalid(
       "Ending this swap would add or lose miles, because of days off the road. "
@@ -109,7 +106,7 @@ export mutation end(edit db: State, edit tx: Tx, id: Text, seen: Seen<Ending>) {
   )
 
   spec saved = db
-  cut_short(edit db, first, first.van, second, today, today)
+  van_edits.cut_short(edit db, first, first.van, second, today, today)
   proof ends_as_shown(saved, db, id, first, second, seen.value, today)
 }
 
@@ -149,110 +146,49 @@ spec fn has_left(was: Van, now: Van, swap_id: Str, today: Date) -> Bool {
 
 spec fn saved_van(db: State, id: Str) -> Van? { inside(try db.vans.row(id)) }
 
-// ## Keeping both vans in step
+// ## Lemmas
 
-// The other van of a running swap. They're only out of step if the server's clock has been put
-// back.
-fn partner_of(db: State, viewer: Viewer, hire: Hire, today: Date) -> Hire {
-  claim if succeeds {
-    db.has_van(result.id, hire.business_id, result.van)
-      and result.business_id == hire.business_id
-      and result.van.stage() == :on_hire
-      and are_paired(hire.id, hire.van, result.id, result.van, today)
+proof fn ends_as_shown(
+  before: State,
+  after: State,
+  swap_id: Str,
+  a: Hire,
+  b: Hire,
+  shown: Ending,
+  today: Date,
+) {
+  require van_edits.may_cut_short(before, a, a.van, b, today, today)
+    and a.van.running_swap(today)?.swap_id == swap_id
+  require after.has_van(a.id, a.business_id, a.van.with_swap_cut_short(today, today))
+  require after.has_van(b.id, a.business_id, b.van.with_swap_cut_short(today, today))
+  require every id: Text {
+    id == a.id or id == b.id or identical(after.vans.row(id), before.vans.row(id))
   }
 
-  stint = hire.van.running_swap(today) else panic("only a van in a running swap has a partner")
-  partner = access.hire(db, viewer, stint.partner_id)
-  if partner.business_id != hire.business_id
-      or not are_paired(hire.id, hire.van, partner.id, partner.van, today) {
-    fail calls.invalid(
-      "This swap has changes dated after today, so the server's clock must be wrong."
-    )
-  }
-
-  partner
-}
-
-// Saves a hire whose readings or terms have changed. A swap can't outlast either of its vans, so
-// that may cut it short for both.
-pub fn save_hire(edit db: State, viewer: Viewer, hire: Hire, changed: Van, today: Date) {
-  proved require db.has_van(hire.id, hire.business_id, hire.van)
-    and is_with_same_routes(changed, hire.van, today)
-  claim if succeeds {
-    db.vans.row(hire.id) is some(row)
-      and row.owner == hire.business_id
-      and identical(inside(row).terms, changed.terms)
-      and identical(inside(row).odometer, changed.odometer)
-      and identical(inside(row).days_off, changed.days_off)
-      and is_lawful(old db, db, hire.id, today, is_depot: true)
-      and is_lawful(old db, db, hire.id, today, is_depot: false)
-  }
-
-  claim changes_only_the_pair(old db, db, hire)
-  claim if succeeds and hire.van.stints.last() is some(stint) and stint.partner_id != hire.id {
-    identical(db.vans.row(stint.partner_id), (old db).vans.row(stint.partner_id))
-      or (keeps_its_hire(old db, db, stint.partner_id, hire.business_id)
-        and is_lawful(old db, db, stint.partner_id, today, is_depot: true)
-        and is_lawful(old db, db, stint.partner_id, today, is_depot: false))
-  }
-
-  last_day = changed.out_until(today)
-  spec saved = db
-  if changed.running_swap(today) is some(stint) and last_day < stint.last_day {
-    cut_short(edit db, hire, changed, partner_of(db, viewer, hire, today), today, last_day)
-  } else {
-    db.put_van(hire.id, hire.business_id, changed)
-    proof carrying_on_is_lawful(saved, db, hire, changed, today)
-  }
-}
-
-// `changed` is the first van, with any new readings or terms.
-fn cut_short(edit db: State, a: Hire, changed: Van, b: Hire, today: Date, last_day: Date) {
-  proved require may_cut_short(db, a, changed, b, today, last_day)
-  claim db.has_van(a.id, a.business_id, changed.with_swap_cut_short(today, last_day))
-  claim db.has_van(b.id, a.business_id, b.van.with_swap_cut_short(today, last_day))
-  claim every id: Text {
-    id == a.id or id == b.id or identical(db.vans.row(id), (old db).vans.row(id))
-  }
-
-  claim is_lawful(old db, db, a.id, today, is_depot: false)
-    and is_lawful(old db, db, b.id, today, is_depot: false)
-  claim if last_day == changed.out_until(today) {
-    is_lawful(old db, db, a.id, today, is_depot: true)
-      and is_lawful(old db, db, b.id, today, is_depot: true)
-  }
+  require ending_keeps_miles(a.van, b.van, today)
+  require shown.after == shown.before + cost_of_ending(a.van, today) + cost_of_ending(b.van, today)
+  claim has_ended(before, after, swap_id, a.id, shown, today)
 
   (new_a, new_b) =
-    (changed.with_swap_cut_short(today, last_day), b.van.with_swap_cut_short(today, last_day))
-  spec saved = db
-  db.put_both(a, new_a, b, new_b)
-  proof cutting_short_is_lawful(saved, db, a, changed, b, new_a, new_b, today, last_day)
+    (a.van.with_swap_cut_short(today, today), b.van.with_swap_cut_short(today, today))
+  prove has_left(a.van, new_a, swap_id, today) and has_left(b.van, new_b, swap_id, today)
 }
 
-// Saves a hire whose current route has been changed or corrected. If that's another van's, it will
-// return to it as altered.
-pub fn save_route(edit db: State, viewer: Viewer, hire: Hire, altered: Van, today: Date) {
-  proved require db.has_van(hire.id, hire.business_id, hire.van)
-    and is_altered(altered, hire.van, today)
-  claim if succeeds {
-    db.has_van(hire.id, hire.business_id, altered)
-      and is_lawful(old db, db, hire.id, today, is_depot: false)
+// Only a day that's left on which just one van is off can stop an ending, so cancelling clears the
+// way.
+pub proof fn ends_freely_without_days_off(a: Hire, b: Hire, today: Date) {
+  require are_paired(a.id, a.van, b.id, b.van, today)
+  require every day in today.day_number() + 1..=a.van.route_after.day_number() {
+    a.van.days_off.has(day) == b.van.days_off.has(day)
   }
 
-  claim changes_only_the_pair(old db, db, hire)
-  claim if succeeds and hire.van.stints.last() is some(stint) and stint.partner_id != hire.id {
-    identical(db.vans.row(stint.partner_id), (old db).vans.row(stint.partner_id))
-      or (hire.van.is_in_swap(today)
-        and keeps_its_hire(old db, db, stint.partner_id, hire.business_id)
-        and is_lawful(old db, db, stint.partner_id, today, is_depot: false))
-  }
+  claim if ending_keeps_miles(a.van, b.van, today) returns keeps_miles { keeps_miles }
 
-  spec saved = db
-  if hire.van.is_in_swap(today) and altered.current_route(today) is some(route) {
-    partner = partner_of(db, viewer, hire, today)
-    db.put_both(hire, altered, partner, partner.van.with_route_corrected(route))
-    proof passing_on_is_lawful(saved, db, hire, altered, partner, route, today)
-  } else {
-    db.put_van(hire.id, hire.business_id, altered)
+  if a.van.route is some(route_a) and b.van.route is some(route_b) {
+    trades_back(a.van, a.van.with_swap_cut_short(today, today), route_a, route_b, today)
+    trades_back(b.van, b.van.with_swap_cut_short(today, today), route_b, route_a, today)
+    (after, through) = (today.day_number(), a.van.route_after.day_number())
+    drive_the_same(a.van.days_off, b.van.days_off, route_a, after, through)
+    drive_the_same(a.van.days_off, b.van.days_off, route_b, after, through)
   }
 }

@@ -6,12 +6,12 @@ import server/backend { Tx }
 import ./access { Hire, Viewer }
 import ./account
 import ./depot_time
-import ./running_swaps
 import ./state { AdoptedSwap, State, SwappedVan, inside }
 import ./swap_rules
 import ./swap_search
 import ./suggestions { Side, Suggestion, route_of }
 import ./van { Stint, Van, are_paired }
+import ./van_edits
 import ./van_rules { keeps_route_dates }
 
 export mutation adopt(edit db: State, edit tx: Tx, seen: Seen<Suggestion>) {
@@ -107,12 +107,12 @@ fn carry_out(edit db: State, a: Hire, b: Hire, best: Suggestion, id: Str, swap: 
   claim swap_rules.is_carried_out(old db, db, a.business_id, id, swap)
   claim swap_rules.saves_what_it_says(old db, db, swap)
   claim swap_rules.loses_no_miles(old db, db, swap)
-  claim running_swaps.keeps_its_hire(old db, db, a.id, a.business_id)
-    and running_swaps.keeps_its_hire(old db, db, b.id, a.business_id)
+  claim van_edits.keeps_its_hire(old db, db, a.id, a.business_id)
+    and van_edits.keeps_its_hire(old db, db, b.id, a.business_id)
   claim best.first.has_come_true(db, swap.date, best.last_day)
   claim best.second.has_come_true(db, swap.date, best.last_day)
-  claim running_swaps.is_lawful(old db, db, a.id, swap.date, is_depot: false)
-  claim running_swaps.is_lawful(old db, db, b.id, swap.date, is_depot: false)
+  claim van_edits.is_lawful(old db, db, a.id, swap.date, is_depot: false)
+  claim van_edits.is_lawful(old db, db, b.id, swap.date, is_depot: false)
   claim every other: Text {
     other == a.id or other == b.id or identical(db.vans.row(other), (old db).vans.row(other))
   }
@@ -128,7 +128,7 @@ fn carry_out(edit db: State, a: Hire, b: Hire, best: Suggestion, id: Str, swap: 
   db.add_swap(id, a.business_id, swap)
   proof comes_true(best.first, a, b, new_a, of_a, swap.date, db)
   proof comes_true(best.second, b, a, new_b, of_b, swap.date, db)
-  proof running_swaps.pair_stays_in_step(saved, db, a, b, new_a, new_b, swap.date)
+  proof van_edits.pair_stays_in_step(saved, db, a, b, new_a, new_b, swap.date)
 }
 
 fn stint_with(partner: Hire, swap_id: Str, best: Suggestion) -> Stint {

@@ -9,9 +9,9 @@ import ./course { Course }
 import ./depot_time
 import ./readings { Handover, LatestReading }
 import ./returns { FinalReading }
-import ./running_swaps
 import ./state { State, inside }
 import ./summary { VanSummary }
+import ./van_edits
 
 pub data VanDetail {
   summary: VanSummary,
@@ -79,7 +79,7 @@ export mutation set_route(edit db: State, edit tx: Tx, id: Text, route: Edit<Rou
   chosen = route.over(current) else fail calls.invalid(needs_a_route)
   if chosen != current {
     changed = hire.van.with_current_changed(chosen, today)
-    running_swaps.save_route(edit db, viewer, hire, changed, today)
+    van_edits.save_route(edit db, viewer, hire, changed, today)
   }
 
   chosen
@@ -115,7 +115,7 @@ export mutation correct_route(
   seen_after.check_unchanged(hire.van.current_route_after(today))
   if hire.van.route is none { fail calls.invalid("This van has no route to correct.") }
   corrected = hire.van.with_current_corrected(chosen, today)
-  running_swaps.save_route(edit db, viewer, hire, corrected, today)
+  van_edits.save_route(edit db, viewer, hire, corrected, today)
   chosen
 }
 

@@ -1,5 +1,5 @@
-// Proves that each way of changing a running swap keeps the store's rules for routes and swaps.
-part of running_swaps
+// Proves that each way of editing a van keeps the store's rules for routes and swaps.
+part of van_edits
 
 // The change to this van keeps each of those rules. They build no list, so they're known to return,
 // and a caller can use this claim in full.
@@ -45,7 +45,7 @@ pub spec fn is_altered(altered: Van, was: Van, today: Date) -> Bool {
     and (was.current_route_after(today) > today or altered.current_route_after(today) <= today)
 }
 
-spec fn may_cut_short(
+pub spec fn may_cut_short(
   db: State,
   a: Hire,
   changed: Van,
@@ -195,13 +195,7 @@ proof fn passing_on_is_lawful(
 
 // ## New days off
 
-pub proof fn rebooking_is_lawful(
-  before: State,
-  after: State,
-  hire: Hire,
-  changed: Van,
-  today: Date,
-) {
+proof fn rebooking_is_lawful(before: State, after: State, hire: Hire, changed: Van, today: Date) {
   require before.has_van(hire.id, hire.business_id, hire.van)
   require after.has_van(hire.id, hire.business_id, changed)
     and after.vans.differs_only_at(before.vans, hire.id)
@@ -219,51 +213,4 @@ pub proof fn rebooking_is_lawful(
 
   prove stays_in_step(before, after, hire.id, today)
   prove keeps_route_dates(hire.van, changed, today)
-}
-
-// ## Ending a swap
-
-proof fn ends_as_shown(
-  before: State,
-  after: State,
-  swap_id: Str,
-  a: Hire,
-  b: Hire,
-  shown: Ending,
-  today: Date,
-) {
-  require may_cut_short(before, a, a.van, b, today, today)
-    and a.van.running_swap(today)?.swap_id == swap_id
-  require after.has_van(a.id, a.business_id, a.van.with_swap_cut_short(today, today))
-  require after.has_van(b.id, a.business_id, b.van.with_swap_cut_short(today, today))
-  require every id: Text {
-    id == a.id or id == b.id or identical(after.vans.row(id), before.vans.row(id))
-  }
-
-  require ending_keeps_miles(a.van, b.van, today)
-  require shown.after == shown.before + cost_of_ending(a.van, today) + cost_of_ending(b.van, today)
-  claim has_ended(before, after, swap_id, a.id, shown, today)
-
-  (new_a, new_b) =
-    (a.van.with_swap_cut_short(today, today), b.van.with_swap_cut_short(today, today))
-  prove has_left(a.van, new_a, swap_id, today) and has_left(b.van, new_b, swap_id, today)
-}
-
-// Only a day that's left on which just one van is off can stop an ending, so cancelling clears the
-// way.
-pub proof fn ends_freely_without_days_off(a: Hire, b: Hire, today: Date) {
-  require are_paired(a.id, a.van, b.id, b.van, today)
-  require every day in today.day_number() + 1..=a.van.route_after.day_number() {
-    a.van.days_off.has(day) == b.van.days_off.has(day)
-  }
-
-  claim if ending_keeps_miles(a.van, b.van, today) returns keeps_miles { keeps_miles }
-
-  if a.van.route is some(route_a) and b.van.route is some(route_b) {
-    trades_back(a.van, a.van.with_swap_cut_short(today, today), route_a, route_b, today)
-    trades_back(b.van, b.van.with_swap_cut_short(today, today), route_b, route_a, today)
-    (after, through) = (today.day_number(), a.van.route_after.day_number())
-    drive_the_same(a.van.days_off, b.van.days_off, route_a, after, through)
-    drive_the_same(a.van.days_off, b.van.days_off, route_b, after, through)
-  }
 }
