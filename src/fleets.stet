@@ -5,11 +5,12 @@ import server/backend { Now, Staff }
 import ./access { Viewer }
 import ./businesses { BusinessName }
 import ./depot_time
+import ./past_swaps { PastSwap }
 import ./running_swaps { RunningSwap }
 import ./state { State, inside }
 import ./suggestions { Suggestion }
 import ./summary { Totals, VanSummary }
-import ./swaps { PastSwap, ShortenedSwap }
+import ./swap_notices { ShortenedSwap }
 
 pub data Fleet {
   name: BusinessName,
@@ -50,8 +51,8 @@ pub fn fleet_of(db: State, viewer: Viewer, business_id: Str, today: Date) -> Fle
     vans,
     suggestion: suggestions.suggest(hires, today),
     running_swaps: running_swaps.list(db, hires, today),
-    past_swaps: swaps.history(db, viewer, business_id, hires),
-    cut_short: swaps.cut_short_lately(db, viewer, business_id, hires, today),
+    past_swaps: past_swaps.list(db, viewer, business_id, hires),
+    cut_short: swap_notices.cut_short_lately(db, viewer, business_id, hires, today),
     may_plan_routes: not viewer.is_depot(),
   }
 }

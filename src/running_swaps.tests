@@ -96,22 +96,6 @@ test "the vans of a running swap are left out, and are offered again on its last
   })
 }
 
-test "the notice to swap back gives no route to a van that won't be there" {
-  play(() => {
-    (crust, is_due) = (bakery_in_swap(today: 6), each(true, false))
-    bb22 = crust.van_id("BB22")
-    if is_due {
-      move_end_date(crust.depot, bb22, 6)
-    } else {
-      crust.ann.send(Server.readings.add(bb22, 5_500, march(6), is_hand_back: true))
-    }
-
-    state = if is_due { "is due back at" } else { "has gone back to" }
-    expect crust.ann.open_tab("/")
-      .is_visible("Swap back tomorrow. AA11 drives Coast. BB22 {state} the depot.")
-  })
-}
-
 test "a van's screen says which route it gets back, and when" {
   play(() => {
     crust = bakery_in_swap(today: each(13, 14))
@@ -363,19 +347,6 @@ test "days off that both vans share, or that are past or after the swap, don't s
     expect crust.miles() == [1_660, 1_340]
     end_first_swap(crust.ann)
     expect crust.miles() == [2_060, 940]
-  })
-}
-
-test "the notice to swap back says if a van is off the road tomorrow" {
-  play(() => {
-    var crust = bakery_in_swap(today: 1)
-    (aa11, bb22) = (crust.van_id("AA11"), crust.van_id("BB22"))
-    book(crust.ann, aa11, each(14, 15), 15)
-    book(crust.ann, bb22, 14, 14)
-    book(crust.ann, bb22, 16, 16)
-    crust.go_to(14)
-    expect crust.ann.open_tab("/")
-      .is_visible("Swap back tomorrow. AA11 is off the road, but has Coast. BB22 drives Town.")
   })
 }
 

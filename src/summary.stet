@@ -6,6 +6,7 @@ import ../share/terms { Terms }
 import ./access { Hire, Viewer }
 import ./businesses
 import ./state { State }
+import ./swap_notices
 import ./van { Stage, Van }
 
 // The route that a van in a running swap gets back, on the day after the swap's last. `partner` is
@@ -58,7 +59,7 @@ pub fn summarize(db: State, viewer: Viewer, hire: Hire, today: Date) -> VanSumma
     route: van.current_route(today),
     route_after: van.current_route_after(today),
     swap_back: swap_back_of(db, viewer, van, today),
-    swaps_back_tomorrow: swaps_back_tomorrow(van, today),
+    swaps_back_tomorrow: swap_notices.swaps_back_tomorrow(van, today),
     days_to_next_day_off: days_to_next_day_off(van, today),
     stage: van.stage(),
     days_left: time.days_between(today, van.terms.end_date),
@@ -77,12 +78,6 @@ fn swap_back_of(db: State, viewer: Viewer, van: Van, today: Date) -> SwapBack? {
   stint = try van.running_swap(today)
   partner = access.hire(db, viewer, stint.partner_id).van.terms.registration
   SwapBack { route: try van.route, last_day: stint.last_day, partner }
-}
-
-// A pair that has been swapped again just carries on.
-fn swaps_back_tomorrow(van: Van, today: Date) -> Bool {
-  next_partner = van.running_swap(today)?.partner_id
-  van.stints.any(stint => stint.last_day == today and stint.partner_id != next_partner)
 }
 
 fn days_to_next_day_off(van: Van, today: Date) -> Int? {

@@ -1,10 +1,8 @@
-// Adopting a swap of routes, and listing those that were adopted. Money is in pence.
+// Adopting a swap of routes. Money is in pence.
 import calls { Seen }
-import fields
 import time { Date }
 import server/backend { Tx }
 import ./access { Hire, Viewer }
-import ./account
 import ./depot_time
 import ./state { AdoptedSwap, State, SwappedVan, inside }
 import ./swap_rules
@@ -141,84 +139,6 @@ fn for_the_record(taker: Hire, giver: Hire) -> SwappedVan {
     registration: taker.van.terms.registration,
     new_route: route_of(giver.van),
   }
-}
-
-// ## Past swaps
-
-pub data Duty { registration: Text, route_name: Text }
-
-// `last_day` and `saving` are as they were promised. A swap that's for good has neither last day.
-pub data PastSwap {
-  key id: Text,
-  date: Date,
-  author: Text,
-  first: Duty,
-  second: Duty,
-  last_day: Date?,
-  real_last_day: Date?,
-  saving: Int,
-}
-
-pub PastSwap is fields.Fields
-
-pub fn history(db: State, viewer: Viewer, business_id: Str, hires: [Hire]) -> List<PastSwap> {
-  last_days = real_last_days(hires)
-  access.swaps_of(db, viewer, business_id).map(((id, swap)) => PastSwap {
-    id,
-    date: swap.date,
-    author: account.name_of(db, swap.author_id),
-    first: duty_of(swap.first),
-    second: duty_of(swap.second),
-    last_day: swap.last_day,
-    real_last_day: last_days.get(id),
-    saving: swap.saving,
-  })
-}
-
-// By the swap's id.
-fn real_last_days(hires: [Hire]) -> Map<Text, Date> {
-  Map.of(hires.flat_map(hire => hire.van.stints), stint => (stint.swap_id, stint.last_day))
-}
-
-fn duty_of(party: SwappedVan) -> Duty {
-  Duty { registration: party.registration, route_name: party.new_route.name }
-}
-
-// ## Swaps that were cut short
-
-// The customer is told until this many days after the real last day.
-const notice_days = 7
-
-// `first` and `second` are the vans' registrations.
-pub data ShortenedSwap { key id: Text, first: Text, second: Text, promised: Date, last_day: Date }
-
-// Newest first. Only a pair's latest swap counts, even if one of its vans is now on another hire.
-pub fn cut_short_lately(
-  db: State,
-  viewer: Viewer,
-  business_id: Str,
-  hires: [Hire],
-  today: Date,
-) -> List<ShortenedSwap> {
-  (terms, last_days) = (Map.of(hires, hire => (hire.id, hire.van.terms)), real_last_days(hires))
-  var shortened = List<ShortenedSwap>(), pairs = Set<List<Text>>()
-  for (id, swap) in access.swaps_of(db, viewer, business_id) {
-    (some(promised), some(last_day)) = (swap.last_day, last_days.get(id)) else continue
-    (some(first), some(second)) = (terms.get(swap.first.id), terms.get(swap.second.id))
-      else panic("a hire that has been in a swap isn't removed")
-    is_latest = pairs.add([first.plate_key(), second.plate_key()].sorted())
-    if is_latest and last_day < promised and time.days_between(last_day, today) <= notice_days {
-      shortened.push(ShortenedSwap {
-        id,
-        first: first.registration,
-        second: second.registration,
-        promised,
-        last_day,
-      })
-    }
-  }
-
-  shortened
 }
 
 // ## Lemmas

@@ -3,12 +3,12 @@ import icons { Icon }
 import extra/data_table
 import widgets/tabs
 import ../../src/fleets { Fleet }
-import ./cut_short { CutShortNotice }
+import ./past_swap_list { PastSwaps }
 import ./reading_form { ReadingDialog }
 import ./route_form { RouteDialog }
-import ./running_list { RunningSwaps, SwapBackNotice }
+import ./running_swap_list { RunningSwaps }
 import ./swap_card { Advice }
-import ./swap_history { SwapHistory }
+import ./swap_notices { CutShortNotice, SwapBackNotice }
 import ./van_parts { BarLegend, TotalsStrip }
 import ./van_table { EndedHires, VanCell }
 
@@ -35,7 +35,7 @@ pub view FleetView(fleet: Fleet) {
   <tabs.Panel id="fleet" class="stack">
     match @tab {
       :on_hire => <OpenHires fleet={fleet}/>
-      :swaps => <SwapHistory swaps={fleet.past_swaps}/>
+      :swaps => <PastSwaps swaps={fleet.past_swaps}/>
       :ended => <EndedHires vans={fleet.vans.filter(van => van.stage == :returned)}/>
     }
   </tabs.Panel>

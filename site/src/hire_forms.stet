@@ -4,8 +4,8 @@ import time { Date }
 import ../../src/hires
 import ../../src/readings { Handover }
 import ../../src/summary { VanSummary }
-import ./cut_short { CutShortWarning }
 import ./forms { Field, FormButtons, FormDialog }
+import ./swap_notices { CutShortWarning }
 
 pub view NewHireDialog(business_id: Str, today: Date, on.close) {
   <FormDialog title="New hire" on.close={on.close()}>

@@ -3,7 +3,7 @@ import locale
 import extra/data_table
 import ../../src/overview { Overview }
 import ../../src/people
-import ./running_list { RunningSwaps }
+import ./running_swap_list { RunningSwaps }
 import ./van_parts { TotalsStrip }
 import ./van_table { VanCell }
 

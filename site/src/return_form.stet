@@ -5,8 +5,8 @@ import widgets/toasts
 import ../../share/terms { Miles }
 import ../../src/returns { ChargeBasis }
 import ../../src/summary { VanSummary }
-import ./cut_short { CutShortWarning }
 import ./forms { Field, FormButtons, FormDialog }
+import ./swap_notices { CutShortWarning }
 import ./words
 
 pub view ReturnDialog(van: VanSummary, today: Date, on.close) {

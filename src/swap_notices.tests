@@ -1,11 +1,11 @@
-// The warning on a form that would cut a swap short, and the notice once one has been.
+// The notices when a swap ends, and the warning on a form that would cut one short.
 import calls { Edit }
 import random { Rng }
 import test_tabs { BrowserTab, css }
 import server/scenarios { TestClient, becomes_true, wait }
 import ../share/route { march }
 import ./actions {
-  adopt_suggestion, check_in, customer, end_first_swap, move_end_date, own_fleet,
+  adopt_suggestion, book, check_in, customer, end_first_swap, move_end_date, own_fleet,
   strike_latest_reading, terms_for,
 }
 import ./bakery { Bakery, bakery_in_swap, bakery_with_two_vans, coast, hills, spare }
@@ -15,6 +15,39 @@ import ./readings
 import ./vans
 
 with scenarios, test_tabs
+
+// ## Swapping back
+
+test "the notice to swap back gives no route to a van that won't be there" {
+  play(() => {
+    (crust, is_due) = (bakery_in_swap(today: 6), each(true, false))
+    bb22 = crust.van_id("BB22")
+    if is_due {
+      move_end_date(crust.depot, bb22, 6)
+    } else {
+      crust.ann.send(Server.readings.add(bb22, 5_500, march(6), is_hand_back: true))
+    }
+
+    state = if is_due { "is due back at" } else { "has gone back to" }
+    expect crust.ann.open_tab("/")
+      .is_visible("Swap back tomorrow. AA11 drives Coast. BB22 {state} the depot.")
+  })
+}
+
+test "the notice to swap back says if a van is off the road tomorrow" {
+  play(() => {
+    var crust = bakery_in_swap(today: 1)
+    (aa11, bb22) = (crust.van_id("AA11"), crust.van_id("BB22"))
+    book(crust.ann, aa11, each(14, 15), 15)
+    book(crust.ann, bb22, 14, 14)
+    book(crust.ann, bb22, 16, 16)
+    crust.go_to(14)
+    expect crust.ann.open_tab("/")
+      .is_visible("Swap back tomorrow. AA11 is off the road, but has Coast. BB22 drives Town.")
+  })
+}
+
+// ## Cutting a swap short
 
 fn warnings(tab: BrowserTab) -> List<Text> { tab.texts(css("dialog .alert.warning")) }
 

@@ -1,11 +1,11 @@
 // The swaps that a customer has adopted.
 import locale
 import extra/data_table
-import ../../src/swaps { Duty, PastSwap }
+import ../../src/past_swaps { Duty, PastSwap }
 import ./van_parts { Plate }
 import ./words
 
-pub view SwapHistory(swaps: List<PastSwap>) {
+pub view PastSwaps(swaps: List<PastSwap>) {
   live columns = [
     data_table.column("date", "Adopted"),
     data_table.column("first.registration", "One van", cell_class: "wrap"),

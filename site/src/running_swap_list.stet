@@ -1,11 +1,10 @@
-// The swaps that are running, and those whose last day is today.
+// The swaps that are running, and ending one early.
 import calls
 import locale
 import extra/data_table
 import widgets/dialog
 import widgets/toasts
 import ../../src/running_swaps { Ending, Party, RunningSwap }
-import ../../src/summary { VanSummary }
 import ./van_parts { Plate }
 import ./words
 
@@ -91,26 +90,4 @@ fn effect_of(ending: Ending) -> Text {
   if ending.after == ending.before { return "Projected charges would stay at {before}." }
   verb = if ending.after > ending.before { "rise" } else { "fall" }
   "Projected charges would {verb} from {before} to {after}."
-}
-
-pub view SwapBackNotice(vans: List<VanSummary>) {
-  live plans = vans.filter(van => van.swaps_back_tomorrow).map(van => plan_for(van))
-
-  if not @plans.is_empty() {
-    <p class="alert primary">"Swap back tomorrow. {@plans.join(" ")}"</p>
-  }
-}
-
-// A van may not be there to take its route back, or may have been swapped again.
-fn plan_for(van: VanSummary) -> Text {
-  name = van.terms.registration
-  if van.stage != :on_hire { return "{name} has gone back to the depot." }
-  if van.days_left <= 0 { return "{name} is due back at the depot." }
-  route = van.route else panic("a van that has been in a swap has a route")
-  verb = if van.days_to_next_day_off == 1 { "is off the road, but has" } else { "drives" }
-  if van.swap_back is none {
-    "{name} {verb} {route.name}."
-  } else {
-    "{name} {verb} {route.name}, in a new swap."
-  }
 }
