@@ -10,7 +10,7 @@ import ./running_swaps { RunningSwap }
 import ./state { State, inside }
 import ./suggestions { Suggestion }
 import ./summary { Totals, VanSummary }
-import ./swap_notices { ShortenedSwap }
+import ./swap_notices { CutShortSwap }
 
 pub data Fleet {
   name: BusinessName,
@@ -20,7 +20,7 @@ pub data Fleet {
   suggestion: Suggestion?,
   running_swaps: List<RunningSwap>,
   past_swaps: List<PastSwap>,
-  cut_short: List<ShortenedSwap>,
+  cut_short: List<CutShortSwap>,
   may_plan_routes: Bool,
 }
 

@@ -7,14 +7,14 @@ import ./state { State, SwappedVan }
 
 pub data Duty { registration: Text, route_name: Text }
 
-// `last_day` and `saving` are as they were promised. A swap that's for good has neither last day.
+// `saving` is as it was promised. A swap that's for good has neither last day.
 pub data PastSwap {
   key id: Text,
   date: Date,
   author: Text,
   first: Duty,
   second: Duty,
-  last_day: Date?,
+  promised_last_day: Date?,
   real_last_day: Date?,
   saving: Int,
 }
@@ -29,7 +29,7 @@ pub fn list(db: State, viewer: Viewer, business_id: Str, hires: [Hire]) -> List<
     author: account.name_of(db, swap.author_id),
     first: duty_of(swap.first),
     second: duty_of(swap.second),
-    last_day: swap.last_day,
+    promised_last_day: swap.last_day,
     real_last_day: last_days.get(id),
     saving: swap.saving,
   })

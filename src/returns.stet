@@ -13,7 +13,7 @@ import ./summary { VanSummary }
 import ./van { Van }
 
 // A van is expected from this many days before its end date.
-const notice_days = 14
+const due_soon_days = 14
 
 pub data Returns { today: Date, expected: List<VanSummary>, ended: List<VanSummary> }
 
@@ -26,7 +26,7 @@ export query list(staff: Staff, db: State, now: Now) -> Returns {
 }
 
 fn is_expected(van: VanSummary) -> Bool {
-  van.stage == :handed_back or (van.stage == :on_hire and van.days_left <= notice_days)
+  van.stage == :handed_back or (van.stage == :on_hire and van.days_left <= due_soon_days)
 }
 
 // What the page worked out the charge from, along with the final reading.

@@ -427,7 +427,7 @@ test "an end date that's moved to before the last day shortens a swap, and nothi
     expect route_names(crust.ann) == ["Town", "Coast"] and crust.miles() == [2_280, 900]
     move_end_date(crust.depot, bb22, 31)
     expect crust.miles() == [2_280, 1_320]
-    expect own_fleet(crust.ann).past_swaps.map(swap => (swap.last_day, swap.real_last_day))
+    expect own_fleet(crust.ann).past_swaps.map(swap => (swap.promised_last_day, swap.real_last_day))
       == [(some(march(14)), some(march(10)))]
 
     // That date has passed, so the swap ends today, and AA11 is overdue.

@@ -59,8 +59,8 @@ pub VanIndexes is store.Indexes<Text, Private<Van>> {
 
 pub data SwappedVan { id: Text, registration: Text, new_route: Route }
 
-// `saving` is in pence, and it and `last_day` are as they were promised on that day. The vans have
-// the real last day. An earlier release's swaps have none, and are for good.
+// `saving` is in pence, and it and `last_day` are as they were promised on that day. Each van's
+// `Stint` has the real last day. An earlier release's swaps have neither, and are for good.
 pub data AdoptedSwap {
   date: Date,
   author_id: Text,

@@ -1,7 +1,7 @@
 // What a customer is told when a swap ends: to swap back tomorrow, and that it was cut short.
 import time { Date }
 import ./access { Hire, Viewer }
-import ./past_swaps { real_last_days }
+import ./past_swaps
 import ./state { State }
 import ./van { Van }
 
@@ -12,10 +12,16 @@ pub fn swaps_back_tomorrow(van: Van, today: Date) -> Bool {
 }
 
 // The customer is told until this many days after the real last day.
-const notice_days = 7
+const cut_short_notice_days = 7
 
 // `first` and `second` are the vans' registrations.
-pub data ShortenedSwap { key id: Text, first: Text, second: Text, promised: Date, last_day: Date }
+pub data CutShortSwap {
+  key id: Text,
+  first: Text,
+  second: Text,
+  promised_last_day: Date,
+  real_last_day: Date,
+}
 
 // Newest first. Only a pair's latest swap counts, even if one of its vans is now on another hire.
 pub fn cut_short_lately(
@@ -24,24 +30,25 @@ pub fn cut_short_lately(
   business_id: Str,
   hires: [Hire],
   today: Date,
-) -> List<ShortenedSwap> {
-  (terms, last_days) = (Map.of(hires, hire => (hire.id, hire.van.terms)), real_last_days(hires))
-  var shortened = List<ShortenedSwap>(), pairs = Set<List<Text>>()
+) -> List<CutShortSwap> {
+  terms = Map.of(hires, hire => (hire.id, hire.van.terms))
+  real_last_days = past_swaps.real_last_days(hires)
+  var found = List<CutShortSwap>(), pairs = Set<List<Text>>()
   for (id, swap) in access.swaps_of(db, viewer, business_id) {
-    (some(promised), some(last_day)) = (swap.last_day, last_days.get(id)) else continue
+    (some(promised), some(real)) = (swap.last_day, real_last_days.get(id)) else continue
     (some(first), some(second)) = (terms.get(swap.first.id), terms.get(swap.second.id))
       else panic("a hire that has been in a swap isn't removed")
     is_latest = pairs.add([first.plate_key(), second.plate_key()].sorted())
-    if is_latest and last_day < promised and time.days_between(last_day, today) <= notice_days {
-      shortened.push(ShortenedSwap {
+    if is_latest and real < promised and time.days_between(real, today) <= cut_short_notice_days {
+      found.push(CutShortSwap {
         id,
         first: first.registration,
         second: second.registration,
-        promised,
-        last_day,
+        promised_last_day: promised,
+        real_last_day: real,
       })
     }
   }
 
-  shortened
+  found
 }

@@ -212,7 +212,8 @@ test "a swap that was adopted for good stays so, and isn't running" {
   expect fleet.vans.map(van => (van.route?.name, van.projected_miles))
     == [(some("Town"), 760), (some("Coast"), 2_840)]
   expect fleet.running_swaps.is_empty() and fleet.suggestion is not none
-  expect fleet.past_swaps.map(swap => (swap.last_day, swap.real_last_day)) == [(none, none)]
+  expect fleet.past_swaps.map(swap => (swap.promised_last_day, swap.real_last_day))
+    == [(none, none)]
 }
 
 // ## After a swap

@@ -265,14 +265,14 @@ fn World.compare(self) {
       == plain_van.running_swaps(vans, @today)
         .map(((i, j, day)) => (fleet[i].id, fleet[j].id, march(day)))
     expect shown.totals.charge == plain_van.total_charge(vans, @today)
-    expect shown.past_swaps.map(swap => (swap.last_day, swap.saving))
+    expect shown.past_swaps.map(swap => (swap.promised_last_day, swap.saving))
       == @promises[customer].map(it => (some(march(it.swap.last_day)), it.swap.saving))
 
     // Each swap is on both of its vans.
     stints = vans.flat_map(van => van.swaps).sorted_by(swap => -swap.number)
     expect shown.past_swaps.map(swap => swap.real_last_day)
       == stints.chunks(2).map(both => some(march(both[0].last_day)))
-    expect shown.cut_short.map(it => (it.first, it.second, it.promised, it.last_day))
+    expect shown.cut_short.map(it => (it.first, it.second, it.promised_last_day, it.real_last_day))
       == notices(@promises[customer], stints.chunks(2).map(both => both[0].last_day), @today)
     expect shown.suggestion.map(
       swap => (swap.first.van_id, swap.second.van_id, swap.last_day, swap.saving)

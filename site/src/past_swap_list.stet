@@ -10,7 +10,7 @@ pub view PastSwaps(swaps: List<PastSwap>) {
     data_table.column("date", "Adopted"),
     data_table.column("first.registration", "One van", cell_class: "wrap"),
     data_table.column("second.registration", "The other", cell_class: "wrap"),
-    data_table.column("last_day", "Last day"),
+    data_table.column("promised_last_day", "Last day"),
     data_table.column("author", "By", cell_class: "wrap"),
     data_table.column("saving", "Projected saving", cell_class: "card-top"),
   ]
@@ -22,7 +22,7 @@ pub view PastSwaps(swaps: List<PastSwap>) {
         "date" => "{locale.date(swap.date)}"
         "first.registration" => <NewDuty duty={swap.first}/>
         "second.registration" => <NewDuty duty={swap.second}/>
-        "last_day" => <LastDay swap={swap}/>
+        "promised_last_day" => <LastDay swap={swap}/>
         "saving" => <span class="charge success">{words.pounds(swap.saving)}</span>
         else => "{@table.cell_text(swap, field)}"
       }
@@ -36,7 +36,7 @@ view NewDuty(duty: Duty) {
 }
 
 view LastDay(swap: PastSwap) {
-  if swap.last_day is some(promised) {
+  if swap.promised_last_day is some(promised) {
     <div class="two-lines">
       <div>{locale.date(promised)}</div>
       if swap.real_last_day is some(real) and real != promised {

@@ -2,7 +2,7 @@
 import locale
 import time { Date }
 import ../../src/summary { VanSummary }
-import ../../src/swap_notices { ShortenedSwap }
+import ../../src/swap_notices { CutShortSwap }
 
 pub view SwapBackNotice(vans: List<VanSummary>) {
   live plans = vans.filter(van => van.swaps_back_tomorrow).map(van => plan_for(van))
@@ -26,12 +26,12 @@ fn plan_for(van: VanSummary) -> Text {
   }
 }
 
-pub view CutShortNotice(swap: ShortenedSwap) {
-  day_after = swap.last_day.plus_days(1) else panic("it's before the promised last day")
+pub view CutShortNotice(swap: CutShortSwap) {
+  day_after = swap.real_last_day.plus_days(1) else panic("it's before the promised last day")
 
   <p class="alert warning">
     "The swap of {swap.first} and {swap.second} was cut short: "
-    "its last day is {locale.date(swap.last_day)}, not {locale.date(swap.promised)}. "
+    "its last day is {locale.date(swap.real_last_day)}, not {locale.date(swap.promised_last_day)}. "
     "They have their own routes back from {locale.date(day_after)}."
   </p>
 }
