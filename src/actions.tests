@@ -82,7 +82,7 @@ pub fn final_seen(client: TestClient, id: Str) -> Seen<FinalReading> {
 // ## Routes
 
 pub fn route_of(client: TestClient, id: Str) -> Route? {
-  client.send(Server.vans.show(id)).summary.route
+  client.send(Server.vans.show(id)).summary.current_route
 }
 
 pub fn change_route(client: TestClient, id: Str, route: Route) {
@@ -95,9 +95,14 @@ pub fn give_route(client: TestClient, id: Str, name: RouteName, daily_miles: Dai
 }
 
 pub fn correct_miles(client: TestClient, id: Str, shown: VanDetail, daily_miles: DailyMiles) {
-  route = Route { name: shown.summary.route?.name else "Coast", daily_miles, week: :every_day }
-  change = Edit.of(shown.summary.route, some(route))
-  _ = client.send(Server.vans.correct_route(id, Seen.of(shown.summary.route_after), change))
+  route = Route {
+    name: shown.summary.current_route?.name else "Coast",
+    daily_miles,
+    week: :every_day,
+  }
+
+  change = Edit.of(shown.summary.current_route, some(route))
+  _ = client.send(Server.vans.correct_route(id, Seen.of(shown.summary.current_route_after), change))
 }
 
 pub fn retype_route(tab: BrowserTab, daily_miles: Str, meaning: Str) {
@@ -126,7 +131,7 @@ pub fn own_fleet(client: TestClient) -> Fleet {
 }
 
 pub fn route_names(client: TestClient) -> List<Text> {
-  own_fleet(client).vans.map(van => Text(van.route?.name else "none"))
+  own_fleet(client).vans.map(van => Text(van.current_route?.name else "none"))
 }
 
 pub fn suggested(client: TestClient) -> Suggestion {

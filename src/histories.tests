@@ -156,7 +156,7 @@ fn Yard.partner(self, i: Int) -> Int? {
 }
 
 fn Yard.pass_on(edit self, i: Int, route: Route) {
-  if @partner(i) is some(j) { @real[j] = @real[j].with_route_corrected(route) }
+  if @partner(i) is some(j) { @real[j] = @real[j].with_own_route_corrected(route) }
 }
 
 fn Yard.cut_short(edit self, i: Int, last_day: Date) {

@@ -145,7 +145,7 @@ test "a route that's changed or corrected in a swap returns to its own van as al
     expect crust.miles() == [2_300, bb22_miles] and own_fleet(crust.ann).past_swaps == record
 
     crust.go_to(14)
-    expect own_fleet(crust.ann).vans.map(van => van.route?.daily_miles) == [120, 20]
+    expect own_fleet(crust.ann).vans.map(van => van.current_route?.daily_miles) == [120, 20]
   })
 }
 
@@ -179,7 +179,7 @@ test "a taken route isn't altered from a screen that missed the swap back" {
     shown = crust.ann.send(Server.vans.show(bb22))
     crust.go_to(14)
     expect correct_miles(crust.ann, bb22, shown, 120) fails e and e.code == "changed_elsewhere"
-    changing = Server.vans.set_route(bb22, Edit.of(shown.summary.route, some(town(50))))
+    changing = Server.vans.set_route(bb22, Edit.of(shown.summary.current_route, some(town(50))))
     expect crust.ann.send(changing) fails e and e.code == "changed_elsewhere"
     expect crust.miles() == [1_960, 1_640]
   })
@@ -374,7 +374,7 @@ test "a swap ends today if a van goes back, whatever the reading's date, and doe
     }
 
     aa11 = copy own_fleet(crust.ann).vans[0]
-    expect (aa11.route, aa11.route_after) == (some(coast()), march(6))
+    expect (aa11.current_route, aa11.current_route_after) == (some(coast()), march(6))
     expect (aa11.projected_miles, aa11.charge) == (2_600, 6_000)
 
     if is_final {

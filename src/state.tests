@@ -346,7 +346,7 @@ test "a change of route starts tomorrow, and the earlier ones are kept" {
 
 test "only its customer corrects a route, which keeps its first day and the earlier routes" {
   van = bakery_van().with_route(daily(50), march(3))
-  mended = van.with_route_corrected(daily(5))
+  mended = van.with_own_route_corrected(daily(5))
   for user_id in ["ann", "dee", "flo"] {
     expect is_allowed(user_id, van, db => db.put_van("van", "bakery", mended)) == (user_id == "ann")
   }
@@ -548,7 +548,7 @@ test "the rules for swaps don't rely on those for vans" {
 test "a swap doesn't pass as a correction of the days that have gone" {
   broken = broken_rule("ann", db => {
     for party in [honest_swap().first, honest_swap().second] {
-      edit_van(edit db, party.id, van => van.with_route_corrected(party.new_route))
+      edit_van(edit db, party.id, van => van.with_own_route_corrected(party.new_route))
     }
 
     record(edit db, honest_swap())
@@ -699,7 +699,7 @@ test "a route that's altered in a swap returns to its own van as altered" {
     }
 
     if alters_returned {
-      edit_van(edit db, "van", van => van.with_route_corrected(daily(120)))
+      edit_van(edit db, "van", van => van.with_own_route_corrected(daily(120)))
     }
   })
 

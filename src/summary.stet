@@ -11,7 +11,7 @@ import ./van { Stage, Van }
 
 // The route that a van in a running swap gets back, on the day after the swap's last. `partner` is
 // the other van's registration.
-pub data SwapBack { route: Route, last_day: Date, partner: Text }
+pub data SwapBack { own_route: Route, last_day: Date, partner: Text }
 
 pub data VanSummary {
   key id: Text,
@@ -19,8 +19,8 @@ pub data VanSummary {
   customer: Text,
   terms: Terms,
   plate_key: Text,
-  route: Route?,
-  route_after: Date,  // The route is driven on the days that follow this.
+  current_route: Route?,      // In a running swap, that's the one that it has taken.
+  current_route_after: Date,  // It's driven on the days that follow this.
   swap_back: SwapBack?,
   swaps_back_tomorrow: Bool,
   days_to_next_day_off: Int?,  // 1 if it's off the road tomorrow
@@ -56,8 +56,8 @@ pub fn summarize(db: State, viewer: Viewer, hire: Hire, today: Date) -> VanSumma
     customer: businesses.name_of(db, hire.business_id),
     terms: van.terms,
     plate_key: van.terms.plate_key(),
-    route: van.current_route(today),
-    route_after: van.current_route_after(today),
+    current_route: van.current_route(today),
+    current_route_after: van.current_route_after(today),
     swap_back: swap_back_of(db, viewer, van, today),
     swaps_back_tomorrow: swap_notices.swaps_back_tomorrow(van, today),
     days_to_next_day_off: days_to_next_day_off(van, today),
@@ -77,7 +77,7 @@ pub fn summarize(db: State, viewer: Viewer, hire: Hire, today: Date) -> VanSumma
 fn swap_back_of(db: State, viewer: Viewer, van: Van, today: Date) -> SwapBack? {
   stint = try van.running_swap(today)
   partner = access.hire(db, viewer, stint.partner_id).van.terms.registration
-  SwapBack { route: try van.route, last_day: stint.last_day, partner }
+  SwapBack { own_route: try van.route, last_day: stint.last_day, partner }
 }
 
 fn days_to_next_day_off(van: Van, today: Date) -> Int? {

@@ -209,7 +209,7 @@ test "a swap that was adopted for good stays so, and isn't running" {
 
   viewer = access.as_author(db, saved_state.fake_tx("ann", march(3).start_of_day(), 0))
   fleet = fleets.fleet_of(db, viewer, "bakery", march(each(3, 4, 20)))
-  expect fleet.vans.map(van => (van.route?.name, van.projected_miles))
+  expect fleet.vans.map(van => (van.current_route?.name, van.projected_miles))
     == [(some("Town"), 760), (some("Coast"), 2_840)]
   expect fleet.running_swaps.is_empty() and fleet.suggestion is not none
   expect fleet.past_swaps.map(swap => (swap.promised_last_day, swap.real_last_day))

@@ -11,9 +11,9 @@ part van_swaps
 
 pub data PastRoute { route: Route, after: Date, through: Date }
 
-// The van drives `route` on the days that follow `route_after`. Its past routes are kept because
-// they account for the days between its latest reading and then. The last of them may still have
-// days to run, and the van then goes back to `route` without anything being saved.
+// `route` is the van's own, which it drives on the days that follow `route_after`. Its past routes
+// are kept because they account for the days between its latest reading and then. In a running
+// swap, the last of them still has days to run, so read `current_route` for what's being driven.
 pub data Van {
   terms: Terms,
   odometer: Odometer,
@@ -109,17 +109,18 @@ pub fn Van.projected_charge(self, today: Date) -> Int {
   @terms.charge_for(@projected_miles(today))
 }
 
-// The new route starts tomorrow, unless it's the van's first, which it has been driving all along.
-pub fn Van.with_route(self, route: Route, today: Date) -> Van {
+// The new route starts on the day after `eve`, which is today for a change and a swap's last day
+// for its swap back. But if it's the van's first route, the van has been driving it all along.
+pub fn Van.with_route(self, route: Route, eve: Date) -> Van {
   claim result.route == route and result.terms == @terms and result.odometer == @odometer
 
   claim identical(result.days_off, @days_off)
 
   // No day is left out or driven on two routes.
-  claim if @route is not none and @route_after <= today and @has_no_changes_after(today) {
+  claim if @route is not none and @route_after <= eve and @has_no_changes_after(eve) {
     every day: Int {
       result.miles_on(day)
-        == if day <= today.day_number() { @miles_on(day) } else { @days_off.miles_on(route, day) }
+        == if day <= eve.day_number() { @miles_on(day) } else { @days_off.miles_on(route, day) }
     }
   }
 
@@ -130,12 +131,12 @@ pub fn Van.with_route(self, route: Route, today: Date) -> Van {
     }
   }
 
-  claim if @has_no_changes_after(today) { result.has_no_changes_after(today) }
+  claim if @has_no_changes_after(eve) { result.has_no_changes_after(eve) }
 
   var changed = Van { ..self, route }
-  if @route is some(previous) and @route_after < today {
-    changed.past_routes.push(PastRoute { route: previous, after: @route_after, through: today })
-    changed.route_after = today
+  if @route is some(previous) and @route_after < eve {
+    changed.past_routes.push(PastRoute { route: previous, after: @route_after, through: eve })
+    changed.route_after = eve
   }
 
   changed
@@ -162,8 +163,9 @@ pub fn Van.with_route_until(self, taken: Route, today: Date, last_day: Date) -> 
   @with_route(taken, today).with_route(own, last_day)
 }
 
-// The current route is replaced from its first day.
-pub fn Van.with_route_corrected(self, route: Route) -> Van {
+// The van's own route is replaced from its first day. In a running swap, that's the one that it
+// gets back, and `with_current_corrected` replaces the one that it's driving.
+pub fn Van.with_own_route_corrected(self, route: Route) -> Van {
   // No earlier day changes.
   claim every day: Int {
     if day <= @route_after.day_number() { result.miles_on(day) == @miles_on(day) }
@@ -174,6 +176,6 @@ pub fn Van.with_route_corrected(self, route: Route) -> Van {
 
 // A route that's corrected leaves no trace of its mistake.
 pub proof fn is_as_though_typed_so(van: Van, typed_on: Date, mistake: Route, meant: Route) {
-  claim van.with_route(mistake, typed_on).with_route_corrected(meant)
+  claim van.with_route(mistake, typed_on).with_own_route_corrected(meant)
     == van.with_route(meant, typed_on)
 }

@@ -67,7 +67,7 @@ pub fn save_route(edit db: State, viewer: Viewer, hire: Hire, altered: Van, toda
   spec saved = db
   if hire.van.is_in_swap(today) and altered.current_route(today) is some(route) {
     partner = partner_of(db, viewer, hire, today)
-    db.put_both(hire, altered, partner, partner.van.with_route_corrected(route))
+    db.put_both(hire, altered, partner, partner.van.with_own_route_corrected(route))
     proof passing_on_is_lawful(saved, db, hire, altered, partner, route, today)
   } else {
     db.put_van(hire.id, hire.business_id, altered)

@@ -183,11 +183,11 @@ proof fn passing_on_is_lawful(
   require are_paired(a.id, a.van, b.id, b.van, today)
   require is_altered(altered, a.van, today) and altered.current_route(today) == route
   require after.has_van(a.id, a.business_id, altered)
-  require after.has_van(b.id, a.business_id, b.van.with_route_corrected(route))
+  require after.has_van(b.id, a.business_id, b.van.with_own_route_corrected(route))
   claim is_lawful(before, after, a.id, today, is_depot: false)
   claim is_lawful(before, after, b.id, today, is_depot: false)
 
-  new_b = b.van.with_route_corrected(route)
+  new_b = b.van.with_own_route_corrected(route)
   prove are_paired(a.id, altered, b.id, new_b, today)
   prove keeps_route_dates(b.van, new_b, today)
   pair_stays_in_step(before, after, a, b, altered, new_b, today)

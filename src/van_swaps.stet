@@ -112,7 +112,7 @@ pub fn Van.with_current_corrected(self, route: Route, today: Date) -> Van {
   claim result.current_route_after(today) == @current_route_after(today)
   claim if @route is not none { keeps_route_dates(self, result, today) }
 
-  @add_swap_back_to(@without_swap_back(today).with_route_corrected(route), today)
+  @add_swap_back_to(@without_swap_back(today).with_own_route_corrected(route), today)
 }
 
 // Only its current route differs, so any swap ends as it would have.
@@ -184,7 +184,7 @@ pub proof fn changes_just_the_days_left(van: Van, route: Route, today: Date) {
 
 pub proof fn corrects_just_its_own_days(van: Van, route: Route, today: Date) {
   claim if not van.is_in_swap(today) {
-    van.with_current_corrected(route, today) == van.with_route_corrected(route)
+    van.with_current_corrected(route, today) == van.with_own_route_corrected(route)
   }
 
   claim if van.with_current_corrected(route, today) returns corrected {

@@ -137,7 +137,7 @@ fn World.apply(edit self, i: Int, step: Step) {
       expect reply.status() == status_if(is_taken)
     }
     :correct_route(route) => {
-      seen = Seen.of(client.send(Server.vans.show(id)).summary.route_after)
+      seen = Seen.of(client.send(Server.vans.show(id)).summary.current_route_after)
       mending = Server.vans.correct_route(id, seen, Edit.of(hire.plain.route(@today), some(route)))
       expect client.post_call(mending).status()
         == status_if(@hires[i].plain.correct_route(route, @today))
@@ -245,7 +245,7 @@ fn World.compare(self) {
     (shown, fleet) = (own_fleet(client), @fleet(customer))
     vans = fleet.map(hire => hire.plain)
     expect shown.vans.map(van => van.id) == fleet.map(hire => hire.id)
-    expect shown.vans.map(van => (van.route, van.odometer, van.projected_miles, van.charge))
+    expect shown.vans.map(van => (van.current_route, van.odometer, van.projected_miles, van.charge))
       == vans.map(
         van => (
           van.route(@today),
@@ -254,7 +254,7 @@ fn World.compare(self) {
           van.charge(@today),
         )
       )
-    expect shown.vans.map(van => van.swap_back.map(back => (some(back.route), back.last_day)))
+    expect shown.vans.map(van => van.swap_back.map(back => (some(back.own_route), back.last_day)))
       == vans.map(
         van => van.running_swap(@today)
           .map(swap => (van.route(swap.last_day), march(swap.last_day)))

@@ -45,7 +45,7 @@ view OpenHires(fleet: Fleet) {
   live vans = fleet.vans.filter(van => van.stage != :returned)
   live columns = [
     van_table.van_column(),
-    data_table.column("route.name", "Route", cell_class: "wrap"),
+    data_table.column("current_route.name", "Route", cell_class: "wrap"),
   ]
     + van_table.projection_columns()
     + [data_table.actions_column("Add a reading", 130)]
@@ -63,7 +63,9 @@ view OpenHires(fleet: Fleet) {
         >
           <Icon name={icons.plus}/>"Reading"
         </button>
-      } else if field == "route.name" and van.route is none and fleet.may_plan_routes {
+      } else if field == "current_route.name"
+          and van.current_route is none
+          and fleet.may_plan_routes {
         <button
           class="small primary"
           aria-label="Set a route for {van.terms.registration}"

@@ -11,7 +11,7 @@ pub view DepotOverview(shown: Overview) {
   live columns = [
     van_table.van_column(),
     data_table.column("customer", "Customer", filter: true, cell_class: "wrap"),
-    data_table.column("route.name", "Route", cell_class: "wrap"),
+    data_table.column("current_route.name", "Route", cell_class: "wrap"),
   ] + van_table.projection_columns()
   live search = van_table.searchable(shown.vans, @columns, default_sort: "-charge")
 

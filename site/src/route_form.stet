@@ -13,8 +13,8 @@ table Meaning | label: Str {
 }
 
 pub view RouteDialog(van: VanSummary, on.close) {
-  var draft = Draft.of(van.route)
-  live decision = calls.deciding_on(van.route_after)
+  var draft = Draft.of(van.current_route)
+  live decision = calls.deciding_on(van.current_route_after)
 
   // A van's first route has no `meaning`, since that isn't asked.
   action save(route: Edit<Route?>, meaning: Meaning?) {
@@ -41,7 +41,7 @@ pub view RouteDialog(van: VanSummary, on.close) {
           </select>
         </label>
       </div>
-      if van.route is some(route) {
+      if van.current_route is some(route) {
         <fieldset name="meaning">
           <legend>"Is this a change or a correction?"</legend>
           for choice in Meaning.all {
@@ -52,7 +52,7 @@ pub view RouteDialog(van: VanSummary, on.close) {
         </fieldset>
         <p class="muted">
           "A change leaves the days up to today as they are. "
-          "A correction replaces {route.name} on every day after {locale.date(van.route_after)}. "
+          "A correction replaces {route.name} on every day after {locale.date(van.current_route_after)}. "
           "To correct the miles of an earlier route, add a reading."
         </p>
         if van.swap_back is some(back) {

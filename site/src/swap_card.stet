@@ -13,7 +13,7 @@ import ./words
 const days_off_note = "A swap isn't offered if days off the road would make it add or lose miles."
 
 pub view Advice(fleet: Fleet) {
-  live unrouted = fleet.vans.count(van => van.stage == :on_hire and van.route is none)
+  live unrouted = fleet.vans.count(van => van.stage == :on_hire and van.current_route is none)
   live has_days_off =
     fleet.vans.any(van => van.stage == :on_hire and van.days_to_next_day_off is not none)
 

@@ -17,7 +17,7 @@ fn plan_for(van: VanSummary) -> Text {
   name = van.terms.registration
   if van.stage != :on_hire { return "{name} has gone back to the depot." }
   if van.days_left <= 0 { return "{name} is due back at the depot." }
-  route = van.route else panic("a van that has been in a swap has a route")
+  route = van.current_route else panic("a van that has been in a swap has a route")
   verb = if van.days_to_next_day_off == 1 { "is off the road, but has" } else { "drives" }
   if van.swap_back is none {
     "{name} {verb} {route.name}."

@@ -39,7 +39,7 @@ view VanScreen(id: Text) at "/vans/{id}" in Shell {
   if @van.swap_back is some(back) {
     <p class="alert primary">
       "This van is in a swap through {locale.date(back.last_day)}. "
-      "The next day it gets {back.route.name} back, which is {words.schedule(back.route)}."
+      "The next day it gets {back.own_route.name} back, which is {words.schedule(back.own_route)}."
     </p>
   }
   <Figures van={@van}/>
@@ -86,7 +86,7 @@ view RouteSection(detail: VanDetail) {
         <button class="small" on.click={@is_editing = true}>"Set route"</button>
       }
     </header>
-    if detail.summary.route is some(route) {
+    if detail.summary.current_route is some(route) {
       <dl class="facts" id="route">
         <div><dt>"Name"</dt><dd>{route.name}</dd></div>
         <div><dt>"Each day"</dt><dd>{words.miles(route.daily_miles)}</dd></div>

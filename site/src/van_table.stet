@@ -72,7 +72,7 @@ pub view VanCell(van: VanSummary, field: Text) {
       <small>{van.terms.model}</small>
     </div>
     "customer" => <a href="/customers/{van.business_id}">{van.customer}</a>
-    "route.name" => <RouteCell van={van}/>
+    "current_route.name" => <RouteCell van={van}/>
     "odometer" => "{van.odometer.with_commas()}"
     "read_on" if van.stage == :returned => "{locale.date(van.read_on)}"
     "read_on" => <ReadingCell van={van}/>
@@ -90,7 +90,7 @@ pub view VanCell(van: VanSummary, field: Text) {
 }
 
 view RouteCell(van: VanSummary) {
-  if van.route is some(route) {
+  if van.current_route is some(route) {
     <div class="two-lines"><div>{route.name}</div><small>{words.schedule(route)}</small></div>
   } else {
     <span class="badge warning">"No route yet"</span>
