@@ -1,19 +1,21 @@
 // Listing every swap that a customer has adopted. Money is in pence.
 import fields
 import time { Date }
+import ../share/route { Route }
 import ./access { Hire, Viewer }
 import ./account
 import ./state { State, SwappedVan }
 
-pub data Duty { registration: Text, route_name: Text }
+// One van of a past or a running swap, with the route that it took.
+pub data ListedSwappedVan { van_id: Text, registration: Text, route: Route }
 
 // `saving` is as it was promised. A swap that's for good has neither last day.
 pub data PastSwap {
   key id: Text,
   date: Date,
   author: Text,
-  first: Duty,
-  second: Duty,
+  first: ListedSwappedVan,
+  second: ListedSwappedVan,
   promised_last_day: Date?,
   real_last_day: Date?,
   saving: Int,
@@ -27,8 +29,8 @@ pub fn list(db: State, viewer: Viewer, business_id: Str, hires: [Hire]) -> List<
     id,
     date: swap.date,
     author: account.name_of(db, swap.author_id),
-    first: duty_of(swap.first),
-    second: duty_of(swap.second),
+    first: as_recorded(swap.first),
+    second: as_recorded(swap.second),
     promised_last_day: swap.last_day,
     real_last_day: last_days.get(id),
     saving: swap.saving,
@@ -40,6 +42,6 @@ pub fn real_last_days(hires: [Hire]) -> Map<Text, Date> {
   Map.of(hires.flat_map(hire => hire.van.stints), stint => (stint.swap_id, stint.last_day))
 }
 
-fn duty_of(party: SwappedVan) -> Duty {
-  Duty { registration: party.registration, route_name: party.new_route.name }
+fn as_recorded(van: SwappedVan) -> ListedSwappedVan {
+  ListedSwappedVan { van_id: van.id, registration: van.registration, route: van.new_route }
 }

@@ -3,25 +3,22 @@ import calls { Seen }
 import fields
 import time { Date }
 import server/backend { Tx }
-import ../share/route { Route }
 import ./access { Hire }
 import ./businesses
 import ./days_off { drive_the_same }
 import ./depot_time
+import ./past_swaps { ListedSwappedVan }
 import ./state { State, inside }
 import ./summary
 import ./van { Van, are_paired, trades_back }
 import ./van_edits
 
-// `route` is the one that the van has taken, as it stands.
-pub data Party { van_id: Text, registration: Text, route: Route }
-
 pub data RunningSwap {
   key id: Text,
   business_id: Text,
   customer: Text,
-  first: Party,
-  second: Party,
+  first: ListedSwappedVan,
+  second: ListedSwappedVan,
   last_day: Date,
   cost_of_ending: Int,  // what that would add to the customer's total, which may be negative
   may_end: Bool,
@@ -39,8 +36,8 @@ pub fn list(db: State, hires: [Hire], today: Date) -> List<RunningSwap> {
         id: stint.swap_id,
         business_id: hire.business_id,
         customer: businesses.name_of(db, hire.business_id),
-        first: party(first, today),
-        second: party(hire, today),
+        first: as_it_stands(first, today),
+        second: as_it_stands(hire, today),
         last_day: stint.last_day,
         cost_of_ending: cost_of_ending(first.van, today) + cost_of_ending(hire.van, today),
         may_end: ending_keeps_miles(first.van, hire.van, today),
@@ -53,9 +50,10 @@ pub fn list(db: State, hires: [Hire], today: Date) -> List<RunningSwap> {
   swaps.sorted_by(swap => (swap.last_day, swap.id[..]))
 }
 
-fn party(hire: Hire, today: Date) -> Party {
+// Its route or its registration may have been altered since the swap was adopted.
+fn as_it_stands(hire: Hire, today: Date) -> ListedSwappedVan {
   route = hire.van.current_route(today) else panic("a van in a swap has a route")
-  Party { van_id: hire.id, registration: hire.van.terms.registration, route }
+  ListedSwappedVan { van_id: hire.id, registration: hire.van.terms.registration, route }
 }
 
 // ## Ending a swap early

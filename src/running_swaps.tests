@@ -2,7 +2,7 @@ import calls { Edit, Seen }
 import tasks
 import test_tabs { css }
 import server/scenarios { wait }
-import ../share/route { march }
+import ../share/route { Route, march }
 import ./actions {
   adopt_suggestion, book, cancel_booking, correct_miles, customer, end_first_swap, ending_seen,
   final_seen, give_route, move_end_date, own_fleet, retype_route, route_names,

@@ -547,8 +547,8 @@ test "the rules for swaps don't rely on those for vans" {
 
 test "a swap doesn't pass as a correction of the days that have gone" {
   broken = broken_rule("ann", db => {
-    for party in [honest_swap().first, honest_swap().second] {
-      edit_van(edit db, party.id, van => van.with_own_route_corrected(party.new_route))
+    for swapped in [honest_swap().first, honest_swap().second] {
+      edit_van(edit db, swapped.id, van => van.with_own_route_corrected(swapped.new_route))
     }
 
     record(edit db, honest_swap())

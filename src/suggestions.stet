@@ -8,11 +8,19 @@ import ./swap_search { Swap, real_saving, saves_at_most }
 import ./van { Van }
 
 pub data Forecast { route: Route, miles: Int, charge: Int }
-pub data Side { van_id: Text, terms: Terms, miles_read: Int, now: Forecast, swapped: Forecast }
-pub data Suggestion { first: Side, second: Side, last_day: Date, saving: Int }
+
+pub data SuggestedVan {
+  van_id: Text,
+  terms: Terms,
+  miles_read: Int,
+  now: Forecast,
+  swapped: Forecast,
+}
+
+pub data Suggestion { first: SuggestedVan, second: SuggestedVan, last_day: Date, saving: Int }
 
 // The figures for one van, as it is and with the other's route through `last_day`.
-pub spec fn Side.shows(self, hire: Hire, other: Hire, today: Date, last_day: Date) -> Bool {
+pub spec fn SuggestedVan.shows(self, hire: Hire, other: Hire, today: Date, last_day: Date) -> Bool {
   @van_id == hire.id
     and @terms == hire.van.terms
     and @miles_read == hire.van.miles_read()
@@ -40,7 +48,7 @@ pub spec fn Suggestion.shows(self, a: Hire, b: Hire, today: Date) -> Bool {
 }
 
 // The saved van now has the routes, the last day, the miles and the charge that were shown for it.
-pub spec fn Side.has_come_true(self, db: State, today: Date, last_day: Date) -> Bool {
+pub spec fn SuggestedVan.has_come_true(self, db: State, today: Date, last_day: Date) -> Bool {
   opaque
   row = db.vans.row(@van_id) else return false
   van = inside(row)
@@ -121,16 +129,16 @@ fn suggestion_for(a: Hire, b: Hire, swap: Swap, today: Date) -> Suggestion {
 
   proof swap_search.saving_is_real(a.van, b.van, today, swap.last_day)
   Suggestion {
-    first: side(a, b, today, swap.last_day),
-    second: side(b, a, today, swap.last_day),
+    first: suggested_van(a, b, today, swap.last_day),
+    second: suggested_van(b, a, today, swap.last_day),
     last_day: swap.last_day,
     saving: swap.saving,
   }
 }
 
-fn side(hire: Hire, other: Hire, today: Date, last_day: Date) -> Side {
+fn suggested_van(hire: Hire, other: Hire, today: Date, last_day: Date) -> SuggestedVan {
   taken = route_of(other.van)
-  Side {
+  SuggestedVan {
     van_id: hire.id,
     terms: hire.van.terms,
     miles_read: hire.van.miles_read(),

@@ -96,8 +96,8 @@ pub fn best_length(a: Outlook, b: Outlook) -> Length? {
     stretch = Stretch {
       after: done,
       through: min(a_until, b_until),
-      a: Side { is_off: a_is_off, moved: shed },
-      b: Side { is_off: b_is_off, moved: taken },
+      a: Tally { is_off: a_is_off, moved: shed },
+      b: Tally { is_off: b_is_off, moved: taken },
     }
 
     best = best.or_better(best_of_a_stretch(a, b, stretch))
@@ -120,13 +120,13 @@ fn Length.or_better(self, other: Length) -> Length {
 }
 
 // Days on which neither van goes off the road or comes back.
-data Stretch { after: Int, through: Int, a: Side, b: Side }
+data Stretch { after: Int, through: Int, a: Tally, b: Tally }
 
-// `moved` has the miles that this van has shed or taken on before the stretch.
-data Side { is_off: Bool, moved: Int }
+// Whether one van is off the road in a stretch, and the miles that it has shed or taken on before.
+data Tally { is_off: Bool, moved: Int }
 
 // `lead` is how much further `a`'s route has gone than `b`'s, since the stretch began.
-fn Side.moved_after(self, lead: Int) -> Int {
+fn Tally.moved_after(self, lead: Int) -> Int {
   if @is_off { @moved } else { @moved + lead }
 }
 
@@ -223,7 +223,7 @@ data Trend { start: Int, weekly: Int }
 
 fn Trend.after(self, weeks: Int) -> Int { @start + weeks * @weekly }
 
-fn Side.trend(self, lead: Int, weekly: Int) -> Trend {
+fn Tally.trend(self, lead: Int, weekly: Int) -> Trend {
   Trend { start: @moved_after(lead), weekly: if @is_off { 0 } else { weekly } }
 }
 
@@ -369,7 +369,7 @@ spec fn Stretch.is_of(self, a: Outlook, b: Outlook) -> Bool {
     and @b.is_of(b, a, b, @after, @through)
 }
 
-spec fn Side.is_of(self, van: Outlook, a: Outlook, b: Outlook, after: Int, through: Int) -> Bool {
+spec fn Tally.is_of(self, van: Outlook, a: Outlook, b: Outlook, after: Int, through: Int) -> Bool {
   @moved == van.moved_in(a, b, after)
     and every day in after + 1..=through { van.is_off(day) == @is_off }
 }
@@ -382,13 +382,13 @@ spec fn even_saving(a: Outlook, b: Outlook, shed: Trend, taken: Trend, weeks: In
   if is_even { saving_after(a, b, shed.start, shed.weekly, weeks) } else { 0 }
 }
 
-proof fn moves_steadily(van: Outlook, a: Outlook, b: Outlook, side: Side, after: Int, days: Int) {
-  require 0 <= after <= days and side.is_of(van, a, b, after, days)
+proof fn moves_steadily(van: Outlook, a: Outlook, b: Outlook, tally: Tally, after: Int, days: Int) {
+  require 0 <= after <= days and tally.is_of(van, a, b, after, days)
   decreases days
   claim van.moved_in(a, b, days)
-    == side.moved + if side.is_off { 0 } else { lead_in(a, b, days) - lead_in(a, b, after) }
+    == tally.moved + if tally.is_off { 0 } else { lead_in(a, b, days) - lead_in(a, b, after) }
 
-  if after < days { moves_steadily(van, a, b, side, after, days - 1) }
+  if after < days { moves_steadily(van, a, b, tally, after, days - 1) }
 }
 
 proof fn leads_weekly(a: Outlook, b: Outlook, days: Int, weeks: Int) {
@@ -396,9 +396,9 @@ proof fn leads_weekly(a: Outlook, b: Outlook, days: Int, weeks: Int) {
     == lead_in(a, b, days) + weeks * (a.first_week[6] - b.first_week[6])
 }
 
-spec fn Trend.is_of(self, side: Side, a: Outlook, b: Outlook, after: Int, days: Int) -> Bool {
-  if side.is_off { return @start == side.moved and @weekly == 0 }
-  @start == side.moved + lead_in(a, b, days) - lead_in(a, b, after)
+spec fn Trend.is_of(self, tally: Tally, a: Outlook, b: Outlook, after: Int, days: Int) -> Bool {
+  if tally.is_off { return @start == tally.moved and @weekly == 0 }
+  @start == tally.moved + lead_in(a, b, days) - lead_in(a, b, after)
     and @weekly == a.first_week[6] - b.first_week[6]
 }
 

@@ -7,7 +7,7 @@ import ./depot_time
 import ./state { AdoptedSwap, State, SwappedVan, inside }
 import ./swap_rules
 import ./swap_search
-import ./suggestions { Side, Suggestion, route_of }
+import ./suggestions { SuggestedVan, Suggestion, route_of }
 import ./van { Stint, Van, are_paired }
 import ./van_edits
 import ./van_rules { keeps_route_dates }
@@ -143,21 +143,28 @@ fn for_the_record(taker: Hire, giver: Hire) -> SwappedVan {
 
 // ## Lemmas
 
-proof fn is_as_shown(side: Side, hire: Hire, other: Hire, now: Van, stint: Stint, today: Date) {
-  require side.shows(hire, other, today, stint.last_day)
+proof fn is_as_shown(
+  shown: SuggestedVan,
+  hire: Hire,
+  other: Hire,
+  now: Van,
+  stint: Stint,
+  today: Date,
+) {
+  require shown.shows(hire, other, today, stint.last_day)
   require swap_search.may_swap(hire.van, other.van, today, stint.last_day)
-  require identical(now, hire.van.with_swap(stint, side.swapped.route, today))
-  claim side.swapped.miles == now.projected_miles(today)
-  claim side.swapped.charge == now.projected_charge(today)
+  require identical(now, hire.van.with_swap(stint, shown.swapped.route, today))
+  claim shown.swapped.miles == now.projected_miles(today)
+  claim shown.swapped.charge == now.projected_charge(today)
   claim keeps_route_dates(hire.van, now, today)
-  claim swap_rules.has_taken(hire.van, now, stint, side.swapped.route, today)
+  claim swap_rules.has_taken(hire.van, now, stint, shown.swapped.route, today)
   claim now.running_swap(today) == stint and stint.last_day <= now.out_until(today)
-  claim now.route == side.now.route and now.current_route(today) == side.swapped.route
+  claim now.route == shown.now.route and now.current_route(today) == shown.swapped.route
   claim now.current_route_after(today) <= today and now.odometer.latest().date <= today
 }
 
 proof fn comes_true(
-  side: Side,
+  shown: SuggestedVan,
   hire: Hire,
   other: Hire,
   now: Van,
@@ -165,11 +172,11 @@ proof fn comes_true(
   today: Date,
   db: State,
 ) {
-  require side.shows(hire, other, today, stint.last_day)
+  require shown.shows(hire, other, today, stint.last_day)
   require swap_search.may_swap(hire.van, other.van, today, stint.last_day)
-  require identical(now, hire.van.with_swap(stint, side.swapped.route, today))
+  require identical(now, hire.van.with_swap(stint, shown.swapped.route, today))
   require db.has_van(hire.id, hire.business_id, now)
-  claim side.has_come_true(db, today, stint.last_day)
+  claim shown.has_come_true(db, today, stint.last_day)
 
-  is_as_shown(side, hire, other, now, stint, today)
+  is_as_shown(shown, hire, other, now, stint, today)
 }

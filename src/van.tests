@@ -81,7 +81,7 @@ test "an overdue van drives nothing on a day off that's past its end date" {
   expect [31, 33, 34].map(day => van.projected_miles(march(day))) == [2_900, 2_900, 3_000]
 }
 
-// ## One van's side of a swap
+// ## What a swap does to one van
 
 // It has 100 a day of its own, and on 6 March took 10 a day through the 16th.
 fn swapped_van() -> Van {

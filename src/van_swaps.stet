@@ -1,4 +1,4 @@
-// One van's side of a swap. While that's running, the route that the van has taken is the last of
+// What a swap does to one van. While it's running, the route that the van has taken is the last of
 // its past routes, and `route` is the one that it gets back. So nothing is saved when a swap ends.
 part of van
 

@@ -117,7 +117,7 @@ def check(log_path):
 
     fleet = timed_fleet(ann, f"A fleet of {VAN_COUNT} vans", most_seconds=1)
     swap, total = fleet["suggestion"], fleet["totals"]["charge"]
-    plates = [swap[side]["terms"]["registration"] for side in ("first", "second")]
+    plates = [swap[van]["terms"]["registration"] for van in ("first", "second")]
     assert plates == ["VAN 1", f"VAN {VAN_COUNT}"], plates
     last_day = datetime.date.fromisoformat(fleet["today"]) + datetime.timedelta(days=890)
     assert (swap["last_day"], swap["saving"]) == (str(last_day), 1_690_000), swap

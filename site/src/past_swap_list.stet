@@ -1,7 +1,7 @@
 // The swaps that a customer has adopted.
 import locale
 import extra/data_table
-import ../../src/past_swaps { Duty, PastSwap }
+import ../../src/past_swaps { ListedSwappedVan, PastSwap }
 import ./van_parts { Plate }
 import ./words
 
@@ -20,8 +20,8 @@ pub view PastSwaps(swaps: List<PastSwap>) {
     view cell(swap, field) {
       match field {
         "date" => "{locale.date(swap.date)}"
-        "first.registration" => <NewDuty duty={swap.first}/>
-        "second.registration" => <NewDuty duty={swap.second}/>
+        "first.registration" => <SwappedVanCell van={swap.first}/>
+        "second.registration" => <SwappedVanCell van={swap.second}/>
         "promised_last_day" => <LastDay swap={swap}/>
         "saving" => <span class="charge success">{words.pounds(swap.saving)}</span>
         else => "{@table.cell_text(swap, field)}"
@@ -31,8 +31,8 @@ pub view PastSwaps(swaps: List<PastSwap>) {
   if @table.page_count > 1 { <data_table.Footer table={@table}/> }
 }
 
-view NewDuty(duty: Duty) {
-  <span><Plate registration={duty.registration}/>" took {duty.route_name}"</span>
+view SwappedVanCell(van: ListedSwappedVan) {
+  <span><Plate registration={van.registration}/>" took {van.route.name}"</span>
 }
 
 view LastDay(swap: PastSwap) {

@@ -4,7 +4,8 @@ import locale
 import extra/data_table
 import widgets/dialog
 import widgets/toasts
-import ../../src/running_swaps { Ending, Party, RunningSwap }
+import ../../src/past_swaps { ListedSwappedVan }
+import ../../src/running_swaps { Ending, RunningSwap }
 import ./van_parts { Plate }
 import ./words
 
@@ -29,8 +30,8 @@ pub view RunningSwaps(
     <data_table.Table table={@table} label="Running swaps">
       view cell(swap, field) {
         match field {
-          "first.registration" => <PartyCell party={swap.first}/>
-          "second.registration" => <PartyCell party={swap.second}/>
+          "first.registration" => <SwappedVanCell van={swap.first}/>
+          "second.registration" => <SwappedVanCell van={swap.second}/>
           "customer" => <a href="/customers/{swap.business_id}">{swap.customer}</a>
           "last_day" => "{locale.date(swap.last_day)}"
           "actions" => if own_total is some(total) {
@@ -54,13 +55,13 @@ pub view RunningSwaps(
   </section>
 }
 
-view PartyCell(party: Party) {
+view SwappedVanCell(van: ListedSwappedVan) {
   <div class="two-lines">
     <div>
-      <a href="/vans/{party.van_id}"><Plate registration={party.registration}/></a>
-      " drives {party.route.name}"
+      <a href="/vans/{van.van_id}"><Plate registration={van.registration}/></a>
+      " drives {van.route.name}"
     </div>
-    <small>{words.schedule(party.route)}</small>
+    <small>{words.schedule(van.route)}</small>
   </div>
 }
 

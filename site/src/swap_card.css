@@ -2,7 +2,7 @@
 .swap > .row { justify-content: space-between }
 .swap > :global(p) { margin: 0 }
 .swap h2 { font-size: 1.375rem }
-.sides { display: grid; grid-template-columns: 1fr auto 1fr; gap: 0.75rem }
+.pair { display: grid; grid-template-columns: 1fr auto 1fr; gap: 0.75rem }
 .van { display: grid; gap: 0.875rem; padding: 1rem; border-radius: var(--radius); background: var(--card) }
 
 .exchange {
@@ -22,6 +22,6 @@
 .bar { grid-column: 2 / -1 }
 
 @media (max-width: 52rem) {
-  .sides { grid-template-columns: 1fr }
+  .pair { grid-template-columns: 1fr }
   .exchange { rotate: 90deg }
 }

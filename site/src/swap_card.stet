@@ -5,7 +5,7 @@ import locale
 import widgets/dialog
 import widgets/toasts
 import ../../src/fleets { Fleet }
-import ../../src/suggestions { Forecast, Side, Suggestion }
+import ../../src/suggestions { Forecast, SuggestedVan, Suggestion }
 import ../../src/swaps
 import ./van_parts { AllowanceBar, Plate }
 import ./words
@@ -57,35 +57,35 @@ view SwapCard(suggestion: Suggestion, total: Int, may_adopt: Bool) {
       </hgroup>
       if may_adopt { <AdoptButton suggestion={suggestion}/> }
     </div>
-    <div class="sides">
-      <SideOfSwap side={suggestion.first}/>
+    <div class="pair">
+      <VanForecasts van={suggestion.first}/>
       <span class="exchange"><Icon name={icons.arrow_left_right}/></span>
-      <SideOfSwap side={suggestion.second}/>
+      <VanForecasts van={suggestion.second}/>
     </div>
   </article>
 }
 
-view SideOfSwap(side: Side) {
+view VanForecasts(van: SuggestedVan) {
   <div class="van">
     <div class="row">
-      <a href="/vans/{side.van_id}"><Plate registration={side.terms.registration}/></a>
-      <span class="muted">{side.terms.model}</span>
+      <a href="/vans/{van.van_id}"><Plate registration={van.terms.registration}/></a>
+      <span class="muted">{van.terms.model}</span>
     </div>
-    <ForecastLine label="Now" side={side} forecast={side.now}/>
-    <ForecastLine label="Swap" side={side} forecast={side.swapped}/>
+    <ForecastLine label="Now" van={van} forecast={van.now}/>
+    <ForecastLine label="Swap" van={van} forecast={van.swapped}/>
   </div>
 }
 
-view ForecastLine(label: Str, side: Side, forecast: Forecast) {
+view ForecastLine(label: Str, van: SuggestedVan, forecast: Forecast) {
   <div class="forecast">
     <small>{label}</small>
     <div><b>{forecast.route.name}</b>" "<small>{words.schedule(forecast.route)}</small></div>
     <div class="charge">{words.pounds(forecast.charge)}</div>
     <div class="bar">
       <AllowanceBar
-        miles_read={side.miles_read}
+        miles_read={van.miles_read}
         projected={forecast.miles}
-        allowance={side.terms.allowance}
+        allowance={van.terms.allowance}
       />
     </div>
   </div>
@@ -98,7 +98,7 @@ view AdoptButton(suggestion: Suggestion) {
     class="primary"
     on.click={
       plan = "From tomorrow through {locale.date(suggestion.last_day)}, "
-        + "{new_duty(suggestion.first)} and {new_duty(suggestion.second)}. Then they swap back."
+        + "{plan_for(suggestion.first)} and {plan_for(suggestion.second)}. Then they swap back."
       if await dialog.confirm("Swap these routes?", detail: plan, accept: "Swap routes") {
         await Server.swaps.adopt(@decision.seen)
         toasts.show("Swapped. Remember to tell both drivers.", kind: :success)
@@ -109,4 +109,6 @@ view AdoptButton(suggestion: Suggestion) {
   </button>
 }
 
-fn new_duty(side: Side) -> Text { "{side.terms.registration} drives {side.swapped.route.name}" }
+fn plan_for(van: SuggestedVan) -> Text {
+  "{van.terms.registration} drives {van.swapped.route.name}"
+}
