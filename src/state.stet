@@ -8,6 +8,7 @@ import server/saved_state
 import server/store
 import ../share/route { Route }
 import ./access { Hire }
+import ./people_rules
 import ./plate_rules
 import ./roles { Role }
 import ./running_rules
@@ -148,42 +149,13 @@ pub State is saved_state.Stored {
   // This runs after every change, whichever mutation, job or sign-up made it. If a rule is broken,
   // nothing is saved.
   fn rules(before: State, after: State, edit tx: saved_state.Tx) {
-    // A new table won't compile until it's listed here. Give it a rule, or write `name: _`.
-    State { names, businesses, contacts, inviters: _, vans: _, swaps: _ } = after
-    is_depot = tx.role >= Role.staff.rank()
+    // A new table won't compile until it's listed here. Give it a rule in one of the files below.
+    State { names: _, businesses: _, contacts: _, inviters: _, vans: _, swaps: _ } = after
 
-    only_own_name = names.all_changes(before.names, (member_id, _, _) => member_id == tx.user_id)
-    tx.guard_rule("only staff can set someone else's name", is_depot or only_own_name)
-
-    same_businesses = businesses.all_changes(before.businesses, (_, _, _) => false)
-    kept_businesses =
-      tx.keeps_rule("only the depot adds or renames a business", is_depot or same_businesses)
-    proved require kept_businesses
-
-    distinct_names = businesses.all_new_values(
-      before.businesses,
-      business => business.name_key(),
-      key => businesses.count_by(it => it.name, key) == 1,
-    )
-    tx.guard_rule("a business isn't given another's name", distinct_names)
-
-    same_contacts = contacts.all_changes(before.contacts, (_, _, _) => false)
-    kept_contacts =
-      tx.keeps_rule("only the depot links someone to a business", is_depot or same_contacts)
-    proved require kept_contacts
-
-    // A link that staff had would give them that customer's vans once they were demoted.
-    links_members = contacts.all_changes(before.contacts, (member_id, _, business_id) => {
-      business_id is none or not is_staff(tx.members, member_id)
-    })
-
-    tx.guard_rule("staff aren't linked to a business", links_members)
-
-    unlinks_staff =
-      tx.members.new_roles().all(it => it.role < Role.staff.rank() or not contacts.has(it.id))
-    tx.guard_rule("someone who is made staff loses their link", unlinks_staff)
-
-    keep_invitations_backed(before, after, edit tx)
+    people_rules.keep_own_names(before, after, edit tx)
+    people_rules.keep_businesses(before, after, edit tx)
+    people_rules.keep_links(before, after, edit tx)
+    people_rules.keep_invitations_backed(before, after, edit tx)
     van_rules.keep_to_roles(before, after, edit tx)
     van_rules.keep_history(before, after, edit tx)
     van_rules.keep_to_the_calendar(before, after, edit tx)
@@ -193,24 +165,6 @@ pub State is saved_state.Stored {
     swap_rules.keep_swapped_hires(before, after, edit tx)
     running_rules.keep_swaps_in_step(before, after, edit tx)
   }
-}
-
-fn keep_invitations_backed(before: State, after: State, edit tx: saved_state.Tx) {
-  is_recorded = after.inviters.all_changes(before.inviters, (invited_id, _, now) => match now {
-    some(inviter) => inviter.id == tx.user_id and inviter.rank == tx.role
-    none => tx.members.get(invited_id)?.invited != true
-  })
-
-  tx.guard_rule("an invitation names its sender until it's accepted or withdrawn", is_recorded)
-
-  // Disabling someone changes no row, so this has to look at them all.
-  is_backed = after.inviters.all().values().all(inviter => {
-    tx.members.get(inviter.id) is some(sender)
-      and not sender.disabled
-      and sender.role >= inviter.rank
-  })
-
-  tx.guard_rule("no invitation outlasts its sender's being disabled or demoted", is_backed)
 }
 
 pub fn is_staff(everyone: members.Members, id: Str) -> Bool {
