@@ -1,8 +1,10 @@
 // Who may see and do what. Queries and mutations get their rows from these functions, and don't
-// test the user themselves.
+// test the user themselves. The store's rules do, on purpose, so that a slip here is still caught.
 import calls
 import server/backend { Staff, Tx, User }
+import server/members { Member, Members }
 import server/private_rows { Private }
+import ./plate_rules
 import ./roles { Role }
 import ./state { AdoptedSwap, State }
 import ./swap_rules
@@ -16,6 +18,8 @@ pub check Viewer { pub readonly standing: Standing }
 
 pub fn Viewer.is_depot(self) -> Bool { @standing == :depot }
 
+pub fn Viewer.may_plan(self) -> Bool { not @is_depot() }
+
 pub spec fn Viewer.may_see(self, business_id: Str) -> Bool {
   @standing == :depot or (@standing is :customer(id) and id == business_id)
 }
@@ -25,28 +29,20 @@ pub fn as_user(db: State, user: User) -> Viewer { viewer_for(db, user.id, user.r
 // A mutation goes by its Tx, since that's who `State.rules` judges the change by.
 pub fn as_author(db: State, tx: Tx) -> Viewer { viewer_for(db, tx.user_id, tx.role) }
 
-// Routes are the customer's own business.
-pub fn as_route_planner(db: State, tx: Tx) -> Viewer {
-  viewer = as_author(db, tx)
-  if viewer.is_depot() {
-    fail calls.forbidden("Only the customer can change their vans' routes.")
-  }
-
-  viewer
+// What a customer plans for their own vans, and what the depot is told if it tries to.
+pub table Planning | refusal: Str {
+  routes           | "Only the customer can change their vans' routes."
+  days_off         | "Only the customer can book or cancel their vans' days off the road."
 }
 
-// So are its vans' days off the road.
-pub fn as_booker(db: State, tx: Tx) -> Viewer {
+pub fn as_planner(db: State, tx: Tx, planning: Planning) -> Viewer {
   viewer = as_author(db, tx)
-  if viewer.is_depot() {
-    fail calls.forbidden("Only the customer can book or cancel their vans' days off the road.")
-  }
-
+  if not viewer.may_plan() { fail calls.forbidden(planning.refusal) }
   viewer
 }
 
 // Only an admin can reopen a hire, by striking out its final reading.
-pub fn may_reopen(role: Int) -> Bool { role >= Role.admin.rank() }
+fn may_reopen(rank: Int) -> Bool { ranks_as(rank, :admin) }
 
 pub fn as_reopener(db: State, tx: Tx) -> Viewer {
   if not may_reopen(tx.role) {
@@ -65,7 +61,7 @@ fn viewer_for(db: State, user_id: Str, role: Int) -> Viewer {
   claim if result.standing is :customer(business_id) { db.contacts.row(user_id) == business_id }
   claim if result.standing == :unlinked { db.contacts.row(user_id) is none }
 
-  if role >= Role.staff.rank() { return Viewer { standing: :depot } }
+  if ranks_as(role, :staff) { return Viewer { standing: :depot } }
   business_id = db.contacts.get(user_id) else return Viewer { standing: :unlinked }
   Viewer { standing: :customer(business_id) }
 }
@@ -81,6 +77,30 @@ pub fn look_inside<T>(viewer: Viewer, stored: Private<T>) -> read T? {
     :customer(business_id) => stored.read(private_rows.read_as(business_id))
     :unlinked => none
   }
+}
+
+// ## Accounts
+
+// Whether someone of this rank has that role, or a higher one.
+pub fn ranks_as(rank: Int, role: Role) -> Bool { rank >= role.rank() }
+
+pub fn works_for_depot(everyone: Members, id: Str) -> Bool {
+  everyone.get(id) is some(member) and ranks_as(member.role, :staff)
+}
+
+pub fn is_demotion(everyone: Members, id: Str, new_role: Role) -> Bool {
+  everyone.get(id) is some(member) and new_role.rank() < member.role
+}
+
+pub fn check_may_give_roles(staff: Staff) {
+  if not ranks_as(staff.role, :admin) { fail calls.forbidden("You aren't allowed to do that.") }
+}
+
+// Staff can change those of a lower rank, and admins can also demote or disable each other. Nobody
+// can change their own account, so an admin is always left. server/members enforces this.
+pub fn may_change_account(staff: Staff, member: Member) -> Bool {
+  member.role < staff.role
+    or (member.role == staff.role and ranks_as(staff.role, :admin) and member.id != staff.id)
 }
 
 // ## Hires
@@ -167,6 +187,39 @@ pub fn hires_with_plate(db: State, viewer: Viewer, plate_key: Str) -> List<Hire>
   }
 
   db.vans.all_with_key(it => it.plate, plate_key).keys().map(id => hire(db, viewer, id))
+}
+
+pub fn has_later_hire(db: State, viewer: Viewer, ended: Hire) -> Bool {
+  claim if succeeds and not result { plate_rules.has_no_later_hire(db, ended.id, ended.van) }
+
+  hires_with_plate(db, viewer, ended.van.terms.plate_key())
+    .any(other => plate_rules.is_later(other.id, other.van, ended.id, ended.van))
+}
+
+// What a van's screen offers. Each mutation makes its own checks, so that it can say why not.
+pub data VanPermissions {
+  set_route: Bool,
+  book: Bool,
+  cancel_booking: Bool,
+  manage: Bool,  // change its terms, correct its handover or check it in
+  strike_latest: Bool,
+  strike_final: Bool,
+  remove: Bool,
+}
+
+pub fn van_permissions(db: State, user: User, hired: Hire) -> VanPermissions {
+  (viewer, van) = (as_user(db, user), hired.van)
+  is_open = van.stage() != :returned
+  manage = is_open and viewer.is_depot()
+  VanPermissions {
+    set_route: is_open and viewer.may_plan(),
+    book: van.stage() == :on_hire and viewer.may_plan(),
+    cancel_booking: is_open and viewer.may_plan(),
+    manage,
+    strike_latest: manage and van.odometer.readings.size > 1,
+    strike_final: not is_open and may_reopen(user.role) and not has_later_hire(db, viewer, hired),
+    remove: manage and van.odometer.has_only_handover() and not has_been_swapped(db, viewer, hired),
+  }
 }
 
 // ## Swaps

@@ -1,7 +1,7 @@
 import calls { Edit, Seen }
 import server/access_test { Customer }
 import server/request_search
-import server/scenarios { anonymous }
+import server/scenarios { TestClient, anonymous }
 import server/two_worlds
 import ../share/route { march }
 import ./account { joined, signed_in }
@@ -89,6 +89,38 @@ test "one customer can't tell what vans, routes, swaps or days off another has" 
     _ = flo.post_call(correction)
     booking = ListedBooking { first_day: march(8), last_day: march(10) }
     _ = flo.post_call(Server.bookings.cancel(roomy.van_id, Seen.of(booking)))
+  })
+}
+
+// The names of those that this person has for the van.
+fn permissions_of(client: TestClient, id: Str) -> List<Text> {
+  may = copy client.send(Server.vans.show(id)).may
+  flags = [
+    ("route", may.set_route),
+    ("book", may.book),
+    ("cancel", may.cancel_booking),
+    ("manage", may.manage),
+    ("strike", may.strike_latest),
+    ("reopen", may.strike_final),
+    ("remove", may.remove),
+  ]
+  flags.filter(flag => flag.1).map(flag => Text(flag.0))
+}
+
+test "a van's screen offers each person just what they may do at each stage" with scenarios {
+  play(() => {
+    (crust, (clerk, _)) = (bakery(), invited("dee", :staff))
+    id = crust.add_van(terms_for("AA11"))
+    expect permissions_of(crust.ann, id) == ["route", "book", "cancel"]
+    for staff in [clerk, crust.depot] { expect permissions_of(staff, id) == ["manage", "remove"] }
+
+    crust.ann.send(Server.readings.add(id, 5_100, march(1), is_hand_back: true))
+    expect permissions_of(crust.ann, id) == ["route", "cancel"]
+    for staff in [clerk, crust.depot] { expect permissions_of(staff, id) == ["manage", "strike"] }
+
+    check_in(clerk, id, 5_100)
+    for client in [crust.ann, clerk] { expect permissions_of(client, id) == [] }
+    expect permissions_of(crust.depot, id) == ["reopen"]
   })
 }
 

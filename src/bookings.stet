@@ -41,7 +41,7 @@ export mutation add(edit db: State, edit tx: Tx, id: Text, first_day: Date, last
       }
   }
 
-  hire = access.hire_to_change(db, access.as_booker(db, tx), id)
+  hire = access.hire_to_change(db, access.as_planner(db, tx, :days_off), id)
   if hire.van.stage() != :on_hire {
     fail calls.invalid("This van has gone back to the depot, so it can't be booked off the road.")
   }
@@ -66,7 +66,7 @@ export mutation cancel(edit db: State, edit tx: Tx, id: Text, seen: Seen<ListedB
     }
   }
 
-  hire = access.hire_to_change(db, access.as_booker(db, tx), id)
+  hire = access.hire_to_change(db, access.as_planner(db, tx, :days_off), id)
   today = depot_time.today(tx.now)
   at = hire.van.days_off.bookings.find_where(it => it.through > today and listed(it) == seen.value)
     else fail calls.invalid("That booking has been cancelled, or has no days still to come.")

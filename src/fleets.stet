@@ -53,7 +53,7 @@ pub fn fleet_of(db: State, viewer: Viewer, business_id: Str, today: Date) -> Fle
     running_swaps: running_swaps.list(db, hires, today),
     past_swaps: past_swaps.list(db, viewer, business_id, hires),
     cut_short: swap_notices.cut_short_lately(db, viewer, business_id, hires, today),
-    may_plan_routes: not viewer.is_depot(),
+    may_plan_routes: viewer.may_plan(),
   }
 }
 

@@ -61,7 +61,7 @@ fn Twins.expect_alike(self) {
     expect wrong.summary.plate_key == "w1" and right.summary.plate_key == "r1"
     wrong.summary.plate_key = right.summary.plate_key
     expect wrong.summary == right.summary and wrong.course == right.course
-    expect wrong.start_date == right.start_date and wrong.may_manage == right.may_manage
+    expect wrong.start_date == right.start_date and wrong.may.manage == right.may.manage
   }
 }
 

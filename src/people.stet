@@ -1,6 +1,4 @@
-// What staff and admins do to other people's accounts. Each can change those of a lower rank, and
-// admins can also demote or disable each other. Nobody can change their own, so an admin is always
-// left.
+// What staff and admins do to other people's accounts. access.stet says who may change whose.
 //
 // Nothing here sets a password or an address, since whoever can do that can sign in as anyone, and
 // read what's private to them. People choose their own passwords, by a link that's mailed to them.
@@ -9,7 +7,7 @@ import fields
 import server/backend { After, Staff, Tx }
 import server/members
 import server/password_reset
-import ./account
+import ./access
 import ./account { UserName }
 import ./account_mail
 import ./businesses
@@ -53,8 +51,7 @@ export query list(staff: Staff) -> List<Person> {
     business: db.contacts.get(member.id).map(id => businesses.name_of(db, id)),
     is_invited: member.invited,
     is_disabled: member.disabled,
-    may_change: member.role < staff.role
-      or (member.role == staff.role and staff.role >= Role.admin.rank() and member.id != staff.id),
+    may_change: access.may_change_account(staff, member),
   })
 }
 
@@ -76,7 +73,7 @@ data Invitation { name: UserName, email: Text, role: Role, business_id: Text? }
 
 Invitation is backend.Change {
   fn save(self, staff: Staff, edit db: State, edit tx: Tx) {
-    if @role is not :member { roles.check_at_least(staff.role, :admin) }
+    if @role is not :member { access.check_may_give_roles(staff) }
     member = password_reset.invite(edit tx, @email, members.as_staff(staff), database)
     members.set_role(edit tx, member.id, @role.rank(), members.as_staff(staff), database)
     db.names.put(member.id, @name)
@@ -107,7 +104,7 @@ export mutation link(
 
 fn set_business(edit db: State, tx: Tx, user_id: Str, business_id: Text?) {
   if business_id is some(id) {
-    if state.is_staff(tx.members, user_id) {
+    if access.works_for_depot(tx.members, user_id) {
       fail calls.invalid("Staff work for the depot, so they can't be linked to a business.")
     }
 
@@ -139,11 +136,11 @@ fn withdraw_all_sent_by(staff: Staff, edit db: State, edit tx: Tx, sender_id: St
 
 // Joining the staff ends a link. So does leaving it, since earlier releases let staff have one.
 export mutation set_role(staff: Staff, edit db: State, edit tx: Tx, id: Text, role: Role) {
-  roles.check_at_least(staff.role, :admin)
-  if role is not :member or state.is_staff(tx.members, id) { db.contacts.remove(id) }
-  is_lowered = tx.members.get(id) is some(member) and role.rank() < member.role
+  access.check_may_give_roles(staff)
+  if role is not :member or access.works_for_depot(tx.members, id) { db.contacts.remove(id) }
+  is_demoted = access.is_demotion(tx.members, id, role)
   members.set_role(edit tx, id, role.rank(), members.as_staff(staff), database)
-  if is_lowered { withdraw_all_sent_by(staff, edit db, edit tx, id) }
+  if is_demoted { withdraw_all_sent_by(staff, edit db, edit tx, id) }
 }
 
 // For someone who has left. They're signed out and can't sign in, and their rows stay.

@@ -71,6 +71,17 @@ test "staff can't give a role, or change their equals or an admin" with scenario
   })
 }
 
+test "People offers a menu for just the accounts that can be changed" with scenarios {
+  play(() => {
+    (clerk, _) = invited("dee", :staff)
+    _ = (invited("eve", :admin), invited("sam", :staff), invited("gus"))
+    for (staff, names) in [(clerk, "gus"), (signed_in("admin"), "dee eve sam gus")] {
+      changeable = staff.send(Server.people.list()).filter(person => person.may_change)
+      expect changeable.map(person => person.name).join(" ") == names
+    }
+  })
+}
+
 test "an admin can disable another, even the first, but not themselves" with scenarios {
   play(() => {
     ((ann, ann_id), first) = (invited("ann", :admin), signed_in("admin"))

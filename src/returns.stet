@@ -3,10 +3,9 @@ import calls { Seen }
 import time { Date }
 import server/backend { Now, Staff, Tx }
 import ../share/terms { Miles, Terms }
-import ./access { Hire, Viewer }
+import ./access
 import ./depot_time
 import ./odometer { Reading }
-import ./plate_rules
 import ./readings
 import ./state { State, inside }
 import ./summary { VanSummary }
@@ -85,17 +84,10 @@ export mutation strike_final(
   final =
     final_of(hire.van) else fail calls.invalid("This hire has no final reading to strike out.")
   seen.check_unchanged(final)
-  if has_later_hire(db, viewer, hire) {
+  if access.has_later_hire(db, viewer, hire) {
     fail calls.invalid("This van has been hired out again, so this final reading stands.")
   }
 
   reopened = hire.van.odometer.with_latest_struck()
   db.put_van(id, hire.business_id, Van { ..hire.van, odometer: reopened })
-}
-
-pub fn has_later_hire(db: State, viewer: Viewer, ended: Hire) -> Bool {
-  claim if succeeds and not result { plate_rules.has_no_later_hire(db, ended.id, ended.van) }
-
-  access.hires_with_plate(db, viewer, ended.van.terms.plate_key())
-    .any(other => plate_rules.is_later(other.id, other.van, ended.id, ended.van))
 }

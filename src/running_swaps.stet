@@ -81,7 +81,7 @@ export mutation end(edit db: State, edit tx: Tx, id: Text, seen: Seen<Ending>) {
       and has_ended(old db, db, id, inside(row).first.id, seen.value, depot_time.today(tx.now))
   }
 
-  (viewer, today) = (access.as_route_planner(db, tx), depot_time.today(tx.now))
+  (viewer, today) = (access.as_planner(db, tx, :routes), depot_time.today(tx.now))
   first = access.hire(db, viewer, access.own_swap(db, viewer, id).first.id)
   if first.van.running_swap(today)?.swap_id != id {
     fail calls.invalid("This swap isn't running, so it can't be ended.")

@@ -167,10 +167,6 @@ pub State is saved_state.Stored {
   }
 }
 
-pub fn is_staff(everyone: members.Members, id: Str) -> Bool {
-  everyone.get(id) is some(member) and member.role >= Role.staff.rank()
-}
-
 // Only the rules may use this, as a claim in main.stet says.
 pub fn inside<T>(stored: Private<T>) -> read T {
   stored.read(private_rows.read_as(stored.owner)) else panic("a row's owner can read it")

@@ -295,7 +295,7 @@ test "a form warns just if saving it cuts a swap short, and a notice follows any
       was = real_last_day(crust)
       if rng.below(8) == 0 and crust.today < was {
         end_first_swap(crust.ann)
-      } else if crust.depot.send(Server.vans.show(id)).may_manage {
+      } else if crust.depot.send(Server.vans.show(id)).may.manage {
         office = crust.depot.open_tab("/vans/{id}")
         save = fill_in_a_form(office, crust.today, edit rng)
         warned = warnings(office)

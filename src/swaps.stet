@@ -36,7 +36,7 @@ export mutation adopt(edit db: State, edit tx: Tx, seen: Seen<Suggestion>) {
     }
   }
 
-  viewer = access.as_route_planner(db, tx)
+  viewer = access.as_planner(db, tx, :routes)
   today = depot_time.today(tx.now)
   best = still_the_best(db, viewer, seen, today)
   (first, second) = hires_in(db, viewer, best, today)

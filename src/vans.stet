@@ -3,7 +3,7 @@ import calls { Edit, Seen }
 import time { Date }
 import server/backend { Now, Tx, User }
 import ../share/route { Route }
-import ./access
+import ./access { VanPermissions }
 import ./bookings { ListedBooking }
 import ./course { Course }
 import ./depot_time
@@ -23,21 +23,13 @@ pub data VanDetail {
   latest: LatestReading,
   final: FinalReading?,
   miles_today: Int,  // an estimate, unless the van was read today
-  may_set_route: Bool,
-  may_book: Bool,
-  may_cancel: Bool,
-  may_manage: Bool,
-  may_strike: Bool,
-  may_strike_final: Bool,
-  may_remove: Bool,
+  may: VanPermissions,
 }
 
 export query show(user: User, db: State, now: Now, id: Text) -> VanDetail {
   viewer = access.as_user(db, user)
   hire = access.hire(db, viewer, id)
   (van, today) = (hire.van, depot_time.today(now))
-  is_open = van.stage() != :returned
-  may_manage = is_open and viewer.is_depot()
   VanDetail {
     summary: summary.summarize(db, viewer, hire, today),
     today,
@@ -48,17 +40,7 @@ export query show(user: User, db: State, now: Now, id: Text) -> VanDetail {
     latest: readings.latest_of(van),
     final: returns.final_of(van),
     miles_today: van.miles_by(today),
-    may_set_route: is_open and not viewer.is_depot(),
-    may_book: van.stage() == :on_hire and not viewer.is_depot(),
-    may_cancel: is_open and not viewer.is_depot(),
-    may_manage,
-    may_strike: may_manage and van.odometer.readings.size > 1,
-    may_strike_final: not is_open
-      and access.may_reopen(user.role)
-      and not returns.has_later_hire(db, viewer, hire),
-    may_remove: may_manage
-      and van.odometer.has_only_handover()
-      and not access.has_been_swapped(db, viewer, hire),
+    may: access.van_permissions(db, user, hire),
   }
 }
 
@@ -73,7 +55,7 @@ export mutation set_route(edit db: State, edit tx: Tx, id: Text, route: Edit<Rou
         or inside(now) == inside(was).with_current_changed(saved, depot_time.today(tx.now)))
   }
 
-  (viewer, today) = (access.as_route_planner(db, tx), depot_time.today(tx.now))
+  (viewer, today) = (access.as_planner(db, tx, :routes), depot_time.today(tx.now))
   hire = access.hire_to_change(db, viewer, id)
   current = hire.van.current_route(today)
   chosen = route.over(current) else fail calls.invalid(needs_a_route)
@@ -109,7 +91,7 @@ export mutation correct_route(
         and inside(was).running_swap(depot_time.today(tx.now))?.partner_id == other)
   }
 
-  (viewer, today) = (access.as_route_planner(db, tx), depot_time.today(tx.now))
+  (viewer, today) = (access.as_planner(db, tx, :routes), depot_time.today(tx.now))
   hire = access.hire_to_change(db, viewer, id)
   chosen = route.over(hire.van.current_route(today)) else fail calls.invalid(needs_a_route)
   seen_after.check_unchanged(hire.van.current_route_after(today))

@@ -124,7 +124,7 @@ fn World.apply(edit self, i: Int, step: Step) {
       is_last = not @hires[i + 1..].any(later => later.van == hire.van)
       is_taken = is_last and @hires[i].plain.strike_final()
       striking = Server.returns.strike_final(id, Seen.of(shown.final else unconfirmed))
-      expect shown.may_strike_final == is_taken
+      expect shown.may.strike_final == is_taken
       expect @depot.post_call(striking).status() == status_if(is_taken)
     }
     :correct_handover(more_miles) => {
@@ -174,7 +174,7 @@ fn World.edit_fleet(edit self, customer: Int, change: fn(edit List<PlainVan>)) {
 fn World.remove(edit self, i: Int) {
   hire = copy @hires[i]
   is_taken = hire.plain.may_be_removed()
-  expect @depot.send(Server.vans.show(hire.id)).may_remove == is_taken
+  expect @depot.send(Server.vans.show(hire.id)).may.remove == is_taken
   expect @depot.post_call(Server.hires.remove(hire.id, Seen.of(hire.terms()))).status()
     == status_if(is_taken)
   if is_taken { _ = @hires.remove(i) }

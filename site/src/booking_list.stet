@@ -13,7 +13,10 @@ pub view BookingList(detail: VanDetail) {
   live columns = [
     data_table.column("first_day", "First day"),
     data_table.column("last_day", "Last day"),
-    data_table.Column { ..data_table.actions_column("Cancel", 130), hidden: not detail.may_cancel },
+    data_table.Column {
+      ..data_table.actions_column("Cancel", 130),
+      hidden: not detail.may.cancel_booking,
+    },
   ]
   live table = data_table.table(detail.bookings, booking => "{booking.first_day}", @columns)
   var is_booking = false
@@ -21,7 +24,7 @@ pub view BookingList(detail: VanDetail) {
   <section id="bookings">
     <header>
       <h2>"Off the road"</h2>
-      if detail.may_book {
+      if detail.may.book {
         <button class="small" on.click={@is_booking = true}>"Book days off"</button>
       }
     </header>

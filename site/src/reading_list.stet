@@ -23,11 +23,11 @@ pub view ReadingList(detail: VanDetail, history: List<ListedReading>) {
   <section>
     <header>
       <h2>"Readings"</h2>
-      if detail.may_manage {
+      if detail.may.manage {
         <button class="small" on.click={@is_correcting = true}>"Correct the handover"</button>
       }
-      if detail.may_strike { <StrikeButton detail={detail}/> }
-      if detail.may_strike_final and detail.final is some(final) {
+      if detail.may.strike_latest { <StrikeButton detail={detail}/> }
+      if detail.may.strike_final and detail.final is some(final) {
         <StrikeFinalButton id={detail.summary.id} final={final}/>
       }
     </header>

@@ -58,7 +58,7 @@ view VanButtons(detail: VanDetail) {
   var is_returning = false
 
   <div class="row">
-    if detail.may_manage {
+    if detail.may.manage {
       <button on.click={@is_returning = true}>"Check in"</button>
     }
     <button class="primary" on.click={@is_reading = true}>"Add a reading"</button>
@@ -82,7 +82,7 @@ view RouteSection(detail: VanDetail) {
   <section>
     <header>
       <h2>"Route"</h2>
-      if detail.may_set_route {
+      if detail.may.set_route {
         <button class="small" on.click={@is_editing = true}>"Set route"</button>
       }
     </header>
@@ -119,7 +119,7 @@ view TermsSection(detail: VanDetail) {
   <section>
     <header>
       <h2>"Hire"</h2>
-      if detail.may_manage {
+      if detail.may.manage {
         <button class="small" on.click={@is_editing = true}>"Change terms"</button>
       }
     </header>
@@ -129,7 +129,7 @@ view TermsSection(detail: VanDetail) {
       <div><dt>"Allowance"</dt><dd>{words.miles(@van.terms.allowance)}</dd></div>
       <div><dt>"Each mile over"</dt><dd>"{@van.terms.pence_per_mile}p"</dd></div>
     </dl>
-    if detail.may_remove {
+    if detail.may.remove {
       <p><button class="link" on.click={remove()}>"Entered by mistake?"</button></p>
     }
   </section>
