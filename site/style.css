@@ -11,7 +11,7 @@
 .sign-in-again::backdrop { background: var(--background) }
 fieldset[name=code] { display: contents }
 
-/* A name may have no spaces. A table's column of names also needs the cell_class "wrap". */
+/* A name may have no spaces. tables.column gives its cells the class "wrap" too. */
 main, dialog { overflow-wrap: anywhere }
 .own-name { max-width: 14rem; overflow: hidden; text-overflow: ellipsis }
 

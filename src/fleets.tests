@@ -80,3 +80,17 @@ test "a van that will use exactly its allowance isn't counted as over" {
     expect tab.is_visible("0 to spare")
   })
 }
+
+test "a table has buttons for paging only once it has a second page" {
+  play(() => {
+    crust = bakery()
+    for n in 10..35 { _ = crust.add_van(terms_for("AB{n} CDE")) }
+    tab = crust.ann.open_tab("/")
+    expect tab.count(css("tbody tr")) == 25 and not tab.is_visible("Next page")
+
+    _ = crust.add_van(terms_for("ZZ99"))
+    tab.reload()
+    tab.click("Next page")
+    expect tab.texts(css("tbody .plate")) == ["ZZ99"] and tab.count(css(".legend")) == 1
+  })
+}

@@ -8,11 +8,12 @@ import ../../src/bookings { ListedBooking }
 import ../../src/summary { VanSummary }
 import ../../src/vans { VanDetail }
 import ./forms { Field, FormButtons, FormDialog }
+import ./tables { PagedTable }
 
 pub view BookingList(detail: VanDetail) {
   live columns = [
-    data_table.column("first_day", "First day"),
-    data_table.column("last_day", "Last day"),
+    tables.short_column("first_day", "First day"),
+    tables.short_column("last_day", "Last day"),
     data_table.Column {
       ..data_table.actions_column("Cancel", 130),
       hidden: not detail.may.cancel_booking,
@@ -31,7 +32,7 @@ pub view BookingList(detail: VanDetail) {
     if detail.bookings.is_empty() {
       <p class="muted">"This van has no days off to come."</p>
     } else {
-      <data_table.Table table={@table} label="Days off the road">
+      <PagedTable table={@table} label="Days off the road">
         view cell(booking, field) {
           match field {
             "first_day" => "{locale.date(booking.first_day)}"
@@ -40,8 +41,7 @@ pub view BookingList(detail: VanDetail) {
             else => {}
           }
         }
-      </data_table.Table>
-      if @table.page_count > 1 { <data_table.Footer table={@table}/> }
+      </PagedTable>
     }
   </section>
   if @is_booking {

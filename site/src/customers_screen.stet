@@ -3,15 +3,16 @@ import extra/data_table
 import ../../src/businesses
 import ../../src/fleets
 import ./layout { Shell }
+import ./tables
 import ./words
 
 view CustomersScreen() at "/customers" in Shell {
   live customers = await Server.fleets.list()
   live columns = [
-    data_table.column("name", "Customer", cell_class: "wrap"),
-    data_table.column("totals.vans", "Vans on hire"),
-    data_table.column("totals.vans_over", "Heading over"),
-    data_table.column("totals.charge", "Projected charges", searchable: false),
+    tables.column("name", "Customer"),
+    tables.short_column("totals.vans", "Vans on hire"),
+    tables.short_column("totals.vans_over", "Heading over"),
+    tables.short_column("totals.charge", "Projected charges", searchable: false),
   ]
   live table = data_table.table(@customers, customer => customer.business_id, @columns)
 

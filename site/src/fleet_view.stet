@@ -9,6 +9,7 @@ import ./route_form { RouteDialog }
 import ./running_swap_list { RunningSwaps }
 import ./swap_card { Advice }
 import ./swap_notices { CutShortNotice, SwapBackNotice }
+import ./tables { PagedTable }
 import ./van_parts { BarLegend, TotalsStrip }
 import ./van_table { EndedHires, VanCell }
 
@@ -43,17 +44,14 @@ pub view FleetView(fleet: Fleet) {
 
 view OpenHires(fleet: Fleet) {
   live vans = fleet.vans.filter(van => van.stage != :returned)
-  live columns = [
-    van_table.van_column(),
-    data_table.column("current_route.name", "Route", cell_class: "wrap"),
-  ]
+  live columns = [van_table.van_column(), tables.column("current_route.name", "Route")]
     + van_table.projection_columns()
     + [data_table.actions_column("Add a reading", 130)]
   live table = data_table.table(@vans, van => van.id, @columns, default_sort: "-charge")
   var reading_id: Text? = none
   var routing_id: Text? = none
 
-  <data_table.Table table={@table} label="Vans on hire" empty="No vans are on hire.">
+  <PagedTable table={@table} label="Vans on hire" empty="No vans are on hire.">
     view cell(van, field) {
       if field == "actions" {
         <button
@@ -77,9 +75,10 @@ view OpenHires(fleet: Fleet) {
         <VanCell van={van} field={field}/>
       }
     }
-  </data_table.Table>
-  if not @vans.is_empty() { <BarLegend/> }
-  if @table.page_count > 1 { <data_table.Footer table={@table}/> }
+    view legend() {
+      if not @vans.is_empty() { <BarLegend/> }
+    }
+  </PagedTable>
   if fleet.vans.first_where(van => van.id == @routing_id) is some(van) {
     <RouteDialog van={van} on.close={@routing_id = none}/>
   }

@@ -4,14 +4,15 @@ import extra/data_table
 import ../../src/overview { Overview }
 import ../../src/people
 import ./running_swap_list { RunningSwaps }
+import ./tables
 import ./van_parts { TotalsStrip }
 import ./van_table { VanCell }
 
 pub view DepotOverview(shown: Overview) {
   live columns = [
     van_table.van_column(),
-    data_table.column("customer", "Customer", filter: true, cell_class: "wrap"),
-    data_table.column("current_route.name", "Route", cell_class: "wrap"),
+    tables.column("customer", "Customer", filter: true),
+    tables.column("current_route.name", "Route"),
   ] + van_table.projection_columns()
   live search = van_table.searchable(shown.vans, @columns, default_sort: "-charge")
 

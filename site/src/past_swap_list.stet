@@ -2,21 +2,22 @@
 import locale
 import extra/data_table
 import ../../src/past_swaps { ListedSwappedVan, PastSwap }
+import ./tables { PagedTable }
 import ./van_parts { Plate }
 import ./words
 
 pub view PastSwaps(swaps: List<PastSwap>) {
   live columns = [
-    data_table.column("date", "Adopted"),
-    data_table.column("first.registration", "One van", cell_class: "wrap"),
-    data_table.column("second.registration", "The other", cell_class: "wrap"),
-    data_table.column("promised_last_day", "Last day"),
-    data_table.column("author", "By", cell_class: "wrap"),
-    data_table.column("saving", "Projected saving", cell_class: "card-top"),
+    tables.short_column("date", "Adopted"),
+    tables.column("first.registration", "One van"),
+    tables.column("second.registration", "The other"),
+    tables.short_column("promised_last_day", "Last day"),
+    tables.column("author", "By"),
+    tables.top_column("saving", "Projected saving"),
   ]
   live table = data_table.table(swaps, swap => swap.id, @columns)
 
-  <data_table.Table table={@table} label="Past swaps" empty="No swap has been adopted yet.">
+  <PagedTable table={@table} label="Past swaps" empty="No swap has been adopted yet.">
     view cell(swap, field) {
       match field {
         "date" => "{locale.date(swap.date)}"
@@ -27,8 +28,7 @@ pub view PastSwaps(swaps: List<PastSwap>) {
         else => "{@table.cell_text(swap, field)}"
       }
     }
-  </data_table.Table>
-  if @table.page_count > 1 { <data_table.Footer table={@table}/> }
+  </PagedTable>
 }
 
 view SwappedVanCell(van: ListedSwappedVan) {

@@ -3,21 +3,22 @@ import icons { Icon }
 import extra/data_table
 import widgets/menus
 import ../../src/account
+import ../../src/businesses
 import ../../src/people { Person }
 import ../../src/roles { Role }
 import ./layout { Shell }
 import ./people_forms { InviteDialog, LinkDialog }
-import ../../src/businesses
+import ./tables
 
 view PeopleScreen() at "/people" in Shell {
   live everyone = await Server.people.list()
   live is_admin = await Server.account.is_admin()
   live customers = await Server.businesses.list()
   live columns = [
-    data_table.column("name", "Name", cell_class: "wrap"),
-    data_table.column("email", "Email", cell_class: "wrap"),
-    data_table.column("business", "Works for", cell_class: "wrap"),
-    data_table.column("role", "Role"),
+    tables.column("name", "Name"),
+    tables.column("email", "Email"),
+    tables.column("business", "Works for"),
+    tables.short_column("role", "Role"),
     data_table.actions_column("Actions"),
   ]
   live table = data_table.table(@everyone, person => person.id, @columns, default_sort: "name")

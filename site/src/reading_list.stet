@@ -8,14 +8,15 @@ import ../../src/readings { ListedReading }
 import ../../src/returns { FinalReading }
 import ../../src/vans { VanDetail }
 import ./hire_forms { HandoverDialog }
+import ./tables { PagedTable }
 import ./words
 
 pub view ReadingList(detail: VanDetail, history: List<ListedReading>) {
   live columns = [
-    data_table.column("date", "Date"),
-    data_table.column("kind", "Kind"),
-    data_table.column("author", "Entered by", cell_class: "wrap"),
-    data_table.column("miles", "Reading", cell_class: "card-top"),
+    tables.short_column("date", "Date"),
+    tables.short_column("kind", "Kind"),
+    tables.column("author", "Entered by"),
+    tables.top_column("miles", "Reading"),
   ]
   live table = data_table.table(history, reading => reading.id, @columns)
   var is_correcting = false
@@ -31,7 +32,7 @@ pub view ReadingList(detail: VanDetail, history: List<ListedReading>) {
         <StrikeFinalButton id={detail.summary.id} final={final}/>
       }
     </header>
-    <data_table.Table table={@table} label="Readings">
+    <PagedTable table={@table} label="Readings">
       view cell(reading, field) {
         match field {
           "date" => "{locale.date(reading.date)}"
@@ -42,8 +43,7 @@ pub view ReadingList(detail: VanDetail, history: List<ListedReading>) {
           else => "{@table.cell_text(reading, field)}"
         }
       }
-    </data_table.Table>
-    if @table.page_count > 1 { <data_table.Footer table={@table}/> }
+    </PagedTable>
   </section>
   if @is_correcting {
     <HandoverDialog

@@ -5,6 +5,7 @@ import ../../src/returns
 import ../../src/summary { VanSummary }
 import ./layout { Shell }
 import ./return_form { ReturnDialog }
+import ./tables { PagedTable }
 import ./van_table { EndedHires, VanCell }
 
 view ReturnsScreen() at "/returns" in Shell {
@@ -25,14 +26,14 @@ view ReturnsScreen() at "/returns" in Shell {
 view ExpectedVans(vans: List<VanSummary>, today: Date) {
   live columns = [
     van_table.van_column(),
-    data_table.column("customer", "Customer", cell_class: "wrap"),
+    tables.column("customer", "Customer"),
   ]
     + van_table.projection_columns()
     + [data_table.actions_column("Check in", 120)]
   live table = data_table.table(vans, van => van.id, @columns)
   var returning_id: Text? = none
 
-  <data_table.Table
+  <PagedTable
     table={@table}
     label="Expected back"
     empty="No vans are expected back."
@@ -52,8 +53,7 @@ view ExpectedVans(vans: List<VanSummary>, today: Date) {
         <VanCell van={van} field={field}/>
       }
     }
-  </data_table.Table>
-  if @table.page_count > 1 { <data_table.Footer table={@table}/> }
+  </PagedTable>
   if vans.first_where(van => van.id == @returning_id) is some(van) {
     <ReturnDialog key={van.id} van={van} today={today} on.close={@returning_id = none}/>
   }

@@ -6,6 +6,7 @@ import widgets/dialog
 import widgets/toasts
 import ../../src/past_swaps { ListedSwappedVan }
 import ../../src/running_swaps { Ending, RunningSwap }
+import ./tables { PagedTable }
 import ./van_parts { Plate }
 import ./words
 
@@ -16,10 +17,10 @@ pub view RunningSwaps(
   shows_customer: Bool = false,
 ) {
   live columns = [
-    data_table.column("first.registration", "One van", cell_class: "wrap"),
-    data_table.column("second.registration", "The other", cell_class: "wrap"),
-    data_table.column("customer", "Customer", hidden: not shows_customer, cell_class: "wrap"),
-    data_table.column("last_day", "Last day"),
+    tables.column("first.registration", "One van"),
+    tables.column("second.registration", "The other"),
+    tables.column("customer", "Customer", hidden: not shows_customer),
+    tables.short_column("last_day", "Last day"),
     data_table.Column { ..data_table.actions_column("End early", 170), hidden: own_total is none },
   ]
   live table = data_table.table(swaps, swap => swap.id, @columns)
@@ -27,7 +28,7 @@ pub view RunningSwaps(
   if swaps.is_empty() { return }
   <section id="running" class="stack">
     <h2>"Running swaps"</h2>
-    <data_table.Table table={@table} label="Running swaps">
+    <PagedTable table={@table} label="Running swaps">
       view cell(swap, field) {
         match field {
           "first.registration" => <SwappedVanCell van={swap.first}/>
@@ -44,8 +45,7 @@ pub view RunningSwaps(
           else => {}
         }
       }
-    </data_table.Table>
-    if @table.page_count > 1 { <data_table.Footer table={@table}/> }
+    </PagedTable>
     if own_total is not none and swaps.any(swap => not swap.may_end) {
       <p class="muted">
         "A swap can't be ended early if days off the road would make that add or lose miles. "

@@ -3,6 +3,7 @@ import locale
 import extra/data_table { Column, Query }
 import ../../share/terms { plate_key_of }
 import ../../src/summary { VanSummary }
+import ./tables { PagedTable }
 import ./van_parts { AllowanceBar, Plate }
 import ./words
 
@@ -11,7 +12,7 @@ const fresh_days = 14
 
 pub fn van_column() -> Column {
   searched: List<Text> = ["terms.model", "plate_key"]
-  data_table.column("terms.registration", "Van", cell_class: "wrap", also_shows: searched)
+  tables.column("terms.registration", "Van", also_shows: searched)
 }
 
 // A table of vans that has a search. That looks for each word as it's typed, so it wouldn't find
@@ -37,32 +38,31 @@ pub helper searchable(vans: List<VanSummary>, columns: [Column], default_sort: S
 
 pub fn projection_columns() -> List<Column> {
   [
-    data_table.column("read_on", "Last reading"),
-    data_table.column("terms.end_date", "Due back"),
-    data_table.column("miles_over", "Miles at return", searchable: false),
-    data_table.column("charge", "Charge", cell_class: "card-top", searchable: false),
+    tables.short_column("read_on", "Last reading"),
+    tables.short_column("terms.end_date", "Due back"),
+    tables.short_column("miles_over", "Miles at return", searchable: false),
+    tables.top_column("charge", "Charge", searchable: false),
   ]
 }
 
 pub view EndedHires(vans: List<VanSummary>, shows_customer: Bool = false) {
   live columns = [
     van_column(),
-    data_table.column("customer", "Customer", hidden: not shows_customer, cell_class: "wrap"),
-    data_table.column("read_on", "Returned"),
-    data_table.column("odometer", "Odometer"),
-    data_table.column("miles_over", "Miles driven", searchable: false),
-    data_table.column("charge", "Final charge", cell_class: "card-top", searchable: false),
+    tables.column("customer", "Customer", hidden: not shows_customer),
+    tables.short_column("read_on", "Returned"),
+    tables.short_column("odometer", "Odometer"),
+    tables.short_column("miles_over", "Miles driven", searchable: false),
+    tables.top_column("charge", "Final charge", searchable: false),
   ]
   live search = searchable(vans, @columns, default_sort: "-read_on")
 
   if not vans.is_empty() { <data_table.Search table={@search.table}/> }
-  <data_table.Table
+  <PagedTable
     table={@search.table}
     label="Ended hires"
     empty="No hire has ended yet."
     cell={VanCell}
   />
-  if @search.table.page_count > 1 { <data_table.Footer table={@search.table}/> }
 }
 
 pub view VanCell(van: VanSummary, field: Text) {
