@@ -58,8 +58,6 @@ fn Twins.expect_alike(self) {
     var wrong = client.send(Server.vans.show(@wrong))
     wrong.summary.id = right.summary.id
     wrong.summary.terms.registration = right.summary.terms.registration
-    expect wrong.summary.plate_key == "w1" and right.summary.plate_key == "r1"
-    wrong.summary.plate_key = right.summary.plate_key
     expect wrong.summary == right.summary and wrong.course == right.course
     expect wrong.start_date == right.start_date and wrong.may.manage == right.may.manage
   }

@@ -18,7 +18,6 @@ pub data VanSummary {
   business_id: Text,
   customer: Text,
   terms: Terms,
-  plate_key: Text,
   current_route: Route?,      // In a running swap, that's the one that it has taken.
   current_route_after: Date,  // It's driven on the days that follow this.
   swap_back: SwapBack?,
@@ -55,7 +54,6 @@ pub fn summarize(db: State, viewer: Viewer, hire: Hire, today: Date) -> VanSumma
     business_id: hire.business_id,
     customer: businesses.name_of(db, hire.business_id),
     terms: van.terms,
-    plate_key: van.terms.plate_key(),
     current_route: van.current_route(today),
     current_route_after: van.current_route_after(today),
     swap_back: swap_back_of(db, viewer, van, today),

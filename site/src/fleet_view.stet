@@ -44,15 +44,22 @@ pub view FleetView(fleet: Fleet) {
 
 view OpenHires(fleet: Fleet) {
   live vans = fleet.vans.filter(van => van.stage != :returned)
-  live columns = [van_table.van_column(), tables.column("current_route.name", "Route")]
+  live columns = [van_table.van_column(), tables.column("van.current_route.name", "Route")]
     + van_table.projection_columns()
     + [data_table.actions_column("Add a reading", 130)]
-  live table = data_table.table(@vans, van => van.id, @columns, default_sort: "-charge")
+  live table = data_table.table(
+    van_table.rows_of(@vans),
+    row => row.van.id,
+    @columns,
+    default_sort: "-van.charge",
+  )
   var reading_id: Text? = none
   var routing_id: Text? = none
 
   <PagedTable table={@table} label="Vans on hire" empty="No vans are on hire.">
-    view cell(van, field) {
+    view cell(row, field) {
+      van = row.van
+
       if field == "actions" {
         <button
           class="small"
@@ -61,7 +68,7 @@ view OpenHires(fleet: Fleet) {
         >
           <Icon name={icons.plus}/>"Reading"
         </button>
-      } else if field == "current_route.name"
+      } else if field == "van.current_route.name"
           and van.current_route is none
           and fleet.may_plan_routes {
         <button
@@ -72,7 +79,7 @@ view OpenHires(fleet: Fleet) {
           "Set a route"
         </button>
       } else {
-        <VanCell van={van} field={field}/>
+        <VanCell row={row} field={field}/>
       }
     }
     view legend() {

@@ -11,10 +11,10 @@ import ./van_table { VanCell }
 pub view DepotOverview(shown: Overview) {
   live columns = [
     van_table.van_column(),
-    tables.column("customer", "Customer", filter: true),
-    tables.column("current_route.name", "Route"),
+    tables.column("van.customer", "Customer", filter: true),
+    tables.column("van.current_route.name", "Route"),
   ] + van_table.projection_columns()
-  live search = van_table.searchable(shown.vans, @columns, default_sort: "-charge")
+  live search = van_table.searchable(shown.vans, @columns, default_sort: "-van.charge")
 
   <title>"Vans on hire"</title>
   <hgroup>

@@ -24,13 +24,10 @@ view ReturnsScreen() at "/returns" in Shell {
 }
 
 view ExpectedVans(vans: List<VanSummary>, today: Date) {
-  live columns = [
-    van_table.van_column(),
-    tables.column("customer", "Customer"),
-  ]
+  live columns = [van_table.van_column(), tables.column("van.customer", "Customer")]
     + van_table.projection_columns()
     + [data_table.actions_column("Check in", 120)]
-  live table = data_table.table(vans, van => van.id, @columns)
+  live table = data_table.table(van_table.rows_of(vans), row => row.van.id, @columns)
   var returning_id: Text? = none
 
   <PagedTable
@@ -39,7 +36,9 @@ view ExpectedVans(vans: List<VanSummary>, today: Date) {
     empty="No vans are expected back."
     class="expected"
   >
-    view cell(van, field) {
+    view cell(row, field) {
+      van = row.van
+
       if field == "actions" {
         <button
           class="small"
@@ -50,7 +49,7 @@ view ExpectedVans(vans: List<VanSummary>, today: Date) {
           "Check in"
         </button>
       } else {
-        <VanCell van={van} field={field}/>
+        <VanCell row={row} field={field}/>
       }
     }
   </PagedTable>

@@ -1,4 +1,5 @@
 // The tables of vans. Each screen chooses its columns, and they all share these cells.
+import fields
 import locale
 import extra/data_table { Column, Query }
 import ../../share/terms { plate_key_of }
@@ -10,25 +11,34 @@ import ./words
 // A reading that's older than this is flagged, since the projection is then mostly a guess.
 const fresh_days = 14
 
-pub fn van_column() -> Column {
-  searched: List<Text> = ["terms.model", "plate_key"]
-  tables.column("terms.registration", "Van", also_shows: searched)
-}
+// `spellings` isn't shown. It has other ways to write the registration, for a search to find.
+pub data VanRow { van: VanSummary, spellings: Text = "" }
 
-// A table of vans that has a search. That looks for each word as it's typed, so it wouldn't find
-// "AB12-CDE" in a plate's key. Such a word is added to the key of each van that it's a part of.
+pub VanRow is fields.Fields
+
+pub fn rows_of(vans: [VanSummary]) -> List<VanRow> { vans.map(van => VanRow { van }) }
+
+// A table of vans that has a search. That looks for each word just as it's typed, so it wouldn't
+// find "AB12-CDE" in a plate's key. Such a word is a spelling of each plate that it's a part of.
 pub helper searchable(vans: List<VanSummary>, columns: [Column], default_sort: Str) {
   var query = Query {}
-  live odd_words = @query.search_words().filter(word => plate_key_of(word) != word)
+  live plate_keys = vans.map(van => van.terms.plate_key())
+  live words = @query.search_words()
+  live odd_words = @words.filter(word => plate_key_of(word) != word)
 
-  live rows = vans.map(van => {
-    parts = @odd_words.filter(word => van.plate_key.contains(plate_key_of(word)))
-    VanSummary { ..van, plate_key: "{van.plate_key} {parts.join(" ")}" }
-  })
+  // The keys aren't worked out until something is searched for.
+  live rows = if @words.is_empty() {
+    rows_of(vans)
+  } else {
+    List.filled_by(vans.size, i => {
+      parts = @odd_words.filter(word => @plate_keys[i].contains(plate_key_of(word)))
+      VanRow { van: vans[i], spellings: "{@plate_keys[i]} {parts.join(" ")}" }
+    })
+  }
 
   pub live table = data_table.table(
     @rows,
-    van => van.id,
+    row => row.van.id,
     columns,
     @query,
     default_sort: default_sort,
@@ -36,25 +46,30 @@ pub helper searchable(vans: List<VanSummary>, columns: [Column], default_sort: S
   )
 }
 
+pub fn van_column() -> Column {
+  searched: List<Text> = ["van.terms.model", "spellings"]
+  tables.column("van.terms.registration", "Van", also_shows: searched)
+}
+
 pub fn projection_columns() -> List<Column> {
   [
-    tables.short_column("read_on", "Last reading"),
-    tables.short_column("terms.end_date", "Due back"),
-    tables.short_column("miles_over", "Miles at return", searchable: false),
-    tables.top_column("charge", "Charge", searchable: false),
+    tables.short_column("van.read_on", "Last reading"),
+    tables.short_column("van.terms.end_date", "Due back"),
+    tables.short_column("van.miles_over", "Miles at return", searchable: false),
+    tables.top_column("van.charge", "Charge", searchable: false),
   ]
 }
 
 pub view EndedHires(vans: List<VanSummary>, shows_customer: Bool = false) {
   live columns = [
     van_column(),
-    tables.column("customer", "Customer", hidden: not shows_customer),
-    tables.short_column("read_on", "Returned"),
-    tables.short_column("odometer", "Odometer"),
-    tables.short_column("miles_over", "Miles driven", searchable: false),
-    tables.top_column("charge", "Final charge", searchable: false),
+    tables.column("van.customer", "Customer", hidden: not shows_customer),
+    tables.short_column("van.read_on", "Returned"),
+    tables.short_column("van.odometer", "Odometer"),
+    tables.short_column("van.miles_over", "Miles driven", searchable: false),
+    tables.top_column("van.charge", "Final charge", searchable: false),
   ]
-  live search = searchable(vans, @columns, default_sort: "-read_on")
+  live search = searchable(vans, @columns, default_sort: "-van.read_on")
 
   if not vans.is_empty() { <data_table.Search table={@search.table}/> }
   <PagedTable
@@ -65,25 +80,27 @@ pub view EndedHires(vans: List<VanSummary>, shows_customer: Bool = false) {
   />
 }
 
-pub view VanCell(van: VanSummary, field: Text) {
+pub view VanCell(row: VanRow, field: Text) {
+  live van = row.van
+
   match field {
-    "terms.registration" => <div class="two-lines">
-      <a href="/vans/{van.id}"><Plate registration={van.terms.registration}/></a>
-      <small>{van.terms.model}</small>
+    "van.terms.registration" => <div class="two-lines">
+      <a href="/vans/{@van.id}"><Plate registration={@van.terms.registration}/></a>
+      <small>{@van.terms.model}</small>
     </div>
-    "customer" => <a href="/customers/{van.business_id}">{van.customer}</a>
-    "current_route.name" => <RouteCell van={van}/>
-    "odometer" => "{van.odometer.with_commas()}"
-    "read_on" if van.stage == :returned => "{locale.date(van.read_on)}"
-    "read_on" => <ReadingCell van={van}/>
-    "terms.end_date" => <DueCell van={van}/>
-    "miles_over" => <AllowanceBar
-      miles_read={van.miles_read}
-      projected={van.projected_miles}
-      allowance={van.terms.allowance}
+    "van.customer" => <a href="/customers/{@van.business_id}">{@van.customer}</a>
+    "van.current_route.name" => <RouteCell van={@van}/>
+    "van.odometer" => "{@van.odometer.with_commas()}"
+    "van.read_on" if @van.stage == :returned => "{locale.date(@van.read_on)}"
+    "van.read_on" => <ReadingCell van={@van}/>
+    "van.terms.end_date" => <DueCell van={@van}/>
+    "van.miles_over" => <AllowanceBar
+      miles_read={@van.miles_read}
+      projected={@van.projected_miles}
+      allowance={@van.terms.allowance}
     />
-    "charge" => <span class={if van.charge > 0 { "charge" } else { "muted" }}>
-      {words.pounds(van.charge)}
+    "van.charge" => <span class={if @van.charge > 0 { "charge" } else { "muted" }}>
+      {words.pounds(@van.charge)}
     </span>
     else => {}
   }
