@@ -164,6 +164,10 @@ pub State is saved_state.Stored {
     swap_rules.keep_swaps_fair(before, after, edit tx)
     swap_rules.keep_swapped_hires(before, after, edit tx)
     running_rules.keep_swaps_in_step(before, after, edit tx)
+
+    // Only a function that has a `proved require` of its own passes those of the calls above on to
+    // its callers. So this line is what has each rule proved of every mutation.
+    proved require true
   }
 }
 
