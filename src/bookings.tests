@@ -1,4 +1,3 @@
-import calls
 import tasks
 import test_tabs { BrowserTab, css }
 import server/scenarios { TestClient, anonymous }
@@ -11,9 +10,9 @@ import ./actions {
 import ./bakery { Bakery, bakery, bakery_in_swap, bakery_with_two_vans, coast, hills }
 import ./main { play }
 import ./people { invited }
+import ./readings
 import ./swaps
 import ./vans
-import ./readings
 
 with scenarios, test_tabs
 

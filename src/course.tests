@@ -5,8 +5,8 @@ import ./actions { book, terms_for }
 import ./bakery { bakery, coast }
 import ./days_off { off_on }
 import ./main { play }
-import ./van { daily, read_at, sample_van }
 import ./readings
+import ./van { daily, read_at, sample_van }
 
 test "a van goes over on the day after it uses its last mile" {
   expect first_day_over(sample_van(daily(100)), march(each(1, 21))) == march(22)

@@ -1,5 +1,4 @@
 // Long text, measured in a real browser.
-import calls
 import test_tabs { BrowserTab, css }
 import time { Date }
 import server/scenarios { TestClient, checkpoint }
@@ -8,11 +7,11 @@ import ../share/terms { Terms }
 import ./account { mailed_code, signed_in }
 import ./actions { adopt_suggestion, book, check_in, give_route, terms_for }
 import ./bakery { bakery }
+import ./businesses
 import ./hires
 import ./main { play }
 import ./people { accept }
 import ./readings
-import ./businesses
 
 with scenarios, test_tabs
 

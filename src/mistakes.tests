@@ -1,6 +1,5 @@
 // A typing mistake that's put right on the page has to leave the hire as though it had been typed
 // right. So each test draws a history for two vans, mistypes a figure for one, and compares them.
-import calls
 import random { Rng }
 import test_tabs
 import server/scenarios { TestClient, wait }
@@ -8,8 +7,8 @@ import ../share/route { Route, march }
 import ../share/terms { Miles, Terms }
 import ./actions { change_route, check_in, give_route, terms_for }
 import ./bakery { bakery }
-import ./histories { draw_route }
 import ./hires
+import ./histories { draw_route }
 import ./main { play }
 import ./odometer { Reading, reading }
 import ./readings

@@ -3,7 +3,7 @@
 
 pub type Role = member | staff | admin
 
-// The gap is for roles that you add later, since a saved rank can't change its meaning.
+// The gap is for roles that may be added later, since a saved rank can't change its meaning.
 pub table Role.rank(self) -> Int {
   :member => 0
   :staff  => 1

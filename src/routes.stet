@@ -1,4 +1,4 @@
-// The server's routes.
+// The server's HTTP routes. A van's route is in share/route.stet.
 import server/backend
 import server/http
 import ./account
@@ -17,7 +17,6 @@ import ./state { database }
 import ./swaps
 import ./vans
 
-// To keep one user from filling the server, add `calls_per_tenant` (`stet doc OVERLOAD`).
 pub fn config() -> http.Config {
   http.Config {
     logged_params: ["id"],  // The log shows each mutation's id, so it mustn't be a secret.

@@ -12,9 +12,9 @@ import ./bakery { bakery_in_swap, bakery_with_two_vans, coast, hills, spare, tow
 import ./hires
 import ./main { play }
 import ./people { invited }
+import ./readings
 import ./returns { ChargeBasis }
 import ./swaps
-import ./readings
 import ./vans
 
 with scenarios, test_tabs

@@ -97,7 +97,7 @@ test "every search finds a van by any part of its registration, however either i
   })
 }
 
-test "a search still finds a van by its model, its customer or a date" {
+test "a search also finds a van by its model, its customer or a date" {
   play(() => {
     crust = bakery("Crust Co-op")
     _ = crust.add_van(terms_for("AB12 CDE"))

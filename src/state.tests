@@ -475,7 +475,7 @@ const trades_routes = "a swap trades the routes of two of its customer's vans, a
 const saves_money = "a swap lowers the projected charge by its recorded saving"
 
 // The bakery's van was heading for 400 + 26 * 100 miles, which is 1,000 over at 10p each. Ten days
-// off the road clear that.
+// on the spare's route of 0 miles clear that.
 fn honest_swap() -> AdoptedSwap {
   AdoptedSwap {
     date: march(6),

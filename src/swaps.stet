@@ -5,9 +5,9 @@ import server/backend { Tx }
 import ./access { Hire, Viewer }
 import ./depot_time
 import ./state { AdoptedSwap, State, SwappedVan, inside }
+import ./suggestions { SuggestedVan, Suggestion, route_of }
 import ./swap_rules
 import ./swap_search
-import ./suggestions { SuggestedVan, Suggestion, route_of }
 import ./van { Stint, Van, are_paired }
 import ./van_edits
 import ./van_rules { keeps_route_dates }

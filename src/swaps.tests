@@ -1,9 +1,9 @@
-import calls
 import tasks
 import test_tabs { css }
 import server/saved_state
 import server/scenarios { becomes_true, wait }
 import ../share/route { march }
+import ../share/terms { Terms }
 import ./account { signed_in }
 import ./actions {
   adopt_suggestion, customer, give_route, hire_out, own_fleet, route_names, suggested, terms_for,
@@ -13,9 +13,8 @@ import ./fleets
 import ./hires
 import ./main { play }
 import ./people { invited }
-import ./van { sample_van }
 import ./readings
-import ../share/terms { Terms }
+import ./van { sample_van }
 
 with scenarios, test_tabs
 
@@ -67,7 +66,8 @@ test "a swap ends by the earlier end date, so no route is left without a van" {
     swap = suggested(crust.ann)
     expect (swap.saving, swap.last_day) == (8_000, march(11))
     expect (swap.first.swapped.miles, swap.second.swapped.miles) == (9_200, 1_000)
-    expect not crust.ann.open_tab("/").has_text(css(".swap"), "another van")
+    expect crust.ann.open_tab("/")
+      .is_visible("Swap from tomorrow through 11 Mar 2027, and then swap back.")
   })
 }
 

@@ -1,4 +1,3 @@
-import calls
 import test_tabs { css }
 import server/scenarios { anonymous, wait }
 import ../share/route { DailyMiles, march }

@@ -10,8 +10,8 @@ import ./account { signed_in }
 import ./actions { adopt_suggestion, book, customer, handover_edit, own_fleet, restart, terms_for }
 import ./bakery { bakery }
 import ./bookings { ListedBooking }
-import ./histories { Step, draw_route, draw_step, draw_terms, step_count }
 import ./hires
+import ./histories { Step, draw_route, draw_step, draw_terms, step_count }
 import ./home
 import ./main { play }
 import ./plain_van { PlainReading, PlainSwap, PlainTerms, PlainVan }

@@ -1,6 +1,5 @@
 .swap { background: var(--selected); border-color: color-mix(in srgb, var(--primary) 25%, transparent) }
 .swap > .row { justify-content: space-between }
-.swap > :global(p) { margin: 0 }
 .swap h2 { font-size: 1.375rem }
 .pair { display: grid; grid-template-columns: 1fr auto 1fr; gap: 0.75rem }
 .van { display: grid; gap: 0.875rem; padding: 1rem; border-radius: var(--radius); background: var(--card) }

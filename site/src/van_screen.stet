@@ -3,6 +3,8 @@ import calls
 import locale
 import router
 import widgets/dialog
+import ../../src/hires
+import ../../src/readings
 import ../../src/vans { VanDetail }
 import ./booking_list { BookingList }
 import ./hire_forms { TermsDialog }
@@ -15,8 +17,6 @@ import ./route_form { RouteDialog }
 import ./van_parts { Plate }
 import ./van_projection { Figures, Workings }
 import ./words
-import ../../src/hires
-import ../../src/readings
 
 view VanScreen(id: Text) at "/vans/{id}" in Shell {
   live detail = await Server.vans.show(id)
