@@ -41,7 +41,7 @@ None.
 ### Hires and readings
 - The depot is in Britain. Money is in pounds, a rate is in whole pence, and today is the date in London.
 - A hire is entered on or after the day of handover. Any later reading stops it from being removed, even one that's been struck out, but a corrected handover doesn't. A van's hires are in the order of their readings, and one that's open is the latest. Of two with just the same readings, the later is the one that was entered last.
-- A reading counts as taken at the end of its day, and can't be dated in the future. Once the latest is struck out, the next is compared with the one before it.
+- A reading counts as taken at the end of its day. Once the latest is struck out, the next is compared with the one before it.
 - A van that has been handed back stops at that reading, until an ordinary reading puts it back on hire.
 - The depot can confirm a final reading whether or not the van has been handed back. Before an admin strikes one out, they're shown the charge that's withdrawn. The hire is then as it was just before, on hire or handed back.
 - A handover can be corrected to no more than the next reading that stands, and no less than the final reading of the van's previous hire. The date stays, the new figure names whoever corrected it, and the customer sees the old one struck out. The same figure again changes nothing.
@@ -49,12 +49,11 @@ None.
 
 ### Routes and projections
 - A route is driven Monday to Friday, Monday to Saturday or every day, and bank holidays count as ordinary days. A spare van's route has 0 daily miles.
-- A van's projection is its latest reading, plus the daily miles of whichever route it has on each day from then to the end date, or to today if it's overdue. A van with no route is projected to drive no further.
-- A van's first route is counted from its latest reading. After that, its form asks whether a new one is a change or a correction, and has no default. A change starts tomorrow, and one to the same route changes nothing. A correction replaces the current route's name, miles and week from that route's first day. Earlier routes, readings and the records of swaps stay as they are.
+- A van with no route is projected to drive no further, and its first route is counted from its latest reading. After that, its form asks whether a new one is a change or a correction, and has no default. A change starts tomorrow, and one to the same route changes nothing. A correction replaces the current route's name, miles and week from that route's first day. Earlier routes, readings and the records of swaps stay as they are.
 - In a running swap, a change or a correction applies to the route that the van has taken, which returns to its own van as altered. No other van changes. A correction reaches no further back than the swap's first day, and from its last day on, no further back than the day after that.
 
 ### Days off the road
-- A booking runs from a first day through a last day, which may be the same. The first is tomorrow or later, and the last is no later than the end date. A van's bookings can't overlap, though one may start the day after another ends. A van that has gone back can't be booked. A refusal says why, and it's never because of a swap.
+- A booking runs from a first day through a last day, which may be the same. It may start the day after another ends. A refusal says why, and it's never because of a swap.
 - Nobody makes up the miles of those days. Every charge, total and "goes over on" date counts that, and the chart's projection runs level there. A reading stands for all the days up to its own, booked or not, so the chart's line between two readings stays straight.
 - A booking belongs to the van. It stays when the route is changed, corrected or swapped, when the end date moves, and when the van goes back. A day that's now past the end date still counts as off if the van is kept that long.
 - A van's screen lists the bookings that have a day after today, soonest first, for its customer and the depot. One can be cancelled until the final reading is confirmed.
