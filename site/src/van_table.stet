@@ -23,11 +23,11 @@ pub fn rows_of(vans: [VanSummary]) -> List<VanRow> { vans.map(van => VanRow { va
 pub helper searchable(vans: List<VanSummary>, columns: [Column], default_sort: Str) {
   var query = Query {}
   live plate_keys = vans.map(van => van.terms.plate_key())
-  live words = @query.search_words()
-  live odd_words = @words.filter(word => plate_key_of(word) != word)
+  live is_blank = @query.search_words().is_empty()
+  live odd_words = @query.search_words().filter(word => plate_key_of(word) != word)
 
   // The keys aren't worked out until something is searched for.
-  live rows = if @words.is_empty() {
+  live rows = if @is_blank {
     rows_of(vans)
   } else {
     List.filled_by(vans.size, i => {
